@@ -1,0 +1,27 @@
+# Notes
+
+## Open questions
+SPEC.md is a short brief, so these were decided here. The owner may want other answers.
+- **Which dialect?** RFC 4180, with LF or CR LF, and any ASCII separator. A quote only opens at the
+  start of a field. One in the middle, as in `5" disk`, makes its row bad and leaves the next alone.
+- **Which types, and what "fits"?** README.md lists them. A type that would lose something doesn't
+  fit, so `007`, `+44` and a 20-digit id are text. There are no unsigned types, 32-bit floats or dates.
+- **Do bad rows count as "the whole file" for types?** No. Their fields may be in the wrong columns.
+- **Is a blank line a record in a file with one column?** No, it's skipped there too. Write `""`.
+
+## What must always hold
+1. I get the records and errors of a front-to-back parse, whatever the chunk size or number of cores.
+2. A line break or a separator inside quotes never ends my row or my field.
+3. Each column gets the narrowest type that fits all of its values, wherever in the file they are.
+4. A bad row is reported with the line on which it really starts.
+5. No row goes missing. Each one that isn't blank is the header, a record or a reported bad row.
+6. No file crashes the loader.
+
+## Other rules
+- A line ends at each LF, even inside quotes. Lines and rows are numbered from 1. Row numbers count
+  the header, blank lines and bad rows, as a spreadsheet does.
+- A row with several problems is reported once. An unclosed quote comes first, then the earliest
+  misplaced quote or CR, then the number of fields, and then UTF-8.
+- Spaces belong to their field, so ` 5` is text.
+- With no header, the first row that isn't blank sets the number of columns, even if it's bad.
+- A file with nothing but blank lines gives a table with no columns.

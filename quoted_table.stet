@@ -1,0 +1,3 @@
+// Loads one large delimited file on all cores.
+
+pub module
