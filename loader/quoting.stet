@@ -1,5 +1,7 @@
 // The rule for where rows end, and how to join the readings of two neighboring stretches of bytes.
 
+part quoting_laws
+
 pub const quote: u8 = '"'
 
 pub type Separator = Ascii where it != '"' and it != '\r' and it != '\n'
@@ -45,10 +47,18 @@ pub fn Reading.after(self, byte: u8, separator: Separator) -> Reading {
   Reading { state: @state.after(byte, separator), size, lines, boundary }
 }
 
-// Reads on through `bytes`, front to back.
-pub fn Reading.after_all(self, bytes: [u8], separator: Separator) -> Reading {
-  var reading = self
-  for byte in bytes { reading = reading.after(byte, separator) }
+// Reads `bytes` front to back, one at a time.
+pub fn read_from(start: State, bytes: [u8], separator: Separator) -> Reading {
+  claim result.is_of(start, bytes, separator)
+
+  var reading = Reading { state: start }
+  for at, byte in bytes {
+    invariant reading.is_of(start, bytes[..at], separator)
+
+    prove bytes[..at + 1][..at] == bytes[..at]
+    reading = reading.after(byte, separator)
+  }
+
   reading
 }
 

@@ -1,8 +1,8 @@
 import ../tests/samples { Piece, bytes_of }
 
-fn read_from(state: State, bytes: [u8]) -> Reading { Reading { state }.after_all(bytes, ',') }
+fn read_csv(state: State, bytes: [u8]) -> Reading { read_from(state, bytes, ',') }
 
-fn rows_in(text: Str) -> Int { read_from(:may_open, text).boundary.rows }
+fn rows_in(text: Str) -> Int { read_csv(:may_open, text).boundary.rows }
 
 test rows_in {
   "a,b\nc,d\n"     => 2
@@ -15,13 +15,13 @@ test rows_in {
 }
 
 test "a boundary counts the line breaks inside quotes as lines" {
-  reading = read_from(:may_open, "\"a\nb\"\n\"c\n")
+  reading = read_csv(:may_open, "\"a\nb\"\n\"c\n")
   expect reading.boundary == Boundary { offset: 6, lines: 2, rows: 1 }
   expect reading.lines == 3 and reading.state == :quoted
 }
 
 test "joining two readings is reading straight through" (front: [Piece], back: [Piece]) {
-  before = read_from(:may_open, bytes_of(front))
-  joined = before.then(read_from(before.state, bytes_of(back)))
-  expect joined == read_from(:may_open, bytes_of(front) + bytes_of(back))
+  before = read_csv(:may_open, bytes_of(front))
+  joined = before.then(read_csv(before.state, bytes_of(back)))
+  expect joined == read_csv(:may_open, bytes_of(front) + bytes_of(back))
 }
