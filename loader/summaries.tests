@@ -1,0 +1,23 @@
+import ../tests/samples { Piece, bytes_of }
+
+test "a chunk that starts inside quotes has other rows" {
+  summary = summarize("a\nb\",c\nd", ',')
+  expect summary.may_open.boundary == Boundary { offset: 7, lines: 2, rows: 2 }
+  expect summary.quoted.boundary == Boundary { offset: 7, lines: 2, rows: 1 }
+}
+
+test "blocks are read as single bytes are" (pieces: [Piece], copies: u8) {
+  chunk = concat(List.filled(1 + copies % 8, bytes_of(pieces)))
+  expect summarize(chunk, ',') == plain_summarize(chunk, ',')
+}
+
+test "every four bytes are read rightly across the edge of a block" {
+  alphabet = "\",\na"
+  for code in 0..256 {
+    middle = List.filled_by(4, i => alphabet[(code >> (2 * i)) & 3])
+    for lead in 60..=64 {
+      chunk = concat(["a".repeat(lead), middle, "\n".repeat(64)])
+      expect summarize(chunk, ',') == plain_summarize(chunk, ',')
+    }
+  }
+}
