@@ -1,0 +1,125 @@
+// Sorts a span's rows into good and bad ones, and finds the text of a good row's fields.
+
+import ./marks { Marks }
+import ./quoting { Boundary, Separator, quote }
+import ./summaries { count_lines }
+
+pub type Problem =
+  | unclosed_quote
+  | stray_quote
+  | text_after_quote
+  | stray_return
+  | too_few_fields(Size)
+  | too_many_fields(Size)
+  | invalid_utf8
+
+// `line` is the line on which the row starts, and `row` is the number that a spreadsheet would show
+// beside it. Its bytes in the file are `start..end`, which includes its line ending.
+pub data BadRow { line: Size, row: Size, start: Size, end: Size, problem: Problem }
+
+BadRow is Shown {
+  fn text(self) -> Text {
+    reason: Text = match @problem {
+      :unclosed_quote => "a quote is never closed"
+      :stray_quote => "there's a quote in an unquoted field"
+      :text_after_quote => "there's text after a closing quote"
+      :stray_return => "there's a carriage return with no line feed after it"
+      :too_few_fields(count) => "there are too few fields ({count})"
+      :too_many_fields(count) => "there are too many fields ({count})"
+      :invalid_utf8 => "the text isn't valid UTF-8"
+    }
+
+    "line {@line}: {reason}"
+  }
+}
+
+// How each row of a file has to look.
+pub data Shape { separator: Separator, width: Size }
+
+// `good` has the number of each good row's first field.
+pub type Rows {
+  pub readonly bytes: [u8],
+  pub readonly bad: List<BadRow>,
+  width: Size,
+  starts: List<Size>,
+  good: List<Size>,
+}
+
+// `bytes` are those of a span that begins at `origin`.
+pub fn Rows.of(bytes: [u8], origin: Boundary, shape: Shape) -> Rows {
+  marks = Marks.of(bytes, shape.separator)
+  is_all_utf8 = bytes.find_invalid_utf8() is none
+  var good = List<Size>(), report = Report { origin }, first: Size = 0, flaw: Size = 0
+  good.reserve(marks.row_ends.size)
+  for row, next in marks.row_ends {
+    (start, end) = (marks.starts[first], marks.starts[next] - 1)
+    count = next - first
+    if flaw < marks.flaws.size and marks.flaws[flaw] < end {
+      report.add(bytes, row, start, end, flaw_at(bytes, marks.flaws[flaw]))
+      while flaw < marks.flaws.size and marks.flaws[flaw] < end { flaw += 1 }
+    } else if count > 1 or not is_blank(bytes, start, end) {
+      if count < shape.width {
+        report.add(bytes, row, start, end, :too_few_fields(count))
+      } else if count > shape.width {
+        report.add(bytes, row, start, end, :too_many_fields(count))
+      } else if is_all_utf8 or bytes[start..end].find_invalid_utf8() is none {
+        good.push(first)
+      } else {
+        report.add(bytes, row, start, end, :invalid_utf8)
+      }
+    }
+
+    first = next
+  }
+
+  if marks.state is :quoted {
+    report.add(bytes, marks.row_ends.size, marks.starts[first], bytes.size, :unclosed_quote)
+  }
+
+  Rows { bytes, bad: report.bad, width: shape.width, starts: marks.starts, good }
+}
+
+// The number of good rows.
+pub fn Rows.count(self) -> Size { @good.size }
+
+// Where a good row's field starts and ends in `bytes`, without the quotes around it. Any quotes
+// that are left are doubled.
+pub inline fn Rows.field(self, row: Size, column: Size) -> (Size, Size) {
+  field = @good[row] + column
+  start = @starts[field]
+  var end: Size = @starts[field + 1] - 1
+  if column + 1 == @width and end > start and @bytes[end - 1] == '\r' { end -= 1 }
+  is_quoted = Int(end > start and @bytes[start] == quote)
+  (start + is_quoted, end - is_quoted)
+}
+
+// `end` is the offset of the row's line feed, which may be one of those that pad the span.
+fn is_blank(bytes: [u8], start: Size, end: Size) -> Bool {
+  start == end or (start + 1 == end and bytes[start] == '\r')
+}
+
+fn flaw_at(bytes: [u8], at: Size) -> Problem {
+  if bytes[at - 1] == '\r' {
+    :stray_return
+  } else if bytes[at] == quote {
+    :stray_quote
+  } else {
+    :text_after_quote
+  }
+}
+
+// Lines are only counted as far as the last bad row. There are `lines` in the first `counted`
+// bytes.
+type Report { origin: Boundary, bad: List<BadRow> = [], counted: Size = 0, lines: Size = 0 }
+
+fn Report.add(edit self, bytes: [u8], row: Size, start: Size, line_feed: Size, problem: Problem) {
+  @lines += count_lines(bytes[@counted..start])
+  @counted = start
+  @bad.push(BadRow {
+    line: @origin.lines + @lines + 1,
+    row: @origin.rows + row + 1,
+    start: @origin.offset + start,
+    end: @origin.offset + min(line_feed + 1, bytes.size),
+    problem,
+  })
+}
