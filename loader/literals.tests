@@ -1,0 +1,30 @@
+test parse_bool {
+  "true"  => true
+  "FALSE" => false
+  "1"     => none
+}
+
+test parse_int {
+  "0"                    => 0
+  "-0"                   => 0
+  "-9223372036854775808" => Int.min_value()
+  "9223372036854775808"  => none
+  "007"                  => none
+  "-07"                  => none
+  "+44"                  => none
+  " 5"                   => none
+  "-"                    => none
+  "1.0"                  => none
+}
+
+test "a decimal is read as the nearest float" {
+  expect parse_float("0.1") == 0.1 and parse_float("-.5") == -0.5 and parse_float("5.") == 5.0
+  expect parse_float("1E+3") == 1000.0 and parse_float("1e20") == 1e20
+  expect parse_float("0.0e5") == 0.0
+  expect parse_float("-9007199254740992") == -9007199254740992.0
+}
+
+test "what a float would lose isn't a float" {
+  expect parse_float(each("9007199254740993", "12345678901234567890")) is none
+  expect parse_float(each("1e999", "0.01e-999", "00.5", "+1.5", "nan", ".")) is none
+}
