@@ -1,0 +1,42 @@
+// Finds the first row, which gives the number of columns and usually their names.
+
+import ./columns { read_column }
+import ./quoting { Boundary, Reading, Separator }
+import ./rows { BadRow, Rows, Shape }
+
+// `next` is where the row after it starts. `names` is empty if the row is `bad`.
+pub data FirstRow { next: Boundary, width: Size, names: List<Text>, bad: BadRow? }
+
+// `bytes` are those of a span that begins at `origin`. Returns none if all of its lines are blank.
+pub fn find_first_row(bytes: [u8], origin: Boundary, separator: Separator) -> FirstRow? {
+  var reading = Reading {
+    state: :may_open,
+    size: origin.offset,
+    lines: origin.lines,
+    boundary: origin,
+  }
+
+  var start = origin, width: Size = 1
+  for at, byte in bytes {
+    if byte == separator and reading.state is not :quoted { width += 1 }
+    reading = reading.after(byte, separator)
+    if reading.boundary == start and at + 1 < bytes.size { continue }
+
+    next = Boundary { ..reading.boundary, offset: reading.size }
+    rows = Rows.of(bytes[start.offset - origin.offset..=at], start, Shape { separator, width })
+    if rows.bad is [bad] { return FirstRow { next, width, names: [], bad } }
+    if rows.count() == 1 {
+      names = List.filled_by(width, column => name_in(rows, column))
+      return FirstRow { next, width, names, bad: none }
+    }
+
+    start = next
+  }
+
+  none
+}
+
+fn name_in(header: Rows, column: Size) -> Text {
+  some(names) = read_column(header, column, :text) else panic("text fits every field")
+  if names.at(0) is :text(name) { name } else { "" }
+}
