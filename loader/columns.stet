@@ -27,6 +27,19 @@ pub fn Texts.at(self, row: Size) -> Str { @joined[@bounds[row]..@bounds[row + 1]
 // `missing` has a bit for each row.
 pub type Column { pub readonly values: Values, pub readonly size: Size, missing: List<u64> }
 
+pub fn Column.kind(self) -> Kind {
+  match @values {
+    :empty => :empty
+    :bool(_) => :bool
+    :int8(_) => :int8
+    :int16(_) => :int16
+    :int32(_) => :int32
+    :int64(_) => :int64
+    :float(_) => :float
+    :text(_) => :text
+  }
+}
+
 pub fn Column.is_missing(self, row: Size) -> Bool {
   require row < @size
 

@@ -1,0 +1,85 @@
+// The work on one stretch of the file. Jobs share nothing, so any thread can run any of them.
+
+import ./columns { Column, infer_column, read_column }
+import ./header { FirstRow, find_first_row }
+import ./kinds { Fits, Kind }
+import ./quoting { Boundary, Separator }
+import ./rows { BadRow, Rows, Shape }
+import ./summaries { Summary, summarize }
+
+pub const byte_order_mark = "\u{feff}"
+
+pub type Task =
+  | find_mark
+  | summarize(Separator)
+  | find_first_row(Boundary, Separator)
+  | parse(Boundary, Shape)
+  | reread(Boundary, Shape, List<Retype>)
+
+pub data Retype { column: Size, kind: Kind }
+
+// A span's good rows, with each column as the narrowest kind for this span alone.
+pub data Parsed { size: Size, columns: List<Column>, fits: List<Fits>, bad_rows: List<BadRow> }
+
+// There's a case for each Task. A column that's `reread` is none if its kind didn't fit.
+pub type Finding =
+  | has_mark(Bool)
+  | summary(Summary)
+  | first_row(FirstRow?)
+  | parsed(Parsed)
+  | reread(List<Column?>)
+
+// A job needs the `size` bytes of the file at the offset `start`.
+pub type Job { pub readonly start: Size, pub readonly size: Size, task: Task }
+
+pub type Outcome { start: Size, finding: Finding }
+
+pub fn new_job(start: Size, end: Size, take task: Task) -> Job {
+  Job { start, size: end - start, task }
+}
+
+pub fn Job.run(self, bytes: [u8]) -> Outcome {
+  require bytes.size == @size
+
+  finding: Finding = match @task {
+    :find_mark => :has_mark(bytes.starts_with(byte_order_mark))
+    :summarize(separator) => :summary(summarize(bytes, separator))
+    :find_first_row(origin, separator) => :first_row(find_first_row(bytes, origin, separator))
+    :parse(origin, shape) => :parsed(parse(Rows.of(bytes, origin, shape), shape.width))
+    :reread(origin, shape, retypes) => {
+      rows = Rows.of(bytes, origin, shape)
+      :reread(retypes.map(retype => read_column(rows, retype.column, retype.kind)))
+    }
+  }
+
+  Outcome { start: @start, finding }
+}
+
+// Outcomes that were out of order would give a wrong table, so that mistake of a caller's is
+// caught.
+pub fn findings_of(jobs: [Job], take outcomes: List<Outcome>) -> List<Finding> {
+  require outcomes.size == jobs.size
+
+  var findings = List<Finding>()
+  for k, outcome in take outcomes {
+    if outcome.start != jobs[k].start { panic("outcomes have to be in the order of their jobs") }
+    findings.push(take outcome.finding)
+  }
+
+  findings
+}
+
+fn parse(take rows: Rows, width: Size) -> Parsed {
+  var columns = List<Column>(), fits = List<Fits>()
+
+  // Otherwise a wide header followed by many short bad rows would take memory for every pair.
+  if rows.count() > 0 {
+    for k in 0..width {
+      (column, fitting) = infer_column(rows, k)
+      columns.push(column)
+      fits.push(fitting)
+    }
+  }
+
+  Parsed { size: rows.count(), columns, fits, bad_rows: rows.bad }
+}

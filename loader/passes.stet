@@ -1,0 +1,149 @@
+// Takes a file through the passes. Each is a list of jobs, which the caller runs as it likes.
+
+import ./header { FirstRow }
+import ./jobs { Finding, Job, Outcome, Parsed, Retype, byte_order_mark, findings_of, new_job }
+import ./kinds { Fits, narrowest_for_all }
+import ./quoting { Separator }
+import ./rows { BadRow, Shape }
+import ./spans { Span, find_spans }
+import ./summaries { Summary }
+import ./tables { Batch, Table }
+
+// With no header, the columns are named "1", "2" and so on. `chunk_size` is in bytes.
+pub data Options {
+  separator: Separator = ',',
+  has_header: Bool = true,
+  chunk_size: Int where it > 0 = 512 * 1024,
+}
+
+pub data BadHeader { row: BadRow }
+
+BadHeader is Shown {
+  fn text(self) -> Text { "the header is bad, at {@row}" }
+}
+
+// A stretch of the file wasn't the same when it was read again.
+pub data InputChanged {}
+
+InputChanged is Shown {
+  fn text(self) -> Text { "the input changed while it was being loaded" }
+}
+
+pub fn run_passes<E>(
+  size: Size,
+  options: Options,
+  run: fn([Job]) -> List<Outcome> fails E,
+) -> Table {
+  var spans = scan(size, options, run)
+  first = find_first(edit spans, options.separator, run) else return Table {}
+  var table = Table { names: List.filled_by(first.width, k => "{k + 1}") }
+  if options.has_header {
+    if first.bad is some(row) { fail BadHeader { row } }
+    table.names = first.names
+    spans[0].start = first.next
+  }
+
+  shape = Shape { separator: options.separator, width: first.width }
+  batch_spans = fill(edit table, spans, shape, run)
+  widen(edit table, batch_spans, shape, run)
+  table
+}
+
+// Cuts the file into chunks, and returns the spans of whole rows that they own.
+fn scan<E>(size: Size, options: Options, run: fn([Job]) -> List<Outcome> fails E) -> List<Span> {
+  :has_mark(has_mark) =
+    run_one(new_job(0, min(size, byte_order_mark.size), :find_mark), run) else wrong_outcome()
+  origin = if has_mark { byte_order_mark.size } else { 0 }
+  jobs = List.filled_by((size - origin).ceil_div(options.chunk_size), k => {
+    start = origin + k * options.chunk_size
+    new_job(start, start + min(options.chunk_size, size - start), :summarize(options.separator))
+  })
+
+  var summaries = List<Summary>()
+  for finding in findings_of(jobs, run(jobs)) {
+    :summary(summary) = finding else wrong_outcome()
+    summaries.push(summary)
+  }
+
+  find_spans(summaries, origin)
+}
+
+// Finds the first row, and drops the spans of blank lines before it.
+fn find_first<E>(
+  edit spans: List<Span>,
+  separator: Separator,
+  run: fn([Job]) -> List<Outcome> fails E,
+) -> FirstRow? {
+  for k in 0..spans.size {
+    job = new_job(spans[k].start.offset, spans[k].end, :find_first_row(spans[k].start, separator))
+    :first_row(found) = run_one(job, run) else wrong_outcome()
+    if found is some(first) {
+      spans.remove_range(0, k)
+      return first
+    }
+  }
+
+  none
+}
+
+// Adds the records and the bad rows, and chooses each column's kind. Returns each batch's span.
+fn fill<E>(
+  edit table: Table,
+  spans: [Span],
+  shape: Shape,
+  run: fn([Job]) -> List<Outcome> fails E,
+) -> List<Span> {
+  jobs = spans.map(span => new_job(span.start.offset, span.end, :parse(span.start, shape)))
+  var batch_spans = List<Span>(), batch_fits = List<List<Fits>>()
+  for k, finding in take findings_of(jobs, run(jobs)) {
+    :parsed(Parsed { size, columns, fits, bad_rows }) = take finding else wrong_outcome()
+    table.bad_rows.append(bad_rows)
+    if size == 0 { continue }
+    table.batches.push(Batch { first: table.size, size, columns })
+    table.size += size
+    batch_spans.push(spans[k])
+    batch_fits.push(fits)
+  }
+
+  table.kinds = List.filled_by(shape.width, k => narrowest_for_all(batch_fits.map(fits => fits[k])))
+  batch_spans
+}
+
+// Reads again each batch's columns that are narrower than the table's. That takes the file's own
+// bytes, since a number such as 1.50 has to keep its spelling if its column turns out to be text.
+fn widen<E>(
+  edit table: Table,
+  spans: [Span],
+  shape: Shape,
+  run: fn([Job]) -> List<Outcome> fails E,
+) {
+  var jobs = List<Job>(), targets = List<(Size, List<Retype>)>()
+  for k, batch in table.batches {
+    var retypes = List<Retype>()
+    for column, kind in table.kinds {
+      if batch.columns[column].kind() != kind { retypes.push(Retype { column, kind }) }
+    }
+
+    if retypes.is_empty() { continue }
+    jobs.push(new_job(spans[k].start.offset, spans[k].end, :reread(spans[k].start, shape, retypes)))
+    targets.push((k, retypes))
+  }
+
+  for job, finding in take findings_of(jobs, run(jobs)) {
+    :reread(columns) = take finding else wrong_outcome()
+    (k, retypes) = targets[job]
+    for i, found in take columns {
+      column = found else fail InputChanged {}
+      if column.size != table.batches[k].size { fail InputChanged {} }
+      table.batches[k].columns[retypes[i].column] = column
+    }
+  }
+}
+
+fn run_one<E>(take job: Job, run: fn([Job]) -> List<Outcome> fails E) -> Finding {
+  jobs = [job]
+  var findings = findings_of(jobs, run(jobs))
+  findings.remove(0)
+}
+
+fn wrong_outcome() -> never { panic("an outcome has to come from its own job") }
