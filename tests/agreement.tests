@@ -1,0 +1,125 @@
+// Compares the package with the plain version.
+
+import quoted_table { Options, Separator, load }
+import sim
+import ./plain { plain_load, plain_value }
+import ./samples { Piece, bytes_of }
+
+fn expect_agreement(bytes: [u8], options: Options) {
+  expected = plain_load(bytes, options) catch expected_failure {
+    _ = load(bytes, options) catch failure {
+      expect failure == expected_failure
+      return
+    }
+
+    panic("the header should have been refused")
+  }
+
+  table = load(bytes, options)
+  expect table.names == expected.names and table.kinds == expected.kinds
+  expect table.bad_rows == expected.bad_rows
+  expect table.size == expected.records.size
+  for batch in table.batches {
+    expect batch.columns.map(column => column.kind()) == table.kinds
+  }
+
+  for k, record in expected.records {
+    for column, field in record {
+      (found, wanted) = (table.value(k, column), plain_value(field, expected.kinds[column]))
+      expect found == wanted
+      if found is :float(a) and wanted is :float(b) { expect a.bits() == b.bits() }
+    }
+  }
+}
+
+test "every short file, at every chunk size" {
+  alphabet = "\",\n\r1"
+  size = each(0..=5)
+  for code in 0..5.pow(size) {
+    bytes = List.filled_by(size, i => alphabet[code / 5.pow(i) % 5])
+    for chunk_size in 1..=size {
+      expect_agreement(bytes, Options { has_header: false, chunk_size })
+    }
+  }
+}
+
+test "a jumble of quotes and line breaks" (pieces: [Piece], has_header: Bool, size: u8) {
+  bytes = bytes_of(pieces)
+  for chunk_size in [1, 64, 1 + Int(size), bytes.size + 1] {
+    expect_agreement(bytes, Options { has_header, chunk_size })
+  }
+}
+
+test "any bytes, with any options" (bytes: [u8], options: Options) {
+  expect_agreement(bytes, options)
+}
+
+// Each column draws mostly from one family, or nearly all of them would be text.
+const families: List<List<Text>> = [
+  [""],
+  ["true", "FALSE", "True", ""],
+  ["0", "-0", "7", "127", "-128", ""],
+  ["128", "-129", "32767", "-32768", "5"],
+  ["32768", "-32769", "2147483647", "-2147483648", "12345678"],
+  ["2147483648", "-2147483649", "9007199254740992", "-9007199254740992"],
+  ["9007199254740993", "-9007199254740993", "9223372036854775807", "-9223372036854775808"],
+  ["1.50", "-0.0", ".5", "5.", "1e5", "-2.5E-3", "3", "0.1234567890123456789", ""],
+  ["007", "+1", "-", ".", "1e999", "1e-999", "9223372036854775808", " 1", "nan", "1.2.3"],
+  [
+    "a,b",
+    "one\ntwo",
+    "\"",
+    "\"\"",
+    "\r\n",
+    "é☃",
+    "1,2\n3,4\n",
+    "a long text, \"quoted\" in parts\n and more",
+  ],
+]
+
+fn any_file(rows: Size, separator: Separator) -> List<u8> {
+  usual = List.filled_by(1 + Sim.below(4), _ => Sim.below(families.size))
+  var bytes = List<u8>()
+  if Sim.below(8) == 7 { bytes.extend("\u{feff}") }
+  for _ in 0..rows {
+    for column, family in usual {
+      if column > 0 { bytes.push(separator) }
+      field = sim.one_of(
+        families[if Sim.below(rows + 1) == 1 { Sim.below(families.size) } else { family }]
+      )
+      needs_quotes = field.bytes.any(byte => byte == separator or byte is '"' | '\r' | '\n')
+      bytes.extend(
+        if needs_quotes or Sim.below(4) == 3 { "\"{field.replace("\"", "\"\"")}\"" } else { field }
+      )
+    }
+
+    bytes.extend(sim.one_of(["\n", "\n", "\r\n", "\n\n"]))
+  }
+
+  bytes
+}
+
+test "a table of every kind of value, with some damage" (rows: u8, size: u8, damage: u8) {
+  separator: Separator = sim.one_of([',', '\t', '.', '1', 0])
+  var bytes = any_file(rows % 80, separator)
+  for _ in 0..damage % 4 {
+    bytes.insert(Sim.below(bytes.size + 1), sim.one_of([u8('"'), '\n', '\r', separator, 0xc3]))
+  }
+
+  for chunk_size in [1 + size % 7, 1 + 3 * Int(size), bytes.size + 1] {
+    expect_agreement(bytes, Options { separator, has_header: size % 2 == 0, chunk_size })
+  }
+}
+
+// This doesn't rely on the plain version, which could share a misreading with the package.
+test "any texts that are written with quotes are read back" (texts: [(Text, [Piece])], size: u8) {
+  cells = texts.map(((text, pieces)) => "x{text}{bytes_of(pieces).utf8_lossy()}")
+  var file = "cell,number\n"
+  for k, cell in cells { file.add("\"{cell.replace("\"", "\"\"")}\",{k}\n") }
+  last_line = 1 + file.count("\n")
+  file.add("short")
+
+  table = load(file, Options { chunk_size: 1 + Int(size) })
+  expect table.size == cells.size and table.bad_rows.map(bad => bad.line) == [last_line]
+  for k, cell in cells { expect table.record(k) == [:text(cell), :int(k)] }
+}
