@@ -29,12 +29,36 @@ pub type Texts = columns.Texts
 pub type BadRow = rows.BadRow
 pub type Problem = rows.Problem
 pub type BadHeader = passes.BadHeader
+pub type InputChanged = passes.InputChanged
+
+pub type Job = jobs.Job
+pub type Outcome = jobs.Outcome
 
 // Loads a file that's in memory. Bad rows are left out of the records, and listed in `bad_rows`.
 pub fn load(bytes: [u8], options: Options = Options {}) -> Table fails BadHeader {
-  passes.run_passes(bytes.size, options, pass => {
+  load_with(bytes.size, options, pass => {
     parallel.map(pass, job => job.run(bytes[job.start..job.start + job.size]))
   }) catch passes.InputChanged(_) {
     panic("bytes in memory can't change")
   }
+}
+
+// Loads a file of `size` bytes that the caller reads in pieces, so that it's never all in memory.
+// `run_all` is called for each pass. It gives each job its bytes, on any threads and in any order,
+// and returns the outcomes in the order of the jobs.
+//
+//     table = file.fail_if_changed(() => {
+//       quoted_table.load_with(file.size(), options, jobs => cores.map(jobs, job => {
+//         job.run(file.read_exact(job.start, job.size) else fail quoted_table.InputChanged {})
+//       }))
+//     })
+//
+// Careful: each byte is read more than once, and only some changes between reads fail with
+// InputChanged. Others give a wrong table, which is why the sample uses `fail_if_changed`.
+pub fn load_with<E>(
+  size: Size,
+  options: Options,
+  run_all: fn([Job]) -> List<Outcome> fails E,
+) -> Table fails E | BadHeader | InputChanged {
+  passes.run_passes(size, options, run_all)
 }

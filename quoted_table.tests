@@ -1,3 +1,5 @@
+import ./tests/samples { Piece, bytes_of }
+
 // Each example is loaded with every chunk size that makes a difference to it.
 fn loaded(text: Str, options: Options = Options {}) -> Table {
   load(text, Options { ..options, chunk_size: each(1..=text.size + 1) })
@@ -47,3 +49,45 @@ test "a file may have no records" {
 }
 
 expect load("a\n1\n", Options { chunk_size: Int.max_value() }).size == 1
+
+fn run_on(jobs: [Job], bytes: [u8]) -> List<Outcome> {
+  jobs.map(job => job.run(bytes[job.start..job.start + job.size]))
+}
+
+test "jobs may run in any order, and each needs only its own bytes" {
+  text = "a,b\n" + "1,\"x\ny\"\n".repeat(20) + "z\n0.5,w\n"
+  options = Options { chunk_size: 16 }
+  table = load_with(text.size, options, jobs => {
+    expect jobs.all(job => job.size < 32)
+    run_on(jobs.reversed(), text).reversed()
+  })
+
+  expect table == load(text, options)
+}
+
+// Loads `before` until pass number `pass`, and `after` from then on.
+fn load_changing(before: [u8], after: [u8], pass: Int) -> Table {
+  var passes_run = 0
+  load_with(before.size, Options { chunk_size: 4 }, jobs => {
+    passes_run += 1
+    run_on(jobs, if passes_run < pass { before } else { after })
+  })
+}
+
+test "a batch that has changed when it's read again fails the load" {
+  after = each("a\nx\n0.5\n", "a\n\n\n0.5\n")
+  expect load_changing("a\n1\n0.5\n", after, 5) fails InputChanged {}
+}
+
+test "no change to the input causes a panic" (before: [Piece], after: [Piece], pass: u8) {
+  (old_bytes, new_bytes) = (bytes_of(before), bytes_of(after))
+  size = min(old_bytes.size, new_bytes.size)
+  table = load_changing(old_bytes[..size], new_bytes[..size], pass % 6) catch _ { return }
+  for k in 0..table.size { expect table.record(k).size == table.names.size }
+}
+
+type ReadFailed {}
+
+test "a failure to read is passed on" {
+  expect load_with(9, Options {}, _ => fail ReadFailed {}) fails ReadFailed {}
+}

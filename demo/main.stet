@@ -1,0 +1,35 @@
+// Loads the file that's named on the command line, and describes what it holds.
+
+import cores
+import io
+import quoted_table { InputChanged, Options, Table }
+
+const rows_to_show = 5
+
+// Every core reads its own pieces of the file, so only the table has to fit in memory.
+fn load_file(file: io.File, options: Options) -> Table {
+  file.fail_if_changed(() => {
+    quoted_table.load_with(file.size(), options, jobs => cores.map(jobs, job => {
+      job.run(file.read_exact(job.start, job.size) else fail InputChanged {})
+    }))
+  })
+}
+
+fn main() -> u8 {
+  [path] = Env.args() else {
+    Log.line("usage: demo FILE")
+    return 2
+  }
+
+  cores.use_huge_pages()
+  start = Clock.monotonic()
+  table = load_file(io.open("{path}"), Options {})
+  Log.line("loaded in {Clock.monotonic() - start}")
+
+  Console.print("{table.size.with_noun("record", "records")}")
+  for column, name in table.names { Console.print("  {name}: {table.kinds[column]}") }
+  for k in 0..min(table.size, rows_to_show) { Console.print("  {table.record(k)}") }
+  Console.print("{table.bad_rows.size.with_noun("bad row", "bad rows")}")
+  for row in table.bad_rows.first_items(rows_to_show) { Console.print("  {row}") }
+  0
+}
