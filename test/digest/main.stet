@@ -1,0 +1,41 @@
+// For test/large.py: prints a file's column kinds, a checksum of its fields and its bad rows'
+// lines.
+
+import cores
+import crc
+import io
+import quoted_table { InputChanged, Options, Table }
+
+fn checksum(table: Table) -> u32 {
+  var sum: u32 = 0
+  for k in 0..table.size {
+    for value in table.record(k) {
+      field: Text = match value {
+        :missing => ""
+        :bool(flag) => "{flag}"
+        :int(number) => "{number}"
+        :float(number) => "{number}"
+        :text(text) => text
+      }
+
+      sum = crc.crc32(crc.crc32(sum, field), [0])
+    }
+  }
+
+  sum
+}
+
+fn main() {
+  [path, chunk_size] = Env.args() else panic("usage: digest FILE CHUNK_SIZE")
+  options = Options { chunk_size: chunk_size.to_int() else panic("CHUNK_SIZE is a number") }
+  file = io.open("{path}")
+  table = quoted_table.load(file.read_all(), options)
+  from_pieces = quoted_table.load_with(file.size(), options, jobs => cores.map(jobs, job => {
+    job.run(file.read_exact(job.start, job.size) else fail InputChanged {})
+  }))
+
+  if table != from_pieces { panic("`load` and `load_with` disagree") }
+  Console.print(table.kinds.map(kind => "{kind}").join(" "))
+  Console.print("{checksum(table)}")
+  for row in table.bad_rows { Console.print("{row.line}") }
+}

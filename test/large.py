@@ -1,0 +1,86 @@
+#!/usr/bin/env python3
+"""Loads a large file on real threads, and compares every field with Python's csv module.
+
+Stet's own tests run parallel loops in order, so this is where the threads are tested.
+"""
+
+import csv
+import io
+import os
+import random
+import subprocess
+import tempfile
+import zlib
+
+COPIES = 40
+WORDS = ["café", "a,b", "one\ntwo", '"', "1,2,3\r\n4,5,6", "plain", ""]
+
+
+def make_block():
+    """Returns some rows, of which every thousandth is too short."""
+    rng = random.Random(1)
+    out = io.StringIO()
+    writer = csv.writer(out)
+    for n in range(1, 50_001):
+        writer.writerow([n] if n % 1000 == 0 else [
+            rng.randrange(-100, 100),
+            rng.randrange(10 ** rng.randrange(1, 19)),
+            rng.randrange(-10**6, 10**6) / 4,
+            rng.choice(["true", "false", ""]),
+            "".join(rng.choices(WORDS, k=rng.randrange(6))),
+            rng.randrange(1000),
+        ])
+    return out.getvalue()
+
+
+def read_back(text):
+    """Returns what Python finds: the fields as test/digest writes them, and the bad rows' lines."""
+    fields, bad_lines, line = [], [], 0
+    reader = csv.reader(io.StringIO(text, newline="\n"))
+    for row in reader:
+        if len(row) == 6:
+            fields += [field.removesuffix(".0") + "\0" for field in row]
+        else:
+            bad_lines.append(line)
+        line = reader.line_num
+    return "".join(fields).encode(), bad_lines
+
+
+def main():
+    block = make_block()
+    # The last row widens two columns. Its long field is all line breaks, and covers many chunks.
+    last = '40000,1,0.5,true,"' + "1,2,3,4,5,6\n" * 300_000 + '",n/a'
+    csv.field_size_limit(len(last))
+    fields, bad_lines = read_back(block)
+    checksum = 0
+    for part in [fields] * COPIES + [read_back(last)[0]]:
+        checksum = zlib.crc32(part, checksum)
+
+    lines = block.count("\n")
+    expected = ["int32 int64 float bool text text", str(checksum)]
+    expected += [str(2 + copy * lines + line) for copy in range(COPIES) for line in bad_lines]
+
+    with tempfile.TemporaryDirectory() as folder:
+        path, digest, demo = (os.path.join(folder, name) for name in ["large.csv", "digest", "demo"])
+        with open(path, "w", encoding="utf-8", newline="") as file:
+            file.writelines(["a,b,c,d,e,f\n"] + [block] * COPIES + [last])
+
+        subprocess.run(["stet", "build", "test/digest/main.stet", "-o", digest], check=True)
+        for cores, chunk_size in [(4, 1009), (4, 1 << 19), (3, 1 << 24), (1, 1 << 40)]:
+            found = run([digest, path, str(chunk_size)], cores)
+            assert found == expected, f"{cores} cores, chunks of {chunk_size}: {found[:4]}"
+
+        subprocess.run(["stet", "build", "demo/main.stet", "-o", demo], check=True)
+        found = run([demo, path], 4)
+        assert found[0] == f"{COPIES * 49_950 + 1:,} records", found[0]
+        assert [line.split()[1] for line in found[1:7]] == expected[0].split(), found[1:7]
+        assert found[-6] == f"{len(expected) - 2:,} bad rows", found[-6]
+        assert found[-1].startswith(f"  line {expected[6]}: "), found[-1]
+
+
+def run(command, cores):
+    env = dict(os.environ, STET_CORES=str(cores))
+    return subprocess.run(command, env=env, check=True, stdout=subprocess.PIPE).stdout.decode().splitlines()
+
+
+main()
