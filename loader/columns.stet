@@ -1,7 +1,7 @@
 // One column of a span's good rows, stored as its type.
 
 import ./kinds { Fits, Kind }
-import ./literals { parse_bool, parse_float, parse_int }
+import ./quick_literals { bool_at, float_at, int_at }
 import ./quoting { quote }
 import ./rows { Rows }
 
@@ -74,13 +74,13 @@ pub fn read_column(rows: Rows, column: Size, kind: Kind) -> Column? {
   var reader = ColumnReader.new(rows, column)
   values: Values = match kind {
     :empty => if reader.is_empty() { :empty } else { return none }
-    :bool => :bool(try reader.parse(false, parse_bool))
+    :bool => :bool(try reader.parse(false, bool_at))
     :int8 | :int16 | :int32 | :int64 => {
-      numbers = try reader.parse(0, parse_int)
+      numbers = try reader.parse(0, int_at)
       if not fits_of(numbers).has(kind) { return none }
       pack(numbers, kind)
     }
-    :float => :float(try reader.parse(0.0, parse_float))
+    :float => :float(try reader.parse(0.0, float_at))
     :text => :text(reader.texts())
   }
 
@@ -96,13 +96,13 @@ fn ColumnReader.new(rows: Rows, column: Size) -> ColumnReader {
 
 fn ColumnReader.infer(edit self) -> (Values, Fits) {
   if @is_empty() { return (:empty, Fits.no_values()) }
-  if @parse(0, parse_int) is some(numbers) {
+  if @parse(0, int_at) is some(numbers) {
     fits = fits_of(numbers)
     return (pack(numbers, fits.narrowest()), fits)
   }
 
-  if @parse(0.0, parse_float) is some(floats) { return (:float(floats), Fits.text_and(:float)) }
-  if @parse(false, parse_bool) is some(bools) { return (:bool(bools), Fits.text_and(:bool)) }
+  if @parse(0.0, float_at) is some(floats) { return (:float(floats), Fits.text_and(:float)) }
+  if @parse(false, bool_at) is some(bools) { return (:bool(bools), Fits.text_and(:bool)) }
   (:text(@texts()), Fits.text_and(:text))
 }
 
@@ -120,7 +120,11 @@ fn ColumnReader.is_empty(edit self) -> Bool {
   true
 }
 
-fn ColumnReader.parse<T: Plain>(edit self, zero: T, parse_one: fn([u8]) -> T?) -> List<T>? {
+fn ColumnReader.parse<T: Plain>(
+  edit self,
+  zero: T,
+  parse_one: fn([u8], Size, Size) -> T?,
+) -> List<T>? {
   var items = List<T>()
   items.reserve_exact(@rows.count())
   for row in 0..@rows.count() {
@@ -129,7 +133,7 @@ fn ColumnReader.parse<T: Plain>(edit self, zero: T, parse_one: fn([u8]) -> T?) -
       @mark_missing(row)
       items.push(zero)
     } else {
-      items.push(try parse_one(@rows.bytes[start..end]))
+      items.push(try parse_one(@rows.bytes, start, end))
     }
   }
 
