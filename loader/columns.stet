@@ -120,7 +120,7 @@ fn ColumnReader.is_empty(edit self) -> Bool {
   true
 }
 
-fn ColumnReader.parse<T: Plain>(
+simd fn ColumnReader.parse<T: Plain>(
   edit self,
   zero: T,
   parse_one: fn([u8], Size, Size) -> T?,

@@ -1,6 +1,7 @@
 // Finds every field and every misplaced quote in a span, 64 bytes at a time.
 
 import masks
+import cpu/simd512
 import ./blocks { Block, block_size, matching }
 import ./quoting { Separator, State }
 
@@ -21,7 +22,11 @@ pub type Marks {
 }
 
 pub simd fn Marks.of(bytes: [u8], separator: Separator) -> Marks {
+  simd512.enable()
   var marks = Marks {}, at: Size = 0
+
+  // This is room for the fields of most spans. One that's very long is usually a few long fields.
+  marks.starts.reserve(min(bytes.size / 4, 1 << 20))
   while at + block_size <= bytes.size {
     marks.add_block(bytes[at..at + block_size], at, separator)
     at += block_size
@@ -51,7 +56,24 @@ inline fn Marks.add_block(edit self, bytes: [u8], offset: Size, separator: Separ
 
   fields = @starts.size - 1
   each_bit(row_ends, bit => @row_ends.push(fields + (field_ends <<% (63 - bit)).count_ones()))
-  each_bit(field_ends, bit => @starts.push(offset + bit + 1))
+  push_offsets(edit @starts, field_ends, offset + 1)
+}
+
+// Writes eight at a time and then drops the extra ones, since a loop that ran once for each bit
+// would mispredict its end in nearly every block.
+inline fn push_offsets(edit offsets: List<Size>, mask: u64, base: Size) {
+  size = offsets.size + mask.count_ones()
+  var left = mask, eight: [Size; 8] = [0; 8]
+  while left != 0 {
+    for k in 0..8 {
+      eight[k] = base + left.trailing_zeros()
+      left &= left -% 1
+    }
+
+    offsets.extend(eight)
+  }
+
+  offsets.truncate(size)
 }
 
 inline fn each_bit(mask: u64, visit: fn(Int)) {
