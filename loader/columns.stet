@@ -5,6 +5,8 @@ import ./quick_literals { bool_at, float_at, int_at }
 import ./quoting { quote }
 import ./rows { Rows }
 
+const short_text = 32
+
 // One field. An empty field is `missing`, whether or not it's quoted.
 pub type Value = missing | bool(Bool) | int(Int) | float(F64) | text(Str)
 
@@ -140,28 +142,50 @@ simd fn ColumnReader.parse<T: Plain>(
   items
 }
 
-fn ColumnReader.texts(edit self) -> Texts {
-  var joined = List<u8>(), bounds: List<Size> = [0]
-  bounds.reserve_exact(@rows.count())
+simd fn ColumnReader.texts(edit self) -> Texts {
+  var bounds = List<Size>.filled(@rows.count() + 1, 0), starts = List<Size>.filled(@rows.count(), 0)
+  var size: Size = 0
   for row in 0..@rows.count() {
     (start, end) = @rows.field(row, @column)
     if start == end { @mark_missing(row) }
-    add_unescaped(edit joined, @rows.bytes[start..end])
-    bounds.push(joined.size)
+    size += end - start
+    (starts[row], bounds[row + 1]) = (start, size)
   }
 
-  joined.shrink_to_fit()
+  var joined = List.filled(size + short_text, u8(0))
+  for row, start in starts {
+    (at, length) = (bounds[row], bounds[row + 1] - bounds[row])
+
+    // A copy of a fixed size needs no call. The next text overwrites whatever is extra.
+    if length <= short_text and start + short_text <= @rows.bytes.size {
+      joined[at..at + short_text].copy_from(@rows.bytes[start..start + short_text])
+    } else {
+      joined[at..at + length].copy_from(@rows.bytes[start..start + length])
+    }
+  }
+
+  joined.truncate(size)
+  undouble_quotes(edit joined, edit bounds)
   Texts { joined: joined.into_text() else panic("a good row is valid UTF-8"), bounds }
 }
 
-fn add_unescaped(edit out: List<u8>, field: [u8]) {
-  var rest = field
-  while rest.find(quote) is some(at) {
-    out.extend(rest[..at + 1])
-    rest = rest[at + 2..]
+// Drops the second quote of each pair, and moves the bounds to match.
+fn undouble_quotes(edit joined: List<u8>, edit bounds: [Size]) {
+  var next = joined.find_or_end(quote), dropped: Size = 0
+  if next == joined.size { return }
+
+  for edit bound in bounds {
+    while next < bound {
+      from = next + 2
+      next = from + joined[from..].find_or_end(quote)
+      dropped += 1
+      joined.copy_items(from, from - dropped, min(next + 1, joined.size) - from)
+    }
+
+    bound -= dropped
   }
 
-  out.extend(rest)
+  joined.truncate(joined.size - dropped)
 }
 
 // The range starts at 0, which stands for missing values and fits every kind of number.

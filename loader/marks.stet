@@ -1,7 +1,6 @@
 // Finds every field and every misplaced quote in a span, 64 bytes at a time.
 
 import masks
-import cpu/simd512
 import ./blocks { Block, block_size, matching }
 import ./quoting { Separator, State }
 
@@ -22,7 +21,6 @@ pub type Marks {
 }
 
 pub simd fn Marks.of(bytes: [u8], separator: Separator) -> Marks {
-  simd512.enable()
   var marks = Marks {}, at: Size = 0
 
   // This is room for the fields of most spans. One that's very long is usually a few long fields.
