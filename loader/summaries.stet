@@ -1,6 +1,6 @@
 // The first pass: reads a chunk in every state that it might start in.
 
-import ./blocks { Block, block_size }
+import ./blocks { Block, Quoting, block_size }
 import ./quoting { Boundary, Reading, Separator, State, line_count, read_from }
 
 pub data Summary { may_open: Reading, bare: Reading, quoted: Reading }
@@ -43,9 +43,21 @@ simd fn summarize_blocks(bytes: [u8], separator: Separator) -> Summary {
     block = Block.at(bytes, at, separator)
     at += block_size
     lines += block.line_feeds.count_ones()
-    may_open.add(block, at)
-    bare.add(block, at)
-    quoted.add(block, at)
+
+    // Guesses that reach the same state stay together, and all three usually have by the first
+    // quoted field.
+    quoting = block.quoting(may_open.state)
+    bare.add(
+      block,
+      if bare.state == may_open.state { quoting } else { block.quoting(bare.state) },
+      at,
+    )
+    quoted.add(
+      block,
+      if quoted.state == may_open.state { quoting } else { block.quoting(quoted.state) },
+      at,
+    )
+    may_open.add(block, quoting, at)
   }
 
   Summary {
@@ -58,8 +70,7 @@ simd fn summarize_blocks(bytes: [u8], separator: Separator) -> Summary {
 // The part of a Reading that depends on the starting state.
 type Guess { state: State, rows: Size = 0, last_row_end: Size = 0 }
 
-inline fn Guess.add(edit self, block: Block, block_end: Size) {
-  quoting = block.quoting(@state)
+inline fn Guess.add(edit self, block: Block, quoting: Quoting, block_end: Size) {
   row_ends = block.line_feeds & ~quoting.inside
   @state = quoting.state
   @rows += row_ends.count_ones()
