@@ -23,14 +23,16 @@ pub fn find_first_row(bytes: [u8], origin: Boundary, separator: Separator) -> Fi
     if reading.boundary == start and at + 1 < bytes.size { continue }
 
     next = Boundary { ..reading.boundary, offset: reading.size }
-    rows = Rows.of(bytes[start.offset - origin.offset..=at], start, Shape { separator, width })
-    if rows.bad is [bad] { return FirstRow { next, width, names: [], bad } }
-    if rows.count() == 1 {
-      names = List.filled_by(width, column => name_in(rows, column))
-      return FirstRow { next, width, names, bad: none }
+    row = bytes[start.offset - origin.offset..=at]
+    if row is ['\n'] | ['\r'] | ['\r', '\n'] {
+      start = next
+      continue
     }
 
-    start = next
+    rows = Rows.of(row, start, Shape { separator, width })
+    if rows.bad is [bad] { return FirstRow { next, width, names: [], bad } }
+    names = List.filled_by(width, column => name_in(rows, column))
+    return FirstRow { next, width, names, bad: none }
   }
 
   none

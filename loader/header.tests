@@ -14,4 +14,4 @@ test "a bad first row still has a width" {
   expect row.width == 2 and row.bad?.line == 2 and row.bad?.problem == :stray_quote
 }
 
-expect first_row(each("", "\n", "\r\n\n")) is none
+expect first_row(each("", "\n", "\r\n\n", "\n\r")) is none
