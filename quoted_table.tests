@@ -91,3 +91,10 @@ type ReadFailed {}
 test "a failure to read is passed on" {
   expect load_with(9, Options {}, _ => fail ReadFailed {}) fails ReadFailed {}
 }
+
+test "a wide file's batches have several rows, however small its chunks are" {
+  row = "1,".repeat(127) + "\"a\nb\"\n"
+  table = load(row.repeat(11) + "short", Options { chunk_size: 100 })
+  expect table.batches.map(batch => batch.size) == [4, 4, 2]
+  expect table.value(9, 127) == :text("a\nb") and table.bad_rows.map(bad => bad.line) == [23]
+}

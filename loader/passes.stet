@@ -5,7 +5,7 @@ import ./jobs { Finding, Job, Outcome, Parsed, Retype, byte_order_mark, findings
 import ./kinds { Fits, narrowest_for_all }
 import ./quoting { Separator }
 import ./rows { BadRow, Shape }
-import ./spans { Span, find_spans }
+import ./spans { Span, find_spans, join_short_spans }
 import ./summaries { Summary }
 import ./tables { Batch, Table }
 
@@ -44,10 +44,14 @@ pub fn run_passes<E>(
   }
 
   shape = Shape { separator: options.separator, width: first.width }
-  batch_spans = fill(edit table, spans, shape, run)
+  batch_spans = fill(edit table, join_short_spans(spans, min_batch_rows(shape.width)), shape, run)
   widen(edit table, batch_spans, shape, run)
   table
 }
+
+// Each column of a batch costs about 150 bytes besides its values, and a chunk of a very wide file
+// holds only a few rows. Narrow files keep a batch for each chunk.
+fn min_batch_rows(width: Size) -> Size { min(width / 32, 256) }
 
 // Cuts the file into chunks, and returns the spans of whole rows that they own.
 fn scan<E>(size: Size, options: Options, run: fn([Job]) -> List<Outcome> fails E) -> List<Span> {

@@ -23,6 +23,20 @@ pub fn find_spans(summaries: [Summary], origin: Size) -> List<Span> {
   spans
 }
 
+// Joins neighboring spans until each but the last has at least `min_rows` rows.
+pub fn join_short_spans(spans: [Span], min_rows: Size) -> List<Span> {
+  var joined = List<Span>()
+  for span in spans {
+    if edit joined.last() is some(last) and span.start.rows - last.start.rows < min_rows {
+      last.end = span.end
+    } else {
+      joined.push(span)
+    }
+  }
+
+  joined
+}
+
 // Returns the reading at the start of each chunk, and then the one at the end of the last.
 fn settle(summaries: [Summary]) -> List<Reading> {
   claim result.size == summaries.size + 1 and result[0] == Reading { state: :may_open }
