@@ -22,6 +22,8 @@ SPEC.md is a short brief, so these were decided here. The owner may want other a
   the header, blank lines and bad rows, as a spreadsheet does.
 - A row with several problems is reported once. An unclosed quote comes first, then the earliest
   misplaced quote or CR, then the number of fields, and then UTF-8.
+- A CR that is the last byte of the file ends its row, as CR LF would.
 - Spaces belong to their field, so ` 5` is text.
 - With no header, the first row that isn't blank sets the number of columns, even if it's bad.
 - A file with nothing but blank lines gives a table with no columns.
+- Column names may be empty or repeated.

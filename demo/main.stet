@@ -2,7 +2,8 @@
 
 import cores
 import io
-import quoted_table { InputChanged, Options, Table }
+import json
+import quoted_table { InputChanged, Options, Table, Value }
 
 const rows_to_show = 5
 
@@ -13,6 +14,14 @@ fn load_file(file: io.File, options: Options) -> Table {
       job.run(file.read_exact(job.start, job.size) else fail InputChanged {})
     }))
   })
+}
+
+fn show(value: Value) -> Text {
+  match value {
+    :missing => "missing"
+    :text(text) => json.encode<Text>(text)
+    :bool(_) | :int(_) | :float(_) => "{value}"
+  }
 }
 
 fn main() -> u8 {
@@ -28,7 +37,10 @@ fn main() -> u8 {
 
   Console.print("{table.size.with_noun("record", "records")}")
   for column, name in table.names { Console.print("  {name}: {table.kinds[column]}") }
-  for k in 0..min(table.size, rows_to_show) { Console.print("  {table.record(k)}") }
+  for k in 0..min(table.size, rows_to_show) {
+    Console.print("  {table.record(k).map(show).join(", ")}")
+  }
+
   Console.print("{table.bad_rows.size.with_noun("bad row", "bad rows")}")
   for row in table.bad_rows.first_items(rows_to_show) { Console.print("  {row}") }
   0

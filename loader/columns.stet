@@ -10,6 +10,18 @@ const short_text = 32
 // One field. An empty field is `missing`, whether or not it's quoted.
 pub type Value = missing | bool(Bool) | int(Int) | float(F64) | text(Str)
 
+Value is Shown {
+  fn text(self) -> Text {
+    match self {
+      :missing => ""
+      :bool(flag) => "{flag}"
+      :int(number) => "{number}"
+      :float(number) => "{number}"
+      :text(text) => text
+    }
+  }
+}
+
 // Each list has an item for every row. A missing value's is false, 0 or "".
 pub type Values =
   | empty

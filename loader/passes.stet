@@ -19,14 +19,14 @@ pub data Options {
 pub data BadHeader { row: BadRow }
 
 BadHeader is Shown {
-  fn text(self) -> Text { "the header is bad, at {@row}" }
+  fn text(self) -> LogLine { "the header is bad, at {@row}" }
 }
 
 // A stretch of the file wasn't the same when it was read again.
 pub data InputChanged {}
 
 InputChanged is Shown {
-  fn text(self) -> Text { "the input changed while it was being loaded" }
+  fn text(self) -> LogLine { "the input changed while it was being loaded" }
 }
 
 pub fn run_passes<E>(

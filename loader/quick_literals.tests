@@ -36,3 +36,5 @@ test "a field with any one byte changed" {
 test "an ordinary decimal takes the quick way" {
   expect short_decimal("0123456789abcdef-1234.5625,,,,,,,,", 16, 26) == -1234.5625
 }
+
+test "a decimal that's out of a float's range" { expect_same_as_plain(each("1e999", "1e-999")) }

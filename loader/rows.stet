@@ -18,8 +18,8 @@ pub type Problem =
 pub data BadRow { line: Size, row: Size, start: Size, end: Size, problem: Problem }
 
 BadRow is Shown {
-  fn text(self) -> Text {
-    reason: Text = match @problem {
+  fn text(self) -> LogLine {
+    reason: LogLine = match @problem {
       :unclosed_quote => "a quote is never closed"
       :stray_quote => "there's a quote in an unquoted field"
       :text_after_quote => "there's text after a closing quote"

@@ -9,17 +9,7 @@ import quoted_table { InputChanged, Options, Table }
 fn checksum(table: Table) -> u32 {
   var sum: u32 = 0
   for k in 0..table.size {
-    for value in table.record(k) {
-      field: Text = match value {
-        :missing => ""
-        :bool(flag) => "{flag}"
-        :int(number) => "{number}"
-        :float(number) => "{number}"
-        :text(text) => text
-      }
-
-      sum = crc.crc32(crc.crc32(sum, field), [0])
-    }
+    for value in table.record(k) { sum = crc.crc32(sum, "{value}\0") }
   }
 
   sum
