@@ -52,12 +52,7 @@ pub fn read_from(start: State, bytes: [u8], separator: Separator) -> Reading {
   claim result.is_of(start, bytes, separator)
 
   var reading = Reading { state: start }
-  for at, byte in bytes {
-    invariant reading.is_of(start, bytes[..at], separator)
-
-    prove bytes[..at + 1][..at] == bytes[..at]
-    reading = reading.after(byte, separator)
-  }
+  for byte in bytes { reading = reading.after(byte, separator) }
 
   reading
 }

@@ -70,10 +70,7 @@ proof fn cutting_changes_nothing(start: State, front: [u8], back: [u8], separato
       front.size + last_row_end(middle, back, separator)
     }
 
-  if back.is_empty() {
-    prove front + back == front
-  } else {
+  if not back.is_empty() {
     cutting_changes_nothing(start, front, back[..back.size - 1], separator)
-    prove (front + back)[..front.size + back.size - 1] == front + back[..back.size - 1]
   }
 }

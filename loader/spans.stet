@@ -43,12 +43,7 @@ fn settle(summaries: [Summary]) -> List<Reading> {
   claim every k in 0..summaries.size { result[k + 1] == read_past(result[k], summaries[k]) }
 
   var readings: List<Reading> = [Reading { state: :may_open }]
-  for k, summary in summaries {
-    invariant readings.size == k + 1 and readings[0] == Reading { state: :may_open }
-    invariant every i in 0..k { readings[i + 1] == read_past(readings[i], summaries[i]) }
-
-    readings.push(read_past(readings[k], summary))
-  }
+  for k, summary in summaries { readings.push(read_past(readings[k], summary)) }
 
   readings
 }
