@@ -1,0 +1,60 @@
+// Times a load, and then one pass through every column. It prints a total for each column, so that
+// two builds can be compared.
+
+import cores
+import io
+import quoted_table { Column, InputChanged, Options, Table }
+
+fn load_in_pieces(file: io.File) -> Table {
+  file.fail_if_changed(() => {
+    quoted_table.load_with(file.size(), Options {}, jobs => cores.map(jobs, job => {
+      job.run(file.read_exact(job.start, job.size) else fail InputChanged {})
+    }))
+  })
+}
+
+fn total_of(column: Column) -> u64 {
+  var total: u64 = 0
+  match column.values {
+    :empty => {}
+    :bool(items) => for item in items { total +%= u64(Int(item)) }
+    :int8(items) => for item in items { total +%= u64.wrap(item) }
+    :int16(items) => for item in items { total +%= u64.wrap(item) }
+    :int32(items) => for item in items { total +%= u64.wrap(item) }
+    :int64(items) => for item in items { total +%= u64.wrap(item) }
+    :float(items) => for item in items { total +%= item.bits() }
+    :text(texts) => for row in 0..column.size {
+      text = texts.at(row)
+      total +%= u64(text.size) + (text.bytes.last() else 0)
+    }
+  }
+
+  total
+}
+
+fn report(table: Table, start: MonotonicTime) {
+  loaded = Clock.monotonic()
+  var totals = List.filled(table.names.size, u64(0))
+  for batch in table.batches {
+    for k, column in batch.columns { totals[k] +%= total_of(column) }
+  }
+
+  Log.line("load {(loaded - start).ms()} ms, columns {(Clock.monotonic() - loaded).ms()} ms")
+  Console.print(
+    "{table.size} records, and bad rows on lines adding up to {table.bad_rows.sum(row => row.line)}"
+  )
+  for k, name in table.names { Console.print("{name}: {table.kinds[k]} {totals[k]}") }
+}
+
+fn main() {
+  [source, path] = Env.args() else panic("usage: load pieces|memory FILE")
+  cores.use_huge_pages()
+  if "{source}" == "memory" {
+    bytes = io.read("{path}")
+    start = Clock.monotonic()
+    report(quoted_table.load(bytes), start)
+  } else {
+    start = Clock.monotonic()
+    report(load_in_pieces(io.open("{path}")), start)
+  }
+}
