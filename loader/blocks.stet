@@ -1,15 +1,33 @@
 // Applies the quoting rule to 64 bytes at once. Each mask has a bit for each byte, lowest first.
 
+import hint
 import masks
+import cpu/simd
 import ./quoting { Separator, State, quote }
 
 pub const block_size = 64
 
+// How far ahead of itself a loop over blocks asks for bytes. The processor's own prefetching stops
+// at the end of each page.
+pub const prefetch_distance = 4096
+
 pub data Block { quotes: u64, separators: u64, line_feeds: u64 }
 
-// `inside` marks opening quotes and the text after them, but not closing quotes. `strays` marks the
-// quotes in unquoted fields. `state` is the state after the block.
-pub data Quoting { inside: u64, strays: u64, state: State }
+// A State, in the form that the next block uses. `inside` is all ones in quotes, and otherwise 0.
+// `may_open` is 1 if the last byte was a quote that counts, a separator or a line feed.
+pub data Carry { inside: u64, may_open: u64 }
+
+pub inline fn Carry.of(state: State) -> Carry {
+  Carry { inside: u64(0) -% u64(Int(state is :quoted)), may_open: u64(Int(state is :may_open)) }
+}
+
+pub inline fn Carry.state(self) -> State {
+  if @inside != 0 { :quoted } else if @may_open != 0 { :may_open } else { :bare }
+}
+
+// `inside` marks opening quotes and the text after them, but not closing quotes. `quotes` leaves
+// out the strays, which are in unquoted fields. `carry` is the state after the block.
+pub data Quoting { inside: u64, quotes: u64, carry: Carry }
 
 pub inline fn matching(bytes: [u8], at: Size, wanted: u8) -> u64 {
   require at + block_size <= bytes.size
@@ -29,37 +47,21 @@ pub inline fn Block.at(bytes: [u8], at: Size, separator: Separator) -> Block {
 
 // Supposes that the quotes open and close by turns, which is right unless one is a stray. The first
 // stray is found correctly even so, and so each pass sets one aside and tries again.
-pub inline fn Block.quoting(self, start: State) -> Quoting {
-  carried = u64(0) -% u64(Int(start is :quoted))
+pub inline fn Block.quoting(self, start: Carry) -> Quoting {
   var quotes = @quotes
   loop {
-    inside = running_parity(quotes) ^ carried
+    inside = running_parity(quotes) ^ start.inside
     breaks = quotes | @separators | @line_feeds
-    may_open = (breaks <<% 1) | u64(Int(start is :may_open))
-    strays = quotes & inside & ~may_open
+    strays = quotes & inside & ~((breaks <<% 1) | start.may_open)
     if strays == 0 {
-      state: State = if inside >> 63 != 0 {
-        :quoted
-      } else if breaks >> 63 != 0 {
-        :may_open
-      } else {
-        :bare
-      }
-
-      return Quoting { inside, strays: @quotes ^ quotes, state }
+      carry = Carry { inside: u64.wrap(Int.wrap(inside) >> 63), may_open: breaks >> 63 }
+      return Quoting { inside, quotes, carry }
     }
 
+    hint.cold_path()
     quotes ^= strays & (u64(0) -% strays)
   }
 }
 
 // Sets each bit that has an odd number of set bits at or below it.
-inline fn running_parity(mask: u64) -> u64 {
-  var parity = mask
-  parity ^= parity <<% 1
-  parity ^= parity <<% 2
-  parity ^= parity <<% 4
-  parity ^= parity <<% 8
-  parity ^= parity <<% 16
-  parity ^ (parity <<% 32)
-}
+inline fn running_parity(mask: u64) -> u64 { simd.clmul_ll([mask, 0], [u64.max_value(), 0])[0] }

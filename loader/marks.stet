@@ -1,7 +1,7 @@
 // Finds every field and every misplaced quote in a span, 64 bytes at a time.
 
 import masks
-import ./blocks { Block, block_size, matching }
+import ./blocks { Block, Carry, block_size, matching }
 import ./quoting { Separator, State }
 
 // The span is read as if line feeds followed it, so its last row needs no ending of its own.
@@ -40,17 +40,20 @@ inline fn Marks.add_block(edit self, bytes: [u8], offset: Size, separator: Separ
   require bytes.size == block_size
 
   block = Block.at(bytes, 0, separator)
-  quoting = block.quoting(@state)
+  quoting = block.quoting(Carry.of(@state))
   outside = ~quoting.inside
   field_ends = (block.separators | block.line_feeds) & outside
   row_ends = block.line_feeds & outside
-  closes = block.quotes & outside & ~quoting.strays
+  closes = quoting.quotes & outside
   returns = matching(bytes, 0, '\r') & outside
 
   after_close = ((closes <<% 1) | @closed) & ~(block.quotes | field_ends | returns)
   after_return = ((returns <<% 1) | @returned) & ~row_ends
-  each_bit(quoting.strays | after_close | after_return, bit => @flaws.push(offset + bit))
-  (@state, @closed, @returned) = (quoting.state, closes >> 63, returns >> 63)
+  each_bit(
+    (block.quotes ^ quoting.quotes) | after_close | after_return,
+    bit => @flaws.push(offset + bit),
+  )
+  (@state, @closed, @returned) = (quoting.carry.state(), closes >> 63, returns >> 63)
 
   fields = @starts.size - 1
   each_bit(row_ends, bit => @row_ends.push(fields + (field_ends <<% (63 - bit)).count_ones()))

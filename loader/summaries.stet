@@ -1,7 +1,8 @@
 // The first pass: reads a chunk in every state that it might start in.
 
-import ./blocks { Block, Quoting, block_size }
-import ./quoting { Boundary, Reading, Separator, State, line_count, read_from }
+import cpu/simd512
+import ./blocks { Block, Carry, block_size, matching, prefetch_distance }
+import ./quoting { Boundary, Reading, Separator, State, line_count, quote, read_from }
 
 pub data Summary { may_open: Reading, bare: Reading, quoted: Reading }
 
@@ -37,51 +38,100 @@ pub fn summarize(chunk: [u8], separator: Separator) -> Summary {
 }
 
 simd fn summarize_blocks(bytes: [u8], separator: Separator) -> Summary {
-  var may_open = Guess { state: :may_open }, bare = Guess { state: :bare }
-  var quoted = Guess { state: :quoted }, lines: Size = 0, at: Size = 0
-  while at + block_size <= bytes.size {
+  simd512.enable()
+  var guesses = [Guess.of(:may_open), Guess.of(:bare), Guess.of(:quoted)]
+  var lines: Size = 0, at: Size = 0
+
+  // Guesses that reach the same state stay together. All three usually have by the end of the first
+  // quoted field, and from there one reading serves them all.
+  while at + block_size <= bytes.size and not have_met(guesses) {
     block = Block.at(bytes, at, separator)
     at += block_size
     lines += block.line_feeds.count_ones()
+    for k in 0..3 { guesses[k].add(block, at) }
+    if block.quotes != 0 { continue }
 
-    // Guesses that reach the same state stay together, and all three usually have by the first
-    // quoted field.
-    quoting = block.quoting(may_open.state)
-    bare.add(
-      block,
-      if bare.state == may_open.state { quoting } else { block.quoting(bare.state) },
-      at,
-    )
-    quoted.add(
-      block,
-      if quoted.state == may_open.state { quoting } else { block.quoting(quoted.state) },
-      at,
-    )
-    may_open.add(block, quoting, at)
+    run = unquoted_run(bytes[at..], separator)
+    for k in 0..3 {
+      if guesses[k].carry.inside == 0 and run.size > 0 { guesses[k].join(run.outside, at) }
+    }
+
+    at += run.size
+    lines += run.outside.rows
+  }
+
+  var shared = Guess { carry: guesses[0].carry }
+  have_rest = at + block_size <= bytes.size
+  while at + block_size <= bytes.size {
+    bytes.prefetch(at + prefetch_distance)
+    block = Block.at(bytes, at, separator)
+    at += block_size
+    lines += block.line_feeds.count_ones()
+    shared.add(block, at)
+  }
+
+  for k in 0..3 {
+    if have_rest { guesses[k].join(shared, 0) }
   }
 
   Summary {
-    may_open: may_open.reading(bytes, lines),
-    bare: bare.reading(bytes, lines),
-    quoted: quoted.reading(bytes, lines),
+    may_open: guesses[0].reading(bytes, lines),
+    bare: guesses[1].reading(bytes, lines),
+    quoted: guesses[2].reading(bytes, lines),
   }
 }
 
 // The part of a Reading that depends on the starting state.
-type Guess { state: State, rows: Size = 0, last_row_end: Size = 0 }
+type Guess { carry: Carry, rows: Size = 0, last_row_end: Size = 0 }
 
-inline fn Guess.add(edit self, block: Block, quoting: Quoting, block_end: Size) {
-  row_ends = block.line_feeds & ~quoting.inside
-  @state = quoting.state
+inline fn Guess.of(state: State) -> Guess { Guess { carry: Carry.of(state) } }
+
+inline fn have_met(guesses: [Guess; 3]) -> Bool {
+  state = guesses[0].carry.state()
+  guesses[1].carry.state() == state and guesses[2].carry.state() == state
+}
+
+inline fn Guess.add(edit self, block: Block, block_end: Size) {
+  quoting = block.quoting(@carry)
+  @carry = quoting.carry
+  @add_row_ends(block.line_feeds & ~quoting.inside, block_end)
+}
+
+inline fn Guess.add_row_ends(edit self, row_ends: u64, block_end: Size) {
   @rows += row_ends.count_ones()
   @last_row_end = if row_ends == 0 { @last_row_end } else { block_end - row_ends.leading_zeros() }
+}
+
+// Continues with `later`, whose offsets count from `origin`.
+inline fn Guess.join(edit self, later: Guess, origin: Size) {
+  @carry = later.carry
+  @rows += later.rows
+  if later.rows > 0 { @last_row_end = origin + later.last_row_end }
 }
 
 inline fn Guess.reading(self, bytes: [u8], lines: Size) -> Reading {
   // It's quicker to count back from the end, since the last row usually ends near it.
   lines_before = if @rows == 0 { 0 } else { lines - count_lines(bytes[@last_row_end..]) }
   boundary = Boundary { offset: @last_row_end, lines: lines_before, rows: @rows }
-  Reading { state: @state, size: bytes.size, lines, boundary }
+  Reading { state: @carry.state(), size: bytes.size, lines, boundary }
+}
+
+// Blocks with no quotes. A guess that's inside quotes stays there, and the others find `outside`.
+type UnquotedRun { size: Size, outside: Guess }
+
+inline fn unquoted_run(bytes: [u8], separator: Separator) -> UnquotedRun {
+  var outside = Guess.of(:bare), size: Size = 0
+  while size + block_size <= bytes.size and matching(bytes, size, quote) == 0 {
+    bytes.prefetch(size + prefetch_distance)
+    outside.add_row_ends(matching(bytes, size, '\n'), size + block_size)
+    size += block_size
+  }
+
+  if size > 0 {
+    outside.carry = Carry.of(State.bare.after(bytes[size - 1], separator))
+  }
+
+  UnquotedRun { size, outside }
 }
 
 pub simd fn count_lines(bytes: [u8]) -> Size {

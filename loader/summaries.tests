@@ -21,3 +21,9 @@ test "every four bytes are read rightly across the edge of a block" {
     }
   }
 }
+
+test "a run of blocks with no quotes is read rightly, whatever comes before and after it" {
+  run = "ab,c\n".repeat(40)[..each(0, 64, 128)] + "a".repeat(63) + each("a", ",", "\n")
+  chunk = each("", "\"", "a\"").pad_end(64, 'a') + run + each("", "\"\n\"\n").repeat(32)
+  expect summarize(chunk, ',') == plain_summarize(chunk, ',')
+}
