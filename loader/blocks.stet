@@ -21,6 +21,10 @@ pub inline fn Carry.of(state: State) -> Carry {
   Carry { inside: u64(0) -% u64(Int(state is :quoted)), may_open: u64(Int(state is :may_open)) }
 }
 
+pub inline fn Carry.after(inside: u64, breaks: u64) -> Carry {
+  Carry { inside: u64.wrap(Int.wrap(inside) >> 63), may_open: breaks >> 63 }
+}
+
 pub inline fn Carry.state(self) -> State {
   if @inside != 0 { :quoted } else if @may_open != 0 { :may_open } else { :bare }
 }
@@ -54,8 +58,7 @@ pub inline fn Block.quoting(self, start: Carry) -> Quoting {
     breaks = quotes | @separators | @line_feeds
     strays = quotes & inside & ~((breaks <<% 1) | start.may_open)
     if strays == 0 {
-      carry = Carry { inside: u64.wrap(Int.wrap(inside) >> 63), may_open: breaks >> 63 }
-      return Quoting { inside, quotes, carry }
+      return Quoting { inside, quotes, carry: Carry.after(inside, breaks) }
     }
 
     hint.cold_path()
@@ -64,4 +67,4 @@ pub inline fn Block.quoting(self, start: Carry) -> Quoting {
 }
 
 // Sets each bit that has an odd number of set bits at or below it.
-inline fn running_parity(mask: u64) -> u64 { simd.clmul_ll([mask, 0], [u64.max_value(), 0])[0] }
+pub inline fn running_parity(mask: u64) -> u64 { simd.clmul_ll([mask, 0], [u64.max_value(), 0])[0] }

@@ -2,7 +2,6 @@
 
 import ./kinds { Fits, Kind }
 import ./quick_literals { bool_at, float_at, int_at }
-import ./quoting { quote }
 import ./rows { Rows }
 
 const short_text = 32
@@ -147,7 +146,7 @@ simd fn ColumnReader.parse<T: Plain>(
       @mark_missing(row)
       items.push(zero)
     } else {
-      items.push(try parse_one(@rows.bytes, start, end))
+      items.push(try parse_one(@rows.text, start, end))
     }
   }
 
@@ -169,35 +168,15 @@ simd fn ColumnReader.texts(edit self) -> Texts {
     (at, length) = (bounds[row], bounds[row + 1] - bounds[row])
 
     // A copy of a fixed size needs no call. The next text overwrites whatever is extra.
-    if length <= short_text and start + short_text <= @rows.bytes.size {
-      joined[at..at + short_text].copy_from(@rows.bytes[start..start + short_text])
+    if length <= short_text {
+      joined[at..at + short_text].copy_from(@rows.text[start..start + short_text])
     } else {
-      joined[at..at + length].copy_from(@rows.bytes[start..start + length])
+      joined[at..at + length].copy_from(@rows.text[start..start + length])
     }
   }
 
   joined.truncate(size)
-  undouble_quotes(edit joined, edit bounds)
   Texts { joined: joined.into_text() else panic("a good row is valid UTF-8"), bounds }
-}
-
-// Drops the second quote of each pair, and moves the bounds to match.
-fn undouble_quotes(edit joined: List<u8>, edit bounds: [Size]) {
-  var next = joined.find_or_end(quote), dropped: Size = 0
-  if next == joined.size { return }
-
-  for edit bound in bounds {
-    while next < bound {
-      from = next + 2
-      next = from + joined[from..].find_or_end(quote)
-      dropped += 1
-      joined.copy_items(from, from - dropped, min(next + 1, joined.size) - from)
-    }
-
-    bound -= dropped
-  }
-
-  joined.truncate(joined.size - dropped)
 }
 
 // The range starts at 0, which stands for missing values and fits every kind of number.

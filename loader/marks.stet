@@ -1,86 +1,182 @@
-// Finds every field and every misplaced quote in a span, 64 bytes at a time.
+// Takes the quoting off a span, and finds its fields and misplaced quotes, 64 bytes at a time.
 
-import masks
-import ./blocks { Block, Carry, block_size, matching }
+import hint
+import cpu/filters
+import cpu/simd
+import cpu/simd512
+import ./blocks { Carry, block_size }
+import ./strips { BlockCount, Strip, strip_blocks, strip_size }
+import ./vectors { each_bit, lane_mask, lanes }
 import ./quoting { Separator, State }
 
-// The span is read as if line feeds followed it, so its last row needs no ending of its own.
-// - `starts`: field `i` runs from `starts[i]` to its separator or line feed at `starts[i + 1] - 1`.
-// - `row_ends`: for each row, the number of fields up to its end.
-// - `flaws`: the offset of each stray quote, each byte that can't follow a closing quote, and each
-//   byte but LF that follows a CR outside quotes.
+pub type Offset = Size
+
+// How many bytes can be read from the start of any field, however short it is.
+pub const overread = 128
+
+// `fields` is the number of fields up to the row's end. `line_feed` is an offset in the span.
+pub data RowEnd { fields: Offset, line_feed: Offset }
+
+// The span is read as if a line feed followed it, so its last row needs no ending of its own.
+// - `text`: the span without the quotes around fields, the second quote of each pair, and the CRs
+//   outside quotes. It ends with `overread` spare bytes.
+// - `starts`: field `i` is `text[starts[i]..starts[i + 1] - 1]`.
+// - `flaws`: the offset in the span of each stray quote, each byte that can't follow a closing
+//   quote, and each byte but LF that follows a CR outside quotes.
 // - `state`: it's `quoted` if the last row has a quote that's never closed. That row has no end.
-pub type Marks {
-  pub readonly starts: List<Size> = [0],
-  pub readonly row_ends: List<Size> = [],
-  pub readonly flaws: List<Size> = [],
-  pub readonly state: State = :may_open,
-  // These are 1 if the last block ended with a closing quote, or with a CR outside quotes.
-  closed: u64 = 0,
-  returned: u64 = 0,
+pub data Marks {
+  text: List<u8>,
+  starts: List<Offset>,
+  row_ends: List<RowEnd>,
+  flaws: List<Size>,
+  state: State,
 }
 
-pub simd fn Marks.of(bytes: [u8], separator: Separator) -> Marks {
-  var marks = Marks {}, at: Size = 0
+pub fn Marks.of(bytes: [u8], separator: Separator) -> Marks {
+  var marks = Marks { text: [], starts: [0], row_ends: [], flaws: [], state: :may_open }
+  marks.text.reserve_exact(bytes.size + block_size + overread)
 
   // This is room for the fields of most spans. One that's very long is usually a few long fields.
   marks.starts.reserve(min(bytes.size / 4, 1 << 20))
-  while at + block_size <= bytes.size {
-    marks.add_block(bytes[at..at + block_size], at, separator)
-    at += block_size
+  marks.row_ends.reserve(min(bytes.size / 64, 1 << 16))
+
+  var marker = Marker { strip: Strip.new(Carry.of(:may_open)) }
+  cut = bytes.size - bytes.size % block_size
+  for at in 0..cut by strip_size {
+    count = min((cut - at) / block_size, strip_blocks)
+    marker.add_strip(edit marks, bytes[at..], count, at, separator)
   }
 
-  var last = [u8('\n'); block_size]
-  last[..bytes.size - at].copy_from(bytes[at..])
-  marks.add_block(last, at, separator)
+  var last = [u8(' '); block_size]
+  last[..bytes.size - cut].copy_from(bytes[cut..])
+  last[bytes.size - cut] = '\n'
+  marker.add_strip(edit marks, last, 1, cut, separator)
+  marks.text.grow_by(overread, 0)
+  marks.state = marker.strip.carry.state()
   marks
 }
 
-inline fn Marks.add_block(edit self, bytes: [u8], offset: Size, separator: Separator) {
-  require bytes.size == block_size
-
-  block = Block.at(bytes, 0, separator)
-  quoting = block.quoting(Carry.of(@state))
-  outside = ~quoting.inside
-  field_ends = (block.separators | block.line_feeds) & outside
-  row_ends = block.line_feeds & outside
-  closes = quoting.quotes & outside
-  returns = matching(bytes, 0, '\r') & outside
-
-  after_close = ((closes <<% 1) | @closed) & ~(block.quotes | field_ends | returns)
-  after_return = ((returns <<% 1) | @returned) & ~row_ends
-  each_bit(
-    (block.quotes ^ quoting.quotes) | after_close | after_return,
-    bit => @flaws.push(offset + bit),
-  )
-  (@state, @closed, @returned) = (quoting.carry.state(), closes >> 63, returns >> 63)
-
-  fields = @starts.size - 1
-  each_bit(row_ends, bit => @row_ends.push(fields + (field_ends <<% (63 - bit)).count_ones()))
-  push_offsets(edit @starts, field_ends, offset + 1)
+// What's worked out for one strip. Its `text` and `starts` are written here first, a whole vector
+// at a time, so that the lists in Marks needn't be cleared. The rest have an item for each block.
+type Marker {
+  strip: Strip,
+  text: [u8; strip_size + block_size] = [0; strip_size + block_size],
+  starts: [Offset; strip_size + block_size] = [0; strip_size + block_size],
+  kept: [u64; strip_blocks] = [0; strip_blocks],
+  field_ends: [u64; strip_blocks] = [0; strip_blocks],
+  row_ends: [u64; strip_blocks] = [0; strip_blocks],
+  flaws: [u64; strip_blocks] = [0; strip_blocks],
+  text_before: [Size; strip_blocks] = [0; strip_blocks],
+  fields_before: [Size; strip_blocks] = [0; strip_blocks],
 }
 
-// Writes eight at a time and then drops the extra ones, since a loop that ran once for each bit
-// would mispredict its end in nearly every block.
-inline fn push_offsets(edit offsets: List<Size>, mask: u64, base: Size) {
-  size = offsets.size + mask.count_ones()
-  var left = mask, eight: [Size; 8] = [0; 8]
-  while left != 0 {
-    for k in 0..8 {
-      eight[k] = base + left.trailing_zeros()
-      left &= left -% 1
+// The strip is the first `count` blocks of `bytes`, and starts at `offset` in the span.
+simd fn Marker.add_strip(
+  edit self,
+  edit marks: Marks,
+  bytes: [u8],
+  count: BlockCount,
+  offset: Size,
+  separator: Separator,
+) {
+  require 0 < count, count * block_size <= bytes.size
+
+  simd512.enable()
+  @strip.read(bytes, count, separator, wants_returns: true)
+  (with_fields, with_rows, is_flawed) = @classify()
+  if is_flawed or @strip.has_strays {
+    hint.cold_path()
+    @push_flaws(edit marks.flaws, offset)
+  }
+
+  text_size = @pack_text(bytes, count)
+  fields = @find_starts(with_fields, marks.text.size)
+  @push_row_ends(edit marks.row_ends, with_rows, marks.starts.size - 1, offset)
+  marks.text.extend(@text[..text_size])
+  marks.starts.extend(@starts[..fields])
+}
+
+// Fills in the masks. Returns the blocks in which a field ends, those in which a row does, and
+// whether there may be a flaw.
+inline fn Marker.classify(edit self) -> (u64, u64, Bool) {
+  var with_fields: u64 = 0, with_rows: u64 = 0, flawed = [u64(0); lanes]
+  for first in 0..@strip.count by lanes {
+    for k in 0..lanes {
+      block = first + k
+      (quotes, outside) = (@strip.quotes.at(block), ~@strip.inside.at(block))
+      (ends, returns) = (@strip.ends.at(block) & outside, @strip.returns.at(block) & outside)
+      row_ends = @strip.line_feeds.at(block) & outside
+      was_outside = outside ^ quotes
+      after_close = @strip.quotes.after(block) & was_outside
+      after_return = @strip.returns.after(block) & was_outside
+      flaws = (after_close & ~(quotes | ends | returns)) | (after_return & ~row_ends)
+      @kept[block] = ~((quotes & ~after_close) | returns)
+      (@field_ends[block], @row_ends[block], @flaws[block]) = (ends, row_ends, flaws)
+      flawed[k] |= flaws
     }
 
-    offsets.extend(eight)
+    with_fields |= lane_mask(k => @field_ends[first + k] != 0) << first
+    with_rows |= lane_mask(k => @row_ends[first + k] != 0) << first
   }
 
-  offsets.truncate(size)
+  (with_fields, with_rows, lane_mask(k => flawed[k] != 0) != 0)
 }
 
-inline fn each_bit(mask: u64, visit: fn(Int)) {
-  var left = mask
-  while left != 0 {
-    visit(masks.first_set_bit(left))
-    left = masks.clear_first_set_bit(left)
+inline fn Marker.push_flaws(self, edit flaws: List<Size>, offset: Size) {
+  for k in 0..@strip.count {
+    strays = if @strip.has_strays { @strip.strays.at(k) } else { 0 }
+    each_bit(@flaws[k] | strays, bit => flaws.push(offset + k * block_size + bit))
   }
+}
+
+// Returns the size of the strip's text.
+inline fn Marker.pack_text(edit self, bytes: [u8], count: BlockCount) -> Size {
+  var size: Size = 0
+  for k in 0..count {
+    var row = [u8(0); block_size]
+    for i in 0..block_size { row[i] = bytes[k * block_size + i] }
+    @text_before[k] = size
+    size = filters.append_selected_u8(row, @kept[k], edit @text, size)
+  }
+
+  size
+}
+
+// Returns the number of fields that end in the strip. It writes 16 starts for a block however few
+// it has, since a loop that ran once for each would nearly always mispredict its end.
+inline fn Marker.find_starts(edit self, blocks: u64, text_before: Size) -> Size {
+  var fields: Size = 0, positions = [u8(0); block_size]
+  for i in 0..block_size { positions[i] = u8(i) }
+  each_bit(blocks, k => {
+    var ends = [u8(0); block_size]
+    mask = simd.extract_bits(@field_ends[k], @kept[k])
+    count = filters.append_selected_u8(positions, mask, edit ends, 0)
+    base = Offset(text_before + @text_before[k] + 1)
+    edit starts = @starts[fields..fields + block_size]
+    for i in 0..16 { starts[i] = base + ends[i] }
+    if count > 16 {
+      for i in 16..block_size { starts[i] = base + ends[i] }
+    }
+
+    @fields_before[k] = fields
+    fields += count
+  })
+
+  fields
+}
+
+inline fn Marker.push_row_ends(
+  self,
+  edit row_ends: List<RowEnd>,
+  blocks: u64,
+  fields_before: Size,
+  offset: Size,
+) {
+  each_bit(blocks, k => each_bit(@row_ends[k], bit => {
+    fields = fields_before + @fields_before[k] + (@field_ends[k] <<% (63 - bit)).count_ones()
+    row_ends.push(RowEnd {
+      fields: Offset(fields),
+      line_feed: Offset(offset + k * block_size + bit),
+    })
+  }))
 }

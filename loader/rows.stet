@@ -1,6 +1,6 @@
 // Sorts a span's rows into good and bad ones, and finds the text of a good row's fields.
 
-import ./marks { Marks }
+import ./marks { Marks, Offset }
 import ./quoting { Boundary, Separator, quote }
 import ./summaries { count_lines }
 
@@ -36,24 +36,24 @@ BadRow is Shown {
 // How each row of a file has to look.
 pub data Shape { separator: Separator, width: Size }
 
-// `good` has the number of each good row's first field.
+// `text` and `starts` are as in Marks. `good` has the number of each good row's first field.
 pub type Rows {
-  pub readonly bytes: [u8],
+  pub readonly text: List<u8>,
   pub readonly bad: List<BadRow>,
-  width: Size,
-  starts: List<Size>,
-  good: List<Size>,
+  starts: List<Offset>,
+  good: List<Offset>,
 }
 
 // `bytes` are those of a span that begins at `origin`.
 pub fn Rows.of(bytes: [u8], origin: Boundary, shape: Shape) -> Rows {
   marks = Marks.of(bytes, shape.separator)
   is_all_utf8 = bytes.find_invalid_utf8() is none
-  var good = List<Size>(), report = Report { origin }, first: Size = 0, flaw: Size = 0
+  var good = List<Offset>(), report = Report { origin }
+  var first: Size = 0, start: Size = 0, flaw: Size = 0
   good.reserve(marks.row_ends.size)
-  for row, next in marks.row_ends {
-    (start, end) = (marks.starts[first], marks.starts[next] - 1)
-    count = next - first
+  for row, row_end in marks.row_ends {
+    end: Size = row_end.line_feed
+    count = row_end.fields - first
     if flaw < marks.flaws.size and marks.flaws[flaw] < end {
       report.add(bytes, row, start, end, flaw_at(bytes, marks.flaws[flaw]))
       while flaw < marks.flaws.size and marks.flaws[flaw] < end { flaw += 1 }
@@ -63,37 +63,32 @@ pub fn Rows.of(bytes: [u8], origin: Boundary, shape: Shape) -> Rows {
       } else if count > shape.width {
         report.add(bytes, row, start, end, :too_many_fields(count))
       } else if is_all_utf8 or bytes[start..end].find_invalid_utf8() is none {
-        good.push(first)
+        good.push(Offset(first))
       } else {
         report.add(bytes, row, start, end, :invalid_utf8)
       }
     }
 
-    first = next
+    (first, start) = (row_end.fields, end + 1)
   }
 
   if marks.state is :quoted {
-    report.add(bytes, marks.row_ends.size, marks.starts[first], bytes.size, :unclosed_quote)
+    report.add(bytes, marks.row_ends.size, start, bytes.size, :unclosed_quote)
   }
 
-  Rows { bytes, bad: report.bad, width: shape.width, starts: marks.starts, good }
+  Rows { text: marks.text, bad: report.bad, starts: marks.starts, good }
 }
 
 // The number of good rows.
 pub fn Rows.count(self) -> Size { @good.size }
 
-// Where a good row's field starts and ends in `bytes`, without the quotes around it. Any quotes
-// that are left are doubled.
+// Where a good row's field starts and ends in `text`.
 pub inline fn Rows.field(self, row: Size, column: Size) -> (Size, Size) {
   field = @good[row] + column
-  start = @starts[field]
-  var end: Size = @starts[field + 1] - 1
-  if column + 1 == @width and end > start and @bytes[end - 1] == '\r' { end -= 1 }
-  is_quoted = Int(end > start and @bytes[start] == quote)
-  (start + is_quoted, end - is_quoted)
+  (@starts[field], @starts[field + 1] - 1)
 }
 
-// `end` is the offset of the row's line feed, which may be one of those that pad the span.
+// `end` is the offset of the row's line feed, which may be the one that's added after the span.
 fn is_blank(bytes: [u8], start: Size, end: Size) -> Bool {
   start == end or (start + 1 == end and bytes[start] == '\r')
 }

@@ -10,7 +10,7 @@ fn fields(text: Str) -> Text {
   for row in 0..rows.count() {
     for column in 0..2 {
       (start, end) = rows.field(row, column)
-      found.add("<{text[start..end]}>")
+      found.add("<{rows.text[start..end].utf8_lossy()}>")
     }
   }
 
@@ -20,7 +20,7 @@ fn fields(text: Str) -> Text {
 test fields {
   "a,b\r\n\r\n\nc,"     => "<a><b><c><>"
   "\"a,\n\",\"\r\"\r\n" => "<a,\n><\r>"
-  "\"\",\"a\"\"b\""     => "<><a\"\"b>"
+  "\"\",\"a\"\"b\""     => "<><a\"b>"
   "5\" disk,x\na,b\r"   => "<a><b>"
 }
 
@@ -46,8 +46,8 @@ test "a bad row's place is counted from the start of the file" {
   expect "{rows.bad[0]}" == "line 24: there are too few fields (1)"
 }
 
-test "a flaw is seen across the edge of a block" {
-  word = "a".repeat(each(58..66))
+test "a flaw is seen across the edge of a block or a strip" {
+  word = "a".repeat(each(0, 448, 4032) + each(58..66))
   expect problems("\"{word}\"x,b\n") == [:text_after_quote]
   expect problems("b,{word}\rx\n") == [:stray_return]
   expect problems("b,{word}\"\n") == [:stray_quote]
