@@ -1,8 +1,8 @@
 // One column of a span's good rows, stored as its type.
 
+import ./fields { Fields }
 import ./kinds { Fits, Kind }
-import ./quick_literals { bool_at, float_at, int_at }
-import ./rows { Rows }
+import ./readers { read_bools, read_floats, read_ints }
 
 const short_text = 32
 
@@ -37,7 +37,7 @@ pub type Texts { joined: Text, bounds: List<Size> }
 
 pub fn Texts.at(self, row: Size) -> Str { @joined[@bounds[row]..@bounds[row + 1]] }
 
-// `missing` has a bit for each row.
+// `missing` has a bit for each row, or is empty if no value is missing.
 pub type Column { pub readonly values: Values, pub readonly size: Size, missing: List<u64> }
 
 pub fn Column.kind(self) -> Kind {
@@ -56,7 +56,7 @@ pub fn Column.kind(self) -> Kind {
 pub fn Column.is_missing(self, row: Size) -> Bool {
   require row < @size
 
-  (@missing[row / 64] >> (row % 64)) & 1 != 0
+  not @missing.is_empty() and (@missing[row / 64] >> (row % 64)) & 1 != 0
 }
 
 pub fn Column.at(self, row: Size) -> Value {
@@ -75,107 +75,61 @@ pub fn Column.at(self, row: Size) -> Value {
   }
 }
 
-// Reads a column as the narrowest kind that fits these rows. A wrong guess usually costs one field.
-pub fn infer_column(rows: Rows, column: Size) -> (Column, Fits) {
-  var reader = ColumnReader.new(rows, column)
-  (values, fits) = reader.infer()
-  (Column { values, size: rows.count(), missing: reader.missing }, fits)
+// Reads a column as the narrowest kind that fits these rows. A wrong guess usually costs one vector
+// of fields.
+pub fn infer_column(fields: Fields) -> (Column, Fits) {
+  (values, fits) = infer_values(fields)
+  (Column { values, size: fields.count, missing: fields.missing() }, fits)
 }
 
-// Reads a column as `kind`, or returns none if that doesn't fit.
-pub fn read_column(rows: Rows, column: Size, kind: Kind) -> Column? {
-  var reader = ColumnReader.new(rows, column)
-  values: Values = match kind {
-    :empty => if reader.is_empty() { :empty } else { return none }
-    :bool => :bool(try reader.parse(false, bool_at))
-    :int8 | :int16 | :int32 | :int64 => {
-      numbers = try reader.parse(0, int_at)
-      if not fits_of(numbers).has(kind) { return none }
-      pack(numbers, kind)
-    }
-    :float => :float(try reader.parse(0.0, float_at))
-    :text => :text(reader.texts())
-  }
-
-  Column { values, size: rows.count(), missing: reader.missing }
-}
-
-// Every way of reading marks the missing values that it passes.
-type ColumnReader { rows: read Rows, column: Size, missing: List<u64> }
-
-fn ColumnReader.new(rows: Rows, column: Size) -> ColumnReader {
-  ColumnReader { rows, column, missing: List.filled(rows.count().ceil_div(64), u64(0)) }
-}
-
-fn ColumnReader.infer(edit self) -> (Values, Fits) {
-  if @is_empty() { return (:empty, Fits.no_values()) }
-  if @parse(0, int_at) is some(numbers) {
+fn infer_values(fields: Fields) -> (Values, Fits) {
+  if fields.longest == 0 { return (:empty, Fits.no_values()) }
+  if read_ints(fields) is some(numbers) {
     fits = fits_of(numbers)
     return (pack(numbers, fits.narrowest()), fits)
   }
 
-  if @parse(0.0, float_at) is some(floats) { return (:float(floats), Fits.text_and(:float)) }
-  if @parse(false, bool_at) is some(bools) { return (:bool(bools), Fits.text_and(:bool)) }
-  (:text(@texts()), Fits.text_and(:text))
+  if read_floats(fields) is some(floats) { return (:float(floats), Fits.text_and(:float)) }
+  if read_bools(fields) is some(bools) { return (:bool(bools), Fits.text_and(:bool)) }
+  (:text(read_texts(fields)), Fits.text_and(:text))
 }
 
-inline fn ColumnReader.mark_missing(edit self, row: Size) {
-  @missing[row / 64] |= u64(1) << (row % 64)
-}
-
-fn ColumnReader.is_empty(edit self) -> Bool {
-  for row in 0..@rows.count() {
-    (start, end) = @rows.field(row, @column)
-    if start < end { return false }
-    @mark_missing(row)
-  }
-
-  true
-}
-
-simd fn ColumnReader.parse<T: Plain>(
-  edit self,
-  zero: T,
-  parse_one: fn([u8], Size, Size) -> T?,
-) -> List<T>? {
-  var items = List<T>()
-  items.reserve_exact(@rows.count())
-  for row in 0..@rows.count() {
-    (start, end) = @rows.field(row, @column)
-    if start == end {
-      @mark_missing(row)
-      items.push(zero)
-    } else {
-      items.push(try parse_one(@rows.text, start, end))
+// Reads a column as `kind`, or returns none if that doesn't fit.
+pub fn read_column(fields: Fields, kind: Kind) -> Column? {
+  values: Values = match kind {
+    :empty => if fields.longest == 0 { :empty } else { return none }
+    :bool => :bool(try read_bools(fields))
+    :int8 | :int16 | :int32 | :int64 => {
+      numbers = try read_ints(fields)
+      if not fits_of(numbers).has(kind) { return none }
+      pack(numbers, kind)
     }
+    :float => :float(try read_floats(fields))
+    :text => :text(read_texts(fields))
   }
 
-  items
+  Column { values, size: fields.count, missing: fields.missing() }
 }
 
-simd fn ColumnReader.texts(edit self) -> Texts {
-  var bounds = List<Size>.filled(@rows.count() + 1, 0), starts = List<Size>.filled(@rows.count(), 0)
-  var size: Size = 0
-  for row in 0..@rows.count() {
-    (start, end) = @rows.field(row, @column)
-    if start == end { @mark_missing(row) }
-    size += end - start
-    (starts[row], bounds[row + 1]) = (start, size)
-  }
-
-  var joined = List.filled(size + short_text, u8(0))
-  for row, start in starts {
-    (at, length) = (bounds[row], bounds[row + 1] - bounds[row])
+simd fn read_texts(fields: Fields) -> Texts {
+  var bounds = List<Size>.filled(fields.count + 1, 0), at: Size = 0
+  var joined = List.filled(fields.total_size + short_text, u8(0))
+  for row in 0..fields.count {
+    start: Size = fields.starts[row]
+    size: Size = fields.sizes[row]
 
     // A copy of a fixed size needs no call. The next text overwrites whatever is extra.
-    if length <= short_text {
-      joined[at..at + short_text].copy_from(@rows.text[start..start + short_text])
+    if size <= short_text {
+      joined[at..at + short_text].copy_from(fields.text[start..start + short_text])
     } else {
-      joined[at..at + length].copy_from(@rows.text[start..start + length])
+      joined[at..at + size].copy_from(fields.text[start..start + size])
     }
+
+    at += size
+    bounds[row + 1] = at
   }
 
-  joined.truncate(size)
+  joined.truncate(at)
   Texts { joined: joined.into_text() else panic("a good row is valid UTF-8"), bounds }
 }
 
@@ -186,7 +140,7 @@ simd fn fits_of(numbers: [Int]) -> Fits {
   Fits.integers(low, high)
 }
 
-fn pack(take numbers: List<Int>, kind: Kind) -> Values {
+simd fn pack(take numbers: List<Int>, kind: Kind) -> Values {
   match kind {
     :int8 => :int8(numbers.map(number => i8(number)))
     :int16 => :int16(numbers.map(number => i16(number)))

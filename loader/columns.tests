@@ -1,11 +1,17 @@
 import ./quoting { Boundary }
-import ./rows { Shape }
+import ./rows { Rows, Shape }
 
 fn rows_of(text: Str) -> Rows {
   Rows.of(text, Boundary {}, Shape { separator: ',', width: 1 })
 }
 
-fn inferred(text: Str) -> Column { infer_column(rows_of(text), 0).0 }
+fn fields_of(rows: Rows) -> Fields {
+  var fields = Fields.new(rows)
+  fields.select(rows, 0)
+  fields
+}
+
+fn inferred(text: Str) -> Column { infer_column(fields_of(rows_of(text))).0 }
 
 test "a column is stored as its narrowest kind" {
   expect inferred("\"\"\n").values == :empty
@@ -30,7 +36,7 @@ test "an empty field is missing in a column of any kind" {
 
 test "a column can be read as a wider kind, but not a narrower one" {
   rows = rows_of("300\n")
-  expect read_column(rows, 0, :int32)?.values == :int32([300])
-  expect read_column(rows, 0, :float)?.values == :float([300.0])
-  expect read_column(rows, 0, each(Kind.empty, :bool, :int8)) is none
+  expect read_column(fields_of(rows), :int32)?.values == :int32([300])
+  expect read_column(fields_of(rows), :float)?.values == :float([300.0])
+  expect read_column(fields_of(rows), each(Kind.empty, :bool, :int8)) is none
 }

@@ -1,6 +1,6 @@
 // Finds the first row, which gives the number of columns and usually their names.
 
-import ./columns { read_column }
+import ./fields { Fields }
 import ./quoting { Boundary, Reading, Separator }
 import ./rows { BadRow, Rows, Shape }
 
@@ -31,14 +31,16 @@ pub fn find_first_row(bytes: [u8], origin: Boundary, separator: Separator) -> Fi
 
     rows = Rows.of(row, start, Shape { separator, width })
     if rows.bad is [bad] { return FirstRow { next, width, names: [], bad } }
-    names = List.filled_by(width, column => name_in(rows, column))
-    return FirstRow { next, width, names, bad: none }
+    return FirstRow { next, width, names: names_in(rows, width), bad: none }
   }
 
   none
 }
 
-fn name_in(header: Rows, column: Size) -> Text {
-  some(names) = read_column(header, column, :text) else panic("text fits every field")
-  if names.at(0) is :text(name) { name } else { "" }
+fn names_in(header: Rows, width: Size) -> List<Text> {
+  var fields = Fields.new(header)
+  List.filled_by(width, column => {
+    fields.select(header, column)
+    fields.at(0).utf8() else panic("a good row is valid UTF-8")
+  })
 }

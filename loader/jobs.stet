@@ -1,6 +1,7 @@
 // The work on one stretch of the file. Jobs share nothing, so any thread can run any of them.
 
 import ./columns { Column, infer_column, read_column }
+import ./fields { Fields }
 import ./header { FirstRow, find_first_row }
 import ./kinds { Fits, Kind }
 import ./quoting { Boundary, Separator }
@@ -48,7 +49,11 @@ pub fn Job.run(self, bytes: [u8]) -> Outcome {
     :parse(origin, shape) => :parsed(parse(Rows.of(bytes, origin, shape), shape.width))
     :reread(origin, shape, retypes) => {
       rows = Rows.of(bytes, origin, shape)
-      :reread(retypes.map(retype => read_column(rows, retype.column, retype.kind)))
+      var fields = Fields.new(rows)
+      :reread(retypes.map(retype => {
+        fields.select(rows, retype.column)
+        read_column(fields, retype.kind)
+      }))
     }
   }
 
@@ -74,8 +79,10 @@ fn parse(take rows: Rows, width: Size) -> Parsed {
 
   // Otherwise a wide header followed by many short bad rows would take memory for every pair.
   if rows.count() > 0 {
+    var fields = Fields.new(rows)
     for k in 0..width {
-      (column, fitting) = infer_column(rows, k)
+      fields.select(rows, k)
+      (column, fitting) = infer_column(fields)
       columns.push(column)
       fits.push(fitting)
     }

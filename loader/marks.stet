@@ -5,8 +5,8 @@ import cpu/filters
 import cpu/simd
 import cpu/simd512
 import ./blocks { Carry, block_size }
-import ./strips { BlockCount, Strip, strip_blocks, strip_size }
-import ./vectors { each_bit, lane_mask, lanes }
+import ./strips { BlockCount, Strip, lanes, strip_blocks, strip_size }
+import ./vectors { each_bit, lane_mask }
 import ./quoting { Separator, State }
 
 pub type Offset = Size
@@ -115,11 +115,11 @@ inline fn Marker.classify(edit self) -> (u64, u64, Bool) {
       flawed[k] |= flaws
     }
 
-    with_fields |= lane_mask(k => @field_ends[first + k] != 0) << first
-    with_rows |= lane_mask(k => @row_ends[first + k] != 0) << first
+    with_fields |= lane_mask<lanes>(k => @field_ends[first + k] != 0) << first
+    with_rows |= lane_mask<lanes>(k => @row_ends[first + k] != 0) << first
   }
 
-  (with_fields, with_rows, lane_mask(k => flawed[k] != 0) != 0)
+  (with_fields, with_rows, lane_mask<lanes>(k => flawed[k] != 0) != 0)
 }
 
 inline fn Marker.push_flaws(self, edit flaws: List<Size>, offset: Size) {

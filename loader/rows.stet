@@ -1,4 +1,4 @@
-// Sorts a span's rows into good and bad ones, and finds the text of a good row's fields.
+// Sorts a span's rows into good and bad ones.
 
 import ./marks { Marks, Offset }
 import ./quoting { Boundary, Separator, quote }
@@ -40,8 +40,8 @@ pub data Shape { separator: Separator, width: Size }
 pub type Rows {
   pub readonly text: List<u8>,
   pub readonly bad: List<BadRow>,
-  starts: List<Offset>,
-  good: List<Offset>,
+  pub readonly starts: List<Offset>,
+  pub readonly good: List<Offset>,
 }
 
 // `bytes` are those of a span that begins at `origin`.
@@ -81,12 +81,6 @@ pub fn Rows.of(bytes: [u8], origin: Boundary, shape: Shape) -> Rows {
 
 // The number of good rows.
 pub fn Rows.count(self) -> Size { @good.size }
-
-// Where a good row's field starts and ends in `text`.
-pub inline fn Rows.field(self, row: Size, column: Size) -> (Size, Size) {
-  field = @good[row] + column
-  (@starts[field], @starts[field + 1] - 1)
-}
 
 // `end` is the offset of the row's line feed, which may be the one that's added after the span.
 fn is_blank(bytes: [u8], start: Size, end: Size) -> Bool {

@@ -7,9 +7,9 @@ fn problems(text: Str) -> List<Problem> { pairs(text).bad.map(row => row.problem
 fn fields(text: Str) -> Text {
   rows = pairs(text)
   var found = ""
-  for row in 0..rows.count() {
-    for column in 0..2 {
-      (start, end) = rows.field(row, column)
+  for first in rows.good {
+    for field in first..first + 2 {
+      (start, end) = (rows.starts[field], rows.starts[field + 1] - 1)
       found.add("<{rows.text[start..end].utf8_lossy()}>")
     }
   }

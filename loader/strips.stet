@@ -3,10 +3,13 @@
 import hint
 import ./blocks { Block, Carry, block_size, matching, prefetch_distance, running_parity }
 import ./quoting { Separator }
-import ./vectors { lane_mask, lanes }
+import ./vectors { has_bit, lane_mask }
 
 pub const strip_blocks = 64
 pub const strip_size = strip_blocks * block_size
+
+// A vector holds this many masks.
+pub const lanes = 8
 
 pub type BlockCount = Int where 0 <= it <= strip_blocks
 
@@ -96,11 +99,11 @@ inline fn Strip.pair_quotes(edit self) -> Bool {
     for k in 0..lanes { inside[k] = shifted_parity(@quotes.at(first + k)) }
 
     // Each block with an odd number of quotes flips all the blocks after it.
-    odd = lane_mask(k => Int.wrap(inside[k]) < 0)
+    odd = lane_mask<lanes>(k => Int.wrap(inside[k]) < 0)
     flips = running_parity(odd <<% 1) ^ carried
     carried = u64.wrap(Int.wrap(flips) >> 63)
     for k in 0..lanes {
-      inside[k] = if flips & (u64(1) << k) != 0 { ~inside[k] } else { inside[k] }
+      inside[k] = if has_bit(flips, k) { ~inside[k] } else { inside[k] }
     }
 
     for k in 0..lanes {
@@ -110,7 +113,7 @@ inline fn Strip.pair_quotes(edit self) -> Bool {
     }
   }
 
-  lane_mask(k => strays[k] != 0) != 0
+  lane_mask<lanes>(k => strays[k] != 0) != 0
 }
 
 inline fn Strip.set_strays_aside(edit self) {

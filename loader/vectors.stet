@@ -2,18 +2,17 @@
 
 import masks
 
-// A vector of 64 bytes holds this many words.
-pub const lanes = 8
-
-// Has bit `k` set if `is_set(k)`.
-pub inline fn lane_mask(is_set: fn(Int) -> Bool) -> u64 {
+// Has bit `k` set if `is_set(k)`, for each of `count` lanes.
+pub inline fn lane_mask<count>(is_set: fn(Int) -> Bool) -> u64 {
   var mask: u64 = 0
-  for k in 0..lanes {
+  for k in 0..count {
     mask |= if is_set(k) { u64(1) << k } else { 0 }
   }
 
   mask
 }
+
+pub inline fn has_bit(mask: u64, k: Int) -> Bool { mask & (u64(1) << k) != 0 }
 
 pub inline fn each_bit(mask: u64, visit: fn(Int)) {
   var left = mask

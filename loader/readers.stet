@@ -1,0 +1,63 @@
+// Reads a whole column as Bools or numbers. Each reader returns none if a field doesn't fit, and
+// gives an empty field false or 0.
+
+import hint
+import cpu/simd512
+import ./fields { Fields, lanes }
+import ./literals { parse_bool, parse_float, parse_int }
+import ./quick_literals { lanes_at, quick_bools, quick_floats, quick_ints }
+import ./vectors { has_bit }
+
+pub simd fn read_bools(fields: Fields) -> List<Bool>? {
+  simd512.enable()
+  read_all(fields, first => quick_bools(lanes_at<1>(fields, first)), parse_bool)
+}
+
+pub fn read_ints(fields: Fields) -> List<Int>? {
+  match fields.longest {
+    0..=8 => ints_of<1>(fields)
+    9..=16 => ints_of<2>(fields)
+    17..=24 => ints_of<3>(fields)
+    else => none
+  }
+}
+
+pub fn read_floats(fields: Fields) -> List<F64>? {
+  match fields.longest {
+    0..=8 => floats_of<1>(fields)
+    9..=16 => floats_of<2>(fields)
+    else => floats_of<3>(fields)
+  }
+}
+
+simd fn ints_of<n>(fields: Fields) -> List<Int>? {
+  simd512.enable()
+  read_all(fields, first => quick_ints<n>(lanes_at<n>(fields, first)), parse_int)
+}
+
+simd fn floats_of<n>(fields: Fields) -> List<F64>? {
+  simd512.enable()
+  read_all(fields, first => quick_floats<n>(lanes_at<n>(fields, first)), parse_float)
+}
+
+inline fn read_all<T: Plain>(
+  fields: Fields,
+  quick: fn(Size) -> ([T; lanes], u64),
+  plain: fn([u8]) -> T?,
+) -> List<T>? {
+  var items = List<T>()
+  items.reserve_exact(fields.starts.size)
+  for first in 0..fields.count by lanes {
+    (values, doubts) = quick(first)
+    items.extend(values)
+    if doubts == 0 { continue }
+
+    hint.cold_path()
+    for k in 0..lanes {
+      if has_bit(doubts, k) { items[first + k] = try plain(fields.at(first + k)) }
+    }
+  }
+
+  items.truncate(fields.count)
+  items
+}

@@ -1,0 +1,83 @@
+import sim
+
+// The padding puts the field between bytes that could be taken for its own.
+fn expect_same_as_plain(field: [u8]) {
+  (int, float) = (parse_int(field), parse_float(field)?.bits())
+  for padding in ["1", ".", "e", ","] {
+    var fields = Fields {
+      text: concat([padding, field, padding.repeat(32)]),
+      count: 1,
+      starts: List.filled(lanes, 1),
+      sizes: List.filled(lanes, 0),
+      longest: field.size,
+    }
+
+    fields.sizes[0] = field.size
+    expect read_bools(fields)?.first() == parse_bool(field)
+
+    // A longer field in the column would make it take more words.
+    for longest in [8, 16, 24] {
+      if longest < min(field.size, 24) { continue }
+      fields.longest = max(longest, field.size)
+      expect read_ints(fields)?.first() == int
+      expect read_floats(fields)?.first()?.bits() == float
+    }
+  }
+}
+
+fn any_digits(count: Int) -> List<u8> { List.filled_by(count, _ => u8('0' + Sim.below(10))) }
+
+test "numbers of every length" (_seed: u8) {
+  sign = sim.one_of(["", "-"])
+  for whole in 1..=25 {
+    expect_same_as_plain(concat([sign, any_digits(whole)]))
+    expect_same_as_plain(concat([sign, any_digits(whole % 9), ".", any_digits(Sim.below(25))]))
+  }
+}
+
+test "a field with any one byte changed" {
+  field = each("0", "-0", "-10.25", "123456789012", "0.9007199254740993", "tRue", "falsE")
+  for at in 0..field.size {
+    for byte in 0..256 {
+      var changed = copy field.bytes
+      changed[at] = u8(byte)
+      expect_same_as_plain(changed)
+    }
+  }
+}
+
+test "an integer at the edge of an Int's range, or one that would wrap" {
+  digits = each("9223372036854775807", "9223372036854775808", "18446744073709551617")
+  expect_same_as_plain(each("", "-") + digits)
+}
+
+test "a decimal that's nearly halfway between two floats" (fraction: u64) {
+  // The midpoint is `odd / 2^53`, and these are its first 23 digits.
+  odd = i128((fraction >> 11) | (1 << 53) | 1)
+  digits = "{odd * 5.pow(22) / (1 << 31) + Sim.below(2)}"
+  expect_same_as_plain("{digits[..1]}.{digits[1..]}")
+}
+
+fn doubts_about(field: Str) -> u64 {
+  text = field + ",".repeat(32)
+  fields = Fields {
+    text,
+    count: lanes,
+    starts: List.filled(lanes, 0),
+    sizes: List.filled(lanes, field.size),
+  }
+
+  quick_floats<3>(lanes_at<3>(fields, 0)).1
+}
+
+test "a decimal that's too close to call is left to the plain version" {
+  field = each("1.0000007663570463778413", "1.0029434646762788174712")
+  expect doubts_about(field) != 0
+  expect_same_as_plain(field)
+}
+
+test "an ordinary decimal takes the quick way" {
+  expect doubts_about(each("-1234.5625", "7", "0.41020083989658507")) == 0
+}
+
+test "a decimal that's out of a float's range" { expect_same_as_plain(each("1e999", "1e-999")) }
