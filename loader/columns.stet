@@ -1,7 +1,8 @@
 // One column of a span's good rows, stored as its type.
 
-import ./fields { Fields }
+import ./fields { Fields, lanes }
 import ./kinds { Fits, Kind }
+import ./offsets { Offset }
 import ./readers { read_bools, read_floats, read_ints }
 
 const short_text = 32
@@ -77,12 +78,12 @@ pub fn Column.at(self, row: Size) -> Value {
 
 // Reads a column as the narrowest kind that fits these rows. A wrong guess usually costs one vector
 // of fields.
-pub fn infer_column(fields: Fields) -> (Column, Fits) {
+pub fn infer_column<At: Offset>(fields: Fields<At>) -> (Column, Fits) {
   (values, fits) = infer_values(fields)
   (Column { values, size: fields.count, missing: fields.missing() }, fits)
 }
 
-fn infer_values(fields: Fields) -> (Values, Fits) {
+fn infer_values<At: Offset>(fields: Fields<At>) -> (Values, Fits) {
   if fields.longest == 0 { return (:empty, Fits.no_values()) }
   if read_ints(fields) is some(numbers) {
     fits = fits_of(numbers)
@@ -95,7 +96,7 @@ fn infer_values(fields: Fields) -> (Values, Fits) {
 }
 
 // Reads a column as `kind`, or returns none if that doesn't fit.
-pub fn read_column(fields: Fields, kind: Kind) -> Column? {
+pub fn read_column<At: Offset>(fields: Fields<At>, kind: Kind) -> Column? {
   values: Values = match kind {
     :empty => if fields.longest == 0 { :empty } else { return none }
     :bool => :bool(try read_bools(fields))
@@ -111,12 +112,13 @@ pub fn read_column(fields: Fields, kind: Kind) -> Column? {
   Column { values, size: fields.count, missing: fields.missing() }
 }
 
-simd fn read_texts(fields: Fields) -> Texts {
+simd fn read_texts<At: Offset>(fields: Fields<At>) -> Texts {
   var bounds = List<Size>.filled(fields.count + 1, 0), at: Size = 0
-  var joined = List.filled(fields.total_size + short_text, u8(0))
+  var joined = List.filled(fields.total_size() + short_text, u8(0))
   for row in 0..fields.count {
-    start: Size = fields.starts[row]
-    size: Size = fields.sizes[row]
+    starts = fields.bounds(row - row % lanes)
+    start: Size = starts[row % lanes].to_int()
+    size: Size = starts[lanes + row % lanes].to_int() - start - 1
 
     // A copy of a fixed size needs no call. The next text overwrites whatever is extra.
     if size <= short_text {

@@ -1,17 +1,17 @@
+import ./fields { Grid }
 import ./quoting { Boundary }
 import ./rows { Rows, Shape }
 
-fn rows_of(text: Str) -> Rows {
-  Rows.of(text, Boundary {}, Shape { separator: ',', width: 1 })
+fn with_fields<T: Owned>(text: Str, f: fn(Fields<u32>) -> T) -> T {
+  rows = Rows<u32>.of(text, Boundary {}, Shape { separator: ',', width: 1 })
+  f(Grid.of(rows, 1).column(0))
 }
 
-fn fields_of(rows: Rows) -> Fields {
-  var fields = Fields.new(rows)
-  fields.select(rows, 0)
-  fields
-}
+fn inferred(text: Str) -> Column { with_fields(text, fields => infer_column(fields).0) }
 
-fn inferred(text: Str) -> Column { infer_column(fields_of(rows_of(text))).0 }
+fn read_as(text: Str, kind: Kind) -> Column? {
+  with_fields(text, fields => read_column(fields, kind))
+}
 
 test "a column is stored as its narrowest kind" {
   expect inferred("\"\"\n").values == :empty
@@ -35,8 +35,7 @@ test "an empty field is missing in a column of any kind" {
 }
 
 test "a column can be read as a wider kind, but not a narrower one" {
-  rows = rows_of("300\n")
-  expect read_column(fields_of(rows), :int32)?.values == :int32([300])
-  expect read_column(fields_of(rows), :float)?.values == :float([300.0])
-  expect read_column(fields_of(rows), each(Kind.empty, :bool, :int8)) is none
+  expect read_as("300\n", :int32)?.values == :int32([300])
+  expect read_as("300\n", :float)?.values == :float([300.0])
+  expect read_as("300\n", each(Kind.empty, :bool, :int8)) is none
 }

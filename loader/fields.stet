@@ -1,65 +1,122 @@
-// Where one column's fields are, gathered so that its readers can take a vector of them at a time.
+// Where the good rows' fields are, laid out so that a column can be read a vector at a time.
 
-import cpu/simd
 import cpu/simd512
-import ./marks { Offset }
+import ./offsets { Offset }
 import ./rows { Rows }
 import ./vectors { lane_mask }
 
-// The readers take this many fields at a time.
+// The rows are taken in groups of this many. The last row is repeated to fill the last group.
 pub const lanes = 16
 
-// Field `row` is the `sizes[row]` bytes at `starts[row]` in `text`, for each of `count` rows. Empty
-// fields pad the lists to a multiple of `lanes`.
-pub data Fields {
+// For each group in turn, `starts` has where its rows' first fields start, then where their second
+// fields do, and so on. After the last column comes where the rows end.
+pub type Grid<At: Offset> { text: [u8], count: Size, width: Size, starts: List<At> }
+
+pub simd fn Grid.of(rows: Rows<At>, width: Size) -> Grid<At> {
+  simd512.enable()
+  count = rows.good.size
+  var starts = List<At>()
+  starts.reserve_exact(count.round_up(lanes) * (width + 1) + lanes * lanes)
+  for first in 0..count by lanes {
+    var good = [At.of_size(0); lanes]
+    if first + lanes <= count {
+      for k in 0..lanes { good[k] = rows.good[first + k] }
+    } else {
+      for k in 0..lanes { good[k] = rows.good[min(first + k, count - 1)] }
+    }
+
+    for column in 0..=width by lanes {
+      var square = [[At.of_size(0); lanes]; lanes]
+      for k in 0..lanes {
+        from = good[k].to_int() + column
+        row = rows.starts[from..from + lanes]
+        for i in 0..lanes { square[k][i] = row[i] }
+      }
+
+      square = interleaved(interleaved(interleaved(interleaved(square))))
+      for k in 0..lanes {
+        if column + k <= width { starts.extend(square[k]) }
+      }
+    }
+  }
+
+  Grid { text: rows.text, count, width, starts }
+}
+
+// Four of these turn a square's rows into its columns.
+inline fn interleaved<At: Offset>(square: [[At; lanes]; lanes]) -> [[At; lanes]; lanes] {
+  var mixed = square
+  for k in 0..lanes {
+    for i in 0..lanes {
+      mixed[k][i] = square[k / 2 + i % 2 * (lanes / 2)][k % 2 * (lanes / 2) + i / 2]
+    }
+  }
+
+  mixed
+}
+
+// One column of a Grid. The group whose first row is `first` is at `first * stride` in `starts`.
+pub data Fields<At: Offset> {
   text: [u8],
   count: Size,
-  starts: List<Int>,
-  sizes: List<Int>,
+  starts: [At],
+  stride: Size,
   shortest: Size = 0,
   longest: Size = 0,
-  total_size: Size = 0,
 }
 
-// One of these serves each column in turn.
-pub fn Fields.new(rows: Rows) -> Fields {
-  padded = rows.count().round_up(lanes)
-  Fields {
-    text: rows.text,
-    count: rows.count(),
-    starts: List.filled(padded, 0),
-    sizes: List.filled(padded, 0),
-  }
-}
-
-pub simd fn Fields.select(edit self, rows: Rows, column: Size) {
+pub simd fn Grid.column(self, column: Size) -> Fields<At> {
   simd512.enable()
-  simd.enable_gathers()
-  (own, next) = (rows.starts[column..], rows.starts[column + 1..])
-  cut = @count - @count % lanes
-  for first in 0..cut by lanes {
-    good = rows.good[first..first + lanes]
-    var start = [Offset(0); lanes], end = [Offset(0); lanes]
-    for k in 0..lanes { start[k] = own[good[k]] }
-    for k in 0..lanes { end[k] = next[good[k]] }
-    for k in 0..lanes { @starts[first + k] = start[k] }
-    for k in 0..lanes { @sizes[first + k] = Int(end[k]) - start[k] - 1 }
+  starts = if @count == 0 { @starts[..] } else { @starts[column * lanes..] }
+  fields = Fields { text: @text, count: @count, starts, stride: @width + 1 }
+  var shortest = [Int.max_value(); lanes], longest = [0; lanes]
+  for first in 0..@count by lanes {
+    sizes = fields.sizes(first)
+    for k in 0..lanes {
+      (shortest[k], longest[k]) = (min(shortest[k], sizes[k]), max(longest[k], sizes[k]))
+    }
   }
 
-  for row in cut..@count {
-    @starts[row] = own[rows.good[row]]
-    @sizes[row] = next[rows.good[row]] - @starts[row] - 1
-  }
-
-  var shortest = @text.size, longest = 0, total = 0
-  for size in @sizes[..@count] {
-    (shortest, longest, total) = (min(shortest, size), max(longest, size), total +% size)
-  }
-
-  (@shortest, @longest, @total_size) = (shortest, longest, total)
+  var low = @text.size, high = 0
+  for k in 0..lanes { (low, high) = (min(low, shortest[k]), max(high, longest[k])) }
+  Fields { ..fields, shortest: low, longest: high }
 }
 
-pub inline fn Fields.at(self, row: Size) -> [u8] { @text[@starts[row]..@starts[row] + @sizes[row]] }
+// The sizes of the fields in the group whose first row is `first`.
+pub inline fn Fields.sizes(self, first: Size) -> [Int; lanes] {
+  bounds = @bounds(first)
+  var sizes = [0; lanes]
+  for k in 0..lanes {
+    sizes[k] = bounds[lanes + k].to_int() - bounds[k].to_int() - 1
+  }
+
+  sizes
+}
+
+pub simd fn Fields.total_size(self) -> Size {
+  simd512.enable()
+  var total = 0
+  for first in 0..@count by lanes {
+    sizes = @sizes(first)
+    var sum = 0
+    for k in 0..lanes { sum += sizes[k] }
+    total += sum
+  }
+
+  if @count > 0 {
+    total -= (@count.round_up(lanes) - @count) * @at(@count - 1).size
+  }
+
+  total
+}
+
+// The starts of a group's fields, and then those of the fields after them.
+pub inline fn Fields.bounds(self, first: Size) -> [At] { @starts[first * @stride..][..2 * lanes] }
+
+pub fn Fields.at(self, row: Size) -> [u8] {
+  bounds = @bounds(row - row % lanes)
+  @text[bounds[row % lanes].to_int()..bounds[lanes + row % lanes].to_int() - 1]
+}
 
 // Has a bit for each row, which is set if its field is empty. If none is, the list is empty.
 pub simd fn Fields.missing(self) -> List<u64> {
@@ -68,7 +125,7 @@ pub simd fn Fields.missing(self) -> List<u64> {
 
   var missing = List.filled(@count.ceil_div(64), u64(0))
   for first in 0..@count by lanes {
-    sizes = @sizes[first..first + lanes]
+    sizes = @sizes(first)
     missing[first / 64] |= lane_mask<lanes>(k => sizes[k] == 0) << (first % 64)
   }
 

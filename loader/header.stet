@@ -1,6 +1,5 @@
 // Finds the first row, which gives the number of columns and usually their names.
 
-import ./fields { Fields }
 import ./quoting { Boundary, Reading, Separator }
 import ./rows { BadRow, Rows, Shape }
 
@@ -29,7 +28,7 @@ pub fn find_first_row(bytes: [u8], origin: Boundary, separator: Separator) -> Fi
       continue
     }
 
-    rows = Rows.of(row, start, Shape { separator, width })
+    rows = Rows<Int>.of(row, start, Shape { separator, width })
     if rows.bad is [bad] { return FirstRow { next, width, names: [], bad } }
     return FirstRow { next, width, names: names_in(rows, width), bad: none }
   }
@@ -37,10 +36,9 @@ pub fn find_first_row(bytes: [u8], origin: Boundary, separator: Separator) -> Fi
   none
 }
 
-fn names_in(header: Rows, width: Size) -> List<Text> {
-  var fields = Fields.new(header)
+fn names_in(header: Rows<Int>, width: Size) -> List<Text> {
   List.filled_by(width, column => {
-    fields.select(header, column)
-    fields.at(0).utf8() else panic("a good row is valid UTF-8")
+    name = header.text[header.starts[column]..header.starts[column + 1] - 1]
+    name.utf8() else panic("a good row is valid UTF-8")
   })
 }

@@ -1,9 +1,10 @@
 // The work on one stretch of the file. Jobs share nothing, so any thread can run any of them.
 
 import ./columns { Column, infer_column, read_column }
-import ./fields { Fields }
+import ./fields { Grid }
 import ./header { FirstRow, find_first_row }
 import ./kinds { Fits, Kind }
+import ./offsets { Offset }
 import ./quoting { Boundary, Separator }
 import ./rows { BadRow, Rows, Shape }
 import ./summaries { Summary, summarize }
@@ -15,7 +16,7 @@ pub type Task =
   | summarize(Separator)
   | find_first_row(Boundary, Separator)
   | parse(Boundary, Shape)
-  | reread(Boundary, Shape, List<Retype>)
+  | reread(Shape, List<Retype>)
 
 pub data Retype { column: Size, kind: Kind }
 
@@ -42,19 +43,15 @@ pub fn new_job(start: Size, end: Size, take task: Task) -> Job {
 pub fn Job.run(self, bytes: [u8]) -> Outcome {
   require bytes.size == @size
 
+  is_short = bytes.size <= u32.limit()
   finding: Finding = match @task {
     :find_mark => :has_mark(bytes.starts_with(byte_order_mark))
     :summarize(separator) => :summary(summarize(bytes, separator))
     :find_first_row(origin, separator) => :first_row(find_first_row(bytes, origin, separator))
-    :parse(origin, shape) => :parsed(parse(Rows.of(bytes, origin, shape), shape.width))
-    :reread(origin, shape, retypes) => {
-      rows = Rows.of(bytes, origin, shape)
-      var fields = Fields.new(rows)
-      :reread(retypes.map(retype => {
-        fields.select(rows, retype.column)
-        read_column(fields, retype.kind)
-      }))
-    }
+    :parse(origin, shape) if is_short => :parsed(parse<u32>(bytes, origin, shape))
+    :parse(origin, shape) => :parsed(parse<Int>(bytes, origin, shape))
+    :reread(shape, retypes) if is_short => :reread(reread<u32>(bytes, shape, retypes))
+    :reread(shape, retypes) => :reread(reread<Int>(bytes, shape, retypes))
   }
 
   Outcome { start: @start, finding }
@@ -74,19 +71,26 @@ pub fn findings_of(jobs: [Job], take outcomes: List<Outcome>) -> List<Finding> {
   findings
 }
 
-fn parse(take rows: Rows, width: Size) -> Parsed {
+fn parse<At: Offset>(bytes: [u8], origin: Boundary, shape: Shape) -> Parsed {
+  rows = Rows<At>.of(bytes, origin, shape)
   var columns = List<Column>(), fits = List<Fits>()
 
   // Otherwise a wide header followed by many short bad rows would take memory for every pair.
   if rows.count() > 0 {
-    var fields = Fields.new(rows)
-    for k in 0..width {
-      fields.select(rows, k)
-      (column, fitting) = infer_column(fields)
+    grid = Grid.of(rows, shape.width)
+    columns.reserve_exact(shape.width)
+    for k in 0..shape.width {
+      (column, fitting) = infer_column(grid.column(k))
       columns.push(column)
       fits.push(fitting)
     }
   }
 
   Parsed { size: rows.count(), columns, fits, bad_rows: rows.bad }
+}
+
+fn reread<At: Offset>(bytes: [u8], shape: Shape, retypes: [Retype]) -> List<Column?> {
+  rows = Rows<At>.of(bytes, Boundary {}, shape)
+  grid = Grid.of(rows, shape.width)
+  retypes.map(retype => read_column(grid.column(retype.column), retype.kind))
 }

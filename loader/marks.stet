@@ -7,40 +7,53 @@ import cpu/simd512
 import ./blocks { Carry, block_size }
 import ./strips { BlockCount, Strip, lanes, strip_blocks, strip_size }
 import ./vectors { each_bit, lane_mask }
+import ./offsets { Offset }
 import ./quoting { Separator, State }
-
-pub type Offset = Size
 
 // How many bytes can be read from the start of any field, however short it is.
 pub const overread = 128
 
+const spare_starts = 16
+
 // `fields` is the number of fields up to the row's end. `line_feed` is an offset in the span.
-pub data RowEnd { fields: Offset, line_feed: Offset }
+pub data RowEnd<At: Offset> { fields: At, line_feed: At }
 
 // The span is read as if a line feed followed it, so its last row needs no ending of its own.
 // - `text`: the span without the quotes around fields, the second quote of each pair, and the CRs
 //   outside quotes. It ends with `overread` spare bytes.
-// - `starts`: field `i` is `text[starts[i]..starts[i + 1] - 1]`.
+// - `starts`: field `i` is `text[starts[i]..starts[i + 1] - 1]`. It ends with `spare_starts`, so
+//   that a whole vector can be read from anywhere.
 // - `flaws`: the offset in the span of each stray quote, each byte that can't follow a closing
 //   quote, and each byte but LF that follows a CR outside quotes.
 // - `state`: it's `quoted` if the last row has a quote that's never closed. That row has no end.
-pub data Marks {
+pub data Marks<At: Offset> {
   text: List<u8>,
-  starts: List<Offset>,
-  row_ends: List<RowEnd>,
+  starts: List<At>,
+  row_ends: List<RowEnd<At>>,
   flaws: List<Size>,
   state: State,
 }
 
-pub fn Marks.of(bytes: [u8], separator: Separator) -> Marks {
-  var marks = Marks { text: [], starts: [0], row_ends: [], flaws: [], state: :may_open }
+pub fn Marks.of(bytes: [u8], separator: Separator) -> Marks<At> {
+  var marks = Marks<At> {
+    text: [],
+    starts: [At.of_size(0)],
+    row_ends: [],
+    flaws: [],
+    state: :may_open,
+  }
+
   marks.text.reserve_exact(bytes.size + block_size + overread)
 
   // This is room for the fields of most spans. One that's very long is usually a few long fields.
   marks.starts.reserve(min(bytes.size / 4, 1 << 20))
   marks.row_ends.reserve(min(bytes.size / 64, 1 << 16))
 
-  var marker = Marker { strip: Strip.new(Carry.of(:may_open)) }
+  var marker = Marker {
+    strip: Strip.new(Carry.of(:may_open)),
+    starts: [At.of_size(0); strip_size + block_size],
+  }
+
   cut = bytes.size - bytes.size % block_size
   for at in 0..cut by strip_size {
     count = min((cut - at) / block_size, strip_blocks)
@@ -52,28 +65,29 @@ pub fn Marks.of(bytes: [u8], separator: Separator) -> Marks {
   last[bytes.size - cut] = '\n'
   marker.add_strip(edit marks, last, 1, cut, separator)
   marks.text.grow_by(overread, 0)
+  marks.starts.grow_by(spare_starts, At.of_size(0))
   marks.state = marker.strip.carry.state()
   marks
 }
 
 // What's worked out for one strip. Its `text` and `starts` are written here first, a whole vector
 // at a time, so that the lists in Marks needn't be cleared. The rest have an item for each block.
-type Marker {
+type Marker<At: Offset> {
   strip: Strip,
   text: [u8; strip_size + block_size] = [0; strip_size + block_size],
-  starts: [Offset; strip_size + block_size] = [0; strip_size + block_size],
+  starts: [At; strip_size + block_size],
   kept: [u64; strip_blocks] = [0; strip_blocks],
   field_ends: [u64; strip_blocks] = [0; strip_blocks],
   row_ends: [u64; strip_blocks] = [0; strip_blocks],
   flaws: [u64; strip_blocks] = [0; strip_blocks],
-  text_before: [Size; strip_blocks] = [0; strip_blocks],
-  fields_before: [Size; strip_blocks] = [0; strip_blocks],
+  text_before: [u16; strip_blocks] = [0; strip_blocks],
+  fields_before: [u16; strip_blocks] = [0; strip_blocks],
 }
 
 // The strip is the first `count` blocks of `bytes`, and starts at `offset` in the span.
 simd fn Marker.add_strip(
   edit self,
-  edit marks: Marks,
+  edit marks: Marks<At>,
   bytes: [u8],
   count: BlockCount,
   offset: Size,
@@ -89,9 +103,15 @@ simd fn Marker.add_strip(
     @push_flaws(edit marks.flaws, offset)
   }
 
+  // Checking these once spares a check on each offset.
+  (text_before, fields_before) = (marks.text.size, marks.starts.size - 1)
+  if not (max(text_before, offset) <= At.limit() and 0 <= fields_before <= At.limit()) {
+    panic("the span is too long for its offsets")
+  }
+
   text_size = @pack_text(bytes, count)
-  fields = @find_starts(with_fields, marks.text.size)
-  @push_row_ends(edit marks.row_ends, with_rows, marks.starts.size - 1, offset)
+  fields = @find_starts(with_fields, text_before)
+  @push_row_ends(edit marks.row_ends, with_rows, fields_before, offset)
   marks.text.extend(@text[..text_size])
   marks.starts.extend(@starts[..fields])
 }
@@ -135,7 +155,7 @@ inline fn Marker.pack_text(edit self, bytes: [u8], count: BlockCount) -> Size {
   for k in 0..count {
     var row = [u8(0); block_size]
     for i in 0..block_size { row[i] = bytes[k * block_size + i] }
-    @text_before[k] = size
+    @text_before[k] = u16(size)
     size = filters.append_selected_u8(row, @kept[k], edit @text, size)
   }
 
@@ -151,14 +171,14 @@ inline fn Marker.find_starts(edit self, blocks: u64, text_before: Size) -> Size 
     var ends = [u8(0); block_size]
     mask = simd.extract_bits(@field_ends[k], @kept[k])
     count = filters.append_selected_u8(positions, mask, edit ends, 0)
-    base = Offset(text_before + @text_before[k] + 1)
+    base = text_before + @text_before[k] + 1
     edit starts = @starts[fields..fields + block_size]
-    for i in 0..16 { starts[i] = base + ends[i] }
+    for i in 0..16 { starts[i] = At.of_size(base + ends[i]) }
     if count > 16 {
-      for i in 16..block_size { starts[i] = base + ends[i] }
+      for i in 16..block_size { starts[i] = At.of_size(base + ends[i]) }
     }
 
-    @fields_before[k] = fields
+    @fields_before[k] = u16(fields)
     fields += count
   })
 
@@ -167,16 +187,16 @@ inline fn Marker.find_starts(edit self, blocks: u64, text_before: Size) -> Size 
 
 inline fn Marker.push_row_ends(
   self,
-  edit row_ends: List<RowEnd>,
+  edit row_ends: List<RowEnd<At>>,
   blocks: u64,
   fields_before: Size,
   offset: Size,
 ) {
   each_bit(blocks, k => each_bit(@row_ends[k], bit => {
-    fields = fields_before + @fields_before[k] + (@field_ends[k] <<% (63 - bit)).count_ones()
+    fields = Int(@fields_before[k]) + (@field_ends[k] <<% (63 - bit)).count_ones()
     row_ends.push(RowEnd {
-      fields: Offset(fields),
-      line_feed: Offset(offset + k * block_size + bit),
+      fields: At.of_size(fields_before + fields),
+      line_feed: At.of_size(offset + k * block_size + bit),
     })
   }))
 }

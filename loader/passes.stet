@@ -129,7 +129,7 @@ fn widen<E>(
     }
 
     if retypes.is_empty() { continue }
-    jobs.push(new_job(spans[k].start.offset, spans[k].end, :reread(spans[k].start, shape, retypes)))
+    jobs.push(new_job(spans[k].start.offset, spans[k].end, :reread(shape, retypes)))
     targets.push((k, retypes))
   }
 

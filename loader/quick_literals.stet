@@ -6,6 +6,7 @@
 import cpu/simd
 import ./fields { Fields, lanes }
 import ./literals { parse_bool, parse_float, parse_int }
+import ./offsets { Offset }
 import ./vectors { has_bit, lane_mask }
 
 const each_byte: u64 = 0x0101_0101_0101_0101
@@ -21,21 +22,20 @@ type Words = [u64; lanes]
 pub data Lanes<n> { words: [Words; n], sizes: [Int; lanes] }
 
 // The fields from row `first` on.
-pub inline fn lanes_at<n>(fields: Fields, first: Size) -> Lanes<n> {
-  (starts, sizes) = (fields.starts[first..first + lanes], fields.sizes[first..first + lanes])
-  var found = Lanes<n> { words: [[0; lanes]; n], sizes: [0; lanes] }
-  for k in 0..lanes { found.sizes[k] = sizes[k] }
+pub inline fn lanes_at<n, At: Offset>(fields: Fields<At>, first: Size) -> Lanes<n> {
+  starts = fields.bounds(first)
+  var found = Lanes<n> { words: [[0; lanes]; n], sizes: fields.sizes(first) }
 
   // It's cheaper to load two words together, and then sort them into their rows.
   var pairs = [u64(0); 2 * lanes]
   for k in 0..lanes {
     if n > 1 {
-      pair = simd.load128(fields.text, starts[k])
+      pair = simd.load128(fields.text, starts[k].to_int())
       (pairs[2 * k], pairs[2 * k + 1]) = (pair[0], pair[1])
     }
 
     if n != 2 {
-      found.words[n - 1][k] = fields.text.load_le64(starts[k] + 8 * (n - 1))
+      found.words[n - 1][k] = fields.text.load_le64(starts[k].to_int() + 8 * (n - 1))
     }
   }
 
@@ -86,7 +86,7 @@ pub inline fn quick_ints<n>(fields: Lanes<n>) -> ([Int; lanes], u64) {
   for j in 0..n {
     var digits: Words = [0; lanes], counts = [0; lanes]
     for k in 0..lanes {
-      counts[k] = (fields.sizes[k] -% 8 * j).clamp(0, 8)
+      counts[k] = (fields.sizes[k] - 8 * j).clamp(0, 8)
       word = if j == 0 { without_minus(heads[k]) } else { digits_in(fields.words[j][k]) }
       digits[k] = if counts[k] == 0 { 0 } else { word <<% (64 - 8 * counts[k]) }
       flaws[k] |= non_digits(digits[k])
@@ -110,7 +110,7 @@ pub inline fn quick_ints<n>(fields: Lanes<n>) -> ([Int; lanes], u64) {
     (flaws[k] != 0)
       | ((heads[k] & first_digit_of(heads[k]) == 0) & (size > 1))
       | (has_sign & (size == 1))
-      | ((n == 3) & ((size -% Int(has_sign) > 19) | (Int.wrap(magnitudes[k]) < 0)))
+      | ((n == 3) & ((size - Int(has_sign) > 19) | (Int.wrap(magnitudes[k]) < 0)))
   })
 
   (numbers, doubts)
@@ -205,7 +205,7 @@ inline fn long_quotients(
 
 // Has ones in those bytes of word `j` that belong to a field of this size.
 inline fn within(size: Int, j: Int) -> u64 {
-  extra_bits = max(64 * (j + 1) -% 8 *% size, 0)
+  extra_bits = max(64 * (j + 1) - 8 * size, 0)
   if extra_bits < 64 { u64.max_value() >> extra_bits } else { 0 }
 }
 

@@ -5,48 +5,49 @@ import hint
 import cpu/simd512
 import ./fields { Fields, lanes }
 import ./literals { parse_bool, parse_float, parse_int }
+import ./offsets { Offset }
 import ./quick_literals { lanes_at, quick_bools, quick_floats, quick_ints }
 import ./vectors { has_bit }
 
-pub simd fn read_bools(fields: Fields) -> List<Bool>? {
+pub simd fn read_bools<At: Offset>(fields: Fields<At>) -> List<Bool>? {
   simd512.enable()
-  read_all(fields, first => quick_bools(lanes_at<1>(fields, first)), parse_bool)
+  read_all(fields, first => quick_bools(lanes_at<1, At>(fields, first)), parse_bool)
 }
 
-pub fn read_ints(fields: Fields) -> List<Int>? {
+pub fn read_ints<At: Offset>(fields: Fields<At>) -> List<Int>? {
   match fields.longest {
-    0..=8 => ints_of<1>(fields)
-    9..=16 => ints_of<2>(fields)
-    17..=24 => ints_of<3>(fields)
+    0..=8 => ints_of<1, At>(fields)
+    9..=16 => ints_of<2, At>(fields)
+    17..=24 => ints_of<3, At>(fields)
     else => none
   }
 }
 
-pub fn read_floats(fields: Fields) -> List<F64>? {
+pub fn read_floats<At: Offset>(fields: Fields<At>) -> List<F64>? {
   match fields.longest {
-    0..=8 => floats_of<1>(fields)
-    9..=16 => floats_of<2>(fields)
-    else => floats_of<3>(fields)
+    0..=8 => floats_of<1, At>(fields)
+    9..=16 => floats_of<2, At>(fields)
+    else => floats_of<3, At>(fields)
   }
 }
 
-simd fn ints_of<n>(fields: Fields) -> List<Int>? {
+simd fn ints_of<n, At: Offset>(fields: Fields<At>) -> List<Int>? {
   simd512.enable()
-  read_all(fields, first => quick_ints<n>(lanes_at<n>(fields, first)), parse_int)
+  read_all(fields, first => quick_ints<n>(lanes_at<n, At>(fields, first)), parse_int)
 }
 
-simd fn floats_of<n>(fields: Fields) -> List<F64>? {
+simd fn floats_of<n, At: Offset>(fields: Fields<At>) -> List<F64>? {
   simd512.enable()
-  read_all(fields, first => quick_floats<n>(lanes_at<n>(fields, first)), parse_float)
+  read_all(fields, first => quick_floats<n>(lanes_at<n, At>(fields, first)), parse_float)
 }
 
-inline fn read_all<T: Plain>(
-  fields: Fields,
+inline fn read_all<T: Plain, At: Offset>(
+  fields: Fields<At>,
   quick: fn(Size) -> ([T; lanes], u64),
   plain: fn([u8]) -> T?,
 ) -> List<T>? {
   var items = List<T>()
-  items.reserve_exact(fields.starts.size)
+  items.reserve_exact(fields.count.round_up(lanes))
   for first in 0..fields.count by lanes {
     (values, doubts) = quick(first)
     items.extend(values)

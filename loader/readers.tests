@@ -1,18 +1,21 @@
 import sim
 
-// The padding puts the field between bytes that could be taken for its own.
+fn column_of(text: [u8], bounds: [u32]) -> Fields<u32> {
+  size = Int(bounds[lanes] - bounds[0] - 1)
+  Fields { text, count: 1, starts: bounds, stride: 2, shortest: size, longest: size }
+}
+
+// The text and bounds of a column with one field, between bytes that could be taken for its own.
+fn padded(field: [u8], padding: Str) -> (List<u8>, List<u32>) {
+  bounds = List.filled(lanes, u32(1)) + List.filled(lanes, u32(field.size + 2))
+  (concat([padding, field, padding.repeat(32)]), bounds)
+}
+
 fn expect_same_as_plain(field: [u8]) {
   (int, float) = (parse_int(field), parse_float(field)?.bits())
   for padding in ["1", ".", "e", ","] {
-    var fields = Fields {
-      text: concat([padding, field, padding.repeat(32)]),
-      count: 1,
-      starts: List.filled(lanes, 1),
-      sizes: List.filled(lanes, 0),
-      longest: field.size,
-    }
-
-    fields.sizes[0] = field.size
+    (text, bounds) = padded(field, padding)
+    var fields = column_of(text, bounds)
     expect read_bools(fields)?.first() == parse_bool(field)
 
     // A longer field in the column would make it take more words.
@@ -59,15 +62,8 @@ test "a decimal that's nearly halfway between two floats" (fraction: u64) {
 }
 
 fn doubts_about(field: Str) -> u64 {
-  text = field + ",".repeat(32)
-  fields = Fields {
-    text,
-    count: lanes,
-    starts: List.filled(lanes, 0),
-    sizes: List.filled(lanes, field.size),
-  }
-
-  quick_floats<3>(lanes_at<3>(fields, 0)).1
+  (text, bounds) = padded(field, ",")
+  quick_floats<3>(lanes_at<3, u32>(column_of(text, bounds), 0)).1
 }
 
 test "a decimal that's too close to call is left to the plain version" {

@@ -1,6 +1,7 @@
 // Sorts a span's rows into good and bad ones.
 
-import ./marks { Marks, Offset }
+import ./marks { Marks }
+import ./offsets { Offset }
 import ./quoting { Boundary, Separator, quote }
 import ./summaries { count_lines }
 
@@ -37,23 +38,23 @@ BadRow is Shown {
 pub data Shape { separator: Separator, width: Size }
 
 // `text` and `starts` are as in Marks. `good` has the number of each good row's first field.
-pub type Rows {
+pub type Rows<At: Offset> {
   pub readonly text: List<u8>,
   pub readonly bad: List<BadRow>,
-  pub readonly starts: List<Offset>,
-  pub readonly good: List<Offset>,
+  pub readonly starts: List<At>,
+  pub readonly good: List<At>,
 }
 
 // `bytes` are those of a span that begins at `origin`.
-pub fn Rows.of(bytes: [u8], origin: Boundary, shape: Shape) -> Rows {
-  marks = Marks.of(bytes, shape.separator)
+pub fn Rows.of(bytes: [u8], origin: Boundary, shape: Shape) -> Rows<At> {
+  marks = Marks<At>.of(bytes, shape.separator)
   is_all_utf8 = bytes.find_invalid_utf8() is none
-  var good = List<Offset>(), report = Report { origin }
+  var good = List<At>(), report = Report { origin }
   var first: Size = 0, start: Size = 0, flaw: Size = 0
   good.reserve(marks.row_ends.size)
   for row, row_end in marks.row_ends {
-    end: Size = row_end.line_feed
-    count = row_end.fields - first
+    end: Size = row_end.line_feed.to_int()
+    count = row_end.fields.to_int() - first
     if flaw < marks.flaws.size and marks.flaws[flaw] < end {
       report.add(bytes, row, start, end, flaw_at(bytes, marks.flaws[flaw]))
       while flaw < marks.flaws.size and marks.flaws[flaw] < end { flaw += 1 }
@@ -63,13 +64,13 @@ pub fn Rows.of(bytes: [u8], origin: Boundary, shape: Shape) -> Rows {
       } else if count > shape.width {
         report.add(bytes, row, start, end, :too_many_fields(count))
       } else if is_all_utf8 or bytes[start..end].find_invalid_utf8() is none {
-        good.push(Offset(first))
+        good.push(At.of_size(first))
       } else {
         report.add(bytes, row, start, end, :invalid_utf8)
       }
     }
 
-    (first, start) = (row_end.fields, end + 1)
+    (first, start) = (row_end.fields.to_int(), end + 1)
   }
 
   if marks.state is :quoted {

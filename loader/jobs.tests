@@ -1,0 +1,8 @@
+import ../tests/samples { Piece, bytes_of }
+
+// A span long enough to need Ints is too long for a test.
+test "Int offsets give what u32s do" (pieces: [Piece], copies: u8, width: u8) {
+  bytes = bytes_of(pieces).repeat(1 + copies % 20)
+  shape = Shape { separator: ',', width: 1 + width % 3 }
+  expect parse<Int>(bytes, Boundary {}, shape) == parse<u32>(bytes, Boundary {}, shape)
+}
