@@ -14,6 +14,7 @@ import ./loader/passes
 import ./loader/quoting
 import ./loader/rows
 import ./loader/tables
+import ./loader/texts
 
 pub type Options = passes.Options
 pub type Separator = quoting.Separator
@@ -24,7 +25,7 @@ pub type Column = columns.Column
 pub type Kind = kinds.Kind
 pub type Value = columns.Value
 pub type Values = columns.Values
-pub type Texts = columns.Texts
+pub type Texts = texts.Texts
 
 pub type BadRow = rows.BadRow
 pub type Problem = rows.Problem

@@ -1,11 +1,10 @@
 // One column of a span's good rows, stored as its type.
 
-import ./fields { Fields, lanes }
+import ./fields { Fields }
 import ./kinds { Fits, Kind }
 import ./offsets { Offset }
 import ./readers { read_bools, read_floats, read_ints }
-
-const short_text = 32
+import ./texts { Texts, read_texts }
 
 // One field. An empty field is `missing`, whether or not it's quoted.
 pub type Value = missing | bool(Bool) | int(Int) | float(F64) | text(Str)
@@ -32,11 +31,6 @@ pub type Values =
   | int64(List<Int>)
   | float(List<F64>)
   | text(Texts)
-
-// Many texts in one buffer. Text `i` is `joined[bounds[i]..bounds[i + 1]]`.
-pub type Texts { joined: Text, bounds: List<Size> }
-
-pub fn Texts.at(self, row: Size) -> Str { @joined[@bounds[row]..@bounds[row + 1]] }
 
 // `missing` has a bit for each row, or is empty if no value is missing.
 pub type Column { pub readonly values: Values, pub readonly size: Size, missing: List<u64> }
@@ -77,13 +71,13 @@ pub fn Column.at(self, row: Size) -> Value {
 }
 
 // Reads a column as the narrowest kind that fits these rows. A wrong guess usually costs one vector
-// of fields.
-pub fn infer_column<At: Offset>(fields: Fields<At>) -> (Column, Fits) {
-  (values, fits) = infer_values(fields)
+// of fields. Returns none if a field isn't valid UTF-8.
+pub fn infer_column<At: Offset>(fields: Fields<At>) -> (Column, Fits)? {
+  (values, fits) = try infer_values(fields)
   (Column { values, size: fields.count, missing: fields.missing() }, fits)
 }
 
-fn infer_values<At: Offset>(fields: Fields<At>) -> (Values, Fits) {
+fn infer_values<At: Offset>(fields: Fields<At>) -> (Values, Fits)? {
   if fields.longest == 0 { return (:empty, Fits.no_values()) }
   if read_ints(fields) is some(numbers) {
     fits = fits_of(numbers)
@@ -92,7 +86,7 @@ fn infer_values<At: Offset>(fields: Fields<At>) -> (Values, Fits) {
 
   if read_floats(fields) is some(floats) { return (:float(floats), Fits.text_and(:float)) }
   if read_bools(fields) is some(bools) { return (:bool(bools), Fits.text_and(:bool)) }
-  (:text(read_texts(fields)), Fits.text_and(:text))
+  (:text(try read_texts(fields)), Fits.text_and(:text))
 }
 
 // Reads a column as `kind`, or returns none if that doesn't fit.
@@ -106,33 +100,10 @@ pub fn read_column<At: Offset>(fields: Fields<At>, kind: Kind) -> Column? {
       pack(numbers, kind)
     }
     :float => :float(try read_floats(fields))
-    :text => :text(read_texts(fields))
+    :text => :text(try read_texts(fields))
   }
 
   Column { values, size: fields.count, missing: fields.missing() }
-}
-
-simd fn read_texts<At: Offset>(fields: Fields<At>) -> Texts {
-  var bounds = List<Size>.filled(fields.count + 1, 0), at: Size = 0
-  var joined = List.filled(fields.total_size() + short_text, u8(0))
-  for row in 0..fields.count {
-    starts = fields.bounds(row - row % lanes)
-    start: Size = starts[row % lanes].to_int()
-    size: Size = starts[lanes + row % lanes].to_int() - start - 1
-
-    // A copy of a fixed size needs no call. The next text overwrites whatever is extra.
-    if size <= short_text {
-      joined[at..at + short_text].copy_from(fields.text[start..start + short_text])
-    } else {
-      joined[at..at + size].copy_from(fields.text[start..start + size])
-    }
-
-    at += size
-    bounds[row + 1] = at
-  }
-
-  joined.truncate(at)
-  Texts { joined: joined.into_text() else panic("a good row is valid UTF-8"), bounds }
 }
 
 // The range starts at 0, which stands for missing values and fits every kind of number.

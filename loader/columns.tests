@@ -7,7 +7,9 @@ fn with_fields<T: Owned>(text: Str, f: fn(Fields<u32>) -> T) -> T {
   f(Grid.of(rows, 1).column(0))
 }
 
-fn inferred(text: Str) -> Column { with_fields(text, fields => infer_column(fields).0) }
+fn inferred(text: Str) -> Column {
+  with_fields(text, fields => infer_column(fields)?.0) else panic("it's valid UTF-8")
+}
 
 fn read_as(text: Str, kind: Kind) -> Column? {
   with_fields(text, fields => read_column(fields, kind))

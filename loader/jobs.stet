@@ -71,8 +71,15 @@ pub fn findings_of(jobs: [Job], take outcomes: List<Outcome>) -> List<Finding> {
   findings
 }
 
+// Only a text column can hold invalid UTF-8, and each is checked as it's stored. So the rows
+// needn't be checked too, unless that finds some.
 fn parse<At: Offset>(bytes: [u8], origin: Boundary, shape: Shape) -> Parsed {
-  rows = Rows<At>.of(bytes, origin, shape)
+  parse_rows(Rows<At>.of(bytes, origin, shape, checks_utf8: false), shape)
+    else parse_rows(Rows<At>.of(bytes, origin, shape), shape)
+    else panic("a good row is valid UTF-8")
+}
+
+fn parse_rows<At: Offset>(take rows: Rows<At>, shape: Shape) -> Parsed? {
   var columns = List<Column>(), fits = List<Fits>()
 
   // Otherwise a wide header followed by many short bad rows would take memory for every pair.
@@ -80,7 +87,7 @@ fn parse<At: Offset>(bytes: [u8], origin: Boundary, shape: Shape) -> Parsed {
     grid = Grid.of(rows, shape.width)
     columns.reserve_exact(shape.width)
     for k in 0..shape.width {
-      (column, fitting) = infer_column(grid.column(k))
+      (column, fitting) = try infer_column(grid.column(k))
       columns.push(column)
       fits.push(fitting)
     }

@@ -11,7 +11,7 @@ import ./offsets { Offset }
 import ./quoting { Separator, State }
 
 // How many bytes can be read from the start of any field, however short it is.
-pub const overread = 128
+pub const overread = 192
 
 const spare_starts = 16
 

@@ -45,10 +45,11 @@ pub type Rows<At: Offset> {
   pub readonly good: List<At>,
 }
 
-// `bytes` are those of a span that begins at `origin`.
-pub fn Rows.of(bytes: [u8], origin: Boundary, shape: Shape) -> Rows<At> {
+// `bytes` are those of a span that begins at `origin`. Unless `checks_utf8`, a row that isn't
+// valid UTF-8 may be taken for a good one.
+pub fn Rows.of(bytes: [u8], origin: Boundary, shape: Shape, checks_utf8: Bool = true) -> Rows<At> {
   marks = Marks<At>.of(bytes, shape.separator)
-  is_all_utf8 = bytes.find_invalid_utf8() is none
+  is_all_utf8 = not checks_utf8 or bytes.find_invalid_utf8() is none
   var good = List<At>(), report = Report { origin }
   var first: Size = 0, start: Size = 0, flaw: Size = 0
   good.reserve(marks.row_ends.size)

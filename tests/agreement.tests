@@ -103,7 +103,10 @@ test "a table of every kind of value, with some damage" (rows: u8, size: u8, dam
   separator: Separator = sim.one_of([',', '\t', '.', '1', 0])
   var bytes = any_file(rows % 80, separator)
   for _ in 0..damage % 4 {
-    bytes.insert(Sim.below(bytes.size + 1), sim.one_of([u8('"'), '\n', '\r', separator, 0xc3]))
+    bytes.insert(
+      Sim.below(bytes.size + 1),
+      sim.one_of([u8('"'), '\n', '\r', separator, 0xc3, 0xa9]),
+    )
   }
 
   for chunk_size in [1 + size % 7, 1 + 3 * Int(size), bytes.size + 1] {
