@@ -75,8 +75,13 @@ fn load_changing(before: [u8], after: [u8], pass: Int) -> Table {
 }
 
 test "a batch that has changed when it's read again fails the load" {
-  after = each("a\nx\n0.5\n", "a\n\n\n0.5\n")
-  expect load_changing("a\n1\n0.5\n", after, 5) fails InputChanged {}
+  after = each("a\nxy\n0.5\n", "a\n\n\n\n0.5\n")
+  expect load_changing("a\n-0\n0.5\n", after, 5) fails InputChanged {}
+}
+
+test "integers and empty columns are widened without being read again" {
+  table = load_changing("a,b,c\n-12,7,\n0.5,x,true\n", "?".repeat(30), 5)
+  expect table.record(0) == [:float(-12.0), :text("7"), :missing]
 }
 
 test "no change to the input causes a panic" (before: [Piece], after: [Piece], pass: u8) {

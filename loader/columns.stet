@@ -1,9 +1,11 @@
 // One column of a span's good rows, stored as its type.
 
+import cpu/simd512
 import ./fields { Fields }
 import ./kinds { Fits, Kind }
 import ./offsets { Offset }
-import ./readers { read_bools, read_floats, read_ints }
+import ./readers { Integers, read_bools, read_floats, read_ints }
+import ./spelling { spell_integers }
 import ./texts { Texts, read_texts }
 
 // One field. An empty field is `missing`, whether or not it's quoted.
@@ -34,6 +36,11 @@ pub type Values =
 
 // `missing` has a bit for each row, or is empty if no value is missing.
 pub type Column { pub readonly values: Values, pub readonly size: Size, missing: List<u64> }
+
+// Moves the column out, and leaves one with no rows.
+pub fn take_column(edit column: Column) -> Column {
+  replace(edit column, Column { values: :empty, size: 0, missing: [] })
+}
 
 pub fn Column.kind(self) -> Kind {
   match @values {
@@ -70,23 +77,50 @@ pub fn Column.at(self, row: Size) -> Value {
   }
 }
 
-// Reads a column as the narrowest kind that fits these rows. A wrong guess usually costs one vector
-// of fields. Returns none if a field isn't valid UTF-8.
-pub fn infer_column<At: Offset>(fields: Fields<At>) -> (Column, Fits)? {
-  (values, fits) = try infer_values(fields)
-  (Column { values, size: fields.count, missing: fields.missing() }, fits)
+// A column as the narrowest kind for its own rows. It `can_widen` if its values say how each was
+// spelled, so that a wider kind can be had without reading the file again.
+pub data Inferred { column: Column, fits: Fits, can_widen: Bool }
+
+// A wrong guess usually costs one vector of fields. Returns none if a field isn't valid UTF-8.
+pub fn infer_column<At: Offset>(fields: Fields<At>) -> Inferred? {
+  (values, fits, can_widen) = try infer_values(fields)
+  column = Column { values, size: fields.count, missing: fields.missing() }
+  Inferred { column, fits, can_widen }
 }
 
-fn infer_values<At: Offset>(fields: Fields<At>) -> (Values, Fits)? {
-  if fields.longest == 0 { return (:empty, Fits.no_values()) }
-  if read_ints(fields) is some(numbers) {
-    fits = fits_of(numbers)
-    return (pack(numbers, fits.narrowest()), fits)
+fn infer_values<At: Offset>(fields: Fields<At>) -> (Values, Fits, Bool)? {
+  if fields.longest == 0 { return (:empty, Fits.no_values(), true) }
+  if take read_ints(fields) is some(Integers { items, has_minus_zero }) {
+    fits = fits_of(items)
+    return (pack(items, fits.narrowest()), fits, not has_minus_zero)
   }
 
-  if read_floats(fields) is some(floats) { return (:float(floats), Fits.text_and(:float)) }
-  if read_bools(fields) is some(bools) { return (:bool(bools), Fits.text_and(:bool)) }
-  (:text(try read_texts(fields)), Fits.text_and(:text))
+  if read_floats(fields) is some(floats) { return (:float(floats), Fits.text_and(:float), false) }
+  if read_bools(fields) is some(bools) { return (:bool(bools), Fits.text_and(:bool), false) }
+  (:text(try read_texts(fields)), Fits.text_and(:text), false)
+}
+
+// What `read_column` would give, for a column that `can_widen` and a kind that fits it.
+pub simd fn widen_column(column: Column, kind: Kind) -> Column {
+  simd512.enable()
+  numbers: List<Int> = match column.values {
+    :empty => List.filled(column.size, 0)
+    :int8(items) => items.map(item => Int(item))
+    :int16(items) => items.map(item => Int(item))
+    :int32(items) => items.map(item => Int(item))
+    :int64(items) => copy items
+    :bool(_) | :float(_) | :text(_) => panic("only an empty column or integers can be widened")
+  }
+
+  values: Values = match kind {
+    :empty => :empty
+    :bool => :bool(List.filled(column.size, false))
+    :int8 | :int16 | :int32 | :int64 => pack(numbers, kind)
+    :float => :float(numbers.map(number => F64(number)))
+    :text => :text(spell_integers(numbers, row => column.is_missing(row)))
+  }
+
+  Column { values, size: column.size, missing: column.missing }
 }
 
 // Reads a column as `kind`, or returns none if that doesn't fit.
@@ -95,7 +129,7 @@ pub fn read_column<At: Offset>(fields: Fields<At>, kind: Kind) -> Column? {
     :empty => if fields.longest == 0 { :empty } else { return none }
     :bool => :bool(try read_bools(fields))
     :int8 | :int16 | :int32 | :int64 => {
-      numbers = try read_ints(fields)
+      numbers = (try read_ints(fields)).items
       if not fits_of(numbers).has(kind) { return none }
       pack(numbers, kind)
     }
@@ -108,12 +142,14 @@ pub fn read_column<At: Offset>(fields: Fields<At>, kind: Kind) -> Column? {
 
 // The range starts at 0, which stands for missing values and fits every kind of number.
 simd fn fits_of(numbers: [Int]) -> Fits {
+  simd512.enable()
   var low = 0, high = 0
   for number in numbers { (low, high) = (min(low, number), max(high, number)) }
   Fits.integers(low, high)
 }
 
 simd fn pack(take numbers: List<Int>, kind: Kind) -> Values {
+  simd512.enable()
   match kind {
     :int8 => :int8(numbers.map(number => i8(number)))
     :int16 => :int16(numbers.map(number => i16(number)))

@@ -8,7 +8,7 @@ fn with_fields<T: Owned>(text: Str, f: fn(Fields<u32>) -> T) -> T {
 }
 
 fn inferred(text: Str) -> Column {
-  with_fields(text, fields => infer_column(fields)?.0) else panic("it's valid UTF-8")
+  with_fields(text, fields => infer_column(fields)?.column) else panic("it's valid UTF-8")
 }
 
 fn read_as(text: Str, kind: Kind) -> Column? {
@@ -40,4 +40,20 @@ test "a column can be read as a wider kind, but not a narrower one" {
   expect read_as("300\n", :int32)?.values == :int32([300])
   expect read_as("300\n", :float)?.values == :float([300.0])
   expect read_as("300\n", each(Kind.empty, :bool, :int8)) is none
+}
+
+test "widening a column gives the values that reading it again would" {
+  text = each("0", "-7", "300", "-70000", "9007199254740992", "\"\"") + "\n\"\"\n"
+  found = try with_fields(text, fields => infer_column(fields))
+  expect found.can_widen
+  for kind in Kind.all {
+    if not found.fits.has(kind) { continue }
+    (widened, again) = (widen_column(found.column, kind), try read_as(text, kind))
+    expect widened.kind() == kind and widened.at(0) == again.at(0) and widened.at(1) == :missing
+  }
+}
+
+test "a column whose values lose their spelling has to be read again" {
+  text = each("1\n-0\n", "1.50", "TRUE")
+  expect with_fields(text, fields => infer_column(fields))?.can_widen == false
 }

@@ -1,6 +1,6 @@
 // The work on one stretch of the file. Jobs share nothing, so any thread can run any of them.
 
-import ./columns { Column, infer_column, read_column }
+import ./columns { Column, infer_column, read_column, widen_column }
 import ./fields { Grid }
 import ./header { FirstRow, find_first_row }
 import ./kinds { Fits, Kind }
@@ -17,19 +17,27 @@ pub type Task =
   | find_first_row(Boundary, Separator)
   | parse(Boundary, Shape)
   | reread(Shape, List<Retype>)
+  | widen(List<(Column, Kind)>)
 
 pub data Retype { column: Size, kind: Kind }
 
 // A span's good rows, with each column as the narrowest kind for this span alone.
-pub data Parsed { size: Size, columns: List<Column>, fits: List<Fits>, bad_rows: List<BadRow> }
+pub data Parsed {
+  size: Size,
+  columns: List<Column>,
+  fits: List<Fits>,
+  can_widen: List<Bool>,
+  bad_rows: List<BadRow>,
+}
 
-// There's a case for each Task. A column that's `reread` is none if its kind didn't fit.
+// There's a case for each Task, but `reread` and `widen` share one. A column that's `retyped` is
+// none if its kind didn't fit.
 pub type Finding =
   | has_mark(Bool)
   | summary(Summary)
   | first_row(FirstRow?)
   | parsed(Parsed)
-  | reread(List<Column?>)
+  | retyped(List<Column?>)
 
 // A job needs the `size` bytes of the file at the offset `start`.
 pub type Job { pub readonly start: Size, pub readonly size: Size, task: Task }
@@ -50,8 +58,9 @@ pub fn Job.run(self, bytes: [u8]) -> Outcome {
     :find_first_row(origin, separator) => :first_row(find_first_row(bytes, origin, separator))
     :parse(origin, shape) if is_short => :parsed(parse<u32>(bytes, origin, shape))
     :parse(origin, shape) => :parsed(parse<Int>(bytes, origin, shape))
-    :reread(shape, retypes) if is_short => :reread(reread<u32>(bytes, shape, retypes))
-    :reread(shape, retypes) => :reread(reread<Int>(bytes, shape, retypes))
+    :reread(shape, retypes) if is_short => :retyped(reread<u32>(bytes, shape, retypes))
+    :reread(shape, retypes) => :retyped(reread<Int>(bytes, shape, retypes))
+    :widen(columns) => :retyped(columns.map(((column, kind)) => some(widen_column(column, kind))))
   }
 
   Outcome { start: @start, finding }
@@ -80,20 +89,21 @@ fn parse<At: Offset>(bytes: [u8], origin: Boundary, shape: Shape) -> Parsed {
 }
 
 fn parse_rows<At: Offset>(take rows: Rows<At>, shape: Shape) -> Parsed? {
-  var columns = List<Column>(), fits = List<Fits>()
+  var columns = List<Column>(), fits = List<Fits>(), can_widen = List<Bool>()
 
   // Otherwise a wide header followed by many short bad rows would take memory for every pair.
   if rows.count() > 0 {
     grid = Grid.of(rows, shape.width)
     columns.reserve_exact(shape.width)
     for k in 0..shape.width {
-      (column, fitting) = try infer_column(grid.column(k))
-      columns.push(column)
-      fits.push(fitting)
+      inferred = try infer_column(grid.column(k))
+      fits.push(inferred.fits)
+      can_widen.push(inferred.can_widen)
+      columns.push(take inferred.column)
     }
   }
 
-  Parsed { size: rows.count(), columns, fits, bad_rows: rows.bad }
+  Parsed { size: rows.count(), columns, fits, can_widen, bad_rows: rows.bad }
 }
 
 fn reread<At: Offset>(bytes: [u8], shape: Shape, retypes: [Retype]) -> List<Column?> {

@@ -1,5 +1,6 @@
 // Takes a file through the passes. Each is a list of jobs, which the caller runs as it likes.
 
+import ./columns { take_column }
 import ./header { FirstRow }
 import ./jobs { Finding, Job, Outcome, Parsed, Retype, byte_order_mark, findings_of, new_job }
 import ./kinds { Fits, narrowest_for_all }
@@ -44,8 +45,8 @@ pub fn run_passes<E>(
   }
 
   shape = Shape { separator: options.separator, width: first.width }
-  batch_spans = fill(edit table, join_short_spans(spans, min_batch_rows(shape.width)), shape, run)
-  widen(edit table, batch_spans, shape, run)
+  origins = fill(edit table, join_short_spans(spans, min_batch_rows(shape.width)), shape, run)
+  widen(edit table, origins, shape, run)
   table
 }
 
@@ -90,57 +91,71 @@ fn find_first<E>(
   none
 }
 
-// Adds the records and the bad rows, and chooses each column's kind. Returns each batch's span.
+// What's needed to widen a batch. It has an item of `can_widen` for each column.
+data Origin { span: Span, can_widen: List<Bool> }
+
+// Adds the records and the bad rows, and chooses each column's kind. Returns each batch's origin.
 fn fill<E>(
   edit table: Table,
   spans: [Span],
   shape: Shape,
   run: fn([Job]) -> List<Outcome> fails E,
-) -> List<Span> {
+) -> List<Origin> {
   jobs = spans.map(span => new_job(span.start.offset, span.end, :parse(span.start, shape)))
-  var batch_spans = List<Span>(), batch_fits = List<List<Fits>>()
+  var origins = List<Origin>(), batch_fits = List<List<Fits>>()
   for k, finding in take findings_of(jobs, run(jobs)) {
-    :parsed(Parsed { size, columns, fits, bad_rows }) = take finding else wrong_outcome()
+    :parsed(Parsed { size, columns, fits, can_widen, bad_rows }) = take finding else wrong_outcome()
     table.bad_rows.append(bad_rows)
     if size == 0 { continue }
     table.batches.push(Batch { first: table.size, size, columns })
     table.size += size
-    batch_spans.push(spans[k])
+    origins.push(Origin { span: spans[k], can_widen })
     batch_fits.push(fits)
   }
 
   table.kinds = List.filled_by(shape.width, k => narrowest_for_all(batch_fits.map(fits => fits[k])))
-  batch_spans
+  origins
 }
 
-// Reads again each batch's columns that are narrower than the table's. That takes the file's own
-// bytes, since a number such as 1.50 has to keep its spelling if its column turns out to be text.
+// Replaces each batch's columns that are narrower than the table's.
 fn widen<E>(
   edit table: Table,
-  spans: [Span],
+  origins: [Origin],
   shape: Shape,
   run: fn([Job]) -> List<Outcome> fails E,
 ) {
   var jobs = List<Job>(), targets = List<(Size, List<Retype>)>()
-  for k, batch in table.batches {
+  for k, edit batch in table.batches {
     var retypes = List<Retype>()
     for column, kind in table.kinds {
       if batch.columns[column].kind() != kind { retypes.push(Retype { column, kind }) }
     }
 
     if retypes.is_empty() { continue }
-    jobs.push(new_job(spans[k].start.offset, spans[k].end, :reread(shape, retypes)))
+    jobs.push(retyping_job(edit batch, retypes, origins[k], shape))
     targets.push((k, retypes))
   }
 
   for job, finding in take findings_of(jobs, run(jobs)) {
-    :reread(columns) = take finding else wrong_outcome()
+    :retyped(columns) = take finding else wrong_outcome()
     (k, retypes) = targets[job]
     for i, found in take columns {
       column = found else fail InputChanged {}
       if column.size != table.batches[k].size { fail InputChanged {} }
       table.batches[k].columns[retypes[i].column] = column
     }
+  }
+}
+
+// Takes the columns out of the batch. Integers are converted, but the others take the file's own
+// bytes, since a number such as 1.50 has to keep its spelling if its column turns out to be text.
+fn retyping_job(edit batch: Batch, retypes: [Retype], origin: Origin, shape: Shape) -> Job {
+  columns = retypes.map(retype => (take_column(edit batch.columns[retype.column]), retype.kind))
+  start = origin.span.start.offset
+  if retypes.all(retype => origin.can_widen[retype.column]) {
+    new_job(start, start, :widen(columns))
+  } else {
+    new_job(start, origin.span.end, :reread(shape, copy retypes))
   }
 }
 

@@ -9,12 +9,15 @@ import ./offsets { Offset }
 import ./quick_literals { lanes_at, quick_bools, quick_floats, quick_ints }
 import ./vectors { has_bit }
 
+// -0 is the only spelling of an integer that its value doesn't give back.
+pub data Integers { items: List<Int>, has_minus_zero: Bool }
+
 pub simd fn read_bools<At: Offset>(fields: Fields<At>) -> List<Bool>? {
   simd512.enable()
   read_all(fields, first => quick_bools(lanes_at<1, At>(fields, first)), parse_bool)
 }
 
-pub fn read_ints<At: Offset>(fields: Fields<At>) -> List<Int>? {
+pub fn read_ints<At: Offset>(fields: Fields<At>) -> Integers? {
   match fields.longest {
     0..=8 => ints_of<1, At>(fields)
     9..=16 => ints_of<2, At>(fields)
@@ -31,9 +34,19 @@ pub fn read_floats<At: Offset>(fields: Fields<At>) -> List<F64>? {
   }
 }
 
-simd fn ints_of<n, At: Offset>(fields: Fields<At>) -> List<Int>? {
+simd fn ints_of<n, At: Offset>(fields: Fields<At>) -> Integers? {
   simd512.enable()
-  read_all(fields, first => quick_ints<n>(lanes_at<n, At>(fields, first)), parse_int)
+  var has_minus_zero = false
+  items = try read_all(
+    fields,
+    first => quick_ints<n>(lanes_at<n, At>(fields, first)),
+    field => {
+      if field is ['-', '0'] { has_minus_zero = true }
+      parse_int(field)
+    },
+  )
+
+  Integers { items, has_minus_zero }
 }
 
 simd fn floats_of<n, At: Offset>(fields: Fields<At>) -> List<F64>? {

@@ -22,7 +22,7 @@ fn expect_same_as_plain(field: [u8]) {
     for longest in [8, 16, 24] {
       if longest < min(field.size, 24) { continue }
       fields.longest = max(longest, field.size)
-      expect read_ints(fields)?.first() == int
+      expect read_ints(fields)?.items.first() == int
       expect read_floats(fields)?.first()?.bits() == float
     }
   }

@@ -13,7 +13,7 @@ const gather_size = 4096
 // Many texts, joined in one buffer.
 pub type Texts { layout: Layout }
 
-// It's the first of these that suits the texts. A part of an ASCII buffer needs no check that it's
+// A part of an ASCII buffer needs no check that it's
 // whole characters, and texts of one size need no bounds.
 //
 // With up to three cases, the compiler gives a caller's loop a copy for each. A fourth made a pass
@@ -61,6 +61,17 @@ pub fn read_texts<At: Offset>(fields: Fields<At>) -> Texts? {
     :even(Even { joined: joined.ascii, size: u32(fields.longest) })
   } else {
     :ascii(Bounded { joined: joined.ascii, bounds: bounds_of<u32, At>(fields) })
+  }
+
+  Texts { layout }
+}
+
+// `ends` has a 0, and then where each text ends in `joined`.
+pub simd fn ascii_texts(joined: [Ascii], ends: [Int]) -> Texts {
+  layout: Layout = if joined.size > u32.max_value() {
+    :unicode(Bounded { joined: joined.as_str(), long_bounds: copy ends })
+  } else {
+    :ascii(Bounded { joined: copy joined, bounds: ends.map(end => u32(end)) })
   }
 
   Texts { layout }
