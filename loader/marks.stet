@@ -97,8 +97,8 @@ simd fn Marker.add_strip(
 
   simd512.enable()
   @strip.read(bytes, count, separator, wants_returns: true)
-  (with_fields, with_rows, is_flawed) = @classify()
-  if is_flawed or @strip.has_strays {
+  overview = @classify()
+  if overview.may_have_flaws or @strip.has_strays {
     hint.cold_path()
     @push_flaws(edit marks.flaws, offset)
   }
@@ -109,23 +109,32 @@ simd fn Marker.add_strip(
     panic("the span is too long for its offsets")
   }
 
-  text_size = @pack_text(bytes, count)
-  fields = @find_starts(with_fields, text_before)
-  @push_row_ends(edit marks.row_ends, with_rows, fields_before, offset)
-  marks.text.extend(@text[..text_size])
+  if overview.drops_bytes {
+    text_size = @pack_text(bytes, count)
+    marks.text.extend(@text[..text_size])
+  } else {
+    for k in 0..strip_blocks { @text_before[k] = u16(k * block_size) }
+    marks.text.extend(bytes[..count * block_size])
+  }
+
+  fields = @find_starts(overview.with_fields, text_before)
+  @push_row_ends(edit marks.row_ends, overview.with_rows, fields_before, offset)
   marks.starts.extend(@starts[..fields])
 }
 
-// Fills in the masks. Returns the blocks in which a field ends, those in which a row does, and
-// whether there may be a flaw.
-inline fn Marker.classify(edit self) -> (u64, u64, Bool) {
-  var with_fields: u64 = 0, with_rows: u64 = 0, flawed = [u64(0); lanes]
+// `with_fields` has a bit for each block in which a field ends, and `with_rows` likewise.
+data Overview { with_fields: u64, with_rows: u64, may_have_flaws: Bool, drops_bytes: Bool }
+
+// Fills in the masks.
+inline fn Marker.classify(edit self) -> Overview {
+  var with_fields: u64 = 0, with_rows: u64 = 0
+  var flawed = [u64(0); lanes], dropped = [u64(0); lanes]
   for first in 0..@strip.count by lanes {
     for k in 0..lanes {
       block = first + k
       (quotes, outside) = (@strip.quotes.at(block), ~@strip.inside.at(block))
-      (ends, returns) = (@strip.ends.at(block) & outside, @strip.returns.at(block) & outside)
-      row_ends = @strip.line_feeds.at(block) & outside
+      (ends, returns) = (@strip.ends_at(block) & outside, @strip.returns.at(block) & outside)
+      row_ends = @strip.row_ends_at(block)
       was_outside = outside ^ quotes
       after_close = @strip.quotes.after(block) & was_outside
       after_return = @strip.returns.after(block) & was_outside
@@ -133,13 +142,19 @@ inline fn Marker.classify(edit self) -> (u64, u64, Bool) {
       @kept[block] = ~((quotes & ~after_close) | returns)
       (@field_ends[block], @row_ends[block], @flaws[block]) = (ends, row_ends, flaws)
       flawed[k] |= flaws
+      dropped[k] |= quotes | returns
     }
 
     with_fields |= lane_mask<lanes>(k => @field_ends[first + k] != 0) << first
     with_rows |= lane_mask<lanes>(k => @row_ends[first + k] != 0) << first
   }
 
-  (with_fields, with_rows, lane_mask<lanes>(k => flawed[k] != 0) != 0)
+  Overview {
+    with_fields,
+    with_rows,
+    may_have_flaws: lane_mask<lanes>(k => flawed[k] != 0) != 0,
+    drops_bytes: lane_mask<lanes>(k => dropped[k] != 0) != 0,
+  }
 }
 
 inline fn Marker.push_flaws(self, edit flaws: List<Size>, offset: Size) {

@@ -1,6 +1,6 @@
 // Sorts a span's rows into good and bad ones.
 
-import ./marks { Marks }
+import ./marks { Marks, RowEnd }
 import ./offsets { Offset }
 import ./quoting { Boundary, Separator, quote }
 import ./summaries { count_lines }
@@ -53,7 +53,25 @@ pub fn Rows.of(bytes: [u8], origin: Boundary, shape: Shape, checks_utf8: Bool = 
   var good = List<At>(), report = Report { origin }
   var first: Size = 0, start: Size = 0, flaw: Size = 0
   good.reserve(marks.row_ends.size)
-  for row, row_end in marks.row_ends {
+  var row: Size = 0
+  while row < marks.row_ends.size {
+    // Rows are usually good, and those can be taken in a run.
+    if is_all_utf8 and shape.width > 1 {
+      run = count_usual(
+        marks.row_ends[row..],
+        first,
+        shape.width,
+        marks.flaws.get(flaw) else bytes.size,
+      )
+      if run > 0 {
+        push_run(edit good, first, shape.width, run)
+        row += run
+        (first, start) = (first + run * shape.width, marks.row_ends[row - 1].line_feed.to_int() + 1)
+        if row == marks.row_ends.size { break }
+      }
+    }
+
+    row_end = marks.row_ends[row]
     end: Size = row_end.line_feed.to_int()
     count = row_end.fields.to_int() - first
     if flaw < marks.flaws.size and marks.flaws[flaw] < end {
@@ -72,6 +90,7 @@ pub fn Rows.of(bytes: [u8], origin: Boundary, shape: Shape, checks_utf8: Bool = 
     }
 
     (first, start) = (row_end.fields.to_int(), end + 1)
+    row += 1
   }
 
   if marks.state is :quoted {
@@ -79,6 +98,30 @@ pub fn Rows.of(bytes: [u8], origin: Boundary, shape: Shape, checks_utf8: Bool = 
   }
 
   Rows { text: marks.text, bad: report.bad, starts: marks.starts, good }
+}
+
+// How many of the first rows have `width` fields and end by `next_flaw`. They start at field
+// `first`.
+fn count_usual<At: Offset>(
+  row_ends: [RowEnd<At>],
+  first: Size,
+  width: Size,
+  next_flaw: Size,
+) -> Size {
+  var fields = first
+  for row, row_end in row_ends {
+    if row_end.fields.to_int() - fields != width or row_end.line_feed.to_int() > next_flaw {
+      return row
+    }
+
+    fields = row_end.fields.to_int()
+  }
+
+  row_ends.size
+}
+
+simd fn push_run<At: Offset>(edit good: List<At>, first: Size, width: Size, count: Size) {
+  for row in 0..count { good.push(At.of_size(first + row * width)) }
 }
 
 // The number of good rows.

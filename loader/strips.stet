@@ -28,14 +28,13 @@ inline fn Masks.set(edit self, block: Int, mask: u64) { @items[lanes + block] = 
 inline fn Masks.follow(edit self, count: BlockCount) { @set(-1, @at(count - 1)) }
 
 // - `quotes`: those that open or close, which are all but the `strays`, in unquoted fields.
-// - `ends`: separators and line feeds.
 // - `inside`: opening quotes and the text after them, but not closing quotes.
 // - `strays`: it's only filled in if `has_strays`.
 // - `carry`: the state after the strip.
 pub type Strip {
   pub readonly count: BlockCount = 0,
   pub readonly quotes: Masks = Masks {},
-  pub readonly ends: Masks = Masks {},
+  pub readonly separators: Masks = Masks {},
   pub readonly line_feeds: Masks = Masks {},
   pub readonly returns: Masks = Masks {},
   pub readonly inside: Masks = Masks {},
@@ -46,8 +45,17 @@ pub type Strip {
 
 pub inline fn Strip.new(carry: Carry) -> Strip {
   var strip = Strip { carry }
-  strip.ends.set(-1, carry.may_open <<% 63)
+  strip.separators.set(-1, carry.may_open <<% 63)
   strip
+}
+
+// The bytes that end a field, unless they're inside quotes.
+pub inline fn Strip.ends_at(self, block: Int) -> u64 {
+  @separators.at(block) | @line_feeds.at(block)
+}
+
+pub inline fn Strip.row_ends_at(self, block: Int) -> u64 {
+  @line_feeds.at(block) & ~@inside.at(block)
 }
 
 // Moves on to the next blocks, which are the first of `bytes`. The rest is only prefetched.
@@ -61,7 +69,8 @@ pub inline fn Strip.read(
   require 0 < count, count * block_size <= bytes.size
 
   @quotes.follow(@count)
-  @ends.follow(@count)
+  @separators.follow(@count)
+  @line_feeds.follow(@count)
   @returns.follow(@count)
   @count = count
   for k in 0..count {
@@ -69,14 +78,14 @@ pub inline fn Strip.read(
     bytes.prefetch(at + prefetch_distance)
     block = Block.at(bytes, at, separator)
     @quotes.set(k, block.quotes)
-    @ends.set(k, block.separators | block.line_feeds)
+    @separators.set(k, block.separators)
     @line_feeds.set(k, block.line_feeds)
     if wants_returns { @returns.set(k, matching(bytes, at, '\r')) }
   }
 
   for k in count..count.round_up(lanes) {
     @quotes.set(k, 0)
-    @ends.set(k, 0)
+    @separators.set(k, 0)
     @line_feeds.set(k, 0)
     @returns.set(k, 0)
   }
@@ -88,7 +97,7 @@ pub inline fn Strip.read(
   }
 
   last = count - 1
-  @carry = Carry.after(@inside.at(last), @quotes.at(last) | @ends.at(last))
+  @carry = Carry.after(@inside.at(last), @quotes.at(last) | @ends_at(last))
 }
 
 // Supposes that the quotes open and close by turns, and returns whether that's wrong.
@@ -107,7 +116,8 @@ inline fn Strip.pair_quotes(edit self) -> Bool {
     }
 
     for k in 0..lanes {
-      may_open = @quotes.after(first + k) | @ends.after(first + k)
+      may_open =
+        @quotes.after(first + k) | @separators.after(first + k) | @line_feeds.after(first + k)
       strays[k] |= @quotes.at(first + k) & inside[k] & ~may_open
       @inside.set(first + k, inside[k])
     }
@@ -119,7 +129,12 @@ inline fn Strip.pair_quotes(edit self) -> Bool {
 inline fn Strip.set_strays_aside(edit self) {
   var carry = @carry
   for k in 0..@count {
-    block = Block { quotes: @quotes.at(k), separators: @ends.at(k), line_feeds: 0 }
+    block = Block {
+      quotes: @quotes.at(k),
+      separators: @separators.at(k),
+      line_feeds: @line_feeds.at(k),
+    }
+
     quoting = block.quoting(carry)
     @quotes.set(k, quoting.quotes)
     @strays.set(k, block.quotes ^ quoting.quotes)

@@ -3,6 +3,7 @@
 import cpu/simd512
 import ./blocks { Block, Carry, block_size, matching, prefetch_distance }
 import ./quoting { Boundary, Reading, Separator, State, line_count, quote, read_from }
+import ./strips { Strip, strip_blocks, strip_size }
 
 pub data Summary { may_open: Reading, bare: Reading, quoted: Reading }
 
@@ -60,18 +61,10 @@ simd fn summarize_blocks(bytes: [u8], separator: Separator) -> Summary {
     lines += run.outside.rows
   }
 
-  var shared = Guess { carry: guesses[0].carry }
-  have_rest = at + block_size <= bytes.size
-  while at + block_size <= bytes.size {
-    bytes.prefetch(at + prefetch_distance)
-    block = Block.at(bytes, at, separator)
-    at += block_size
-    lines += block.line_feeds.count_ones()
-    shared.add(block, at)
-  }
-
-  for k in 0..3 {
-    if have_rest { guesses[k].join(shared, 0) }
+  if at + block_size <= bytes.size {
+    (shared, more_lines) = read_strips(bytes[at..], guesses[0].carry, separator)
+    for k in 0..3 { guesses[k].join(shared, at) }
+    lines += more_lines
   }
 
   Summary {
@@ -79,6 +72,29 @@ simd fn summarize_blocks(bytes: [u8], separator: Separator) -> Summary {
     bare: guesses[1].reading(bytes, lines),
     quoted: guesses[2].reading(bytes, lines),
   }
+}
+
+// Reads whole blocks from one state. Returns what that finds, and the number of lines.
+simd fn read_strips(bytes: [u8], start: Carry, separator: Separator) -> (Guess, Size) {
+  simd512.enable()
+  var strip = Strip.new(start), rows = 0, lines = 0, last_row_end = 0
+  for at in 0..bytes.size by strip_size {
+    count = min((bytes.size - at) / block_size, strip_blocks)
+    strip.read(bytes[at..], count, separator, wants_returns: false)
+    var new_rows = 0, new_lines = 0
+    for k in 0..count {
+      new_lines += strip.line_feeds.at(k).count_ones()
+      new_rows += strip.row_ends_at(k).count_ones()
+    }
+
+    (rows, lines) = (rows + new_rows, lines + new_lines)
+    if new_rows == 0 { continue }
+    var last = count - 1
+    while strip.row_ends_at(last) == 0 { last -= 1 }
+    last_row_end = at + (last + 1) * block_size - strip.row_ends_at(last).leading_zeros()
+  }
+
+  (Guess { carry: strip.carry, rows, last_row_end }, lines)
 }
 
 // The part of a Reading that depends on the starting state.

@@ -27,3 +27,15 @@ test "a run of blocks with no quotes is read rightly, whatever comes before and 
   chunk = each("", "\"", "a\"").pad_end(64, 'a') + run + each("", "\"\n\"\n").repeat(32)
   expect summarize(chunk, ',') == plain_summarize(chunk, ',')
 }
+
+test "every four bytes are read rightly across the edge of a vector of blocks, or of a strip" {
+  alphabet = "\",\na"
+
+  // The guesses meet in the first block, so the strips start after it.
+  lead = "a,\"a\",\n".pad_end(64 + each(512, 4096) - each(1..=3), 'a')
+  for code in 0..256 {
+    middle = List.filled_by(4, i => alphabet[(code >> (2 * i)) & 3])
+    chunk = concat([lead, middle, "\n".repeat(64)])
+    expect summarize(chunk, ',') == plain_summarize(chunk, ',')
+  }
+}

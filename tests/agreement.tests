@@ -114,6 +114,24 @@ test "a table of every kind of value, with some damage" (rows: u8, size: u8, dam
   }
 }
 
+test "every three bytes, across the edge of a vector of blocks or of a strip" {
+  alphabet = "\",\n\r1"
+  lead = ("x,y\n" + each("a,", "a,\"")).pad_end(each(512, 4096) - each(1, 2), 'a')
+  for code in 0..125 {
+    middle = List.filled_by(3, i => alphabet[code / 5.pow(i) % 5])
+    expect_agreement(concat([lead, middle, "\nb,c\n"]), Options { has_header: false })
+  }
+}
+
+test "a table that's many strips long, with a little damage" (damage: u8) {
+  var bytes = any_file(600, ',')
+  for _ in 0..damage % 4 {
+    bytes.insert(Sim.below(bytes.size + 1), sim.one_of([u8('"'), '\n', '\r', ',', 0xc3, 0xa9]))
+  }
+
+  for chunk_size in [5000, bytes.size + 1] { expect_agreement(bytes, Options { chunk_size }) }
+}
+
 // This doesn't rely on the plain version, which could share a misreading with the package.
 test "any texts that are written with quotes are read back" (texts: [(Text, [Piece])], size: u8) {
   cells = texts.map(((text, pieces)) => "x{text}{bytes_of(pieces).utf8_lossy()}")
