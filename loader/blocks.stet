@@ -1,6 +1,5 @@
 // Applies the quoting rule to 64 bytes at once. Each mask has a bit for each byte, lowest first.
 
-import hint
 import masks
 import cpu/simd
 import ./quoting { Separator, State, quote }
@@ -61,7 +60,6 @@ pub inline fn Block.quoting(self, start: Carry) -> Quoting {
       return Quoting { inside, quotes, carry: Carry.after(inside, breaks) }
     }
 
-    hint.cold_path()
     quotes ^= strays & (u64(0) -% strays)
   }
 }

@@ -1,14 +1,13 @@
 // Takes the quoting off a span, and finds its fields and misplaced quotes, 64 bytes at a time.
 
-import hint
 import cpu/filters
 import cpu/simd
 import cpu/simd512
 import ./blocks { Carry, block_size }
-import ./strips { BlockCount, Strip, lanes, strip_blocks, strip_size }
-import ./vectors { each_bit, lane_mask }
 import ./offsets { Offset }
 import ./quoting { Separator, State }
+import ./strips { BlockCount, Strip, lanes, strip_blocks, strip_size }
+import ./vectors { each_bit, lane_mask }
 
 // How many bytes can be read from the start of any field, however short it is.
 pub const overread = 192
@@ -98,10 +97,7 @@ simd fn Marker.add_strip(
   simd512.enable()
   @strip.read(bytes, count, separator, wants_returns: true)
   overview = @classify()
-  if overview.may_have_flaws or @strip.has_strays {
-    hint.cold_path()
-    @push_flaws(edit marks.flaws, offset)
-  }
+  if overview.may_have_flaws or @strip.has_strays { @push_flaws(edit marks.flaws, offset) }
 
   // Checking these once spares a check on each offset.
   (text_before, fields_before) = (marks.text.size, marks.starts.size - 1)

@@ -14,7 +14,7 @@ import ./tables { Batch, Table }
 pub data Options {
   separator: Separator = ',',
   has_header: Bool = true,
-  chunk_size: Int where it > 0 = 512 * 1024,
+  chunk_size: Int where it > 0 = 256 * 1024,
 }
 
 pub data BadHeader { row: BadRow }

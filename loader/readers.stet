@@ -1,13 +1,12 @@
 // Reads a whole column as Bools or numbers. Each reader returns none if a field doesn't fit, and
 // gives an empty field false or 0.
 
-import hint
+import masks
 import cpu/simd512
 import ./fields { Fields, lanes }
 import ./literals { parse_bool, parse_float, parse_int }
 import ./offsets { Offset }
 import ./quick_literals { lanes_at, quick_bools, quick_floats, quick_ints }
-import ./vectors { has_bit }
 
 // -0 is the only spelling of an integer that its value doesn't give back.
 pub data Integers { items: List<Int>, has_minus_zero: Bool }
@@ -64,11 +63,11 @@ inline fn read_all<T: Plain, At: Offset>(
   for first in 0..fields.count by lanes {
     (values, doubts) = quick(first)
     items.extend(values)
-    if doubts == 0 { continue }
-
-    hint.cold_path()
-    for k in 0..lanes {
-      if has_bit(doubts, k) { items[first + k] = try plain(fields.at(first + k)) }
+    var left = doubts
+    while left != 0 {
+      row = first + masks.first_set_bit(left)
+      items[row] = try plain(fields.at(row))
+      left = masks.clear_first_set_bit(left)
     }
   }
 

@@ -102,7 +102,7 @@ pub fn Rows.of(bytes: [u8], origin: Boundary, shape: Shape, checks_utf8: Bool = 
 
 // How many of the first rows have `width` fields and end by `next_flaw`. They start at field
 // `first`.
-fn count_usual<At: Offset>(
+inline fn count_usual<At: Offset>(
   row_ends: [RowEnd<At>],
   first: Size,
   width: Size,

@@ -1,6 +1,5 @@
 // Applies the quoting rule to up to 64 blocks at once, with a block's mask in each vector lane.
 
-import hint
 import ./blocks { Block, Carry, block_size, matching, prefetch_distance, running_parity }
 import ./quoting { Separator }
 import ./vectors { has_bit, lane_mask }
@@ -91,10 +90,7 @@ pub inline fn Strip.read(
   }
 
   @has_strays = @pair_quotes()
-  if @has_strays {
-    hint.cold_path()
-    @set_strays_aside()
-  }
+  if @has_strays { @set_strays_aside() }
 
   last = count - 1
   @carry = Carry.after(@inside.at(last), @quotes.at(last) | @ends_at(last))

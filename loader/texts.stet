@@ -1,6 +1,5 @@
 // A column of texts, stored so that it's small and any one of them is quick to get.
 
-import hint
 import cpu/simd512
 import ./fields { Fields, lanes }
 import ./marks { overread }
@@ -37,8 +36,8 @@ pub inline fn Texts.at(self, row: Size) -> Str {
   }
 }
 
-fn long_text_at(texts: Bounded<Text>, row: Size) -> Str {
-  hint.no_inline()
+// It's `simd` only so that it isn't inlined, which would make `at` too large to be copied.
+simd fn long_text_at(texts: Bounded<Text>, row: Size) -> Str {
   texts.joined[texts.long_bounds[row]..texts.long_bounds[row + 1]]
 }
 
