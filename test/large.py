@@ -1,7 +1,8 @@
 #!/usr/bin/env python3
 """Loads a large file on real threads, and compares every field with Python's csv module.
 
-Stet's own tests run parallel loops in order, so this is where the threads are tested.
+Stet's own tests run parallel loops in order and vectors a lane at a time, so this is where the
+threads and the vector instructions are tested.
 """
 
 import csv
@@ -29,6 +30,7 @@ def make_block():
             rng.choice(["true", "false", ""]),
             "".join(rng.choices(WORDS, k=rng.randrange(6))),
             rng.randrange(1000),
+            rng.choice([-1, 1]) * (0.1 + rng.random()) * 10 ** rng.randrange(8),
         ])
     return out.getvalue()
 
@@ -38,7 +40,7 @@ def read_back(text):
     fields, bad_lines, line = [], [], 0
     reader = csv.reader(io.StringIO(text, newline="\n"))
     for row in reader:
-        if len(row) == 6:
+        if len(row) == 7:
             fields += [field.removesuffix(".0") + "\0" for field in row]
         else:
             bad_lines.append(line)
@@ -49,7 +51,7 @@ def read_back(text):
 def main():
     block = make_block()
     # The last row widens two columns. Its long field is all line breaks, and covers many chunks.
-    last = '40000,1,0.5,true,"' + "1,2,3,4,5,6\n" * 300_000 + '",n/a'
+    last = '40000,1,0.5,true,"' + "1,2,3,4,5,6\n" * 300_000 + '",n/a,0.5'
     csv.field_size_limit(len(last))
     fields, bad_lines = read_back(block)
     checksum = 0
@@ -57,23 +59,27 @@ def main():
         checksum = zlib.crc32(part, checksum)
 
     lines = block.count("\n")
-    expected = ["int32 int64 float bool text text", str(checksum)]
+    expected = ["int32 int64 float bool text text float", str(checksum)]
     expected += [str(2 + copy * lines + line) for copy in range(COPIES) for line in bad_lines]
 
     with tempfile.TemporaryDirectory() as folder:
         path, digest, demo = (os.path.join(folder, name) for name in ["large.csv", "digest", "demo"])
         with open(path, "w", encoding="utf-8", newline="") as file:
-            file.writelines(["a,b,c,d,e,f\n"] + [block] * COPIES + [last])
+            file.writelines(["a,b,c,d,e,f,g\n"] + [block] * COPIES + [last])
 
         subprocess.run(["stet", "build", "test/digest/main.stet", "-o", digest], check=True)
         for cores, chunk_size in [(4, 1009), (4, 1 << 19), (3, 1 << 24), (1, 1 << 40)]:
             found = run([digest, path, str(chunk_size)], cores)
             assert found == expected, f"{cores} cores, chunks of {chunk_size}: {found[:4]}"
 
+        subprocess.run(["stet", "build", "test/digest/main.stet", "--no-avx512", "-o", digest], check=True)
+        found = run([digest, path, str(1 << 18)], 4)
+        assert found == expected, f"without AVX-512: {found[:4]}"
+
         subprocess.run(["stet", "build", "demo/main.stet", "-o", demo], check=True)
         found = run([demo, path], 4)
         assert found[0] == f"{COPIES * 49_950 + 1:,} records", found[0]
-        assert [line.split()[1] for line in found[1:7]] == expected[0].split(), found[1:7]
+        assert [line.split()[1] for line in found[1:8]] == expected[0].split(), found[1:8]
         assert found[-6] == f"{len(expected) - 2:,} bad rows", found[-6]
         assert found[-1].startswith(f"  line {expected[6]}: "), found[-1]
 
