@@ -37,7 +37,7 @@ For a very large file, use `load_with` as demo/main.stet does. Each core then re
 |-|-|
 | `load(bytes, options)` | Loads a file that's in memory. It fails only with `BadHeader`. |
 | `load_with(size, options, run_all)` | Loads a file that you read in pieces. It may also fail with `InputChanged`, or with your own failure. |
-| `Options` | `separator` (a comma), `has_header` (true) and `chunk_size` (512 KiB). With no header, the columns are named "1", "2" and so on. |
+| `Options` | `separator` (a comma), `has_header` (true) and `chunk_size` (256 KiB). With no header, the columns are named "1", "2" and so on. |
 | `Table` | `names`, `kinds`, `size`, `bad_rows` and `batches`, and the methods `record(k)`, `value(k, column)` and `find_column(name)`, which finds the first of that name. |
 | `Batch` | Records `first..first + size`, as `columns`. Only the division into batches depends on the chunk size. |
 | `Column` | `values`, which is a list of the column's kind, and the methods `at(row)` and `is_missing(row)`. |
@@ -63,10 +63,19 @@ A column's kind is the first of these that fits every value in its good rows.
 loader/passes.stet drives these steps.
 1. **Scan,** in parallel. Each chunk is read under all three states that it could start in: inside quotes, in an unquoted field, or where a quote may open (summaries.stet).
 2. **Settle.** A prefix pass picks each chunk's right reading, which gives the bytes, line numbers and row numbers of the rows that end in it (spans.stet).
-3. **Fill,** in parallel. Those rows are split, checked and stored in the narrowest types for that chunk (rows.stet, columns.stet).
-4. **Widen,** in parallel. Where the whole file needs a wider type, that chunk's column is read again.
+3. **Fill,** in parallel. The quoting is taken off those rows (marks.stet), and they're checked (rows.stet). Each column is then read 16 fields at a time, as the narrowest type for that chunk (columns.stet, readers.stet, texts.stet).
+4. **Widen,** in parallel. Where the whole file needs a wider type, that chunk's column is converted if it's empty or holds integers, and is otherwise read again. So is one with a `-0`.
 
-On four cores, the demo loads a cached 1 GB file in 0.3 s (long texts) to 0.6 s (floats), which is nearly four times as fast as on one. A 10 GB file of mixed columns took 7 s and 11 GB of memory. It takes about half as long again if the last row widens every column. One row is always parsed by one core, and may need 8 bytes of scratch space for each of its bytes.
+## Speed
+bench/write.stet makes three files of 4 GB, and bench/load.stet loads one and then goes through its columns on one core. These times are for cached files on four shared cores with AVX-512, whose speed drifts by up to 2x. With only AVX2, a load from memory takes about 1.7 times as long.
+
+| File | `load_with` | `load` | Going through it | Peak memory of `load_with` |
+|-|-|-|-|-|
+| Orders: 37 million rows of 12 mixed columns | 2.0 s | 1.8 s | 0.8 s | 4.5 GiB |
+| Reviews: 4.4 million long quoted texts | 1.2 s | 0.7 s | 0.1 s | 3.9 GiB |
+| Measurements: 13 million rows of 20 floats | 1.3 s | 1.0 s | 0.2 s | 2.1 GiB |
+
+One row is always parsed by one core. That takes scratch space for a copy of the row, and about 70 bytes for each of its fields. After a quote that's never closed, the rest of the file is one row.
 
 ## What's proved, and what's tested
 Proved, for calls that return:
@@ -75,8 +84,9 @@ Proved, for calls that return:
 - The byte-at-a-time version of the scan gives right summaries.
 - Given the kinds that fit each part of a column, the chosen kind fits them all, and no narrower one does. The kinds that fit a range of integers are those in the table above.
 
-Everything else is only tested. That includes the 64-byte scan that really runs, where a quote opens, cutting the spans, splitting fields, parsing values, reporting bad rows, and that no input causes a panic.
+Everything else is only tested. That includes the vector scan that really runs, where a quote opens, cutting the spans, splitting fields, parsing values, widening columns, reporting bad rows, and that no input causes a panic.
 - tests/agreement.tests compares whole loads with the plain parser in tests/plain.tests, on generated and damaged files, and on every file of up to five quotes, commas, LFs, CRs and digits at every chunk size.
-- test/large.py loads two million rows on real threads, and compares every field and line number with Python's csv module.
+- test/large.py loads two million rows on real threads, and compares every field and line number with Python's csv module. It does so with and without AVX-512.
+- slow/huge.py loads a field of over 4 GiB. It needs 14 GB of memory, so it's run by hand.
 
 It's checked at run time that `run_all` returns one outcome for each job, in order.

@@ -39,7 +39,7 @@ pub type Finding =
   | parsed(Parsed)
   | retyped(List<Column?>)
 
-// A job needs the `size` bytes of the file at the offset `start`.
+// A job needs the `size` bytes of the file at the offset `start`. Some need none.
 pub type Job { pub readonly start: Size, pub readonly size: Size, task: Task }
 
 pub type Outcome { start: Size, finding: Finding }
