@@ -14,6 +14,14 @@ pub type Separator = Ascii where it != '"' and it != '\r' and it != '\n'
 pub type State = may_open | bare | quoted
 
 pub fn State.after(self, byte: u8, separator: Separator) -> State {
+  // A quote opens just where one may, and only a quote closes.
+  claim (result is :quoted)
+    == if self is :quoted { byte != '"' } else { self is :may_open and byte == '"' }
+
+  // One may open after a closing quote, and after a separator or a line break outside quotes.
+  claim (result is :may_open)
+    == if self is :quoted { byte == '"' } else { byte == separator or byte == '\n' }
+
   match self {
     :quoted => if byte == quote { :may_open } else { :quoted }
     :may_open if byte == quote => :quoted
@@ -49,16 +57,24 @@ pub fn Reading.after(self, byte: u8, separator: Separator) -> Reading {
 
 // Reads `bytes` front to back, one at a time.
 pub fn read_from(start: State, bytes: [u8], separator: Separator) -> Reading {
-  claim result.is_of(start, bytes, separator)
+  spec input = Input { bytes, separator, start }
+
+  claim result.is_at(input, bytes.size)
 
   var reading = Reading { state: start }
-  for byte in bytes { reading = reading.after(byte, separator) }
+  for at, byte in bytes {
+    invariant reading.is_at(input, at)
+
+    reading = reading.after(byte, separator)
+  }
 
   reading
 }
 
 // Continues with `later`, a reading that began from nothing in the state that this one ends in.
 pub fn Reading.then(self, later: Reading) -> Reading {
+  claim result.joins(self, later)
+
   boundary = if later.boundary.rows == 0 {
     @boundary
   } else {

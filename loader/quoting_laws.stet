@@ -1,76 +1,123 @@
-// What a front-to-back reading finds, and the proof that joining two readings finds the same.
+// What a front-to-back reader finds at each offset. The other modules' claims are stated in these
+// terms.
 
 part of quoting
 
-pub spec fn state_after(start: State, bytes: [u8], separator: Separator) -> State {
-  last = bytes.last() else return start
-  state_after(start, bytes[..bytes.size - 1], separator).after(last, separator)
+// Some bytes, and the state that they start in.
+pub spec data Input { bytes: List<u8>, separator: Separator, start: State = :may_open }
+
+// The bytes are read as if a line feed followed them, and then spaces.
+pub spec fn Input.byte(self, at: Int) -> u8 {
+  if 0 <= at < @bytes.size { @bytes[at] } else if at == @bytes.size { '\n' } else { ' ' }
 }
 
-pub spec fn ends_with_row_end(start: State, bytes: [u8], separator: Separator) -> Bool {
-  bytes.last() == '\n' and state_after(start, bytes[..bytes.size - 1], separator) is not :quoted
+// The state after `size` bytes, and so just before the byte at that offset.
+pub spec fn Input.state(self, size: Int) -> State {
+  if size <= 0 { @start } else { @state(size - 1).after(@byte(size - 1), @separator) }
 }
 
-pub spec fn row_count(start: State, bytes: [u8], separator: Separator) -> Int {
-  claim result >= 0
+// The kinds of byte that a reader counts.
+pub spec type Role = line_feed | row_end
 
-  if bytes.is_empty() { return 0 }
-  row_count(start, bytes[..bytes.size - 1], separator)
-    + Int(ends_with_row_end(start, bytes, separator))
+pub spec fn Input.has(self, role: Role, at: Int) -> Bool {
+  match role {
+    :line_feed => @byte(at) == '\n'
+    :row_end => @byte(at) == '\n' and @state(at) is not :quoted
+  }
 }
 
-pub spec fn last_row_end(start: State, bytes: [u8], separator: Separator) -> Int {
-  claim 0 <= result <= bytes.size
+// How many of the first `size` bytes have this role.
+pub spec fn Input.count(self, role: Role, size: Int) -> Int {
+  claim 0 <= result <= max(size, 0)
 
-  if bytes.is_empty() or ends_with_row_end(start, bytes, separator) { return bytes.size }
-  last_row_end(start, bytes[..bytes.size - 1], separator)
+  if size <= 0 { 0 } else { @count(role, size - 1) + Int(@has(role, size - 1)) }
 }
 
-pub spec fn line_count(bytes: [u8]) -> Int { bytes.count(byte => byte == '\n') }
+pub spec fn Input.starts_row(self, at: Int) -> Bool {
+  at == 0 or (at > 0 and @has(:row_end, at - 1))
+}
 
-// Whether this is what a reader knows after going through `bytes` from the state `start`.
-pub spec fn Reading.is_of(self, start: State, bytes: [u8], separator: Separator) -> Bool {
-  @size == bytes.size
-    and @state == state_after(start, bytes, separator)
-    and @lines == line_count(bytes)
-    and @boundary.rows == row_count(start, bytes, separator)
-    and @boundary.offset == last_row_end(start, bytes, separator)
-    and @boundary.lines == line_count(bytes[..@boundary.offset])
+// The bytes `from..to`, starting in the state that the earlier ones leave.
+pub spec fn Input.part(self, from: Int, to: Int) -> Input {
+  require 0 <= from <= to <= @bytes.size
+
+  Input { bytes: @bytes[from..to], separator: @separator, start: @state(from) }
+}
+
+// Whether a row starts here, and this has its true numbers of lines and rows.
+pub spec fn Boundary.is_in(self, input: Input) -> Bool {
+  input.starts_row(@offset)
+    and @lines == input.count(:line_feed, @offset)
+    and @rows == input.count(:row_end, @offset)
+}
+
+// Whether this is what a reader knows after the first `size` bytes.
+pub spec fn Reading.is_at(self, input: Input, size: Int) -> Bool {
+  @size == size
+    and @state == input.state(size)
+    and @lines == input.count(:line_feed, size)
+    and @boundary.is_in(input)
+    and @boundary.offset <= size
+    and @boundary.rows == input.count(:row_end, size)
+}
+
+pub proof fn counts_grow(input: Input, role: Role, from: Int, to: Int) {
+  require from <= to
+  decreases to - from
+
+  claim input.count(role, from) <= input.count(role, to) <= input.count(role, from) + to - from
+
+  if from < to { counts_grow(input, role, from, to - 1) }
+}
+
+// A part reads as the whole does, from where the part starts.
+pub proof fn parts_read_alike(input: Input, from: Int, to: Int, size: Int) {
+  require 0 <= from <= to <= input.bytes.size, 0 <= size <= to - from
+
+  spec part = input.part(from, to)
+
+  claim part.state(size) == input.state(from + size)
+  claim part.count(:line_feed, size)
+    == input.count(:line_feed, from + size) - input.count(:line_feed, from)
+  claim part.count(:row_end, size)
+    == input.count(:row_end, from + size) - input.count(:row_end, from)
+  claim if size > 0 { part.starts_row(size) == input.starts_row(from + size) }
+
+  if size > 0 {
+    parts_read_alike(input, from, to, size - 1)
+    prove part.byte(size - 1) == input.byte(from + size - 1)
+  }
+}
+
+// Whether this is `before`, and then `later`, whose numbers count from where `before` ends.
+pub spec fn Reading.joins(self, before: Reading, later: Reading) -> Bool {
+  @state == later.state
+    and @size == before.size + later.size
+    and @lines == before.lines + later.lines
+    and if later.boundary.rows == 0 {
+      @boundary == before.boundary
+    } else {
+      @boundary.offset == before.size + later.boundary.offset
+        and @boundary.lines == before.lines + later.boundary.lines
+        and @boundary.rows == before.boundary.rows + later.boundary.rows
+    }
 }
 
 // Wherever the bytes are cut, joining the two halves' readings gives the reading of the whole.
 pub proof fn joining_is_reading_through(
+  joined: Reading,
   before: Reading,
   later: Reading,
-  front: [u8],
-  back: [u8],
-  separator: Separator,
+  input: Input,
+  cut: Int,
+  end: Int,
 ) {
-  require before.is_of(:may_open, front, separator)
-  require later.is_of(before.state, back, separator)
+  require 0 <= cut <= end <= input.bytes.size
+  require before.is_at(input, cut), later.is_at(input.part(cut, end), end - cut)
+  require joined.joins(before, later)
 
-  claim before.then(later).is_of(:may_open, front + back, separator)
+  claim joined.is_at(input, end)
 
-  cutting_changes_nothing(:may_open, front, back, separator)
-  prove (front + back)[..before.boundary.offset] == front[..before.boundary.offset]
-  prove (front + back)[..front.size + later.boundary.offset]
-    == front + back[..later.boundary.offset]
-}
-
-proof fn cutting_changes_nothing(start: State, front: [u8], back: [u8], separator: Separator) {
-  spec middle = state_after(start, front, separator)
-
-  claim state_after(start, front + back, separator) == state_after(middle, back, separator)
-  claim row_count(start, front + back, separator)
-    == row_count(start, front, separator) + row_count(middle, back, separator)
-  claim last_row_end(start, front + back, separator)
-    == if row_count(middle, back, separator) == 0 {
-      last_row_end(start, front, separator)
-    } else {
-      front.size + last_row_end(middle, back, separator)
-    }
-
-  if not back.is_empty() {
-    cutting_changes_nothing(start, front, back[..back.size - 1], separator)
-  }
+  parts_read_alike(input, cut, end, end - cut)
+  parts_read_alike(input, cut, end, later.boundary.offset)
 }

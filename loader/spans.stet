@@ -1,6 +1,6 @@
 // The prefix pass: settles which reading of each chunk was right, and so which rows it owns.
 
-import ./quoting { Boundary, Reading, Separator, State, joining_is_reading_through }
+import ./quoting { Boundary, Input, Reading, joining_is_reading_through }
 import ./summaries { Summary }
 
 // Whole rows, which can be parsed without looking at any other part of the file.
@@ -39,46 +39,63 @@ pub fn join_short_spans(spans: [Span], min_rows: Size) -> List<Span> {
 
 // Returns the reading at the start of each chunk, and then the one at the end of the last.
 fn settle(summaries: [Summary]) -> List<Reading> {
-  claim result.size == summaries.size + 1 and result[0] == Reading { state: :may_open }
-  claim every k in 0..summaries.size { result[k + 1] == read_past(result[k], summaries[k]) }
+  claim result.size == summaries.size + 1
+
+  // However the bytes are cut into chunks, right summaries settle on what a front-to-back reader
+  // knows at each cut.
+  claim every input: Input {
+    if are_summaries_of(summaries, input) {
+      every k in 0..=summaries.size { result[k].is_at(input, chunk_start(summaries, k)) }
+    }
+  }
 
   var readings: List<Reading> = [Reading { state: :may_open }]
-  for k, summary in summaries { readings.push(read_past(readings[k], summary)) }
+  for k, summary in summaries {
+    invariant readings.size == k + 1
+    invariant every input: Input {
+      if are_summaries_of(summaries, input) {
+        every i in 0..=k { readings[i].is_at(input, chunk_start(summaries, i)) }
+      }
+    }
+
+    (before, later) = (readings[k], summary.starting_in(readings[k].state))
+    reading = before.then(later)
+    prove every input: Input {
+      if are_summaries_of(summaries, input) { reading.is_at(input, chunk_start(summaries, k + 1)) }
+    } by {
+      joining_is_reading_through(
+        reading,
+        before,
+        later,
+        input,
+        chunk_start(summaries, k),
+        chunk_start(summaries, k + 1),
+      )
+    }
+
+    readings.push(reading)
+  }
 
   readings
 }
 
-fn read_past(reading: Reading, summary: Summary) -> Reading {
-  reading.then(summary.starting_in(reading.state))
+// Whether the input is cut into chunks, and these are their right summaries, in order.
+pub spec fn are_summaries_of(summaries: [Summary], input: Input) -> Bool {
+  input.start is :may_open
+    and chunk_start(summaries, summaries.size) == input.bytes.size
+    and every k in 0..summaries.size {
+      (from, to) = (chunk_start(summaries, k), chunk_start(summaries, k + 1))
+      from <= to <= input.bytes.size and summaries[k].is_of(input.bytes[from..to], input.separator)
+    }
 }
 
-// However the bytes are cut into chunks, correct summaries settle on what a front-to-back reader
-// knows at each cut.
-pub proof fn settling_is_reading_through(
-  bytes: [u8],
-  cuts: [Size],
-  summaries: [Summary],
-  separator: Separator,
-  k: Size,
-) {
-  require cuts.size == summaries.size + 1 and cuts[0] == 0 and k <= summaries.size
-  require every i in 0..summaries.size { cuts[i] <= cuts[i + 1] <= bytes.size }
-  require every i in 0..summaries.size {
-    every start: State {
-      summaries[i].starting_in(start).is_of(start, bytes[cuts[i]..cuts[i + 1]], separator)
-    }
-  }
+spec fn chunk_start(summaries: [Summary], k: Int) -> Int {
+  require 0 <= k <= summaries.size
+  claim result >= 0
 
-  claim if settle(summaries) returns readings {
-    readings[k].is_of(:may_open, bytes[..cuts[k]], separator)
-  }
-
-  if k > 0 and settle(summaries) returns readings {
-    settling_is_reading_through(bytes, cuts, summaries, separator, k - 1)
-    before = readings[k - 1]
-    later = summaries[k - 1].starting_in(before.state)
-    chunk = bytes[cuts[k - 1]..cuts[k]]
-    joining_is_reading_through(before, later, bytes[..cuts[k - 1]], chunk, separator)
-    prove bytes[..cuts[k - 1]] + chunk == bytes[..cuts[k]]
+  if k == 0 {
+    0
+  } else {
+    chunk_start(summaries, k - 1) + summaries[k - 1].may_open.size
   }
 }

@@ -2,7 +2,7 @@
 
 import cpu/simd512
 import ./blocks { Block, Carry, block_size, matching, prefetch_distance }
-import ./quoting { Boundary, Reading, Separator, State, line_count, quote, read_from }
+import ./quoting { Boundary, Input, Reading, Separator, State, quote, read_from }
 import ./strips { Strip, strip_blocks, strip_size }
 
 pub data Summary { may_open: Reading, bare: Reading, quoted: Reading }
@@ -15,8 +15,15 @@ pub fn Summary.starting_in(self, state: State) -> Reading {
   }
 }
 
+// Whether each reading is what a front-to-back reader finds in `chunk`, from that state.
+pub spec fn Summary.is_of(self, chunk: [u8], separator: Separator) -> Bool {
+  @may_open.is_at(Input { bytes: chunk, separator, start: :may_open }, chunk.size)
+    and @bare.is_at(Input { bytes: chunk, separator, start: :bare }, chunk.size)
+    and @quoted.is_at(Input { bytes: chunk, separator, start: :quoted }, chunk.size)
+}
+
 pub fn plain_summarize(chunk: [u8], separator: Separator) -> Summary {
-  claim every start: State { result.starting_in(start).is_of(start, chunk, separator) }
+  claim result.is_of(chunk, separator)
 
   Summary {
     may_open: read_from(:may_open, chunk, separator),
@@ -151,7 +158,7 @@ inline fn unquoted_run(bytes: [u8], separator: Separator) -> UnquotedRun {
 }
 
 pub simd fn count_lines(bytes: [u8]) -> Size {
-  claim result == line_count(bytes)
+  claim result == bytes.count(byte => byte == '\n')
 
   bytes.count(byte => byte == '\n')
 }
