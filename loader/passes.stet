@@ -59,11 +59,7 @@ fn scan<E>(size: Size, options: Options, run: fn([Job]) -> List<Outcome> fails E
   :has_mark(has_mark) =
     run_one(new_job(0, min(size, byte_order_mark.size), :find_mark), run) else wrong_outcome()
   origin = if has_mark { byte_order_mark.size } else { 0 }
-  jobs = List.filled_by((size - origin).ceil_div(options.chunk_size), k => {
-    start = origin + k * options.chunk_size
-    new_job(start, start + min(options.chunk_size, size - start), :summarize(options.separator))
-  })
-
+  jobs = chunk_jobs(origin, size, options)
   var summaries = List<Summary>()
   for finding in findings_of(jobs, run(jobs)) {
     :summary(summary) = finding else wrong_outcome()
@@ -71,6 +67,22 @@ fn scan<E>(size: Size, options: Options, run: fn([Job]) -> List<Outcome> fails E
   }
 
   find_spans(summaries, origin)
+}
+
+// A job to summarize each chunk of the bytes `from..to`.
+fn chunk_jobs(from: Size, to: Size, options: Options) -> List<Job> {
+  require from <= to
+
+  // Each byte is in just one chunk.
+  claim if result.is_empty() { from == to } else { result[0].start == from }
+  claim every k, job in result {
+    job.start + job.size == if k + 1 < result.size { result[k + 1].start } else { to }
+  }
+
+  List.filled_by((to - from).ceil_div(options.chunk_size), k => {
+    start = from + k * options.chunk_size
+    new_job(start, start + min(options.chunk_size, to - start), :summarize(options.separator))
+  })
 }
 
 // Finds the first row, and drops the spans of blank lines before it.

@@ -1,16 +1,66 @@
 // The prefix pass: settles which reading of each chunk was right, and so which rows it owns.
 
-import ./quoting { Boundary, Input, Reading, joining_is_reading_through }
+import ./quoting { Boundary, Input, Reading, counts_grow, joining_is_reading_through }
 import ./summaries { Summary }
 
 // Whole rows, which can be parsed without looking at any other part of the file.
 pub data Span { start: Boundary, end: Size }
 
+// Whether it starts where a row does, with its true line and row numbers, and ends where a row or
+// the input does. The input is at `origin` in the file.
+pub spec fn Span.is_in(self, input: Input, origin: Int) -> Bool {
+  (from, to) = (@start.offset - origin, @end - origin)
+  input.starts_row(from)
+    and @start.lines == input.count(:line_feed, from)
+    and @start.rows == input.count(:row_end, from)
+    and to <= input.bytes.size
+    and (to == input.bytes.size or input.starts_row(to))
+}
+
+// Whether each of the bytes `from..to` is in just one span, and the spans are in order.
+pub spec fn covers(spans: [Span], from: Int, to: Int) -> Bool {
+  end_of(spans, from, spans.size) == to and every k in 0..spans.size {
+    spans[k].start.offset == end_of(spans, from, k) and spans[k].start.offset <= spans[k].end
+  }
+}
+
+spec fn end_of(spans: [Span], from: Int, count: Int) -> Int {
+  require 0 <= count <= spans.size
+
+  if count == 0 { from } else { spans[count - 1].end }
+}
+
 // Gives each chunk the rows that end in it. A last row with no line ending gets a span of its own.
 // `origin` is the offset in the file of the first chunk.
 pub fn find_spans(summaries: [Summary], origin: Size) -> List<Span> {
+  claim every input: Input {
+    if are_summaries_of(summaries, input) {
+      covers(result, origin, origin + input.bytes.size)
+        and every span in result { span.is_in(input, origin) }
+    }
+  }
+
   var spans = List<Span>(), start = Boundary { offset: origin }, size = origin
-  for reading in settle(summaries) {
+  for k, reading in settle(summaries) {
+    invariant every input: Input {
+      if are_summaries_of(summaries, input) {
+        size == origin + chunk_start(summaries, max(k - 1, 0))
+          and start.offset <= size
+          and Span { start, end: start.offset }.is_in(input, origin)
+          and covers(spans, origin, start.offset)
+          and every span in spans { span.is_in(input, origin) }
+      }
+    }
+
+    prove every input: Input {
+      if reading.boundary.offset <= start.offset - origin {
+        input.count(:row_end, reading.boundary.offset)
+          <= input.count(:row_end, start.offset - origin)
+      }
+    } by {
+      counts_grow(input, :row_end, reading.boundary.offset, start.offset - origin)
+    }
+
     size = origin + reading.size
     if reading.boundary.rows > start.rows {
       next = Boundary { ..reading.boundary, offset: origin + reading.boundary.offset }
@@ -25,8 +75,29 @@ pub fn find_spans(summaries: [Summary], origin: Size) -> List<Span> {
 
 // Joins neighboring spans until each but the last has at least `min_rows` rows.
 pub fn join_short_spans(spans: [Span], min_rows: Size) -> List<Span> {
+  claim every from: Int {
+    every to: Int {
+      if covers(spans, from, to) { covers(result, from, to) }
+    }
+  }
+
+  // It makes no new cuts.
+  claim every span in result {
+    spans.any(each => each.start == span.start) and spans.any(each => each.end == span.end)
+  }
+
   var joined = List<Span>()
-  for span in spans {
+  for k, span in spans {
+    invariant every from: Int {
+      every to: Int {
+        if covers(spans, from, to) { covers(joined, from, end_of(spans, from, k)) }
+      }
+    }
+
+    invariant every done in joined {
+      spans.any(each => each.start == done.start) and spans.any(each => each.end == done.end)
+    }
+
     if edit joined.last() is some(last) and span.start.rows - last.start.rows < min_rows {
       last.end = span.end
     } else {
