@@ -1,8 +1,10 @@
 // Applies the quoting rule to 64 bytes at once. Each mask has a bit for each byte, lowest first.
 
+part block_laws
+
 import masks
 import cpu/simd
-import ./quoting { Separator, State, quote }
+import ./quoting { Input, Separator, State, quote, same_bits_are_equal }
 
 pub const block_size = 64
 
@@ -14,9 +16,12 @@ pub data Block { quotes: u64, separators: u64, line_feeds: u64 }
 
 // A State, in the form that the next block uses. `inside` is all ones in quotes, and otherwise 0.
 // `may_open` is 1 if the last byte was a quote that counts, a separator or a line feed.
-pub data Carry { inside: u64, may_open: u64 }
+pub type Carry { pub readonly inside: u64, pub readonly may_open: u64 }
+  claim (@inside == 0 or @inside == u64.max_value()) and @may_open <= 1
 
 pub inline fn Carry.of(state: State) -> Carry {
+  claim result.state() == state
+
   Carry { inside: u64(0) -% u64(Int(state is :quoted)), may_open: u64(Int(state is :may_open)) }
 }
 
@@ -35,6 +40,8 @@ pub data Quoting { inside: u64, quotes: u64, carry: Carry }
 pub inline fn matching(bytes: [u8], at: Size, wanted: u8) -> u64 {
   require at + block_size <= bytes.size
 
+  claim every k in 0..block_size { has_bit(result, k) == (bytes[at + k] == wanted) }
+
   masks.bitmask_x64(k => bytes[at + k] == wanted)
 }
 
@@ -51,11 +58,18 @@ pub inline fn Block.at(bytes: [u8], at: Size, separator: Separator) -> Block {
 // Supposes that the quotes open and close by turns, which is right unless one is a stray. The first
 // stray is found correctly even so, and so each pass sets one aside and tries again.
 pub inline fn Block.quoting(self, start: Carry) -> Quoting {
+  claim @has_quoting(start, result.quotes, result.inside)
+  claim result.carry == @carry_after(result.quotes, result.inside)
+
   var quotes = @quotes
   loop {
+    invariant @has_only_strays_aside(start, quotes)
+    decreases quotes
+
     inside = running_parity(quotes) ^ start.inside
     breaks = quotes | @separators | @line_feeds
     strays = quotes & inside & ~((breaks <<% 1) | start.may_open)
+    proof setting_a_stray_aside(self, start, quotes, inside, strays)
     if strays == 0 {
       return Quoting { inside, quotes, carry: Carry.after(inside, breaks) }
     }
@@ -65,4 +79,21 @@ pub inline fn Block.quoting(self, start: Carry) -> Quoting {
 }
 
 // Sets each bit that has an odd number of set bits at or below it.
-pub inline fn running_parity(mask: u64) -> u64 { simd.clmul_ll([mask, 0], [u64.max_value(), 0])[0] }
+pub inline fn running_parity(mask: u64) -> u64 {
+  claim result == shifted_parity(mask)
+
+  simd.clmul_ll([mask, 0], [u64.max_value(), 0])[0]
+}
+
+// The same as `running_parity`, in a way that suits vector lanes.
+pub inline fn shifted_parity(mask: u64) -> u64 {
+  claim result ^ (result <<% 1) == mask
+
+  var parity = mask
+  parity ^= parity <<% 1
+  parity ^= parity <<% 2
+  parity ^= parity <<% 4
+  parity ^= parity <<% 8
+  parity ^= parity <<% 16
+  parity ^ (parity <<% 32)
+}

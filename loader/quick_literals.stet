@@ -7,7 +7,7 @@ import cpu/simd
 import ./fields { Fields, lanes }
 import ./literals { parse_bool, parse_float, parse_int }
 import ./offsets { Offset }
-import ./vectors { has_bit, lane_mask }
+import ./vectors { has_lane, lane_mask }
 
 const each_byte: u64 = 0x0101_0101_0101_0101
 const powers_of_ten: [u32; 8] = [1, 10, 100, 1000, 10_000, 100_000, 1_000_000, 10_000_000]
@@ -49,7 +49,7 @@ pub inline fn lanes_at<n, At: Offset>(fields: Fields<At>, first: Size) -> Lanes<
 // Whether each value that isn't doubted is the one that `parse` gives.
 spec fn Lanes.agree<n, T>(self, found: ([T; lanes], u64), zero: T, parse: fn([u8]) -> T?) -> Bool {
   every k in 0..lanes {
-    has_bit(found.1, k)
+    has_lane(found.1, k)
       or identical(some(found.0[k]), if @sizes[k] == 0 { some(zero) } else { parse(@field(k)) })
   }
 }
@@ -73,7 +73,7 @@ pub inline fn quick_bools(fields: Lanes<1>) -> ([Bool; lanes], u64) {
     (lower_case[k] != "false\0\0\0".bytes.load_le64(0)) & (lower_case[k] != 0)
   })
 
-  for k in 0..lanes { bools[k] = has_bit(trues, k) }
+  for k in 0..lanes { bools[k] = has_lane(trues, k) }
   (bools, others & ~trues)
 }
 

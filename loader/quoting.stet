@@ -1,6 +1,6 @@
 // The rule for where rows end, and how to join the readings of two neighboring stretches of bytes.
 
-part quoting_laws
+part quoting_laws, mask_laws
 
 pub const quote: u8 = '"'
 

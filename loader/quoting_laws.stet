@@ -16,13 +16,22 @@ pub spec fn Input.state(self, size: Int) -> State {
   if size <= 0 { @start } else { @state(size - 1).after(@byte(size - 1), @separator) }
 }
 
-// The kinds of byte that a reader counts.
-pub spec type Role = line_feed | row_end
+// What a byte can be. It may have several roles, or none.
+pub spec type Role =
+  | literal(u8)
+  | row_end
+  // A quote that opens or closes, and so isn't a stray.
+  | live_quote
+  // An opening quote or the text after it, but not a closing quote.
+  | inside
 
 pub spec fn Input.has(self, role: Role, at: Int) -> Bool {
+  (byte, state) = (@byte(at), @state(at))
   match role {
-    :line_feed => @byte(at) == '\n'
-    :row_end => @byte(at) == '\n' and @state(at) is not :quoted
+    :literal(wanted) => byte == wanted
+    :row_end => byte == '\n' and state is not :quoted
+    :live_quote => byte == quote and state is not :bare
+    :inside => @state(at + 1) is :quoted
   }
 }
 
@@ -32,6 +41,10 @@ pub spec fn Input.count(self, role: Role, size: Int) -> Int {
 
   if size <= 0 { 0 } else { @count(role, size - 1) + Int(@has(role, size - 1)) }
 }
+
+pub spec fn Input.lines(self, size: Int) -> Int { @count(:literal('\n'), size) }
+
+pub spec fn Input.rows(self, size: Int) -> Int { @count(:row_end, size) }
 
 pub spec fn Input.starts_row(self, at: Int) -> Bool {
   at == 0 or (at > 0 and @has(:row_end, at - 1))
@@ -46,19 +59,17 @@ pub spec fn Input.part(self, from: Int, to: Int) -> Input {
 
 // Whether a row starts here, and this has its true numbers of lines and rows.
 pub spec fn Boundary.is_in(self, input: Input) -> Bool {
-  input.starts_row(@offset)
-    and @lines == input.count(:line_feed, @offset)
-    and @rows == input.count(:row_end, @offset)
+  input.starts_row(@offset) and @lines == input.lines(@offset) and @rows == input.rows(@offset)
 }
 
 // Whether this is what a reader knows after the first `size` bytes.
 pub spec fn Reading.is_at(self, input: Input, size: Int) -> Bool {
   @size == size
     and @state == input.state(size)
-    and @lines == input.count(:line_feed, size)
+    and @lines == input.lines(size)
     and @boundary.is_in(input)
     and @boundary.offset <= size
-    and @boundary.rows == input.count(:row_end, size)
+    and @boundary.rows == input.rows(size)
 }
 
 pub proof fn counts_grow(input: Input, role: Role, from: Int, to: Int) {
@@ -77,10 +88,8 @@ pub proof fn parts_read_alike(input: Input, from: Int, to: Int, size: Int) {
   spec part = input.part(from, to)
 
   claim part.state(size) == input.state(from + size)
-  claim part.count(:line_feed, size)
-    == input.count(:line_feed, from + size) - input.count(:line_feed, from)
-  claim part.count(:row_end, size)
-    == input.count(:row_end, from + size) - input.count(:row_end, from)
+  claim part.lines(size) == input.lines(from + size) - input.lines(from)
+  claim part.rows(size) == input.rows(from + size) - input.rows(from)
   claim if size > 0 { part.starts_row(size) == input.starts_row(from + size) }
 
   if size > 0 {

@@ -11,8 +11,8 @@ pub data Span { start: Boundary, end: Size }
 pub spec fn Span.is_in(self, input: Input, origin: Int) -> Bool {
   (from, to) = (@start.offset - origin, @end - origin)
   input.starts_row(from)
-    and @start.lines == input.count(:line_feed, from)
-    and @start.rows == input.count(:row_end, from)
+    and @start.lines == input.lines(from)
+    and @start.rows == input.rows(from)
     and to <= input.bytes.size
     and (to == input.bytes.size or input.starts_row(to))
 }
@@ -54,8 +54,7 @@ pub fn find_spans(summaries: [Summary], origin: Size) -> List<Span> {
 
     prove every input: Input {
       if reading.boundary.offset <= start.offset - origin {
-        input.count(:row_end, reading.boundary.offset)
-          <= input.count(:row_end, start.offset - origin)
+        input.rows(reading.boundary.offset) <= input.rows(start.offset - origin)
       }
     } by {
       counts_grow(input, :row_end, reading.boundary.offset, start.offset - origin)

@@ -1,8 +1,10 @@
 // Applies the quoting rule to up to 64 blocks at once, with a block's mask in each vector lane.
 
-import ./blocks { Block, Carry, block_size, matching, prefetch_distance, running_parity }
+import ./blocks {
+  Block, Carry, block_size, matching, prefetch_distance, running_parity, shifted_parity,
+}
 import ./quoting { Separator }
-import ./vectors { has_bit, lane_mask }
+import ./vectors { has_lane, lane_mask }
 
 pub const strip_blocks = 64
 pub const strip_size = strip_blocks * block_size
@@ -108,7 +110,7 @@ inline fn Strip.pair_quotes(edit self) -> Bool {
     flips = running_parity(odd <<% 1) ^ carried
     carried = u64.wrap(Int.wrap(flips) >> 63)
     for k in 0..lanes {
-      inside[k] = if has_bit(flips, k) { ~inside[k] } else { inside[k] }
+      inside[k] = if has_lane(flips, k) { ~inside[k] } else { inside[k] }
     }
 
     for k in 0..lanes {
@@ -137,15 +139,4 @@ inline fn Strip.set_strays_aside(edit self) {
     @inside.set(k, quoting.inside)
     carry = quoting.carry
   }
-}
-
-// The same as `running_parity`, in a way that suits vector lanes.
-inline fn shifted_parity(mask: u64) -> u64 {
-  var parity = mask
-  parity ^= parity <<% 1
-  parity ^= parity <<% 2
-  parity ^= parity <<% 4
-  parity ^= parity <<% 8
-  parity ^= parity <<% 16
-  parity ^ (parity <<% 32)
 }

@@ -12,7 +12,7 @@ pub inline fn lane_mask<count>(is_set: fn(Int) -> Bool) -> u64 {
   mask
 }
 
-pub inline fn has_bit(mask: u64, k: Int) -> Bool { mask & (u64(1) << k) != 0 }
+pub inline fn has_lane(mask: u64, k: Int) -> Bool { mask & (u64(1) << k) != 0 }
 
 pub inline fn each_bit(mask: u64, visit: fn(masks.Lane64)) {
   var left = mask
