@@ -140,3 +140,40 @@ pub proof fn row_ends_are_outside(input: Input, at: Int) {
 
   same_bits_are_equal(line_feeds & ~inside, input.mask(:row_end, at))
 }
+
+// `bytes` may be any slice or copy that has the input's bytes from `at` on, starting at `from`.
+pub proof fn matching_gives_mask(
+  mask: u64,
+  wanted: u8,
+  bytes: [u8],
+  from: Int,
+  input: Input,
+  at: Int,
+) {
+  require 0 <= from, from + 64 <= bytes.size
+  require every i in from..from + 64 { bytes[i] == input.byte(at + i - from) }
+  require every k in 0..64 { has_bit(mask, k) == (bytes[from + k] == wanted) }
+
+  claim mask == input.mask(:literal(wanted), at)
+
+  same_bits_are_equal(mask, input.mask(:literal(wanted), at))
+}
+
+pub proof fn block_is_true(block: Block, bytes: [u8], from: Int, input: Input, at: Int) {
+  require 0 <= from, from + 64 <= bytes.size, block.is_of(bytes, from, input.separator)
+  require every i in from..from + 64 { bytes[i] == input.byte(at + i - from) }
+
+  claim block.is_at(input, at)
+
+  matching_gives_mask(block.quotes, quote, bytes, from, input, at)
+  matching_gives_mask(block.separators, input.separator, bytes, from, input, at)
+  matching_gives_mask(block.line_feeds, '\n', bytes, from, input, at)
+}
+
+pub spec fn Block.is_of(self, bytes: [u8], at: Int, separator: Separator) -> Bool {
+  require 0 <= at, at + 64 <= bytes.size
+
+  (every k in 0..64 { has_bit(@quotes, k) == (bytes[at + k] == quote) })
+    and (every k in 0..64 { has_bit(@separators, k) == (bytes[at + k] == separator) })
+    and (every k in 0..64 { has_bit(@line_feeds, k) == (bytes[at + k] == '\n') })
+}

@@ -48,6 +48,8 @@ pub inline fn matching(bytes: [u8], at: Size, wanted: u8) -> u64 {
 pub inline fn Block.at(bytes: [u8], at: Size, separator: Separator) -> Block {
   require at + block_size <= bytes.size
 
+  claim result.is_of(bytes, at, separator)
+
   Block {
     quotes: matching(bytes, at, quote),
     separators: matching(bytes, at, separator),

@@ -5,7 +5,7 @@ import cpu/simd
 import cpu/simd512
 import ./blocks { Carry, block_size }
 import ./offsets { Offset }
-import ./quoting { Separator, State }
+import ./quoting { Input, Separator, State }
 import ./strips { BlockCount, Strip, lanes, strip_blocks, strip_size }
 import ./vectors { each_bit, lane_mask }
 
@@ -34,6 +34,8 @@ pub data Marks<At: Offset> {
 }
 
 pub fn Marks.of(bytes: [u8], separator: Separator) -> Marks<At> {
+  spec span = Input { bytes, separator }
+
   var marks = Marks<At> {
     text: [],
     starts: [At.of_size(0)],
@@ -54,15 +56,19 @@ pub fn Marks.of(bytes: [u8], separator: Separator) -> Marks<At> {
   }
 
   cut = bytes.size - bytes.size % block_size
-  for at in 0..cut by strip_size {
+  var at: Size = 0
+  while at < cut {
+    invariant at <= cut and at % block_size == 0 and marker.strip.is_ready(span, at)
+
     count = min((cut - at) / block_size, strip_blocks)
-    marker.add_strip(edit marks, bytes[at..], count, at, separator)
+    marker.add_strip(edit marks, bytes[at..], count, at, separator, proof_only(span))
+    at += count * block_size
   }
 
   var last = [u8(' '); block_size]
   last[..bytes.size - cut].copy_from(bytes[cut..])
   last[bytes.size - cut] = '\n'
-  marker.add_strip(edit marks, last, 1, cut, separator)
+  marker.add_strip(edit marks, last, 1, cut, separator, proof_only(span))
   marks.text.grow_by(overread, 0)
   marks.starts.grow_by(spare_starts, At.of_size(0))
   marks.state = marker.strip.carry.state()
@@ -91,11 +97,16 @@ simd fn Marker.add_strip(
   count: BlockCount,
   offset: Size,
   separator: Separator,
+  span: ProofOnly<Input>,
 ) {
   require 0 < count, count * block_size <= bytes.size
+  proved require separator == span.separator and @strip.is_ready(span, offset)
+  proved require every i in 0..count * block_size { bytes[i] == span.byte(offset + i) }
+
+  claim @strip.is_ready(span, offset + count * block_size)
 
   simd512.enable()
-  @strip.read(bytes, count, separator, wants_returns: true)
+  @strip.read(bytes, count, separator, wants_returns: true, span, proof_only(offset))
   overview = @classify()
   if overview.may_have_flaws or @strip.has_strays { @push_flaws(edit marks.flaws, offset) }
 

@@ -1,9 +1,12 @@
 // Applies the quoting rule to up to 64 blocks at once, with a block's mask in each vector lane.
 
+part strip_laws
+
 import ./blocks {
-  Block, Carry, block_size, matching, prefetch_distance, running_parity, shifted_parity,
+  Block, Carry, block_is_true, block_size, matching, matching_gives_mask, prefetch_distance,
+  quoting_is_true, running_parity, shifted_parity,
 }
-import ./quoting { Separator }
+import ./quoting { Input, Separator, quote }
 import ./vectors { has_lane, lane_mask }
 
 pub const strip_blocks = 64
@@ -44,7 +47,28 @@ pub type Strip {
   pub readonly carry: Carry,
 }
 
+// Whether the next strip can be read from the offset `at`.
+pub spec fn Strip.is_ready(self, input: Input, at: Int) -> Bool {
+  0 <= at and @carry.state() == input.state(at) and @carry.may_open == @breaks(@count - 1) >> 63
+}
+
+// Whether the masks of this block are the true ones for the bytes from `at`.
+pub spec fn Strip.is_true(self, block: Int, input: Input, at: Int) -> Bool {
+  require 0 <= block < strip_blocks
+
+  @quotes.at(block) == input.mask(:live_quote, at)
+    and @inside.at(block) == input.mask(:inside, at)
+    and @separators.at(block) == input.mask(:literal(input.separator), at)
+    and @line_feeds.at(block) == input.mask(:literal('\n'), at)
+}
+
 pub inline fn Strip.new(carry: Carry) -> Strip {
+  claim every input: Input {
+    if carry.state() == input.start { result.is_ready(input, 0) }
+  }
+
+  claim result.count == 0 and result.quotes.at(-1) == 0 and result.returns.at(-1) == 0
+
   var strip = Strip { carry }
   strip.separators.set(-1, carry.may_open <<% 63)
   strip
@@ -66,33 +90,91 @@ pub inline fn Strip.read(
   count: BlockCount,
   separator: Separator,
   wants_returns: Bool,
+  input: ProofOnly<Input>,
+  offset: ProofOnly<Int>,
 ) {
   require 0 < count, count * block_size <= bytes.size
+  proved require separator == input.separator and @is_ready(input, offset)
+  proved require every i in 0..count * block_size { bytes[i] == input.byte(offset + i) }
+
+  claim @count == count and @is_ready(input, offset + count * block_size)
+  claim every k in 0..count { @is_true(k, input, offset + k * block_size) }
+  claim every k in 0..count {
+    (if @has_strays { @strays.at(k) } else { 0 })
+      == input.mask(:literal(quote), offset + k * block_size) ^ @quotes.at(k)
+  }
+
+  claim if wants_returns {
+    every k in 0..count {
+      @returns.at(k) == input.mask(:literal('\r'), offset + k * block_size)
+    }
+  }
+
+  // The last strip's last block is in front, and blocks with no ends fill the last vector.
+  claim @quotes.at(-1) == old @quotes.at(@count - 1)
+    and @returns.at(-1) == old @returns.at(@count - 1)
+  claim every k in count..count.round_up(lanes) { @ends_at(k) == 0 }
+  claim never panics
 
   @quotes.follow(@count)
   @separators.follow(@count)
   @line_feeds.follow(@count)
   @returns.follow(@count)
   @count = count
+  spec followed = self
   for k in 0..count {
+    invariant every i in 0..k { @block(i).is_at(input, offset + i * block_size) }
+    invariant if wants_returns {
+      every i in 0..k {
+        @returns.at(i) == input.mask(:literal('\r'), offset + i * block_size)
+      }
+    }
+
+    invariant @quotes.at(-1) == followed.quotes.at(-1)
+      and @returns.at(-1) == followed.returns.at(-1)
+    invariant @separators.at(-1) == followed.separators.at(-1)
+      and @line_feeds.at(-1) == followed.line_feeds.at(-1)
+
     at = k * block_size
     bytes.prefetch(at + prefetch_distance)
     block = Block.at(bytes, at, separator)
+    proof block_is_true(block, bytes, at, input, offset + at)
     @quotes.set(k, block.quotes)
     @separators.set(k, block.separators)
     @line_feeds.set(k, block.line_feeds)
-    if wants_returns { @returns.set(k, matching(bytes, at, '\r')) }
+    if wants_returns {
+      mask = matching(bytes, at, '\r')
+      proof matching_gives_mask(mask, '\r', bytes, at, input, offset + at)
+      @returns.set(k, mask)
+    }
   }
 
+  spec filled = self
   for k in count..count.round_up(lanes) {
+    invariant every i in -1..count {
+      @quotes.at(i) == filled.quotes.at(i)
+        and @separators.at(i) == filled.separators.at(i)
+        and @line_feeds.at(i) == filled.line_feeds.at(i)
+        and @returns.at(i) == filled.returns.at(i)
+    }
+
+    invariant every i in count..k { @separators.at(i) == 0 and @line_feeds.at(i) == 0 }
+
     @quotes.set(k, 0)
     @separators.set(k, 0)
     @line_feeds.set(k, 0)
     @returns.set(k, 0)
   }
 
+  spec raw = self
   @has_strays = @pair_quotes()
   if @has_strays { @set_strays_aside() }
+  prove @follows_rule(raw.quotes)
+  prove every k in 0..count { @is_true(k, input, offset + k * block_size) } by {
+    strip_is_true(self, raw, input, offset, k + 1)
+  }
+
+  proof strip_is_true(self, raw, input, offset, count)
 
   last = count - 1
   @carry = Carry.after(@inside.at(last), @quotes.at(last) | @ends_at(last))
@@ -100,20 +182,35 @@ pub inline fn Strip.read(
 
 // Supposes that the quotes open and close by turns, and returns whether that's wrong.
 inline fn Strip.pair_quotes(edit self) -> Bool {
+  proved require @carry.may_open == @breaks(-1) >> 63
+  claim if not result { @follows_rule(@quotes) }
+  claim never panics
+
   var strays = [u64(0); lanes], carried = @carry.inside
   for first in 0..@count by lanes {
-    var inside = [u64(0); lanes]
-    for k in 0..lanes { inside[k] = shifted_parity(@quotes.at(first + k)) }
-
-    // Each block with an odd number of quotes flips all the blocks after it.
-    odd = lane_mask<lanes>(k => Int.wrap(inside[k]) < 0)
-    flips = running_parity(odd <<% 1) ^ carried
-    carried = u64.wrap(Int.wrap(flips) >> 63)
-    for k in 0..lanes {
-      inside[k] = if has_lane(flips, k) { ~inside[k] } else { inside[k] }
+    invariant carried == if @starts_inside(first) { u64.max_value() } else { 0 }
+    invariant every i in 0..first {
+      flips_at_quotes(@inside.at(i), @quotes.at(i), @starts_inside(i))
     }
 
+    invariant every i in 0..first {
+      if strays[i % lanes] == 0 { @false_openings(i) == 0 }
+    }
+
+    (inside, next) = @pair_vector(first, carried)
+    carried = next
+    spec (before, earlier_strays) = (self, strays)
     for k in 0..lanes {
+      invariant every i in 0..first { @inside.at(i) == before.inside.at(i) }
+      invariant every i in first..first + k { @inside.at(i) == inside[i - first] }
+      invariant every i in 0..lanes {
+        if strays[i] == 0 { earlier_strays[i] == 0 }
+      }
+
+      invariant every i in first..first + k {
+        if strays[i - first] == 0 { @false_openings(i) == 0 }
+      }
+
       may_open =
         @quotes.after(first + k) | @separators.after(first + k) | @line_feeds.after(first + k)
       strays[k] |= @quotes.at(first + k) & inside[k] & ~may_open
@@ -121,12 +218,69 @@ inline fn Strip.pair_quotes(edit self) -> Bool {
     }
   }
 
+  prove every k in 0..@count {
+    if strays[k % lanes] == 0 { @follows_rule_at(k, @quotes) }
+  } by {
+    pairing_meets_rule(self, k)
+  }
+
   lane_mask<lanes>(k => strays[k] != 0) != 0
 }
 
+// Returns `inside` for a vector of blocks, and what's `carried` after them.
+inline fn Strip.pair_vector(self, first: Size, carried: u64) -> ([u64; lanes], u64) {
+  proved require first + lanes <= strip_blocks and (carried == 0 or carried == u64.max_value())
+  claim every k in 0..lanes {
+    flips_at_quotes(
+      result.0[k],
+      @quotes.at(first + k),
+      if k == 0 { carried != 0 } else { has_bit(result.0[k - 1], 63) },
+    )
+  }
+
+  claim result.1 == if has_bit(result.0[lanes - 1], 63) { u64.max_value() } else { 0 }
+  claim never panics
+
+  var inside = [u64(0); lanes]
+  for k in 0..lanes {
+    invariant every i in 0..k { flips_at_quotes(inside[i], @quotes.at(first + i), false) }
+
+    inside[k] = shifted_parity(@quotes.at(first + k))
+  }
+
+  // Each block with an odd number of quotes flips all the blocks after it.
+  odd = lane_mask<lanes>(k => Int.wrap(inside[k]) < 0)
+  flips = running_parity(odd <<% 1) ^ carried
+  spec alone = inside
+  prove every k in 0..lanes { has_bit(odd, k) == has_bit(alone[k], 63) }
+  proof odd_blocks_flip(odd, carried, flips)
+  for k in 0..lanes {
+    invariant every i in k..lanes { inside[i] == alone[i] }
+    invariant every i in 0..k {
+      flips_at_quotes(inside[i], @quotes.at(first + i), has_bit(flips, i))
+    }
+
+    invariant every i in 0..k { has_bit(inside[i], 63) == has_bit(flips, i + 1) }
+
+    proof flipping_a_block(inside[k], @quotes.at(first + k))
+    inside[k] = if has_lane(flips, k) { ~inside[k] } else { inside[k] }
+  }
+
+  (inside, u64.wrap(Int.wrap(flips) >> 63))
+}
+
 inline fn Strip.set_strays_aside(edit self) {
+  claim @follows_rule(old @quotes) and @quotes.at(-1) == old @quotes.at(-1)
+  claim every k in 0..@count { @strays.at(k) == (old @quotes).at(k) ^ @quotes.at(k) }
+  claim never panics
+
   var carry = @carry
   for k in 0..@count {
+    invariant carry == @carry_before(k) and @quotes.at(-1) == old @quotes.at(-1)
+    invariant every i in k..@count { @quotes.at(i) == (old @quotes).at(i) }
+    invariant every i in 0..k { @follows_rule_at(i, old @quotes) }
+    invariant every i in 0..k { @strays.at(i) == (old @quotes).at(i) ^ @quotes.at(i) }
+
     block = Block {
       quotes: @quotes.at(k),
       separators: @separators.at(k),

@@ -1,8 +1,10 @@
 // The first pass: reads a chunk in every state that it might start in.
 
 import cpu/simd512
-import ./blocks { Block, Carry, block_size, matching, prefetch_distance }
-import ./quoting { Boundary, Input, Reading, Separator, State, quote, read_from }
+import ./blocks { Block, Carry, block_size, matching, prefetch_distance, row_ends_are_outside }
+import ./quoting {
+  Boundary, Input, Reading, Separator, State, mask_counts_bytes, top_bit_is_last, quote, read_from,
+}
 import ./strips { Strip, strip_blocks, strip_size }
 
 pub data Summary { may_open: Reading, bare: Reading, quoted: Reading }
@@ -46,6 +48,8 @@ pub fn summarize(chunk: [u8], separator: Separator) -> Summary {
 }
 
 simd fn summarize_blocks(bytes: [u8], separator: Separator) -> Summary {
+  proved require bytes.size % block_size == 0
+
   simd512.enable()
   var guesses = [Guess.of(:may_open), Guess.of(:bare), Guess.of(:quoted)]
   var lines: Size = 0, at: Size = 0
@@ -83,22 +87,62 @@ simd fn summarize_blocks(bytes: [u8], separator: Separator) -> Summary {
 
 // Reads whole blocks from one state. Returns what that finds, and the number of lines.
 simd fn read_strips(bytes: [u8], start: Carry, separator: Separator) -> (Guess, Size) {
+  spec input = Input { bytes, separator, start: start.state() }
+  proved require bytes.size % block_size == 0
+
+  claim result.0.is_at(input, bytes.size) and result.1 == input.lines(bytes.size)
+  claim never panics
+
   simd512.enable()
-  var strip = Strip.new(start), rows = 0, lines = 0, last_row_end = 0
-  for at in 0..bytes.size by strip_size {
+  var strip = Strip.new(start), rows = 0, lines = 0, last_row_end = 0, at: Size = 0
+  while at < bytes.size {
+    invariant at <= bytes.size and at % block_size == 0 and strip.is_ready(input, at)
+    invariant rows == input.rows(at) and lines == input.lines(at)
+    invariant 0 <= last_row_end <= at
+      and input.starts_row(last_row_end)
+      and input.rows(last_row_end) == rows
+
     count = min((bytes.size - at) / block_size, strip_blocks)
-    strip.read(bytes[at..], count, separator, wants_returns: false)
+    strip.read(
+      bytes[at..],
+      count,
+      separator,
+      wants_returns: false,
+      proof_only(input),
+      proof_only(at),
+    )
+    prove every k in 0..count {
+      strip.row_ends_at(k) == input.mask(:row_end, at + k * block_size)
+    } by {
+      row_ends_are_outside(input, at + k * block_size)
+    }
+
     var new_rows = 0, new_lines = 0
     for k in 0..count {
+      invariant lines + new_lines == input.lines(at + k * block_size)
+      invariant rows + new_rows == input.rows(at + k * block_size) and new_rows >= 0
+
+      proof mask_counts_bytes(input, :literal('\n'), at + k * block_size)
+      proof mask_counts_bytes(input, :row_end, at + k * block_size)
       new_lines += strip.line_feeds.at(k).count_ones()
       new_rows += strip.row_ends_at(k).count_ones()
     }
 
+    if new_rows > 0 {
+      var last = count - 1
+      while strip.row_ends_at(last) == 0 {
+        invariant 0 <= last < count and input.rows(at + (last + 1) * block_size) == rows + new_rows
+
+        proof mask_counts_bytes(input, :row_end, at + last * block_size)
+        last -= 1
+      }
+
+      proof top_bit_is_last(input, :row_end, at + last * block_size)
+      last_row_end = at + (last + 1) * block_size - strip.row_ends_at(last).leading_zeros()
+    }
+
     (rows, lines) = (rows + new_rows, lines + new_lines)
-    if new_rows == 0 { continue }
-    var last = count - 1
-    while strip.row_ends_at(last) == 0 { last -= 1 }
-    last_row_end = at + (last + 1) * block_size - strip.row_ends_at(last).leading_zeros()
+    at += count * block_size
   }
 
   (Guess { carry: strip.carry, rows, last_row_end }, lines)
@@ -106,6 +150,15 @@ simd fn read_strips(bytes: [u8], start: Carry, separator: Separator) -> (Guess, 
 
 // The part of a Reading that depends on the starting state.
 type Guess { carry: Carry, rows: Size = 0, last_row_end: Size = 0 }
+
+// Whether it's right for the first `size` bytes.
+spec fn Guess.is_at(self, input: Input, size: Int) -> Bool {
+  @carry.state() == input.state(size)
+    and @rows == input.rows(size)
+    and @last_row_end <= size
+    and input.starts_row(@last_row_end)
+    and input.rows(@last_row_end) == @rows
+}
 
 inline fn Guess.of(state: State) -> Guess { Guess { carry: Carry.of(state) } }
 

@@ -1,0 +1,126 @@
+// Why a strip's masks are those that the byte-at-a-time rule gives.
+
+part of strips
+
+spec fn Strip.breaks(self, block: Int) -> u64 {
+  require -1 <= block < strip_blocks
+
+  @quotes.at(block) | @separators.at(block) | @line_feeds.at(block)
+}
+
+spec fn Strip.block(self, block: Int) -> Block {
+  require -1 <= block < strip_blocks
+
+  Block {
+    quotes: @quotes.at(block),
+    separators: @separators.at(block),
+    line_feeds: @line_feeds.at(block),
+  }
+}
+
+spec fn Strip.carry_before(self, block: Int) -> Carry {
+  require 0 <= block <= strip_blocks
+
+  if block == 0 { @carry } else { Carry.after(@inside.at(block - 1), @breaks(block - 1)) }
+}
+
+// Whether each block meets the rule for a word. `all_quotes` has the strays too.
+spec fn Strip.follows_rule(self, all_quotes: Masks) -> Bool {
+  every k in 0..@count { @follows_rule_at(k, all_quotes) }
+}
+
+spec fn Strip.follows_rule_at(self, k: Int, all_quotes: Masks) -> Bool {
+  require 0 <= k < strip_blocks
+
+  Block { ..@block(k), quotes: all_quotes.at(k) }.has_quoting(
+    @carry_before(k),
+    @quotes.at(k),
+    @inside.at(k),
+  )
+}
+
+// `raw` is the strip before its quotes were paired.
+proof fn strip_is_true(strip: Strip, raw: Strip, input: Input, at: Int, k: Int) {
+  require 0 <= k <= strip.count, 0 <= at, strip.carry.state() == input.state(at)
+  require strip.follows_rule(raw.quotes),
+    strip.separators == raw.separators,
+    strip.line_feeds == raw.line_feeds
+  require every i in 0..strip.count { raw.block(i).is_at(input, at + i * block_size) }
+
+  claim strip.carry_before(k).state() == input.state(at + k * block_size)
+  claim if k > 0 { strip.is_true(k - 1, input, at + (k - 1) * block_size) }
+
+  if k > 0 {
+    last = k - 1
+    strip_is_true(strip, raw, input, at, last)
+    prove strip.follows_rule_at(last, raw.quotes)
+    quoting_is_true(
+      raw.block(last),
+      strip.carry_before(last),
+      strip.quotes.at(last),
+      strip.inside.at(last),
+      input,
+      at + last * block_size,
+    )
+  }
+}
+
+// Whether each of a block's quotes flips `inside`.
+spec fn flips_at_quotes(inside: u64, quotes: u64, starts_inside: Bool) -> Bool {
+  inside ^ (inside <<% 1) ^ u64(Int(starts_inside)) == quotes
+}
+
+spec fn Strip.starts_inside(self, k: Int) -> Bool {
+  require 0 <= k <= strip_blocks
+
+  if k == 0 { @carry.inside != 0 } else { has_bit(@inside.at(k - 1), 63) }
+}
+
+spec fn Strip.false_openings(self, k: Int) -> u64 {
+  require 0 <= k < strip_blocks
+
+  @quotes.at(k) & @inside.at(k) & ~(@quotes.after(k) | @separators.after(k) | @line_feeds.after(k))
+}
+
+proof fn pairing_meets_rule(strip: Strip, k: Int) {
+  require 0 <= k < strip_blocks, strip.carry.may_open == strip.breaks(-1) >> 63
+  require flips_at_quotes(strip.inside.at(k), strip.quotes.at(k), strip.starts_inside(k)),
+    strip.false_openings(k) == 0
+
+  claim strip.follows_rule_at(k, strip.quotes)
+
+  (block, start, last) = (strip.block(k), strip.carry_before(k), strip.block(k - 1))
+  prove (start.inside != 0) == strip.starts_inside(k)
+    and start.may_open == strip.breaks(k - 1) >> 63
+  paired_word_meets_rule(block, last, start, strip.inside.at(k))
+}
+
+proof fn paired_word_meets_rule(block: Block, last: Block, start: Carry, inside: u64) {
+  spec may_open = ((block.quotes <<% 1) | (last.quotes >> 63))
+    | ((block.separators <<% 1) | (last.separators >> 63))
+    | ((block.line_feeds <<% 1) | (last.line_feeds >> 63))
+
+  require flips_at_quotes(inside, block.quotes, start.inside != 0),
+    block.quotes & inside & ~may_open == 0
+  require start.may_open == (last.quotes | last.separators | last.line_feeds) >> 63
+
+  claim block.has_quoting(start, block.quotes, inside) by bits
+}
+
+proof fn odd_blocks_flip(odd: u64, carried: u64, flips: u64) {
+  require carried == 0 or carried == u64.max_value(), flips == shifted_parity(odd <<% 1) ^ carried
+  require every k in lanes..64 { not has_bit(odd, k) }
+
+  claim has_bit(flips, 0) == (carried != 0)
+  claim every k in 0..8 {
+    has_bit(flips, k + 1) == (has_bit(flips, k) != has_bit(odd, k))
+  }
+
+  claim u64.wrap(Int.wrap(flips) >> 63) == if has_bit(flips, lanes) { u64.max_value() } else { 0 }
+}
+
+proof fn flipping_a_block(inside: u64, quotes: u64) {
+  require flips_at_quotes(inside, quotes, false)
+
+  claim flips_at_quotes(~inside, quotes, true) and has_bit(~inside, 63) != has_bit(inside, 63)
+}
