@@ -81,6 +81,18 @@ pub proof fn counts_grow(input: Input, role: Role, from: Int, to: Int) {
   if from < to { counts_grow(input, role, from, to - 1) }
 }
 
+pub proof fn lines_are_line_feeds(input: Input, from: Int, to: Int) {
+  require 0 <= from <= to <= input.bytes.size
+  decreases to - from
+
+  claim input.lines(to) - input.lines(from) == input.bytes[from..to].count(byte => byte == '\n')
+
+  if from < to {
+    lines_are_line_feeds(input, from, to - 1)
+    prove input.bytes[from..to] == input.bytes[from..to - 1] + [input.bytes[to - 1]]
+  }
+}
+
 // A part reads as the whole does, from where the part starts.
 pub proof fn parts_read_alike(input: Input, from: Int, to: Int, size: Int) {
   require 0 <= from <= to <= input.bytes.size, 0 <= size <= to - from
@@ -129,4 +141,15 @@ pub proof fn joining_is_reading_through(
 
   parts_read_alike(input, cut, end, end - cut)
   parts_read_alike(input, cut, end, later.boundary.offset)
+}
+
+// Just one reading is right.
+pub proof fn readings_are_unique(a: Reading, b: Reading, input: Input, size: Int) {
+  require a.is_at(input, size), b.is_at(input, size)
+
+  claim a == b
+
+  (low, high) =
+    (min(a.boundary.offset, b.boundary.offset), max(a.boundary.offset, b.boundary.offset))
+  if low < high { counts_grow(input, :row_end, low, high - 1) }
 }

@@ -1,9 +1,16 @@
 // The first pass: reads a chunk in every state that it might start in.
 
+part summary_laws
+
 import cpu/simd512
-import ./blocks { Block, Carry, block_size, matching, prefetch_distance, row_ends_are_outside }
+import ./blocks {
+  Block, Carry, block_is_true, block_size, matching, matching_gives_mask, prefetch_distance,
+  quoting_is_true, row_ends_are_outside,
+}
 import ./quoting {
-  Boundary, Input, Reading, Separator, State, mask_counts_bytes, top_bit_is_last, quote, read_from,
+  Boundary, Input, Reading, Separator, State, counts_grow, joining_is_reading_through,
+  lines_are_line_feeds, mask_counts_bytes, parts_read_alike, quote, read_from, readings_are_unique,
+  same_bits_are_equal, top_bit_is_last,
 }
 import ./strips { Strip, strip_blocks, strip_size }
 
@@ -35,20 +42,62 @@ pub fn plain_summarize(chunk: [u8], separator: Separator) -> Summary {
 }
 
 pub fn summarize(chunk: [u8], separator: Separator) -> Summary {
-  tested claim same as plain_summarize
+  claim result.is_of(chunk, separator)
+  claim never panics
+  claim same as plain_summarize
 
   cut = chunk.size - chunk.size % block_size
   front = summarize_blocks(chunk[..cut], separator)
   back = plain_summarize(chunk[cut..], separator)
-  Summary {
+  whole = Summary {
     may_open: front.may_open.then(back.starting_in(front.may_open.state)),
     bare: front.bare.then(back.starting_in(front.bare.state)),
     quoted: front.quoted.then(back.starting_in(front.quoted.state)),
   }
+
+  proof {
+    joining_summaries(
+      whole.may_open,
+      front.may_open,
+      back,
+      Input { bytes: chunk, separator, start: :may_open },
+      cut,
+    )
+    joining_summaries(
+      whole.bare,
+      front.bare,
+      back,
+      Input { bytes: chunk, separator, start: :bare },
+      cut,
+    )
+    joining_summaries(
+      whole.quoted,
+      front.quoted,
+      back,
+      Input { bytes: chunk, separator, start: :quoted },
+      cut,
+    )
+  }
+
+  prove if plain_summarize(chunk, separator) returns plain { whole == plain } by {
+    if plain_summarize(chunk, separator) returns plain {
+      summaries_are_unique(whole, plain, chunk, separator)
+    }
+  }
+
+  whole
 }
 
 simd fn summarize_blocks(bytes: [u8], separator: Separator) -> Summary {
+  spec inputs = [
+    Input { bytes, separator, start: :may_open },
+    Input { bytes, separator, start: :bare },
+    Input { bytes, separator, start: :quoted },
+  ]
   proved require bytes.size % block_size == 0
+
+  claim result.is_of(bytes, separator)
+  claim never panics
 
   simd512.enable()
   var guesses = [Guess.of(:may_open), Guess.of(:bare), Guess.of(:quoted)]
@@ -57,15 +106,48 @@ simd fn summarize_blocks(bytes: [u8], separator: Separator) -> Summary {
   // Guesses that reach the same state stay together. All three usually have by the end of the first
   // quoted field, and from there one reading serves them all.
   while at + block_size <= bytes.size and not have_met(guesses) {
+    invariant at <= bytes.size and at % block_size == 0
+    invariant every k in 0..3 {
+      guesses[k].is_at(inputs[k], at) and lines == inputs[k].lines(at)
+    }
+
     block = Block.at(bytes, at, separator)
+    prove every k in 0..3 { block.is_at(inputs[k], at) } by {
+      block_is_true(block, bytes, at, inputs[k], at)
+    }
+
+    prove every k in 0..3 {
+      lines + block.line_feeds.count_ones() == inputs[k].lines(at + block_size)
+    } by {
+      mask_counts_bytes(inputs[k], :literal('\n'), at)
+    }
+
     at += block_size
     lines += block.line_feeds.count_ones()
-    for k in 0..3 { guesses[k].add(block, at) }
+    for k in 0..3 {
+      invariant every i in 0..3 {
+        guesses[i].is_at(inputs[i], if i < k { at } else { at - block_size })
+      }
+
+      guesses[k].add(block, at, proof_only(inputs[k]))
+    }
+
     if block.quotes != 0 { continue }
 
     run = unquoted_run(bytes[at..], separator)
+    prove every k in 0..3 { lines + run.outside.rows == inputs[k].lines(at + run.size) } by {
+      skipping_a_run(run, inputs[k], at)
+    }
+
     for k in 0..3 {
-      if guesses[k].carry.inside == 0 and run.size > 0 { guesses[k].join(run.outside, at) }
+      invariant every i in 0..3 {
+        guesses[i].is_at(inputs[i], if i < k { at + run.size } else { at })
+      }
+
+      proof skipping_a_run(run, inputs[k], at)
+      if guesses[k].carry.inside == 0 and run.size > 0 {
+        guesses[k].join(run.outside, at, proof_only(inputs[k]), proof_only(run.size))
+      }
     }
 
     at += run.size
@@ -74,14 +156,27 @@ simd fn summarize_blocks(bytes: [u8], separator: Separator) -> Summary {
 
   if at + block_size <= bytes.size {
     (shared, more_lines) = read_strips(bytes[at..], guesses[0].carry, separator)
-    for k in 0..3 { guesses[k].join(shared, at) }
+    spec rest = Input { bytes: bytes[at..], separator, start: guesses[0].carry.state() }
+    prove every k in 0..3 { inputs[k].part(at, bytes.size) == rest }
+    prove every k in 0..3 { lines + more_lines == inputs[k].lines(bytes.size) } by {
+      parts_read_alike(inputs[k], at, bytes.size, bytes.size - at)
+    }
+
+    for k in 0..3 {
+      invariant every i in 0..3 {
+        guesses[i].is_at(inputs[i], if i < k { bytes.size } else { at })
+      }
+
+      guesses[k].join(shared, at, proof_only(inputs[k]), proof_only(bytes.size - at))
+    }
+
     lines += more_lines
   }
 
   Summary {
-    may_open: guesses[0].reading(bytes, lines),
-    bare: guesses[1].reading(bytes, lines),
-    quoted: guesses[2].reading(bytes, lines),
+    may_open: guesses[0].reading(bytes, lines, proof_only(inputs[0])),
+    bare: guesses[1].reading(bytes, lines, proof_only(inputs[1])),
+    quoted: guesses[2].reading(bytes, lines, proof_only(inputs[2])),
   }
 }
 
@@ -151,15 +246,6 @@ simd fn read_strips(bytes: [u8], start: Carry, separator: Separator) -> (Guess, 
 // The part of a Reading that depends on the starting state.
 type Guess { carry: Carry, rows: Size = 0, last_row_end: Size = 0 }
 
-// Whether it's right for the first `size` bytes.
-spec fn Guess.is_at(self, input: Input, size: Int) -> Bool {
-  @carry.state() == input.state(size)
-    and @rows == input.rows(size)
-    and @last_row_end <= size
-    and input.starts_row(@last_row_end)
-    and input.rows(@last_row_end) == @rows
-}
-
 inline fn Guess.of(state: State) -> Guess { Guess { carry: Carry.of(state) } }
 
 inline fn have_met(guesses: [Guess; 3]) -> Bool {
@@ -167,26 +253,65 @@ inline fn have_met(guesses: [Guess; 3]) -> Bool {
   guesses[1].carry.state() == state and guesses[2].carry.state() == state
 }
 
-inline fn Guess.add(edit self, block: Block, block_end: Size) {
+inline fn Guess.add(edit self, block: Block, block_end: Size, input: ProofOnly<Input>) {
+  spec at = block_end - block_size
+  proved require 0 <= at and block.is_at(input, at) and @is_at(input, at)
+
+  claim @is_at(input, block_end)
+  claim never panics
+
   quoting = block.quoting(@carry)
+  proof quoting_is_true(block, @carry, quoting.quotes, quoting.inside, input, at)
+  proof row_ends_are_outside(input, at)
+  @add_row_ends(block.line_feeds & ~quoting.inside, block_end, input)
   @carry = quoting.carry
-  @add_row_ends(block.line_feeds & ~quoting.inside, block_end)
 }
 
-inline fn Guess.add_row_ends(edit self, row_ends: u64, block_end: Size) {
+inline fn Guess.add_row_ends(edit self, row_ends: u64, block_end: Size, input: ProofOnly<Input>) {
+  spec at = block_end - block_size
+  proved require 0 <= at and row_ends == input.mask(:row_end, at) and @has_rows_at(input, at)
+
+  claim @has_rows_at(input, block_end)
+  claim never panics
+
+  proof mask_counts_bytes(input, :row_end, at)
+  proof if row_ends != 0 { top_bit_is_last(input, :row_end, at) }
   @rows += row_ends.count_ones()
   @last_row_end = if row_ends == 0 { @last_row_end } else { block_end - row_ends.leading_zeros() }
 }
 
-// Continues with `later`, whose offsets count from `origin`.
-inline fn Guess.join(edit self, later: Guess, origin: Size) {
+// Continues with `later`, which has read `size` bytes, and whose offsets count from `origin`.
+inline fn Guess.join(
+  edit self,
+  later: Guess,
+  origin: Size,
+  input: ProofOnly<Input>,
+  size: ProofOnly<Int>,
+) {
+  spec end = input.bytes.size
+  proved require 0 <= size and origin + size <= end <= 1 << 56
+  proved require @is_at(input, origin) and later.is_at(input.part(origin, end), size)
+
+  claim @is_at(input, origin + size)
+  claim never panics
+
+  proof parts_read_alike(input, origin, end, size)
+  proof parts_read_alike(input, origin, end, later.last_row_end)
   @carry = later.carry
   @rows += later.rows
   if later.rows > 0 { @last_row_end = origin + later.last_row_end }
 }
 
-inline fn Guess.reading(self, bytes: [u8], lines: Size) -> Reading {
+inline fn Guess.reading(self, bytes: [u8], lines: Size, input: ProofOnly<Input>) -> Reading {
+  proved require input.bytes == bytes
+    and @is_at(input, bytes.size)
+    and lines == input.lines(bytes.size)
+
+  claim result.is_at(input, bytes.size)
+  claim never panics
+
   // It's quicker to count back from the end, since the last row usually ends near it.
+  proof lines_are_line_feeds(input, @last_row_end, bytes.size)
   lines_before = if @rows == 0 { 0 } else { lines - count_lines(bytes[@last_row_end..]) }
   boundary = Boundary { offset: @last_row_end, lines: lines_before, rows: @rows }
   Reading { state: @carry.state(), size: bytes.size, lines, boundary }
@@ -196,13 +321,33 @@ inline fn Guess.reading(self, bytes: [u8], lines: Size) -> Reading {
 type UnquotedRun { size: Size, outside: Guess }
 
 inline fn unquoted_run(bytes: [u8], separator: Separator) -> UnquotedRun {
+  spec input = Input { bytes, separator, start: :bare }
+
+  claim result.is_of(bytes, separator) and result.size % block_size == 0
+  claim never panics
+
   var outside = Guess.of(:bare), size: Size = 0
   while size + block_size <= bytes.size and matching(bytes, size, quote) == 0 {
+    invariant size <= bytes.size and size % block_size == 0 and has_no_quotes(bytes, size)
+    invariant outside.has_rows_at(input, size) and outside.carry.state() is :bare
+
     bytes.prefetch(size + prefetch_distance)
-    outside.add_row_ends(matching(bytes, size, '\n'), size + block_size)
+    line_feeds = matching(bytes, size, '\n')
+    prove every i in size..size + block_size { bytes[i] != quote } by {
+      prove not has_bit(0, i - size)
+    }
+
+    prove every i in size..size + block_size { input.state(i) is not :quoted } by {
+      reading_without_quotes(input, i)
+    }
+
+    proof matching_gives_mask(line_feeds, '\n', bytes, size, input, size)
+    proof same_bits_are_equal(line_feeds, input.mask(:row_end, size))
+    outside.add_row_ends(line_feeds, size + block_size, proof_only(input))
     size += block_size
   }
 
+  proof reading_without_quotes(input, size)
   if size > 0 {
     outside.carry = Carry.of(State.bare.after(bytes[size - 1], separator))
   }

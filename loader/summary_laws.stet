@@ -1,0 +1,114 @@
+// Why the vector scan gives right summaries.
+
+part of summaries
+
+// Whether it's right for the first `size` bytes.
+spec fn Guess.is_at(self, input: Input, size: Int) -> Bool {
+  @carry.state() == input.state(size) and @has_rows_at(input, size)
+}
+
+spec fn Guess.has_rows_at(self, input: Input, size: Int) -> Bool {
+  @rows == input.rows(size)
+    and @last_row_end <= size
+    and input.starts_row(@last_row_end)
+    and input.rows(@last_row_end) == @rows
+}
+
+spec fn has_no_quotes(bytes: [u8], size: Int) -> Bool {
+  0 <= size <= bytes.size and every i in 0..size { bytes[i] != quote }
+}
+
+spec fn UnquotedRun.is_of(self, bytes: [u8], separator: Separator) -> Bool {
+  has_no_quotes(bytes, @size) and @outside.is_at(Input { bytes, separator, start: :bare }, @size)
+}
+
+proof fn reading_without_quotes(input: Input, size: Int) {
+  require has_no_quotes(input.bytes, size)
+
+  claim (input.state(size) is :quoted) == (input.start is :quoted)
+  claim input.rows(size) == if input.start is :quoted { 0 } else { input.lines(size) }
+  claim if size > 0 and input.start is not :quoted {
+    input.state(size) == State.bare.after(input.bytes[size - 1], input.separator)
+      and input.starts_row(size) == (input.bytes[size - 1] == '\n')
+  }
+
+  if size > 0 { reading_without_quotes(input, size - 1) }
+}
+
+// Without quotes, it only matters whether the bytes start inside them.
+proof fn starts_are_alike(input: Input, size: Int) {
+  require has_no_quotes(input.bytes, size)
+
+  spec bare = Input { ..input, start: :bare }
+
+  claim input.lines(size) == bare.rows(size)
+  claim if input.start is :quoted {
+    input.state(size) is :quoted and input.rows(size) == 0
+  } else {
+    input.rows(size) == bare.rows(size)
+      and input.starts_row(size) == bare.starts_row(size)
+      and (size == 0 or input.state(size) == bare.state(size))
+  }
+
+  reading_without_quotes(input, size)
+  reading_without_quotes(bare, size)
+  lines_are_line_feeds(input, 0, size)
+  lines_are_line_feeds(bare, 0, size)
+}
+
+proof fn skipping_a_run(run: UnquotedRun, input: Input, at: Int) {
+  require 0 <= at <= input.bytes.size, run.is_of(input.bytes[at..], input.separator)
+
+  spec rest = input.part(at, input.bytes.size)
+
+  claim input.lines(at + run.size) == input.lines(at) + run.outside.rows
+  claim if input.state(at) is :quoted {
+    input.state(at + run.size) is :quoted and input.rows(at + run.size) == input.rows(at)
+  } else {
+    run.size == 0 or run.outside.is_at(rest, run.size)
+  }
+
+  prove Input { ..rest, start: :bare }
+    == Input { bytes: input.bytes[at..], separator: input.separator, start: :bare }
+  parts_read_alike(input, at, input.bytes.size, run.size)
+  starts_are_alike(rest, run.size)
+  starts_are_alike(rest, run.outside.last_row_end)
+}
+
+proof fn joining_summaries(whole: Reading, front: Reading, back: Summary, input: Input, cut: Int) {
+  require 0 <= cut <= input.bytes.size, back.is_of(input.bytes[cut..], input.separator)
+  require front.is_at(input.part(0, cut), cut), whole.joins(front, back.starting_in(front.state))
+
+  claim whole.is_at(input, input.bytes.size)
+
+  parts_read_alike(input, 0, cut, cut)
+  parts_read_alike(input, 0, cut, front.boundary.offset)
+  joining_is_reading_through(
+    whole,
+    front,
+    back.starting_in(front.state),
+    input,
+    cut,
+    input.bytes.size,
+  )
+}
+
+proof fn summaries_are_unique(a: Summary, b: Summary, chunk: [u8], separator: Separator) {
+  require a.is_of(chunk, separator), b.is_of(chunk, separator)
+
+  claim a == b
+
+  readings_are_unique(
+    a.may_open,
+    b.may_open,
+    Input { bytes: chunk, separator, start: :may_open },
+    chunk.size,
+  )
+  readings_are_unique(a.bare, b.bare, Input { bytes: chunk, separator, start: :bare }, chunk.size)
+  readings_are_unique(
+    a.quoted,
+    b.quoted,
+    Input { bytes: chunk, separator, start: :quoted },
+    chunk.size,
+  )
+}
