@@ -4,7 +4,7 @@ import ./columns { Column, infer_column, read_column, widen_column }
 import ./fields { Grid }
 import ./header { FirstRow, find_first_row }
 import ./kinds { Fits, Kind }
-import ./offsets { Offset }
+import ./offsets { Offset, max_span }
 import ./quoting { Boundary, Separator }
 import ./rows { BadRow, Rows, Shape }
 import ./summaries { Summary, summarize }
@@ -49,7 +49,7 @@ pub fn new_job(start: Size, end: Size, take task: Task) -> Job {
 }
 
 pub fn Job.run(self, bytes: [u8]) -> Outcome {
-  require bytes.size == @size
+  require bytes.size == @size, @size <= max_span
 
   is_short = bytes.size <= u32.limit()
   finding: Finding = match @task {
@@ -83,6 +83,8 @@ pub fn findings_of(jobs: [Job], take outcomes: List<Outcome>) -> List<Finding> {
 // Only a text column can hold invalid UTF-8, and each is checked as it's stored. So the rows
 // needn't be checked too, unless that finds some.
 fn parse<At: Offset>(bytes: [u8], origin: Boundary, shape: Shape) -> Parsed {
+  proved require bytes.size <= At.limit()
+
   parse_rows(Rows<At>.of(bytes, origin, shape, checks_utf8: false), shape)
     else parse_rows(Rows<At>.of(bytes, origin, shape), shape)
     else panic("a good row is valid UTF-8")
@@ -107,6 +109,8 @@ fn parse_rows<At: Offset>(take rows: Rows<At>, shape: Shape) -> Parsed? {
 }
 
 fn reread<At: Offset>(bytes: [u8], shape: Shape, retypes: [Retype]) -> List<Column?> {
+  proved require bytes.size <= At.limit()
+
   rows = Rows<At>.of(bytes, Boundary {}, shape)
   grid = Grid.of(rows, shape.width)
   retypes.map(retype => read_column(grid.column(retype.column), retype.kind))

@@ -1,18 +1,26 @@
 // Takes the quoting off a span, and finds its fields and misplaced quotes, 64 bytes at a time.
 
+part mark_laws
+
+import arrays
 import cpu/filters
-import cpu/simd
+import cpu/simd { ones_below }
 import cpu/simd512
-import ./blocks { Carry, block_size }
-import ./offsets { Offset }
-import ./quoting { Input, Separator, State }
+import ./blocks { Carry, block_size, row_ends_are_outside }
+import ./offsets { Offset, max_span }
+import ./quoting {
+  Input, Role, Separator, State, bits_count_bytes, counting_ones, counts_grow, mask_counts_bytes,
+  nth_finds_it, nth_is_a_bit, quote, same_bits_are_equal, skipping_bits, skipping_blocks,
+}
 import ./strips { BlockCount, Strip, lanes, strip_blocks, strip_size }
-import ./vectors { each_bit, lane_mask }
+import ./vectors { is_rest, lane_mask, nothing_is_left, pop_bit }
 
 // How many bytes can be read from the start of any field, however short it is.
 pub const overread = 192
 
-const spare_starts = 16
+pub const spare_starts = 16
+
+const positions: [u8; block_size] = arrays.filled_by<block_size, u8>(i => u8(i))
 
 // `fields` is the number of fields up to the row's end. `line_feed` is an offset in the span.
 pub data RowEnd<At: Offset> { fields: At, line_feed: At }
@@ -33,8 +41,38 @@ pub data Marks<At: Offset> {
   state: State,
 }
 
+// Whether these are what a byte-at-a-time reader finds. It reads on to the end of a block.
+pub spec fn Marks.are_of(self, span: Input) -> Bool {
+  size = span.bytes.size + block_size - span.bytes.size % block_size
+  (kept, fields) = (span.count(:kept, size), span.count(:field_end, size))
+  @text.size == kept + overread
+    and @starts.size == fields + 1 + spare_starts
+    and (every i in 0..kept { @text[i] == span.text(i) })
+    and (every k in 0..=fields { @starts[k].to_int() == span.field_start(k) })
+    and are_row_ends(@row_ends, span, size)
+    and are_flaws(@flaws, span, size)
+    and @state == span.state(size)
+}
+
+// Whether these are the ends of all the rows in the first `size` bytes.
+pub spec fn are_row_ends<At: Offset>(row_ends: [RowEnd<At>], span: Input, size: Int) -> Bool {
+  row_ends.size == span.rows(size) and every k in 0..row_ends.size {
+    row_ends[k].line_feed.to_int() == span.nth(:row_end, k)
+      and row_ends[k].fields.to_int() == span.count(:field_end, span.nth(:row_end, k) + 1)
+  }
+}
+
+pub spec fn are_flaws(flaws: [Size], span: Input, size: Int) -> Bool {
+  flaws.size == span.count(:flaw, size)
+    and every k in 0..flaws.size { flaws[k] == span.nth(:flaw, k) }
+}
+
 pub fn Marks.of(bytes: [u8], separator: Separator) -> Marks<At> {
   spec span = Input { bytes, separator }
+  proved require bytes.size <= At.limit()
+
+  claim result.are_of(span)
+  claim never panics
 
   var marks = Marks<At> {
     text: [],
@@ -58,7 +96,10 @@ pub fn Marks.of(bytes: [u8], separator: Separator) -> Marks<At> {
   cut = bytes.size - bytes.size % block_size
   var at: Size = 0
   while at < cut {
-    invariant at <= cut and at % block_size == 0 and marker.strip.is_ready(span, at)
+    invariant at <= cut
+      and at % block_size == 0
+      and is_ready(marker.strip, span, at)
+      and marks.is_at(span, at)
 
     count = min((cut - at) / block_size, strip_blocks)
     marker.add_strip(edit marks, bytes[at..], count, at, separator, proof_only(span))
@@ -100,15 +141,29 @@ simd fn Marker.add_strip(
   span: ProofOnly<Input>,
 ) {
   require 0 < count, count * block_size <= bytes.size
-  proved require separator == span.separator and @strip.is_ready(span, offset)
+  proved require separator == span.separator
+    and is_ready(@strip, span, offset)
+    and marks.is_at(span, offset)
+  proved require offset <= span.bytes.size <= At.limit()
+    and offset + count * block_size <= span.limit()
   proved require every i in 0..count * block_size { bytes[i] == span.byte(offset + i) }
 
-  claim @strip.is_ready(span, offset + count * block_size)
+  claim is_ready(@strip, span, offset + count * block_size)
+    and marks.is_at(span, offset + count * block_size)
+  claim never panics
 
   simd512.enable()
   @strip.read(bytes, count, separator, wants_returns: true, span, proof_only(offset))
   overview = @classify()
-  if overview.may_have_flaws or @strip.has_strays { @push_flaws(edit marks.flaws, offset) }
+  prove every k in 0..count { @is_true_at(k, span, offset + k * block_size) } by {
+    classes_are_true(@strip, k, span, offset + k * block_size)
+  }
+
+  if overview.may_have_flaws or @strip.has_strays {
+    @push_flaws(edit marks.flaws, offset, span)
+  } else {
+    proof skipping_blocks(span, :flaw, offset, 0, count)
+  }
 
   // Checking these once spares a check on each offset.
   (text_before, fields_before) = (marks.text.size, marks.starts.size - 1)
@@ -116,17 +171,55 @@ simd fn Marker.add_strip(
     panic("the span is too long for its offsets")
   }
 
-  if overview.drops_bytes {
-    text_size = @pack_text(bytes, count)
-    marks.text.extend(@text[..text_size])
-  } else {
-    for k in 0..strip_blocks { @text_before[k] = u16(k * block_size) }
-    marks.text.extend(bytes[..count * block_size])
+  @add_text(edit marks.text, bytes, count, overview.drops_bytes, span, proof_only(offset))
+  fields = @find_starts(overview.with_fields, text_before, span, proof_only(offset))
+  prove every k in 0..count {
+    if @row_ends[k] != 0 { @field_ends[k] != 0 }
+  } by {
+    prove @has_classes(k)
+    rows_end_with_fields(@strip, k)
   }
 
-  fields = @find_starts(overview.with_fields, text_before)
-  @push_row_ends(edit marks.row_ends, overview.with_rows, fields_before, offset)
+  @push_row_ends(edit marks.row_ends, overview.with_rows, fields_before, offset, span)
   marks.starts.extend(@starts[..fields])
+}
+
+inline fn Marker.add_text(
+  edit self,
+  edit text: List<u8>,
+  bytes: [u8],
+  count: BlockCount,
+  drops_bytes: Bool,
+  span: ProofOnly<Input>,
+  offset: ProofOnly<Int>,
+) {
+  proved require @is_true(span, offset)
+    and count == @strip.count
+    and count * block_size <= bytes.size
+  proved require every i in 0..count * block_size { bytes[i] == span.byte(offset + i) }
+  proved require drops_bytes or every k in 0..count { @kept[k] == u64.max_value() }
+  proved require is_text(text, span, offset)
+
+  claim is_text(text, span, offset + count * block_size) and @has_text_before(span, offset, count)
+  claim never panics
+
+  if drops_bytes {
+    size = @pack_text(bytes, count, span, offset)
+    text.extend(@text[..size])
+  } else {
+    prove every i in 0..=count * block_size {
+      span.count(:kept, offset + i) == span.count(:kept, offset) + i
+    } by {
+      keeping_every_byte(span, offset, count, i)
+    }
+
+    prove every i in 0..count * block_size { span.text(text.size + i) == bytes[i] } by {
+      keeping_every_byte(span, offset, count, i + 1)
+    }
+
+    for k in 0..strip_blocks { @text_before[k] = u16(k * block_size) }
+    text.extend(bytes[..count * block_size])
+  }
 }
 
 // `with_fields` has a bit for each block in which a field ends, and `with_rows` likewise.
@@ -134,77 +227,300 @@ data Overview { with_fields: u64, with_rows: u64, may_have_flaws: Bool, drops_by
 
 // Fills in the masks.
 inline fn Marker.classify(edit self) -> Overview {
+  proved require every k in @strip.count..@strip.count.round_up(lanes) { @strip.ends_at(k) == 0 }
+
+  claim every k in 0..@strip.count { @has_classes(k) }
+  claim every k in 0..64 {
+    has_bit(result.with_fields, k) == (k < @strip.count and @field_ends[k] != 0)
+  }
+
+  claim every k in 0..64 {
+    has_bit(result.with_rows, k) == (k < @strip.count and @row_ends[k] != 0)
+  }
+
+  claim result.may_have_flaws or every k in 0..@strip.count { @flaws[k] == 0 }
+  claim result.drops_bytes or every k in 0..@strip.count { @kept[k] == u64.max_value() }
+  claim never panics
+
   var with_fields: u64 = 0, with_rows: u64 = 0
   var flawed = [u64(0); lanes], dropped = [u64(0); lanes]
   for first in 0..@strip.count by lanes {
-    for k in 0..lanes {
-      block = first + k
-      (quotes, outside) = (@strip.quotes.at(block), ~@strip.inside.at(block))
-      (ends, returns) = (@strip.ends_at(block) & outside, @strip.returns.at(block) & outside)
-      row_ends = @strip.row_ends_at(block)
-      was_outside = outside ^ quotes
-      after_close = @strip.quotes.after(block) & was_outside
-      after_return = @strip.returns.after(block) & was_outside
-      flaws = (after_close & ~(quotes | ends | returns)) | (after_return & ~row_ends)
-      @kept[block] = ~((quotes & ~after_close) | returns)
-      (@field_ends[block], @row_ends[block], @flaws[block]) = (ends, row_ends, flaws)
-      flawed[k] |= flaws
-      dropped[k] |= quotes | returns
+    invariant first <= strip_blocks and every i in 0..first { @has_classes(i) }
+    invariant every i in 0..64 {
+      has_bit(with_fields, i) == (i < min(first, @strip.count) and @field_ends[i] != 0)
     }
 
-    with_fields |= lane_mask<lanes>(k => @field_ends[first + k] != 0) << first
-    with_rows |= lane_mask<lanes>(k => @row_ends[first + k] != 0) << first
+    invariant every i in 0..64 {
+      has_bit(with_rows, i) == (i < min(first, @strip.count) and @row_ends[i] != 0)
+    }
+
+    invariant if are_zeros(flawed) {
+      every i in 0..first { @flaws[i] == 0 }
+    }
+
+    invariant if are_zeros(dropped) {
+      every i in 0..first { @kept[i] == u64.max_value() }
+    }
+
+    spec (earlier_flawed, earlier_dropped) = (flawed, dropped)
+    spec before = self
+    for k in 0..lanes {
+      invariant every i in 0..first {
+        @kept[i] == before.kept[i]
+          and @flaws[i] == before.flaws[i]
+          and @field_ends[i] == before.field_ends[i]
+          and @row_ends[i] == before.row_ends[i]
+      }
+
+      invariant every i in first..first + k { @has_classes(i) }
+      invariant every i in 0..lanes {
+        if flawed[i] == 0 { earlier_flawed[i] == 0 }
+      }
+
+      invariant every i in 0..lanes {
+        if dropped[i] == 0 { earlier_dropped[i] == 0 }
+      }
+
+      invariant every i in first..first + k {
+        if flawed[i - first] == 0 { @flaws[i] == 0 }
+      }
+
+      invariant every i in first..first + k {
+        if dropped[i - first] == 0 { @kept[i] == u64.max_value() }
+      }
+
+      block = first + k
+      classes = classes_of(@strip, block)
+      (@kept[block], @flaws[block]) = (classes.kept, classes.flaws)
+      (@field_ends[block], @row_ends[block]) = (classes.field_ends, classes.row_ends)
+      flawed[k] |= classes.flaws
+      dropped[k] |= ~classes.kept
+    }
+
+    prove first % lanes == 0 and first + lanes <= @strip.count.round_up(lanes)
+    prove every i in max(first, @strip.count)..first + lanes { @strip.ends_at(i) == 0 }
+    prove every i in max(first, @strip.count)..first + lanes {
+      @field_ends[i] == 0 and @row_ends[i] == 0
+    } by {
+      prove @has_classes(i)
+      rows_end_with_fields(@strip, i)
+    }
+
+    with_fields = with_lanes(with_fields, @field_ends, first)
+    with_rows = with_lanes(with_rows, @row_ends, first)
   }
 
   Overview {
     with_fields,
     with_rows,
-    may_have_flaws: lane_mask<lanes>(k => flawed[k] != 0) != 0,
-    drops_bytes: lane_mask<lanes>(k => dropped[k] != 0) != 0,
+    may_have_flaws: has_any(flawed),
+    drops_bytes: has_any(dropped),
   }
 }
 
-inline fn Marker.push_flaws(self, edit flaws: List<Size>, offset: Size) {
+inline fn has_any(masks: [u64; lanes]) -> Bool {
+  claim result or are_zeros(masks)
+  claim never panics
+
+  found = lane_mask<lanes>(k => masks[k] != 0)
+  prove every k in 0..lanes { has_bit(found, k) == (masks[k] != 0) }
+  found != 0
+}
+
+// Sets the bit of each block in the vector from `first` whose mask isn't 0.
+inline fn with_lanes(blocks: u64, masks: [u64; strip_blocks], first: Size) -> u64 {
+  proved require first + lanes <= strip_blocks
+
+  claim every k in 0..64 {
+    has_bit(result, k) == (has_bit(blocks, k) or (first <= k < first + lanes and masks[k] != 0))
+  }
+
+  claim never panics
+
+  found = lane_mask<lanes>(k => masks[first + k] != 0)
+  prove every k in 0..64 {
+    has_bit(blocks | (found <<% first), k) == (has_bit(blocks, k) or has_bit(found, k - first))
+  }
+
+  blocks | (found <<% first)
+}
+
+// One block's masks. `flaws` leaves out the strays.
+data Classes { kept: u64, field_ends: u64, row_ends: u64, flaws: u64 }
+
+inline fn classes_of(strip: Strip, block: Int) -> Classes {
+  (quotes, outside) = (strip.quotes.at(block), ~strip.inside.at(block))
+  (field_ends, returns) = (strip.ends_at(block) & outside, strip.returns.at(block) & outside)
+  row_ends = strip.row_ends_at(block)
+  was_outside = outside ^ quotes
+  after_close = strip.quotes.after(block) & was_outside
+  after_return = strip.returns.after(block) & was_outside
+  flaws = (after_close & ~(quotes | field_ends | returns)) | (after_return & ~row_ends)
+  kept = ~((quotes & ~after_close) | returns)
+  Classes { kept, field_ends, row_ends, flaws }
+}
+
+inline fn Marker.push_flaws(self, edit flaws: List<Size>, offset: Size, span: ProofOnly<Input>) {
+  proved require @is_true(span, offset) and are_flaws(flaws, span, offset)
+
+  claim are_flaws(flaws, span, offset + @strip.count * block_size)
+  claim never panics
+
   for k in 0..@strip.count {
-    strays = if @strip.has_strays { @strip.strays.at(k) } else { 0 }
-    each_bit(@flaws[k] | strays, bit => flaws.push(offset + k * block_size + bit))
+    invariant are_flaws(flaws, span, offset + k * block_size)
+
+    at = offset + k * block_size
+    var left = @flaws[k] | (if @strip.has_strays { @strip.strays.at(k) } else { 0 })
+    spec mask = span.mask(:flaw, at)
+    spec var done = 0
+    while left != 0 {
+      invariant is_rest(left, mask, done) and are_flaws(flaws, span, at + done)
+
+      bit = pop_bit(edit left, proof_only(mask), proof_only(done))
+      proof skipping_bits(span, :flaw, at, done, bit)
+      proof nth_finds_it(span, :flaw, at + bit)
+      flaws.push(at + bit)
+      spec done = bit + 1
+    }
+
+    proof nothing_is_left(mask, done)
+    proof skipping_bits(span, :flaw, at, done, 64)
   }
 }
 
 // Returns the size of the strip's text.
-inline fn Marker.pack_text(edit self, bytes: [u8], count: BlockCount) -> Size {
+inline fn Marker.pack_text(
+  edit self,
+  bytes: [u8],
+  count: BlockCount,
+  span: ProofOnly<Input>,
+  offset: ProofOnly<Int>,
+) -> Size {
+  spec before = span.count(:kept, offset)
+  proved require @is_true(span, offset)
+    and count == @strip.count
+    and count * block_size <= bytes.size
+  proved require every i in 0..count * block_size { bytes[i] == span.byte(offset + i) }
+
+  claim before + result == span.count(:kept, offset + count * block_size) and result <= strip_size
+  claim every i in 0..result { @text[i] == span.text(before + i) }
+  claim @has_text_before(span, offset, count)
+  claim never panics
+
   var size: Size = 0
   for k in 0..count {
+    invariant before + size == span.count(:kept, offset + k * block_size) and size <= k * block_size
+    invariant every i in 0..size { @text[i] == span.text(before + i) }
+    invariant @has_text_before(span, offset, k)
+
+    spec at = offset + k * block_size
     var row = [u8(0); block_size]
     for i in 0..block_size { row[i] = bytes[k * block_size + i] }
     @text_before[k] = u16(size)
+    proof selecting_gives_text(row, span, at)
     size = filters.append_selected_u8(row, @kept[k], edit @text, size)
   }
 
   size
 }
 
-// Returns the number of fields that end in the strip. It writes 16 starts for a block however few
-// it has, since a loop that ran once for each would nearly always mispredict its end.
-inline fn Marker.find_starts(edit self, blocks: u64, text_before: Size) -> Size {
-  var fields: Size = 0, positions = [u8(0); block_size]
-  for i in 0..block_size { positions[i] = u8(i) }
-  each_bit(blocks, k => {
-    var ends = [u8(0); block_size]
-    mask = simd.extract_bits(@field_ends[k], @kept[k])
-    count = filters.append_selected_u8(positions, mask, edit ends, 0)
-    base = text_before + @text_before[k] + 1
-    edit starts = @starts[fields..fields + block_size]
-    for i in 0..16 { starts[i] = At.of_size(base + ends[i]) }
-    if count > 16 {
-      for i in 16..block_size { starts[i] = At.of_size(base + ends[i]) }
+// Returns the number of fields that end in the strip.
+inline fn Marker.find_starts(
+  edit self,
+  blocks: u64,
+  text_before: Size,
+  span: ProofOnly<Input>,
+  offset: ProofOnly<Int>,
+) -> Size {
+  spec before = span.count(:field_end, offset)
+  proved require @is_true(span, offset) and @has_text_before(span, offset, @strip.count)
+  proved require text_before == span.count(:kept, offset) and text_before <= At.limit()
+  proved require every k in 0..64 {
+    has_bit(blocks, k) == (k < @strip.count and @field_ends[k] != 0)
+  }
+
+  claim before + result == span.count(:field_end, offset + @strip.count * block_size)
+    and result <= strip_size
+  claim every i in 0..result { @starts[i].to_int() == span.field_start(before + i + 1) }
+  claim every k in 0..@strip.count {
+    if @field_ends[k] != 0 {
+      before + @fields_before[k] == span.count(:field_end, offset + k * block_size)
+    }
+  }
+
+  claim never panics
+
+  var fields: Size = 0, left = blocks
+  spec var done = 0
+  while left != 0 {
+    invariant is_rest(left, blocks, done) and done <= @strip.count
+    invariant before + fields == span.count(:field_end, offset + done * block_size)
+      and fields <= done * block_size
+    invariant every i in 0..fields { @starts[i].to_int() == span.field_start(before + i + 1) }
+    invariant every k in 0..done {
+      if @field_ends[k] != 0 {
+        before + @fields_before[k] == span.count(:field_end, offset + k * block_size)
+      }
     }
 
+    k = pop_bit(edit left, proof_only(blocks), proof_only(done))
+    proof skipping_blocks(span, :field_end, offset, done, k)
     @fields_before[k] = u16(fields)
-    fields += count
-  })
+    base = text_before + @text_before[k] + 1
+    fields += write_starts(
+      edit @starts,
+      fields,
+      @field_ends[k],
+      @kept[k],
+      base,
+      span,
+      proof_only(offset + k * block_size),
+    )
+    spec done = k + 1
+  }
 
+  proof nothing_is_left(blocks, done)
+  proof skipping_blocks(span, :field_end, offset, done, @strip.count)
   fields
+}
+
+// Writes the start of the field after each that ends in the block at `at`, and returns how many do.
+// It writes 16 however few there are, since a loop that ran once for each would nearly always
+// mispredict its end.
+inline fn write_starts<At: Offset>(
+  edit starts: [At; strip_size + block_size],
+  from: Size,
+  field_ends: u64,
+  kept: u64,
+  base: Int,
+  span: ProofOnly<Input>,
+  at: ProofOnly<Int>,
+) -> Size {
+  spec before = span.count(:field_end, at)
+  proved require 0 <= at and at + block_size <= span.limit() and from <= strip_size
+  proved require field_ends == span.mask(:field_end, at) and kept == span.mask(:kept, at)
+  proved require base == span.count(:kept, at) + 1 and base <= At.limit() + 0x1_0000
+
+  claim before + result == span.count(:field_end, at + block_size) and result <= block_size
+  claim every i in 0..from { starts[i] == (old starts)[i] }
+  claim every i in from..from + result {
+    starts[i].to_int() == span.field_start(before + i - from + 1)
+  }
+
+  claim never panics
+
+  var ends = [u8(0); block_size]
+  mask = simd.extract_bits(field_ends, kept)
+  count = filters.append_selected_u8(positions, mask, edit ends, 0)
+  proof selecting_gives_starts(mask, span, at)
+  prove every i in 0..count { base + ends[i] == span.field_start(before + i + 1) }
+  edit written = starts[from..from + block_size]
+  for i in 0..16 { written[i] = At.of_size(base + ends[i]) }
+  if count > 16 {
+    for i in 16..block_size { written[i] = At.of_size(base + ends[i]) }
+  }
+
+  count
 }
 
 inline fn Marker.push_row_ends(
@@ -213,12 +529,76 @@ inline fn Marker.push_row_ends(
   blocks: u64,
   fields_before: Size,
   offset: Size,
+  span: ProofOnly<Input>,
 ) {
-  each_bit(blocks, k => each_bit(@row_ends[k], bit => {
-    fields = Int(@fields_before[k]) + (@field_ends[k] <<% (63 - bit)).count_ones()
-    row_ends.push(RowEnd {
-      fields: At.of_size(fields_before + fields),
-      line_feed: At.of_size(offset + k * block_size + bit),
-    })
-  }))
+  proved require @is_true(span, offset) and are_row_ends(row_ends, span, offset)
+  proved require fields_before == span.count(:field_end, offset) and offset <= At.limit()
+  proved require every k in 0..64 {
+    has_bit(blocks, k) == (k < @strip.count and @row_ends[k] != 0)
+  }
+
+  proved require every k in 0..@strip.count {
+    if @row_ends[k] != 0 {
+      fields_before + @fields_before[k] == span.count(:field_end, offset + k * block_size)
+    }
+  }
+
+  claim are_row_ends(row_ends, span, offset + @strip.count * block_size)
+  claim never panics
+
+  var left = blocks
+  spec var done = 0
+  while left != 0 {
+    invariant is_rest(left, blocks, done) and done <= @strip.count
+    invariant are_row_ends(row_ends, span, offset + done * block_size)
+
+    k = pop_bit(edit left, proof_only(blocks), proof_only(done))
+    proof skipping_blocks(span, :row_end, offset, done, k)
+    push_block_rows(
+      edit row_ends,
+      @row_ends[k],
+      @field_ends[k],
+      fields_before + @fields_before[k],
+      offset + k * block_size,
+      span,
+    )
+    spec done = k + 1
+  }
+
+  proof nothing_is_left(blocks, done)
+  proof skipping_blocks(span, :row_end, offset, done, @strip.count)
+}
+
+inline fn push_block_rows<At: Offset>(
+  edit row_ends: List<RowEnd<At>>,
+  mask: u64,
+  field_ends: u64,
+  fields_before: Int,
+  at: Int,
+  span: ProofOnly<Input>,
+) {
+  proved require 0 <= at <= At.limit() + strip_size and at + block_size <= span.limit()
+  proved require mask == span.mask(:row_end, at) and field_ends == span.mask(:field_end, at)
+  proved require fields_before == span.count(:field_end, at) and are_row_ends(row_ends, span, at)
+
+  claim are_row_ends(row_ends, span, at + block_size)
+  claim never panics
+
+  var left = mask
+  spec var done = 0
+  while left != 0 {
+    invariant is_rest(left, mask, done) and are_row_ends(row_ends, span, at + done)
+
+    bit = pop_bit(edit left, proof_only(mask), proof_only(done))
+    proof skipping_bits(span, :row_end, at, done, bit)
+    proof nth_finds_it(span, :row_end, at + bit)
+    proof counting_ones(field_ends, bit + 1)
+    proof bits_count_bytes(span, :field_end, at, bit + 1)
+    fields = fields_before + (field_ends <<% (63 - bit)).count_ones()
+    row_ends.push(RowEnd { fields: At.of_size(fields), line_feed: At.of_size(at + bit) })
+    spec done = bit + 1
+  }
+
+  proof nothing_is_left(mask, done)
+  proof skipping_bits(span, :row_end, at, done, 64)
 }

@@ -31,13 +31,6 @@ pub proof fn same_bits_are_equal(a: u64, b: u64) {
   }
 }
 
-// How many of the lowest `size` bits are set.
-pub spec fn ones_below(mask: u64, size: Int) -> Int {
-  claim 0 <= result <= max(size, 0)
-
-  if size <= 0 { 0 } else { ones_below(mask, size - 1) + Int(has_bit(mask, size - 1)) }
-}
-
 pub proof fn counting_ones(mask: u64, size: Int) {
   require 1 <= size <= 64
 
@@ -83,4 +76,39 @@ pub proof fn top_bit_is_last(input: Input, role: Role, at: Int) {
   counting_ones(mask, end - at)
   bits_count_bytes(input, role, at, end - at)
   mask_counts_bytes(input, role, at)
+}
+
+// Each byte with a role is one of its block's set bits, and they come in the same order.
+pub proof fn nth_is_a_bit(input: Input, role: Role, at: Int, k: Int) {
+  require 0 <= at, at + 64 <= input.limit(), input.count(role, at) <= k < input.count(role, at + 64)
+
+  spec (mask, bit) = (input.mask(role, at), input.nth(role, k) - at)
+
+  claim 0 <= bit < 64 and has_bit(mask, bit) and ones_below(mask, bit) == k - input.count(role, at)
+
+  nth_has_role(input, role, k, at, at + 64)
+  bits_count_bytes(input, role, at, bit)
+}
+
+pub proof fn skipping_bits(input: Input, role: Role, at: Int, from: Int, to: Int) {
+  require 0 <= at,
+    0 <= from <= to <= 64,
+    every k in from..to { not has_bit(input.mask(role, at), k) }
+  decreases to - from
+
+  claim input.count(role, at + to) == input.count(role, at + from)
+
+  if from < to { skipping_bits(input, role, at, from, to - 1) }
+}
+
+pub proof fn skipping_blocks(input: Input, role: Role, at: Int, from: Int, to: Int) {
+  require 0 <= at, 0 <= from <= to, every k in from..to { input.mask(role, at + 64 * k) == 0 }
+  decreases to - from
+
+  claim input.count(role, at + 64 * to) == input.count(role, at + 64 * from)
+
+  if from < to {
+    skipping_blocks(input, role, at, from, to - 1)
+    mask_counts_bytes(input, role, at + 64 * (to - 1))
+  }
 }

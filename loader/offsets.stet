@@ -1,6 +1,9 @@
 // Offsets within a span. A vector holds twice as many u32s, so those are used wherever they'll do,
 // and Ints for a span of 4 GiB or more.
 
+// With more, the offsets of a span's fields might not fit in a list.
+pub const max_span = 1 << 42
+
 pub trait Offset: Plain {
   // The size of the longest span that it suits. That leaves room to add any u16, twice.
   limit() -> Size
@@ -15,7 +18,7 @@ pub u32 is Offset {
 }
 
 pub Int is Offset {
-  inline fn limit() -> Size { (1 << 56) - (1 << 17) }
+  inline fn limit() -> Size { max_span }
   inline fn of_size(size: Size) -> Int { size }
   inline fn to_int(self) -> Int { self }
 }

@@ -2,6 +2,8 @@
 
 part quoting_laws, mask_laws
 
+import cpu/simd { ones_below }
+
 pub const quote: u8 = '"'
 
 pub type Separator = Ascii where it != '"' and it != '\r' and it != '\n'

@@ -24,14 +24,31 @@ pub spec type Role =
   | live_quote
   // An opening quote or the text after it, but not a closing quote.
   | inside
+  | field_end
+  // It's left when the quoting is taken off. That takes the quotes around a field, one quote of
+  // each pair, and the CRs outside quotes.
+  | kept
+  // It makes its row bad.
+  | flaw
 
 pub spec fn Input.has(self, role: Role, at: Int) -> Bool {
   (byte, state) = (@byte(at), @state(at))
+  is_outside = state is not :quoted
+  follows_close = @byte(at - 1) == quote and @state(at - 1) is :quoted
   match role {
     :literal(wanted) => byte == wanted
-    :row_end => byte == '\n' and state is not :quoted
+    :row_end => byte == '\n' and is_outside
     :live_quote => byte == quote and state is not :bare
     :inside => @state(at + 1) is :quoted
+    :field_end => (byte == @separator or byte == '\n') and is_outside
+    :kept => if byte == quote {
+      state is :bare or follows_close
+    } else {
+      byte != '\r' or not is_outside
+    }
+    :flaw => (byte == quote and state is :bare)
+      or (follows_close and byte != @separator and byte is not '"' | '\r' | '\n')
+      or (@byte(at - 1) == '\r' and is_outside and byte != '\n')
   }
 }
 
@@ -42,9 +59,35 @@ pub spec fn Input.count(self, role: Role, size: Int) -> Int {
   if size <= 0 { 0 } else { @count(role, size - 1) + Int(@has(role, size - 1)) }
 }
 
+// The offset of the byte that has this role, and has `k` others before it.
+pub spec fn Input.nth(self, role: Role, k: Int) -> Int {
+  opaque
+
+  @search_back(role, k, @limit())
+}
+
+// No reader goes this far.
+pub spec fn Input.limit(self) -> Int { @bytes.size + 64 }
+
+spec fn Input.search_back(self, role: Role, k: Int, size: Int) -> Int {
+  claim if 0 <= k < @count(role, size) {
+    0 <= result < size and @has(role, result) and @count(role, result) == k
+  }
+
+  if size <= 0 or @count(role, size - 1) <= k { size - 1 } else { @search_back(role, k, size - 1) }
+}
+
 pub spec fn Input.lines(self, size: Int) -> Int { @count(:literal('\n'), size) }
 
 pub spec fn Input.rows(self, size: Int) -> Int { @count(:row_end, size) }
+
+// Byte `i` of the text that's left when the quoting is taken off.
+pub spec fn Input.text(self, i: Int) -> u8 { @byte(@nth(:kept, i)) }
+
+// Where field `k` starts in that text. The fields of all the rows are numbered together.
+pub spec fn Input.field_start(self, k: Int) -> Int {
+  if k <= 0 { 0 } else { @count(:kept, @nth(:field_end, k - 1)) + 1 }
+}
 
 pub spec fn Input.starts_row(self, at: Int) -> Bool {
   at == 0 or (at > 0 and @has(:row_end, at - 1))
@@ -79,6 +122,31 @@ pub proof fn counts_grow(input: Input, role: Role, from: Int, to: Int) {
   claim input.count(role, from) <= input.count(role, to) <= input.count(role, from) + to - from
 
   if from < to { counts_grow(input, role, from, to - 1) }
+}
+
+pub proof fn nth_has_role(input: Input, role: Role, k: Int, from: Int, to: Int) {
+  require to <= input.limit(), input.count(role, from) <= k < input.count(role, to)
+
+  spec at = input.nth(role, k)
+
+  claim max(from, 0) <= at < to
+    and input.has(role, at)
+    and input.count(role, at) == k
+    and input.count(role, at + 1) == k + 1
+
+  counts_grow(input, role, to, input.limit())
+  prove at == input.search_back(role, k, input.limit())
+  if at < from { counts_grow(input, role, at + 1, from) }
+  if to <= at { counts_grow(input, role, to, at) }
+}
+
+pub proof fn nth_finds_it(input: Input, role: Role, at: Int) {
+  require 0 <= at < input.limit(), input.has(role, at)
+
+  claim input.nth(role, input.count(role, at)) == at
+    and input.count(role, at + 1) == input.count(role, at) + 1
+
+  nth_has_role(input, role, input.count(role, at), at, at + 1)
 }
 
 pub proof fn lines_are_line_feeds(input: Input, from: Int, to: Int) {

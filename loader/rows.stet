@@ -48,6 +48,10 @@ pub type Rows<At: Offset> {
 // `bytes` are those of a span that begins at `origin`. Unless `checks_utf8`, a row that isn't
 // valid UTF-8 may be taken for a good one.
 pub fn Rows.of(bytes: [u8], origin: Boundary, shape: Shape, checks_utf8: Bool = true) -> Rows<At> {
+  proved require bytes.size <= At.limit()
+
+  claim result.text.size >= 192
+
   marks = Marks<At>.of(bytes, shape.separator)
   is_all_utf8 = not checks_utf8 or bytes.find_invalid_utf8() is none
   var good = List<At>(), report = Report { origin }

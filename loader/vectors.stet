@@ -22,10 +22,28 @@ pub inline fn has_lane(mask: u64, k: Int) -> Bool {
   mask & (u64(1) << k) != 0
 }
 
-pub inline fn each_bit(mask: u64, visit: fn(masks.Lane64)) {
-  var left = mask
-  while left != 0 {
-    visit(masks.first_set_bit(left))
-    left = masks.clear_first_set_bit(left)
-  }
+// Whether `left` is what's left of `mask` when its lowest `done` bits have been visited.
+pub spec fn is_rest(left: u64, mask: u64, done: Int) -> Bool {
+  0 <= done <= 64 and every k in 0..64 { has_bit(left, k) == (k >= done and has_bit(mask, k)) }
+}
+
+// Clears the lowest bit that's set, and returns its position.
+pub inline fn pop_bit(edit left: u64, mask: ProofOnly<u64>, done: ProofOnly<Int>) -> masks.Lane64 {
+  proved require left != 0 and is_rest(left, mask, done)
+
+  claim done <= result and has_bit(mask, result) and is_rest(left, mask, result + 1)
+  claim every k in done..result { not has_bit(mask, k) }
+  claim never panics
+
+  bit = masks.first_set_bit(left)
+  left = masks.clear_first_set_bit(left)
+  bit
+}
+
+pub proof fn nothing_is_left(mask: u64, done: Int) {
+  require is_rest(0, mask, done)
+
+  claim every k in done..64 { not has_bit(mask, k) }
+
+  zero_has_no_bits()
 }
