@@ -1,5 +1,6 @@
 // Finds the first row, which gives the number of columns and usually their names.
 
+import ./offsets { max_span }
 import ./quoting { Boundary, Reading, Separator }
 import ./rows { BadRow, Rows, Shape }
 
@@ -8,6 +9,8 @@ pub data FirstRow { next: Boundary, width: Size, names: List<Text>, bad: BadRow?
 
 // `bytes` are those of a span that begins at `origin`. Returns none if all of its lines are blank.
 pub fn find_first_row(bytes: [u8], origin: Boundary, separator: Separator) -> FirstRow? {
+  require bytes.size <= max_span
+
   var reading = Reading {
     state: :may_open,
     size: origin.offset,

@@ -41,17 +41,25 @@ pub data Marks<At: Offset> {
   state: State,
 }
 
-// Whether these are what a byte-at-a-time reader finds. It reads on to the end of a block.
+// Whether these are what a byte-at-a-time reader finds.
 pub spec fn Marks.are_of(self, span: Input) -> Bool {
-  size = span.bytes.size + block_size - span.bytes.size % block_size
-  (kept, fields) = (span.count(:kept, size), span.count(:field_end, size))
-  @text.size == kept + overread
-    and @starts.size == fields + 1 + spare_starts
-    and (every i in 0..kept { @text[i] == span.text(i) })
-    and (every k in 0..=fields { @starts[k].to_int() == span.field_start(k) })
-    and are_row_ends(@row_ends, span, size)
-    and are_flaws(@flaws, span, size)
-    and @state == span.state(size)
+  are_fields(@text, @starts, span)
+    and are_row_ends(@row_ends, span, padded_size(span))
+    and are_flaws(@flaws, span, padded_size(span))
+    and @state == span.state(padded_size(span))
+}
+
+// A span is read on to the end of the block that has its added line feed.
+pub spec fn padded_size(span: Input) -> Int {
+  span.bytes.size + block_size - span.bytes.size % block_size
+}
+
+pub spec fn are_fields<At: Offset>(text: [u8], starts: [At], span: Input) -> Bool {
+  (kept, fields) = (span.count(:kept, padded_size(span)), span.count(:field_end, padded_size(span)))
+  text.size == kept + overread
+    and starts.size == fields + 1 + spare_starts
+    and (every i in 0..kept { text[i] == span.text(i) })
+    and (every k in 0..=fields { starts[k].to_int() == span.field_start(k) })
 }
 
 // Whether these are the ends of all the rows in the first `size` bytes.

@@ -1,8 +1,12 @@
 // Sorts a span's rows into good and bad ones.
 
-import ./marks { Marks, RowEnd }
-import ./offsets { Offset }
-import ./quoting { Boundary, Separator, quote }
+part row_rules, row_laws
+
+import ./marks { Marks, RowEnd, are_fields, are_flaws, padded_size }
+import ./offsets { Offset, max_span }
+import ./quoting {
+  Boundary, Input, Separator, counts_grow, lines_are_line_feeds, nth_has_role, quote,
+}
 import ./summaries { count_lines }
 
 pub type Problem =
@@ -48,9 +52,15 @@ pub type Rows<At: Offset> {
 // `bytes` are those of a span that begins at `origin`. Unless `checks_utf8`, a row that isn't
 // valid UTF-8 may be taken for a good one.
 pub fn Rows.of(bytes: [u8], origin: Boundary, shape: Shape, checks_utf8: Bool = true) -> Rows<At> {
+  spec span = Input { bytes, separator: shape.separator }
+  spec rules = Rules { span, origin, width: shape.width, checks_utf8 }
   proved require bytes.size <= At.limit()
 
-  claim result.text.size >= 192
+  // Each row that isn't blank is listed once, as good or as bad, and both lists are in order.
+  claim rules.are_good(result.good, rules.row_count())
+    and rules.are_bad(result.bad, rules.row_count())
+  claim are_fields(result.text, result.starts, span)
+  claim never panics except [bad_row_after]
 
   marks = Marks<At>.of(bytes, shape.separator)
   is_all_utf8 = not checks_utf8 or bytes.find_invalid_utf8() is none
@@ -58,39 +68,45 @@ pub fn Rows.of(bytes: [u8], origin: Boundary, shape: Shape, checks_utf8: Bool = 
   var first: Size = 0, start: Size = 0, flaw: Size = 0
   good.reserve(marks.row_ends.size)
   var row: Size = 0
+  proof padding_ends_no_row(span, padded_size(span))
   while row < marks.row_ends.size {
+    invariant row <= marks.row_ends.size and rules.is_at(row, first, start, flaw)
+    invariant rules.are_good(good, row) and report.is_at(rules, row, start)
+    decreases marks.row_ends.size - row
+
     // Rows are usually good, and those can be taken in a run.
     if is_all_utf8 and shape.width > 1 {
-      run = count_usual(
-        marks.row_ends[row..],
-        first,
-        shape.width,
-        marks.flaws.get(flaw) else bytes.size,
-      )
+      next_flaw = marks.flaws.get(flaw) else bytes.size
+      run = count_usual(marks.row_ends[row..], first, shape.width, next_flaw)
       if run > 0 {
+        proof usual_rows_are_good(rules, marks, row, first, start, flaw, next_flaw, run)
         push_run(edit good, first, shape.width, run)
         row += run
         (first, start) = (first + run * shape.width, marks.row_ends[row - 1].line_feed.to_int() + 1)
+        prove rules.is_at(row, first, start, flaw) and report.is_at(rules, row, start)
+        prove rules.are_good(good, row)
         if row == marks.row_ends.size { break }
       }
     }
 
+    proof row_is_in_span(span, row)
     row_end = marks.row_ends[row]
     end: Size = row_end.line_feed.to_int()
-    count = row_end.fields.to_int() - first
-    if flaw < marks.flaws.size and marks.flaws[flaw] < end {
-      report.add(bytes, row, start, end, flaw_at(bytes, marks.flaws[flaw]))
-      while flaw < marks.flaws.size and marks.flaws[flaw] < end { flaw += 1 }
-    } else if count > 1 or not is_blank(bytes, start, end) {
-      if count < shape.width {
-        report.add(bytes, row, start, end, :too_few_fields(count))
-      } else if count > shape.width {
-        report.add(bytes, row, start, end, :too_many_fields(count))
-      } else if is_all_utf8 or bytes[start..end].find_invalid_utf8() is none {
-        good.push(At.of_size(first))
-      } else {
-        report.add(bytes, row, start, end, :invalid_utf8)
-      }
+    match judge(
+      bytes,
+      marks.flaws,
+      edit flaw,
+      start,
+      end,
+      row_end.fields.to_int() - first,
+      shape.width,
+      is_all_utf8,
+      proof_only(rules),
+      proof_only(row),
+    ) {
+      :blank => {}
+      :good => good.push(At.of_size(first))
+      :bad(problem) => report.add(bytes, row, start, end, problem, proof_only(rules))
     }
 
     (first, start) = (row_end.fields.to_int(), end + 1)
@@ -98,10 +114,72 @@ pub fn Rows.of(bytes: [u8], origin: Boundary, shape: Shape, checks_utf8: Bool = 
   }
 
   if marks.state is :quoted {
-    report.add(bytes, marks.row_ends.size, start, bytes.size, :unclosed_quote)
+    proof unclosed_row_is_in_span(span)
+    report.add(bytes, marks.row_ends.size, start, bytes.size, :unclosed_quote, proof_only(rules))
   }
 
   Rows { text: marks.text, bad: report.bad, starts: marks.starts, good }
+}
+
+pub type Verdict = blank | good | bad(Problem)
+
+// Judges the row `start..end`, which has `count` fields, and moves `flaw` on past its flaws.
+inline fn judge(
+  bytes: [u8],
+  flaws: [Size],
+  edit flaw: Size,
+  start: Size,
+  end: Size,
+  count: Int,
+  width: Size,
+  is_all_utf8: Bool,
+  rules: ProofOnly<Rules>,
+  row: ProofOnly<Int>,
+) -> Verdict {
+  spec span = rules.span
+  proved require span.bytes == bytes
+    and span.start is :may_open
+    and width == rules.width
+    and is_all_utf8 == rules.is_all_utf8()
+  proved require 0 <= row < ended_rows(span)
+    and start == row_start(span, row)
+    and end == row_end(span, row)
+  proved require count == field_count(span, row)
+    and are_flaws(flaws, span, padded_size(span))
+    and flaw == span.count(:flaw, start)
+
+  claim rules.has_verdict(row, result) and flaw == span.count(:flaw, end + 1)
+  claim never panics
+
+  proof {
+    row_is_in_span(span, row)
+    blank_row_is_one_clean_field(span, row)
+    valid_span_has_valid_rows(span, row)
+    flaw_is_before(span, flaw, end)
+    counts_grow(span, :flaw, start, end)
+  }
+
+  if flaw < flaws.size and flaws[flaw] < end {
+    problem = flaw_at(bytes, flaws[flaw])
+    while flaw < flaws.size and flaws[flaw] < end {
+      invariant flaw <= span.count(:flaw, end)
+
+      proof flaw_is_before(span, flaw, end)
+      flaw += 1
+    }
+
+    proof flaw_is_before(span, flaw, end)
+    return :bad(problem)
+  }
+
+  if count <= 1 and is_blank(bytes, start, end) { return :blank }
+  if count < width { return :bad(:too_few_fields(count)) }
+  if count > width { return :bad(:too_many_fields(count)) }
+  if is_all_utf8 or bytes[start..end].find_invalid_utf8() is none {
+    :good
+  } else {
+    :bad(:invalid_utf8)
+  }
 }
 
 // How many of the first rows have `width` fields and end by `next_flaw`. They start at field
@@ -112,8 +190,14 @@ inline fn count_usual<At: Offset>(
   width: Size,
   next_flaw: Size,
 ) -> Size {
+  claim result <= row_ends.size
+  claim every k in 0..result { is_usual(row_ends, k, first, width, next_flaw) }
+
   var fields = first
   for row, row_end in row_ends {
+    invariant fields == if row == 0 { first } else { row_ends[row - 1].fields.to_int() }
+    invariant every k in 0..row { is_usual(row_ends, k, first, width, next_flaw) }
+
     if row_end.fields.to_int() - fields != width or row_end.line_feed.to_int() > next_flaw {
       return row
     }
@@ -125,6 +209,16 @@ inline fn count_usual<At: Offset>(
 }
 
 simd fn push_run<At: Offset>(edit good: List<At>, first: Size, width: Size, count: Size) {
+  proved require first + count * width <= At.limit() + 1 and good.size + count <= max_span + 1
+
+  claim good.size == old good.size + count
+    and every k in 0..old good.size { good[k] == (old good)[k] }
+  claim every k in old good.size..good.size {
+    good[k].to_int() == first + (k - old good.size) * width
+  }
+
+  claim never panics
+
   for row in 0..count { good.push(At.of_size(first + row * width)) }
 }
 
@@ -150,14 +244,45 @@ fn flaw_at(bytes: [u8], at: Size) -> Problem {
 // bytes.
 type Report { origin: Boundary, bad: List<BadRow> = [], counted: Size = 0, lines: Size = 0 }
 
-fn Report.add(edit self, bytes: [u8], row: Size, start: Size, line_feed: Size, problem: Problem) {
+fn Report.add(
+  edit self,
+  bytes: [u8],
+  row: Size,
+  start: Size,
+  line_feed: Size,
+  problem: Problem,
+  rules: ProofOnly<Rules>,
+) {
+  spec span = rules.span
+  proved require span.bytes == bytes and bytes.size <= max_span and @is_at(rules, row, start)
+  proved require start == row_start(span, row) and start <= bytes.size and row <= bytes.size
+  proved require line_feed == row_end(span, row)
+    and line_feed <= bytes.size
+    and rules.has_verdict(row, :bad(problem))
+
+  claim @is_at(rules, row + 1, start)
+  claim never panics except [bad_row_after]
+
+  proof lines_are_line_feeds(span, @counted, start)
   @lines += count_lines(bytes[@counted..start])
   @counted = start
-  @bad.push(BadRow {
-    line: @origin.lines + @lines + 1,
-    row: @origin.rows + row + 1,
-    start: @origin.offset + start,
-    end: @origin.offset + min(line_feed + 1, bytes.size),
+  @bad.push(bad_row_after(@origin, @lines, row, start, min(line_feed + 1, bytes.size), problem))
+}
+
+// The arguments count from `origin`. The sums can only overflow in a file of 64 PiB.
+fn bad_row_after(
+  origin: Boundary,
+  lines: Size,
+  row: Size,
+  start: Size,
+  end: Size,
+  problem: Problem,
+) -> BadRow {
+  BadRow {
+    line: origin.lines + lines + 1,
+    row: origin.rows + row + 1,
+    start: origin.offset + start,
+    end: origin.offset + end,
     problem,
-  })
+  }
 }

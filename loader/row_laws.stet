@@ -1,0 +1,179 @@
+// Why `Rows.of` keeps to the rules.
+
+part of rows
+
+spec fn Rules.is_all_utf8(self) -> Bool { not @checks_utf8 or is_utf8(@span.bytes) }
+
+spec fn Rules.has_verdict(self, row: Int, verdict: Verdict) -> Bool {
+  match verdict {
+    :blank => @ruling(row) is :blank
+    :good => @ruling(row) is :good
+    :bad(problem) => @has_problem(row, problem)
+  }
+}
+
+// Whether these are the row's first field, its offset, and the number of flaws before it.
+spec fn Rules.is_at(self, row: Int, first: Int, start: Int, flaw: Int) -> Bool {
+  start == row_start(@span, row)
+    and first == first_field(@span, row)
+    and flaw == @span.count(:flaw, start)
+}
+
+spec fn Report.is_at(self, rules: Rules, row: Int, start: Int) -> Bool {
+  @origin == rules.origin
+    and @counted <= start
+    and @lines == rules.span.lines(@counted)
+    and rules.are_bad(@bad, row)
+}
+
+spec fn is_usual<At: Offset>(
+  row_ends: [RowEnd<At>],
+  k: Int,
+  first: Int,
+  width: Int,
+  next_flaw: Int,
+) -> Bool {
+  require 0 <= k < row_ends.size
+
+  row_ends[k].fields.to_int()
+      == (if k == 0 { first } else { row_ends[k - 1].fields.to_int() }) + width
+    and row_ends[k].line_feed.to_int() <= next_flaw
+}
+
+proof fn padding_ends_no_row(span: Input, size: Int) {
+  require size > span.bytes.size
+
+  claim span.rows(size) == ended_rows(span)
+  claim (span.state(size) is :quoted) == (span.state(span.bytes.size) is :quoted)
+
+  if size > span.bytes.size + 1 { padding_ends_no_row(span, size - 1) }
+}
+
+pub proof fn row_is_in_span(span: Input, row: Int) {
+  require 0 <= row < ended_rows(span)
+
+  spec (start, end) = (row_start(span, row), row_end(span, row))
+
+  claim row <= start <= end <= span.bytes.size
+    and span.starts_row(start)
+    and span.has(:row_end, end)
+  claim span.rows(start) == row and span.rows(end) == row
+  claim span.count(:flaw, end + 1) == span.count(:flaw, end)
+  claim 0 < field_count(span, row) and first_field(span, row + 1) <= end + 1
+
+  if row > 0 {
+    nth_has_role(span, :row_end, row - 1, 0, span.bytes.size + 1)
+  }
+
+  nth_has_role(span, :row_end, row, start, span.bytes.size + 1)
+  counts_grow(span, :field_end, start, end)
+}
+
+proof fn unclosed_row_is_in_span(span: Input) {
+  require span.state(span.bytes.size) is :quoted
+
+  claim ended_rows(span) <= row_start(span, ended_rows(span)) <= span.bytes.size
+
+  if ended_rows(span) > 0 {
+    nth_has_role(span, :row_end, ended_rows(span) - 1, 0, span.bytes.size)
+  }
+}
+
+proof fn blank_row_is_one_clean_field(span: Input, row: Int) {
+  require 0 <= row < ended_rows(span)
+
+  spec (start, end) = (row_start(span, row), row_end(span, row))
+
+  claim if start == end or (start + 1 == end and span.byte(start) == '\r') {
+    field_count(span, row) == 1 and span.count(:flaw, end) == span.count(:flaw, start)
+  }
+
+  row_is_in_span(span, row)
+}
+
+proof fn valid_span_has_valid_rows(span: Input, row: Int) {
+  require 0 <= row < ended_rows(span)
+
+  spec (start, end) = (row_start(span, row), row_end(span, row))
+
+  claim 0 <= start <= end <= span.bytes.size
+  claim if is_utf8(span.bytes) { is_utf8(span.bytes[start..end]) }
+
+  row_is_in_span(span, row)
+  prove start == 0 or span.bytes[start - 1] == '\n'
+  prove end == span.bytes.size or span.bytes[end] == '\n'
+}
+
+proof fn flaw_is_before(span: Input, k: Int, end: Int) {
+  require 0 <= k, 0 <= end <= span.bytes.size, span.start is :may_open
+
+  spec is_listed = k < span.count(:flaw, padded_size(span))
+
+  claim (is_listed and span.nth(:flaw, k) < end) == (k < span.count(:flaw, end))
+  claim if is_listed { span.nth(:flaw, k) > 0 }
+
+  counts_grow(span, :flaw, end, padded_size(span))
+  if k < span.count(:flaw, end) {
+    nth_has_role(span, :flaw, k, 0, end)
+  } else if is_listed {
+    nth_has_role(span, :flaw, k, end, padded_size(span))
+  }
+}
+
+proof fn usual_row_is_good(rules: Rules, row: Int, flaw: Int, next_flaw: Int) {
+  spec span = rules.span
+
+  require 0 <= row < ended_rows(span), span.start is :may_open, rules.is_all_utf8()
+  require field_count(span, row) == rules.width, rules.width > 1
+  require flaw == span.count(:flaw, row_start(span, row)), row_end(span, row) <= next_flaw
+  require if flaw < span.count(:flaw, padded_size(span)) { next_flaw == span.nth(:flaw, flaw) }
+
+  claim rules.ruling(row) is :good and flaw == span.count(:flaw, row_start(span, row + 1))
+
+  row_is_in_span(span, row)
+  blank_row_is_one_clean_field(span, row)
+  valid_span_has_valid_rows(span, row)
+  flaw_is_before(span, flaw, row_end(span, row))
+  counts_grow(span, :flaw, row_start(span, row), row_end(span, row))
+}
+
+proof fn usual_rows_are_good<At: Offset>(
+  rules: Rules,
+  marks: Marks<At>,
+  row: Int,
+  first: Int,
+  start: Int,
+  flaw: Int,
+  next_flaw: Int,
+  run: Int,
+) {
+  spec (span, before) = (rules.span, rules.good_rows(row))
+
+  require span.start is :may_open, marks.are_of(span), rules.is_all_utf8(), rules.width > 1
+  require 0 <= row, 0 <= run, row + run <= marks.row_ends.size, rules.is_at(row, first, start, flaw)
+  require if flaw < marks.flaws.size { next_flaw == marks.flaws[flaw] }
+  require every k in 0..run {
+    is_usual(marks.row_ends[row..], k, first, rules.width, next_flaw)
+  }
+
+  claim rules.is_at(row + run, first + run * rules.width, row_start(span, row + run), flaw)
+  claim start <= row_start(span, row + run)
+    and (run == 0 or row_start(span, row + run) <= span.bytes.size + 1)
+  claim rules.bad_rows(row + run) == rules.bad_rows(row)
+  claim rules.good_rows(row + run).size == before.size + run
+  claim every k in 0..before.size { rules.good_rows(row + run)[k] == before[k] }
+  claim every k in before.size..before.size + run {
+    first_field(span, rules.good_rows(row + run)[k]) == first + (k - before.size) * rules.width
+  }
+
+  if run > 0 {
+    last = row + run - 1
+    usual_rows_are_good(rules, marks, row, first, start, flaw, next_flaw, run - 1)
+    padding_ends_no_row(span, padded_size(span))
+    prove is_usual(marks.row_ends[row..], run - 1, first, rules.width, next_flaw)
+    prove field_count(span, last) == rules.width
+    usual_row_is_good(rules, last, flaw, next_flaw)
+    row_is_in_span(span, last)
+    prove rules.good_rows(row + run) == rules.good_rows(last) + [last]
+  }
+}
