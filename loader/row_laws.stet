@@ -177,3 +177,19 @@ proof fn usual_rows_are_good<At: Offset>(
     prove rules.good_rows(row + run) == rules.good_rows(last) + [last]
   }
 }
+
+pub proof fn row_starts_in_span(rules: Rules, row: Int) {
+  require 0 <= row < rules.row_count()
+
+  spec start = row_start(rules.span, row)
+
+  claim 0 <= start <= rules.span.bytes.size
+    and rules.span.starts_row(start)
+    and rules.span.rows(start) == row
+
+  if row < ended_rows(rules.span) {
+    row_is_in_span(rules.span, row)
+  } else if row > 0 {
+    nth_has_role(rules.span, :row_end, row - 1, 0, rules.span.bytes.size)
+  }
+}
