@@ -83,12 +83,16 @@ pub data Inferred { column: Column, fits: Fits, can_widen: Bool }
 
 // A wrong guess usually costs one vector of fields. Returns none if a field isn't valid UTF-8.
 pub fn infer_column<At: Offset>(fields: Fields<At>) -> Inferred? {
+  proved require fields.are_valid()
+
   (values, fits, can_widen) = try infer_values(fields)
   column = Column { values, size: fields.count, missing: fields.missing() }
   Inferred { column, fits, can_widen }
 }
 
 fn infer_values<At: Offset>(fields: Fields<At>) -> (Values, Fits, Bool)? {
+  proved require fields.are_valid()
+
   if fields.longest == 0 { return (:empty, Fits.no_values(), true) }
   if take read_ints(fields) is some(Integers { items, has_minus_zero }) {
     fits = fits_of(items)
@@ -125,6 +129,8 @@ pub simd fn widen_column(column: Column, kind: Kind) -> Column {
 
 // Reads a column as `kind`, or returns none if that doesn't fit.
 pub fn read_column<At: Offset>(fields: Fields<At>, kind: Kind) -> Column? {
+  proved require fields.are_valid()
+
   values: Values = match kind {
     :empty => if fields.longest == 0 { :empty } else { return none }
     :bool => :bool(try read_bools(fields))

@@ -1,23 +1,41 @@
 // Where the good rows' fields are, laid out so that a column can be read a vector at a time.
 
+part field_laws
+
 import cpu/simd512
-import ./offsets { Offset }
+import ./marks { overread }
+import ./offsets { Offset, max_span }
 import ./rows { Rows }
-import ./vectors { lane_mask }
+import ./vectors { adding_lanes, lane_mask }
 
 // The rows are taken in groups of this many. The last row is repeated to fill the last group.
 pub const lanes = 16
 
 // For each group in turn, `starts` has where its rows' first fields start, then where their second
 // fields do, and so on. After the last column comes where the rows end.
-pub type Grid<At: Offset> { text: [u8], count: Size, width: Size, starts: List<At> }
+pub type Grid<At: Offset> {
+  text: [u8],
+  count: Size,
+  pub readonly width: Size,
+  starts: List<At>,
+  pub readonly rows: ProofOnly<Rows<At>>,
+}
+  claim @rows.have_room(@width) and @text == @rows.text and @count == @rows.good.size
+  claim has_rows(@starts, @rows, @width, @count.round_up(lanes))
 
 pub simd fn Grid.of(rows: Rows<At>, width: Size) -> Grid<At> {
+  proved require rows.have_room(width)
+
+  claim result.rows == rows and result.width == width
+  claim never panics
+
   simd512.enable()
   count = rows.good.size
   var starts = List<At>()
   starts.reserve_exact(count.round_up(lanes) * (width + 1) + lanes * lanes)
   for first in 0..count by lanes {
+    invariant starts.size == first * (width + 1) and has_rows(starts, rows, width, first)
+
     var good = [At.of_size(0); lanes]
     if first + lanes <= count {
       for k in 0..lanes { good[k] = rows.good[first + k] }
@@ -25,26 +43,90 @@ pub simd fn Grid.of(rows: Rows<At>, width: Size) -> Grid<At> {
       for k in 0..lanes { good[k] = rows.good[min(first + k, count - 1)] }
     }
 
-    for column in 0..=width by lanes {
-      var square = [[At.of_size(0); lanes]; lanes]
-      for k in 0..lanes {
-        from = good[k].to_int() + column
-        row = rows.starts[from..from + lanes]
-        for i in 0..lanes { square[k][i] = row[i] }
-      }
-
-      square = interleaved(interleaved(interleaved(interleaved(square))))
-      for k in 0..lanes {
-        if column + k <= width { starts.extend(square[k]) }
-      }
-    }
+    spec before = starts
+    prove every k in 0..lanes { good[k] == rows.good[min(first + k, count - 1)] }
+    prove first * (width + 1) <= count * (width + 1)
+    push_group(edit starts, rows.starts, good, width)
+    proof adding_a_group(before, starts, rows, good, width, first)
   }
 
-  Grid { text: rows.text, count, width, starts }
+  Grid { text: rows.text, count, width, starts, rows: proof_only(rows) }
+}
+
+// `good` has the number of each row's first field, and `all_starts` has where each field starts.
+inline fn push_group<At: Offset>(
+  edit starts: List<At>,
+  all_starts: [At],
+  good: [At; lanes],
+  width: Size,
+) {
+  proved require starts.size <= 4 * max_span and width <= 2 * max_span
+  proved require every k in 0..lanes {
+    0 <= good[k].to_int() and good[k].to_int() + width + lanes <= all_starts.size
+  }
+
+  claim has_columns(starts, old starts, all_starts, good, width + 1)
+  claim never panics
+
+  for column in 0..=width by lanes {
+    invariant has_columns(starts, old starts, all_starts, good, min(column, width + 1))
+
+    var square = [[At.of_size(0); lanes]; lanes]
+    for k in 0..lanes {
+      invariant every j in 0..k {
+        every i in 0..lanes { square[j][i] == all_starts[good[j].to_int() + column + i] }
+      }
+
+      from = good[k].to_int() + column
+      row = all_starts[from..from + lanes]
+      spec before = square
+      for i in 0..lanes {
+        invariant every j in 0..k { square[j] == before[j] }
+        invariant every j in 0..i { square[k][j] == row[j] }
+
+        square[k][i] = row[i]
+      }
+    }
+
+    turned = transposed(square)
+    for k in 0..lanes {
+      invariant has_columns(starts, old starts, all_starts, good, min(column + k, width + 1))
+
+      if column + k <= width { starts.extend(turned[k]) }
+    }
+  }
+}
+
+inline fn transposed<At: Offset>(square: [[At; lanes]; lanes]) -> [[At; lanes]; lanes] {
+  claim every k in 0..lanes {
+    every i in 0..lanes { result[k][i] == square[i][k] }
+  }
+
+  claim never panics
+
+  once = interleaved(square)
+  twice = interleaved(once)
+  thrice = interleaved(twice)
+  turned = interleaved(thrice)
+  prove every k in 0..lanes {
+    every i in 0..lanes { twice[k][i] == square[k / 4 + i % 4 * 4][k % 4 * 4 + i / 4] }
+  }
+
+  prove every k in 0..lanes {
+    every i in 0..lanes { turned[k][i] == twice[k / 4 + i % 4 * 4][k % 4 * 4 + i / 4] }
+  }
+
+  turned
 }
 
 // Four of these turn a square's rows into its columns.
 inline fn interleaved<At: Offset>(square: [[At; lanes]; lanes]) -> [[At; lanes]; lanes] {
+  claim every k in 0..lanes {
+    every i in 0..lanes { result[k][i] == square[k / 2 + i % 2 * 8][k % 2 * 8 + i / 2] }
+  }
+
+  claim never panics
+
   var mixed = square
   for k in 0..lanes {
     for i in 0..lanes {
@@ -65,45 +147,168 @@ pub data Fields<At: Offset> {
   longest: Size = 0,
 }
 
+// The bytes of a row's field.
+pub spec fn Fields.field(self, row: Int) -> [u8] {
+  (start, end) = (@start(row), @end(row))
+  if 0 <= start <= end <= @text.size { @text[start..end] } else { [] }
+}
+
+pub spec fn Fields.start(self, row: Int) -> Int {
+  opaque
+
+  offset_in(@starts, place_of(row, @stride))
+}
+
+pub spec fn Fields.end(self, row: Int) -> Int {
+  opaque
+
+  offset_in(@starts, place_of(row, @stride) + lanes) - 1
+}
+
+pub spec fn Fields.size(self, row: Int) -> Int { @end(row) - @start(row) }
+
+// Whether each field is in the text with bytes to spare, and the last one fills the last group.
+pub spec fn Fields.are_laid_out(self) -> Bool {
+  @count <= 2 * max_span and @text.size <= 2 * max_span and every row in 0..@count.round_up(lanes) {
+    place_of(row, @stride) + lanes < @starts.size
+      and 0 <= @start(row) <= @end(row)
+      and @end(row) + overread <= @text.size
+      and (row < @count or (@start(row) == @start(@count - 1) and @end(row) == @end(@count - 1)))
+      and (row == 0 or row >= @count or @end(row - 1) <= @start(row))
+  }
+}
+
+pub spec fn Fields.are_valid(self) -> Bool {
+  @are_laid_out()
+    and (every row in 0..@count.round_up(lanes) { @shortest <= @size(row) <= @longest })
+    and (@longest == 0 or any row in 0..@count { @size(row) == @longest })
+}
+
+// Whether a group starts at this row.
+pub spec fn Fields.has_group(self, first: Int) -> Bool {
+  0 <= first < @count and first % lanes == 0
+}
+
 pub simd fn Grid.column(self, column: Size) -> Fields<At> {
+  spec rows = @rows
+  require column < @width
+
+  claim result.are_valid() and result.count == rows.good.size and result.text == rows.text
+  claim every row in 0..result.count {
+    field = rows.good[row].to_int() + column
+    result.start(row) == rows.start(field) and result.end(row) == rows.start(field + 1) - 1
+  }
+
+  claim never panics
+
   simd512.enable()
   starts = if @count == 0 { @starts[..] } else { @starts[column * lanes..] }
   fields = Fields { text: @text, count: @count, starts, stride: @width + 1 }
+  proof column_is_laid_out(fields, self, column)
+  (shortest, longest) = fields.extremes()
+  measured = Fields { ..fields, shortest, longest }
+  prove every row in 0..@count.round_up(lanes) {
+    measured.start(row) == fields.start(row) and measured.end(row) == fields.end(row)
+  }
+
+  measured
+}
+
+// The sizes of the shortest and longest fields.
+inline fn Fields.extremes(self) -> (Size, Size) {
+  proved require @are_laid_out()
+
+  claim every row in 0..@count.round_up(lanes) { result.0 <= @size(row) <= result.1 }
+  claim result.1 == 0 or any row in 0..@count { @size(row) == result.1 }
+  claim never panics
+
   var shortest = [Int.max_value(); lanes], longest = [0; lanes]
   for first in 0..@count by lanes {
-    sizes = fields.sizes(first)
+    invariant every row in 0..first { shortest[row % lanes] <= @size(row) <= longest[row % lanes] }
+    invariant every k in 0..lanes { shortest[k] >= 0 and @has_size(longest[k]) }
+
+    sizes = @sizes(first)
+    prove every k in 0..lanes {
+      sizes[k] == @size(min(first + k, @count - 1)) and @has_size(sizes[k])
+    }
+
+    spec (low, high) = (shortest, longest)
     for k in 0..lanes {
+      invariant every i in 0..lanes {
+        shortest[i] == (if i < k { min(low[i], sizes[i]) } else { low[i] })
+      }
+
+      invariant every i in 0..lanes {
+        longest[i] == (if i < k { max(high[i], sizes[i]) } else { high[i] })
+      }
+
       (shortest[k], longest[k]) = (min(shortest[k], sizes[k]), max(longest[k], sizes[k]))
     }
   }
 
-  var low = @text.size, high = 0
-  for k in 0..lanes { (low, high) = (min(low, shortest[k]), max(high, longest[k])) }
-  Fields { ..fields, shortest: low, longest: high }
+  var least = @text.size, most = 0
+  for k in 0..lanes {
+    invariant 0 <= least <= @text.size and @has_size(most)
+    invariant every i in 0..k { least <= shortest[i] and longest[i] <= most }
+
+    (least, most) = (min(least, shortest[k]), max(most, longest[k]))
+  }
+
+  (least, most)
 }
 
 // The sizes of the fields in the group whose first row is `first`.
 pub inline fn Fields.sizes(self, first: Size) -> [Int; lanes] {
+  proved require @are_laid_out() and @has_group(first)
+
+  claim every k in 0..lanes {
+    result[k] == @size(first + k) and 0 <= result[k] <= @text.size
+  }
+
+  claim never panics
+
   bounds = @bounds(first)
   var sizes = [0; lanes]
   for k in 0..lanes {
+    invariant every i in 0..k { sizes[i] == @size(first + i) and 0 <= sizes[i] <= @text.size }
+
     sizes[k] = bounds[lanes + k].to_int() - bounds[k].to_int() - 1
   }
 
   sizes
 }
 
+// The sizes of the fields before this row, added up.
+pub spec fn Fields.size_before(self, row: Int) -> Int {
+  if row <= 0 { 0 } else { @size_before(row - 1) + @size(row - 1) }
+}
+
 pub simd fn Fields.total_size(self) -> Size {
+  proved require @are_laid_out()
+
+  claim result == @size_before(@count)
+  claim never panics
+
   simd512.enable()
   var total = 0
   for first in 0..@count by lanes {
+    invariant total == @size_before(first)
+
     sizes = @sizes(first)
     var sum = 0
-    for k in 0..lanes { sum += sizes[k] }
+    for k in 0..lanes {
+      invariant total + sum == @size_before(first + k) and 0 <= sum <= k * 2 * max_span
+
+      sum += sizes[k]
+    }
+
+    proof sizes_fit_the_text(self, first)
     total += sum
   }
 
+  proof sizes_fit_the_text(self, @count)
   if @count > 0 {
+    proof padding_repeats_the_last(self, @count.round_up(lanes))
     total -= (@count.round_up(lanes) - @count) * @at(@count - 1).size
   }
 
@@ -111,22 +316,71 @@ pub simd fn Fields.total_size(self) -> Size {
 }
 
 // The starts of a group's fields, and then those of the fields after them.
-pub inline fn Fields.bounds(self, first: Size) -> [At] { @starts[first * @stride..][..2 * lanes] }
+pub inline fn Fields.bounds(self, first: Size) -> [At] {
+  proved require @are_laid_out() and @has_group(first)
+
+  claim result.size == 2 * lanes
+  claim every k in 0..lanes {
+    result[k].to_int() == @start(first + k) and result[lanes + k].to_int() == @end(first + k) + 1
+  }
+
+  claim every k in 0..lanes {
+    0 <= @start(first + k) <= @end(first + k) <= @text.size - overread
+  }
+
+  claim never panics
+
+  prove first + lanes <= @count.round_up(lanes)
+  prove every k in 0..lanes { place_of(first + k, @stride) == first * @stride + k } by {
+    place_in_group(first, k, @stride)
+  }
+
+  prove place_of(first + lanes - 1, @stride) + lanes < @starts.size
+  @starts[first * @stride..][..2 * lanes]
+}
 
 pub fn Fields.at(self, row: Size) -> [u8] {
+  proved require @are_laid_out() and row < @count.round_up(lanes)
+
+  claim result == @field(row) and result.size == @size(row)
+  claim never panics
+
   bounds = @bounds(row - row % lanes)
   @text[bounds[row % lanes].to_int()..bounds[lanes + row % lanes].to_int() - 1]
 }
 
+// Whether `missing` marks just the empty fields.
+pub spec fn Fields.are_marked_by(self, missing: [u64]) -> Bool {
+  (missing.is_empty() or @count <= 64 * missing.size)
+    and every row in 0..@count { is_marked(missing, row) == (@size(row) == 0) }
+}
+
+pub spec fn is_marked(marks: [u64], row: Int) -> Bool {
+  0 <= row < 64 * marks.size and has_bit(marks[row / 64], row % 64)
+}
+
 // Has a bit for each row, which is set if its field is empty. If none is, the list is empty.
 pub simd fn Fields.missing(self) -> List<u64> {
+  proved require @are_valid()
+
+  claim @are_marked_by(result)
+  claim never panics
+
   simd512.enable()
   if @shortest > 0 { return [] }
 
   var missing = List.filled(@count.ceil_div(64), u64(0))
+  proof zero_has_no_bits()
   for first in 0..@count by lanes {
+    invariant missing.size == @count.ceil_div(64)
+    invariant every row in 0..64 * missing.size {
+      is_marked(missing, row) == (row < first and @size(row) == 0)
+    }
+
     sizes = @sizes(first)
-    missing[first / 64] |= lane_mask<lanes>(k => sizes[k] == 0) << (first % 64)
+    empty = lane_mask<lanes>(k => sizes[k] == 0)
+    proof adding_lanes(missing[first / 64], empty, first % 64)
+    missing[first / 64] |= empty <<% (first % 64)
   }
 
   missing

@@ -91,6 +91,8 @@ fn parse<At: Offset>(bytes: [u8], origin: Boundary, shape: Shape) -> Parsed {
 }
 
 fn parse_rows<At: Offset>(take rows: Rows<At>, shape: Shape) -> Parsed? {
+  proved require rows.have_room(shape.width)
+
   var columns = List<Column>(), fits = List<Fits>(), can_widen = List<Bool>()
 
   // Otherwise a wide header followed by many short bad rows would take memory for every pair.

@@ -13,7 +13,7 @@ import ./quoting {
   nth_finds_it, nth_is_a_bit, quote, same_bits_are_equal, skipping_bits, skipping_blocks,
 }
 import ./strips { BlockCount, Strip, lanes, strip_blocks, strip_size }
-import ./vectors { is_rest, lane_mask, nothing_is_left, pop_bit }
+import ./vectors { adding_lanes, is_rest, lane_mask, nothing_is_left, pop_bit }
 
 // How many bytes can be read from the start of any field, however short it is.
 pub const overread = 192
@@ -346,10 +346,7 @@ inline fn with_lanes(blocks: u64, masks: [u64; strip_blocks], first: Size) -> u6
   claim never panics
 
   found = lane_mask<lanes>(k => masks[first + k] != 0)
-  prove every k in 0..64 {
-    has_bit(blocks | (found <<% first), k) == (has_bit(blocks, k) or has_bit(found, k - first))
-  }
-
+  proof adding_lanes(blocks, found, first)
   blocks | (found <<% first)
 }
 

@@ -12,11 +12,15 @@ import ./quick_literals { lanes_at, quick_bools, quick_floats, quick_ints }
 pub data Integers { items: List<Int>, has_minus_zero: Bool }
 
 pub simd fn read_bools<At: Offset>(fields: Fields<At>) -> List<Bool>? {
+  proved require fields.are_valid()
+
   simd512.enable()
   read_all(fields, first => quick_bools(lanes_at<1, At>(fields, first)), parse_bool)
 }
 
 pub fn read_ints<At: Offset>(fields: Fields<At>) -> Integers? {
+  proved require fields.are_valid()
+
   match fields.longest {
     0..=8 => ints_of<1, At>(fields)
     9..=16 => ints_of<2, At>(fields)
@@ -26,6 +30,8 @@ pub fn read_ints<At: Offset>(fields: Fields<At>) -> Integers? {
 }
 
 pub fn read_floats<At: Offset>(fields: Fields<At>) -> List<F64>? {
+  proved require fields.are_valid()
+
   match fields.longest {
     0..=8 => floats_of<1, At>(fields)
     9..=16 => floats_of<2, At>(fields)
@@ -34,6 +40,8 @@ pub fn read_floats<At: Offset>(fields: Fields<At>) -> List<F64>? {
 }
 
 simd fn ints_of<n, At: Offset>(fields: Fields<At>) -> Integers? {
+  proved require fields.are_valid()
+
   simd512.enable()
   var has_minus_zero = false
   items = try read_all(
@@ -49,6 +57,8 @@ simd fn ints_of<n, At: Offset>(fields: Fields<At>) -> Integers? {
 }
 
 simd fn floats_of<n, At: Offset>(fields: Fields<At>) -> List<F64>? {
+  proved require fields.are_valid()
+
   simd512.enable()
   read_all(fields, first => quick_floats<n>(lanes_at<n, At>(fields, first)), parse_float)
 }

@@ -193,3 +193,64 @@ pub proof fn row_starts_in_span(rules: Rules, row: Int) {
     nth_has_role(rules.span, :row_end, row - 1, 0, rules.span.bytes.size)
   }
 }
+
+proof fn fields_are_in_order(span: Input, i: Int, j: Int) {
+  require 0 <= i <= j <= span.count(:field_end, padded_size(span))
+
+  claim 0 <= span.field_start(j) <= span.count(:kept, padded_size(span))
+  claim if i < j { span.field_start(i) < span.field_start(j) }
+
+  from = if i == 0 { 0 } else { span.nth(:field_end, i - 1) + 1 }
+  end = span.nth(:field_end, j - 1)
+  if i > 0 { nth_has_role(span, :field_end, i - 1, 0, padded_size(span)) }
+  if j > 0 {
+    nth_has_role(span, :field_end, j - 1, if i < j { from } else { 0 }, padded_size(span))
+    counts_grow(span, :kept, end + 1, padded_size(span))
+  }
+
+  if i < j { counts_grow(span, :kept, from, end) }
+}
+
+proof fn good_rows_are_in_order(rules: Rules, count: Int) {
+  spec (span, rows) = (rules.span, rules.good_rows(count))
+
+  require 0 <= count <= ended_rows(span), rules.width > 0
+
+  claim rows.size * rules.width <= first_field(span, count)
+  claim every row in rows {
+    first_field(span, row) + rules.width <= first_field(span, count)
+  }
+
+  claim every k in 1..rows.size {
+    first_field(span, rows[k - 1]) + rules.width <= first_field(span, rows[k])
+  }
+
+  if count > 0 {
+    good_rows_are_in_order(rules, count - 1)
+    row_is_in_span(span, count - 1)
+  }
+}
+
+proof fn rows_have_room<At: Offset>(rows: Rows<At>, rules: Rules) {
+  spec span = rules.span
+
+  require 0 < rules.width <= 2 * max_span, span.bytes.size <= max_span
+  require rules.are_good(rows.good, rules.row_count()), are_fields(rows.text, rows.starts, span)
+
+  claim rows.have_room(rules.width)
+
+  fields = span.count(:field_end, padded_size(span))
+  prove rules.good_rows(rules.row_count()) == rules.good_rows(ended_rows(span))
+  good_rows_are_in_order(rules, ended_rows(span))
+  if ended_rows(span) > 0 { row_is_in_span(span, ended_rows(span) - 1) }
+  counts_grow(span, :field_end, row_start(span, ended_rows(span)), padded_size(span))
+  prove every k in 0..=fields { 0 <= rows.start(k) <= rows.text.size - overread } by {
+    fields_are_in_order(span, k, k)
+  }
+
+  prove every j in 0..=fields {
+    every i in 0..j { rows.start(i) < rows.start(j) }
+  } by {
+    fields_are_in_order(span, i, j)
+  }
+}

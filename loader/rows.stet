@@ -2,7 +2,7 @@
 
 part row_rules, row_laws
 
-import ./marks { Marks, RowEnd, are_fields, are_flaws, padded_size }
+import ./marks { Marks, RowEnd, are_fields, are_flaws, overread, padded_size, spare_starts }
 import ./offsets { Offset, max_span }
 import ./quoting {
   Boundary, Input, Separator, counts_grow, lines_are_line_feeds, nth_has_role, quote,
@@ -39,7 +39,7 @@ BadRow is Shown {
 }
 
 // How each row of a file has to look.
-pub data Shape { separator: Separator, width: Size }
+pub data Shape { separator: Separator, width: Int where 0 < it <= 2 * max_span }
 
 // `text` and `starts` are as in Marks. `good` has the number of each good row's first field.
 pub type Rows<At: Offset> {
@@ -47,6 +47,26 @@ pub type Rows<At: Offset> {
   pub readonly bad: List<BadRow>,
   pub readonly starts: List<At>,
   pub readonly good: List<At>,
+}
+
+pub spec fn Rows.start(self, field: Int) -> Int {
+  if 0 <= field < @starts.size { @starts[field].to_int() } else { 0 }
+}
+
+// Whether the good rows' fields are in order, and a vector can be read from any of their starts or
+// bytes.
+pub spec fn Rows.have_room(self, width: Int) -> Bool {
+  fields = @starts.size - 1 - spare_starts
+  0 < width <= 2 * max_span
+    and fields <= 2 * max_span
+    and @text.size <= 2 * max_span
+    and @good.size * width <= fields
+    and (every k in 0..@good.size { 0 <= @good[k].to_int() <= fields - width })
+    and (every k in 1..@good.size { @good[k - 1].to_int() + width <= @good[k].to_int() })
+    and (every k in 0..=fields { 0 <= @start(k) <= @text.size - overread })
+    and every j in 0..=fields {
+      every i in 0..j { @start(i) < @start(j) }
+    }
 }
 
 // `bytes` are those of a span that begins at `origin`. Unless `checks_utf8`, a row that isn't
@@ -60,6 +80,7 @@ pub fn Rows.of(bytes: [u8], origin: Boundary, shape: Shape, checks_utf8: Bool = 
   claim rules.are_good(result.good, rules.row_count())
     and rules.are_bad(result.bad, rules.row_count())
   claim are_fields(result.text, result.starts, span)
+  claim result.have_room(shape.width)
   claim never panics except [bad_row_after]
 
   marks = Marks<At>.of(bytes, shape.separator)
@@ -118,7 +139,9 @@ pub fn Rows.of(bytes: [u8], origin: Boundary, shape: Shape, checks_utf8: Bool = 
     report.add(bytes, marks.row_ends.size, start, bytes.size, :unclosed_quote, proof_only(rules))
   }
 
-  Rows { text: marks.text, bad: report.bad, starts: marks.starts, good }
+  rows = Rows { text: marks.text, bad: report.bad, starts: marks.starts, good }
+  proof rows_have_room(rows, rules)
+  rows
 }
 
 pub type Verdict = blank | good | bad(Problem)

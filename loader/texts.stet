@@ -43,6 +43,8 @@ simd fn long_text_at(texts: Bounded<Text>, row: Size) -> Str {
 
 // Returns none if a field isn't valid UTF-8.
 pub fn read_texts<At: Offset>(fields: Fields<At>) -> Texts? {
+  proved require fields.are_valid()
+
   is_even = 0 < fields.shortest and fields.shortest == fields.longest
   size = if is_even { fields.count * fields.longest } else { fields.total_size() }
   joined = try match fields.longest {
@@ -101,6 +103,8 @@ fn Joined.into_text(take self) -> Text {
 // Copies `n` bytes for each field that's no longer, since a copy of a fixed size needs no call and
 // no branch. The next field overwrites whatever is extra.
 simd fn join<n, At: Offset>(fields: Fields<At>, total_size: Size) -> Joined? {
+  proved require fields.are_valid()
+
   simd512.enable()
   var joined = Joined {}, gathered = [u8(0); gather_size + (lanes + 1) * overread], size = 0
   joined.ascii.reserve_exact(total_size)
@@ -151,6 +155,8 @@ inline fn gather<n>(text: [u8], start: Int, edit into: [u8], at: Int, edit lowes
 }
 
 simd fn bounds_of<Bound: Offset, At: Offset>(fields: Fields<At>) -> List<Bound> {
+  proved require fields.are_valid()
+
   simd512.enable()
   var bounds = List<Bound>(), before = 0
   bounds.reserve_exact(fields.count.round_up(lanes) + 1)
