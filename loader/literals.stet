@@ -5,28 +5,64 @@ import ./kinds { max_exact_int }
 
 const zeros_and_point = ascii_set("0.")
 
+// What a field spells, if it's of that kind.
+pub spec fn bool_of(field: [u8]) -> Bool? {
+  if field.equals_no_case_ascii("true") { return true }
+  if field.equals_no_case_ascii("false") { return false }
+  none
+}
+
+pub spec fn int_of(field: [u8]) -> Int? {
+  opaque
+
+  claim if result is some(number) { -(1 << 63) <= number < 1 << 63 }
+
+  number = parsed_int(field) else return none
+  is_exact = field == signed_decimal(number) or field == "-0"
+  if is_exact and -(1 << 63) <= number < 1 << 63 { number } else { none }
+}
+
 pub fn parse_bool(field: [u8]) -> Bool? {
+  claim result == bool_of(field)
+  claim never panics
+
   if field.equals_no_case_ascii("true") { return true }
   if field.equals_no_case_ascii("false") { return false }
   none
 }
 
 pub fn parse_int(field: [u8]) -> Int? {
+  claim result == int_of(field)
+  claim never panics
+
+  proof exact_unless_lossy(field)
   if has_lossy_start(field) { none } else { field.to_int() }
 }
 
 // A decimal is rounded to the nearest float, unless that's infinite or makes it 0. An integer is
 // never rounded.
 pub fn parse_float(field: [u8]) -> F64? {
-  if has_lossy_start(field) { return none }
-  number = try field.to_float()
-  digits = without_sign(field)
-  if number == 0.0 and digits.get(digits.skip(0, zeros_and_point)) is some('1'..='9') {
-    return none
+  claim if int_of(field) is some(number) {
+    (result is not none) == (-max_exact_int <= number <= max_exact_int)
+      and (result is none or field == "-0" or identical(result, some(F64(number))))
   }
 
-  if number.abs() >= F64(max_exact_int) and digits.all(byte => byte.is_digit()) {
-    if digits.to_int() != max_exact_int { return none }
+  claim if bool_of(field) is not none { result is none }
+  claim never panics
+  claim terminates
+
+  proof exact_unless_lossy(field)
+  digits = without_sign(field)
+  if has_lossy_start(field) or digits is not ['0'..='9' | '.', ..] { return none }
+  if digits.all(byte => byte.is_digit()) {
+    whole = try field.to_int()
+    if whole < -max_exact_int or whole > max_exact_int { return none }
+    return if field is ['-', '0'] { -0.0 } else { F64(whole) }
+  }
+
+  number = try field.to_float()
+  if number == 0.0 and digits.get(digits.skip(0, zeros_and_point)) is some('1'..='9') {
+    return none
   }
 
   number
@@ -35,3 +71,41 @@ pub fn parse_float(field: [u8]) -> F64? {
 fn has_lossy_start(field: [u8]) -> Bool { without_sign(field) is ['+', ..] | ['0', '0'..='9', ..] }
 
 fn without_sign(field: [u8]) -> [u8] { field.strip_prefix("-") else field }
+
+// An integer is spelled as it would be printed, unless it has a + or a leading zero.
+pub proof fn exact_unless_lossy(field: [u8]) {
+  spec sign = Int(field.size > 0 and field[0] == '-')
+  spec digits = field[sign..]
+  spec is_plain = digits.size > 0
+    and (every byte in digits { '0' <= byte <= '9' })
+    and (digits.size == 1 or digits[0] != '0')
+  spec number = if sign == 1 { -value_of_digits(digits, 10) } else { value_of_digits(digits, 10) }
+
+  claim (int_of(field) is not none) == (is_plain and -(1 << 63) <= number < 1 << 63)
+  claim if int_of(field) is some(found) {
+    found == number and (field == signed_decimal(found) or field == "-0")
+  }
+
+  claim if is_plain { parsed_int(field) == number }
+
+  unfold int_of(field)
+  one_decimal(digits)
+  if is_plain {
+    prove field == if sign == 1 { ['-'] + digits } else { digits }
+    prove if sign == 1 and number == 0 { field == "-0" }
+  }
+
+  if parsed_int(field) is some(found) {
+    printing_adds_no_zeros(if found < 0 { -found } else { found })
+  }
+}
+
+proof fn printing_adds_no_zeros(number: Int) {
+  require 0 <= number
+
+  claim decimal(number).size > 0 and (decimal(number)[0] != '0' or decimal(number).size == 1)
+  claim every byte in decimal(number) { '0' <= byte <= '9' }
+  claim if number > 0 { decimal(number)[0] != '0' }
+
+  if number >= 10 { printing_adds_no_zeros(number / 10) }
+}
