@@ -3,9 +3,11 @@
 // Each function returns a value for each lane, and a mask of the lanes that it doubts. Those are
 // left to literals.stet. An empty field gives false or 0.
 
+part quick_laws
+
 import cpu/simd
 import ./fields { Fields, lanes }
-import ./literals { parse_bool, parse_float, parse_int }
+import ./literals { bool_of, exact_unless_lossy, float_of, int_of }
 import ./offsets { Offset }
 import ./vectors { has_lane, lane_mask }
 
@@ -16,6 +18,9 @@ const powers_of_ten: [u32; 8] = [1, 10, 100, 1000, 10_000, 100_000, 1_000_000, 1
 const minus: u64 = '-' ^ '0'
 const point: u64 = '.' ^ '0'
 
+const true_word = "true\0\0\0\0".bytes.load_le64(0)
+const false_word = "false\0\0\0".bytes.load_le64(0)
+
 type Words = [u64; lanes]
 
 // The first `n` words of some fields, running on past their ends. Lane `k` has `words[..][k]`.
@@ -23,12 +28,28 @@ pub data Lanes<n> { words: [Words; n], sizes: [Int; lanes] }
 
 // The fields from row `first` on.
 pub inline fn lanes_at<n, At: Offset>(fields: Fields<At>, first: Size) -> Lanes<n> {
+  proved require fields.are_laid_out() and fields.has_group(first) and 1 <= n <= 3
+
+  claim every k in 0..lanes { result.holds(k, fields.field(first + k)) }
+  claim never panics
+
   starts = fields.bounds(first)
   var found = Lanes<n> { words: [[0; lanes]; n], sizes: fields.sizes(first) }
 
   // It's cheaper to load two words together, and then sort them into their rows.
   var pairs = [u64(0); 2 * lanes]
   for k in 0..lanes {
+    invariant every i in 0..k {
+      if n > 1 {
+        pairs[2 * i] == word_of(fields, first + i, 0)
+          and pairs[2 * i + 1] == word_of(fields, first + i, 1)
+      }
+    }
+
+    invariant every i in 0..k {
+      if n != 2 { found.words[n - 1][i] == word_of(fields, first + i, n - 1) }
+    }
+
     if n > 1 {
       pair = simd.load128(fields.text, starts[k].to_int())
       (pairs[2 * k], pairs[2 * k + 1]) = (pair[0], pair[1])
@@ -40,87 +61,243 @@ pub inline fn lanes_at<n, At: Offset>(fields: Fields<At>, first: Size) -> Lanes<
   }
 
   for j in 0..2 * (n / 2) {
-    for k in 0..lanes { found.words[j][k] = pairs[2 * k + j] }
+    invariant every w in 0..n {
+      if w < j or w >= 2 {
+        every i in 0..lanes { found.words[w][i] == word_of(fields, first + i, w) }
+      }
+    }
+
+    invariant if n == 1 {
+      every i in 0..lanes { found.words[0][i] == word_of(fields, first + i, 0) }
+    }
+
+    var row: Words = [0; lanes]
+    for k in 0..lanes { row[k] = pairs[2 * k + j] }
+    found.words[j] = row
+  }
+
+  prove every k in 0..lanes { found.holds(k, fields.field(first + k)) } by {
+    words_hold_the_field(found, k, fields, first + k)
   }
 
   found
 }
 
-// Whether each value that isn't doubted is the one that `parse` gives.
-spec fn Lanes.agree<n, T>(self, found: ([T; lanes], u64), zero: T, parse: fn([u8]) -> T?) -> Bool {
-  every k in 0..lanes {
-    has_lane(found.1, k)
-      or identical(some(found.0[k]), if @sizes[k] == 0 { some(zero) } else { parse(@field(k)) })
-  }
+// Whether lane `k` has the field's size, and as many of its bytes as fit.
+pub spec fn Lanes.holds(self, k: Int, field: [u8]) -> Bool {
+  opaque
+
+  0 <= k < lanes
+    and @sizes[k] == field.size
+    and every i in 0..min(field.size, 8 * n) { field[i] == byte_of(@words[i / 8][k], i % 8) }
 }
 
-spec fn Lanes.field(self, k: Int) -> List<u8> {
-  List.filled_by(@sizes[k], i => u8.wrap(@words[i / 8][k] >> (8 * (i % 8))))
+// The bytes of a lane's field, if they all fit.
+pub spec fn Lanes.field(self, k: Int) -> List<u8> {
+  opaque
+
+  require 0 <= k < lanes
+  claim result.size == @sizes[k].clamp(0, 8 * n)
+  claim every i in 0..result.size { result[i] == byte_of(@words[i / 8][k], i % 8) }
+
+  List.filled_by(@sizes[k].clamp(0, 8 * n), i => byte_of(@words[i / 8][k], i % 8))
 }
 
-spec fn Lanes.has_sizes_up_to(self, limit: Int) -> Bool { @sizes.all(size => 0 <= size <= limit) }
+pub spec fn Lanes.has_sizes_up_to(self, limit: Int) -> Bool {
+  every size in @sizes { 0 <= size <= limit }
+}
 
 pub inline fn quick_bools(fields: Lanes<1>) -> ([Bool; lanes], u64) {
-  tested claim if fields.has_sizes_up_to(1 << 56) { fields.agree(result, false, parse_bool) }
+  proved require fields.has_sizes_up_to(1 << 56)
+
+  claim every k in 0..lanes {
+    has_bit(result.1, k)
+      or (fields.sizes[k] <= 8
+        and if fields.sizes[k] == 0 {
+          not result.0[k]
+        } else {
+          bool_of(fields.field(k)) == result.0[k]
+        })
+  }
+
+  claim every k in 0..64 {
+    if has_bit(result.1, k) { k < lanes and fields.sizes[k] > 0 }
+  }
+
+  claim never panics
 
   var lower_case: Words = [0; lanes], bools = [false; lanes]
   for k in 0..lanes {
-    lower_case[k] = (fields.words[0][k] | (each_byte * 0x20)) & within(fields.sizes[k], 0)
+    invariant every i in 0..k {
+      lower_case[i] == lowered(fields.words[0][i], fields.sizes[i])
+    }
+
+    lower_case[k] = lowered(fields.words[0][k], fields.sizes[k])
   }
 
-  trues = lane_mask<lanes>(k => lower_case[k] == "true\0\0\0\0".bytes.load_le64(0))
-  others = lane_mask<lanes>(k => {
-    (lower_case[k] != "false\0\0\0".bytes.load_le64(0)) & (lower_case[k] != 0)
-  })
+  trues = lane_mask<lanes>(k => lower_case[k] == true_word)
+  others = lane_mask<lanes>(k => (lower_case[k] != false_word) & (lower_case[k] != 0))
+  for k in 0..lanes {
+    invariant every i in 0..k { bools[i] == has_bit(trues, i) }
 
-  for k in 0..lanes { bools[k] = has_lane(trues, k) }
+    bools[k] = has_lane(trues, k)
+  }
+
+  prove every k in 0..64 {
+    has_bit(others & ~trues, k) == (has_bit(others, k) and not has_bit(trues, k))
+  }
+
+  prove every k in 0..lanes { spells_its_bool(fields, k, lower_case[k]) } by {
+    lowering_finds_bools(fields, k)
+  }
+
   (bools, others & ~trues)
 }
 
-// No field may be longer than its `n` words. It always doubts -0.
+// Makes a field's letters lower case, and the bytes after it 0.
+inline fn lowered(word: u64, size: Int) -> u64 { (word | (each_byte * 0x20)) & within(size, 0) }
+
+// It always doubts -0.
 pub inline fn quick_ints<n>(fields: Lanes<n>) -> ([Int; lanes], u64) {
-  tested claim if fields.has_sizes_up_to(8 * n) { fields.agree(result, 0, parse_int) }
+  proved require 1 <= n <= 3 and fields.has_sizes_up_to(8 * n)
+
+  claim every k in 0..lanes {
+    has_bit(result.1, k)
+      or if fields.sizes[k] == 0 {
+        result.0[k] == 0
+      } else {
+        int_of(fields.field(k)) == result.0[k] and fields.field(k) != "-0"
+      }
+  }
+
+  claim every k in 0..64 {
+    if has_bit(result.1, k) { k < lanes and fields.sizes[k] > 0 }
+  }
+
+  claim never panics
 
   var heads: Words = [0; lanes], flaws: Words = [0; lanes], magnitudes: Words = [0; lanes]
-  for k in 0..lanes { heads[k] = digits_in(fields.words[0][k]) }
+  for k in 0..lanes {
+    invariant every i in 0..k { heads[i] == digits_in(fields.words[0][i]) }
+
+    heads[k] = digits_in(fields.words[0][k])
+  }
+
   for j in 0..n {
+    invariant every k in 0..lanes {
+      is_read(fields.field(k), min(8 * j, fields.sizes[k]), flaws[k], magnitudes[k])
+    }
+
+    spec (earlier_flaws, earlier) = (flaws, magnitudes)
     var digits: Words = [0; lanes], counts = [0; lanes]
     for k in 0..lanes {
-      counts[k] = (fields.sizes[k] - 8 * j).clamp(0, 8)
+      invariant every i in 0..k {
+        counts[i] == count_in(fields.sizes[i], j) and digits[i] == digits_at(fields, i, j)
+      }
+
+      invariant every i in 0..lanes {
+        flaws[i] == if i < k { earlier_flaws[i] | non_digits(digits[i]) } else { earlier_flaws[i] }
+      }
+
+      counts[k] = count_in(fields.sizes[k], j)
       word = if j == 0 { without_minus(heads[k]) } else { digits_in(fields.words[j][k]) }
-      digits[k] = if counts[k] == 0 { 0 } else { word <<% (64 - 8 * counts[k]) }
+      digits[k] = at_top(word, counts[k])
       flaws[k] |= non_digits(digits[k])
     }
 
     values = values_of(digits)
     for k in 0..lanes {
-      scale = if counts[k] == 8 { 100_000_000 } else { powers_of_ten[counts[k] % 8] }
-      magnitudes[k] = (if j == 0 { 0 } else { magnitudes[k] *% scale }) +% u32.wrap(values[k])
+      invariant every i in k..lanes { magnitudes[i] == earlier[i] }
+      invariant every i in 0..k {
+        is_read(fields.field(i), min(8 * (j + 1), fields.sizes[i]), flaws[i], magnitudes[i])
+      }
+
+      proof reading_a_word(fields, k, j, earlier_flaws[k], earlier[k], values[k])
+      magnitudes[k] = with_digits(if j == 0 { 0 } else { magnitudes[k] }, counts[k], values[k])
     }
   }
 
   var numbers = [0; lanes]
   for k in 0..lanes {
-    numbers[k] = Int.wrap(if is_negative(heads[k]) { 0 -% magnitudes[k] } else { magnitudes[k] })
+    invariant every i in 0..k { numbers[i] == with_sign(heads[i], magnitudes[i]) }
+
+    numbers[k] = with_sign(heads[k], magnitudes[k])
   }
 
-  // A magnitude of up to 19 digits hasn't wrapped.
-  doubts = lane_mask<lanes>(k => {
-    (size, has_sign) = (fields.sizes[k], is_negative(heads[k]))
-    (flaws[k] != 0)
-      | ((heads[k] & first_digit_of(heads[k]) == 0) & (size > 1))
-      | (has_sign & (size == 1))
-      | ((n == 3) & ((size - Int(has_sign) > 19) | (Int.wrap(magnitudes[k]) < 0)))
-  })
+  doubts =
+    lane_mask<lanes>(k => is_doubtful(heads[k], fields.sizes[k], flaws[k], magnitudes[k], n == 3))
+  prove every k in 0..lanes { spells_its_int(fields, k, has_bit(doubts, k), numbers[k]) } by {
+    plain_digits_are_an_int(fields, k, flaws[k], magnitudes[k])
+  }
 
   (numbers, doubts)
+}
+
+// How many bytes of word `j` belong to a field of this size.
+inline fn count_in(size: Int, j: Int) -> Int { (size - 8 * j).clamp(0, 8) }
+
+// Moves the first `count` bytes to the end of the word, after zeros.
+inline fn at_top(word: u64, count: Int) -> u64 {
+  if count == 0 { 0 } else { word <<% (64 - 8 * count) }
+}
+
+// Appends `count` digits, which spell `value`.
+inline fn with_digits(magnitude: u64, count: Int, value: i32) -> u64 {
+  scale = if count == 8 { 100_000_000 } else { powers_of_ten[count % 8] }
+  (magnitude *% scale) +% u32.wrap(value)
+}
+
+inline fn with_sign(head: u64, magnitude: u64) -> Int {
+  Int.wrap(if is_negative(head) { 0 -% magnitude } else { magnitude })
+}
+
+// A magnitude of up to 19 digits hasn't wrapped.
+inline fn is_doubtful(head: u64, size: Int, flaws: u64, magnitude: u64, is_long: Bool) -> Bool {
+  has_sign = is_negative(head)
+  (flaws != 0)
+    | ((head & first_digit_of(head) == 0) & (size > 1))
+    | (has_sign & (size == 1))
+    | (is_long & ((size - Int(has_sign) > 19) | (Int.wrap(magnitude) < 0)))
+}
+
+// Whether each lane that isn't doubted has the float that `parse_float` gives.
+pub spec fn Lanes.has_floats(self, found: ([F64; lanes], u64)) -> Bool {
+  every k in 0..lanes {
+    if @sizes[k] == 0 {
+      not has_bit(found.1, k) and identical(found.0[k], 0.0)
+    } else {
+      has_bit(found.1, k)
+        or (@sizes[k] <= 8 * n and identical(some(found.0[k]), float_of(@field(k))))
+    }
+  }
+}
+
+// Whether the tested claim of `quick_floats` is true. Each claim that rests on it says so.
+pub spec fn quick_floats_are_right() -> Bool {
+  opaque
+
+  floats_are_right<1>() and floats_are_right<2>() and floats_are_right<3>()
+}
+
+pub spec fn floats_are_right<n>() -> Bool {
+  require 1 <= n <= 3
+
+  every fields: Lanes<n> {
+    if fields.has_sizes_up_to(1 << 56) and quick_floats(fields) returns found {
+      fields.has_floats(found)
+    }
+  }
 }
 
 // Takes up to 7 bytes of sign and digits, and then perhaps a point and more digits. The bytes
 // before the point move up over it, and zeros fill the `n` words. They then spell an integer of
 // `8 * n - 1` digits, which is the number times a power of ten that a float holds exactly.
 pub inline fn quick_floats<n>(fields: Lanes<n>) -> ([F64; lanes], u64) {
-  tested claim if fields.has_sizes_up_to(1 << 56) { fields.agree(result, 0.0, parse_float) }
+  proved require 1 <= n <= 3 and fields.has_sizes_up_to(1 << 56)
+
+  tested claim fields.has_floats(result)
+  claim every k in lanes..64 { not has_bit(result.1, k) }
+  claim never panics
 
   var digits: [Words; n] = [[0; lanes]; n], flaws: Words = [0; lanes], stops: Words = [0; lanes]
   for j in 0..n {
@@ -232,17 +409,57 @@ inline fn non_digits(word: u64) -> u64 {
 // Each byte is a digit from 0 to 9, and the lowest is the most significant. Neighbors are combined
 // into pairs, then fours, then all eight.
 inline fn values_of(words: Words) -> [i32; lanes] {
+  claim every k in 0..lanes {
+    if are_digits(words[k]) { result[k] == value_of(words[k]) }
+  }
+
+  claim never panics
+
   var halves = [u16(0); 4 * lanes], pairs = [i16(0); 4 * lanes], sums = [i32(0); 2 * lanes]
   var fours = [i16(0); 2 * lanes], values = [i32(0); lanes]
-  for i in 0..4 * lanes { halves[i] = u16.wrap(words[i / 4] >> (16 * (i % 4))) }
-  for i in 0..4 * lanes { pairs[i] = i16((halves[i] *% (10 * 0x100 + 1)) >> 8) }
-  for i in 0..2 * lanes { sums[i] = i32(pairs[2 * i]) * 100 + i32(pairs[2 * i + 1]) }
-  for i in 0..2 * lanes { fours[i] = i16.wrap(sums[i]) }
+  for i in 0..4 * lanes {
+    invariant every j in 0..i { halves[j] == quarter_of(words[j / 4], j % 4) }
+
+    halves[i] = u16.wrap(words[i / 4] >> (16 * (i % 4)))
+  }
+
+  for i in 0..4 * lanes {
+    invariant every j in 0..i { pairs[j] == pair_of(halves[j]) }
+
+    pairs[i] = pair_of(halves[i])
+  }
+
+  for i in 0..2 * lanes {
+    invariant every j in 0..i {
+      sums[j] == pairs[2 * j] * 100 + pairs[2 * j + 1] and 0 <= sums[j] < 26_000
+    }
+
+    sums[i] = i32(pairs[2 * i]) * 100 + i32(pairs[2 * i + 1])
+  }
+
+  for i in 0..2 * lanes {
+    invariant every j in 0..i { fours[j] == sums[j] }
+
+    fours[i] = i16.wrap(sums[i])
+  }
+
   for k in 0..lanes {
+    invariant every j in 0..k {
+      if are_digits(words[j]) { values[j] == value_of(words[j]) }
+    }
+
+    prove every q in 0..4 { pairs[4 * k + q] == pair_of(quarter_of(words[k], q)) }
+    proof pairs_give_value(words[k])
     values[k] = i32(fours[2 * k]) * 10_000 + i32(fours[2 * k + 1])
   }
 
   values
+}
+
+inline fn pair_of(digits: u16) -> i16 {
+  claim 0 <= result < 256
+
+  i16((digits *% (10 * 0x100 + 1)) >> 8)
 }
 
 inline fn floats_of(words: Words) -> [F64; lanes] {
