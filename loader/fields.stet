@@ -167,12 +167,14 @@ pub spec fn Fields.end(self, row: Int) -> Int {
 
 pub spec fn Fields.size(self, row: Int) -> Int { @end(row) - @start(row) }
 
-// Whether each field is in the text with bytes to spare, and the last one fills the last group.
+// Whether each field is in the text, with an ASCII byte and more to spare after it, and the last
+// one fills the last group.
 pub spec fn Fields.are_laid_out(self) -> Bool {
   @count <= 2 * max_span and @text.size <= 2 * max_span and every row in 0..@count.round_up(lanes) {
     place_of(row, @stride) + lanes < @starts.size
       and 0 <= @start(row) <= @end(row)
       and @end(row) + overread <= @text.size
+      and @text[@end(row)] < 128
       and (row < @count or (@start(row) == @start(@count - 1) and @end(row) == @end(@count - 1)))
       and (row == 0 or row >= @count or @end(row - 1) <= @start(row))
   }

@@ -199,12 +199,16 @@ proof fn fields_are_in_order(span: Input, i: Int, j: Int) {
 
   claim 0 <= span.field_start(j) <= span.count(:kept, padded_size(span))
   claim if i < j { span.field_start(i) < span.field_start(j) }
+  claim if j > 0 {
+    span.field_start(j) > 0 and span.text(span.field_start(j) - 1) < 128
+  }
 
   from = if i == 0 { 0 } else { span.nth(:field_end, i - 1) + 1 }
   end = span.nth(:field_end, j - 1)
   if i > 0 { nth_has_role(span, :field_end, i - 1, 0, padded_size(span)) }
   if j > 0 {
     nth_has_role(span, :field_end, j - 1, if i < j { from } else { 0 }, padded_size(span))
+    nth_finds_it(span, :kept, end)
     counts_grow(span, :kept, end + 1, padded_size(span))
   }
 
@@ -245,6 +249,12 @@ proof fn rows_have_room<At: Offset>(rows: Rows<At>, rules: Rules) {
   if ended_rows(span) > 0 { row_is_in_span(span, ended_rows(span) - 1) }
   counts_grow(span, :field_end, row_start(span, ended_rows(span)), padded_size(span))
   prove every k in 0..=fields { 0 <= rows.start(k) <= rows.text.size - overread } by {
+    fields_are_in_order(span, k, k)
+  }
+
+  prove every k in 1..=fields {
+    0 < rows.start(k) <= rows.text.size and rows.text[rows.start(k) - 1] < 128
+  } by {
     fields_are_in_order(span, k, k)
   }
 

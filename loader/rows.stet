@@ -5,7 +5,7 @@ part row_rules, row_laws
 import ./marks { Marks, RowEnd, are_fields, are_flaws, overread, padded_size, spare_starts }
 import ./offsets { Offset, max_span }
 import ./quoting {
-  Boundary, Input, Separator, counts_grow, lines_are_line_feeds, nth_has_role, quote,
+  Boundary, Input, Separator, counts_grow, lines_are_line_feeds, nth_finds_it, nth_has_role, quote,
 }
 import ./summaries { count_lines }
 
@@ -64,6 +64,7 @@ pub spec fn Rows.have_room(self, width: Int) -> Bool {
     and (every k in 0..@good.size { 0 <= @good[k].to_int() <= fields - width })
     and (every k in 1..@good.size { @good[k - 1].to_int() + width <= @good[k].to_int() })
     and (every k in 0..=fields { 0 <= @start(k) <= @text.size - overread })
+    and (every k in 1..=fields { 0 < @start(k) <= @text.size and @text[@start(k) - 1] < 128 })
     and every j in 0..=fields {
       every i in 0..j { @start(i) < @start(j) }
     }

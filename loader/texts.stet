@@ -1,13 +1,19 @@
 // A column of texts, stored so that it's small and any one of them is quick to get.
 
+part text_laws
+
 import cpu/simd512
-import ./fields { Fields, lanes }
+import ./fields { Fields, lanes, sizes_fit_the_text }
 import ./marks { overread }
-import ./offsets { Offset }
-import ./vectors { lane_mask }
+import ./offsets { Offset, max_span }
+import ./vectors { is_rest, lane_mask, nothing_is_left, pop_bit }
 
 // Short fields are gathered about this many bytes at a time, which stay in the nearest cache.
 const gather_size = 4096
+const buffer_size = gather_size + (lanes + 1) * overread
+
+// As an i8, a byte is under this just if it's in the middle of a character.
+const least_start = i8.wrap(0xc0)
 
 // Many texts, joined in one buffer.
 pub type Texts { layout: Layout }
@@ -24,7 +30,22 @@ data Even { joined: List<Ascii>, size: u32 }
 // Text `i` is `joined[bounds[i]..bounds[i + 1]]`. If those don't fit, they're in `long_bounds`.
 data Bounded<Buffer> { joined: Buffer, bounds: List<u32> = [], long_bounds: List<Int> = [] }
 
+// The bytes of a row's text, or none if there's no such row.
+pub spec fn Texts.bytes_at(self, row: Int) -> [u8]? {
+  match @layout {
+    :even(texts) => part_of(texts.joined, row * texts.size, row * texts.size + texts.size)
+    :ascii(texts) => bounded_part(texts.joined, texts.bounds, row)
+    :unicode(texts) => if row + 1 < texts.bounds.size {
+      bounded_part(texts.joined.bytes, texts.bounds, row)
+    } else {
+      bounded_part(texts.joined.bytes, texts.long_bounds, row)
+    }
+  }
+}
+
 pub inline fn Texts.at(self, row: Size) -> Str {
+  claim @bytes_at(row) == result.bytes
+
   match @layout {
     :even(texts) => texts.joined[row * texts.size..][..texts.size].as_str()
     :ascii(texts) => texts.joined[texts.bounds[row]..texts.bounds[row + 1]].as_str()
@@ -45,13 +66,34 @@ simd fn long_text_at(texts: Bounded<Text>, row: Size) -> Str {
 pub fn read_texts<At: Offset>(fields: Fields<At>) -> Texts? {
   proved require fields.are_valid()
 
+  claim (result is not none) == are_utf8(fields)
+  claim if result is some(texts) {
+    every row in 0..fields.count { texts.bytes_at(row) == fields.field(row) }
+  }
+
+  claim never panics
+
   is_even = 0 < fields.shortest and fields.shortest == fields.longest
+  prove every row in 0..=fields.count {
+    if is_even { fields.size_before(row) == row * fields.longest }
+  } by {
+    even_sizes_multiply(fields, row)
+  }
+
+  proof sizes_fit_the_text(fields, fields.count)
   size = if is_even { fields.count * fields.longest } else { fields.total_size() }
   joined = try match fields.longest {
     0..=16 => join<16, At>(fields, size)
     17..=32 => join<32, At>(fields, size)
     33..=64 => join<64, At>(fields, size)
     else => join<overread, At>(fields, size)
+  }
+
+  spec all = joined_fields(fields, fields.count)
+  prove every row in 0..fields.count {
+    part_of(all, fields.size_before(row), fields.size_before(row + 1)) == fields.field(row)
+  } by {
+    joining_keeps_fields(fields, row, fields.count)
   }
 
   layout: Layout = if size > u32.max_value() {
@@ -69,6 +111,14 @@ pub fn read_texts<At: Offset>(fields: Fields<At>) -> Texts? {
 
 // `ends` has a 0, and then where each text ends in `joined`.
 pub simd fn ascii_texts(joined: [Ascii], ends: [Int]) -> Texts {
+  proved require every end in ends { 0 <= end <= joined.size }
+
+  claim every row in 0..ends.size - 1 {
+    result.bytes_at(row) == part_of(joined, ends[row], ends[row + 1])
+  }
+
+  claim never panics
+
   layout: Layout = if joined.size > u32.max_value() {
     :unicode(Bounded { joined: joined.as_str(), long_bounds: copy ends })
   } else {
@@ -83,6 +133,12 @@ type Joined { ascii: List<Ascii> = [], unicode: Text = "" }
 
 // Returns false if `bytes` aren't valid UTF-8.
 fn Joined.add(edit self, bytes: [u8]) -> Bool {
+  proved require @bytes().size + bytes.size <= 2 * max_span
+
+  claim result == is_utf8(bytes)
+  claim if result { @bytes() == (old self).bytes() + bytes }
+  claim never panics
+
   if @unicode.is_empty() {
     if bytes.ascii() is some(ascii) {
       @ascii.extend(ascii)
@@ -97,6 +153,8 @@ fn Joined.add(edit self, bytes: [u8]) -> Bool {
 }
 
 fn Joined.into_text(take self) -> Text {
+  claim result.bytes == @bytes()
+
   if @unicode.is_empty() { Text.of(@ascii) } else { @unicode }
 }
 
@@ -104,71 +162,264 @@ fn Joined.into_text(take self) -> Text {
 // no branch. The next field overwrites whatever is extra.
 simd fn join<n, At: Offset>(fields: Fields<At>, total_size: Size) -> Joined? {
   proved require fields.are_valid()
+    and 16 <= n <= overread
+    and (n > 32 or fields.longest <= n)
+    and total_size <= 2 * max_span
+
+  claim (result is not none) == are_utf8(fields)
+  claim if result is some(joined) { joined.bytes() == joined_fields(fields, fields.count) }
+  claim never panics
 
   simd512.enable()
-  var joined = Joined {}, gathered = [u8(0); gather_size + (lanes + 1) * overread], size = 0
+  var joined = Joined {}, gathered = [u8(0); buffer_size], size = 0
   joined.ascii.reserve_exact(total_size)
 
   // The least of the fields' first bytes, as an i8.
   var lowest = [i8(0); 16]
   for first in 0..fields.count by lanes {
+    invariant 0 <= size < gather_size
+    invariant has_gathered(
+      fields,
+      min(first, fields.count),
+      joined.bytes(),
+      gathered[..size],
+      lowest[0],
+    )
+
     (bounds, sizes) = (fields.bounds(first), fields.sizes(first))
     count = min(fields.count - first, lanes)
     if n <= 32 and count == lanes {
       for k in 0..lanes {
+        invariant 0 <= size < gather_size + k * n
+        invariant has_gathered(fields, first + k, joined.bytes(), gathered[..size], lowest[0])
+
         start = bounds[k].to_int()
-        gather<n>(fields.text, start, edit gathered, size, edit lowest)
+        gather<n, At>(
+          fields,
+          start,
+          edit gathered,
+          size,
+          edit lowest,
+          proof_only(first + k),
+          proof_only(joined.bytes()),
+        )
         size += bounds[lanes + k].to_int() - start - 1
       }
     } else {
-      var left = lane_mask<lanes>(k => sizes[k] > 0) & ((u64(1) << count) - 1)
+      filled = filled_lanes(sizes, count)
+      var left = filled
+      spec var done = 0
       while left != 0 {
-        k = left.trailing_zeros()
-        left &= left - 1
+        invariant is_rest(left, filled, done)
+          and done <= count
+          and 0 <= size < gather_size + done * n
+        invariant has_gathered(fields, first + done, joined.bytes(), gathered[..size], lowest[0])
+
+        k = pop_bit(edit left, proof_only(filled), proof_only(done))
+        prove every row in first + done..first + k { fields.size(row) == 0 } by {
+          prove not has_bit(filled, row - first)
+        }
+
+        proof skipping_empty_fields(
+          fields,
+          first + done,
+          first + k,
+          joined.bytes(),
+          gathered[..size],
+          lowest[0],
+        )
         (start, end) = (bounds[k].to_int(), bounds[lanes + k].to_int() - 1)
         if end - start <= n {
-          gather<n>(fields.text, start, edit gathered, size, edit lowest)
+          gather<n, At>(
+            fields,
+            start,
+            edit gathered,
+            size,
+            edit lowest,
+            proof_only(first + k),
+            proof_only(joined.bytes()),
+          )
           size += end - start
         } else {
-          if size > 0 and not joined.add(gathered[..size]) { return none }
-          if not joined.add(fields.text[start..end]) { return none }
+          if not joined.add_long<At>(
+            gathered[..size],
+            fields.text[start..end],
+            proof_only(fields),
+            proof_only(first + k),
+            proof_only(lowest[0]),
+          ) {
+            return none
+          }
+
           size = 0
         }
+
+        spec done = k + 1
       }
+
+      proof nothing_is_left(filled, done)
+      prove every row in first + done..first + count { fields.size(row) == 0 } by {
+        prove not has_bit(filled, row - first)
+      }
+
+      proof skipping_empty_fields(
+        fields,
+        first + done,
+        first + count,
+        joined.bytes(),
+        gathered[..size],
+        lowest[0],
+      )
     }
 
     if size >= gather_size {
-      if not joined.add(gathered[..size]) { return none }
+      if not joined.flush<At>(
+        gathered[..size],
+        proof_only(fields),
+        proof_only(first + count),
+        proof_only(lowest[0]),
+      ) {
+        return none
+      }
+
       size = 0
     }
   }
 
-  // Two fields could each hold a part of one character. Such a part starts with the lowest of i8s.
-  if lowest[0] < i8.wrap(0xc0) or not joined.add(gathered[..size]) { return none }
+  if not joined.flush<At>(
+    gathered[..size],
+    proof_only(fields),
+    proof_only(fields.count),
+    proof_only(lowest[0]),
+  ) {
+    return none
+  }
+
+  // Two fields could each hold a part of one character.
+  proof utf8_ascii(joined.ascii)
+  proof whole_characters_are_utf8(fields, joined.bytes(), lowest[0])
+  if lowest[0] < least_start { return none }
   joined
 }
 
-inline fn gather<n>(text: [u8], start: Int, edit into: [u8], at: Int, edit lowest: [i8; 16]) {
-  front = text[start..start + n]
-  for i in 0..16 { lowest[i] = min(lowest[i], i8.wrap(front[i])) }
+// Has a bit for each of the first `count` lanes whose field isn't empty.
+inline fn filled_lanes(sizes: [Int; lanes], count: Int) -> u64 {
+  proved require 0 <= count <= lanes
+
+  claim every k in 0..64 { has_bit(result, k) == (k < count and sizes[k] > 0) }
+  claim never panics
+
+  filled = lane_mask<lanes>(k => sizes[k] > 0)
+  prove every k in 0..64 {
+    has_bit(filled & ((u64(1) << count) - 1), k) == (k < count and has_bit(filled, k))
+  }
+
+  filled & ((u64(1) << count) - 1)
+}
+
+// Copies `n` bytes from the start of a row's field, to `at`.
+inline fn gather<n, At: Offset>(
+  fields: Fields<At>,
+  start: Int,
+  edit into: [u8; buffer_size],
+  at: Int,
+  edit lowest: [i8; 16],
+  row: ProofOnly<Int>,
+  joined: ProofOnly<List<u8>>,
+) {
+  proved require fields.are_laid_out() and 0 <= row < fields.count and start == fields.start(row)
+  proved require 16 <= n <= overread and fields.size(row) <= n and 0 <= at <= buffer_size - n
+  proved require has_gathered(fields, row, joined, into[..at], lowest[0])
+
+  claim 0 <= fields.size(row)
+    and has_gathered(fields, row + 1, joined, into[..at + fields.size(row)], lowest[0])
+  claim never panics
+
+  front = fields.text[start..start + n]
+  for i in 0..16 {
+    invariant lowest[0]
+      == if i == 0 { old lowest[0] } else { min(old lowest[0], i8.wrap(front[0])) }
+
+    lowest[i] = min(lowest[i], i8.wrap(front[i]))
+  }
+
   into[at..at + n].copy_from(front)
+  prove into[..at + fields.size(row)] == (old into)[..at] + fields.field(row)
+  proof gathering_a_field(fields, row, joined, (old into)[..at], old lowest[0], lowest[0])
+}
+
+// Adds the bytes that have been gathered from the fields before `row`.
+inline fn Joined.flush<At: Offset>(
+  edit self,
+  gathered: [u8],
+  fields: ProofOnly<Fields<At>>,
+  row: ProofOnly<Int>,
+  lowest: ProofOnly<i8>,
+) -> Bool {
+  proved require fields.are_laid_out()
+    and 0 <= row <= fields.count
+    and has_gathered(fields, row, @bytes(), gathered, lowest)
+
+  claim if result { has_gathered(fields, row, @bytes(), [], lowest) } else { not are_utf8(fields) }
+  claim never panics
+
+  proof joined_size(fields, row)
+  gathered.is_empty() or @add(gathered)
+}
+
+// Adds the gathered bytes, and then a row's field that's too long to gather.
+inline fn Joined.add_long<At: Offset>(
+  edit self,
+  gathered: [u8],
+  field: [u8],
+  fields: ProofOnly<Fields<At>>,
+  row: ProofOnly<Int>,
+  lowest: ProofOnly<i8>,
+) -> Bool {
+  proved require fields.are_laid_out() and 0 <= row < fields.count and field == fields.field(row)
+  proved require has_gathered(fields, row, @bytes(), gathered, lowest)
+
+  claim if result {
+    has_gathered(fields, row + 1, @bytes(), [], lowest)
+  } else {
+    not are_utf8(fields)
+  }
+
+  claim never panics
+
+  proof joined_size(fields, row + 1)
+  proof utf8_starts_whole(field)
+  @flush(gathered, fields, row, lowest) and @add(field)
 }
 
 simd fn bounds_of<Bound: Offset, At: Offset>(fields: Fields<At>) -> List<Bound> {
   proved require fields.are_valid()
+    and fields.size_before(fields.count)
+      <= if Bound.limit() < max_span { u32.max_value() } else { 2 * max_span }
+
+  claim result.size == fields.count + 1
+  claim every row in 0..=fields.count { result[row].to_int() == fields.size_before(row) }
+  claim never panics
 
   simd512.enable()
   var bounds = List<Bound>(), before = 0
   bounds.reserve_exact(fields.count.round_up(lanes) + 1)
   bounds.push(Bound.of_size(0))
   for first in 0..fields.count by lanes {
-    var ends = fields.sizes(first), narrow = [Bound.of_size(0); lanes]
-    for k in 0..lanes {
-      ends[k] = if k < fields.count - first { ends[k] } else { 0 }
+    invariant bounds.size == first + 1 and before == fields.size_before(min(first, fields.count))
+    invariant every row in 0..=first {
+      bounds[row].to_int() == fields.size_before(min(row, fields.count))
     }
 
-    ends = with_earlier<8>(with_earlier<4>(with_earlier<2>(with_earlier<1>(ends))))
-    for k in 0..lanes { narrow[k] = Bound.of_size(before + ends[k]) }
+    ends = running_sizes(fields, first)
+    var narrow = [Bound.of_size(0); lanes]
+    for k in 0..lanes {
+      invariant every i in 0..k { narrow[i].to_int() == before + ends[i] }
+
+      proof sizes_grow(fields, min(first + k + 1, fields.count), fields.count)
+      narrow[k] = Bound.of_size(before + ends[k])
+    }
+
     bounds.extend(narrow)
     before += ends[lanes - 1]
   }
@@ -177,8 +428,42 @@ simd fn bounds_of<Bound: Offset, At: Offset>(fields: Fields<At>) -> List<Bound> 
   bounds
 }
 
+// The total size of a group's fields up to each lane's, without those that only fill the group.
+inline fn running_sizes<At: Offset>(fields: Fields<At>, first: Size) -> [Int; lanes] {
+  proved require fields.are_laid_out() and fields.has_group(first)
+
+  claim every k in 0..lanes { result[k] == size_between(fields, first, first + k + 1) }
+  claim never panics
+
+  var ones = fields.sizes(first)
+  for k in 0..lanes {
+    invariant every i in 0..lanes {
+      ones[i] == if i < k and first + i >= fields.count { 0 } else { fields.size(first + i) }
+    }
+
+    ones[k] = if k < fields.count - first { ones[k] } else { 0 }
+  }
+
+  prove are_sums(ones, fields, first, 1)
+  twos = with_earlier<1>(ones)
+  prove are_sums(twos, fields, first, 2)
+  fours = with_earlier<2>(twos)
+  prove are_sums(fours, fields, first, 4)
+  eights = with_earlier<4>(fours)
+  prove are_sums(eights, fields, first, 8)
+  with_earlier<8>(eights)
+}
+
 // Adds to each lane the one that's `distance` before it.
 inline fn with_earlier<distance>(row: [Int; lanes]) -> [Int; lanes] {
+  proved require every item in row { 0 <= item <= 1 << 56 }
+
+  claim every k in 0..lanes {
+    result[k] == row[k] + if k >= distance { row[k - distance] } else { 0 }
+  }
+
+  claim never panics
+
   var earlier = [0; lanes], sums = row
   for k in 0..lanes {
     earlier[k] = if k >= distance { row[k - distance] } else { 0 }
