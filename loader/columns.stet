@@ -121,7 +121,7 @@ pub simd fn widen_column(column: Column, kind: Kind) -> Column {
     :bool => :bool(List.filled(column.size, false))
     :int8 | :int16 | :int32 | :int64 => pack(numbers, kind)
     :float => :float(numbers.map(number => F64(number)))
-    :text => :text(spell_integers(numbers, row => column.is_missing(row)))
+    :text => :text(spell_integers(numbers, column.missing))
   }
 
   Column { values, size: column.size, missing: column.missing }

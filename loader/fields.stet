@@ -6,7 +6,7 @@ import cpu/simd512
 import ./marks { overread }
 import ./offsets { Offset, max_span }
 import ./rows { Rows }
-import ./vectors { adding_lanes, lane_mask }
+import ./vectors { adding_lanes, has_lane, lane_mask }
 
 // The rows are taken in groups of this many. The last row is repeated to fill the last group.
 pub const lanes = 16
@@ -359,6 +359,12 @@ pub spec fn Fields.are_marked_by(self, missing: [u64]) -> Bool {
 
 pub spec fn is_marked(marks: [u64], row: Int) -> Bool {
   0 <= row < 64 * marks.size and has_bit(marks[row / 64], row % 64)
+}
+
+pub inline fn has_mark(marks: [u64], row: Size) -> Bool {
+  claim result == is_marked(marks, row)
+
+  row / 64 < marks.size and has_lane(marks[row / 64], row % 64)
 }
 
 // Has a bit for each row, which is set if its field is empty. If none is, the list is empty.

@@ -2,12 +2,6 @@
 
 part of quick_literals
 
-pub spec fn byte_of(word: u64, i: Int) -> u8 {
-  require 0 <= i < 8
-
-  u8.wrap(word >> (8 * i))
-}
-
 spec fn word_of<At: Offset>(fields: Fields<At>, row: Int, j: Int) -> u64 {
   at = fields.start(row) + 8 * j
   if 0 <= at <= fields.text.size - 8 and fields.text.size <= 1 << 48 {
@@ -15,12 +9,6 @@ spec fn word_of<At: Offset>(fields: Fields<At>, row: Int, j: Int) -> u64 {
   } else {
     0
   }
-}
-
-pub proof fn loading_keeps_bytes(bytes: [u8], at: Int, i: Int) {
-  require 0 <= at, at + 8 <= bytes.size <= 1 << 48, 0 <= i < 8
-
-  claim byte_of(bytes.load_le64(at), i) == bytes[at + i] by { cases i }
 }
 
 proof fn words_hold_the_field<n, At: Offset>(
@@ -86,23 +74,6 @@ proof fn lowering_finds_bools(fields: Lanes<1>, k: Int) {
   claim spells_its_bool(fields, k, lowered(fields.words[0][k], fields.sizes[k]))
 
   lowering_keeps_size(fields.words[0][k], fields.sizes[k])
-}
-
-spec fn are_digits(word: u64) -> Bool {
-  every i in 0..8 { byte_of(word, i) <= 9 }
-}
-
-// The number that the first `count` bytes spell, as digits.
-spec fn value_in(word: u64, count: Int) -> Int {
-  require count <= 8
-
-  if count <= 0 { 0 } else { 10 * value_in(word, count - 1) + byte_of(word, count - 1) }
-}
-
-spec fn value_of(word: u64) -> Int {
-  opaque
-
-  value_in(word, 8)
 }
 
 spec fn quarter_of(word: u64, i: Int) -> u16 {

@@ -1,69 +1,163 @@
 // Turns integers back into the text that they were read from.
 
+part spelling_laws
+
 import cpu/simd512
-import ./texts { Texts, ascii_texts }
+import ./fields { has_mark, is_marked }
+import ./offsets { max_span }
+import ./texts { Texts, ascii_texts, part_of }
+import ./words { are_digits, byte_of, loading_keeps_bytes, value_in, value_of }
 
 const lanes = 16
 const zeros: u64 = 0x3030_3030_3030_3030
 const word_limit = 100_000_000
 
-// One that `is_missing` is empty. Such a number is always 0.
-pub simd fn spell_integers(numbers: [Int], is_missing: fn(Size) -> Bool) -> Texts {
+pub spec fn spelling_of(number: Int, is_missing: Bool) -> List<u8> {
+  if number == 0 and is_missing { [] } else { signed_decimal(number) }
+}
+
+// One that has a bit in `missing` is empty. Such a number is always 0.
+pub simd fn spell_integers(numbers: [Int], missing: [u64]) -> Texts {
+  require numbers.size <= 2 * max_span
+
+  claim every row, number in numbers {
+    result.bytes_at(row) == spelling_of(number, is_marked(missing, row))
+  }
+
+  claim never panics
+
   simd512.enable()
   digits = eight_digits_of(numbers)
   var joined = List<u8>(), ends = List.filled(numbers.size + 1, 0)
   joined.reserve(8 * numbers.size)
   for row in 0..numbers.size {
-    word = digits.load_le64(8 * row)
-    if word != 0 {
-      leading = word.trailing_zeros() / 8
-      end = joined.size + 8 - leading
-      joined.put_le64((word | zeros) >> (8 * leading))
-      joined.truncate(end)
-    } else if not is_missing(row) {
-      joined.extend_number(numbers[row], 10)
+    invariant ends.size == numbers.size + 1 and ends[row] == joined.size and joined.size <= 20 * row
+    invariant (every byte in joined { byte < 128 })
+      and every end in ends { 0 <= end <= joined.size }
+    invariant every i in 0..row {
+      part_of(joined, ends[i], ends[i + 1]) == spelling_of(numbers[i], is_marked(missing, i))
     }
 
+    proof loading_gives_digits(digits, row, numbers[row])
+    add_spelling(edit joined, numbers[row], digits.load_le64(8 * row), missing, row)
     ends[row + 1] = joined.size
   }
 
   ascii_texts(joined.ascii() else panic("digits are ASCII"), ends)
 }
 
+// `word` has the number's eight digits.
+inline fn add_spelling(edit joined: List<u8>, number: Int, word: u64, missing: [u64], row: Size) {
+  spec spelling = spelling_of(number, is_marked(missing, row))
+  proved require joined.size <= 40 * max_span
+    and are_digits(word)
+    and value_of(word) == if_short(number)
+
+  claim joined == old joined + spelling
+    and spelling.size <= 20
+    and every byte in spelling { byte < 128 }
+  claim never panics
+
+  proof printing_is_ascii(number)
+  proof digits_spell_their_value(word)
+  if word != 0 {
+    leading = word.trailing_zeros() / 8
+    end = joined.size + 8 - leading
+    joined.put_le64(spelled(word))
+    joined.truncate(end)
+    prove joined == old joined + bytes_in(spelled(word))[..8 - leading]
+  } else if number != 0 or not has_mark(missing, row) {
+    joined.extend_number(number, 10)
+  }
+}
+
+// Turns digits into their characters, and drops the leading zeros.
+inline fn spelled(word: u64) -> u64 { (word | zeros) >> (8 * (word.trailing_zeros() / 8)) }
+
 // Has a byte from 0 to 9 for each of a number's eight digits, or zeros if it's negative or longer.
-// Each number is split into fours, then pairs, then digits.
 inline fn eight_digits_of(numbers: [Int]) -> List<u8> {
+  proved require numbers.size <= 2 * max_span
+
+  claim result.size == 8 * numbers.size.round_up(lanes)
+  claim every i in 0..8 * numbers.size { result[i] == digit_in(if_short(numbers[i / 8]), i % 8) }
+  claim never panics
+
   var all = List<u8>()
   all.reserve_exact(8 * numbers.size.round_up(lanes))
-  for group in numbers.chunks(lanes) {
-    var padded = [0; lanes], eights = [u32(0); lanes]
-    if group.size == lanes {
-      padded[..].copy_from(group)
+  for first in 0..numbers.size by lanes {
+    invariant all.size == 8 * first
+    invariant every i in 0..8 * min(first, numbers.size) {
+      all[i] == digit_in(if_short(numbers[i / 8]), i % 8)
+    }
+
+    var padded = [0; lanes]
+    if first + lanes <= numbers.size {
+      padded[..].copy_from(numbers[first..first + lanes])
     } else {
-      padded[..group.size].copy_from(group)
+      padded[..numbers.size - first].copy_from(numbers[first..])
     }
 
-    for k in 0..lanes {
-      eights[k] = if 0 <= padded[k] < word_limit { u32(padded[k]) } else { 0 }
-    }
-
-    var split = [u32(0); lanes], fours = [u16(0); 2 * lanes]
-    for k in 0..lanes {
-      split[k] = (eights[k] / 10_000) | ((eights[k] % 10_000) << 16)
-    }
-
-    for i in 0..2 * lanes { fours[i] = u16((split[i / 2] >> (16 * (i % 2))) & 0xffff) }
-    var high = [u16(0); 2 * lanes], low = [u16(0); 2 * lanes], pairs = [u16(0); 4 * lanes]
-    for i in 0..2 * lanes { (high[i], low[i]) = (fours[i] / 100, fours[i] % 100) }
-    for i in 0..4 * lanes {
-      pairs[i] = if i % 2 == 0 { high[i / 2] } else { low[i / 2] }
-    }
-
-    var digits = [u8(0); 8 * lanes]
-    for i in 0..4 * lanes { pairs[i] = (pairs[i] / 10) | ((pairs[i] % 10) << 8) }
-    for i in 0..8 * lanes { digits[i] = u8((pairs[i / 2] >> (8 * (i % 2))) & 0xff) }
-    all.extend(digits)
+    prove every k in 0..min(lanes, numbers.size - first) { padded[k] == numbers[first + k] }
+    all.extend(digits_of(padded))
   }
 
   all
+}
+
+// Each number is split into fours, then pairs, then digits.
+inline fn digits_of(numbers: [Int; lanes]) -> [u8; 8 * lanes] {
+  claim every i in 0..8 * lanes { result[i] == digit_in(if_short(numbers[i / 8]), i % 8) }
+  claim never panics
+
+  var eights = [u32(0); lanes]
+  for k in 0..lanes {
+    invariant every j in 0..k { eights[j] == if_short(numbers[j]) }
+
+    eights[k] = if 0 <= numbers[k] < word_limit { u32(numbers[k]) } else { 0 }
+  }
+
+  var split = [u32(0); lanes], fours = [u16(0); 2 * lanes]
+  for k in 0..lanes {
+    invariant every j in 0..k {
+      split[j] == eights[j] / 10_000 + eights[j] % 10_000 * 0x1_0000
+    }
+
+    split[k] = (eights[k] / 10_000) | ((eights[k] % 10_000) << 16)
+  }
+
+  for i in 0..2 * lanes {
+    invariant every j in 0..i { fours[j] == four_in(if_short(numbers[j / 2]), j % 2) }
+
+    fours[i] = u16((split[i / 2] >> (16 * (i % 2))) & 0xffff)
+  }
+
+  var high = [u16(0); 2 * lanes], low = [u16(0); 2 * lanes], pairs = [u16(0); 4 * lanes]
+  for i in 0..2 * lanes {
+    invariant every j in 0..i { high[j] == fours[j] / 100 and low[j] == fours[j] % 100 }
+
+    (high[i], low[i]) = (fours[i] / 100, fours[i] % 100)
+  }
+
+  for i in 0..4 * lanes {
+    invariant every j in 0..i {
+      pairs[j] == pair_in(if_short(numbers[j / 4]), j % 4) and pairs[j] < 100
+    }
+
+    pairs[i] = if i % 2 == 0 { high[i / 2] } else { low[i / 2] }
+  }
+
+  var both = [u16(0); 4 * lanes], digits = [u8(0); 8 * lanes]
+  for i in 0..4 * lanes {
+    invariant every j in 0..i { both[j] == pairs[j] / 10 + pairs[j] % 10 * 0x100 }
+
+    both[i] = (pairs[i] / 10) | ((pairs[i] % 10) << 8)
+  }
+
+  for i in 0..8 * lanes {
+    invariant every j in 0..i { digits[j] == digit_in(if_short(numbers[j / 8]), j % 8) }
+
+    digits[i] = u8((both[i / 2] >> (8 * (i % 2))) & 0xff)
+  }
+
+  digits
 }

@@ -1,5 +1,5 @@
 fn expect_spelled(numbers: [Int]) {
-  texts = spell_integers(numbers, _ => false)
+  texts = spell_integers(numbers, [])
   for row, number in numbers { expect texts.at(row) == "{number}" }
 }
 
