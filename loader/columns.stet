@@ -1,12 +1,16 @@
 // One column of a span's good rows, stored as its type.
 
+part column_laws
+
 import cpu/simd512
-import ./fields { Fields }
-import ./kinds { Fits, Kind }
+import ./fields { Fields, is_marked }
+import ./kinds { Fits, Kind, max_exact_int }
+import ./literals { bool_of, exact_unless_lossy, float_of, int_of }
 import ./offsets { Offset }
-import ./readers { Integers, read_bools, read_floats, read_ints }
+import ./quick_literals { quick_floats_are_right }
+import ./readers { Integers, is_bool, is_float, is_int, read_bools, read_floats, read_ints }
 import ./spelling { spell_integers }
-import ./texts { Texts, read_texts }
+import ./texts { Texts, are_utf8, read_texts }
 
 // One field. An empty field is `missing`, whether or not it's quoted.
 pub type Value = missing | bool(Bool) | int(Int) | float(F64) | text(Str)
@@ -37,13 +41,76 @@ pub type Values =
 // `missing` has a bit for each row, or is empty if no value is missing.
 pub type Column { pub readonly values: Values, pub readonly size: Size, missing: List<u64> }
 
+// Whether a field fits a kind, as README.md has it. An empty one fits them all.
+pub spec fn field_fits(field: [u8], kind: Kind) -> Bool {
+  field.is_empty() or match kind {
+    :empty => false
+    :bool => bool_of(field) is not none
+    :int8 | :int16 | :int32 | :int64 => int_of(field) is some(number) and is_in_range(number, kind)
+    :float => float_of(field) is not none
+    :text => true
+  }
+}
+
+spec fn is_in_range(number: Int, kind: Kind) -> Bool {
+  match kind {
+    :int8 => -128 <= number <= 127
+    :int16 => -32_768 <= number <= 32_767
+    :int32 => -2_147_483_648 <= number <= 2_147_483_647
+    :int64 | :text => true
+    :float => -max_exact_int <= number <= max_exact_int
+    :empty | :bool => false
+  }
+}
+
+pub spec fn all_fit<At: Offset>(fields: Fields<At>, kind: Kind) -> Bool {
+  every row in 0..fields.count { field_fits(fields.field(row), kind) }
+}
+
+// Whether this is what the field spells, in a column of that kind. Just one value is.
+pub spec fn Value.is_of(self, field: [u8], kind: Kind) -> Bool {
+  match self {
+    :missing => field.is_empty()
+    :bool(flag) => kind is :bool and not field.is_empty() and is_bool(field, flag)
+    :int(number) => is_integer(kind) and not field.is_empty() and is_int(field, number)
+    :float(number) => kind is :float and not field.is_empty() and is_float(field, number)
+    :text(text) => kind is :text and not field.is_empty() and text.bytes == field
+  }
+}
+
+spec fn is_integer(kind: Kind) -> Bool { kind is :int8 | :int16 | :int32 | :int64 }
+
+// Whether a row's item is what this field spells.
+pub spec fn Values.has_field(self, row: Int, field: [u8]) -> Bool {
+  0 <= row and match self {
+    :empty => field.is_empty()
+    :bool(items) => row < items.size and is_bool(field, items[row])
+    :int8(items) => row < items.size and is_int(field, items[row])
+    :int16(items) => row < items.size and is_int(field, items[row])
+    :int32(items) => row < items.size and is_int(field, items[row])
+    :int64(items) => row < items.size and is_int(field, items[row])
+    :float(items) => row < items.size and is_float(field, items[row])
+    :text(texts) => texts.bytes_at(row) == field
+  }
+}
+
+pub spec fn Column.has_field(self, row: Int, field: [u8]) -> Bool {
+  row < @size and @values.has_field(row, field) and is_marked(@missing, row) == field.is_empty()
+}
+
+pub spec fn Column.has_fields<At: Offset>(self, fields: Fields<At>) -> Bool {
+  @size == fields.count and every row in 0..@size { @has_field(row, fields.field(row)) }
+}
+
 // Moves the column out, and leaves one with no rows.
 pub fn take_column(edit column: Column) -> Column {
   replace(edit column, Column { values: :empty, size: 0, missing: [] })
 }
 
-pub fn Column.kind(self) -> Kind {
-  match @values {
+pub fn Column.kind(self) -> Kind { @values.kind() }
+
+fn Values.kind(self) -> Kind {
+  match self {
     :empty => :empty
     :bool(_) => :bool
     :int8(_) => :int8
@@ -58,11 +125,17 @@ pub fn Column.kind(self) -> Kind {
 pub fn Column.is_missing(self, row: Size) -> Bool {
   require row < @size
 
+  claim result == is_marked(@missing, row)
+
   not @missing.is_empty() and (@missing[row / 64] >> (row % 64)) & 1 != 0
 }
 
 pub fn Column.at(self, row: Size) -> Value {
   require row < @size
+
+  claim every field: List<u8> {
+    if @has_field(row, field) { result.is_of(field, @kind()) }
+  }
 
   if @is_missing(row) { return :missing }
   match @values {
@@ -85,6 +158,21 @@ pub data Inferred { column: Column, fits: Fits, can_widen: Bool }
 pub fn infer_column<At: Offset>(fields: Fields<At>) -> Inferred? {
   proved require fields.are_valid()
 
+  claim if result is none { not are_utf8(fields) }
+  claim if result is some(found) and (found.can_widen or quick_floats_are_right()) {
+    found.column.has_fields(fields)
+      and found.column.kind() == found.fits.narrowest()
+      and every kind: Kind { found.fits.has(kind) == all_fit(fields, kind) }
+  }
+
+  claim if result is some(found) and found.can_widen {
+    (found.column.kind() is :empty or is_integer(found.column.kind()))
+      and every row in 0..fields.count { fields.field(row) != "-0" }
+  }
+
+  claim never panics
+
+  proof fields_have_their_sizes(fields)
   (values, fits, can_widen) = try infer_values(fields)
   column = Column { values, size: fields.count, missing: fields.missing() }
   Inferred { column, fits, can_widen }
@@ -93,21 +181,76 @@ pub fn infer_column<At: Offset>(fields: Fields<At>) -> Inferred? {
 fn infer_values<At: Offset>(fields: Fields<At>) -> (Values, Fits, Bool)? {
   proved require fields.are_valid()
 
+  claim if result is none { not are_utf8(fields) }
+  claim if result is some((values, fits, can_widen)) and (can_widen or quick_floats_are_right()) {
+    values.are_of(fields) and values.kind() == fits.narrowest() and are_fits_of(fits, fields)
+  }
+
+  claim if result is some((values, _, can_widen)) and can_widen {
+    (values.kind() is :empty or is_integer(values.kind()))
+      and every row in 0..fields.count { fields.field(row) != "-0" }
+  }
+
+  claim never panics
+
+  proof fields_have_their_sizes(fields)
   if fields.longest == 0 { return (:empty, Fits.no_values(), true) }
+  prove not all_fit(fields, :empty)
   if take read_ints(fields) is some(Integers { items, has_minus_zero }) {
     fits = fits_of(items)
+    proof integers_fit_by_range(fields, items, fits)
     return (pack(items, fits.narrowest()), fits, not has_minus_zero)
   }
 
-  if read_floats(fields) is some(floats) { return (:float(floats), Fits.text_and(:float), false) }
-  if read_bools(fields) is some(bools) { return (:bool(bools), Fits.text_and(:bool), false) }
+  prove every kind: Kind {
+    if is_integer(kind) { not all_fit(fields, kind) }
+  }
+
+  if read_floats(fields) is some(floats) {
+    prove if quick_floats_are_right() {
+      all_fit(fields, :float) and not all_fit(fields, :bool)
+    } by {
+      floats_are_not_bools(fields)
+    }
+
+    return (:float(floats), Fits.text_and(:float), false)
+  }
+
+  prove if quick_floats_are_right() { not all_fit(fields, :float) }
+  if read_bools(fields) is some(bools) {
+    prove all_fit(fields, :bool)
+    return (:bool(bools), Fits.text_and(:bool), false)
+  }
+
+  prove not all_fit(fields, :bool)
   (:text(try read_texts(fields)), Fits.text_and(:text), false)
 }
 
 // What `read_column` would give, for a column that `can_widen` and a kind that fits it.
 pub simd fn widen_column(column: Column, kind: Kind) -> Column {
+  claim result.kind() == kind and result.size == column.size
+  claim every row in 0..column.size {
+    every field: List<u8> {
+      if column.has_field(row, field) and field != "-0" and field_fits(field, kind) {
+        result.has_field(row, field)
+      }
+    }
+  }
+
   simd512.enable()
-  numbers: List<Int> = match column.values {
+  numbers = numbers_in(column)
+  values = widened(numbers, kind, column.missing)
+  Column { values, size: column.size, missing: column.missing }
+}
+
+inline fn numbers_in(column: Column) -> List<Int> {
+  claim every row in 0..column.size {
+    every field: List<u8> {
+      if column.has_field(row, field) { row < result.size and is_int(field, result[row]) }
+    }
+  }
+
+  match column.values {
     :empty => List.filled(column.size, 0)
     :int8(items) => items.map(item => Int(item))
     :int16(items) => items.map(item => Int(item))
@@ -115,32 +258,59 @@ pub simd fn widen_column(column: Column, kind: Kind) -> Column {
     :int64(items) => copy items
     :bool(_) | :float(_) | :text(_) => panic("only an empty column or integers can be widened")
   }
+}
 
-  values: Values = match kind {
-    :empty => :empty
-    :bool => :bool(List.filled(column.size, false))
-    :int8 | :int16 | :int32 | :int64 => pack(numbers, kind)
-    :float => :float(numbers.map(number => F64(number)))
-    :text => :text(spell_integers(numbers, column.missing))
+inline fn widened(take numbers: List<Int>, kind: Kind, missing: [u64]) -> Values {
+  claim result.kind() == kind
+  claim every row, number in numbers {
+    every field: List<u8> {
+      if is_int(field, number)
+          and field != "-0"
+          and field_fits(field, kind)
+          and is_marked(missing, row) == field.is_empty() {
+        result.has_field(row, field)
+      }
+    }
   }
 
-  Column { values, size: column.size, missing: column.missing }
+  prove every field: List<u8> { is_plain_integer(field) } by { integers_are_plain(field) }
+  match kind {
+    :empty => :empty
+    :bool => :bool(List.filled(numbers.size, false))
+    :int8 | :int16 | :int32 | :int64 => pack(numbers, kind)
+    :float => :float(numbers.map(number => F64(number)))
+    :text => :text(spell_integers(numbers, missing))
+  }
 }
 
 // Reads a column as `kind`, or returns none if that doesn't fit.
 pub fn read_column<At: Offset>(fields: Fields<At>, kind: Kind) -> Column? {
   proved require fields.are_valid()
 
+  claim if kind is not :float or quick_floats_are_right() {
+    (result is not none) == (all_fit(fields, kind) and (kind is not :text or are_utf8(fields)))
+      and if result is some(column) { column.kind() == kind and column.has_fields(fields) }
+  }
+
+  claim never panics
+
+  proof fields_have_their_sizes(fields)
   values: Values = match kind {
     :empty => if fields.longest == 0 { :empty } else { return none }
     :bool => :bool(try read_bools(fields))
     :int8 | :int16 | :int32 | :int64 => {
       numbers = (try read_ints(fields)).items
-      if not fits_of(numbers).has(kind) { return none }
+      fits = fits_of(numbers)
+      proof integers_fit_their_kind(fields, numbers, fits, kind)
+      if not fits.has(kind) { return none }
       pack(numbers, kind)
     }
     :float => :float(try read_floats(fields))
     :text => :text(try read_texts(fields))
+  }
+
+  prove if kind is not :float or quick_floats_are_right() {
+    values.are_of(fields) and all_fit(fields, kind)
   }
 
   Column { values, size: fields.count, missing: fields.missing() }
@@ -148,13 +318,26 @@ pub fn read_column<At: Offset>(fields: Fields<At>, kind: Kind) -> Column? {
 
 // The range starts at 0, which stands for missing values and fits every kind of number.
 simd fn fits_of(numbers: [Int]) -> Fits {
+  claim are_fits_for(result, numbers)
+  claim never panics
+
   simd512.enable()
   var low = 0, high = 0
-  for number in numbers { (low, high) = (min(low, number), max(high, number)) }
+  for at, number in numbers {
+    invariant low <= 0 <= high and every i in 0..at { low <= numbers[i] <= high }
+    invariant (low == 0 or numbers.has(low)) and (high == 0 or numbers.has(high))
+
+    (low, high) = (min(low, number), max(high, number))
+  }
+
   Fits.integers(low, high)
 }
 
+// It panics unless the kind fits.
 simd fn pack(take numbers: List<Int>, kind: Kind) -> Values {
+  claim result.kind() == kind
+  claim every row, number in numbers { result.has_number(row, number) }
+
   simd512.enable()
   match kind {
     :int8 => :int8(numbers.map(number => i8(number)))
