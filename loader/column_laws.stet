@@ -94,3 +94,23 @@ proof fn floats_are_not_bools<At: Offset>(fields: Fields<At>) {
 
   claim not (all_fit(fields, :float) and all_fit(fields, :bool))
 }
+
+proof fn other_kinds_are_ascii(field: [u8], kind: Kind) {
+  require kind is not :text, field_fits(field, kind)
+
+  claim is_utf8(field)
+
+  exact_unless_lossy(field)
+  prove every i in 0..field.size { field[i] < 128 }
+  utf8_ascii(field)
+}
+
+proof fn only_text_can_be_invalid<At: Offset>(fields: Fields<At>, kind: Kind) {
+  require kind is not :text, all_fit(fields, kind)
+
+  claim are_utf8(fields)
+
+  prove every row in 0..fields.count { is_utf8(fields.field(row)) } by {
+    other_kinds_are_ascii(fields.field(row), kind)
+  }
+}

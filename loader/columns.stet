@@ -159,6 +159,7 @@ pub fn infer_column<At: Offset>(fields: Fields<At>) -> Inferred? {
   proved require fields.are_valid()
 
   claim if result is none { not are_utf8(fields) }
+  claim if result is not none and quick_floats_are_right() { are_utf8(fields) }
   claim if result is some(found) and (found.can_widen or quick_floats_are_right()) {
     found.column.has_fields(fields)
       and found.column.kind() == found.fits.narrowest()
@@ -182,6 +183,7 @@ fn infer_values<At: Offset>(fields: Fields<At>) -> (Values, Fits, Bool)? {
   proved require fields.are_valid()
 
   claim if result is none { not are_utf8(fields) }
+  claim if result is not none and quick_floats_are_right() { are_utf8(fields) }
   claim if result is some((values, fits, can_widen)) and (can_widen or quick_floats_are_right()) {
     values.are_of(fields) and values.kind() == fits.narrowest() and are_fits_of(fits, fields)
   }
@@ -194,11 +196,18 @@ fn infer_values<At: Offset>(fields: Fields<At>) -> (Values, Fits, Bool)? {
   claim never panics
 
   proof fields_have_their_sizes(fields)
+  prove every kind: Kind {
+    if kind is not :text and all_fit(fields, kind) { are_utf8(fields) }
+  } by {
+    only_text_can_be_invalid(fields, kind)
+  }
+
+  prove (fields.longest == 0) == all_fit(fields, :empty)
   if fields.longest == 0 { return (:empty, Fits.no_values(), true) }
-  prove not all_fit(fields, :empty)
   if take read_ints(fields) is some(Integers { items, has_minus_zero }) {
     fits = fits_of(items)
     proof integers_fit_by_range(fields, items, fits)
+    prove all_fit(fields, :int64)
     return (pack(items, fits.narrowest()), fits, not has_minus_zero)
   }
 

@@ -1,13 +1,20 @@
 // The work on one stretch of the file. Jobs share nothing, so any thread can run any of them.
 
-import ./columns { Column, infer_column, read_column, widen_column }
-import ./fields { Grid }
+part job_laws
+
+import ./columns { Column, all_fit, field_fits, infer_column, read_column, widen_column }
+import ./fields { Fields, Grid }
 import ./header { FirstRow, find_first_row }
 import ./kinds { Fits, Kind }
 import ./offsets { Offset, max_span }
-import ./quoting { Boundary, Separator }
-import ./rows { BadRow, Rows, Shape }
+import ./quick_literals { quick_floats_are_right }
+import ./quoting { Boundary, Input, Separator }
+import ./rows {
+  BadRow, Rows, Rules, Shape, bad_row_after, cell_is_in_text, cells_are_utf8_if_rows_are,
+  checking_changes_nothing,
+}
 import ./summaries { Summary, summarize }
+import ./texts { are_utf8 }
 
 pub const byte_order_mark = "\u{feff}"
 
@@ -30,6 +37,42 @@ pub data Parsed {
   bad_rows: List<BadRow>,
 }
 
+// Whether it has the span's records and bad rows, and the kinds that fit each column.
+pub spec fn Parsed.is_of(self, rules: Rules) -> Bool {
+  @size == rules.records().size
+    and rules.are_bad(@bad_rows, rules.row_count())
+    and @columns.size == (if @size == 0 { 0 } else { rules.width })
+    and are_columns(@columns, @fits, @can_widen, rules)
+}
+
+spec fn are_columns(columns: [Column], fits: [Fits], can_widen: [Bool], rules: Rules) -> Bool {
+  fits.size == columns.size and can_widen.size == columns.size and every k in 0..columns.size {
+    has_cells(columns[k], rules, k)
+      and columns[k].kind() == fits[k].narrowest()
+      and (every kind: Kind { fits[k].has(kind) == cells_fit(rules, k, kind) })
+      and (not can_widen[k] or every row in rules.records() { rules.cell(row, k) != "-0" })
+  }
+}
+
+// Whether it has field `k` of each record.
+pub spec fn has_cells(column: Column, rules: Rules, k: Int) -> Bool {
+  column.size == rules.records().size
+    and every i, row in rules.records() { column.has_field(i, rules.cell(row, k)) }
+}
+
+pub spec fn cells_fit(rules: Rules, k: Int, kind: Kind) -> Bool {
+  every row in rules.records() { field_fits(rules.cell(row, k), kind) }
+}
+
+pub spec fn rules_for(bytes: [u8], origin: Boundary, shape: Shape) -> Rules {
+  Rules {
+    span: Input { bytes, separator: shape.separator },
+    origin,
+    width: shape.width,
+    checks_utf8: true,
+  }
+}
+
 // There's a case for each Task, but `reread` and `widen` share one. A column that's `retyped` is
 // none if its kind didn't fit.
 pub type Finding =
@@ -50,6 +93,14 @@ pub fn new_job(start: Size, end: Size, take task: Task) -> Job {
 
 pub fn Job.run(self, bytes: [u8]) -> Outcome {
   require bytes.size == @size, @size <= max_span
+
+  claim if @task is :summarize(separator) {
+    result.finding is :summary(summary) and summary.is_of(bytes, separator)
+  }
+
+  claim if @task is :parse(origin, shape) and quick_floats_are_right() {
+    result.finding is :parsed(parsed) and parsed.is_of(rules_for(bytes, origin, shape))
+  }
 
   is_short = bytes.size <= u32.limit()
   finding: Finding = match @task {
@@ -83,24 +134,54 @@ pub fn findings_of(jobs: [Job], take outcomes: List<Outcome>) -> List<Finding> {
 // Only a text column can hold invalid UTF-8, and each is checked as it's stored. So the rows
 // needn't be checked too, unless that finds some.
 fn parse<At: Offset>(bytes: [u8], origin: Boundary, shape: Shape) -> Parsed {
+  spec rules = rules_for(bytes, origin, shape)
+  spec trusting = Rules { ..rules, checks_utf8: false }
   proved require bytes.size <= At.limit()
 
-  parse_rows(Rows<At>.of(bytes, origin, shape, checks_utf8: false), shape)
-    else parse_rows(Rows<At>.of(bytes, origin, shape), shape)
+  claim if quick_floats_are_right() { result.is_of(rules) }
+  claim never panics except [bad_row_after]
+
+  if parse_rows(Rows<At>.of(bytes, origin, shape, checks_utf8: false), shape, proof_only(trusting))
+      is some(parsed) {
+    proof if quick_floats_are_right() { trusting_was_right(parsed, trusting) }
+    return parsed
+  }
+
+  parse_rows(Rows<At>.of(bytes, origin, shape), shape, proof_only(rules))
     else panic("a good row is valid UTF-8")
 }
 
-fn parse_rows<At: Offset>(take rows: Rows<At>, shape: Shape) -> Parsed? {
-  proved require rows.have_room(shape.width)
+// Returns none if a field isn't valid UTF-8.
+fn parse_rows<At: Offset>(take rows: Rows<At>, shape: Shape, rules: ProofOnly<Rules>) -> Parsed? {
+  proved require rules.width == shape.width
+    and rows.are_of(rules)
+    and rules.are_bad(rows.bad, rules.row_count())
+
+  claim if result is none { not rules.checks_utf8 }
+  claim if result is some(parsed) and quick_floats_are_right() {
+    parsed.is_of(rules) and rules.has_utf8_records()
+  }
+
+  claim never panics
 
   var columns = List<Column>(), fits = List<Fits>(), can_widen = List<Bool>()
+  proof cells_are_utf8_if_rows_are(rows, rules)
 
   // Otherwise a wide header followed by many short bad rows would take memory for every pair.
   if rows.count() > 0 {
     grid = Grid.of(rows, shape.width)
     columns.reserve_exact(shape.width)
     for k in 0..shape.width {
-      inferred = try infer_column(grid.column(k))
+      invariant columns.size == k and fits.size == k and can_widen.size == k
+      invariant if quick_floats_are_right() { are_columns(columns, fits, can_widen, rules) }
+      invariant if quick_floats_are_right() {
+        every i in 0..k { rules.has_utf8_column(i) }
+      }
+
+      fields = column_of(grid, k, rules)
+      proof fields_are_cells(fields, rules, k)
+      inferred = try infer_column(fields)
+      prove if quick_floats_are_right() { has_cells(inferred.column, rules, k) }
       fits.push(inferred.fits)
       can_widen.push(inferred.can_widen)
       columns.push(take inferred.column)
@@ -111,9 +192,52 @@ fn parse_rows<At: Offset>(take rows: Rows<At>, shape: Shape) -> Parsed? {
 }
 
 fn reread<At: Offset>(bytes: [u8], shape: Shape, retypes: [Retype]) -> List<Column?> {
+  spec rules = rules_for(bytes, Boundary {}, shape)
+  require retypes.all(retype => retype.column < shape.width)
   proved require bytes.size <= At.limit()
+
+  claim result.size == retypes.size
+  claim if quick_floats_are_right() {
+    every k, retype in retypes { is_retyped(result[k], retype, rules) }
+  }
+
+  claim never panics except [bad_row_after]
 
   rows = Rows<At>.of(bytes, Boundary {}, shape)
   grid = Grid.of(rows, shape.width)
-  retypes.map(retype => read_column(grid.column(retype.column), retype.kind))
+  var columns = List<Column?>()
+  proof cells_are_utf8_if_rows_are(rows, rules)
+  for k, retype in retypes {
+    invariant columns.size == k
+    invariant if quick_floats_are_right() {
+      every i in 0..k { is_retyped(columns[i], retypes[i], rules) }
+    }
+
+    fields = column_of(grid, retype.column, proof_only(rules))
+    proof fields_are_cells(fields, rules, retype.column)
+    columns.push(read_column(fields, retype.kind))
+  }
+
+  columns
+}
+
+spec fn is_retyped(found: Column?, retype: Retype, rules: Rules) -> Bool {
+  (found is not none) == cells_fit(rules, retype.column, retype.kind)
+    and if found is some(column) {
+      column.kind() == retype.kind and has_cells(column, rules, retype.column)
+    }
+}
+
+inline fn column_of<At: Offset>(grid: Grid<At>, k: Size, rules: ProofOnly<Rules>) -> Fields<At> {
+  proved require grid.rows.are_of(rules) and k < grid.width and grid.width == rules.width
+
+  claim result.are_valid() and are_cells(result, rules, k)
+  claim never panics
+
+  fields = grid.column(k)
+  prove every i in 0..fields.count { fields.field(i) == rules.cell(rules.records()[i], k) } by {
+    cell_is_in_text(grid.rows, rules, i, k)
+  }
+
+  fields
 }

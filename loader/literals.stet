@@ -52,7 +52,10 @@ pub fn parse_float(field: [u8]) -> F64? {
       and (result is none or field == "-0" or identical(result, some(F64(number))))
   }
 
-  claim if bool_of(field) is not none { result is none }
+  claim if result is not none {
+    bool_of(field) is none and every byte in field { byte < 128 }
+  }
+
   claim never panics
   claim terminates
 
@@ -65,6 +68,7 @@ pub fn parse_float(field: [u8]) -> F64? {
     return if field is ['-', '0'] { -0.0 } else { F64(whole) }
   }
 
+  if not field.is_ascii() { return none }
   number = try field.to_float()
   if number == 0.0 and digits.get(digits.skip(0, zeros_and_point)) is some('1'..='9') {
     return none

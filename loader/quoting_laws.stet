@@ -89,6 +89,11 @@ pub spec fn Input.field_start(self, k: Int) -> Int {
   if k <= 0 { 0 } else { @count(:kept, @nth(:field_end, k - 1)) + 1 }
 }
 
+// The bytes of field `k`, without its quoting.
+pub spec fn Input.field(self, k: Int) -> List<u8> {
+  range_list(@field_start(k), @field_start(k + 1) - 1).map(i => @text(i))
+}
+
 pub spec fn Input.starts_row(self, at: Int) -> Bool {
   at == 0 or (at > 0 and @has(:row_end, at - 1))
 }

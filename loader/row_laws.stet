@@ -264,3 +264,24 @@ proof fn rows_have_room<At: Offset>(rows: Rows<At>, rules: Rules) {
     fields_are_in_order(span, i, j)
   }
 }
+
+pub spec fn Rows.are_of(self, rules: Rules) -> Bool {
+  rules.span.start is :may_open
+    and rules.are_good(@good, rules.row_count())
+    and are_fields(@text, @starts, rules.span)
+    and @have_room(rules.width)
+}
+
+pub proof fn cell_is_in_text<At: Offset>(rows: Rows<At>, rules: Rules, k: Int, column: Int) {
+  require rows.are_of(rules), 0 <= k < rows.good.size, 0 <= column < rules.width
+
+  spec field = rows.good[k].to_int() + column
+
+  claim 0 <= rows.start(field) < rows.start(field + 1) <= rows.text.size
+  claim rules.cell(rules.records()[k], column)
+    == rows.text[rows.start(field)..rows.start(field + 1) - 1]
+
+  unfold rules.cell(rules.records()[k], column)
+  prove rows.start(field) == rules.span.field_start(field)
+    and rows.start(field + 1) == rules.span.field_start(field + 1)
+}

@@ -74,6 +74,16 @@ pub spec fn Rules.bad_rows(self, count: Int) -> List<Int> {
   @bad_rows(count - 1) + if @ruling(count - 1) is :good | :blank { [] } else { [count - 1] }
 }
 
+// The numbers of the good rows, which become the records.
+pub spec fn Rules.records(self) -> List<Int> { @good_rows(@row_count()) }
+
+// The bytes of one field of a row, without its quoting.
+pub spec fn Rules.cell(self, row: Int, column: Int) -> List<u8> {
+  opaque
+
+  @span.field(first_field(@span, row) + column)
+}
+
 // Whether `good` has the first field of each good row among the first `count`.
 pub spec fn Rules.are_good<At: Offset>(self, good: [At], count: Int) -> Bool {
   rows = @good_rows(count)

@@ -1,6 +1,6 @@
 // Sorts a span's rows into good and bad ones.
 
-part row_rules, row_laws
+part row_rules, row_laws, utf8_laws
 
 import ./marks { Marks, RowEnd, are_fields, are_flaws, overread, padded_size, spare_starts }
 import ./offsets { Offset, max_span }
@@ -294,7 +294,7 @@ fn Report.add(
 }
 
 // The arguments count from `origin`. The sums can only overflow in a file of 64 PiB.
-fn bad_row_after(
+pub fn bad_row_after(
   origin: Boundary,
   lines: Size,
   row: Size,

@@ -1,0 +1,35 @@
+// Ties a column's fields to the span that they were cut from.
+
+part of jobs
+
+spec fn are_cells<At: Offset>(fields: Fields<At>, rules: Rules, k: Int) -> Bool {
+  fields.count == rules.records().size
+    and every i in 0..fields.count { fields.field(i) == rules.cell(rules.records()[i], k) }
+}
+
+proof fn fields_are_cells<At: Offset>(fields: Fields<At>, rules: Rules, k: Int) {
+  require are_cells(fields, rules, k)
+
+  claim are_utf8(fields) == rules.has_utf8_column(k)
+  claim every kind: Kind { all_fit(fields, kind) == cells_fit(rules, k, kind) }
+  claim if every i in 0..fields.count { fields.field(i) != "-0" } {
+    every row in rules.records() { rules.cell(row, k) != "-0" }
+  }
+}
+
+proof fn trusting_was_right(parsed: Parsed, trusting: Rules) {
+  spec rules = Rules { ..trusting, checks_utf8: true }
+
+  require parsed.is_of(trusting), trusting.has_utf8_records()
+
+  claim parsed.is_of(rules)
+
+  checking_changes_nothing(trusting, trusting.row_count())
+  prove every k in 0..parsed.columns.size {
+    every row in rules.records() { rules.cell(row, k) == trusting.cell(row, k) }
+  }
+
+  prove every k in 0..parsed.columns.size {
+    every kind: Kind { cells_fit(rules, k, kind) == cells_fit(trusting, k, kind) }
+  }
+}
