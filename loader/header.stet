@@ -1,7 +1,7 @@
 // Finds the first row, which gives the number of columns and usually their names.
 
 import ./offsets { max_span }
-import ./quoting { Boundary, Reading, Separator }
+import ./quoting { Boundary, Input, Reading, Separator }
 import ./rows { BadRow, Rows, Shape }
 
 // `next` is where the row after it starts. `names` is empty if the row is `bad`.
@@ -9,7 +9,15 @@ pub data FirstRow { next: Boundary, width: Size, names: List<Text>, bad: BadRow?
 
 // `bytes` are those of a span that begins at `origin`. Returns none if all of its lines are blank.
 pub fn find_first_row(bytes: [u8], origin: Boundary, separator: Separator) -> FirstRow? {
+  spec span = Input { bytes, separator }
   require bytes.size <= max_span
+
+  // Only blank lines are passed over, and the records start just after the row.
+  claim if result is some(first) {
+    first.is_of(span, origin)
+  } else {
+    is_blank_before(span, bytes.size)
+  }
 
   var reading = Reading {
     state: :may_open,
@@ -20,6 +28,21 @@ pub fn find_first_row(bytes: [u8], origin: Boundary, separator: Separator) -> Fi
 
   var start = origin, width: Size = 1
   for at, byte in bytes {
+    spec from = start.offset - origin.offset
+
+    invariant reading.state == span.state(at)
+      and reading.size == origin.offset + at
+      and reading.lines == origin.lines + span.lines(at)
+    invariant reading.boundary.rows == origin.rows + span.rows(at)
+    invariant 0 <= from <= at and is_blank_before(span, from)
+    invariant if at == bytes.size {
+      from == at
+    } else {
+      reading.boundary == start and span.starts_row(from) and span.rows(from) == span.rows(at)
+    }
+
+    invariant width == 1 + span.count(:field_end, at) - span.count(:field_end, from)
+
     if byte == separator and reading.state is not :quoted { width += 1 }
     reading = reading.after(byte, separator)
     if reading.boundary == start and at + 1 < bytes.size { continue }
@@ -32,11 +55,47 @@ pub fn find_first_row(bytes: [u8], origin: Boundary, separator: Separator) -> Fi
     }
 
     rows = Rows<Int>.of(row, start, Shape { separator, width })
-    if rows.bad is [bad] { return FirstRow { next, width, names: [], bad } }
-    return FirstRow { next, width, names: names_in(rows, width), bad: none }
+    first = if rows.bad is [bad] {
+      FirstRow { next, width, names: [], bad }
+    } else {
+      FirstRow { next, width, names: names_in(rows, width), bad: none }
+    }
+
+    prove first.is_row_at(span, origin, start.offset - origin.offset)
+    return first
   }
 
   none
+}
+
+// Whether the first `size` bytes are all line endings.
+pub spec fn is_blank_before(span: Input, size: Int) -> Bool {
+  every at in 0..size {
+    span.byte(at) == '\n' or (span.byte(at) == '\r' and span.byte(at + 1) == '\n')
+  }
+}
+
+pub spec fn FirstRow.is_of(self, span: Input, origin: Boundary) -> Bool {
+  any from in 0..span.bytes.size { @is_row_at(span, origin, from) }
+}
+
+// Whether it's the row that starts at `from`, which is the first that isn't blank.
+pub spec fn FirstRow.is_row_at(self, span: Input, origin: Boundary, from: Int) -> Bool {
+  opaque
+
+  to = @next.offset - origin.offset
+  end = if span.starts_row(to) { to - 1 } else { to }
+  0 <= from < to <= span.bytes.size
+    and span.starts_row(from)
+    and span.rows(end) == span.rows(from)
+    and is_blank_before(span, from)
+    and not is_blank_before(span, to)
+    and @width == 1 + span.count(:field_end, end) - span.count(:field_end, from)
+    and if span.starts_row(to) {
+      @next.lines == origin.lines + span.lines(to) and @next.rows == origin.rows + span.rows(to)
+    } else {
+      to == span.bytes.size
+    }
 }
 
 fn names_in(header: Rows<Int>, width: Size) -> List<Text> {

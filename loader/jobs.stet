@@ -102,6 +102,11 @@ pub fn Job.run(self, bytes: [u8]) -> Outcome {
     result.finding is :parsed(parsed) and parsed.is_of(rules_for(bytes, origin, shape))
   }
 
+  claim if @task is :reread(shape, retypes) and quick_floats_are_right() {
+    result.finding is :retyped(columns)
+      and are_retyped(columns, retypes, rules_for(bytes, Boundary {}, shape))
+  }
+
   is_short = bytes.size <= u32.limit()
   finding: Finding = match @task {
     :find_mark => :has_mark(bytes.starts_with(byte_order_mark))
@@ -196,10 +201,7 @@ fn reread<At: Offset>(bytes: [u8], shape: Shape, retypes: [Retype]) -> List<Colu
   require retypes.all(retype => retype.column < shape.width)
   proved require bytes.size <= At.limit()
 
-  claim result.size == retypes.size
-  claim if quick_floats_are_right() {
-    every k, retype in retypes { is_retyped(result[k], retype, rules) }
-  }
+  claim if quick_floats_are_right() { are_retyped(result, retypes, rules) }
 
   claim never panics except [bad_row_after]
 
@@ -219,6 +221,11 @@ fn reread<At: Offset>(bytes: [u8], shape: Shape, retypes: [Retype]) -> List<Colu
   }
 
   columns
+}
+
+pub spec fn are_retyped(columns: [Column?], retypes: [Retype], rules: Rules) -> Bool {
+  columns.size == retypes.size
+    and every k, retype in retypes { is_retyped(columns[k], retype, rules) }
 }
 
 spec fn is_retyped(found: Column?, retype: Retype, rules: Rules) -> Bool {
