@@ -3,7 +3,7 @@
 // Each function returns a value for each lane, and a mask of the lanes that it doubts. Those are
 // left to literals.stet. An empty field gives false or 0.
 
-part quick_laws
+part quick_laws, decimal_laws
 
 import cpu/simd
 import ./fields { Fields, lanes }
@@ -290,9 +290,105 @@ pub spec fn floats_are_right<n>() -> Bool {
   }
 }
 
+// `heads` has each field's first word, as digits. `stops` has the lowest bit of its first byte that
+// isn't a digit or is past the end.
+data Decimals<n> { heads: Words, digits: [Words; n], stops: Words, doubts: u64 }
+
 // Takes up to 7 bytes of sign and digits, and then perhaps a point and more digits. The bytes
-// before the point move up over it, and zeros fill the `n` words. They then spell an integer of
-// `8 * n - 1` digits, which is the number times a power of ten that a float holds exactly.
+// before the point move up over it, and zeros fill the `n` words.
+inline fn decimals_in<n>(fields: Lanes<n>) -> Decimals<n> {
+  proved require 1 <= n <= 3 and fields.has_sizes_up_to(1 << 56)
+
+  claim every k in 0..lanes {
+    fields.sizes[k] == 0
+      or has_bit(result.doubts, k)
+      or (fields.sizes[k] <= 8 * n and result.spell(k, fields.field(k)))
+  }
+
+  claim every k in 0..64 {
+    if has_bit(result.doubts, k) { k < lanes and fields.sizes[k] > 0 }
+  }
+
+  claim never panics
+
+  var digits: [Words; n] = [[0; lanes]; n], flaws: Words = [0; lanes], stops: Words = [0; lanes]
+  for j in 0..n {
+    invariant every w in 0..j {
+      every i in 0..lanes {
+        digits[w][i] == own_digits(fields.words[w][i], fields.sizes[i], w)
+      }
+    }
+
+    var row: Words = [0; lanes]
+    for k in 0..lanes {
+      invariant every i in 0..k { row[i] == own_digits(fields.words[j][i], fields.sizes[i], j) }
+
+      row[k] = own_digits(fields.words[j][k], fields.sizes[k], j)
+    }
+
+    digits[j] = row
+  }
+
+  heads = digits[0]
+  var closed: Words = [0; lanes]
+  for k in 0..lanes {
+    invariant every i in 0..k {
+      (closed[i], stops[i], flaws[i]) == close_point(heads[i], fields.sizes[i])
+    }
+
+    (closed[k], stops[k], flaws[k]) = close_point(heads[k], fields.sizes[k])
+  }
+
+  digits[0] = closed
+  spec point_flaws = flaws
+  for j in 0..n {
+    invariant every i in 0..lanes {
+      (flaws[i] == 0) == (point_flaws[i] == 0 and are_clean(digits, i, j))
+    }
+
+    for k in 0..lanes {
+      invariant every i in 0..lanes {
+        (flaws[i] == 0)
+          == (point_flaws[i] == 0 and are_clean(digits, i, if i < k { j + 1 } else { j }))
+      }
+
+      flaws[k] |= non_digits(digits[j][k])
+    }
+  }
+
+  doubts = lane_mask<lanes>(k => {
+    (flaws[k] != 0) | has_odd_start(heads[k], stops[k], fields.sizes[k]) | (fields.sizes[k] > 8 * n)
+  })
+
+  found = Decimals { heads, digits, stops, doubts }
+  prove every k in 0..lanes { found.is_right(k, fields) } by {
+    clean_digits_are_a_decimal(found, k, fields, point_flaws[k])
+  }
+
+  found
+}
+
+// Word `j` as digits, with zeros after the field's end.
+inline fn own_digits(word: u64, size: Int, j: Int) -> u64 { digits_in(word) & within(size, j) }
+
+// Returns the head without its point, its stop, and something other than 0 if that's a wrong byte.
+inline fn close_point(signed: u64, size: Int) -> (u64, u64, u64) {
+  head = without_minus(signed)
+  others = (non_digits(head) >> 7) | ~within(size, 0)
+  stop = others & (0 -% others)
+  (before, at_stop) = (stop -% 1, (stop <<% 8) -% stop)
+  closed = ((head & before) <<% 8) | (head & ~(before | at_stop))
+  (closed, stop, if head & at_stop == 0 { 0 } else { (head ^ (each_byte * point)) & at_stop })
+}
+
+// Whether the whole part has no digits, too many or a leading zero.
+inline fn has_odd_start(head: u64, stop: u64, size: Int) -> Bool {
+  first_digit = first_digit_of(head)
+  ((stop < first_digit) & (size != 0)) | ((head & first_digit == 0) & (stop >> 8 > first_digit))
+}
+
+// A lane's digits spell an integer of `8 * n - 1` digits, which is the number times a power of ten
+// that a float holds exactly.
 pub inline fn quick_floats<n>(fields: Lanes<n>) -> ([F64; lanes], u64) {
   proved require 1 <= n <= 3 and fields.has_sizes_up_to(1 << 56)
 
@@ -300,36 +396,7 @@ pub inline fn quick_floats<n>(fields: Lanes<n>) -> ([F64; lanes], u64) {
   claim every k in lanes..64 { not has_bit(result.1, k) }
   claim never panics
 
-  var digits: [Words; n] = [[0; lanes]; n], flaws: Words = [0; lanes], stops: Words = [0; lanes]
-  for j in 0..n {
-    for k in 0..lanes {
-      digits[j][k] = digits_in(fields.words[j][k]) & within(fields.sizes[k], j)
-    }
-  }
-
-  // `stop` is the lowest bit of the first byte that isn't a digit or is past the end, or else 0.
-  heads = digits[0]
-  for k in 0..lanes {
-    head = without_minus(heads[k])
-    others = (non_digits(head) >> 7) | ~within(fields.sizes[k], 0)
-    stop = others & (0 -% others)
-    (before, at_stop) = (stop -% 1, (stop <<% 8) -% stop)
-    digits[0][k] = ((head & before) <<% 8) | (head & ~(before | at_stop))
-    flaws[k] = if head & at_stop == 0 { 0 } else { (head ^ (each_byte * point)) & at_stop }
-    stops[k] = stop
-  }
-
-  for j in 0..n {
-    for k in 0..lanes { flaws[k] |= non_digits(digits[j][k]) }
-  }
-
-  doubts = lane_mask<lanes>(k => {
-    first_digit = first_digit_of(heads[k])
-    (flaws[k] != 0)
-      | ((stops[k] < first_digit) & (fields.sizes[k] != 0))
-      | ((heads[k] & first_digit == 0) & (stops[k] >> 8 > first_digit))
-      | (fields.sizes[k] > 8 * n)
-  })
+  Decimals { heads, digits, stops, doubts } = decimals_in(fields)
 
   // Read as digits, `stop` is a 1 with a 0 for each byte of the first word that's after the point.
   var scales = floats_of(stops), numbers = floats_of(digits[0])
