@@ -1,4 +1,7 @@
 import sim
+import ./fields { Grid }
+import ./quoting { Boundary }
+import ./rows { Rows, Shape }
 
 fn column_of(text: [u8], bounds: [u32]) -> Fields<u32> {
   size = Int(bounds[lanes] - bounds[0] - 1)
@@ -77,3 +80,39 @@ test "an ordinary decimal takes the quick way" {
 }
 
 test "a decimal that's out of a float's range" { expect_same_as_plain(each("1e999", "1e-999")) }
+
+test "every spelling of up to six signs, points, digits and exponents" {
+  alphabet = "-.07e"
+  size = each(1..=6)
+  for code in 0..5.pow(size) {
+    expect_same_as_plain(List.filled_by(size, i => alphabet[code / 5.pow(i) % 5]))
+  }
+}
+
+test "a decimal with its point in any place, that's nearly halfway between two floats" (
+  fraction: u64,
+) {
+  for power in 0..=23 {
+    // The midpoint is `odd * 2^(power - 53)`, and this is that times 10^places.
+    odd = i128((fraction >> 11) | (1 << 53) | 1)
+    places = 23 - "{odd >> (53 - power)}".size - Sim.below(6)
+    digits = "{((odd * 5.pow(places)) >> (53 - power - places)) + Sim.below(2)}"
+    whole = digits.size - places
+    expect_same_as_plain("{digits[..whole]}.{digits[whole..]}")
+  }
+}
+
+// The tests above have one field in every lane, so they'd miss a lane that took its neighbor's.
+test "a column of decimals that all differ" (count: u8, longest: u8) {
+  cells = List.filled_by(1 + Int(count), _ => {
+    decimal =
+      "{sim.one_of(["", "-"])}{Sim.below(10.pow(Sim.below(9)))}.{any_digits(24).utf8_lossy()}"
+    cell = decimal[..Sim.below(2 + longest % 26)]
+    if cell == "-" { "1e-3" } else { copy cell }
+  })
+
+  text = cells.map(cell => "\"{cell}\"\n").join("")
+  rows = Rows<u32>.of(text, Boundary {}, Shape { separator: ',', width: 1 })
+  floats = try read_floats(Grid.of(rows, 1).column(0))
+  expect floats.map(float => float.bits()) == cells.map(cell => (cell.to_float() else 0.0).bits())
+}

@@ -6,7 +6,9 @@ threads and the vector instructions are tested.
 """
 
 import csv
+import decimal
 import io
+import math
 import os
 import random
 import subprocess
@@ -48,6 +50,27 @@ def read_back(text):
     return "".join(fields).encode(), bad_lines
 
 
+def make_close_calls():
+    """Returns decimals of 9 to 24 bytes, each the start of a midpoint between two floats."""
+    rng = random.Random(2)
+    decimal.getcontext().prec = 100
+    decimals = []
+    for _ in range(300_000):
+        below = rng.choice([-1, 1]) * 10 ** rng.uniform(-3, 7)
+        midpoint = decimal.Decimal(below) + decimal.Decimal(math.ulp(below)) / 2
+        decimals.append(f"{midpoint:f}"[:rng.choice([rng.randrange(9, 25), 24])])
+    return decimals
+
+
+def check_rounding(digest, path, decimals):
+    """The rounding isn't proved, so this compares it with Python's."""
+    with open(path, "w") as file:
+        file.write("x\n" + "\n".join(decimals))
+    printed = "".join(repr(float(text)).removesuffix(".0") + "\0" for text in decimals)
+    found = run([digest, path, str(1 << 18)], 4)
+    assert found == ["float", str(zlib.crc32(printed.encode()))], f"close calls: {found}"
+
+
 def main():
     block = make_block()
     # The last row widens two columns. Its long field is all line breaks, and covers many chunks.
@@ -62,8 +85,10 @@ def main():
     expected = ["int32 int64 float bool text text float", str(checksum)]
     expected += [str(2 + copy * lines + line) for copy in range(COPIES) for line in bad_lines]
 
+    close_calls = make_close_calls()
     with tempfile.TemporaryDirectory() as folder:
-        path, digest, demo = (os.path.join(folder, name) for name in ["large.csv", "digest", "demo"])
+        names = ["large.csv", "decimals.csv", "digest", "demo"]
+        path, decimals_path, digest, demo = (os.path.join(folder, name) for name in names)
         with open(path, "w", encoding="utf-8", newline="") as file:
             file.writelines(["a,b,c,d,e,f,g\n"] + [block] * COPIES + [last])
 
@@ -71,10 +96,12 @@ def main():
         for cores, chunk_size in [(4, 1009), (4, 1 << 19), (3, 1 << 24), (1, 1 << 40)]:
             found = run([digest, path, str(chunk_size)], cores)
             assert found == expected, f"{cores} cores, chunks of {chunk_size}: {found[:4]}"
+        check_rounding(digest, decimals_path, close_calls)
 
         subprocess.run(["stet", "build", "test/digest/main.stet", "--no-avx512", "-o", digest], check=True)
         found = run([digest, path, str(1 << 18)], 4)
         assert found == expected, f"without AVX-512: {found[:4]}"
+        check_rounding(digest, decimals_path, close_calls)
 
         subprocess.run(["stet", "build", "demo/main.stet", "-o", demo], check=True)
         found = run([demo, path], 4)
