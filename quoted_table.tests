@@ -1,3 +1,5 @@
+import sim
+import tasks
 import ./tests/samples { Piece, bytes_of }
 
 // Each example is loaded with every chunk size that makes a difference to it.
@@ -37,6 +39,37 @@ test "a file may have another separator and no header" {
   expect table.names == ["1", "2"] and table.record(0) == [:text("1,5"), :int(2)]
 }
 
+test "a header may come after many chunks of blank lines" {
+  table = loaded("\n\r\n\n\n\r\na,b\n\n1,2\nshort\n")
+  expect table.names == ["a", "b"] and table.size == 1 and table.record(0) == [:int(1), :int(2)]
+  expect table.bad_rows.map(bad => (bad.line, bad.row)) == [(9, 9)]
+}
+
+test "a name finds the first column that has it" {
+  table = load("a,b,,b\n")
+  expect ["b", "", "c"].map(name => table.find_column(name)) == [some(1), some(2), none]
+}
+
+test "values and problems are printed" {
+  table = load("a,b,c,d,e\nTRUE,-7,1.50,x,\n1\n,,,,,\na\"\n\"a\"b\na\rb\n\"")
+  expect table.record(0).map(value => "{value}") == ["true", "-7", "1.5", "x", ""]
+  expect table.bad_rows.map(bad => "{bad}") == [
+    "line 3: there are too few fields (1)",
+    "line 4: there are too many fields (6)",
+    "line 5: there's a quote in an unquoted field",
+    "line 6: there's text after a closing quote",
+    "line 7: there's a carriage return with no line feed after it",
+    "line 8: a quote is never closed",
+  ]
+
+  _ = load([u8(0xff)]) catch failure {
+    expect "{failure}" == "the header is bad, at line 1: the text isn't valid UTF-8"
+    return
+  }
+
+  panic("the header should have been refused")
+}
+
 test "a bad header fails the load" {
   expect loaded("\na,b\rc,d\r") fails BadHeader {
     row: BadRow { line: 2, problem: :stray_return, .. },
@@ -65,6 +98,18 @@ test "jobs may run in any order, and each needs only its own bytes" {
   expect table == load(text, options)
 }
 
+test "outcomes that are out of order stop the load" {
+  sim.allow_panics(1)
+  text = "a\n1\n2\n3\n"
+  size = tasks.isolated(() => {
+    load_with(text.size, Options { chunk_size: 2 }, jobs => run_on(jobs, text).reversed()).size
+  }) catch tasks.StopReport(_) {
+    -1
+  }
+
+  expect size == -1
+}
+
 // Loads `before` until pass number `pass`, and `after` from then on.
 fn load_changing(before: [u8], after: [u8], pass: Int) -> Table {
   var passes_run = 0
@@ -82,6 +127,10 @@ test "a batch that has changed when it's read again fails the load" {
 test "integers and empty columns are widened without being read again" {
   table = load_changing("a,b,c\n-12,7,\n0.5,x,true\n", "?".repeat(30), 5)
   expect table.record(0) == [:float(-12.0), :text("7"), :missing]
+}
+
+test "a batch that has gained a row when it's read again fails the load" {
+  expect load_changing("a\n\nTRUE\nx\n", "a\n\nT\nUE\nx\n", 5) fails InputChanged {}
 }
 
 test "no change to the input causes a panic" (before: [Piece], after: [Piece], pass: u8) {

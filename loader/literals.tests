@@ -28,3 +28,8 @@ test "what a float would lose isn't a float" {
   expect parse_float(each("9007199254740993", "12345678901234567890")) is none
   expect parse_float(each("1e999", "0.01e-999", "00.5", "+1.5", "nan", ".")) is none
 }
+
+test "a decimal that would round to 0 isn't a float, whatever its first digit" {
+  digit = each(1..=9)
+  expect parse_float(each("{digit}e-999", "-0.00{digit}e-999")) is none
+}

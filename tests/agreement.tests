@@ -81,6 +81,7 @@ fn any_file(rows: Size, separator: Separator) -> List<u8> {
   usual = List.filled_by(1 + Sim.below(4), _ => Sim.below(families.size))
   var bytes = List<u8>()
   if Sim.below(8) == 7 { bytes.extend("\u{feff}") }
+  for _ in 0..sim.one_of([0, 0, 1, 9]) { bytes.extend(sim.one_of(["\n", "\r\n"])) }
   for _ in 0..rows {
     for column, family in usual {
       if column > 0 { bytes.push(separator) }
@@ -100,7 +101,7 @@ fn any_file(rows: Size, separator: Separator) -> List<u8> {
 }
 
 test "a table of every kind of value, with some damage" (rows: u8, size: u8, damage: u8) {
-  separator: Separator = sim.one_of([',', '\t', '.', '1', 0])
+  separator: Separator = sim.one_of([',', '\t', ' ', '.', '-', '1', 0])
   var bytes = any_file(rows % 80, separator)
   for _ in 0..damage % 4 {
     bytes.insert(
