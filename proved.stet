@@ -1,7 +1,8 @@
 // Laws that tie the modules' claims together, in the terms of a whole file.
 
-import ./loader/quoting { Input, Role, lines_are_line_feeds, parts_read_alike, quote }
-import ./loader/rows { BadRow, Rules, row_starts_in_span }
+import ./loader/quoting { Input, lines_are_line_feeds, parts_read_alike, quote }
+import ./loader/rows { BadRow, Rules, row_start, row_starts_in_span }
+import ./loader/span_laws { counts_are_alike, is_span_of, rows_are_alike, verdicts_are_alike }
 import ./loader/spans { Span }
 import ./quoted_table
 
@@ -47,50 +48,67 @@ proof fn escaped_text_stays_inside(input: Input, from: Int, to: Int) {
   }
 }
 
-// The bytes of a span, read by themselves.
-spec fn alone(input: Input, from: Int, to: Int) -> Input {
-  require 0 <= from <= to <= input.bytes.size
-
-  Input { bytes: input.bytes[from..to], separator: input.separator }
+// Whether these are the rules by which a span of the file is parsed. `whole` has those for a parse
+// from front to back, whose origin is after any byte order mark.
+spec fn are_rules_for(rules: Rules, span: Span, whole: Rules) -> Bool {
+  (file, origin) = (whole.span, whole.origin.offset)
+  (from, to) = (span.start.offset - origin, span.end - origin)
+  file.start is :may_open
+    and whole.origin.lines == 0
+    and whole.origin.rows == 0
+    and span.is_in(file, origin)
+    and from <= to
+    and rules == Rules {
+      ..whole,
+      span: Input { bytes: file.bytes[from..to], separator: file.separator },
+      origin: span.start,
+    }
 }
 
-// Read by itself, a span has the same row ends, field ends, text and flaws as it has in the file.
-// So none of those depends on the chunk size.
-pub proof fn spans_read_alike(input: Input, from: Int, to: Int, role: Role, at: Int) {
-  require input.start is :may_open, input.starts_row(from), 0 <= from <= at < to <= input.bytes.size
+// Wherever the spans are cut, a row is ruled as it would be from front to back, and has the same
+// fields or the same report. That leaves out the blank row after a span's last line feed.
+pub proof fn spans_parse_as_the_file_does(rules: Rules, span: Span, whole: Rules, row: Int) {
+  spec in_file = span.start.rows + row
 
-  claim alone(input, from, to).has(role, at - from) == input.has(role, at)
+  require are_rules_for(rules, span, whole)
+  require 0 <= row < rules.row_count(), row_start(rules.span, row) < rules.span.bytes.size
 
-  prove alone(input, from, to) == input.part(from, to)
+  claim rules.ruling(row) == whole.ruling(in_file)
+  claim if rules.ruling(row) is :good {
+    every column in 0..rules.width { rules.cell(row, column) == whole.cell(in_file, column) }
+  }
 
-  parts_read_alike(input, from, to, at - from)
-  parts_read_alike(input, from, to, at - from + 1)
-  if at > from { parts_read_alike(input, from, to, at - from - 1) }
+  claim every bad: BadRow { rules.is_report(bad, row) == whole.is_report(bad, in_file) }
+
+  from = span.start.offset - whole.origin.offset
+  prove is_span_of(rules.span, whole.span, from)
+  row_starts_in_span(rules, row)
+  rows_are_alike(rules.span, whole.span, from, row)
+  verdicts_are_alike(rules, whole, from, row)
+  counts_are_alike(rules.span, whole.span, from, :literal('\n'), row_start(rules.span, row))
 }
 
-// A row that's reported in a span starts a row of the file, and has the file's own line and row
-// numbers. The input is at `origin` in the file, after any byte order mark.
+// A row that's reported in a span starts a row of the file, and its line is one more than the
+// number of line feeds before it there.
 pub proof fn bad_rows_have_true_lines(
-  input: Input,
-  origin: Int,
-  span: Span,
   rules: Rules,
+  span: Span,
+  whole: Rules,
   row: Int,
   bad: BadRow,
 ) {
-  spec (from, to, at) = (span.start.offset - origin, span.end - origin, bad.start - origin)
+  spec (file, at) = (whole.span, bad.start - whole.origin.offset)
 
-  require input.start is :may_open, span.is_in(input, origin), from <= to
-  require rules.span == alone(input, from, to), rules.origin == span.start
-  require 0 <= row < rules.row_count(), rules.is_report(bad, row)
+  require are_rules_for(rules, span, whole), 0 <= row < rules.row_count(), rules.is_report(bad, row)
 
-  claim from <= at <= to and input.starts_row(at) and bad.row == input.rows(at) + 1
-  claim bad.line == 1 + input.bytes[..at].count(byte => byte == '\n')
+  claim 0 <= at <= file.bytes.size and file.starts_row(at) and bad.row == file.rows(at) + 1
+  claim bad.line == 1 + file.bytes[..at].count(byte => byte == '\n')
 
-  prove alone(input, from, to) == input.part(from, to)
+  (from, to) = (span.start.offset - whole.origin.offset, span.end - whole.origin.offset)
+  prove rules.span == file.part(from, to)
   row_starts_in_span(rules, row)
-  parts_read_alike(input, from, to, at - from)
-  lines_are_line_feeds(input, 0, at)
+  parts_read_alike(file, from, to, at - from)
+  lines_are_line_feeds(file, 0, at)
 }
 
 // No row goes missing: one that isn't blank is in just one of the two lists, and is there once.

@@ -13,11 +13,7 @@ pub fn find_first_row(bytes: [u8], origin: Boundary, separator: Separator) -> Fi
   require bytes.size <= max_span
 
   // Only blank lines are passed over, and the records start just after the row.
-  claim if result is some(first) {
-    first.is_of(span, origin)
-  } else {
-    is_blank_before(span, bytes.size)
-  }
+  claim is_first_row(result, span, origin)
 
   var reading = Reading {
     state: :may_open,
@@ -75,8 +71,9 @@ pub spec fn is_blank_before(span: Input, size: Int) -> Bool {
   }
 }
 
-pub spec fn FirstRow.is_of(self, span: Input, origin: Boundary) -> Bool {
-  any from in 0..span.bytes.size { @is_row_at(span, origin, from) }
+pub spec fn is_first_row(found: FirstRow?, span: Input, origin: Boundary) -> Bool {
+  first = found else return is_blank_before(span, span.bytes.size)
+  any from in 0..span.bytes.size { first.is_row_at(span, origin, from) }
 }
 
 // Whether it's the row that starts at `from`, which is the first that isn't blank.

@@ -4,7 +4,7 @@ part job_laws
 
 import ./columns { Column, all_fit, field_fits, infer_column, read_column, widen_column }
 import ./fields { Fields, Grid }
-import ./header { FirstRow, find_first_row }
+import ./header { FirstRow, find_first_row, is_first_row }
 import ./kinds { Fits, Kind }
 import ./offsets { Offset, max_span }
 import ./quick_literals { quick_floats_are_right }
@@ -96,6 +96,10 @@ pub fn Job.run(self, bytes: [u8]) -> Outcome {
 
   claim if @task is :summarize(separator) {
     result.finding is :summary(summary) and summary.is_of(bytes, separator)
+  }
+
+  claim if @task is :find_first_row(origin, separator) {
+    result.finding is :first_row(found) and is_first_row(found, Input { bytes, separator }, origin)
   }
 
   claim if @task is :parse(origin, shape) and quick_floats_are_right() {
