@@ -81,8 +81,6 @@ pub proof fn spans_parse_as_the_file_does(rules: Rules, span: Span, whole: Rules
   claim every bad: BadRow { rules.is_report(bad, row) == whole.is_report(bad, in_file) }
 
   from = span.start.offset - whole.origin.offset
-  prove is_span_of(rules.span, whole.span, from)
-  row_starts_in_span(rules, row)
   rows_are_alike(rules.span, whole.span, from, row)
   verdicts_are_alike(rules, whole, from, row)
   counts_are_alike(rules.span, whole.span, from, :literal('\n'), row_start(rules.span, row))
@@ -105,10 +103,7 @@ pub proof fn bad_rows_have_true_lines(
   claim bad.line == 1 + file.bytes[..at].count(byte => byte == '\n')
 
   (from, to) = (span.start.offset - whole.origin.offset, span.end - whole.origin.offset)
-  prove rules.span == file.part(from, to)
-  row_starts_in_span(rules, row)
   parts_read_alike(file, from, to, at - from)
-  lines_are_line_feeds(file, 0, at)
 }
 
 // No row goes missing: one that isn't blank is in just one of the two lists, and is there once.

@@ -85,10 +85,6 @@ proof fn masks_follow_states(
   if k > 0 {
     masks_follow_states(block, start, quotes, inside, input, at, k - 1)
     word_rule_is_byte_rule(block, start, quotes, inside, k - 1)
-    prove has_bit(breaks, k - 1)
-      == (has_bit(quotes, k - 1)
-        or has_bit(block.separators, k - 1)
-        or has_bit(block.line_feeds, k - 1))
   }
 }
 
@@ -110,10 +106,6 @@ pub proof fn quoting_is_true(
   prove every k in 0..64 {
     has_bit(quotes, k) == input.has(:live_quote, at + k)
       and has_bit(inside, k) == input.has(:inside, at + k)
-  } by {
-    masks_follow_states(block, start, quotes, inside, input, at, k)
-    masks_follow_states(block, start, quotes, inside, input, at, k + 1)
-    word_rule_is_byte_rule(block, start, quotes, inside, k)
   }
 
   same_bits_are_equal(quotes, input.mask(:live_quote, at))
@@ -155,8 +147,6 @@ pub proof fn matching_gives_mask(
   require every k in 0..64 { has_bit(mask, k) == (bytes[from + k] == wanted) }
 
   claim mask == input.mask(:literal(wanted), at)
-
-  same_bits_are_equal(mask, input.mask(:literal(wanted), at))
 }
 
 pub proof fn block_is_true(block: Block, bytes: [u8], from: Int, input: Input, at: Int) {

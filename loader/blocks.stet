@@ -65,6 +65,7 @@ pub inline fn Block.quoting(self, start: Carry) -> Quoting {
 
   var quotes = @quotes
   loop {
+    // So when no stray is left, the quotes that remain are just the live ones.
     invariant @has_only_strays_aside(start, quotes)
     decreases quotes
 

@@ -173,7 +173,6 @@ pub fn infer_column<At: Offset>(fields: Fields<At>) -> Inferred? {
 
   claim never panics
 
-  proof fields_have_their_sizes(fields)
   (values, fits, can_widen) = try infer_values(fields)
   column = Column { values, size: fields.count, missing: fields.missing() }
   Inferred { column, fits, can_widen }
@@ -202,36 +201,24 @@ fn infer_values<At: Offset>(fields: Fields<At>) -> (Values, Fits, Bool)? {
     only_text_can_be_invalid(fields, kind)
   }
 
-  prove (fields.longest == 0) == all_fit(fields, :empty)
   if fields.longest == 0 { return (:empty, Fits.no_values(), true) }
   if take read_ints(fields) is some(Integers { items, has_minus_zero }) {
     fits = fits_of(items)
     proof integers_fit_by_range(fields, items, fits)
-    prove all_fit(fields, :int64)
     return (pack(items, fits.narrowest()), fits, not has_minus_zero)
   }
 
-  prove every kind: Kind {
-    if is_integer(kind) { not all_fit(fields, kind) }
-  }
-
   if read_floats(fields) is some(floats) {
-    prove if quick_floats_are_right() {
-      all_fit(fields, :float) and not all_fit(fields, :bool)
-    } by {
-      floats_are_not_bools(fields)
-    }
+    prove if quick_floats_are_right() { all_fit(fields, :float) and not all_fit(fields, :bool) }
 
     return (:float(floats), Fits.text_and(:float), false)
   }
 
-  prove if quick_floats_are_right() { not all_fit(fields, :float) }
   if read_bools(fields) is some(bools) {
     prove all_fit(fields, :bool)
     return (:bool(bools), Fits.text_and(:bool), false)
   }
 
-  prove not all_fit(fields, :bool)
   (:text(try read_texts(fields)), Fits.text_and(:text), false)
 }
 
@@ -282,7 +269,6 @@ inline fn widened(take numbers: List<Int>, kind: Kind, missing: [u64]) -> Values
     }
   }
 
-  prove every field: List<u8> { is_plain_integer(field) } by { integers_are_plain(field) }
   match kind {
     :empty => :empty
     :bool => :bool(List.filled(numbers.size, false))
@@ -303,23 +289,17 @@ pub fn read_column<At: Offset>(fields: Fields<At>, kind: Kind) -> Column? {
 
   claim never panics
 
-  proof fields_have_their_sizes(fields)
   values: Values = match kind {
     :empty => if fields.longest == 0 { :empty } else { return none }
     :bool => :bool(try read_bools(fields))
     :int8 | :int16 | :int32 | :int64 => {
       numbers = (try read_ints(fields)).items
       fits = fits_of(numbers)
-      proof integers_fit_their_kind(fields, numbers, fits, kind)
       if not fits.has(kind) { return none }
       pack(numbers, kind)
     }
     :float => :float(try read_floats(fields))
     :text => :text(try read_texts(fields))
-  }
-
-  prove if kind is not :float or quick_floats_are_right() {
-    values.are_of(fields) and all_fit(fields, kind)
   }
 
   Column { values, size: fields.count, missing: fields.missing() }

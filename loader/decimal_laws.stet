@@ -44,8 +44,6 @@ proof fn own_digits_by_byte(word: u64, size: Int, j: Int, i: Int) {
 
   claim byte_of(own_digits(word, size, j), i)
     == if 8 * j + i < size { byte_of(word, i) ^ '0' } else { 0 }
-
-  cases i, count_in(size, j)
 }
 
 proof fn dropping_the_sign(head: u64, i: Int) {
@@ -53,9 +51,7 @@ proof fn dropping_the_sign(head: u64, i: Int) {
 
   claim is_negative(head) == (byte_of(head, 0) == minus)
   claim byte_of(without_minus(head), i)
-      == if i == 0 and is_negative(head) { 0 } else { byte_of(head, i) } by {
-    cases i
-  }
+    == if i == 0 and is_negative(head) { 0 } else { byte_of(head, i) }
 }
 
 proof fn finding_the_stop(head: u64, size: Int) {
@@ -69,8 +65,6 @@ proof fn finding_the_stop(head: u64, size: Int) {
   claim sign < stop < 8 and stop <= size and stop_bit == 1 << (8 * stop)
   claim stop == size or byte_of(head, stop) == point
   claim stop == sign + 1 or byte_of(head, sign) != 0
-
-  cases min(size, 8), stop
 }
 
 proof fn closing_by_byte(head: u64, size: Int, stop: Int, i: Int) {
@@ -85,8 +79,6 @@ proof fn closing_by_byte(head: u64, size: Int, stop: Int, i: Int) {
     } else {
       byte_of(without_minus(head), if i <= stop { i - 1 } else { i })
     }
-
-  cases stop, i
 }
 
 proof fn byte_is_point(byte: u8) {
@@ -105,7 +97,6 @@ proof fn head_has_digits(field: [u8], word: u64, i: Int) {
   claim i == 0 or byte_of(head, i) == digit_at(field, i)
   claim is_negative(head) or byte_of(head, 0) == digit_at(field, 0)
 
-  own_digits_by_byte(word, field.size, 0, 0)
   own_digits_by_byte(word, field.size, 0, i)
   dropping_the_sign(head, i)
 }
@@ -131,7 +122,6 @@ proof fn clean_digits_are_a_decimal<n>(found: Decimals<n>, k: Int, fields: Lanes
 
   if size == 0 {
     prove head == 0 and close_point(0, 0) == (0, 1, 0)
-    prove every j in 0..n { found.digits[j][k] == 0 }
   } else if not has_bit(found.doubts, k) {
     (word, stop) = (fields.words[0][k], found.stops[k].trailing_zeros() / 8)
     prove every j in 0..min(size, 8) { field[j] == byte_of(word, j) }
@@ -159,14 +149,7 @@ proof fn clean_digits_are_a_decimal<n>(found: Decimals<n>, k: Int, fields: Lanes
     }
 
     sign = Int(field[0] == '-')
-    head_has_digits(field, word, sign)
-    prove byte_of(head, sign) == field[sign] ^ '0'
     byte_is_digit(field[sign])
-    if stop < size {
-      prove field[stop] ^ '0' == point
-      byte_is_point(field[stop])
-    }
-
-    prove is_plain_decimal(field, stop)
+    if stop < size { byte_is_point(field[stop]) }
   }
 }

@@ -13,14 +13,6 @@ spec fn offset_in<At: Offset>(starts: [At], place: Int) -> Int {
   if 0 <= place < starts.size { starts[place].to_int() } else { 0 }
 }
 
-proof fn place_in_group(first: Int, k: Int, stride: Int) {
-  require 0 <= first, first % lanes == 0, 0 <= k < lanes
-
-  claim place_of(first + k, stride) == first * stride + k
-
-  prove (first + k) % lanes == k
-}
-
 // Whether `starts` has the first `count` rows.
 spec fn has_rows<At: Offset>(starts: [At], rows: Rows<At>, width: Int, count: Int) -> Bool {
   every row in 0..count {
@@ -75,20 +67,6 @@ proof fn adding_a_group<At: Offset>(
   require has_columns(starts, before, rows.starts, good, width + 1)
 
   claim has_rows(starts, rows, width, first + lanes)
-
-  prove every row in 0..first + lanes {
-    every column in 0..=width { has_cell(starts, rows, width, row, column) }
-  } by {
-    if row < first {
-      prove has_cell(before, rows, width, row, column)
-    } else {
-      place_in_group(first, row - first, width + 1)
-      place = row - first + column * lanes
-      prove place % lanes == row - first and place / lanes == column
-      prove starts[before.size + place].to_int()
-        == offset_in(rows.starts, good[row - first].to_int() + column)
-    }
-  }
 }
 
 proof fn column_is_laid_out<At: Offset>(fields: Fields<At>, grid: Grid<At>, column: Int) {
@@ -106,15 +84,11 @@ proof fn column_is_laid_out<At: Offset>(fields: Fields<At>, grid: Grid<At>, colu
     fields.start(row) == rows.start(field) and fields.end(row) == rows.start(field + 1) - 1
   }
 
-  prove fields.count <= fields.count * grid.width
   prove every row in 0..fields.count.round_up(lanes) {
     field = rows.good[min(row, fields.count - 1)].to_int() + column
     place_of(row, fields.stride) + lanes < fields.starts.size
       and fields.start(row) == rows.start(field)
       and fields.end(row) == rows.start(field + 1) - 1
-  } by {
-    prove has_cell(grid.starts, rows, grid.width, row, column)
-    prove has_cell(grid.starts, rows, grid.width, row, column + 1)
   }
 }
 

@@ -34,8 +34,6 @@ pub simd fn Grid.of(rows: Rows<At>, width: Size) -> Grid<At> {
   var starts = List<At>()
   starts.reserve_exact(count.round_up(lanes) * (width + 1) + lanes * lanes)
   for first in 0..count by lanes {
-    invariant starts.size == first * (width + 1) and has_rows(starts, rows, width, first)
-
     var good = [At.of_size(0); lanes]
     if first + lanes <= count {
       for k in 0..lanes { good[k] = rows.good[first + k] }
@@ -44,8 +42,6 @@ pub simd fn Grid.of(rows: Rows<At>, width: Size) -> Grid<At> {
     }
 
     spec before = starts
-    prove every k in 0..lanes { good[k] == rows.good[min(first + k, count - 1)] }
-    prove first * (width + 1) <= count * (width + 1)
     push_group(edit starts, rows.starts, good, width)
     proof adding_a_group(before, starts, rows, good, width, first)
   }
@@ -69,8 +65,6 @@ inline fn push_group<At: Offset>(
   claim never panics
 
   for column in 0..=width by lanes {
-    invariant has_columns(starts, old starts, all_starts, good, min(column, width + 1))
-
     var square = [[At.of_size(0); lanes]; lanes]
     for k in 0..lanes {
       invariant every j in 0..k {
@@ -79,13 +73,7 @@ inline fn push_group<At: Offset>(
 
       from = good[k].to_int() + column
       row = all_starts[from..from + lanes]
-      spec before = square
-      for i in 0..lanes {
-        invariant every j in 0..k { square[j] == before[j] }
-        invariant every j in 0..i { square[k][j] == row[j] }
-
-        square[k][i] = row[i]
-      }
+      for i in 0..lanes { square[k][i] = row[i] }
     }
 
     turned = transposed(square)
@@ -108,13 +96,6 @@ inline fn transposed<At: Offset>(square: [[At; lanes]; lanes]) -> [[At; lanes]; 
   twice = interleaved(once)
   thrice = interleaved(twice)
   turned = interleaved(thrice)
-  prove every k in 0..lanes {
-    every i in 0..lanes { twice[k][i] == square[k / 4 + i % 4 * 4][k % 4 * 4 + i / 4] }
-  }
-
-  prove every k in 0..lanes {
-    every i in 0..lanes { turned[k][i] == twice[k / 4 + i % 4 * 4][k % 4 * 4 + i / 4] }
-  }
 
   turned
 }
@@ -230,18 +211,11 @@ inline fn Fields.extremes(self) -> (Size, Size) {
     invariant every k in 0..lanes { shortest[k] >= 0 and @has_size(longest[k]) }
 
     sizes = @sizes(first)
-    prove every k in 0..lanes {
-      sizes[k] == @size(min(first + k, @count - 1)) and @has_size(sizes[k])
-    }
 
     spec (low, high) = (shortest, longest)
     for k in 0..lanes {
       invariant every i in 0..lanes {
         shortest[i] == (if i < k { min(low[i], sizes[i]) } else { low[i] })
-      }
-
-      invariant every i in 0..lanes {
-        longest[i] == (if i < k { max(high[i], sizes[i]) } else { high[i] })
       }
 
       (shortest[k], longest[k]) = (min(shortest[k], sizes[k]), max(longest[k], sizes[k]))
@@ -250,7 +224,6 @@ inline fn Fields.extremes(self) -> (Size, Size) {
 
   var least = @text.size, most = 0
   for k in 0..lanes {
-    invariant 0 <= least <= @text.size and @has_size(most)
     invariant every i in 0..k { least <= shortest[i] and longest[i] <= most }
 
     (least, most) = (min(least, shortest[k]), max(most, longest[k]))
@@ -272,8 +245,6 @@ pub inline fn Fields.sizes(self, first: Size) -> [Int; lanes] {
   bounds = @bounds(first)
   var sizes = [0; lanes]
   for k in 0..lanes {
-    invariant every i in 0..k { sizes[i] == @size(first + i) and 0 <= sizes[i] <= @text.size }
-
     sizes[k] = bounds[lanes + k].to_int() - bounds[k].to_int() - 1
   }
 
@@ -308,7 +279,6 @@ pub simd fn Fields.total_size(self) -> Size {
     total += sum
   }
 
-  proof sizes_fit_the_text(self, @count)
   if @count > 0 {
     proof padding_repeats_the_last(self, @count.round_up(lanes))
     total -= (@count.round_up(lanes) - @count) * @at(@count - 1).size
@@ -326,18 +296,10 @@ pub inline fn Fields.bounds(self, first: Size) -> [At] {
     result[k].to_int() == @start(first + k) and result[lanes + k].to_int() == @end(first + k) + 1
   }
 
-  claim every k in 0..lanes {
-    0 <= @start(first + k) <= @end(first + k) <= @text.size - overread
-  }
-
   claim never panics
 
-  prove first + lanes <= @count.round_up(lanes)
-  prove every k in 0..lanes { place_of(first + k, @stride) == first * @stride + k } by {
-    place_in_group(first, k, @stride)
-  }
+  prove every k in 0..lanes { place_of(first + k, @stride) == first * @stride + k }
 
-  prove place_of(first + lanes - 1, @stride) + lanes < @starts.size
   @starts[first * @stride..][..2 * lanes]
 }
 
@@ -378,16 +340,13 @@ pub simd fn Fields.missing(self) -> List<u64> {
   if @shortest > 0 { return [] }
 
   var missing = List.filled(@count.ceil_div(64), u64(0))
-  proof zero_has_no_bits()
   for first in 0..@count by lanes {
-    invariant missing.size == @count.ceil_div(64)
     invariant every row in 0..64 * missing.size {
       is_marked(missing, row) == (row < first and @size(row) == 0)
     }
 
     sizes = @sizes(first)
     empty = lane_mask<lanes>(k => sizes[k] == 0)
-    proof adding_lanes(missing[first / 64], empty, first % 64)
     missing[first / 64] |= empty <<% (first % 64)
   }
 

@@ -190,7 +190,6 @@ fn parse_rows<At: Offset>(take rows: Rows<At>, shape: Shape, rules: ProofOnly<Ru
       fields = column_of(grid, k, rules)
       proof fields_are_cells(fields, rules, k)
       inferred = try infer_column(fields)
-      prove if quick_floats_are_right() { has_cells(inferred.column, rules, k) }
       fits.push(inferred.fits)
       can_widen.push(inferred.can_widen)
       columns.push(take inferred.column)
@@ -214,7 +213,6 @@ fn reread<At: Offset>(bytes: [u8], shape: Shape, retypes: [Retype]) -> List<Colu
   var columns = List<Column?>()
   proof cells_are_utf8_if_rows_are(rows, rules)
   for k, retype in retypes {
-    invariant columns.size == k
     invariant if quick_floats_are_right() {
       every i in 0..k { is_retyped(columns[i], retypes[i], rules) }
     }

@@ -59,7 +59,6 @@ pub fn parse_float(field: [u8]) -> F64? {
   claim never panics
   claim terminates
 
-  proof exact_unless_lossy(field)
   digits = without_sign(field)
   if has_lossy_start(field) or digits is not ['0'..='9' | '.', ..] { return none }
   if digits.all(byte => byte.is_digit()) {
@@ -97,24 +96,5 @@ pub proof fn exact_unless_lossy(field: [u8]) {
 
   claim if is_plain { parsed_int(field) == number }
 
-  unfold int_of(field)
   one_decimal(digits)
-  if is_plain {
-    prove field == if sign == 1 { ['-'] + digits } else { digits }
-    prove if sign == 1 and number == 0 { field == "-0" }
-  }
-
-  if parsed_int(field) is some(found) {
-    printing_adds_no_zeros(if found < 0 { -found } else { found })
-  }
-}
-
-proof fn printing_adds_no_zeros(number: Int) {
-  require 0 <= number
-
-  claim decimal(number).size > 0 and (decimal(number)[0] != '0' or decimal(number).size == 1)
-  claim every byte in decimal(number) { '0' <= byte <= '9' }
-  claim if number > 0 { decimal(number)[0] != '0' }
-
-  if number >= 10 { printing_adds_no_zeros(number / 10) }
 }

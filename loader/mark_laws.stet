@@ -219,7 +219,6 @@ proof fn extracting_adds_no_bits(ends: u64, kept: u64, size: Int) {
 
   claim ones_below(mask, size) == ones_below(mask, ones_below(kept, 64))
 
-  counting_ones(kept, 64)
   if size > ones_below(kept, 64) { extracting_adds_no_bits(ends, kept, size - 1) }
 }
 
@@ -244,8 +243,6 @@ proof fn selecting_gives_starts(mask: u64, span: Input, at: Int) {
     bit = span.nth(:field_end, before + i) - at
     nth_is_a_bit(span, :field_end, at, before + i)
     extracting_keeps_order(ends, kept, bit)
-    bits_count_bytes(span, :kept, at, bit)
-    prove has_bit(kept, bit) and has_bit(mask, ones_below(kept, bit))
     prove positions[ones_below(kept, bit)] == ones_below(kept, bit)
   }
 }

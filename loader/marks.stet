@@ -221,10 +221,6 @@ inline fn Marker.add_text(
       keeping_every_byte(span, offset, count, i)
     }
 
-    prove every i in 0..count * block_size { span.text(text.size + i) == bytes[i] } by {
-      keeping_every_byte(span, offset, count, i + 1)
-    }
-
     for k in 0..strip_blocks { @text_before[k] = u16(k * block_size) }
     text.extend(bytes[..count * block_size])
   }
@@ -253,7 +249,6 @@ inline fn Marker.classify(edit self) -> Overview {
   var with_fields: u64 = 0, with_rows: u64 = 0
   var flawed = [u64(0); lanes], dropped = [u64(0); lanes]
   for first in 0..@strip.count by lanes {
-    invariant first <= strip_blocks and every i in 0..first { @has_classes(i) }
     invariant every i in 0..64 {
       has_bit(with_fields, i) == (i < min(first, @strip.count) and @field_ends[i] != 0)
     }
@@ -306,11 +301,9 @@ inline fn Marker.classify(edit self) -> Overview {
     }
 
     prove first % lanes == 0 and first + lanes <= @strip.count.round_up(lanes)
-    prove every i in max(first, @strip.count)..first + lanes { @strip.ends_at(i) == 0 }
     prove every i in max(first, @strip.count)..first + lanes {
       @field_ends[i] == 0 and @row_ends[i] == 0
     } by {
-      prove @has_classes(i)
       rows_end_with_fields(@strip, i)
     }
 
@@ -331,7 +324,6 @@ inline fn has_any(masks: [u64; lanes]) -> Bool {
   claim never panics
 
   found = lane_mask<lanes>(k => masks[k] != 0)
-  prove every k in 0..lanes { has_bit(found, k) == (masks[k] != 0) }
   found != 0
 }
 
@@ -346,7 +338,6 @@ inline fn with_lanes(blocks: u64, masks: [u64; strip_blocks], first: Size) -> u6
   claim never panics
 
   found = lane_mask<lanes>(k => masks[first + k] != 0)
-  proof adding_lanes(blocks, found, first)
   blocks | (found <<% first)
 }
 
@@ -372,8 +363,6 @@ inline fn Marker.push_flaws(self, edit flaws: List<Size>, offset: Size, span: Pr
   claim never panics
 
   for k in 0..@strip.count {
-    invariant are_flaws(flaws, span, offset + k * block_size)
-
     at = offset + k * block_size
     var left = @flaws[k] | (if @strip.has_strays { @strip.strays.at(k) } else { 0 })
     spec mask = span.mask(:flaw, at)
@@ -388,7 +377,6 @@ inline fn Marker.push_flaws(self, edit flaws: List<Size>, offset: Size, span: Pr
       spec done = bit + 1
     }
 
-    proof nothing_is_left(mask, done)
     proof skipping_bits(span, :flaw, at, done, 64)
   }
 }
@@ -415,8 +403,6 @@ inline fn Marker.pack_text(
   var size: Size = 0
   for k in 0..count {
     invariant before + size == span.count(:kept, offset + k * block_size) and size <= k * block_size
-    invariant every i in 0..size { @text[i] == span.text(before + i) }
-    invariant @has_text_before(span, offset, k)
 
     spec at = offset + k * block_size
     var row = [u8(0); block_size]
@@ -461,7 +447,6 @@ inline fn Marker.find_starts(
     invariant is_rest(left, blocks, done) and done <= @strip.count
     invariant before + fields == span.count(:field_end, offset + done * block_size)
       and fields <= done * block_size
-    invariant every i in 0..fields { @starts[i].to_int() == span.field_start(before + i + 1) }
     invariant every k in 0..done {
       if @field_ends[k] != 0 {
         before + @fields_before[k] == span.count(:field_end, offset + k * block_size)
@@ -518,7 +503,6 @@ inline fn write_starts<At: Offset>(
   mask = simd.extract_bits(field_ends, kept)
   count = filters.append_selected_u8(positions, mask, edit ends, 0)
   proof selecting_gives_starts(mask, span, at)
-  prove every i in 0..count { base + ends[i] == span.field_start(before + i + 1) }
   edit written = starts[from..from + block_size]
   for i in 0..16 { written[i] = At.of_size(base + ends[i]) }
   if count > 16 {
@@ -604,6 +588,5 @@ inline fn push_block_rows<At: Offset>(
     spec done = bit + 1
   }
 
-  proof nothing_is_left(mask, done)
   proof skipping_bits(span, :row_end, at, done, 64)
 }

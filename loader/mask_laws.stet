@@ -24,11 +24,6 @@ pub proof fn same_bits_are_equal(a: u64, b: u64) {
   require every k in 0..64 { has_bit(a, k) == has_bit(b, k) }
 
   claim a == b
-
-  if a != b {
-    first = (a ^ b).trailing_zeros()
-    prove 0 <= first < 64 and has_bit(a, first) != has_bit(b, first)
-  }
 }
 
 pub proof fn counting_ones(mask: u64, size: Int) {
@@ -36,11 +31,7 @@ pub proof fn counting_ones(mask: u64, size: Int) {
 
   claim (mask <<% (64 - size)).count_ones() == ones_below(mask, size)
 
-  if size > 1 {
-    counting_ones(mask, size - 1)
-    prove (mask <<% (64 - size)).count_ones()
-      == (mask <<% (65 - size)).count_ones() + Int(has_bit(mask, size - 1))
-  }
+  if size > 1 { counting_ones(mask, size - 1) }
 }
 
 pub proof fn bits_count_bytes(input: Input, role: Role, at: Int, size: Int) {
@@ -58,7 +49,6 @@ pub proof fn mask_counts_bytes(input: Input, role: Role, at: Int) {
   claim input.count(role, at + 64) == input.count(role, at) + input.mask(role, at).count_ones()
 
   bits_count_bytes(input, role, at, 64)
-  counting_ones(input.mask(role, at), 64)
 }
 
 // The highest bit is the last byte with that role.
@@ -86,7 +76,6 @@ pub proof fn nth_is_a_bit(input: Input, role: Role, at: Int, k: Int) {
 
   claim 0 <= bit < 64 and has_bit(mask, bit) and ones_below(mask, bit) == k - input.count(role, at)
 
-  nth_has_role(input, role, k, at, at + 64)
   bits_count_bytes(input, role, at, bit)
 }
 

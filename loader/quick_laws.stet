@@ -25,12 +25,6 @@ proof fn words_hold_the_field<n, At: Offset>(
   require every j in 0..n { found.words[j][k] == word_of(fields, row, j) }
 
   claim found.holds(k, fields.field(row))
-
-  prove every i in 0..min(fields.size(row), 8 * n) {
-    fields.field(row)[i] == byte_of(found.words[i / 8][k], i % 8)
-  } by {
-    loading_keeps_bytes(fields.text, fields.start(row) + 8 * (i / 8), i % 8)
-  }
 }
 
 pub proof fn lane_is_its_field<n>(found: Lanes<n>, k: Int, field: [u8]) {
@@ -38,8 +32,6 @@ pub proof fn lane_is_its_field<n>(found: Lanes<n>, k: Int, field: [u8]) {
 
   claim 0 <= k < lanes and found.sizes[k] == field.size
   claim if field.size <= 8 * n { found.field(k) == field }
-
-  unfold found.holds(k, field)
 }
 
 spec fn spells_its_bool(fields: Lanes<1>, k: Int, lower_case: u64) -> Bool {
@@ -64,8 +56,6 @@ proof fn lowering_keeps_size(word: u64, size: Int) {
   claim if lower_case == false_word {
     size == 5 and every i in 0..5 { byte_of(word, i).lower_ascii() == "false".bytes[i] }
   }
-
-  cases min(size, 8)
 }
 
 proof fn lowering_finds_bools(fields: Lanes<1>, k: Int) {
@@ -82,14 +72,6 @@ spec fn quarter_of(word: u64, i: Int) -> u16 {
   u16.wrap(word >> (16 * i))
 }
 
-proof fn multiplying_joins_a_pair(word: u64, i: Int) {
-  require 0 <= i < 4, byte_of(word, 2 * i) <= 9, byte_of(word, 2 * i + 1) <= 9
-
-  claim pair_of(quarter_of(word, i)) == 10 * byte_of(word, 2 * i) + byte_of(word, 2 * i + 1) by {
-    cases i
-  }
-}
-
 proof fn pairs_give_value(word: u64) {
   claim if are_digits(word) {
     value_of(word)
@@ -97,15 +79,6 @@ proof fn pairs_give_value(word: u64) {
         + pair_of(quarter_of(word, 1)) * 10_000
         + pair_of(quarter_of(word, 2)) * 100
         + pair_of(quarter_of(word, 3))
-  }
-
-  if are_digits(word) {
-    multiplying_joins_a_pair(word, 0)
-    multiplying_joins_a_pair(word, 1)
-    multiplying_joins_a_pair(word, 2)
-    multiplying_joins_a_pair(word, 3)
-    unfold value_of(word)
-    unfold value_in(word, 8) 9
   }
 }
 
@@ -158,19 +131,15 @@ proof fn moving_to_top(word: u64, count: Int, i: Int) {
   require 0 <= count <= 8, 0 <= i < 8
 
   claim byte_of(at_top(word, count), i)
-      == if i < 8 - count { 0 } else { byte_of(word, i - (8 - count)) } by {
-    cases count, i
-  }
+    == if i < 8 - count { 0 } else { byte_of(word, i - (8 - count)) }
 }
 
 proof fn turning_into_digits(word: u64, i: Int) {
   require 0 <= i < 8
 
-  claim byte_of(digits_in(word), i) == byte_of(word, i) ^ '0' by { cases i }
+  claim byte_of(digits_in(word), i) == byte_of(word, i) ^ '0'
   claim byte_of(without_minus(digits_in(word)), i)
-      == if i == 0 and byte_of(word, 0) == '-' { 0 } else { byte_of(word, i) ^ '0' } by {
-    cases i
-  }
+    == if i == 0 and byte_of(word, 0) == '-' { 0 } else { byte_of(word, i) ^ '0' }
 }
 
 // `digits` has zeros, and then `count` of the field's digits, from the one at `from`.
@@ -197,10 +166,7 @@ proof fn digits_extend_magnitude(digits: u64, field: [u8], from: Int, count: Int
 proof fn appending_digits(magnitude: u64, count: Int, value: i32) {
   require 0 <= count <= 8, 0 <= value, magnitude * ten_to(count) + value < 1 << 64
 
-  claim with_digits(magnitude, count, value) == magnitude * ten_to(count) + value by {
-    unfold ten_to(count) 9
-    cases count
-  }
+  claim with_digits(magnitude, count, value) == magnitude * ten_to(count) + value
 }
 
 proof fn word_has_digits<n>(fields: Lanes<n>, k: Int, j: Int) {
@@ -214,7 +180,6 @@ proof fn word_has_digits<n>(fields: Lanes<n>, k: Int, j: Int) {
   word = if j == 0 { without_minus(digits_in(raw)) } else { digits_in(raw) }
   prove every i in 0..count { byte_of(word, i) == digit_at(field, 8 * j + i) } by {
     turning_into_digits(raw, i)
-    prove field[8 * j + i] == byte_of(raw, i)
   }
 
   prove every i in 0..8 {
@@ -251,13 +216,9 @@ proof fn adding_digits(
   no_flaws_means_digits(digits)
   if flaws | non_digits(digits) == 0 {
     prove flaws == 0 and non_digits(digits) == 0
-    prove every i in from..from + count { digit_at(field, i) <= 9 } by {
-      prove byte_of(digits, i - from + 8 - count) <= 9
-    }
+    prove every i in from..from + count { digit_at(field, i) <= 9 }
 
-    unfold value_of(digits)
     digits_extend_magnitude(digits, field, from, count, 8)
-    prove magnitude_of(field, from) <= magnitude_of(field, from) * ten_to(count)
     if magnitude_of(field, from + count) < 1 << 64 { appending_digits(magnitude, count, value) }
   }
 }
@@ -302,22 +263,12 @@ proof fn magnitude_is_value(field: [u8], size: Int) {
   claim magnitude_of(field, size) == value_of_digits(field[sign..size], 10)
   claim magnitude_of(field, size) < ten_to(size - sign)
 
-  if size > sign {
-    magnitude_is_value(field, size - 1)
-    prove digit_at(field, size - 1) <= 9
-    byte_is_digit(field[size - 1])
-    prove field[sign..size][..size - sign - 1] == field[sign..size - 1]
-  }
+  if size > sign { magnitude_is_value(field, size - 1) }
 }
 
 proof fn few_digits_fit(count: Int) {
   claim if count <= 16 { ten_to(count) <= 10_000_000_000_000_000 }
   claim if count <= 19 { ten_to(count) <= 10_000_000_000_000_000_000 }
-
-  if 0 <= count <= 19 {
-    unfold ten_to(count) 20
-    cases count
-  }
 }
 
 proof fn reading_the_head(word: u64) {
@@ -347,17 +298,10 @@ proof fn plain_digits_are_an_int<n>(fields: Lanes<n>, k: Int, flaws: u64, magnit
   if field.size > 0 and not is_doubted {
     reading_the_head(fields.words[0][k])
     sign = Int(field[0] == '-')
-    prove is_negative(head) == (sign == 1) and sign < field.size
-    prove field.size == 1 or field[sign] != '0'
-    prove every i in sign..field.size { '0' <= field[i] <= '9' } by {
-      prove digit_at(field, i) <= 9
-      byte_is_digit(field[i])
-    }
+    prove every i in sign..field.size { '0' <= field[i] <= '9' }
 
     magnitude_is_value(field, field.size)
     few_digits_fit(field.size - sign)
-    prove magnitude == value_of_digits(field[sign..], 10) and magnitude < 1 << 63
-    prove with_sign(head, magnitude) == if sign == 1 { -Int(magnitude) } else { Int(magnitude) }
     exact_unless_lossy(field)
   }
 }

@@ -68,10 +68,6 @@ pub inline fn lanes_at<n, At: Offset>(fields: Fields<At>, first: Size) -> Lanes<
       }
     }
 
-    invariant if n == 1 {
-      every i in 0..lanes { found.words[0][i] == word_of(fields, first + i, 0) }
-    }
-
     var row: Words = [0; lanes]
     for k in 0..lanes { row[k] = pairs[2 * k + j] }
     found.words[j] = row
@@ -128,25 +124,11 @@ pub inline fn quick_bools(fields: Lanes<1>) -> ([Bool; lanes], u64) {
   claim never panics
 
   var lower_case: Words = [0; lanes], bools = [false; lanes]
-  for k in 0..lanes {
-    invariant every i in 0..k {
-      lower_case[i] == lowered(fields.words[0][i], fields.sizes[i])
-    }
-
-    lower_case[k] = lowered(fields.words[0][k], fields.sizes[k])
-  }
+  for k in 0..lanes { lower_case[k] = lowered(fields.words[0][k], fields.sizes[k]) }
 
   trues = lane_mask<lanes>(k => lower_case[k] == true_word)
   others = lane_mask<lanes>(k => (lower_case[k] != false_word) & (lower_case[k] != 0))
-  for k in 0..lanes {
-    invariant every i in 0..k { bools[i] == has_bit(trues, i) }
-
-    bools[k] = has_lane(trues, k)
-  }
-
-  prove every k in 0..64 {
-    has_bit(others & ~trues, k) == (has_bit(others, k) and not has_bit(trues, k))
-  }
+  for k in 0..lanes { bools[k] = has_lane(trues, k) }
 
   prove every k in 0..lanes { spells_its_bool(fields, k, lower_case[k]) } by {
     lowering_finds_bools(fields, k)
@@ -178,11 +160,7 @@ pub inline fn quick_ints<n>(fields: Lanes<n>) -> ([Int; lanes], u64) {
   claim never panics
 
   var heads: Words = [0; lanes], flaws: Words = [0; lanes], magnitudes: Words = [0; lanes]
-  for k in 0..lanes {
-    invariant every i in 0..k { heads[i] == digits_in(fields.words[0][i]) }
-
-    heads[k] = digits_in(fields.words[0][k])
-  }
+  for k in 0..lanes { heads[k] = digits_in(fields.words[0][k]) }
 
   for j in 0..n {
     invariant every k in 0..lanes {
@@ -208,7 +186,6 @@ pub inline fn quick_ints<n>(fields: Lanes<n>) -> ([Int; lanes], u64) {
 
     values = values_of(digits)
     for k in 0..lanes {
-      invariant every i in k..lanes { magnitudes[i] == earlier[i] }
       invariant every i in 0..k {
         is_read(fields.field(i), min(8 * (j + 1), fields.sizes[i]), flaws[i], magnitudes[i])
       }
@@ -219,11 +196,7 @@ pub inline fn quick_ints<n>(fields: Lanes<n>) -> ([Int; lanes], u64) {
   }
 
   var numbers = [0; lanes]
-  for k in 0..lanes {
-    invariant every i in 0..k { numbers[i] == with_sign(heads[i], magnitudes[i]) }
-
-    numbers[k] = with_sign(heads[k], magnitudes[k])
-  }
+  for k in 0..lanes { numbers[k] = with_sign(heads[k], magnitudes[k]) }
 
   doubts =
     lane_mask<lanes>(k => is_doubtful(heads[k], fields.sizes[k], flaws[k], magnitudes[k], n == 3))
@@ -320,11 +293,7 @@ inline fn decimals_in<n>(fields: Lanes<n>) -> Decimals<n> {
     }
 
     var row: Words = [0; lanes]
-    for k in 0..lanes {
-      invariant every i in 0..k { row[i] == own_digits(fields.words[j][i], fields.sizes[i], j) }
-
-      row[k] = own_digits(fields.words[j][k], fields.sizes[k], j)
-    }
+    for k in 0..lanes { row[k] = own_digits(fields.words[j][k], fields.sizes[k], j) }
 
     digits[j] = row
   }
@@ -346,14 +315,7 @@ inline fn decimals_in<n>(fields: Lanes<n>) -> Decimals<n> {
       (flaws[i] == 0) == (point_flaws[i] == 0 and are_clean(digits, i, j))
     }
 
-    for k in 0..lanes {
-      invariant every i in 0..lanes {
-        (flaws[i] == 0)
-          == (point_flaws[i] == 0 and are_clean(digits, i, if i < k { j + 1 } else { j }))
-      }
-
-      flaws[k] |= non_digits(digits[j][k])
-    }
+    for k in 0..lanes { flaws[k] |= non_digits(digits[j][k]) }
   }
 
   doubts = lane_mask<lanes>(k => {
@@ -485,31 +447,13 @@ inline fn values_of(words: Words) -> [i32; lanes] {
 
   var halves = [u16(0); 4 * lanes], pairs = [i16(0); 4 * lanes], sums = [i32(0); 2 * lanes]
   var fours = [i16(0); 2 * lanes], values = [i32(0); lanes]
-  for i in 0..4 * lanes {
-    invariant every j in 0..i { halves[j] == quarter_of(words[j / 4], j % 4) }
+  for i in 0..4 * lanes { halves[i] = u16.wrap(words[i / 4] >> (16 * (i % 4))) }
 
-    halves[i] = u16.wrap(words[i / 4] >> (16 * (i % 4)))
-  }
+  for i in 0..4 * lanes { pairs[i] = pair_of(halves[i]) }
 
-  for i in 0..4 * lanes {
-    invariant every j in 0..i { pairs[j] == pair_of(halves[j]) }
+  for i in 0..2 * lanes { sums[i] = i32(pairs[2 * i]) * 100 + i32(pairs[2 * i + 1]) }
 
-    pairs[i] = pair_of(halves[i])
-  }
-
-  for i in 0..2 * lanes {
-    invariant every j in 0..i {
-      sums[j] == pairs[2 * j] * 100 + pairs[2 * j + 1] and 0 <= sums[j] < 26_000
-    }
-
-    sums[i] = i32(pairs[2 * i]) * 100 + i32(pairs[2 * i + 1])
-  }
-
-  for i in 0..2 * lanes {
-    invariant every j in 0..i { fours[j] == sums[j] }
-
-    fours[i] = i16.wrap(sums[i])
-  }
+  for i in 0..2 * lanes { fours[i] = i16.wrap(sums[i]) }
 
   for k in 0..lanes {
     invariant every j in 0..k {

@@ -64,11 +64,7 @@ pub fn read_from(start: State, bytes: [u8], separator: Separator) -> Reading {
   claim result.is_at(input, bytes.size)
 
   var reading = Reading { state: start }
-  for at, byte in bytes {
-    invariant reading.is_at(input, at)
-
-    reading = reading.after(byte, separator)
-  }
+  for byte in bytes { reading = reading.after(byte, separator) }
 
   reading
 }

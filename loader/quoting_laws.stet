@@ -139,10 +139,7 @@ pub proof fn nth_has_role(input: Input, role: Role, k: Int, from: Int, to: Int) 
     and input.count(role, at) == k
     and input.count(role, at + 1) == k + 1
 
-  counts_grow(input, role, to, input.limit())
   prove at == input.search_back(role, k, input.limit())
-  if at < from { counts_grow(input, role, at + 1, from) }
-  if to <= at { counts_grow(input, role, to, at) }
 }
 
 pub proof fn nth_finds_it(input: Input, role: Role, at: Int) {
@@ -150,8 +147,6 @@ pub proof fn nth_finds_it(input: Input, role: Role, at: Int) {
 
   claim input.nth(role, input.count(role, at)) == at
     and input.count(role, at + 1) == input.count(role, at) + 1
-
-  nth_has_role(input, role, input.count(role, at), at, at + 1)
 }
 
 pub proof fn lines_are_line_feeds(input: Input, from: Int, to: Int) {
@@ -160,10 +155,7 @@ pub proof fn lines_are_line_feeds(input: Input, from: Int, to: Int) {
 
   claim input.lines(to) - input.lines(from) == input.bytes[from..to].count(byte => byte == '\n')
 
-  if from < to {
-    lines_are_line_feeds(input, from, to - 1)
-    prove input.bytes[from..to] == input.bytes[from..to - 1] + [input.bytes[to - 1]]
-  }
+  if from < to { lines_are_line_feeds(input, from, to - 1) }
 }
 
 // A part reads as the whole does, from where the part starts.
@@ -177,10 +169,7 @@ pub proof fn parts_read_alike(input: Input, from: Int, to: Int, size: Int) {
   claim part.rows(size) == input.rows(from + size) - input.rows(from)
   claim if size > 0 { part.starts_row(size) == input.starts_row(from + size) }
 
-  if size > 0 {
-    parts_read_alike(input, from, to, size - 1)
-    prove part.byte(size - 1) == input.byte(from + size - 1)
-  }
+  if size > 0 { parts_read_alike(input, from, to, size - 1) }
 }
 
 // Whether this is `before`, and then `later`, whose numbers count from where `before` ends.
@@ -221,8 +210,4 @@ pub proof fn readings_are_unique(a: Reading, b: Reading, input: Input, size: Int
   require a.is_at(input, size), b.is_at(input, size)
 
   claim a == b
-
-  (low, high) =
-    (min(a.boundary.offset, b.boundary.offset), max(a.boundary.offset, b.boundary.offset))
-  if low < high { counts_grow(input, :row_end, low, high - 1) }
 }

@@ -71,15 +71,7 @@ pub fn read_ints<At: Offset>(fields: Fields<At>) -> Integers? {
     0..=8 => ints_of<1, At>(fields)
     9..=16 => ints_of<2, At>(fields)
     17..=24 => ints_of<3, At>(fields)
-    else => {
-      prove every row in 0..fields.count {
-        if fields.size(row) > 24 { int_of(fields.field(row)) is none }
-      } by {
-        exact_unless_lossy(fields.field(row))
-      }
-
-      none
-    }
+    else => { none }
   }
 }
 
@@ -169,7 +161,6 @@ simd fn floats_of<n, At: Offset>(fields: Fields<At>) -> List<F64>? {
   var items = List<F64>()
   items.reserve_exact(fields.count.round_up(lanes))
   for first in 0..fields.count by lanes {
-    invariant items.size == first
     invariant if floats_are_right<n>() {
       every row in 0..first { is_float(fields.field(row), items[row]) }
     }
@@ -180,7 +171,6 @@ simd fn floats_of<n, At: Offset>(fields: Fields<At>) -> List<F64>? {
     }
 
     (values, doubts) = quick_floats<n>(group)
-    prove if floats_are_right<n>() { group.has_floats((values, doubts)) }
     items.extend(values)
     if not settle_doubts(edit items, fields, first, doubts, parse_float) { return none }
   }
@@ -225,7 +215,6 @@ inline fn settle_doubts<T: Plain, At: Offset>(
   var left = doubts
   spec var done = 0
   while left != 0 {
-    invariant is_rest(left, doubts, done) and items.size == old items.size
     invariant every row in 0..items.size {
       identical(
         some(items[row]),
@@ -238,12 +227,10 @@ inline fn settle_doubts<T: Plain, At: Offset>(
     }
 
     k = pop_bit(edit left, proof_only(doubts), proof_only(done))
-    prove fields.field(first + k) == fields.field(min(first + k, fields.count - 1))
     items[first + k] = parse(fields.at(first + k)) else return false
     spec done = k + 1
   }
 
-  proof nothing_is_left(doubts, done)
   true
 }
 
@@ -263,6 +250,4 @@ proof fn lane_has_field<n, At: Offset>(group: Lanes<n>, k: Int, fields: Fields<A
     group.holds(k, fields.field(row))
 
   claim has_field(group, k, fields, row)
-
-  lane_is_its_field(group, k, fields.field(row))
 }

@@ -61,11 +61,6 @@ pub proof fn row_is_in_span(span: Input, row: Int) {
   claim span.count(:flaw, end + 1) == span.count(:flaw, end)
   claim 0 < field_count(span, row) and first_field(span, row + 1) <= end + 1
 
-  if row > 0 {
-    nth_has_role(span, :row_end, row - 1, 0, span.bytes.size + 1)
-  }
-
-  nth_has_role(span, :row_end, row, start, span.bytes.size + 1)
   counts_grow(span, :field_end, start, end)
 }
 
@@ -73,10 +68,6 @@ proof fn unclosed_row_is_in_span(span: Input) {
   require span.state(span.bytes.size) is :quoted
 
   claim ended_rows(span) <= row_start(span, ended_rows(span)) <= span.bytes.size
-
-  if ended_rows(span) > 0 {
-    nth_has_role(span, :row_end, ended_rows(span) - 1, 0, span.bytes.size)
-  }
 }
 
 proof fn blank_row_is_one_clean_field(span: Input, row: Int) {
@@ -87,21 +78,6 @@ proof fn blank_row_is_one_clean_field(span: Input, row: Int) {
   claim if start == end or (start + 1 == end and span.byte(start) == '\r') {
     field_count(span, row) == 1 and span.count(:flaw, end) == span.count(:flaw, start)
   }
-
-  row_is_in_span(span, row)
-}
-
-proof fn valid_span_has_valid_rows(span: Input, row: Int) {
-  require 0 <= row < ended_rows(span)
-
-  spec (start, end) = (row_start(span, row), row_end(span, row))
-
-  claim 0 <= start <= end <= span.bytes.size
-  claim if is_utf8(span.bytes) { is_utf8(span.bytes[start..end]) }
-
-  row_is_in_span(span, row)
-  prove start == 0 or span.bytes[start - 1] == '\n'
-  prove end == span.bytes.size or span.bytes[end] == '\n'
 }
 
 proof fn flaw_is_before(span: Input, k: Int, end: Int) {
@@ -111,13 +87,6 @@ proof fn flaw_is_before(span: Input, k: Int, end: Int) {
 
   claim (is_listed and span.nth(:flaw, k) < end) == (k < span.count(:flaw, end))
   claim if is_listed { span.nth(:flaw, k) > 0 }
-
-  counts_grow(span, :flaw, end, padded_size(span))
-  if k < span.count(:flaw, end) {
-    nth_has_role(span, :flaw, k, 0, end)
-  } else if is_listed {
-    nth_has_role(span, :flaw, k, end, padded_size(span))
-  }
 }
 
 proof fn usual_row_is_good(rules: Rules, row: Int, flaw: Int, next_flaw: Int) {
@@ -130,11 +99,7 @@ proof fn usual_row_is_good(rules: Rules, row: Int, flaw: Int, next_flaw: Int) {
 
   claim rules.ruling(row) is :good and flaw == span.count(:flaw, row_start(span, row + 1))
 
-  row_is_in_span(span, row)
-  blank_row_is_one_clean_field(span, row)
-  valid_span_has_valid_rows(span, row)
   flaw_is_before(span, flaw, row_end(span, row))
-  counts_grow(span, :flaw, row_start(span, row), row_end(span, row))
 }
 
 proof fn usual_rows_are_good<At: Offset>(
@@ -170,11 +135,8 @@ proof fn usual_rows_are_good<At: Offset>(
     last = row + run - 1
     usual_rows_are_good(rules, marks, row, first, start, flaw, next_flaw, run - 1)
     padding_ends_no_row(span, padded_size(span))
-    prove is_usual(marks.row_ends[row..], run - 1, first, rules.width, next_flaw)
-    prove field_count(span, last) == rules.width
     usual_row_is_good(rules, last, flaw, next_flaw)
     row_is_in_span(span, last)
-    prove rules.good_rows(row + run) == rules.good_rows(last) + [last]
   }
 }
 
@@ -186,12 +148,6 @@ pub proof fn row_starts_in_span(rules: Rules, row: Int) {
   claim 0 <= start <= rules.span.bytes.size
     and rules.span.starts_row(start)
     and rules.span.rows(start) == row
-
-  if row < ended_rows(rules.span) {
-    row_is_in_span(rules.span, row)
-  } else if row > 0 {
-    nth_has_role(rules.span, :row_end, row - 1, 0, rules.span.bytes.size)
-  }
 }
 
 proof fn fields_are_in_order(span: Input, i: Int, j: Int) {
@@ -205,7 +161,6 @@ proof fn fields_are_in_order(span: Input, i: Int, j: Int) {
 
   from = if i == 0 { 0 } else { span.nth(:field_end, i - 1) + 1 }
   end = span.nth(:field_end, j - 1)
-  if i > 0 { nth_has_role(span, :field_end, i - 1, 0, padded_size(span)) }
   if j > 0 {
     nth_has_role(span, :field_end, j - 1, if i < j { from } else { 0 }, padded_size(span))
     nth_finds_it(span, :kept, end)
@@ -247,7 +202,6 @@ proof fn rows_have_room<At: Offset>(rows: Rows<At>, rules: Rules) {
   prove rules.good_rows(rules.row_count()) == rules.good_rows(ended_rows(span))
   good_rows_are_in_order(rules, ended_rows(span))
   if ended_rows(span) > 0 { row_is_in_span(span, ended_rows(span) - 1) }
-  counts_grow(span, :field_end, row_start(span, ended_rows(span)), padded_size(span))
   prove every k in 0..=fields { 0 <= rows.start(k) <= rows.text.size - overread } by {
     fields_are_in_order(span, k, k)
   }
@@ -280,8 +234,4 @@ pub proof fn cell_is_in_text<At: Offset>(rows: Rows<At>, rules: Rules, k: Int, c
   claim 0 <= rows.start(field) < rows.start(field + 1) <= rows.text.size
   claim rules.cell(rules.records()[k], column)
     == rows.text[rows.start(field)..rows.start(field + 1) - 1]
-
-  unfold rules.cell(rules.records()[k], column)
-  prove rows.start(field) == rules.span.field_start(field)
-    and rows.start(field + 1) == rules.span.field_start(field + 1)
 }

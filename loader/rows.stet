@@ -178,16 +178,12 @@ inline fn judge(
   proof {
     row_is_in_span(span, row)
     blank_row_is_one_clean_field(span, row)
-    valid_span_has_valid_rows(span, row)
     flaw_is_before(span, flaw, end)
-    counts_grow(span, :flaw, start, end)
   }
 
   if flaw < flaws.size and flaws[flaw] < end {
     problem = flaw_at(bytes, flaws[flaw])
     while flaw < flaws.size and flaws[flaw] < end {
-      invariant flaw <= span.count(:flaw, end)
-
       proof flaw_is_before(span, flaw, end)
       flaw += 1
     }
@@ -220,7 +216,6 @@ inline fn count_usual<At: Offset>(
   var fields = first
   for row, row_end in row_ends {
     invariant fields == if row == 0 { first } else { row_ends[row - 1].fields.to_int() }
-    invariant every k in 0..row { is_usual(row_ends, k, first, width, next_flaw) }
 
     if row_end.fields.to_int() - fields != width or row_end.line_feed.to_int() > next_flaw {
       return row
@@ -287,7 +282,6 @@ fn Report.add(
   claim @is_at(rules, row + 1, start)
   claim never panics except [bad_row_after]
 
-  proof lines_are_line_feeds(span, @counted, start)
   @lines += count_lines(bytes[@counted..start])
   @counted = start
   @bad.push(bad_row_after(@origin, @lines, row, start, min(line_feed + 1, bytes.size), problem))

@@ -28,11 +28,7 @@ proof fn roles_are_alike(span: Input, file: Input, from: Int, role: Role, at: In
 
   claim span.byte(at) == file.byte(from + at) and span.has(role, at) == file.has(role, from + at)
 
-  prove span == file.part(from, to)
   parts_read_alike(file, from, to, at)
-  if at > 0 { parts_read_alike(file, from, to, at - 1) }
-  prove span.byte(at) == file.byte(from + at)
-  prove span.state(at + 1) == file.state(from + at + 1)
 }
 
 pub proof fn counts_are_alike(span: Input, file: Input, from: Int, role: Role, size: Int) {
@@ -75,8 +71,6 @@ proof fn field_starts_are_alike(span: Input, file: Input, from: Int, k: Int, siz
     end = span.nth(:field_end, k - 1)
     places_are_alike(span, file, from, :field_end, k - 1, size)
     counts_are_alike(span, file, from, :kept, end)
-    nth_has_role(span, :field_end, k - 1, 0, size)
-    counts_grow(span, :kept, end + 1, size)
   } else if from > 0 {
     nth_finds_it(file, :field_end, from - 1)
   }
@@ -115,13 +109,8 @@ pub proof fn rows_are_alike(span: Input, file: Input, from: Int, row: Int) {
   size = shared_size(span, file, from)
   prove span == file.part(from, from + span.bytes.size)
   parts_read_alike(file, from, from + span.bytes.size, span.bytes.size)
-  counts_are_alike(span, file, from, :row_end, size)
   counts_grow(file, :row_end, from + size, file.bytes.size + 1)
-  if row < ended_rows(span) {
-    row_is_in_span(span, row)
-    if size == span.bytes.size { counts_grow(span, :row_end, row_start(span, row), size - 1) }
-    places_are_alike(span, file, from, :row_end, row, size)
-  }
+  if row < ended_rows(span) { places_are_alike(span, file, from, :row_end, row, size) }
 
   if row > 0 {
     places_are_alike(span, file, from, :row_end, row - 1, size)
@@ -151,26 +140,14 @@ pub proof fn verdicts_are_alike(rules: Rules, whole: Rules, from: Int, row: Int)
   rows_are_alike(span, file, from, row)
   if row < ended_rows(span) {
     row_is_in_span(span, row)
-    roles_are_alike(span, file, from, :flaw, start)
     counts_are_alike(span, file, from, :flaw, start)
-    counts_are_alike(span, file, from, :flaw, end)
-    counts_are_alike(span, file, from, :field_end, start)
-    counts_are_alike(span, file, from, :field_end, end + 1)
-    prove field_count(span, row) == field_count(file, other)
-    prove span.bytes[start..end] == file.bytes[from + start..from + end]
-    prove rules.ruling(row) == whole.ruling(other)
     if span.count(:flaw, start) < span.count(:flaw, end) {
-      flaw = span.nth(:flaw, span.count(:flaw, start))
       places_are_alike(span, file, from, :flaw, span.count(:flaw, start), end)
-      nth_has_role(span, :flaw, span.count(:flaw, start), 0, end)
-      roles_are_alike(span, file, from, :flaw, flaw - 1)
     }
 
     prove every column in 0..field_count(span, row) {
       rules.cell(row, column) == whole.cell(other, column)
     } by {
-      unfold rules.cell(row, column)
-      unfold whole.cell(other, column)
       fields_are_alike(span, file, from, first_field(span, row) + column, end + 1)
     }
   }

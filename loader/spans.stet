@@ -52,14 +52,6 @@ pub fn find_spans(summaries: [Summary], origin: Size) -> List<Span> {
       }
     }
 
-    prove every input: Input {
-      if reading.boundary.offset <= start.offset - origin {
-        input.rows(reading.boundary.offset) <= input.rows(start.offset - origin)
-      }
-    } by {
-      counts_grow(input, :row_end, reading.boundary.offset, start.offset - origin)
-    }
-
     size = origin + reading.size
     if reading.boundary.rows > start.rows {
       next = Boundary { ..reading.boundary, offset: origin + reading.boundary.offset }
@@ -91,10 +83,6 @@ pub fn join_short_spans(spans: [Span], min_rows: Size) -> List<Span> {
       every to: Int {
         if covers(spans, from, to) { covers(joined, from, end_of(spans, from, k)) }
       }
-    }
-
-    invariant every done in joined {
-      spans.any(each => each.start == done.start) and spans.any(each => each.end == done.end)
     }
 
     if edit joined.last() is some(last) and span.start.rows - last.start.rows < min_rows {

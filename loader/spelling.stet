@@ -58,14 +58,12 @@ inline fn add_spelling(edit joined: List<u8>, number: Int, word: u64, missing: [
     and every byte in spelling { byte < 128 }
   claim never panics
 
-  proof printing_is_ascii(number)
   proof digits_spell_their_value(word)
   if word != 0 {
     leading = word.trailing_zeros() / 8
     end = joined.size + 8 - leading
     joined.put_le64(spelled(word))
     joined.truncate(end)
-    prove joined == old joined + bytes_in(spelled(word))[..8 - leading]
   } else if number != 0 or not has_mark(missing, row) {
     joined.extend_number(number, 10)
   }
@@ -85,11 +83,6 @@ inline fn eight_digits_of(numbers: [Int]) -> List<u8> {
   var all = List<u8>()
   all.reserve_exact(8 * numbers.size.round_up(lanes))
   for first in 0..numbers.size by lanes {
-    invariant all.size == 8 * first
-    invariant every i in 0..8 * min(first, numbers.size) {
-      all[i] == digit_in(if_short(numbers[i / 8]), i % 8)
-    }
-
     var padded = [0; lanes]
     if first + lanes <= numbers.size {
       padded[..].copy_from(numbers[first..first + lanes])
@@ -97,7 +90,6 @@ inline fn eight_digits_of(numbers: [Int]) -> List<u8> {
       padded[..numbers.size - first].copy_from(numbers[first..])
     }
 
-    prove every k in 0..min(lanes, numbers.size - first) { padded[k] == numbers[first + k] }
     all.extend(digits_of(padded))
   }
 
@@ -111,32 +103,18 @@ inline fn digits_of(numbers: [Int; lanes]) -> [u8; 8 * lanes] {
 
   var eights = [u32(0); lanes]
   for k in 0..lanes {
-    invariant every j in 0..k { eights[j] == if_short(numbers[j]) }
-
     eights[k] = if 0 <= numbers[k] < word_limit { u32(numbers[k]) } else { 0 }
   }
 
   var split = [u32(0); lanes], fours = [u16(0); 2 * lanes]
   for k in 0..lanes {
-    invariant every j in 0..k {
-      split[j] == eights[j] / 10_000 + eights[j] % 10_000 * 0x1_0000
-    }
-
     split[k] = (eights[k] / 10_000) | ((eights[k] % 10_000) << 16)
   }
 
-  for i in 0..2 * lanes {
-    invariant every j in 0..i { fours[j] == four_in(if_short(numbers[j / 2]), j % 2) }
-
-    fours[i] = u16((split[i / 2] >> (16 * (i % 2))) & 0xffff)
-  }
+  for i in 0..2 * lanes { fours[i] = u16((split[i / 2] >> (16 * (i % 2))) & 0xffff) }
 
   var high = [u16(0); 2 * lanes], low = [u16(0); 2 * lanes], pairs = [u16(0); 4 * lanes]
-  for i in 0..2 * lanes {
-    invariant every j in 0..i { high[j] == fours[j] / 100 and low[j] == fours[j] % 100 }
-
-    (high[i], low[i]) = (fours[i] / 100, fours[i] % 100)
-  }
+  for i in 0..2 * lanes { (high[i], low[i]) = (fours[i] / 100, fours[i] % 100) }
 
   for i in 0..4 * lanes {
     invariant every j in 0..i {
@@ -153,11 +131,7 @@ inline fn digits_of(numbers: [Int; lanes]) -> [u8; 8 * lanes] {
     both[i] = (pairs[i] / 10) | ((pairs[i] % 10) << 8)
   }
 
-  for i in 0..8 * lanes {
-    invariant every j in 0..i { digits[j] == digit_in(if_short(numbers[j / 8]), j % 8) }
-
-    digits[i] = u8((both[i / 2] >> (8 * (i % 2))) & 0xff)
-  }
+  for i in 0..8 * lanes { digits[i] = u8((both[i / 2] >> (8 * (i % 2))) & 0xff) }
 
   digits
 }

@@ -34,18 +34,6 @@ spec fn bytes_in(word: u64) -> List<u8> {
   ]
 }
 
-proof fn digits_add_up(word: u64, number: Int) {
-  require 0 <= number < word_limit, every i in 0..8 { byte_of(word, i) == digit_in(number, i) }
-
-  claim are_digits(word) and value_of(word) == number
-
-  unfold value_of(word)
-  unfold value_in(word, 8) 9
-  prove value_in(word, 2) == pair_in(number, 0)
-  prove value_in(word, 4) == four_in(number, 0)
-  prove value_in(word, 6) == 100 * four_in(number, 0) + pair_in(number, 2)
-}
-
 proof fn loading_gives_digits(digits: [u8], row: Int, number: Int) {
   require 0 <= row, 8 * row + 8 <= digits.size <= 1 << 48
   require every i in 8 * row..8 * row + 8 { digits[i] == digit_in(if_short(number), i % 8) }
@@ -53,17 +41,6 @@ proof fn loading_gives_digits(digits: [u8], row: Int, number: Int) {
   spec word = digits.load_le64(8 * row)
 
   claim are_digits(word) and value_of(word) == if_short(number)
-
-  prove every i in 0..8 { byte_of(word, i) == digit_in(if_short(number), i) } by {
-    loading_keeps_bytes(digits, 8 * row, i)
-    prove (8 * row + i) % 8 == i
-  }
-
-  digits_add_up(word, if_short(number))
-}
-
-proof fn printing_is_ascii(number: Int) {
-  claim every byte in signed_decimal(number) { byte < 128 }
 }
 
 proof fn spelling_by_byte(word: u64, i: Int) {
@@ -77,8 +54,6 @@ proof fn spelling_by_byte(word: u64, i: Int) {
   } else {
     byte_of(spelled(word), i - leading) == byte_of(word, i) + '0'
   }
-
-  cases i, leading
 }
 
 proof fn spelling_keeps_value(word: u64, size: Int) {
@@ -112,11 +87,7 @@ proof fn digits_spell_their_value(word: u64) {
       and bytes_in(spelled(word))[..size] == signed_decimal(value_of(word))
   }
 
-  unfold value_of(word)
-  if word == 0 {
-    unfold value_in(word, 8) 9
-  } else {
-    spelling_by_byte(word, 0)
+  if word == 0 {} else {
     spelling_by_byte(word, 8 - size)
     spelling_keeps_value(word, 8)
     prove every i in 0..size { '0' <= bytes_in(spelled(word))[i] <= '9' } by {

@@ -53,7 +53,6 @@ proof fn strip_is_true(strip: Strip, raw: Strip, input: Input, at: Int, k: Int) 
   if k > 0 {
     last = k - 1
     strip_is_true(strip, raw, input, at, last)
-    prove strip.follows_rule_at(last, raw.quotes)
     quoting_is_true(
       raw.block(last),
       strip.carry_before(last),
@@ -92,19 +91,6 @@ proof fn pairing_meets_rule(strip: Strip, k: Int) {
   (block, start, last) = (strip.block(k), strip.carry_before(k), strip.block(k - 1))
   prove (start.inside != 0) == strip.starts_inside(k)
     and start.may_open == strip.breaks(k - 1) >> 63
-  paired_word_meets_rule(block, last, start, strip.inside.at(k))
-}
-
-proof fn paired_word_meets_rule(block: Block, last: Block, start: Carry, inside: u64) {
-  spec may_open = ((block.quotes <<% 1) | (last.quotes >> 63))
-    | ((block.separators <<% 1) | (last.separators >> 63))
-    | ((block.line_feeds <<% 1) | (last.line_feeds >> 63))
-
-  require flips_at_quotes(inside, block.quotes, start.inside != 0),
-    block.quotes & inside & ~may_open == 0
-  require start.may_open == (last.quotes | last.separators | last.line_feeds) >> 63
-
-  claim block.has_quoting(start, block.quotes, inside) by bits
 }
 
 proof fn odd_blocks_flip(odd: u64, carried: u64, flips: u64) {

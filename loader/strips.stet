@@ -121,19 +121,8 @@ pub inline fn Strip.read(
   @line_feeds.follow(@count)
   @returns.follow(@count)
   @count = count
-  spec followed = self
   for k in 0..count {
     invariant every i in 0..k { @block(i).is_at(input, offset + i * block_size) }
-    invariant if wants_returns {
-      every i in 0..k {
-        @returns.at(i) == input.mask(:literal('\r'), offset + i * block_size)
-      }
-    }
-
-    invariant @quotes.at(-1) == followed.quotes.at(-1)
-      and @returns.at(-1) == followed.returns.at(-1)
-    invariant @separators.at(-1) == followed.separators.at(-1)
-      and @line_feeds.at(-1) == followed.line_feeds.at(-1)
 
     at = k * block_size
     bytes.prefetch(at + prefetch_distance)
@@ -158,8 +147,6 @@ pub inline fn Strip.read(
         and @returns.at(i) == filled.returns.at(i)
     }
 
-    invariant every i in count..k { @separators.at(i) == 0 and @line_feeds.at(i) == 0 }
-
     @quotes.set(k, 0)
     @separators.set(k, 0)
     @line_feeds.set(k, 0)
@@ -169,7 +156,6 @@ pub inline fn Strip.read(
   spec raw = self
   @has_strays = @pair_quotes()
   if @has_strays { @set_strays_aside() }
-  prove @follows_rule(raw.quotes)
   prove every k in 0..count { @is_true(k, input, offset + k * block_size) } by {
     strip_is_true(self, raw, input, offset, k + 1)
   }
@@ -202,7 +188,6 @@ inline fn Strip.pair_quotes(edit self) -> Bool {
     spec (before, earlier_strays) = (self, strays)
     for k in 0..lanes {
       invariant every i in 0..first { @inside.at(i) == before.inside.at(i) }
-      invariant every i in first..first + k { @inside.at(i) == inside[i - first] }
       invariant every i in 0..lanes {
         if strays[i] == 0 { earlier_strays[i] == 0 }
       }
@@ -242,11 +227,7 @@ inline fn Strip.pair_vector(self, first: Size, carried: u64) -> ([u64; lanes], u
   claim never panics
 
   var inside = [u64(0); lanes]
-  for k in 0..lanes {
-    invariant every i in 0..k { flips_at_quotes(inside[i], @quotes.at(first + i), false) }
-
-    inside[k] = shifted_parity(@quotes.at(first + k))
-  }
+  for k in 0..lanes { inside[k] = shifted_parity(@quotes.at(first + k)) }
 
   // Each block with an odd number of quotes flips all the blocks after it.
   odd = lane_mask<lanes>(k => Int.wrap(inside[k]) < 0)
@@ -255,7 +236,6 @@ inline fn Strip.pair_vector(self, first: Size, carried: u64) -> ([u64; lanes], u
   prove every k in 0..lanes { has_bit(odd, k) == has_bit(alone[k], 63) }
   proof odd_blocks_flip(odd, carried, flips)
   for k in 0..lanes {
-    invariant every i in k..lanes { inside[i] == alone[i] }
     invariant every i in 0..k {
       flips_at_quotes(inside[i], @quotes.at(first + i), has_bit(flips, i))
     }
@@ -277,9 +257,7 @@ inline fn Strip.set_strays_aside(edit self) {
   var carry = @carry
   for k in 0..@count {
     invariant carry == @carry_before(k) and @quotes.at(-1) == old @quotes.at(-1)
-    invariant every i in k..@count { @quotes.at(i) == (old @quotes).at(i) }
     invariant every i in 0..k { @follows_rule_at(i, old @quotes) }
-    invariant every i in 0..k { @strays.at(i) == (old @quotes).at(i) ^ @quotes.at(i) }
 
     block = Block {
       quotes: @quotes.at(k),

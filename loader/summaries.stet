@@ -156,8 +156,6 @@ simd fn summarize_blocks(bytes: [u8], separator: Separator) -> Summary {
 
   if at + block_size <= bytes.size {
     (shared, more_lines) = read_strips(bytes[at..], guesses[0].carry, separator)
-    spec rest = Input { bytes: bytes[at..], separator, start: guesses[0].carry.state() }
-    prove every k in 0..3 { inputs[k].part(at, bytes.size) == rest }
     prove every k in 0..3 { lines + more_lines == inputs[k].lines(bytes.size) } by {
       parts_read_alike(inputs[k], at, bytes.size, bytes.size - at)
     }
@@ -310,8 +308,9 @@ inline fn Guess.reading(self, bytes: [u8], lines: Size, input: ProofOnly<Input>)
   claim result.is_at(input, bytes.size)
   claim never panics
 
-  // It's quicker to count back from the end, since the last row usually ends near it.
   proof lines_are_line_feeds(input, @last_row_end, bytes.size)
+
+  // It's quicker to count back from the end, since the last row usually ends near it.
   lines_before = if @rows == 0 { 0 } else { lines - count_lines(bytes[@last_row_end..]) }
   boundary = Boundary { offset: @last_row_end, lines: lines_before, rows: @rows }
   Reading { state: @carry.state(), size: bytes.size, lines, boundary }
@@ -328,26 +327,19 @@ inline fn unquoted_run(bytes: [u8], separator: Separator) -> UnquotedRun {
 
   var outside = Guess.of(:bare), size: Size = 0
   while size + block_size <= bytes.size and matching(bytes, size, quote) == 0 {
-    invariant size <= bytes.size and size % block_size == 0 and has_no_quotes(bytes, size)
-    invariant outside.has_rows_at(input, size) and outside.carry.state() is :bare
-
     bytes.prefetch(size + prefetch_distance)
     line_feeds = matching(bytes, size, '\n')
-    prove every i in size..size + block_size { bytes[i] != quote } by {
-      prove not has_bit(0, i - size)
-    }
+    prove every i in size..size + block_size { bytes[i] != quote }
 
     prove every i in size..size + block_size { input.state(i) is not :quoted } by {
       reading_without_quotes(input, i)
     }
 
-    proof matching_gives_mask(line_feeds, '\n', bytes, size, input, size)
     proof same_bits_are_equal(line_feeds, input.mask(:row_end, size))
     outside.add_row_ends(line_feeds, size + block_size, proof_only(input))
     size += block_size
   }
 
-  proof reading_without_quotes(input, size)
   if size > 0 {
     outside.carry = Carry.of(State.bare.after(bytes[size - 1], separator))
   }

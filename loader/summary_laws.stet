@@ -50,10 +50,7 @@ proof fn starts_are_alike(input: Input, size: Int) {
       and (size == 0 or input.state(size) == bare.state(size))
   }
 
-  reading_without_quotes(input, size)
   reading_without_quotes(bare, size)
-  lines_are_line_feeds(input, 0, size)
-  lines_are_line_feeds(bare, 0, size)
 }
 
 proof fn skipping_a_run(run: UnquotedRun, input: Input, at: Int) {
@@ -68,8 +65,6 @@ proof fn skipping_a_run(run: UnquotedRun, input: Input, at: Int) {
     run.size == 0 or run.outside.is_at(rest, run.size)
   }
 
-  prove Input { ..rest, start: :bare }
-    == Input { bytes: input.bytes[at..], separator: input.separator, start: :bare }
   parts_read_alike(input, at, input.bytes.size, run.size)
   starts_are_alike(rest, run.size)
   starts_are_alike(rest, run.outside.last_row_end)
@@ -81,7 +76,6 @@ proof fn joining_summaries(whole: Reading, front: Reading, back: Summary, input:
 
   claim whole.is_at(input, input.bytes.size)
 
-  parts_read_alike(input, 0, cut, cut)
   parts_read_alike(input, 0, cut, front.boundary.offset)
   joining_is_reading_through(
     whole,

@@ -37,10 +37,6 @@ spec fn has_gathered<At: Offset>(
     and (not are_utf8(fields) or (is_utf8(gathered) and lowest >= least_start))
 }
 
-proof fn utf8_starts_whole(bytes: [u8]) {
-  claim if is_utf8(bytes) { not is_continuation_byte(bytes, 0) }
-}
-
 proof fn joined_size<At: Offset>(fields: Fields<At>, count: Int) {
   require fields.are_laid_out(), 0 <= count <= fields.count
 
@@ -57,16 +53,7 @@ proof fn sizes_grow<At: Offset>(fields: Fields<At>, from: Int, to: Int) {
 
   claim 0 <= fields.size_before(from) <= fields.size_before(to)
 
-  sizes_fit_the_text(fields, from)
   if from < to { sizes_grow(fields, from, to - 1) }
-}
-
-proof fn even_sizes_multiply<At: Offset>(fields: Fields<At>, count: Int) {
-  require fields.are_valid(), fields.shortest == fields.longest, 0 <= count <= fields.count
-
-  claim fields.size_before(count) == count * fields.longest
-
-  if count > 0 { even_sizes_multiply(fields, count - 1) }
 }
 
 proof fn joining_keeps_fields<At: Offset>(fields: Fields<At>, row: Int, count: Int) {
@@ -76,7 +63,6 @@ proof fn joining_keeps_fields<At: Offset>(fields: Fields<At>, row: Int, count: I
     == fields.field(row)
 
   joined_size(fields, count)
-  joined_size(fields, count - 1)
   if row < count - 1 { joining_keeps_fields(fields, row, count - 1) }
 }
 
@@ -94,12 +80,6 @@ proof fn gathering_a_field<At: Offset>(
   require lower == min(lowest, i8.wrap(fields.text[fields.start(row)]))
 
   claim has_gathered(fields, row + 1, joined, gathered + fields.field(row), lower)
-
-  first = fields.text[fields.start(row)]
-  prove (i8.wrap(first) < least_start) == (128 <= first < 192)
-  prove is_continuation_byte(fields.field(row), 0) == (128 <= first < 192)
-  utf8_starts_whole(fields.field(row))
-  if are_utf8(fields) { utf8_join(gathered, fields.field(row)) }
 }
 
 proof fn skipping_empty_fields<At: Offset>(
@@ -118,7 +98,6 @@ proof fn skipping_empty_fields<At: Offset>(
 
   if from < to {
     skipping_empty_fields(fields, from, to - 1, joined, gathered, lowest)
-    prove fields.field(to - 1).size == 0
   }
 }
 
@@ -130,11 +109,7 @@ proof fn splitting_keeps_utf8<At: Offset>(fields: Fields<At>, count: Int) {
 
   if count > 0 {
     (all, front) = (joined_fields(fields, count), joined_fields(fields, count - 1))
-    utf8_starts_whole(all)
-    prove not is_continuation_byte(all, front.size)
     utf8_part(all, 0, front.size)
-    utf8_part(all, front.size, all.size)
-    prove all[0..front.size] == front and all[front.size..all.size] == fields.field(count - 1)
     splitting_keeps_utf8(fields, count - 1)
   }
 }
@@ -143,8 +118,6 @@ proof fn whole_characters_are_utf8<At: Offset>(fields: Fields<At>, joined: [u8],
   require is_utf8(joined), has_gathered(fields, fields.count, joined, [], lowest)
 
   claim are_utf8(fields) == (lowest >= least_start)
-
-  prove joined == joined_fields(fields, fields.count)
 
   if lowest >= least_start { splitting_keeps_utf8(fields, fields.count) }
 }

@@ -76,8 +76,6 @@ pub fn read_texts<At: Offset>(fields: Fields<At>) -> Texts? {
   is_even = 0 < fields.shortest and fields.shortest == fields.longest
   prove every row in 0..=fields.count {
     if is_even { fields.size_before(row) == row * fields.longest }
-  } by {
-    even_sizes_multiply(fields, row)
   }
 
   proof sizes_fit_the_text(fields, fields.count)
@@ -178,6 +176,8 @@ simd fn join<n, At: Offset>(fields: Fields<At>, total_size: Size) -> Joined? {
   var lowest = [i8(0); 16]
   for first in 0..fields.count by lanes {
     invariant 0 <= size < gather_size
+
+    // The fields so far are `joined`, and then the first `size` bytes of `gathered`.
     invariant has_gathered(
       fields,
       min(first, fields.count),
@@ -191,7 +191,6 @@ simd fn join<n, At: Offset>(fields: Fields<At>, total_size: Size) -> Joined? {
     if n <= 32 and count == lanes {
       for k in 0..lanes {
         invariant 0 <= size < gather_size + k * n
-        invariant has_gathered(fields, first + k, joined.bytes(), gathered[..size], lowest[0])
 
         start = bounds[k].to_int()
         gather<n, At>(
@@ -213,7 +212,6 @@ simd fn join<n, At: Offset>(fields: Fields<At>, total_size: Size) -> Joined? {
         invariant is_rest(left, filled, done)
           and done <= count
           and 0 <= size < gather_size + done * n
-        invariant has_gathered(fields, first + done, joined.bytes(), gathered[..size], lowest[0])
 
         k = pop_bit(edit left, proof_only(filled), proof_only(done))
         prove every row in first + done..first + k { fields.size(row) == 0 } by {
@@ -295,9 +293,10 @@ simd fn join<n, At: Offset>(fields: Fields<At>, total_size: Size) -> Joined? {
     return none
   }
 
-  // Two fields could each hold a part of one character.
   proof utf8_ascii(joined.ascii)
   proof whole_characters_are_utf8(fields, joined.bytes(), lowest[0])
+
+  // Two fields could each hold a part of one character.
   if lowest[0] < least_start { return none }
   joined
 }
@@ -310,9 +309,6 @@ inline fn filled_lanes(sizes: [Int; lanes], count: Int) -> u64 {
   claim never panics
 
   filled = lane_mask<lanes>(k => sizes[k] > 0)
-  prove every k in 0..64 {
-    has_bit(filled & ((u64(1) << count) - 1), k) == (k < count and has_bit(filled, k))
-  }
 
   filled & ((u64(1) << count) - 1)
 }
@@ -336,15 +332,9 @@ inline fn gather<n, At: Offset>(
   claim never panics
 
   front = fields.text[start..start + n]
-  for i in 0..16 {
-    invariant lowest[0]
-      == if i == 0 { old lowest[0] } else { min(old lowest[0], i8.wrap(front[0])) }
-
-    lowest[i] = min(lowest[i], i8.wrap(front[i]))
-  }
+  for i in 0..16 { lowest[i] = min(lowest[i], i8.wrap(front[i])) }
 
   into[at..at + n].copy_from(front)
-  prove into[..at + fields.size(row)] == (old into)[..at] + fields.field(row)
   proof gathering_a_field(fields, row, joined, (old into)[..at], old lowest[0], lowest[0])
 }
 
@@ -388,7 +378,6 @@ inline fn Joined.add_long<At: Offset>(
   claim never panics
 
   proof joined_size(fields, row + 1)
-  proof utf8_starts_whole(field)
   @flush(gathered, fields, row, lowest) and @add(field)
 }
 
@@ -407,9 +396,6 @@ simd fn bounds_of<Bound: Offset, At: Offset>(fields: Fields<At>) -> List<Bound> 
   bounds.push(Bound.of_size(0))
   for first in 0..fields.count by lanes {
     invariant bounds.size == first + 1 and before == fields.size_before(min(first, fields.count))
-    invariant every row in 0..=first {
-      bounds[row].to_int() == fields.size_before(min(row, fields.count))
-    }
 
     ends = running_sizes(fields, first)
     var narrow = [Bound.of_size(0); lanes]
@@ -437,20 +423,13 @@ inline fn running_sizes<At: Offset>(fields: Fields<At>, first: Size) -> [Int; la
 
   var ones = fields.sizes(first)
   for k in 0..lanes {
-    invariant every i in 0..lanes {
-      ones[i] == if i < k and first + i >= fields.count { 0 } else { fields.size(first + i) }
-    }
-
     ones[k] = if k < fields.count - first { ones[k] } else { 0 }
   }
 
   prove are_sums(ones, fields, first, 1)
   twos = with_earlier<1>(ones)
-  prove are_sums(twos, fields, first, 2)
   fours = with_earlier<2>(twos)
-  prove are_sums(fours, fields, first, 4)
   eights = with_earlier<4>(fours)
-  prove are_sums(eights, fields, first, 8)
   with_earlier<8>(eights)
 }
 

@@ -21,22 +21,12 @@ proof fn cutting_by_ascii(bytes: [u8], from: Int, cut: Int, to: Int) {
   require cut == from or cut == to or bytes[cut - 1] < 128 or bytes[cut] < 128
 
   claim is_utf8(bytes[from..to]) == (is_utf8(bytes[from..cut]) and is_utf8(bytes[cut..to]))
-
-  (all, front, back) = (bytes[from..to], bytes[from..cut], bytes[cut..to])
-  prove all == front + back and all[..cut - from] == front and all[cut - from..] == back
-  if is_utf8(front) and is_utf8(back) { utf8_join(front, back) }
-  if is_utf8(all) {
-    prove is_utf8(all[..cut - from]) and is_utf8(all[cut - from..])
-  }
 }
 
 proof fn adding_ascii(bytes: [u8], from: Int, at: Int) {
   require 0 <= from <= at < bytes.size, bytes[at] < 128
 
   claim is_utf8(bytes[from..at + 1]) == is_utf8(bytes[from..at])
-
-  cutting_by_ascii(bytes, from, at, at + 1)
-  utf8_ascii(bytes[at..at + 1])
 }
 
 spec fn is_text_of(text: [u8], span: Input) -> Bool {
@@ -53,10 +43,6 @@ proof fn keeping_a_byte(text: [u8], span: Input, at: Int) {
   claim if span.has(:kept, at) {
     span.count(:kept, at) < text.size and text[span.count(:kept, at)] == span.byte(at)
   }
-
-  unfold is_text_of(text, span)
-  counts_grow(span, :kept, at + 1, padded_size(span))
-  if span.has(:kept, at) { nth_finds_it(span, :kept, at) }
 }
 
 proof fn keeping_a_run(text: [u8], span: Input, from: Int, to: Int) {
@@ -70,11 +56,7 @@ proof fn keeping_a_run(text: [u8], span: Input, from: Int, to: Int) {
   claim span.count(:kept, to) == first + to - from and span.count(:kept, to) <= text.size
   claim every i in from..to { text[first + i - from] == span.bytes[i] }
 
-  keeping_a_byte(text, span, to)
-  if from < to {
-    keeping_a_run(text, span, from, to - 1)
-    keeping_a_byte(text, span, to - 1)
-  }
+  if from < to { keeping_a_run(text, span, from, to - 1) }
 }
 
 // Where the bytes that aren't ASCII, and that come just before `at`, start.
@@ -98,11 +80,10 @@ proof fn runs_stay_apart(text: [u8], span: Input, start: Int, at: Int) {
 
   claim kept == span.count(:kept, start) or (0 < kept <= text.size and text[kept - 1] < 128)
 
-  keeping_a_byte(text, span, at - 1)
+  // If the byte before is dropped, it's the quote that opens a field, and a separator is before
+  // that.
   if not span.has(:kept, at - 1) and at - 1 > start {
-    prove span.byte(at - 1) == quote and span.state(at - 1) is :may_open
-    prove span.has(:field_end, at - 2) and span.has(:kept, at - 2)
-    keeping_a_byte(text, span, at - 2)
+    prove span.byte(at - 1) == quote and span.has(:field_end, at - 2)
   }
 }
 
@@ -118,22 +99,17 @@ proof fn unquoting_keeps_utf8(text: [u8], span: Input, start: Int, at: Int) {
 
   claim first <= kept <= text.size and is_utf8(span.bytes[start..at]) == is_utf8(text[first..kept])
 
-  counts_grow(span, :kept, start, at)
   keeping_a_byte(text, span, at)
   if at > start and span.bytes[at - 1] < 128 {
-    counts_grow(span, :flaw, start, at - 1)
     unquoting_keeps_utf8(text, span, start, at - 1)
     adding_ascii(span.bytes, start, at - 1)
-    keeping_a_byte(text, span, at - 1)
     if span.has(:kept, at - 1) { adding_ascii(text, first, kept - 1) }
   } else if at > start {
     run = run_start(span.bytes, start, at - 1)
-    counts_grow(span, :flaw, start, run)
     counts_grow(span, :flaw, run + 1, at)
     unquoting_keeps_utf8(text, span, start, run)
     keeping_a_run(text, span, run, at)
     if run > start { runs_stay_apart(text, span, start, run) }
-    prove text[span.count(:kept, run)..kept] == span.bytes[run..at]
     cutting_by_ascii(span.bytes, start, run, at)
     cutting_by_ascii(text, first, span.count(:kept, run), kept)
   }
@@ -162,10 +138,7 @@ proof fn row_starts_its_first_field(span: Input, row: Int) {
 
   claim span.field_start(first_field(span, row)) == span.count(:kept, row_start(span, row))
 
-  if row > 0 {
-    row_is_in_span(span, row - 1)
-    nth_finds_it(span, :field_end, row_end(span, row - 1))
-  }
+  if row > 0 { nth_finds_it(span, :field_end, row_end(span, row - 1)) }
 }
 
 proof fn record_is_utf8_if_cells_are<At: Offset>(rows: Rows<At>, rules: Rules, k: Int) {
@@ -181,14 +154,10 @@ proof fn record_is_utf8_if_cells_are<At: Offset>(rows: Rows<At>, rules: Rules, k
   (start, end, first) = (row_start(span, row), row_end(span, row), first_field(span, row))
   prove is_text_of(rows.text, span) by { unfold is_text_of(rows.text, span) }
   row_is_in_span(span, row)
-  counts_grow(span, :flaw, start, end)
   unquoting_keeps_utf8(rows.text, span, start, end)
   keeping_a_byte(rows.text, span, end)
   adding_ascii(rows.text, span.count(:kept, start), span.count(:kept, end))
   row_starts_its_first_field(span, row)
-  row_starts_its_first_field(span, row + 1)
-  prove rows.start(first) == span.count(:kept, start)
-    and rows.start(first + rules.width) == span.count(:kept, end) + 1
   separators_keep_utf8(rows, rules, k, rules.width)
 }
 
@@ -215,10 +184,5 @@ pub proof fn checking_changes_nothing(trusting: Rules, count: Int) {
     and rules.bad_rows(count) == trusting.bad_rows(count)
   claim every row in trusting.bad_rows(count) { rules.ruling(row) == trusting.ruling(row) }
 
-  if count > 0 {
-    prove every k, row in trusting.good_rows(count - 1) { trusting.good_rows(count)[k] == row }
-    checking_changes_nothing(trusting, count - 1)
-    prove if trusting.ruling(count - 1) is :good { trusting.good_rows(count).last() == count - 1 }
-    prove rules.ruling(count - 1) == trusting.ruling(count - 1)
-  }
+  if count > 0 { checking_changes_nothing(trusting, count - 1) }
 }

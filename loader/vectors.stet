@@ -44,8 +44,6 @@ pub proof fn nothing_is_left(mask: u64, done: Int) {
   require is_rest(0, mask, done)
 
   claim every k in done..64 { not has_bit(mask, k) }
-
-  zero_has_no_bits()
 }
 
 // Adds the mask of a vector's lanes to a word, from the bit `at` on.

@@ -26,5 +26,5 @@ pub spec fn value_of(word: u64) -> Int {
 pub proof fn loading_keeps_bytes(bytes: [u8], at: Int, i: Int) {
   require 0 <= at, at + 8 <= bytes.size <= 1 << 48, 0 <= i < 8
 
-  claim byte_of(bytes.load_le64(at), i) == bytes[at + i] by { cases i }
+  claim byte_of(bytes.load_le64(at), i) == bytes[at + i]
 }
