@@ -75,18 +75,38 @@ bench/write.stet makes three files of 4 GB, and bench/load.stet loads one and th
 | Reviews: 4.4 million long quoted texts | 1.2 s | 0.7 s | 0.1 s | 3.9 GiB |
 | Measurements: 13 million rows of 20 floats | 1.3 s | 1.0 s | 0.2 s | 2.1 GiB |
 
-One row is always parsed by one core. That takes scratch space for a copy of the row, and about 70 bytes for each of its fields. After a quote that's never closed, the rest of the file is one row.
+One row is always parsed by one core. That takes scratch space for a copy of the row, and about 70 bytes for each of its fields. After a quote that's never closed, the rest of the file is one row. A row or a chunk of over 4 TiB panics, as running out of memory does.
 
 ## What's proved, and what's tested
-Proved, for calls that return:
-- In the byte-at-a-time rule, a line break inside quotes never ends a row, one outside always does, and both count as lines.
-- However the bytes are cut into chunks, if each chunk's summary is right, the prefix pass finds the quoting state, last row end, row count and line count that this rule gives from front to back.
-- The byte-at-a-time version of the scan gives right summaries.
-- Given the kinds that fit each part of a column, the chosen kind fits them all, and no narrower one does. The kinds that fit a range of integers are those in the table above.
+Each step of a load is proved against a reader that goes from front to back, a byte at a time (loader/quoting_laws.stet and loader/row_rules.stet). These proofs are about the vector code that really runs. Handing one step's answers to the next is only tested, and so is the rounding of floats.
 
-Everything else is only tested. That includes the vector scan that really runs, where a quote opens, cutting the spans, splitting fields, parsing values, widening columns, reporting bad rows, and that no input causes a panic.
+### Proved
+These hold for calls that return. They assume std's claims, including those on its vector instructions.
+- **Quotes.** A quote opens only at the start of a field, or as the second of a pair. Whatever text is written between quotes, nothing in it ends the field or the row, or makes the row bad.
+- **Chunks.** Each byte is in just one chunk, and the scan gives each chunk its right summary, for all three starting states.
+- **Spans.** Given those summaries, each byte is in just one span. A span starts where a row does, with its true line and row numbers, and ends where a row or the file does. Joining short spans loses no byte and makes no new cut.
+- **The first row.** The search in a span passes over nothing but blank lines, and finds the first row's number of fields and where the next row starts.
+- **Rows.** Each row of a span that isn't blank is listed once, as a record or as a bad row. A bad row has the right problem and bytes, and the line on which it starts in the file. A row's fields and its problem are the same in its span as in the whole file, wherever the spans are cut.
+- **Values.** \* Each record's value is what its own field spells: the same text without its quoting, the Bool, the integer, or the float that the plain `parse_float` gives. It's missing just if the field is empty, and `Column.at` returns it.
+- **Kinds.** \* The kinds that a span reports for a column are just those that fit all of its records. Given each span's, the chosen kind fits them all, and no narrower one does. Which spellings fit `bool` and the integer kinds, and which integers fit `float`, is as in the table above.
+- **Widening.** \* A column that's converted in memory has the values that its fields spell in the wider kind, and so has one that's read again.
+- **No crash.** No bytes make the scan of a chunk panic, or the parse of a span, or reading it again. That covers every read and write past the end of a field. It leaves out running out of memory, a span of over 4 TiB, and numbering the bad rows of a file of 64 PiB.
+
+\* These rest on one claim that's only tested: that `quick_floats` gives what `parse_float` does. It's proved to take only plain decimals, and to find their sign, digits and point. The arithmetic after that isn't proved, since std doesn't say what `to_float` gives. Reading a column as Bools, integers or text is proved without that claim.
+
+### Only tested
+- loader/passes.stet, apart from its cutting of chunks. It skips the byte order mark and the header, runs the jobs, chooses which columns to widen, and puts the batches together.
+- How a decimal is rounded, and which decimals fit `float`.
+- The header's names, and whether it's bad.
+- Finding a record or a column in a `Table`, and printing values and problems.
+- That no file makes those panic, or the search for the first row, or widening in memory, or reading a value back.
+
+These tests cover those, and the proved steps too.
 - tests/agreement.tests compares whole loads with the plain parser in tests/plain.tests, on generated and damaged files, and on every file of up to five quotes, commas, LFs, CRs and digits at every chunk size.
-- test/large.py loads two million rows on real threads, and compares every field and line number with Python's csv module. It does so with and without AVX-512.
+- loader/readers.tests compares the quick floats with the plain ones, on every short spelling and on decimals that are nearly halfway between two floats.
+- test/large.py loads two million rows on real threads, and compares every field and line number with Python's csv module. It also compares the rounding of 300,000 decimals that are cut from such midpoints with Python's. It does both with and without AVX-512.
 - slow/huge.py loads a field of over 4 GiB. It needs 14 GB of memory, so it's run by hand.
 
 It's checked at run time that `run_all` returns one outcome for each job, in order.
+
+A module's claims are at the top of its functions, and their lemmas are in the files whose names end in `_laws`. proved.stet has the laws that are about a whole file.
