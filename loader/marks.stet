@@ -2,7 +2,6 @@
 
 part mark_laws
 
-import arrays
 import cpu/filters
 import cpu/simd { ones_below }
 import cpu/simd512
@@ -20,7 +19,15 @@ pub const overread = 192
 
 pub const spare_starts = 16
 
-const positions: [u8; block_size] = arrays.filled_by<block_size, u8>(i => u8(i))
+const positions = count_up()
+
+fn count_up() -> [u8; block_size] {
+  claim every i in 0..block_size { result[i] == i }
+
+  var counted = [u8(0); block_size]
+  for i in 0..block_size { counted[i] = u8(i) }
+  counted
+}
 
 // `fields` is the number of fields up to the row's end. `line_feed` is an offset in the span.
 pub data RowEnd<At: Offset> { fields: At, line_feed: At }
