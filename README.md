@@ -109,4 +109,4 @@ These tests cover those, and the proved steps too.
 
 It's checked at run time that `run_all` returns one outcome for each job, in order.
 
-A module's claims are at the top of its functions, and their lemmas are in the files whose names end in `_laws`. proved.stet has the laws that are about a whole file.
+A module's claims are at the top of its functions, and their lemmas are in the files whose names end in `_laws`. proved.stet has the laws that are about a whole file. The first `stet prove` of a program that imports this package checks some of them again, which takes a minute or two.
