@@ -110,6 +110,18 @@ test "outcomes that are out of order stop the load" {
   expect size == -1
 }
 
+test "a caller may keep each outcome under its job's start" {
+  // The header is the only row that ends in the first chunk.
+  text = "abc\n1\n2\n"
+  table = load_with(text.size, Options { chunk_size: 4 }, jobs => {
+    var outcomes = Map<Int, Outcome>()
+    for k, outcome in run_on(jobs, text) { outcomes[jobs[k].start] = outcome }
+    jobs.map(job => outcomes.get(job.start) else panic("each job has run"))
+  })
+
+  expect List.filled_by(table.size, k => table.value(k, 0)) == [:int(1), :int(2)]
+}
+
 // Loads `before` until pass number `pass`, and `after` from then on.
 fn load_changing(before: [u8], after: [u8], pass: Int) -> Table {
   var passes_run = 0
