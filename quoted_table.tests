@@ -110,6 +110,39 @@ test "outcomes that are out of order stop the load" {
   expect size == -1
 }
 
+// Puts job `from`'s outcome in the place of job `to`'s, in pass number `pass`, if it has both.
+// Returns whether it did.
+fn load_mixing(bytes: [u8], chunk_size: Size, pass: Int, from: Size, to: Size) -> Bool {
+  var passes_run = 0, has_mixed = false
+  _ = load_with(bytes.size, Options { chunk_size }, jobs => {
+    passes_run += 1
+    var outcomes = run_on(jobs, bytes)
+    if passes_run == pass and from != to and max(from, to) < jobs.size {
+      outcomes[to] = outcomes[from]
+      has_mixed = true
+    }
+
+    outcomes
+  })
+
+  has_mixed
+}
+
+test "no job's outcome passes for another's, in any pass" {
+  sim.allow_panics(1)
+  (chunk_size, pass, from, to) = (each(1..=6), each(1..=5), each(0..4), each(0..4))
+  text = "abc\n1\n.5\nx"
+  expect load(text, Options { chunk_size }).size == 3
+
+  went_unnoticed = tasks.isolated(
+    () => load_mixing(text, chunk_size, pass, from, to)
+  ) catch tasks.StopReport(_) {
+    false
+  }
+
+  expect not went_unnoticed
+}
+
 test "a caller may keep each outcome under its job's start" {
   // The header is the only row that ends in the first chunk.
   text = "abc\n1\n2\n"

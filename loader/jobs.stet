@@ -127,9 +127,10 @@ pub fn Job.run(self, bytes: [u8]) -> Outcome {
 }
 
 // Outcomes that were out of order would give a wrong table, so that mistake of a caller's is
-// caught.
+// caught. An outcome is known by its job's start, so no two jobs of a pass may share one.
 pub fn findings_of(jobs: [Job], take outcomes: List<Outcome>) -> List<Finding> {
   require outcomes.size == jobs.size
+  require every k in 1..jobs.size { jobs[k - 1].start < jobs[k].start }
 
   var findings = List<Finding>()
   for k, outcome in take outcomes {
