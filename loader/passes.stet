@@ -42,6 +42,7 @@ pub fn run_passes<E>(
     if first.bad is some(row) { fail BadHeader { row } }
     table.names = first.names
     spans[0].start = first.next
+    if spans[0].end == first.next.offset { spans.remove(0) }
   }
 
   shape = Shape { separator: options.separator, width: first.width }
