@@ -197,3 +197,9 @@ test "a wide file's batches have several rows, however small its chunks are" {
   expect table.batches.map(batch => batch.size) == [4, 4, 2]
   expect table.value(9, 127) == :text("a\nb") and table.bad_rows.map(bad => bad.line) == [23]
 }
+
+test "blank lines and short rows don't give each record of a wide file a batch of its own" {
+  row = ",".repeat(1023) + "\n" + each("\n", "x\n").repeat(32)
+  table = load(row.repeat(41), Options { chunk_size: 1000 })
+  expect table.size == 40 and table.batches.size == 2
+}
