@@ -46,14 +46,10 @@ pub fn run_passes<E>(
   }
 
   shape = Shape { separator: options.separator, width: first.width }
-  origins = fill(edit table, join_short_spans(spans, min_batch_rows(shape.width)), shape, run)
+  origins = fill(edit table, join_short_spans(spans, shape.width), shape, run)
   widen(edit table, origins, shape, run)
   table
 }
-
-// Each column of a batch costs about 150 bytes besides its values, and a chunk of a very wide file
-// holds only a few rows. Narrow files keep a batch for each chunk.
-fn min_batch_rows(width: Size) -> Size { min(width / 32, 256) }
 
 // Cuts the file into chunks, and returns the spans of whole rows that they own.
 fn scan<E>(size: Size, options: Options, run: fn([Job]) -> List<Outcome> fails E) -> List<Span> {

@@ -64,8 +64,10 @@ pub fn find_spans(summaries: [Summary], origin: Size) -> List<Span> {
   spans
 }
 
-// Joins neighboring spans until each but the last has at least `min_rows` rows.
-pub fn join_short_spans(spans: [Span], min_rows: Size) -> List<Span> {
+// Joins neighboring spans until each but the last is worth a batch of `width` columns. Each column
+// of a batch costs about 150 bytes besides its values, and a chunk of a very wide file holds only a
+// few rows. Narrow files keep a batch for each chunk.
+pub fn join_short_spans(spans: [Span], width: Size) -> List<Span> {
   claim every from: Int {
     every to: Int {
       if covers(spans, from, to) { covers(result, from, to) }
@@ -77,6 +79,13 @@ pub fn join_short_spans(spans: [Span], min_rows: Size) -> List<Span> {
     spans.any(each => each.start == span.start) and spans.any(each => each.end == span.end)
   }
 
+  // Whatever the rows hold, each column of each batch but the last stands for enough of the file's
+  // bytes. So in a very wide file, those columns cost less than the file's size.
+  claim every k in 1..result.size {
+    result[k].start.offset - result[k - 1].start.offset >= width * min(width / 32, 256)
+  }
+
+  min_rows = min(width / 32, 256)
   var joined = List<Span>()
   for k, span in spans {
     invariant every from: Int {
