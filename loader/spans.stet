@@ -85,7 +85,9 @@ pub fn join_short_spans(spans: [Span], width: Size) -> List<Span> {
     result[k].start.offset - result[k - 1].start.offset >= width * min(width / 32, 256)
   }
 
+  // Blank and bad rows count as rows, so a span also needs a byte for each field of that many.
   min_rows = min(width / 32, 256)
+  min_size = width * min_rows
   var joined = List<Span>()
   for k, span in spans {
     invariant every from: Int {
@@ -94,7 +96,9 @@ pub fn join_short_spans(spans: [Span], width: Size) -> List<Span> {
       }
     }
 
-    if edit joined.last() is some(last) and span.start.rows - last.start.rows < min_rows {
+    if edit joined.last() is some(last)
+        and (span.start.rows - last.start.rows < min_rows
+          or span.start.offset - last.start.offset < min_size) {
       last.end = span.end
     } else {
       joined.push(span)
