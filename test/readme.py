@@ -24,13 +24,23 @@ def parts(*prices):
     return "id,item,price\n" + "".join(f"{k},bolt,{price}\n" for k, price in enumerate(prices))
 
 
+# The file decides the columns and their kinds, so each has to give the true total or an error.
 CASES = [
+    (parts(""), 0, "empty prices, which add up to 0"),
     (parts(3, 4), 0, "int8 prices, which add up to 7"),
+    (parts(30_000, "", 30_000), 0, "int16 prices, which add up to 60000"),
+    (parts(2**30, 2**30), 0, f"int32 prices, which add up to {2**31}"),
+    (parts(2**40, 1), 0, f"int64 prices, which add up to {2**40 + 1}"),
+    (parts(*[1] * 100_000, 0.5), 0, "float prices, which add up to 100000.5"),
+    ("price\n3\n", 0, "int8 prices, which add up to 3"),
+    (parts("true"), 1, "error: prices_are_not_numbers"),
+    (parts(3.5, "n/a"), 1, "error: prices_are_not_numbers"),
+    ("id,cost\n1,3\n", 1, "error: no_price_column"),
 ]
 
 pathlib.Path("tmp").mkdir(exist_ok=True)
 with tempfile.TemporaryDirectory(dir="tmp") as name:
     folder = pathlib.Path(name)
     build(folder)
-    wrong = [(text, found) for text, *wanted in CASES if (found := add_up(folder, text)) != tuple(wanted)]
+    wrong = [(text[:60], found) for text, *wanted in CASES if (found := add_up(folder, text)) != tuple(wanted)]
     assert not wrong, wrong
