@@ -7,19 +7,26 @@ Add it to your program with `stet add PATH_TO_THIS_FOLDER local/quoted_table`.
 import io
 import local/quoted_table
 
+type BadFile = no_price_column | prices_are_not_numbers
+
 fn main() {
   table = quoted_table.load(io.read("parts.csv"))
   for row in table.bad_rows { Log.line("{row}") }  // line 7: there are too few fields (2)
-  for k in 0..table.size {
-    if table.value(k, 0) is :int(id) { Console.print("part {id} is {table.value(k, 1)}") }
-  }
+  for k in 0..table.size { Console.print("{table.record(k)}") }
 
-  // To go through a column quickly, take its typed list from each batch of records.
-  price = table.find_column("price") else return
+  // To go through a column quickly, take its typed list from each batch of records. A missing value
+  // is stored as 0. The file decides the kind, so cover them all: one "n/a" makes a column text.
+  price = table.find_column("price") else fail BadFile.no_price_column
   var total = 0.0
   for batch in table.batches {
-    if batch.columns[price].values is :float(prices) {
-      for each in prices { total += each }  // A missing value is stored as 0.
+    match batch.columns[price].values {
+      :empty => {}
+      :int8(prices) => for each in prices { total += F64(each) }
+      :int16(prices) => for each in prices { total += F64(each) }
+      :int32(prices) => for each in prices { total += F64(each) }
+      :int64(prices) => for each in prices { total += F64(each) }
+      :float(prices) => for each in prices { total += each }
+      :bool(_) | :text(_) => fail BadFile.prices_are_not_numbers
     }
   }
 
