@@ -15,10 +15,6 @@ import ./loader/quoting
 import ./loader/rows
 import ./loader/tables
 import ./loader/texts
-import ./loader/fields
-import ./loader/offsets
-
-pub type Fields<At: offsets.Offset> = fields.Fields<At>
 
 pub type Options = passes.Options
 pub type Separator = quoting.Separator

@@ -98,7 +98,7 @@ pub spec fn Column.has_field(self, row: Int, field: [u8]) -> Bool {
   row < @size and @values.has_field(row, field) and is_marked(@missing, row) == field.is_empty()
 }
 
-pub spec fn Column.has_fields<At: Offset>(self, fields: Fields<At>) -> Bool {
+spec fn Column.has_fields<At: Offset>(self, fields: Fields<At>) -> Bool {
   @size == fields.count and every row in 0..@size { @has_field(row, fields.field(row)) }
 }
 
