@@ -40,6 +40,20 @@ pub type Values =
 
 // `missing` has a bit for each row, or is empty if no value is missing.
 pub type Column { pub readonly values: Values, pub readonly size: Size, missing: List<u64> }
+  // Callers loop over a whole list, so an item too many would be taken for a value.
+  claim @values.has_size(@size)
+
+spec fn Values.has_size(self, size: Int) -> Bool {
+  match self {
+    :empty | :text(_) => true
+    :bool(items) => items.size == size
+    :int8(items) => items.size == size
+    :int16(items) => items.size == size
+    :int32(items) => items.size == size
+    :int64(items) => items.size == size
+    :float(items) => items.size == size
+  }
+}
 
 // Whether a field fits a kind, as README.md has it. An empty one fits them all.
 pub spec fn field_fits(field: [u8], kind: Kind) -> Bool {
@@ -187,6 +201,7 @@ fn infer_values<At: Offset>(fields: Fields<At>) -> (Values, Fits, Bool)? {
     values.are_of(fields) and values.kind() == fits.narrowest() and are_fits_of(fits, fields)
   }
 
+  claim if result is some((values, _, _)) { values.has_size(fields.count) }
   claim if result is some((values, _, can_widen)) and can_widen {
     (values.kind() is :empty or is_integer(values.kind()))
       and every row in 0..fields.count { fields.field(row) != "-0" }
@@ -257,7 +272,7 @@ inline fn numbers_in(column: Column) -> List<Int> {
 }
 
 inline fn widened(take numbers: List<Int>, kind: Kind, missing: [u64]) -> Values {
-  claim result.kind() == kind
+  claim result.kind() == kind and result.has_size(numbers.size)
   claim every row, number in numbers {
     every field: List<u8> {
       if is_int(field, number)
@@ -324,7 +339,7 @@ simd fn fits_of(numbers: [Int]) -> Fits {
 
 // It panics unless the kind fits.
 simd fn pack(take numbers: List<Int>, kind: Kind) -> Values {
-  claim result.kind() == kind
+  claim result.kind() == kind and result.has_size(numbers.size)
   claim every row, number in numbers { result.has_number(row, number) }
 
   simd512.enable()
