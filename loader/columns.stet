@@ -237,16 +237,20 @@ fn infer_values<At: Offset>(fields: Fields<At>) -> (Values, Fits, Bool)? {
   (:text(try read_texts(fields)), Fits.text_and(:text), false)
 }
 
-// What `read_column` would give, for a column that `can_widen` and a kind that fits it.
-pub simd fn widen_column(column: Column, kind: Kind) -> Column {
-  claim result.kind() == kind and result.size == column.size
-  claim every row in 0..column.size {
+// Whether `wider` has the fields of `column`, as this kind.
+pub spec fn is_widening(wider: Column, column: Column, kind: Kind) -> Bool {
+  wider.kind() == kind and wider.size == column.size and every row in 0..column.size {
     every field: List<u8> {
       if column.has_field(row, field) and field != "-0" and field_fits(field, kind) {
-        result.has_field(row, field)
+        wider.has_field(row, field)
       }
     }
   }
+}
+
+// What `read_column` would give, for a column that `can_widen` and a kind that fits it.
+pub simd fn widen_column(column: Column, kind: Kind) -> Column {
+  claim is_widening(result, column, kind)
 
   simd512.enable()
   numbers = numbers_in(column)

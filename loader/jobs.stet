@@ -2,7 +2,9 @@
 
 part job_laws
 
-import ./columns { Column, all_fit, field_fits, infer_column, read_column, widen_column }
+import ./columns {
+  Column, all_fit, field_fits, infer_column, is_widening, read_column, widen_column,
+}
 import ./fields { Fields, Grid }
 import ./header { FirstRow, find_first_row, is_first_row }
 import ./kinds { Fits, Kind }
@@ -94,6 +96,11 @@ pub fn new_job(start: Size, end: Size, take task: Task) -> Job {
 pub fn Job.run(self, bytes: [u8]) -> Outcome {
   require bytes.size == @size, @size <= max_span
 
+  claim result.start == @start
+  claim if @task is :find_mark {
+    result.finding is :has_mark(found) and found == (bytes is [0xef, 0xbb, 0xbf, ..])
+  }
+
   claim if @task is :summarize(separator) {
     result.finding is :summary(summary) and summary.is_of(bytes, separator)
   }
@@ -109,6 +116,14 @@ pub fn Job.run(self, bytes: [u8]) -> Outcome {
   claim if @task is :reread(shape, retypes) and quick_floats_are_right() {
     result.finding is :retyped(columns)
       and are_retyped(columns, retypes, rules_for(bytes, Boundary {}, shape))
+  }
+
+  claim if @task is :widen(columns) {
+    result.finding is :retyped(found)
+      and found.size == columns.size
+      and every k in 0..columns.size {
+        found[k] is some(wider) and is_widening(wider, columns[k].0, columns[k].1)
+      }
   }
 
   is_short = bytes.size <= u32.limit()
@@ -131,6 +146,11 @@ pub fn Job.run(self, bytes: [u8]) -> Outcome {
 pub fn findings_of(jobs: [Job], take outcomes: List<Outcome>) -> List<Finding> {
   require outcomes.size == jobs.size
   require every k in 1..jobs.size { jobs[k - 1].start < jobs[k].start }
+
+  claim result.size == jobs.size
+  claim every k in 0..jobs.size {
+    (old outcomes)[k].start == jobs[k].start and identical(result[k], (old outcomes)[k].finding)
+  }
 
   var findings = List<Finding>()
   for k, outcome in take outcomes {
