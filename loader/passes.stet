@@ -8,7 +8,7 @@ import ./quoting { Separator }
 import ./rows { BadRow, Shape }
 import ./spans { Span, find_spans, join_short_spans }
 import ./summaries { Summary }
-import ./tables { Batch, Table }
+import ./tables { Batch, Table, are_batches_of }
 
 // With no header, the columns are named "1", "2" and so on. `chunk_size` is in bytes.
 pub data Options {
@@ -35,6 +35,8 @@ pub fn run_passes<E>(
   options: Options,
   run: fn([Job]) -> List<Outcome> fails E,
 ) -> Table {
+  claim if succeeds { are_batches_of(result.batches, result.size) }
+
   var spans = scan(size, options, run)
   first = find_first(edit spans, options.separator, run) else return Table {}
   var table = Table { names: List.filled_by(first.width, k => "{k + 1}") }
@@ -110,9 +112,15 @@ fn fill<E>(
   shape: Shape,
   run: fn([Job]) -> List<Outcome> fails E,
 ) -> List<Origin> {
+  require table.batches.is_empty(), table.size == 0
+
+  claim if succeeds { are_batches_of(table.batches, table.size) }
+
   jobs = spans.map(span => new_job(span.start.offset, span.end, :parse(span.start, shape)))
   var origins = List<Origin>(), batch_fits = List<List<Fits>>()
   for k, finding in take findings_of(jobs, run(jobs)) {
+    invariant are_batches_of(table.batches, table.size)
+
     :parsed(Parsed { size, columns, fits, can_widen, bad_rows }) = take finding else wrong_outcome()
     table.bad_rows.append(bad_rows)
     if size == 0 { continue }
@@ -126,6 +134,12 @@ fn fill<E>(
   origins
 }
 
+spec fn have_same_records(batches: [Batch], others: [Batch]) -> Bool {
+  batches.size == others.size and every k, batch in batches {
+    batch.first == others[k].first and batch.size == others[k].size
+  }
+}
+
 // Replaces each batch's columns that are narrower than the table's.
 fn widen<E>(
   edit table: Table,
@@ -133,8 +147,12 @@ fn widen<E>(
   shape: Shape,
   run: fn([Job]) -> List<Outcome> fails E,
 ) {
+  claim have_same_records(table.batches, old table.batches)
+
   var jobs = List<Job>(), targets = List<(Size, List<Retype>)>()
   for k, edit batch in table.batches {
+    invariant have_same_records(table.batches, old table.batches)
+
     var retypes = List<Retype>()
     for column, kind in table.kinds {
       if batch.columns[column].kind() != kind { retypes.push(Retype { column, kind }) }
@@ -146,9 +164,13 @@ fn widen<E>(
   }
 
   for job, finding in take findings_of(jobs, run(jobs)) {
+    invariant have_same_records(table.batches, old table.batches)
+
     :retyped(columns) = take finding else wrong_outcome()
     (k, retypes) = targets[job]
     for i, found in take columns {
+      invariant have_same_records(table.batches, old table.batches)
+
       column = found else fail InputChanged {}
       if column.size != table.batches[k].size { fail InputChanged {} }
       table.batches[k].columns[retypes[i].column] = column
