@@ -2,7 +2,7 @@
 
 import ./offsets { max_span }
 import ./quoting { Boundary, Input, Reading, Separator }
-import ./rows { BadRow, Rows, Shape }
+import ./rows { BadRow, Rows, Rules, Shape, cell_is_in_text }
 
 // `next` is where the row after it starts. `names` is empty if the row is `bad`.
 pub data FirstRow { next: Boundary, width: Size, names: List<Text>, bad: BadRow? }
@@ -50,13 +50,8 @@ pub fn find_first_row(bytes: [u8], origin: Boundary, separator: Separator) -> Fi
       continue
     }
 
-    rows = Rows<Int>.of(row, start, Shape { separator, width })
-    first = if rows.bad is [bad] {
-      FirstRow { next, width, names: [], bad }
-    } else {
-      FirstRow { next, width, names: names_in(rows, width), bad: none }
-    }
-
+    (names, bad) = read_names(row, start, Shape { separator, width })
+    first = FirstRow { next, width, names, bad }
     prove first.is_row_at(span, origin, start.offset - origin.offset)
     return first
   }
@@ -95,9 +90,30 @@ pub spec fn FirstRow.is_row_at(self, span: Input, origin: Boundary, from: Int) -
     }
 }
 
-fn names_in(header: Rows<Int>, width: Size) -> List<Text> {
-  List.filled_by(width, column => {
-    name = header.text[header.starts[column]..header.starts[column + 1] - 1]
-    name.utf8() else panic("a good row is valid UTF-8")
-  })
+// Returns the fields of one row that isn't blank, or else its report.
+fn read_names(row: [u8], origin: Boundary, shape: Shape) -> (List<Text>, BadRow?) {
+  spec span = Input { bytes: row, separator: shape.separator }
+  spec rules = Rules { span, origin, width: shape.width, checks_utf8: true }
+  proved require row.size <= max_span
+
+  claim if result.1 is some(bad) {
+    rules.are_bad([bad], rules.row_count())
+  } else {
+    rules.records().size == 1
+      and result.0.size == shape.width
+      and every column, name in result.0 { name.bytes == rules.cell(rules.records()[0], column) }
+  }
+
+  rows = Rows<Int>.of(row, origin, shape)
+  if rows.bad is [bad] { return ([], bad) }
+  [first] = rows.good else panic("a row that isn't blank is good or bad")
+  var names = List<Text>()
+  names.reserve_exact(shape.width)
+  for column in 0..shape.width {
+    proof cell_is_in_text(rows, rules, 0, column)
+    name = rows.text[rows.starts[first + column]..rows.starts[first + column + 1] - 1]
+    names.push(name.utf8() else panic("a good row is valid UTF-8"))
+  }
+
+  (names, none)
 }
