@@ -33,3 +33,16 @@ test "a decimal that would round to 0 isn't a float, whatever its first digit" {
   digit = each(1..=9)
   expect parse_float(each("{digit}e-999", "-0.00{digit}e-999")) is none
 }
+
+// The plain version in tests/ also calls `to_float`, so it can't tell what that accepts.
+test "other languages' spellings of numbers aren't floats" {
+  expect parse_float(each("1_0.5", "1,000.5", "0x1p3", "1.5f", "1d5", "inf", "-Infinity")) is none
+  expect parse_float(each("1e", "1e+", "e5", ".e5", "1..2", "--1.5", "1.5 ", "1.5\0")) is none
+}
+
+test "a decimal at the edge of a float's range" {
+  expect parse_float("1.7976931348623158e308") == F64.max_value()
+  expect parse_float("2.5e-324") == F64.from_bits(1)
+  expect parse_float("0e99999999999999999999") == 0.0
+  expect parse_float(each("1.7976931348623159e308", "2.4e-324", "1e18446744073709551617")) is none
+}

@@ -77,8 +77,8 @@ const families: List<List<Text>> = [
   ],
 ]
 
-fn any_file(rows: Size, separator: Separator) -> List<u8> {
-  usual = List.filled_by(1 + Sim.below(4), _ => Sim.below(families.size))
+fn any_file(rows: Size, separator: Separator, max_width: Size = 4) -> List<u8> {
+  usual = List.filled_by(1 + Sim.below(max_width), _ => Sim.below(families.size))
   var bytes = List<u8>()
   if Sim.below(8) == 7 { bytes.extend("\u{feff}") }
   for _ in 0..sim.one_of([0, 0, 1, 9]) { bytes.extend(sim.one_of(["\n", "\r\n"])) }
@@ -131,6 +131,15 @@ test "a table that's many strips long, with a little damage" (damage: u8) {
   }
 
   for chunk_size in [5000, bytes.size + 1] { expect_agreement(bytes, Options { chunk_size }) }
+}
+
+test "a table that's wide enough to have its spans joined" (size: u8, damage: u8) {
+  var bytes = any_file(12, ',', max_width: 160)
+  for _ in 0..damage % 4 {
+    bytes.insert(Sim.below(bytes.size + 1), sim.one_of([u8('"'), '\n', '\r', ',', 0xc3, 0xa9]))
+  }
+
+  expect_agreement(bytes, Options { chunk_size: 1 + 4 * Int(size) })
 }
 
 // This doesn't rely on the plain version, which could share a misreading with the package.
