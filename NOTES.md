@@ -8,6 +8,12 @@ SPEC.md is a short brief, so these were decided here. The owner may want other a
   fit, so `007`, `+44` and a 20-digit id are text. There are no unsigned types, 32-bit floats or dates.
 - **Do bad rows count as "the whole file" for types?** No. Their fields may be in the wrong columns.
 - **Is a blank line a record in a file with one column?** No, it's skipped there too. Write `""`.
+  Some programs write a missing value there as a blank line, and those records are lost unreported.
+- **Should `load_with` notice every change to a file while it loads?** It doesn't, so without
+  `fail_if_changed`, one record can mix fields from two versions. A checksum of each read would catch
+  that, and would slow every load.
+- **Should a load give up after many bad rows?** It lists them all, so a file of very short bad rows
+  takes about 35 times its size in memory. The alternative is a `max_bad_rows` option.
 
 ## What must always hold
 1. I get the records and errors of a front-to-back parse, whatever the chunk size or number of cores.
@@ -15,7 +21,7 @@ SPEC.md is a short brief, so these were decided here. The owner may want other a
 3. Each column gets the narrowest type that fits all of its values, wherever in the file they are.
 4. A bad row is reported with the line on which it really starts.
 5. No row goes missing. Each one that isn't blank is the header, a record or a reported bad row.
-6. No file crashes the loader.
+6. No file crashes the loader, short of the limits on memory and size in README.md.
 
 ## Other rules
 - A line ends at each LF, even inside quotes. Lines and rows are numbered from 1. Row numbers count

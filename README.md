@@ -43,7 +43,7 @@ For a very large file, use `load_with` as demo/main.stet does. Each core then re
 | Name | What it is |
 |-|-|
 | `load(bytes, options)` | Loads a file that's in memory. It fails only with `BadHeader`. |
-| `load_with(size, options, run_all)` | Loads a file that you read in pieces. It may also fail with `InputChanged`, or with your own failure. |
+| `load_with(size, options, run_all)` | Loads a file that you read in pieces. It may also fail with your own failure, or with `InputChanged`. That catches only some changes to the file, and others give a wrong table, so use `fail_if_changed` as the demo does. |
 | `Options` | `separator` (a comma), `has_header` (true) and `chunk_size` (256 KiB). With no header, the columns are named "1", "2" and so on. |
 | `Table` | `names`, `kinds`, `size`, `bad_rows` and `batches`, and the methods `record(k)`, `value(k, column)` and `find_column(name)`, which finds the first of that name. |
 | `Batch` | Records `first..first + size`, as `columns`. Only the division into batches depends on the chunk size. |
@@ -82,7 +82,7 @@ bench/write.stet makes three files of 4 GB, and bench/load.stet loads one and th
 | Reviews: 4.4 million long quoted texts | 1.2 s | 0.7 s | 0.1 s | 3.9 GiB |
 | Measurements: 13 million rows of 20 floats | 1.3 s | 1.0 s | 0.2 s | 2.1 GiB |
 
-One row is always parsed by one core. That takes scratch space for a copy of the row, and about 70 bytes for each of its fields. After a quote that's never closed, the rest of the file is one row. A row or a chunk of over 4 TiB panics, as running out of memory does.
+One row is always parsed by one core. That takes scratch space for a copy of the row, and about 70 bytes for each of its fields. After a quote that's never closed, the rest of the file is one row, and so is a whole file whose lines end in CR alone. Each bad row takes about 70 bytes, however short it is. A row or a chunk of over 4 TiB panics, as running out of memory does.
 
 ## What's proved, and what's tested
 Each step of a load is proved against a reader that goes from front to back, a byte at a time (loader/quoting_laws.stet and loader/row_rules.stet). These proofs are about the vector code that really runs. Handing one step's answers to the next is only tested, and so is the rounding of floats.
@@ -91,27 +91,29 @@ Each step of a load is proved against a reader that goes from front to back, a b
 These hold for calls that return. They assume std's claims, including those on its vector instructions.
 - **Quotes.** A quote opens only at the start of a field, or as the second of a pair. Whatever text is written between quotes, nothing in it ends the field or the row, or makes the row bad.
 - **Chunks.** Each byte is in just one chunk, and the scan gives each chunk its right summary, for all three starting states.
-- **Spans.** Given those summaries, each byte is in just one span. A span starts where a row does, with its true line and row numbers, and ends where a row or the file does. Joining short spans loses no byte and makes no new cut.
-- **The first row.** The search in a span passes over nothing but blank lines, and finds the first row's number of fields and where the next row starts.
+- **Spans.** Given those summaries, each byte is in just one span. A span starts where a row does, with its true line and row numbers, and ends where a row or the file does. Joining short spans loses no byte and makes no new cut. With 8,192 columns or more, each joined span but the last has at least 256 bytes for each column, whatever its rows hold.
+- **The first row.** The search in a span passes over nothing but blank lines, and finds the first row's number of fields and where the next row starts. Given that row's bytes, the names are its fields, or else it's reported with its true problem.
 - **Rows.** Each row of a span that isn't blank is listed once, as a record or as a bad row. A bad row has the right problem and bytes, and the line on which it starts in the file. A row's fields and its problem are the same in its span as in the whole file, wherever the spans are cut.
-- **Values.** \* Each record's value is what its own field spells: the same text without its quoting, the Bool, the integer, or the float that the plain `parse_float` gives. It's missing just if the field is empty, and `Column.at` returns it.
+- **Values.** \* Each record's value is what its own field spells: the same text without its quoting, the Bool, the integer, or the float that the plain `parse_float` gives. It's missing just if the field is empty, and `Column.at` returns it. A list of Bools or numbers has just one item for each of its column's rows.
 - **Kinds.** \* The kinds that a span reports for a column are just those that fit all of its records. Given each span's, the chosen kind fits them all, and no narrower one does. Which spellings fit `bool` and the integer kinds, and which integers fit `float`, is as in the table above.
 - **Widening.** \* A column that's converted in memory has the values that its fields spell in the wider kind, and so has one that's read again.
+- **Lookups.** Each record number of a loaded `Table` is in just one batch, and `value` and `record` read that row of that batch. `find_column` finds the first column of a name, if there is one.
 - **No crash.** No bytes make the scan of a chunk panic, or the parse of a span, or reading it again. That covers every read and write past the end of a field. It leaves out running out of memory, a span of over 4 TiB, and numbering the bad rows of a file of 64 PiB.
 
-\* These rest on one claim that's only tested: that `quick_floats` gives what `parse_float` does. It's proved to take only plain decimals, and to find their sign, digits and point. The arithmetic after that isn't proved, since std doesn't say what `to_float` gives. Reading a column as Bools, integers or text is proved without that claim.
+\* These rest on one claim that's only tested: that `quick_floats` gives what `parse_float` does. It's proved to take only plain decimals, and to find their sign, digits and point. The arithmetic after that isn't proved, since it relies on roundings being exact, which the prover seldom follows. The readers of Bools, integers and text are proved without that claim, but choosing `bool` or `text` for a column isn't.
 
 ### Only tested
-- loader/passes.stet, apart from its cutting of chunks. It skips the byte order mark and the header, runs the jobs, chooses which columns to widen, and puts the batches together.
+- loader/passes.stet, apart from its cutting of chunks and numbering of batches. It skips the byte order mark and the header, runs the jobs, chooses which columns to widen, and puts the batches together.
 - How a decimal is rounded, and which decimals fit `float`.
-- The header's names, and whether it's bad.
-- Finding a record or a column in a `Table`, and printing values and problems.
+- That the search for the first row hands on the right bytes for the names.
+- Printing values and problems.
 - That no file makes those panic, or the search for the first row, or widening in memory, or reading a value back.
 
 These tests cover those, and the proved steps too.
 - tests/agreement.tests compares whole loads with the plain parser in tests/plain.tests, on generated and damaged files, and on every file of up to five quotes, commas, LFs, CRs and digits at every chunk size.
 - loader/readers.tests compares the quick floats with the plain ones, on every short spelling and on decimals that are nearly halfway between two floats.
 - test/large.py loads two million rows on real threads, and compares every field and line number with Python's csv module. It also compares the rounding of 300,000 decimals that are cut from such midpoints with Python's. It does both with and without AVX-512.
+- test/readme.py builds the example above, and runs it on a column of each kind.
 - slow/huge.py loads a field of over 4 GiB. It needs 14 GB of memory, so it's run by hand.
 
 It's checked at run time that `run_all` returns one outcome for each job, in order.

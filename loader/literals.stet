@@ -22,7 +22,7 @@ pub spec fn int_of(field: [u8]) -> Int? {
   if is_exact and -(1 << 63) <= number < 1 << 63 { number } else { none }
 }
 
-// std doesn't say what `to_float` gives, so this is just what the plain parser does.
+// `Bytes.to_float` has no claims, so this is just what the plain parser does.
 pub spec fn float_of(field: [u8]) -> F64? {
   if field.size <= 1 << 48 { parse_float(field) } else { none }
 }
