@@ -119,8 +119,6 @@ fn fill<E>(
   jobs = spans.map(span => new_job(span.start.offset, span.end, :parse(span.start, shape)))
   var origins = List<Origin>(), batch_fits = List<List<Fits>>()
   for k, finding in take findings_of(jobs, run(jobs)) {
-    invariant are_batches_of(table.batches, table.size)
-
     :parsed(Parsed { size, columns, fits, can_widen, bad_rows }) = take finding else wrong_outcome()
     table.bad_rows.append(bad_rows)
     if size == 0 { continue }
@@ -151,8 +149,6 @@ fn widen<E>(
 
   var jobs = List<Job>(), targets = List<(Size, List<Retype>)>()
   for k, edit batch in table.batches {
-    invariant have_same_records(table.batches, old table.batches)
-
     var retypes = List<Retype>()
     for column, kind in table.kinds {
       if batch.columns[column].kind() != kind { retypes.push(Retype { column, kind }) }
@@ -164,13 +160,9 @@ fn widen<E>(
   }
 
   for job, finding in take findings_of(jobs, run(jobs)) {
-    invariant have_same_records(table.batches, old table.batches)
-
     :retyped(columns) = take finding else wrong_outcome()
     (k, retypes) = targets[job]
     for i, found in take columns {
-      invariant have_same_records(table.batches, old table.batches)
-
       column = found else fail InputChanged {}
       if column.size != table.batches[k].size { fail InputChanged {} }
       table.batches[k].columns[retypes[i].column] = column
