@@ -10,6 +10,7 @@ import parallel
 import ./loader/columns
 import ./loader/jobs
 import ./loader/kinds
+import ./loader/names
 import ./loader/passes
 import ./loader/quoting
 import ./loader/rows
@@ -30,13 +31,16 @@ pub type Texts = texts.Texts
 pub type BadRow = rows.BadRow
 pub type Problem = rows.Problem
 pub type BadHeader = passes.BadHeader
+pub type BadName = names.BadName
+pub type NameProblem = names.NameProblem
+pub type NameList = names.NameList
 pub type InputChanged = passes.InputChanged
 
 pub type Job = jobs.Job
 pub type Outcome = jobs.Outcome
 
 // Loads a file that's in memory. Bad rows are left out of the records, and listed in `bad_rows`.
-pub fn load(bytes: [u8], options: Options = Options {}) -> Table fails BadHeader {
+pub fn load(bytes: [u8], options: Options = Options {}) -> Table fails BadHeader | BadName {
   load_with(bytes.size, options, pass => {
     parallel.map(pass, job => job.run(bytes[job.start..job.start + job.size]))
   }) catch passes.InputChanged(_) {
@@ -61,6 +65,6 @@ pub fn load_with<E>(
   size: Size,
   options: Options,
   run_all: fn([Job]) -> List<Outcome> fails E,
-) -> Table fails E | BadHeader | InputChanged {
+) -> Table fails E | BadHeader | BadName | InputChanged {
   passes.run_passes(size, options, run_all)
 }

@@ -17,19 +17,19 @@ proof fn fields_are_cells<At: Offset>(fields: Fields<At>, rules: Rules, k: Int) 
   }
 }
 
-proof fn trusting_was_right(parsed: Parsed, trusting: Rules) {
+proof fn trusting_was_right(parsed: Parsed, trusting: Rules, shape: Shape) {
   spec rules = Rules { ..trusting, checks_utf8: true }
 
-  require parsed.is_of(trusting), trusting.has_utf8_records()
+  require parsed.is_of(trusting, shape), trusting.has_utf8_records()
 
-  claim parsed.is_of(rules)
+  claim parsed.is_of(rules, shape)
 
   checking_changes_nothing(trusting, trusting.row_count())
-  prove every k in 0..parsed.columns.size {
+  prove every k in 0..shape.width {
     every row in rules.records() { rules.cell(row, k) == trusting.cell(row, k) }
   }
 
-  prove every k in 0..parsed.columns.size {
+  prove every k in 0..shape.width {
     every kind: Kind { cells_fit(rules, k, kind) == cells_fit(trusting, k, kind) }
   }
 }

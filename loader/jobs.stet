@@ -24,13 +24,14 @@ pub type Task =
   | find_mark
   | summarize(Separator)
   | find_first_row(Boundary, Separator)
-  | parse(Boundary, Shape)
-  | reread(Shape, List<Retype>)
+  | parse(Boundary, Frozen<Shape>)
+  | reread(Frozen<Shape>, List<Retype>)
   | widen(List<(Column, Kind)>)
 
+// `column` is a number in the table, and not in the file.
 pub data Retype { column: Size, kind: Kind }
 
-// A span's good rows, with each column as the narrowest kind for this span alone.
+// A span's good rows, with each column that's kept as the narrowest kind for this span alone.
 pub data Parsed {
   size: Size,
   columns: List<Column>,
@@ -40,20 +41,34 @@ pub data Parsed {
 }
 
 // Whether it has the span's records and bad rows, and the kinds that fit each column.
-pub spec fn Parsed.is_of(self, rules: Rules) -> Bool {
+pub spec fn Parsed.is_of(self, rules: Rules, shape: Shape) -> Bool {
   @size == rules.records().size
     and rules.are_bad(@bad_rows, rules.row_count())
-    and @columns.size == (if @size == 0 { 0 } else { rules.width })
-    and are_columns(@columns, @fits, @can_widen, rules)
+    and @columns.size == (if @size == 0 { 0 } else { shape.kept() })
+    and are_columns(@columns, @fits, @can_widen, rules, shape)
 }
 
-spec fn are_columns(columns: [Column], fits: [Fits], can_widen: [Bool], rules: Rules) -> Bool {
-  fits.size == columns.size and can_widen.size == columns.size and every k in 0..columns.size {
-    has_cells(columns[k], rules, k)
-      and columns[k].kind() == fits[k].narrowest()
-      and (every kind: Kind { fits[k].has(kind) == cells_fit(rules, k, kind) })
-      and (not can_widen[k] or every row in rules.records() { rules.cell(row, k) != "-0" })
-  }
+spec fn are_columns(
+  columns: [Column],
+  fits: [Fits],
+  can_widen: [Bool],
+  rules: Rules,
+  shape: Shape,
+) -> Bool {
+  columns.size <= shape.kept()
+    and fits.size == columns.size
+    and can_widen.size == columns.size
+    and every k in 0..columns.size {
+      is_column(columns[k], fits[k], can_widen[k], rules, shape.source(k))
+    }
+}
+
+// Whether it's column `k` of the file.
+spec fn is_column(column: Column, fits: Fits, can_widen: Bool, rules: Rules, k: Int) -> Bool {
+  has_cells(column, rules, k)
+    and column.kind() == fits.narrowest()
+    and (every kind: Kind { fits.has(kind) == cells_fit(rules, k, kind) })
+    and (not can_widen or every row in rules.records() { rules.cell(row, k) != "-0" })
 }
 
 // Whether it has field `k` of each record.
@@ -110,12 +125,12 @@ pub fn Job.run(self, bytes: [u8]) -> Outcome {
   }
 
   claim if @task is :parse(origin, shape) and quick_floats_are_right() {
-    result.finding is :parsed(parsed) and parsed.is_of(rules_for(bytes, origin, shape))
+    result.finding is :parsed(parsed) and parsed.is_of(rules_for(bytes, origin, shape), shape)
   }
 
   claim if @task is :reread(shape, retypes) and quick_floats_are_right() {
     result.finding is :retyped(columns)
-      and are_retyped(columns, retypes, rules_for(bytes, Boundary {}, shape))
+      and are_retyped(columns, retypes, rules_for(bytes, Boundary {}, shape), shape)
   }
 
   claim if @task is :widen(columns) {
@@ -162,18 +177,19 @@ pub fn findings_of(jobs: [Job], take outcomes: List<Outcome>) -> List<Finding> {
 }
 
 // Only a text column can hold invalid UTF-8, and each is checked as it's stored. So the rows
-// needn't be checked too, unless that finds some.
+// needn't be checked too, unless that finds some, or a column may be left out.
 fn parse<At: Offset>(bytes: [u8], origin: Boundary, shape: Shape) -> Parsed {
   spec rules = rules_for(bytes, origin, shape)
-  spec trusting = Rules { ..rules, checks_utf8: false }
+  spec trusting = Rules { ..rules, checks_utf8: not shape.chosen.is_empty() }
   proved require bytes.size <= At.limit()
 
-  claim if quick_floats_are_right() { result.is_of(rules) }
+  claim if quick_floats_are_right() { result.is_of(rules, shape) }
   claim never panics except [bad_row_after]
 
-  if parse_rows(Rows<At>.of(bytes, origin, shape, checks_utf8: false), shape, proof_only(trusting))
+  checks_utf8 = not shape.chosen.is_empty()
+  if parse_rows(Rows<At>.of(bytes, origin, shape, checks_utf8), shape, proof_only(trusting))
       is some(parsed) {
-    proof if quick_floats_are_right() { trusting_was_right(parsed, trusting) }
+    proof if quick_floats_are_right() { trusting_was_right(parsed, trusting, shape) }
     return parsed
   }
 
@@ -184,12 +200,13 @@ fn parse<At: Offset>(bytes: [u8], origin: Boundary, shape: Shape) -> Parsed {
 // Returns none if a field isn't valid UTF-8.
 fn parse_rows<At: Offset>(take rows: Rows<At>, shape: Shape, rules: ProofOnly<Rules>) -> Parsed? {
   proved require rules.width == shape.width
+    and (rules.checks_utf8 or shape.chosen.is_empty())
     and rows.are_of(rules)
     and rules.are_bad(rows.bad, rules.row_count())
 
   claim if result is none { not rules.checks_utf8 }
   claim if result is some(parsed) and quick_floats_are_right() {
-    parsed.is_of(rules) and rules.has_utf8_records()
+    parsed.is_of(rules, shape) and rules.has_utf8_records()
   }
 
   claim never panics
@@ -200,16 +217,16 @@ fn parse_rows<At: Offset>(take rows: Rows<At>, shape: Shape, rules: ProofOnly<Ru
   // Otherwise a wide header followed by many short bad rows would take memory for every pair.
   if rows.count() > 0 {
     grid = Grid.of(rows, shape.width)
-    columns.reserve_exact(shape.width)
-    for k in 0..shape.width {
+    columns.reserve_exact(shape.kept())
+    for k in 0..shape.kept() {
       invariant columns.size == k and fits.size == k and can_widen.size == k
-      invariant if quick_floats_are_right() { are_columns(columns, fits, can_widen, rules) }
-      invariant if quick_floats_are_right() {
+      invariant if quick_floats_are_right() { are_columns(columns, fits, can_widen, rules, shape) }
+      invariant if quick_floats_are_right() and shape.chosen.is_empty() {
         every i in 0..k { rules.has_utf8_column(i) }
       }
 
-      fields = column_of(grid, k, rules)
-      proof fields_are_cells(fields, rules, k)
+      fields = column_of(grid, shape.source(k), rules)
+      proof fields_are_cells(fields, rules, shape.source(k))
       inferred = try infer_column(fields)
       fits.push(inferred.fits)
       can_widen.push(inferred.can_widen)
@@ -222,10 +239,10 @@ fn parse_rows<At: Offset>(take rows: Rows<At>, shape: Shape, rules: ProofOnly<Ru
 
 fn reread<At: Offset>(bytes: [u8], shape: Shape, retypes: [Retype]) -> List<Column?> {
   spec rules = rules_for(bytes, Boundary {}, shape)
-  require retypes.all(retype => retype.column < shape.width)
+  require retypes.all(retype => retype.column < shape.kept())
   proved require bytes.size <= At.limit()
 
-  claim if quick_floats_are_right() { are_retyped(result, retypes, rules) }
+  claim if quick_floats_are_right() { are_retyped(result, retypes, rules, shape) }
 
   claim never panics except [bad_row_after]
 
@@ -235,26 +252,27 @@ fn reread<At: Offset>(bytes: [u8], shape: Shape, retypes: [Retype]) -> List<Colu
   proof cells_are_utf8_if_rows_are(rows, rules)
   for k, retype in retypes {
     invariant if quick_floats_are_right() {
-      every i in 0..k { is_retyped(columns[i], retypes[i], rules) }
+      every i in 0..k { is_retyped(columns[i], retypes[i], rules, shape) }
     }
 
-    fields = column_of(grid, retype.column, proof_only(rules))
-    proof fields_are_cells(fields, rules, retype.column)
+    fields = column_of(grid, shape.source(retype.column), proof_only(rules))
+    proof fields_are_cells(fields, rules, shape.source(retype.column))
     columns.push(read_column(fields, retype.kind))
   }
 
   columns
 }
 
-pub spec fn are_retyped(columns: [Column?], retypes: [Retype], rules: Rules) -> Bool {
+pub spec fn are_retyped(columns: [Column?], retypes: [Retype], rules: Rules, shape: Shape) -> Bool {
   columns.size == retypes.size
-    and every k, retype in retypes { is_retyped(columns[k], retype, rules) }
+    and every k, retype in retypes { is_retyped(columns[k], retype, rules, shape) }
 }
 
-spec fn is_retyped(found: Column?, retype: Retype, rules: Rules) -> Bool {
-  (found is not none) == cells_fit(rules, retype.column, retype.kind)
+spec fn is_retyped(found: Column?, retype: Retype, rules: Rules, shape: Shape) -> Bool {
+  retype.column < shape.kept()
+    and (found is not none) == cells_fit(rules, shape.source(retype.column), retype.kind)
     and if found is some(column) {
-      column.kind() == retype.kind and has_cells(column, rules, retype.column)
+      column.kind() == retype.kind and has_cells(column, rules, shape.source(retype.column))
     }
 }
 

@@ -4,6 +4,7 @@ import ./columns { take_column }
 import ./header { FirstRow }
 import ./jobs { Finding, Job, Outcome, Parsed, Retype, byte_order_mark, findings_of, new_job }
 import ./kinds { Fits, narrowest_for_all }
+import ./names { find_columns }
 import ./quoting { Separator }
 import ./rows { BadRow, Shape }
 import ./spans { Span, find_spans, join_short_spans }
@@ -11,10 +12,12 @@ import ./summaries { Summary }
 import ./tables { Batch, Table, are_batches_of }
 
 // With no header, the columns are named "1", "2" and so on. `chunk_size` is in bytes.
+// - `chosen_columns`: the names of the table's columns, in order. If it's empty, all are kept.
 pub data Options {
   separator: Separator = ',',
   has_header: Bool = true,
   chunk_size: Int where it > 0 = 256 * 1024,
+  chosen_columns: List<Text> = [],
 }
 
 pub data BadHeader { row: BadRow }
@@ -38,19 +41,31 @@ pub fn run_passes<E>(
   claim if succeeds { are_batches_of(result.batches, result.size) }
 
   var spans = scan(size, options, run)
-  first = find_first(edit spans, options.separator, run) else return Table {}
-  var table = Table { names: List.filled_by(first.width, k => "{k + 1}") }
-  if options.has_header {
-    if first.bad is some(row) { fail BadHeader { row } }
-    table.names = first.names
-    spans[0].start = first.next
-    if spans[0].end == first.next.offset { spans.remove(0) }
-  }
+  names = name_columns(edit spans, options, run)
+  chosen = find_columns(names, options.chosen_columns, :chosen_columns)
+  if names.is_empty() { return Table {} }
 
-  shape = Shape { separator: options.separator, width: first.width }
-  origins = fill(edit table, join_short_spans(spans, shape.width), shape, run)
+  // Every job shares this, since its lists may be as long as the file is wide.
+  shape = Frozen.of(Shape { separator: options.separator, width: names.size, chosen })
+  var table = Table { names: if shape.chosen.is_empty() { names } else { options.chosen_columns } }
+  origins = fill(edit table, join_short_spans(spans, shape.kept()), shape, run)
   widen(edit table, origins, shape, run)
   table
+}
+
+// Returns the names of all the file's columns, and takes any header out of the spans.
+fn name_columns<E>(
+  edit spans: List<Span>,
+  options: Options,
+  run: fn([Job]) -> List<Outcome> fails E,
+) -> List<Text> {
+  first = find_first(edit spans, options.separator, run) else return []
+  if not options.has_header { return List.filled_by(first.width, k => "{k + 1}") }
+
+  if first.bad is some(row) { fail BadHeader { row } }
+  spans[0].start = first.next
+  if spans[0].end == first.next.offset { spans.remove(0) }
+  first.names
 }
 
 // Cuts the file into chunks, and returns the spans of whole rows that they own.
@@ -109,7 +124,7 @@ data Origin { span: Span, can_widen: List<Bool> }
 fn fill<E>(
   edit table: Table,
   spans: [Span],
-  shape: Shape,
+  shape: Frozen<Shape>,
   run: fn([Job]) -> List<Outcome> fails E,
 ) -> List<Origin> {
   require table.batches.is_empty(), table.size == 0
@@ -128,7 +143,8 @@ fn fill<E>(
     batch_fits.push(fits)
   }
 
-  table.kinds = List.filled_by(shape.width, k => narrowest_for_all(batch_fits.map(fits => fits[k])))
+  table.kinds =
+    List.filled_by(shape.kept(), k => narrowest_for_all(batch_fits.map(fits => fits[k])))
   origins
 }
 
@@ -142,7 +158,7 @@ spec fn have_same_records(batches: [Batch], others: [Batch]) -> Bool {
 fn widen<E>(
   edit table: Table,
   origins: [Origin],
-  shape: Shape,
+  shape: Frozen<Shape>,
   run: fn([Job]) -> List<Outcome> fails E,
 ) {
   claim have_same_records(table.batches, old table.batches)
@@ -172,7 +188,7 @@ fn widen<E>(
 
 // Takes the columns out of the batch. Integers are converted, but the others take the file's own
 // bytes, since a number such as 1.50 has to keep its spelling if its column turns out to be text.
-fn retyping_job(edit batch: Batch, retypes: [Retype], origin: Origin, shape: Shape) -> Job {
+fn retyping_job(edit batch: Batch, retypes: [Retype], origin: Origin, shape: Frozen<Shape>) -> Job {
   columns = retypes.map(retype => (take_column(edit batch.columns[retype.column]), retype.kind))
   start = origin.span.start.offset
   if retypes.all(retype => origin.can_widen[retype.column]) {

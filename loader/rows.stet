@@ -38,8 +38,27 @@ BadRow is Shown {
   }
 }
 
-// How each row of a file has to look.
-pub data Shape { separator: Separator, width: Int where 0 < it <= 2 * max_span }
+// How each row of a file has to look, and which of its columns are kept. If none is `chosen`, they
+// all are.
+pub data Shape {
+  separator: Separator,
+  width: Int where 0 < it <= 2 * max_span,
+  chosen: List<Size> = [],
+} where every column in chosen { column < width }
+
+// The number of columns in the table.
+pub fn Shape.kept(self) -> Size {
+  if @chosen.is_empty() { @width } else { @chosen.size }
+}
+
+// The file's column that's column `k` of the table.
+pub fn Shape.source(self, k: Size) -> Size {
+  require k < @kept()
+
+  claim result < @width
+
+  if @chosen.is_empty() { k } else { @chosen[k] }
+}
 
 // `text` and `starts` are as in Marks. `good` has the number of each good row's first field.
 pub type Rows<At: Offset> {

@@ -1,6 +1,6 @@
 // Compares the package with the plain version.
 
-import quoted_table { Options, Separator, load }
+import quoted_table { BadHeader, BadName, Options, Separator, load }
 import sim
 import ./plain { plain_load, plain_value }
 import ./samples { Piece, bytes_of }
@@ -8,7 +8,11 @@ import ./samples { Piece, bytes_of }
 fn expect_agreement(bytes: [u8], options: Options) {
   expected = plain_load(bytes, options) catch expected_failure {
     _ = load(bytes, options) catch failure {
-      expect failure == expected_failure
+      match expected_failure {
+        BadHeader(wanted) => expect failure is BadHeader(found) and found == wanted
+        BadName(wanted) => expect failure is BadName(found) and found == wanted
+      }
+
       return
     }
 
@@ -52,6 +56,9 @@ test "a jumble of quotes and line breaks" (pieces: [Piece], has_header: Bool, si
 
 test "any bytes, with any options" (bytes: [u8], options: Options) {
   expect_agreement(bytes, options)
+
+  // Generated names nearly always fail the load.
+  expect_agreement(bytes, Options { ..options, chosen_columns: [] })
 }
 
 // Each column draws mostly from one family, or nearly all of them would be text.
@@ -112,6 +119,35 @@ test "a table of every kind of value, with some damage" (rows: u8, size: u8, dam
 
   for chunk_size in [1 + size % 7, 1 + 3 * Int(size), bytes.size + 1] {
     expect_agreement(bytes, Options { separator, has_header: size % 2 == 0, chunk_size })
+  }
+}
+
+// Some of the names, in any order.
+fn some_of(names: [Text]) -> List<Text> {
+  var picked = List<Text>()
+  for _ in 0..Sim.below(names.size + 1) { picked.push_unique(sim.one_of(names)) }
+  picked
+}
+
+// Generated names would seldom match a column, so these are drawn from the file's.
+fn any_options(bytes: [u8], options: Options) -> Options {
+  names = plain_load(bytes, options).names catch _ { return options }
+  Options { ..options, chosen_columns: some_of(names) }
+}
+
+test "a damaged table, with options that suit it" (rows: u8, size: u8, damage: u8) {
+  separator: Separator = sim.one_of([',', '\t', ' ', '-', 0])
+  var bytes = any_file(rows % 80, separator, max_width: 6)
+  for _ in 0..damage % 4 {
+    bytes.insert(
+      Sim.below(bytes.size + 1),
+      sim.one_of([u8('"'), '\n', '\r', separator, 0xc3, 0xa9]),
+    )
+  }
+
+  options = any_options(bytes, Options { separator, has_header: size % 2 == 0 })
+  for chunk_size in [1 + size % 7, 1 + 3 * Int(size), bytes.size + 1] {
+    expect_agreement(bytes, Options { ..options, chunk_size })
   }
 }
 

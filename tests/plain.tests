@@ -1,7 +1,7 @@
 // The plain version: a front-to-back parse, written from README.md. It shares only types with the
 // package.
 
-import quoted_table { BadHeader, BadRow, Kind, Options, Problem, Value }
+import quoted_table { BadHeader, BadName, BadRow, Kind, NameList, Options, Problem, Value }
 
 pub data PlainTable {
   names: List<Text> = [],
@@ -39,7 +39,24 @@ pub fn plain_load(bytes: [u8], options: Options) -> PlainTable {
     table.kinds.push(kind else panic("text fits everything"))
   }
 
-  table
+  chosen = columns_named(table.names, options.chosen_columns, :chosen_columns)
+  if chosen.is_empty() { return table }
+  PlainTable {
+    names: chosen.map(column => table.names[column]),
+    kinds: chosen.map(column => table.kinds[column]),
+    records: table.records.map(record => chosen.map(column => record[column])),
+    bad_rows: table.bad_rows,
+  }
+}
+
+fn columns_named(names: [Text], wanted: [Text], list: NameList) -> List<Int> {
+  var columns = List<Int>()
+  for k, name in wanted {
+    if wanted[..k].has(name) { fail BadName { name, problem: :listed_twice, list } }
+    columns.push(names.find(name) else fail BadName { name, problem: :no_such_column, list })
+  }
+
+  columns
 }
 
 pub fn plain_value(field: Str, kind: Kind) -> Value {
