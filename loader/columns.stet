@@ -55,30 +55,8 @@ spec fn Values.has_size(self, size: Int) -> Bool {
   }
 }
 
-// Whether a field fits a kind, as README.md has it. An empty one fits them all.
-pub spec fn field_fits(field: [u8], kind: Kind) -> Bool {
-  field.is_empty() or match kind {
-    :empty => false
-    :bool => bool_of(field) is not none
-    :int8 | :int16 | :int32 | :int64 => int_of(field) is some(number) and is_in_range(number, kind)
-    :float => float_of(field) is not none
-    :text => true
-  }
-}
-
-spec fn is_in_range(number: Int, kind: Kind) -> Bool {
-  match kind {
-    :int8 => -128 <= number <= 127
-    :int16 => -32_768 <= number <= 32_767
-    :int32 => -2_147_483_648 <= number <= 2_147_483_647
-    :int64 | :text => true
-    :float => -max_exact_int <= number <= max_exact_int
-    :empty | :bool => false
-  }
-}
-
 pub spec fn all_fit<At: Offset>(fields: Fields<At>, kind: Kind) -> Bool {
-  every row in 0..fields.count { field_fits(fields.field(row), kind) }
+  every row in 0..fields.count { literals.field_fits(fields.field(row), kind) }
 }
 
 // Whether this is what the field spells, in a column of that kind. Just one value is.
@@ -241,7 +219,7 @@ fn infer_values<At: Offset>(fields: Fields<At>) -> (Values, Fits, Bool)? {
 pub spec fn is_widening(wider: Column, column: Column, kind: Kind) -> Bool {
   wider.kind() == kind and wider.size == column.size and every row in 0..column.size {
     every field: List<u8> {
-      if column.has_field(row, field) and field != "-0" and field_fits(field, kind) {
+      if column.has_field(row, field) and field != "-0" and literals.field_fits(field, kind) {
         wider.has_field(row, field)
       }
     }
@@ -281,7 +259,7 @@ inline fn widened(take numbers: List<Int>, kind: Kind, missing: [u64]) -> Values
     every field: List<u8> {
       if is_int(field, number)
           and field != "-0"
-          and field_fits(field, kind)
+          and literals.field_fits(field, kind)
           and is_marked(missing, row) == field.is_empty() {
         result.has_field(row, field)
       }

@@ -2,12 +2,10 @@
 
 part job_laws
 
-import ./columns {
-  Column, all_fit, field_fits, infer_column, is_widening, read_column, widen_column,
-}
+import ./columns { Column, Inferred, all_fit, infer_column, is_widening, read_column, widen_column }
 import ./fields { Fields, Grid }
 import ./header { FirstRow, find_first_row, is_first_row }
-import ./kinds { Fits, Kind }
+import ./kinds { Fits, Kind, stated_at }
 import ./offsets { Offset, max_span }
 import ./quick_literals { quick_floats_are_right }
 import ./quoting { Boundary, Input, Separator }
@@ -17,6 +15,7 @@ import ./rows {
 }
 import ./summaries { Summary, summarize }
 import ./texts { are_utf8 }
+import ./literals
 
 pub const byte_order_mark = "\u{feff}"
 
@@ -31,7 +30,8 @@ pub type Task =
 // `column` is a number in the table, and not in the file.
 pub data Retype { column: Size, kind: Kind }
 
-// A span's good rows, with each column that's kept as the narrowest kind for this span alone.
+// A span's good rows, with each column that's kept as its stated kind, or else the narrowest for
+// this span alone.
 pub data Parsed {
   size: Size,
   columns: List<Column>,
@@ -59,15 +59,26 @@ spec fn are_columns(
     and fits.size == columns.size
     and can_widen.size == columns.size
     and every k in 0..columns.size {
-      is_column(columns[k], fits[k], can_widen[k], rules, shape.source(k))
+      is_column(columns[k], fits[k], can_widen[k], rules, shape.stated, shape.source(k))
     }
 }
 
 // Whether it's column `k` of the file.
-spec fn is_column(column: Column, fits: Fits, can_widen: Bool, rules: Rules, k: Int) -> Bool {
+spec fn is_column(
+  column: Column,
+  fits: Fits,
+  can_widen: Bool,
+  rules: Rules,
+  stated: [Kind?],
+  k: Int,
+) -> Bool {
   has_cells(column, rules, k)
-    and column.kind() == fits.narrowest()
-    and (every kind: Kind { fits.has(kind) == cells_fit(rules, k, kind) })
+    and (if stated_at(stated, k) is some(wanted) {
+      column.kind() == wanted
+    } else {
+      column.kind() == fits.narrowest()
+        and every kind: Kind { fits.has(kind) == cells_fit(rules, k, kind) }
+    })
     and (not can_widen or every row in rules.records() { rules.cell(row, k) != "-0" })
 }
 
@@ -78,7 +89,7 @@ pub spec fn has_cells(column: Column, rules: Rules, k: Int) -> Bool {
 }
 
 pub spec fn cells_fit(rules: Rules, k: Int, kind: Kind) -> Bool {
-  every row in rules.records() { field_fits(rules.cell(row, k), kind) }
+  every row in rules.records() { literals.field_fits(rules.cell(row, k), kind) }
 }
 
 pub spec fn rules_for(bytes: [u8], origin: Boundary, shape: Shape) -> Rules {
@@ -87,6 +98,7 @@ pub spec fn rules_for(bytes: [u8], origin: Boundary, shape: Shape) -> Rules {
     origin,
     width: shape.width,
     checks_utf8: true,
+    stated: shape.stated,
   }
 }
 
@@ -177,36 +189,40 @@ pub fn findings_of(jobs: [Job], take outcomes: List<Outcome>) -> List<Finding> {
 }
 
 // Only a text column can hold invalid UTF-8, and each is checked as it's stored. So the rows
-// needn't be checked too, unless that finds some, or a column may be left out.
+// needn't be checked too, unless that finds some, or a column may be left out. Likewise, each row
+// is only checked against the stated kinds if some column can't be read as its own.
 fn parse<At: Offset>(bytes: [u8], origin: Boundary, shape: Shape) -> Parsed {
   spec rules = rules_for(bytes, origin, shape)
-  spec trusting = Rules { ..rules, checks_utf8: not shape.chosen.is_empty() }
+  spec trusting = Rules { ..rules, checks_utf8: not shape.chosen.is_empty(), stated: [] }
   proved require bytes.size <= At.limit()
 
   claim if quick_floats_are_right() { result.is_of(rules, shape) }
   claim never panics except [bad_row_after]
 
   checks_utf8 = not shape.chosen.is_empty()
-  if parse_rows(Rows<At>.of(bytes, origin, shape, checks_utf8), shape, proof_only(trusting))
-      is some(parsed) {
+  if parse_rows(
+    Rows<At>.of(bytes, origin, shape, checks_utf8, checks_kinds: false),
+    shape,
+    proof_only(trusting),
+  ) is some(parsed) {
     proof if quick_floats_are_right() { trusting_was_right(parsed, trusting, shape) }
     return parsed
   }
 
   parse_rows(Rows<At>.of(bytes, origin, shape), shape, proof_only(rules))
-    else panic("a good row is valid UTF-8")
+    else panic("a good row is valid UTF-8, and fits the stated kinds")
 }
 
-// Returns none if a field isn't valid UTF-8.
+// Returns none if a field isn't valid UTF-8, or doesn't fit its stated kind.
 fn parse_rows<At: Offset>(take rows: Rows<At>, shape: Shape, rules: ProofOnly<Rules>) -> Parsed? {
   proved require rules.width == shape.width
     and (rules.checks_utf8 or shape.chosen.is_empty())
     and rows.are_of(rules)
     and rules.are_bad(rows.bad, rules.row_count())
 
-  claim if result is none { not rules.checks_utf8 }
+  claim if result is none { not rules.checks_utf8 or rules.stated != shape.stated }
   claim if result is some(parsed) and quick_floats_are_right() {
-    parsed.is_of(rules, shape) and rules.has_utf8_records()
+    parsed.is_of(rules, shape) and rules.has_utf8_records() and fit_stated(rules, shape.stated)
   }
 
   claim never panics
@@ -217,6 +233,7 @@ fn parse_rows<At: Offset>(take rows: Rows<At>, shape: Shape, rules: ProofOnly<Ru
   // Otherwise a wide header followed by many short bad rows would take memory for every pair.
   if rows.count() > 0 {
     grid = Grid.of(rows, shape.width)
+    var unread = copy shape.stated
     columns.reserve_exact(shape.kept())
     for k in 0..shape.kept() {
       invariant columns.size == k and fits.size == k and can_widen.size == k
@@ -227,14 +244,45 @@ fn parse_rows<At: Offset>(take rows: Rows<At>, shape: Shape, rules: ProofOnly<Ru
 
       fields = column_of(grid, shape.source(k), rules)
       proof fields_are_cells(fields, rules, shape.source(k))
-      inferred = try infer_column(fields)
+      inferred = try read_or_infer(fields, shape.stated_kind(shape.source(k)))
+      if edit unread.get(shape.source(k)) is some(kind) { kind = none }
       fits.push(inferred.fits)
       can_widen.push(inferred.can_widen)
       columns.push(take inferred.column)
     }
+
+    if not columns_fit(grid, unread, rules) { return none }
   }
 
   Parsed { size: rows.count(), columns, fits, can_widen, bad_rows: rows.bad }
+}
+
+fn read_or_infer<At: Offset>(fields: Fields<At>, stated: Kind?) -> Inferred? {
+  proved require fields.are_valid()
+
+  kind = stated else return infer_column(fields)
+  Inferred { column: try read_column(fields, kind), fits: Fits.text_and(kind), can_widen: false }
+}
+
+// Whether each column that has a kind here fits it. What's read is thrown away.
+fn columns_fit<At: Offset>(grid: Grid<At>, stated: [Kind?], rules: ProofOnly<Rules>) -> Bool {
+  proved require grid.rows.are_of(rules) and grid.width == rules.width and stated.size <= grid.width
+
+  claim if quick_floats_are_right() or not result { result == fit_stated(rules, stated) }
+  claim never panics
+
+  for k in 0..stated.size {
+    kind = stated[k] else continue
+    if kind is not :text and read_column(column_of(grid, k, rules), kind) is none { return false }
+  }
+
+  true
+}
+
+spec fn fit_stated(rules: Rules, stated: [Kind?]) -> Bool {
+  every k in 0..stated.size {
+    if stated[k] is some(kind) { cells_fit(rules, k, kind) }
+  }
 }
 
 fn reread<At: Offset>(bytes: [u8], shape: Shape, retypes: [Retype]) -> List<Column?> {

@@ -3,6 +3,11 @@
 // They're in order from narrowest to widest.
 pub type Kind = empty | bool | int8 | int16 | int32 | int64 | float | text
 
+// `stated` has an item for each of a file's columns, or is empty if no kind is stated.
+pub spec fn stated_at(stated: [Kind?], column: Int) -> Kind? {
+  if 0 <= column < stated.size { stated[column] } else { none }
+}
+
 // Beyond this, two integers can round to the same float.
 pub const max_exact_int = 1 << 53
 

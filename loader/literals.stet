@@ -1,7 +1,7 @@
 // How Bools and numbers are spelled. A spelling that a number would lose, such as the zeros of a
 // postal code or the + of a phone number, isn't one.
 
-import ./kinds { max_exact_int }
+import ./kinds { Fits, Kind, max_exact_int }
 
 const zeros_and_point = ascii_set("0.")
 
@@ -97,4 +97,41 @@ pub proof fn exact_unless_lossy(field: [u8]) {
   claim if is_plain { parsed_int(field) == number }
 
   one_decimal(digits)
+}
+
+// Whether a field fits a kind, as README.md has it. An empty one fits them all.
+pub spec fn field_fits(field: [u8], kind: kinds.Kind) -> Bool {
+  field.is_empty() or match kind {
+    :empty => false
+    :bool => bool_of(field) is not none
+    :int8 | :int16 | :int32 | :int64 => int_of(field) is some(number) and is_in_range(number, kind)
+    :float => float_of(field) is not none
+    :text => true
+  }
+}
+
+pub spec fn is_in_range(number: Int, kind: kinds.Kind) -> Bool {
+  match kind {
+    :int8 => -128 <= number <= 127
+    :int16 => -32_768 <= number <= 32_767
+    :int32 => -2_147_483_648 <= number <= 2_147_483_647
+    :int64 | :text => true
+    :float => -max_exact_int <= number <= max_exact_int
+    :empty | :bool => false
+  }
+}
+
+// Whether one field fits a kind. The readers are quicker, but only say so of a whole column.
+pub fn fits_kind(field: [u8], kind: Kind) -> Bool {
+  claim result == field_fits(field, kind)
+  claim never panics
+
+  field.is_empty() or match kind {
+    :empty => false
+    :bool => parse_bool(field) is not none
+    :int8 | :int16 | :int32 | :int64 =>
+      parse_int(field) is some(number) and Fits.integers(number, number).has(kind)
+    :float => parse_float(field) is not none
+    :text => true
+  }
 }

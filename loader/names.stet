@@ -1,7 +1,9 @@
 // Finds the columns that a caller's options name.
 
+import ./kinds { Kind }
+
 // The option that a name is in.
-pub type NameList = chosen_columns
+pub type NameList = chosen_columns | stated_kinds
 
 pub type NameProblem = no_such_column | listed_twice
 
@@ -31,6 +33,18 @@ pub fn find_columns(names: [Text], wanted: [Text], list: NameList) -> List<Size>
   }
 
   columns
+}
+
+// Has an item for each of the file's columns, or is empty if no kind is stated.
+pub fn place_kinds(names: [Text], pairs: [(Text, Kind)]) -> List<Kind?> fails BadName {
+  if pairs.is_empty() { return [] }
+
+  var stated = List<Kind?>.filled(names.size, none)
+  for k, column in find_columns(names, pairs.map(pair => pair.0), :stated_kinds) {
+    stated[column] = pairs[k].1
+  }
+
+  stated
 }
 
 fn first_columns(names: [Text]) -> Map<Text, Size> {

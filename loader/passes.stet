@@ -3,8 +3,8 @@
 import ./columns { take_column }
 import ./header { FirstRow }
 import ./jobs { Finding, Job, Outcome, Parsed, Retype, byte_order_mark, findings_of, new_job }
-import ./kinds { Fits, narrowest_for_all }
-import ./names { find_columns }
+import ./kinds { Fits, Kind, narrowest_for_all }
+import ./names { find_columns, place_kinds }
 import ./quoting { Separator }
 import ./rows { BadRow, Shape }
 import ./spans { Span, find_spans, join_short_spans }
@@ -12,11 +12,14 @@ import ./summaries { Summary }
 import ./tables { Batch, Table, are_batches_of }
 
 // With no header, the columns are named "1", "2" and so on. `chunk_size` is in bytes.
+// - `stated_kinds`: names of columns, each with its kind. A field that doesn't fit makes its row
+//   bad.
 // - `chosen_columns`: the names of the table's columns, in order. If it's empty, all are kept.
 pub data Options {
   separator: Separator = ',',
   has_header: Bool = true,
   chunk_size: Int where it > 0 = 256 * 1024,
+  stated_kinds: List<(Text, Kind)> = [],
   chosen_columns: List<Text> = [],
 }
 
@@ -43,10 +46,11 @@ pub fn run_passes<E>(
   var spans = scan(size, options, run)
   names = name_columns(edit spans, options, run)
   chosen = find_columns(names, options.chosen_columns, :chosen_columns)
+  stated = place_kinds(names, options.stated_kinds)
   if names.is_empty() { return Table {} }
 
   // Every job shares this, since its lists may be as long as the file is wide.
-  shape = Frozen.of(Shape { separator: options.separator, width: names.size, chosen })
+  shape = Frozen.of(Shape { separator: options.separator, width: names.size, stated, chosen })
   var table = Table { names: if shape.chosen.is_empty() { names } else { options.chosen_columns } }
   origins = fill(edit table, join_short_spans(spans, shape.kept()), shape, run)
   widen(edit table, origins, shape, run)
@@ -143,8 +147,10 @@ fn fill<E>(
     batch_fits.push(fits)
   }
 
-  table.kinds =
-    List.filled_by(shape.kept(), k => narrowest_for_all(batch_fits.map(fits => fits[k])))
+  table.kinds = List.filled_by(shape.kept(), k => {
+    shape.stated_kind(shape.source(k)) else narrowest_for_all(batch_fits.map(fits => fits[k]))
+  })
+
   origins
 }
 

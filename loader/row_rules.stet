@@ -23,14 +23,21 @@ pub spec fn field_count(span: Input, row: Int) -> Int {
   first_field(span, row + 1) - first_field(span, row)
 }
 
-// How the rows of a span that begins at `origin` are judged.
-pub spec data Rules { span: Input, origin: Boundary, width: Int, checks_utf8: Bool }
+// How the rows of a span that begins at `origin` are judged. Which columns are chosen has no part
+// in it.
+pub spec data Rules {
+  span: Input,
+  origin: Boundary,
+  width: Int,
+  checks_utf8: Bool,
+  stated: List<Kind?> = [],
+}
 
 pub spec fn Rules.row_count(self) -> Int {
   ended_rows(@span) + Int(@span.state(@span.bytes.size) is :quoted)
 }
 
-pub spec type Ruling = blank | good | unclosed | flawed | miscounted | not_utf8
+pub spec type Ruling = blank | good | unclosed | flawed | miscounted | not_utf8 | misfit
 
 pub spec fn Rules.ruling(self, row: Int) -> Ruling {
   (start, end) = (row_start(@span, row), row_end(@span, row))
@@ -39,7 +46,17 @@ pub spec fn Rules.ruling(self, row: Int) -> Ruling {
   if @span.count(:flaw, start) < @span.count(:flaw, end) { return :flawed }
   if field_count(@span, row) != @width { return :miscounted }
   is_valid = 0 <= start <= end <= @span.bytes.size and is_utf8(@span.bytes[start..end])
-  if is_valid or not @checks_utf8 { :good } else { :not_utf8 }
+  if @checks_utf8 and not is_valid { return :not_utf8 }
+  if @stated.is_empty() or @fits_before(row, @width) { :good } else { :misfit }
+}
+
+// Whether a row's first `count` fields fit their stated kinds.
+pub spec fn Rules.fits_before(self, row: Int, count: Int) -> Bool {
+  opaque
+
+  every column in 0..count {
+    if stated_at(@stated, column) is some(kind) { field_fits(@cell(row, column), kind) }
+  }
 }
 
 pub spec fn Rules.has_problem(self, row: Int, problem: Problem) -> Bool {
@@ -54,6 +71,11 @@ pub spec fn Rules.has_problem(self, row: Int, problem: Problem) -> Bool {
     :too_few_fields(found) => ruling is :miscounted and found == count and count < @width
     :too_many_fields(found) => ruling is :miscounted and found == count and count > @width
     :invalid_utf8 => ruling is :not_utf8
+    :wrong_kind(number, kind) => ruling is :misfit
+      and 1 <= number <= @width
+      and stated_at(@stated, number - 1) == kind
+      and not field_fits(@cell(row, number - 1), kind)
+      and @fits_before(row, number - 1)
   }
 }
 

@@ -2,6 +2,8 @@
 
 part row_rules, row_laws, utf8_laws
 
+import ./kinds { Kind, stated_at }
+import ./literals { field_fits, fits_kind }
 import ./marks { Marks, RowEnd, are_fields, are_flaws, overread, padded_size, spare_starts }
 import ./offsets { Offset, max_span }
 import ./quoting {
@@ -17,6 +19,8 @@ pub type Problem =
   | too_few_fields(Size)
   | too_many_fields(Size)
   | invalid_utf8
+  // A field doesn't fit its column's stated kind. The column's number is in the file, from 1.
+  | wrong_kind(Size, Kind)
 
 // `line` is the line on which the row starts, and `row` is the number that a spreadsheet would show
 // beside it. Its bytes in the file are `start..end`, which includes its line ending.
@@ -32,6 +36,7 @@ BadRow is Shown {
       :too_few_fields(count) => "there are too few fields ({count})"
       :too_many_fields(count) => "there are too many fields ({count})"
       :invalid_utf8 => "the text isn't valid UTF-8"
+      :wrong_kind(number, kind) => "field {number} doesn't fit {kind}"
     }
 
     "line {@line}: {reason}"
@@ -39,12 +44,13 @@ BadRow is Shown {
 }
 
 // How each row of a file has to look, and which of its columns are kept. If none is `chosen`, they
-// all are.
+// all are. `stated` has an item for each of the file's columns, or is empty.
 pub data Shape {
   separator: Separator,
   width: Int where 0 < it <= 2 * max_span,
+  stated: List<Kind?> = [],
   chosen: List<Size> = [],
-} where every column in chosen { column < width }
+} where stated.size <= width and every column in chosen { column < width }
 
 // The number of columns in the table.
 pub fn Shape.kept(self) -> Size {
@@ -58,6 +64,12 @@ pub fn Shape.source(self, k: Size) -> Size {
   claim result < @width
 
   if @chosen.is_empty() { k } else { @chosen[k] }
+}
+
+pub fn Shape.stated_kind(self, column: Size) -> Kind? {
+  claim result == stated_at(@stated, column)
+
+  if column < @stated.size { @stated[column] } else { none }
 }
 
 // `text` and `starts` are as in Marks. `good` has the number of each good row's first field.
@@ -90,10 +102,24 @@ pub spec fn Rows.have_room(self, width: Int) -> Bool {
 }
 
 // `bytes` are those of a span that begins at `origin`. Unless `checks_utf8`, a row that isn't
-// valid UTF-8 may be taken for a good one.
-pub fn Rows.of(bytes: [u8], origin: Boundary, shape: Shape, checks_utf8: Bool = true) -> Rows<At> {
+// valid UTF-8 may be taken for a good one. Unless `checks_kinds`, so may one that doesn't fit the
+// stated kinds.
+pub fn Rows.of(
+  bytes: [u8],
+  origin: Boundary,
+  shape: Shape,
+  checks_utf8: Bool = true,
+  checks_kinds: Bool = true,
+) -> Rows<At> {
   spec span = Input { bytes, separator: shape.separator }
-  spec rules = Rules { span, origin, width: shape.width, checks_utf8 }
+  spec rules = Rules {
+    span,
+    origin,
+    width: shape.width,
+    checks_utf8,
+    stated: if checks_kinds { shape.stated } else { [] },
+  }
+
   proved require bytes.size <= At.limit()
 
   // Each row that isn't blank is listed once, as good or as bad, and both lists are in order.
@@ -105,6 +131,7 @@ pub fn Rows.of(bytes: [u8], origin: Boundary, shape: Shape, checks_utf8: Bool = 
 
   marks = Marks<At>.of(bytes, shape.separator)
   is_all_utf8 = not checks_utf8 or bytes.find_invalid_utf8() is none
+  judges_fields = checks_kinds and not shape.stated.is_empty()
   var good = List<At>(), report = Report { origin }
   var first: Size = 0, start: Size = 0, flaw: Size = 0
   good.reserve(marks.row_ends.size)
@@ -116,7 +143,7 @@ pub fn Rows.of(bytes: [u8], origin: Boundary, shape: Shape, checks_utf8: Bool = 
     decreases marks.row_ends.size - row
 
     // Rows are usually good, and those can be taken in a run.
-    if is_all_utf8 and shape.width > 1 {
+    if is_all_utf8 and not judges_fields and shape.width > 1 {
       next_flaw = marks.flaws.get(flaw) else bytes.size
       run = count_usual(marks.row_ends[row..], first, shape.width, next_flaw)
       if run > 0 {
@@ -133,7 +160,7 @@ pub fn Rows.of(bytes: [u8], origin: Boundary, shape: Shape, checks_utf8: Bool = 
     proof row_is_in_span(span, row)
     row_end = marks.row_ends[row]
     end: Size = row_end.line_feed.to_int()
-    match judge(
+    var verdict = judge(
       bytes,
       marks.flaws,
       edit flaw,
@@ -144,7 +171,12 @@ pub fn Rows.of(bytes: [u8], origin: Boundary, shape: Shape, checks_utf8: Bool = 
       is_all_utf8,
       proof_only(rules),
       proof_only(row),
-    ) {
+    )
+    if judges_fields and verdict is :good {
+      verdict = judge_fields(marks, first, shape, proof_only(rules), proof_only(row))
+    }
+
+    match verdict {
       :blank => {}
       :good => good.push(At.of_size(first))
       :bad(problem) => report.add(bytes, row, start, end, problem, proof_only(rules))
@@ -167,6 +199,7 @@ pub fn Rows.of(bytes: [u8], origin: Boundary, shape: Shape, checks_utf8: Bool = 
 pub type Verdict = blank | good | bad(Problem)
 
 // Judges the row `start..end`, which has `count` fields, and moves `flaw` on past its flaws.
+// It leaves the stated kinds to `judge_fields`.
 inline fn judge(
   bytes: [u8],
   flaws: [Size],
@@ -191,7 +224,13 @@ inline fn judge(
     and are_flaws(flaws, span, padded_size(span))
     and flaw == span.count(:flaw, start)
 
-  claim rules.has_verdict(row, result) and flaw == span.count(:flaw, end + 1)
+  claim if result is :good {
+    rules.ruling(row) is :good | :misfit
+  } else {
+    rules.has_verdict(row, result)
+  }
+
+  claim flaw == span.count(:flaw, end + 1)
   claim never panics
 
   proof {
@@ -219,6 +258,36 @@ inline fn judge(
   } else {
     :bad(:invalid_utf8)
   }
+}
+
+// Judges a row that has no other problem by the stated kinds. It starts at field `first`.
+fn judge_fields<At: Offset>(
+  marks: Marks<At>,
+  first: Size,
+  shape: Shape,
+  rules: ProofOnly<Rules>,
+  row: ProofOnly<Int>,
+) -> Verdict {
+  proved require marks.are_of(rules.span)
+    and shape.width == rules.width
+    and shape.stated == rules.stated
+  proved require 0 <= row
+    and rules.ruling(row) is :good | :misfit
+    and first == first_field(rules.span, row)
+
+  claim rules.has_verdict(row, result)
+  claim never panics
+
+  for column in 0..shape.width {
+    kind = shape.stated_kind(column) else continue
+    (start, next) =
+      (marks.starts[first + column].to_int(), marks.starts[first + column + 1].to_int())
+    if not fits_kind(marks.text[start..next - 1], kind) {
+      return :bad(:wrong_kind(column + 1, kind))
+    }
+  }
+
+  :good
 }
 
 // How many of the first rows have `width` fields and end by `next_flaw`. They start at field

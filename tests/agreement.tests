@@ -1,6 +1,6 @@
 // Compares the package with the plain version.
 
-import quoted_table { BadHeader, BadName, Options, Separator, load }
+import quoted_table { BadHeader, BadName, Kind, Options, Separator, load }
 import sim
 import ./plain { plain_load, plain_value }
 import ./samples { Piece, bytes_of }
@@ -58,7 +58,7 @@ test "any bytes, with any options" (bytes: [u8], options: Options) {
   expect_agreement(bytes, options)
 
   // Generated names nearly always fail the load.
-  expect_agreement(bytes, Options { ..options, chosen_columns: [] })
+  expect_agreement(bytes, Options { ..options, stated_kinds: [], chosen_columns: [] })
 }
 
 // Each column draws mostly from one family, or nearly all of them would be text.
@@ -129,10 +129,22 @@ fn some_of(names: [Text]) -> List<Text> {
   picked
 }
 
+// It's usually the kind of the file's first few rows, so that most fields fit it.
+fn likely_kind(bytes: [u8], options: Options, name: Text) -> Kind {
+  if Sim.below(4) == 0 { return sim.one_of(Kind.all) }
+  plain_load(bytes.first_items(200), Options {
+    ..options,
+    chosen_columns: [name],
+  }).kinds[0] catch _ {
+    :text
+  }
+}
+
 // Generated names would seldom match a column, so these are drawn from the file's.
 fn any_options(bytes: [u8], options: Options) -> Options {
   names = plain_load(bytes, options).names catch _ { return options }
-  Options { ..options, chosen_columns: some_of(names) }
+  stated_kinds = some_of(names).map(name => (name, likely_kind(bytes, options, name)))
+  Options { ..options, stated_kinds, chosen_columns: some_of(names) }
 }
 
 test "a damaged table, with options that suit it" (rows: u8, size: u8, damage: u8) {

@@ -1,6 +1,6 @@
 // Examples of the options that are lists.
 
-import quoted_table { BadHeader, BadName, Options, Table, Value, load }
+import quoted_table { BadHeader, BadName, BadRow, Kind, Options, Table, Value, load }
 
 // Each example is loaded with every chunk size that makes a difference to it.
 fn loaded(bytes: [u8], options: Options) -> Table {
@@ -59,4 +59,81 @@ test "a bad name is printed" {
   expect failure_of(Options { chosen_columns: ["b "] })
     == "chosen_columns: no column is named \"b \""
   expect failure_of(Options { chosen_columns: ["b", "b"] }) == "chosen_columns: b is listed twice"
+}
+
+fn stating(bytes: [u8], take kinds: List<(Text, Kind)>) -> Table {
+  loaded(bytes, Options { stated_kinds: kinds })
+}
+
+const order_kinds: List<(Text, Kind)> = [
+  ("id", :int64),
+  ("price", :float),
+  ("zip", :text),
+  ("paid", :bool),
+]
+
+test "a column has its stated kind, though a narrower one fits" {
+  table = stating("id,price,zip,paid\n1,3,1.50,\n2,4,12345,\n", order_kinds)
+  expect table.kinds == [:int64, :float, :text, :bool]
+  expect records(table) == [
+    [:int(1), :float(3.0), :text("1.50"), :missing],
+    [:int(2), :float(4.0), :text("12345"), :missing],
+  ]
+}
+
+test "a column has its stated kind, though there are no records" {
+  table = stating("id,price,zip,paid\n", order_kinds)
+  expect table.kinds == [:int64, :float, :text, :bool] and table.size == 0
+}
+
+test "only a missing value fits a column that's stated to be empty" {
+  table = stating("a,b\n,1\n0,300\n\"\",2\n", [("a", :empty)])
+  expect table.kinds == [:empty, :int8] and reports(table) == ["line 3: field 1 doesn't fit empty"]
+}
+
+test "the leftmost field that doesn't fit is reported, by its number in the file" {
+  table = loaded("007,x,yes\n8,y,maybe\n\"9\",z,TRUE\n", Options {
+    has_header: false,
+    stated_kinds: [("3", :bool), ("1", :int32)],
+    chosen_columns: ["3", "1"],
+  })
+
+  expect table.names == ["3", "1"] and table.kinds == [:bool, :int32]
+  expect records(table) == [[:bool(true), :int(9)]]
+  expect reports(table) == ["line 1: field 1 doesn't fit int32", "line 2: field 3 doesn't fit bool"]
+}
+
+test "every other problem comes before a field that doesn't fit" {
+  table = stating(concat(["a,b\nx,", [0xff], "\nx\nx,5\"\nx,y\nx,\""]), [("a", :int8)])
+  expect table.bad_rows.map(bad => bad.problem)
+    == [:invalid_utf8, :too_few_fields(1), :stray_quote, :wrong_kind(1, :int8), :unclosed_quote]
+}
+
+test "a row that doesn't fit stays out of a column that's read again" {
+  options = Options { stated_kinds: [("a", :int8)], chosen_columns: ["b"] }
+  table = loaded("a,b\n1,1.50\nx,2.50\n2,3.50\n3,n/a\n", options)
+  expect records(table) == [[:text("1.50")], [:text("3.50")], [:text("n/a")]]
+}
+
+test "a stated name means the first column that has it" {
+  expect stating(repeated, [("a", :float)]).kinds == [:float, :int8, :text]
+}
+
+test "a wrong name among the stated kinds fails the load, after any among the chosen columns" {
+  expect loaded(repeated, Options {
+    stated_kinds: [("y", :text)],
+    chosen_columns: ["z"],
+  }) fails BadName { name: "z", problem: :no_such_column, list: :chosen_columns }
+
+  expect stating(each(repeated, ""), [("y", :text)]) fails BadName {
+    name: "y",
+    problem: :no_such_column,
+    list: :stated_kinds,
+  }
+}
+
+expect stating(repeated, [("a", :int8), ("a", :int8)]) fails BadName {
+  name: "a",
+  problem: :listed_twice,
+  list: :stated_kinds,
 }

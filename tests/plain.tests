@@ -23,7 +23,8 @@ pub fn plain_load(bytes: [u8], options: Options) -> PlainTable {
     is_header = table.names.is_empty() and options.has_header
     if table.names.is_empty() { table.names = List.filled_by(fields.size, k => "{k + 1}") }
 
-    if (reader.problem.take() else problem_with(fields, table.names.size)) is some(problem) {
+    stated = if is_header { [] } else { options.stated_kinds }
+    if (reader.problem.take() else problem_with(fields, table.names, stated)) is some(problem) {
       bad = BadRow { line, row: row_number, start, end: reader.at, problem }
       if is_header { fail BadHeader { row: bad } }
       table.bad_rows.push(bad)
@@ -35,11 +36,13 @@ pub fn plain_load(bytes: [u8], options: Options) -> PlainTable {
   }
 
   for column in 0..table.names.size {
-    kind = Kind.all.first_where(kind => table.records.all(record => fits(record[column], kind)))
+    kind = stated_kind(table.names, column, options.stated_kinds)
+      else Kind.all.first_where(kind => table.records.all(record => fits(record[column], kind)))
     table.kinds.push(kind else panic("text fits everything"))
   }
 
   chosen = columns_named(table.names, options.chosen_columns, :chosen_columns)
+  _ = columns_named(table.names, options.stated_kinds.map(pair => pair.0), :stated_kinds)
   if chosen.is_empty() { return table }
   PlainTable {
     names: chosen.map(column => table.names[column]),
@@ -70,10 +73,21 @@ pub fn plain_value(field: Str, kind: Kind) -> Value {
   }
 }
 
-fn problem_with(fields: [List<u8>], width: Size) -> Problem? {
-  if fields.size < width { return :too_few_fields(fields.size) }
-  if fields.size > width { return :too_many_fields(fields.size) }
-  if fields.any(field => field.utf8() is none) { :invalid_utf8 } else { none }
+fn problem_with(fields: [List<u8>], names: [Text], stated: [(Text, Kind)]) -> Problem? {
+  if fields.size < names.size { return :too_few_fields(fields.size) }
+  if fields.size > names.size { return :too_many_fields(fields.size) }
+  if fields.any(field => field.utf8() is none) { return :invalid_utf8 }
+  for column, field in fields {
+    if stated_kind(names, column, stated) is some(kind) and not fits(field.utf8_lossy(), kind) {
+      return :wrong_kind(column + 1, kind)
+    }
+  }
+
+  none
+}
+
+fn stated_kind(names: [Text], column: Size, stated: [(Text, Kind)]) -> Kind? {
+  (try stated.first_where(pair => names.find(pair.0) == column)).1
 }
 
 fn fits(field: Str, kind: Kind) -> Bool {
