@@ -12,7 +12,7 @@ import ./readers { Integers, is_bool, is_float, is_int, read_bools, read_floats,
 import ./spelling { spell_integers }
 import ./texts { Texts, are_utf8, read_texts }
 
-// One field. An empty field is `missing`, whether or not it's quoted.
+// One field. An empty field is `missing`, whether or not it's quoted, and so is an unquoted marker.
 pub type Value = missing | bool(Bool) | int(Int) | float(F64) | text(Str)
 
 Value is Shown {

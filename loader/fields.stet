@@ -3,6 +3,7 @@
 part field_laws
 
 import cpu/simd512
+import ./markers { Markers, is_quoted }
 import ./marks { overread }
 import ./offsets { Offset, max_span }
 import ./rows { Rows }
@@ -188,10 +189,61 @@ pub simd fn Grid.column(self, column: Size) -> Fields<At> {
   starts = if @count == 0 { @starts[..] } else { @starts[column * lanes..] }
   fields = Fields { text: @text, count: @count, starts, stride: @width + 1 }
   proof column_is_laid_out(fields, self, column)
-  (shortest, longest) = fields.extremes()
-  measured = Fields { ..fields, shortest, longest }
+  fields.measured()
+}
+
+// The `bounds` of each group of these fields, which are a column of `rows`, but with each unquoted
+// marker made empty. They're copied, since in a Grid a field's start is also the end of another.
+pub simd fn Fields.bounds_without(
+  self,
+  markers: Markers,
+  rows: Rows<At>,
+  column: Size,
+) -> List<At> {
+  proved require @are_laid_out()
+
+  claim never panics
+
+  simd512.enable()
+  var all = List<At>()
+  all.reserve_exact(2 * @count.round_up(lanes))
+  for first in 0..@count by lanes {
+    bounds = @bounds(first)
+    all.extend(bounds)
+    for k in 0..lanes {
+      (start, end) = (bounds[k].to_int(), bounds[lanes + k].to_int() - 1)
+      if markers.has(@text, start, end)
+          and not is_quoted(rows.quoted, rows.good[min(first + k, @count - 1)].to_int() + column) {
+        all[2 * first + k] = At.of_size(end)
+      }
+    }
+  }
+
+  all
+}
+
+pub simd fn Fields.with_bounds(self, bounds: [At]) -> Fields<At> {
+  claim result.are_valid()
+  claim never panics
+
+  simd512.enable()
+  Fields { text: @text, count: @count, starts: bounds, stride: 2 }.measured()
+}
+
+inline fn Fields.measured(self) -> Fields<At> {
+  proved require @are_laid_out()
+
+  claim result.are_valid() and result.count == @count and result.text == @text
+  claim every row in 0..@count.round_up(lanes) {
+    result.start(row) == @start(row) and result.end(row) == @end(row)
+  }
+
+  claim never panics
+
+  (shortest, longest) = @extremes()
+  measured = Fields { ..self, shortest, longest }
   prove every row in 0..@count.round_up(lanes) {
-    measured.start(row) == fields.start(row) and measured.end(row) == fields.end(row)
+    measured.start(row) == @start(row) and measured.end(row) == @end(row)
   }
 
   measured

@@ -93,8 +93,10 @@ pub spec fn FirstRow.is_row_at(self, span: Input, origin: Boundary, from: Int) -
 // Returns the fields of one row that isn't blank, or else its report.
 fn read_names(row: [u8], origin: Boundary, shape: Shape) -> (List<Text>, BadRow?) {
   spec span = Input { bytes: row, separator: shape.separator }
-  spec rules = Rules { span, origin, width: shape.width, checks_utf8: true, stated: shape.stated }
+  spec rules = Rules { span, origin, width: shape.width, checks_utf8: true }
   proved require row.size <= max_span
+    and shape.stated.is_empty()
+    and shape.markers.spellings.is_empty()
 
   claim if result.1 is some(bad) {
     rules.are_bad([bad], rules.row_count())

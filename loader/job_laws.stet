@@ -2,6 +2,18 @@
 
 part of jobs
 
+spec fn is_grid_of<At: Offset>(
+  grid: Grid<At>,
+  rows: Rows<At>,
+  markers: Markers,
+  rules: Rules,
+) -> Bool {
+  rows.are_of(rules)
+    and grid.rows == rows
+    and grid.width == rules.width
+    and markers.spellings == rules.markers
+}
+
 spec fn are_cells<At: Offset>(fields: Fields<At>, rules: Rules, k: Int) -> Bool {
   fields.count == rules.records().size
     and every i in 0..fields.count { fields.field(i) == rules.cell(rules.records()[i], k) }

@@ -6,6 +6,7 @@ import ./columns { Column, Inferred, all_fit, infer_column, is_widening, read_co
 import ./fields { Fields, Grid }
 import ./header { FirstRow, find_first_row, is_first_row }
 import ./kinds { Fits, Kind, stated_at }
+import ./markers { Markers }
 import ./offsets { Offset, max_span }
 import ./quick_literals { quick_floats_are_right }
 import ./quoting { Boundary, Input, Separator }
@@ -59,26 +60,24 @@ spec fn are_columns(
     and fits.size == columns.size
     and can_widen.size == columns.size
     and every k in 0..columns.size {
-      is_column(columns[k], fits[k], can_widen[k], rules, shape.stated, shape.source(k))
+      source = shape.source(k)
+      is_column(columns[k], fits[k], can_widen[k], rules, source, stated_at(shape.stated, source))
     }
 }
 
-// Whether it's column `k` of the file.
+// Whether it's column `k` of the file, as the kind that's `wanted` or else as its narrowest.
 spec fn is_column(
   column: Column,
   fits: Fits,
   can_widen: Bool,
   rules: Rules,
-  stated: [Kind?],
   k: Int,
+  wanted: Kind?,
 ) -> Bool {
   has_cells(column, rules, k)
-    and (if stated_at(stated, k) is some(wanted) {
-      column.kind() == wanted
-    } else {
-      column.kind() == fits.narrowest()
-        and every kind: Kind { fits.has(kind) == cells_fit(rules, k, kind) }
-    })
+    and column.kind() == (wanted else fits.narrowest())
+    and cells_fit(rules, k, column.kind())
+    and (wanted is not none or every kind: Kind { fits.has(kind) == cells_fit(rules, k, kind) })
     and (not can_widen or every row in rules.records() { rules.cell(row, k) != "-0" })
 }
 
@@ -98,6 +97,7 @@ pub spec fn rules_for(bytes: [u8], origin: Boundary, shape: Shape) -> Rules {
     origin,
     width: shape.width,
     checks_utf8: true,
+    markers: shape.markers.spellings,
     stated: shape.stated,
   }
 }
@@ -216,11 +216,12 @@ fn parse<At: Offset>(bytes: [u8], origin: Boundary, shape: Shape) -> Parsed {
 // Returns none if a field isn't valid UTF-8, or doesn't fit its stated kind.
 fn parse_rows<At: Offset>(take rows: Rows<At>, shape: Shape, rules: ProofOnly<Rules>) -> Parsed? {
   proved require rules.width == shape.width
+    and rules.markers == shape.markers.spellings
     and (rules.checks_utf8 or shape.chosen.is_empty())
     and rows.are_of(rules)
     and rules.are_bad(rows.bad, rules.row_count())
 
-  claim if result is none { not rules.checks_utf8 or rules.stated != shape.stated }
+  claim if result is none { not rules.checks_utf8 or not fit_stated(rules, shape.stated) }
   claim if result is some(parsed) and quick_floats_are_right() {
     parsed.is_of(rules, shape) and rules.has_utf8_records() and fit_stated(rules, shape.stated)
   }
@@ -242,38 +243,37 @@ fn parse_rows<At: Offset>(take rows: Rows<At>, shape: Shape, rules: ProofOnly<Ru
         every i in 0..k { rules.has_utf8_column(i) }
       }
 
-      fields = column_of(grid, shape.source(k), rules)
-      proof fields_are_cells(fields, rules, shape.source(k))
-      inferred = try read_or_infer(fields, shape.stated_kind(shape.source(k)))
-      if edit unread.get(shape.source(k)) is some(kind) { kind = none }
+      source = shape.source(k)
+      stated = shape.stated_kind(source)
+      inferred = try read_cells(grid, rows, shape.markers, source, stated, rules)
+      if stated is not none { unread[source] = none }
       fits.push(inferred.fits)
       can_widen.push(inferred.can_widen)
       columns.push(take inferred.column)
     }
 
-    if not columns_fit(grid, unread, rules) { return none }
+    if not columns_fit(grid, rows, shape.markers, unread, rules) { return none }
   }
 
   Parsed { size: rows.count(), columns, fits, can_widen, bad_rows: rows.bad }
 }
 
-fn read_or_infer<At: Offset>(fields: Fields<At>, stated: Kind?) -> Inferred? {
-  proved require fields.are_valid()
-
-  kind = stated else return infer_column(fields)
-  Inferred { column: try read_column(fields, kind), fits: Fits.text_and(kind), can_widen: false }
-}
-
 // Whether each column that has a kind here fits it. What's read is thrown away.
-fn columns_fit<At: Offset>(grid: Grid<At>, stated: [Kind?], rules: ProofOnly<Rules>) -> Bool {
-  proved require grid.rows.are_of(rules) and grid.width == rules.width and stated.size <= grid.width
+fn columns_fit<At: Offset>(
+  grid: Grid<At>,
+  rows: Rows<At>,
+  markers: Markers,
+  stated: [Kind?],
+  rules: ProofOnly<Rules>,
+) -> Bool {
+  proved require is_grid_of(grid, rows, markers, rules) and stated.size <= grid.width
 
   claim if quick_floats_are_right() or not result { result == fit_stated(rules, stated) }
   claim never panics
 
-  for k in 0..stated.size {
-    kind = stated[k] else continue
-    if kind is not :text and read_column(column_of(grid, k, rules), kind) is none { return false }
+  for k, kind in stated {
+    if kind is none | some(:text) { continue }
+    if read_cells(grid, rows, markers, k, kind, rules) is none { return false }
   }
 
   true
@@ -303,9 +303,11 @@ fn reread<At: Offset>(bytes: [u8], shape: Shape, retypes: [Retype]) -> List<Colu
       every i in 0..k { is_retyped(columns[i], retypes[i], rules, shape) }
     }
 
-    fields = column_of(grid, shape.source(retype.column), proof_only(rules))
-    proof fields_are_cells(fields, rules, shape.source(retype.column))
-    columns.push(read_column(fields, retype.kind))
+    source = shape.source(retype.column)
+    match take read_cells(grid, rows, shape.markers, source, retype.kind, proof_only(rules)) {
+      some(found) => columns.push(take found.column)
+      none => columns.push(none)
+    }
   }
 
   columns
@@ -324,16 +326,38 @@ spec fn is_retyped(found: Column?, retype: Retype, rules: Rules, shape: Shape) -
     }
 }
 
-inline fn column_of<At: Offset>(grid: Grid<At>, k: Size, rules: ProofOnly<Rules>) -> Fields<At> {
-  proved require grid.rows.are_of(rules) and k < grid.width and grid.width == rules.width
+// Reads the file's column `k` as the kind that's `wanted`, or else as its narrowest. Returns none
+// if a field doesn't fit, or isn't valid UTF-8.
+fn read_cells<At: Offset>(
+  grid: Grid<At>,
+  rows: Rows<At>,
+  markers: Markers,
+  k: Size,
+  wanted: Kind?,
+  rules: ProofOnly<Rules>,
+) -> Inferred? {
+  proved require is_grid_of(grid, rows, markers, rules) and k < grid.width
 
-  claim result.are_valid() and are_cells(result, rules, k)
+  claim if result is none {
+    not (rules.has_utf8_column(k) and cells_fit(rules, k, wanted else :text))
+  }
+
+  claim if result is some(found) and quick_floats_are_right() {
+    is_column(found.column, found.fits, found.can_widen, rules, k, wanted)
+      and rules.has_utf8_column(k)
+  }
+
   claim never panics
 
-  fields = grid.column(k)
+  spelled = grid.column(k)
+  has_markers = not markers.spellings.is_empty()
+  bounds: List<At> = if has_markers { spelled.bounds_without(markers, rows, k) } else { [] }
+  fields = if has_markers { spelled.with_bounds(bounds) } else { spelled }
   prove every i in 0..fields.count { fields.field(i) == rules.cell(rules.records()[i], k) } by {
     cell_is_in_text(grid.rows, rules, i, k)
   }
 
-  fields
+  proof fields_are_cells(fields, rules, k)
+  kind = wanted else return infer_column(fields)
+  Inferred { column: try read_column(fields, kind), fits: Fits.text_and(kind), can_widen: false }
 }

@@ -4,6 +4,7 @@ import ./columns { take_column }
 import ./header { FirstRow }
 import ./jobs { Finding, Job, Outcome, Parsed, Retype, byte_order_mark, findings_of, new_job }
 import ./kinds { Fits, Kind, narrowest_for_all }
+import ./markers { Markers }
 import ./names { find_columns, place_kinds }
 import ./quoting { Separator }
 import ./rows { BadRow, Shape }
@@ -12,6 +13,7 @@ import ./summaries { Summary }
 import ./tables { Batch, Table, are_batches_of }
 
 // With no header, the columns are named "1", "2" and so on. `chunk_size` is in bytes.
+// - `missing_markers`: spellings that mean "no value", in an unquoted field after the header.
 // - `stated_kinds`: names of columns, each with its kind. A field that doesn't fit makes its row
 //   bad.
 // - `chosen_columns`: the names of the table's columns, in order. If it's empty, all are kept.
@@ -19,6 +21,7 @@ pub data Options {
   separator: Separator = ',',
   has_header: Bool = true,
   chunk_size: Int where it > 0 = 256 * 1024,
+  missing_markers: List<Text> = [],
   stated_kinds: List<(Text, Kind)> = [],
   chosen_columns: List<Text> = [],
 }
@@ -50,7 +53,14 @@ pub fn run_passes<E>(
   if names.is_empty() { return Table {} }
 
   // Every job shares this, since its lists may be as long as the file is wide.
-  shape = Frozen.of(Shape { separator: options.separator, width: names.size, stated, chosen })
+  shape = Frozen.of(Shape {
+    separator: options.separator,
+    width: names.size,
+    markers: Markers.of(options.missing_markers),
+    stated,
+    chosen,
+  })
+
   var table = Table { names: if shape.chosen.is_empty() { names } else { options.chosen_columns } }
   origins = fill(edit table, join_short_spans(spans, shape.kept()), shape, run)
   widen(edit table, origins, shape, run)

@@ -94,6 +94,11 @@ pub spec fn Input.field(self, k: Int) -> List<u8> {
   range_list(@field_start(k), @field_start(k + 1) - 1).map(i => @text(i))
 }
 
+// Whether field `k` starts with a quote.
+pub spec fn Input.is_quoted(self, k: Int) -> Bool {
+  @byte(if k <= 0 { 0 } else { @nth(:field_end, k - 1) + 1 }) == quote
+}
+
 pub spec fn Input.starts_row(self, at: Int) -> Bool {
   at == 0 or (at > 0 and @has(:row_end, at - 1))
 }

@@ -30,6 +30,7 @@ pub spec data Rules {
   origin: Boundary,
   width: Int,
   checks_utf8: Bool,
+  markers: List<Text> = [],
   stated: List<Kind?> = [],
 }
 
@@ -99,11 +100,12 @@ pub spec fn Rules.bad_rows(self, count: Int) -> List<Int> {
 // The numbers of the good rows, which become the records.
 pub spec fn Rules.records(self) -> List<Int> { @good_rows(@row_count()) }
 
-// The bytes of one field of a row, without its quoting.
+// The bytes of one field of a row, without its quoting. An unquoted marker counts as empty.
 pub spec fn Rules.cell(self, row: Int, column: Int) -> List<u8> {
   opaque
 
-  @span.field(first_field(@span, row) + column)
+  k = first_field(@span, row) + column
+  if is_spelled(@span.field(k), @markers) and not @span.is_quoted(k) { [] } else { @span.field(k) }
 }
 
 // Whether `good` has the first field of each good row among the first `count`.

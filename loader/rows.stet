@@ -4,6 +4,7 @@ part row_rules, row_laws, utf8_laws
 
 import ./kinds { Kind, stated_at }
 import ./literals { field_fits, fits_kind }
+import ./markers { Markers, are_quoted, is_quoted, is_spelled, quoted_fields }
 import ./marks { Marks, RowEnd, are_fields, are_flaws, overread, padded_size, spare_starts }
 import ./offsets { Offset, max_span }
 import ./quoting {
@@ -48,6 +49,7 @@ BadRow is Shown {
 pub data Shape {
   separator: Separator,
   width: Int where 0 < it <= 2 * max_span,
+  markers: Markers = Markers.of([]),
   stated: List<Kind?> = [],
   chosen: List<Size> = [],
 } where stated.size <= width and every column in chosen { column < width }
@@ -73,11 +75,13 @@ pub fn Shape.stated_kind(self, column: Size) -> Kind? {
 }
 
 // `text` and `starts` are as in Marks. `good` has the number of each good row's first field.
+// `quoted` is as `quoted_fields` gives it, and is only filled in if there are markers.
 pub type Rows<At: Offset> {
   pub readonly text: List<u8>,
   pub readonly bad: List<BadRow>,
   pub readonly starts: List<At>,
   pub readonly good: List<At>,
+  pub readonly quoted: List<Bool>,
 }
 
 pub spec fn Rows.start(self, field: Int) -> Int {
@@ -117,6 +121,7 @@ pub fn Rows.of(
     origin,
     width: shape.width,
     checks_utf8,
+    markers: shape.markers.spellings,
     stated: if checks_kinds { shape.stated } else { [] },
   }
 
@@ -130,6 +135,12 @@ pub fn Rows.of(
   claim never panics except [bad_row_after]
 
   marks = Marks<At>.of(bytes, shape.separator)
+  quoted: List<Bool> = if shape.markers.spellings.is_empty() {
+    []
+  } else {
+    quoted_fields(bytes, shape.separator)
+  }
+
   is_all_utf8 = not checks_utf8 or bytes.find_invalid_utf8() is none
   judges_fields = checks_kinds and not shape.stated.is_empty()
   var good = List<At>(), report = Report { origin }
@@ -173,7 +184,7 @@ pub fn Rows.of(
       proof_only(row),
     )
     if judges_fields and verdict is :good {
-      verdict = judge_fields(marks, first, shape, proof_only(rules), proof_only(row))
+      verdict = judge_fields(marks, quoted, first, shape, proof_only(rules), proof_only(row))
     }
 
     match verdict {
@@ -191,7 +202,7 @@ pub fn Rows.of(
     report.add(bytes, marks.row_ends.size, start, bytes.size, :unclosed_quote, proof_only(rules))
   }
 
-  rows = Rows { text: marks.text, bad: report.bad, starts: marks.starts, good }
+  rows = Rows { text: marks.text, bad: report.bad, starts: marks.starts, good, quoted }
   proof rows_have_room(rows, rules)
   rows
 }
@@ -263,6 +274,7 @@ inline fn judge(
 // Judges a row that has no other problem by the stated kinds. It starts at field `first`.
 fn judge_fields<At: Offset>(
   marks: Marks<At>,
+  quoted: [Bool],
   first: Size,
   shape: Shape,
   rules: ProofOnly<Rules>,
@@ -282,6 +294,10 @@ fn judge_fields<At: Offset>(
     kind = shape.stated_kind(column) else continue
     (start, next) =
       (marks.starts[first + column].to_int(), marks.starts[first + column + 1].to_int())
+    if shape.markers.has(marks.text, start, next - 1) and not is_quoted(quoted, first + column) {
+      continue
+    }
+
     if not fits_kind(marks.text[start..next - 1], kind) {
       return :bad(:wrong_kind(column + 1, kind))
     }

@@ -39,10 +39,11 @@ fn expect_agreement(bytes: [u8], options: Options) {
 test "every short file, at every chunk size" {
   alphabet = "\",\n\r1"
   size = each(0..=5)
+  missing_markers: List<Text> = each([], ["1"])
   for code in 0..5.pow(size) {
     bytes = List.filled_by(size, i => alphabet[code / 5.pow(i) % 5])
     for chunk_size in 1..=size {
-      expect_agreement(bytes, Options { has_header: false, chunk_size })
+      expect_agreement(bytes, Options { has_header: false, chunk_size, missing_markers })
     }
   }
 }
@@ -51,6 +52,11 @@ test "a jumble of quotes and line breaks" (pieces: [Piece], has_header: Bool, si
   bytes = bytes_of(pieces)
   for chunk_size in [1, 64, 1 + Int(size), bytes.size + 1] {
     expect_agreement(bytes, Options { has_header, chunk_size })
+    expect_agreement(bytes, Options {
+      has_header,
+      chunk_size,
+      missing_markers: ["a", "7", "é", "\""],
+    })
   }
 }
 
@@ -140,11 +146,16 @@ fn likely_kind(bytes: [u8], options: Options, name: Text) -> Kind {
   }
 }
 
-// Generated names would seldom match a column, so these are drawn from the file's.
+// Generated names and markers would seldom match anything, so these are drawn from the file's.
 fn any_options(bytes: [u8], options: Options) -> Options {
   names = plain_load(bytes, options).names catch _ { return options }
-  stated_kinds = some_of(names).map(name => (name, likely_kind(bytes, options, name)))
-  Options { ..options, stated_kinds, chosen_columns: some_of(names) }
+  marked = Options {
+    ..options,
+    missing_markers: some_of(families.flat_map(family => some_of(family))),
+  }
+
+  stated_kinds = some_of(names).map(name => (name, likely_kind(bytes, marked, name)))
+  Options { ..marked, stated_kinds, chosen_columns: some_of(names) }
 }
 
 test "a damaged table, with options that suit it" (rows: u8, size: u8, damage: u8) {
@@ -179,6 +190,7 @@ test "a table that's many strips long, with a little damage" (damage: u8) {
   }
 
   for chunk_size in [5000, bytes.size + 1] { expect_agreement(bytes, Options { chunk_size }) }
+  expect_agreement(bytes, any_options(bytes, Options {}))
 }
 
 test "a table that's wide enough to have its spans joined" (size: u8, damage: u8) {

@@ -137,3 +137,70 @@ expect stating(repeated, [("a", :int8), ("a", :int8)]) fails BadName {
   problem: :listed_twice,
   list: :stated_kinds,
 }
+
+fn marking(bytes: [u8], take markers: List<Text>) -> Table {
+  loaded(bytes, Options { missing_markers: markers })
+}
+
+test "a marker is missing in any column, unless it's quoted or spelled otherwise" {
+  table = marking("\"country\",\"gdp\"\n\"NA\",12.5\nNA,NA\nna,\\N\n", ["NA", "\\N"])
+  expect table.kinds == [:text, :float] and table.bad_rows == []
+  expect records(table)
+    == [[:text("NA"), :float(12.5)], [:missing, :missing], [:text("na"), :missing]]
+}
+
+test "a marker may look like a number, and doesn't apply to the header" {
+  table = marking("NA,b,c,d\n-999,-999,NA,-999\n5,\"-999\",NA,-999.0\n", ["NA", "-999"])
+  expect table.names == ["NA", "b", "c", "d"] and table.kinds == [:int8, :int16, :empty, :float]
+  expect records(table)
+    == [[:missing, :missing, :missing, :missing], [:int(5), :int(-999), :missing, :float(-999.0)]]
+}
+
+test "a marker on a line of its own is a record, and its spaces count" {
+  table = marking("a\nNA\r\n NA\nNA \n\nNA", ["NA"])
+  expect records(table) == [[:missing], [:text(" NA")], [:text("NA ")], [:missing]]
+}
+
+test "a marker that no unquoted field can spell changes nothing" {
+  text = "a,b\n\"x\",\"1,2\"\n1,2\r\n,\n"
+  expect records(marking(text, ["", "\"x\"", "1,2", "2\r", ","])) == records(load(text))
+}
+
+test "a marker may be long, and its quote may be at the edge of a block" {
+  marker = "m".repeat(each(1..140))
+  table = load("a\n" + "{marker}\n\"{marker}\"\n{marker}m\n".repeat(2), Options {
+    missing_markers: [marker],
+  })
+
+  for first in [0, 3] {
+    expect records(table)[first..first + 3] == [[:missing], [:text(marker)], [:text(marker + "m")]]
+  }
+}
+
+const typos = "note,qty,n\n\"a\nb\",1,2\nc,12x,oops\nd,40000,70000\ne,NA,3\nf,x\n"
+const typo_options = Options { missing_markers: ["NA"], stated_kinds: [("qty", :int16)] }
+
+test "a field that doesn't fit makes its row bad, and a marker always fits" {
+  table = loaded(typos, typo_options)
+  expect table.kinds == [:text, :int16, :int8]
+  expect records(table) == [[:text("a\nb"), :int(1), :int(2)], [:text("e"), :missing, :int(3)]]
+  expect table.bad_rows[0] is BadRow { row: 3, start: 21, end: 32, .. }
+  expect reports(table) == [
+    "line 4: field 2 doesn't fit int16",
+    "line 5: field 2 doesn't fit int16",
+    "line 7: there are too few fields (2)",
+  ]
+}
+
+test "a stated kind holds for a column that's left out" {
+  table = loaded(typos, Options { ..typo_options, chosen_columns: ["n", "note"] })
+  expect table.names == ["n", "note"] and table.kinds == [:int8, :text]
+  expect records(table) == [[:int(2), :text("a\nb")], [:int(3), :text("e")]]
+  expect table.bad_rows == load(typos, typo_options).bad_rows and table.find_column("qty") is none
+}
+
+test "a marker is still missing when its column is widened or read again" {
+  table = marking("a,b\n1,1.50\n0,0\nx,y\n", ["0"])
+  expect records(table)
+    == [[:text("1"), :text("1.50")], [:missing, :missing], [:text("x"), :text("y")]]
+}

@@ -19,8 +19,8 @@ pub fn plain_load(bytes: [u8], options: Options) -> PlainTable {
     if reader.skip_line_ending() { continue }
 
     (start, line) = (reader.at, reader.line)
-    fields = reader.row()
     is_header = table.names.is_empty() and options.has_header
+    fields = reader.row(if is_header { [] } else { options.missing_markers })
     if table.names.is_empty() { table.names = List.filled_by(fields.size, k => "{k + 1}") }
 
     stated = if is_header { [] } else { options.stated_kinds }
@@ -120,10 +120,14 @@ fn is_decimal(field: Str) -> Bool {
 
 type Reader { bytes: [u8], separator: u8, at: Size = 0, line: Size = 1, problem: Problem? = none }
 
-fn Reader.row(edit self) -> List<List<u8>> {
+fn Reader.row(edit self, markers: [Text]) -> List<List<u8>> {
   var fields = List<List<u8>>()
   loop {
-    fields.push(@field())
+    is_quoted = @bytes.get(@at) == '"'
+    field = @field()
+    fields.push(
+      if not is_quoted and markers.any(marker => marker.bytes == field) { [] } else { field }
+    )
     if not @skip(@separator) { break }
   }
 
