@@ -1,13 +1,14 @@
 // Times a load, and then one pass through every column. It prints a total for each column, so that
-// two builds can be compared.
+// two builds can be compared. Each option is a word such as `missing=NA`, `int16=qty` or
+// `choose=id`.
 
 import cores
 import io
-import quoted_table { Column, InputChanged, Options, Table }
+import quoted_table { Column, InputChanged, Kind, Options, Table }
 
-fn load_in_pieces(file: io.File) -> Table {
+fn load_in_pieces(file: io.File, options: Options) -> Table {
   file.fail_if_changed(() => {
-    quoted_table.load_with(file.size(), Options {}, jobs => cores.map(jobs, job => {
+    quoted_table.load_with(file.size(), options, jobs => cores.map(jobs, job => {
       job.run(file.read_exact(job.start, job.size) else fail InputChanged {})
     }))
   })
@@ -46,15 +47,31 @@ fn report(table: Table, start: MonotonicTime) {
   for k, name in table.names { Console.print("{name}: {table.kinds[k]} {totals[k]}") }
 }
 
+fn options_of(words: [Text]) -> Options {
+  var options = Options {}
+  for word in words {
+    (key, some(value)) = word.cut('=') else panic("an option needs an =")
+    match key {
+      "missing" => options.missing_markers.push(value)
+      "choose" => options.chosen_columns.push(value)
+      else => options.stated_kinds.push((value, Kind.from_name(key) else panic("no such kind")))
+    }
+  }
+
+  options
+}
+
 fn main() {
-  [source, path] = Env.args() else panic("usage: load pieces|memory FILE")
+  args = Env.args()
+  [source, path, ..] = args else panic("usage: load pieces|memory FILE [OPTION]...")
+  options = options_of(args[2..].map(word => "{word}"))
   cores.use_huge_pages()
   if "{source}" == "memory" {
     bytes = io.read("{path}")
     start = Clock.monotonic()
-    report(quoted_table.load(bytes), start)
+    report(quoted_table.load(bytes, options), start)
   } else {
     start = Clock.monotonic()
-    report(load_in_pieces(io.open("{path}")), start)
+    report(load_in_pieces(io.open("{path}"), options), start)
   }
 }
