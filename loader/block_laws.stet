@@ -133,6 +133,26 @@ pub proof fn row_ends_are_outside(input: Input, at: Int) {
   same_bits_are_equal(line_feeds & ~inside, input.mask(:row_end, at))
 }
 
+pub proof fn field_ends_are_outside(block: Block, input: Input, at: Int) {
+  require 0 <= at, block.is_at(input, at)
+
+  spec inside = input.mask(:inside, at)
+  spec ends = (block.separators | block.line_feeds) & ~inside
+
+  claim ends == input.mask(:field_end, at)
+
+  prove every k in 0..64 {
+    has_bit(ends, k)
+      == ((has_bit(block.separators, k) or has_bit(block.line_feeds, k)) and not has_bit(inside, k))
+  }
+
+  prove every k in 0..64 { has_bit(ends, k) == input.has(:field_end, at + k) } by {
+    unfold input.state(at + k + 1)
+  }
+
+  same_bits_are_equal(ends, input.mask(:field_end, at))
+}
+
 // `bytes` may be any slice or copy that has the input's bytes from `at` on, starting at `from`.
 pub proof fn matching_gives_mask(
   mask: u64,

@@ -43,7 +43,7 @@ proof fn integers_fit_by_range<At: Offset>(fields: Fields<At>, items: [Int], fit
   claim are_fits_of(fits, fields)
 }
 
-proof fn only_text_can_be_invalid<At: Offset>(fields: Fields<At>, kind: Kind) {
+pub proof fn only_text_can_be_invalid<At: Offset>(fields: Fields<At>, kind: Kind) {
   require kind is not :text, all_fit(fields, kind)
 
   claim are_utf8(fields)

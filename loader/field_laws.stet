@@ -113,3 +113,31 @@ proof fn padding_repeats_the_last<At: Offset>(fields: Fields<At>, row: Int) {
 
   if row > fields.count { padding_repeats_the_last(fields, row - 1) }
 }
+
+// Whether a row's field is an unquoted marker. `fields` are that column of `rows`.
+pub spec fn is_marker<At: Offset>(
+  fields: Fields<At>,
+  row: Int,
+  markers: Markers,
+  rows: Rows<At>,
+  column: Int,
+) -> Bool {
+  opaque
+
+  is_spelled(fields.field(row), markers.spellings)
+    and not has_quote(rows.quoted, offset_in(rows.good, min(row, fields.count - 1)) + column)
+}
+
+// Whether `bounds` has a row's field, or else an empty one at its end.
+pub spec fn has_bounds<At: Offset>(
+  bounds: [At],
+  fields: Fields<At>,
+  row: Int,
+  is_emptied: Bool,
+) -> Bool {
+  place = 2 * row - row % lanes
+  0 <= place
+    and place + lanes < bounds.size
+    and bounds[place].to_int() == (if is_emptied { fields.end(row) } else { fields.start(row) })
+    and bounds[place + lanes].to_int() == fields.end(row) + 1
+}

@@ -3,7 +3,7 @@
 part field_laws
 
 import cpu/simd512
-import ./markers { Markers, is_quoted }
+import ./markers { Markers, has_quote, is_quoted, is_spelled, unless_marker }
 import ./marks { overread }
 import ./offsets { Offset, max_span }
 import ./rows { Rows }
@@ -200,7 +200,13 @@ pub simd fn Fields.bounds_without(
   rows: Rows<At>,
   column: Size,
 ) -> List<At> {
-  proved require @are_laid_out()
+  proved require @are_laid_out() and @count == rows.good.size
+  proved require every field in rows.good { 0 <= field.to_int() + column <= 2 * max_span }
+
+  claim result.size == 2 * @count.round_up(lanes)
+  claim every row in 0..@count.round_up(lanes) {
+    has_bounds(result, self, row, is_marker(self, row, markers, rows, column))
+  }
 
   claim never panics
 
@@ -208,9 +214,18 @@ pub simd fn Fields.bounds_without(
   var all = List<At>()
   all.reserve_exact(2 * @count.round_up(lanes))
   for first in 0..@count by lanes {
+    invariant all.size == 2 * first
+    invariant every row in 0..first {
+      has_bounds(all, self, row, is_marker(self, row, markers, rows, column))
+    }
+
     bounds = @bounds(first)
     all.extend(bounds)
     for k in 0..lanes {
+      invariant every row in 0..first + lanes {
+        has_bounds(all, self, row, row < first + k and is_marker(self, row, markers, rows, column))
+      }
+
       (start, end) = (bounds[k].to_int(), bounds[lanes + k].to_int() - 1)
       if markers.has(@text, start, end)
           and not is_quoted(rows.quoted, rows.good[min(first + k, @count - 1)].to_int() + column) {
@@ -222,12 +237,36 @@ pub simd fn Fields.bounds_without(
   all
 }
 
-pub simd fn Fields.with_bounds(self, bounds: [At]) -> Fields<At> {
-  claim result.are_valid()
+// These fields, with the `bounds` that `bounds_without` gave.
+pub simd fn Fields.with_bounds(
+  self,
+  bounds: [At],
+  markers: ProofOnly<Markers>,
+  rows: ProofOnly<Rows<At>>,
+  column: ProofOnly<Int>,
+) -> Fields<At> {
+  proved require @are_laid_out()
+  proved require every row in 0..@count.round_up(lanes) {
+    has_bounds(bounds, self, row, is_marker(self, row, markers, rows, column))
+  }
+
+  claim result.are_valid() and result.count == @count
+  claim every row in 0..@count {
+    result.field(row) == if is_marker(self, row, markers, rows, column) { [] } else { @field(row) }
+  }
+
   claim never panics
 
   simd512.enable()
-  Fields { text: @text, count: @count, starts: bounds, stride: 2 }.measured()
+  fields = Fields { text: @text, count: @count, starts: bounds, stride: 2 }
+  prove every row in 0..@count.round_up(lanes) {
+    place_of(row, 2) + lanes < bounds.size
+      and fields.end(row) == @end(row)
+      and fields.start(row)
+        == if is_marker(self, row, markers, rows, column) { @end(row) } else { @start(row) }
+  }
+
+  fields.measured()
 }
 
 inline fn Fields.measured(self) -> Fields<At> {

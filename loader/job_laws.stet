@@ -29,14 +29,28 @@ proof fn fields_are_cells<At: Offset>(fields: Fields<At>, rules: Rules, k: Int) 
   }
 }
 
+proof fn records_fit(rules: Rules) {
+  require rules.stated.size <= rules.width
+
+  claim fit_stated(rules, rules.stated)
+
+  prove every row in rules.records() { rules.fits_before(row, rules.width) }
+}
+
 proof fn trusting_was_right(parsed: Parsed, trusting: Rules, shape: Shape) {
-  spec rules = Rules { ..trusting, checks_utf8: true }
+  spec rules = Rules { ..trusting, checks_utf8: true, stated: shape.stated }
 
   require parsed.is_of(trusting, shape), trusting.has_utf8_records()
+  require trusting.stated.is_empty(), fit_stated(trusting, shape.stated)
 
   claim parsed.is_of(rules, shape)
 
-  checking_changes_nothing(trusting, trusting.row_count())
+  prove every row in trusting.records() {
+    every k in 0..shape.width { rules.cell(row, k) == trusting.cell(row, k) }
+  }
+
+  prove every row in trusting.records() { rules.fits_before(row, rules.width) }
+  checking_changes_nothing(trusting, rules, trusting.row_count())
   prove every k in 0..shape.width {
     every row in rules.records() { rules.cell(row, k) == trusting.cell(row, k) }
   }

@@ -2,7 +2,10 @@
 
 part job_laws
 
-import ./columns { Column, Inferred, all_fit, infer_column, is_widening, read_column, widen_column }
+import ./columns {
+  Column, Inferred, all_fit, infer_column, is_widening, only_text_can_be_invalid, read_column,
+  widen_column,
+}
 import ./fields { Fields, Grid }
 import ./header { FirstRow, find_first_row, is_first_row }
 import ./kinds { Fits, Kind, stated_at }
@@ -209,6 +212,7 @@ fn parse<At: Offset>(bytes: [u8], origin: Boundary, shape: Shape) -> Parsed {
     return parsed
   }
 
+  proof records_fit(rules)
   parse_rows(Rows<At>.of(bytes, origin, shape), shape, proof_only(rules))
     else panic("a good row is valid UTF-8, and fits the stated kinds")
 }
@@ -241,6 +245,12 @@ fn parse_rows<At: Offset>(take rows: Rows<At>, shape: Shape, rules: ProofOnly<Ru
       invariant if quick_floats_are_right() { are_columns(columns, fits, can_widen, rules, shape) }
       invariant if quick_floats_are_right() and shape.chosen.is_empty() {
         every i in 0..k { rules.has_utf8_column(i) }
+      }
+
+      invariant unread.size == shape.stated.size and every i, kind in shape.stated {
+        unread[i] == kind
+          or (unread[i] is none
+            and if quick_floats_are_right() { cells_fit(rules, i, kind else :text) })
       }
 
       source = shape.source(k)
@@ -352,12 +362,18 @@ fn read_cells<At: Offset>(
   spelled = grid.column(k)
   has_markers = not markers.spellings.is_empty()
   bounds: List<At> = if has_markers { spelled.bounds_without(markers, rows, k) } else { [] }
-  fields = if has_markers { spelled.with_bounds(bounds) } else { spelled }
+  fields = if has_markers {
+    spelled.with_bounds(bounds, proof_only(markers), grid.rows, proof_only(k))
+  } else {
+    spelled
+  }
+
   prove every i in 0..fields.count { fields.field(i) == rules.cell(rules.records()[i], k) } by {
     cell_is_in_text(grid.rows, rules, i, k)
   }
 
   proof fields_are_cells(fields, rules, k)
   kind = wanted else return infer_column(fields)
+  proof if kind is not :text and all_fit(fields, kind) { only_text_can_be_invalid(fields, kind) }
   Inferred { column: try read_column(fields, kind), fits: Fits.text_and(kind), can_widen: false }
 }

@@ -98,7 +98,7 @@ pub fn read_floats<At: Offset>(fields: Fields<At>) -> List<F64>? {
   proved require fields.are_valid()
 
   claim if result is some(items) { items.size == fields.count }
-  claim if quick_floats_are_right() { are_floats(result, fields) }
+  claim if result is none or quick_floats_are_right() { are_floats(result, fields) }
   claim never panics
 
   match fields.longest {
@@ -154,7 +154,7 @@ simd fn floats_of<n, At: Offset>(fields: Fields<At>) -> List<F64>? {
   proved require fields.are_valid() and 1 <= n <= 3
 
   claim if result is some(items) { items.size == fields.count }
-  claim if floats_are_right<n>() { are_floats(result, fields) }
+  claim if result is none or floats_are_right<n>() { are_floats(result, fields) }
   claim never panics
 
   simd512.enable()
@@ -172,11 +172,17 @@ simd fn floats_of<n, At: Offset>(fields: Fields<At>) -> List<F64>? {
 
     (values, doubts) = quick_floats<n>(group)
     items.extend(values)
-    if not settle_doubts(edit items, fields, first, doubts, parse_float) { return none }
+    if not settle_doubts(edit items, fields, first, doubts, float_item) { return none }
   }
 
   items.truncate(fields.count)
   items
+}
+
+// It's only tested that `quick_floats` never doubts an empty field. With this, it's proved that a
+// column is refused only if a field doesn't fit.
+fn float_item(field: [u8]) -> F64? {
+  if field.is_empty() { 0.0 } else { parse_float(field) }
 }
 
 // Parses each doubted field of the last group the plain way. Returns false if one doesn't fit.

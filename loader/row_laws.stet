@@ -93,7 +93,7 @@ proof fn usual_row_is_good(rules: Rules, row: Int, flaw: Int, next_flaw: Int) {
   spec span = rules.span
 
   require 0 <= row < ended_rows(span), span.start is :may_open, rules.is_all_utf8()
-  require field_count(span, row) == rules.width, rules.width > 1
+  require field_count(span, row) == rules.width, rules.width > 1, rules.stated.is_empty()
   require flaw == span.count(:flaw, row_start(span, row)), row_end(span, row) <= next_flaw
   require if flaw < span.count(:flaw, padded_size(span)) { next_flaw == span.nth(:flaw, flaw) }
 
@@ -115,6 +115,7 @@ proof fn usual_rows_are_good<At: Offset>(
   spec (span, before) = (rules.span, rules.good_rows(row))
 
   require span.start is :may_open, marks.are_of(span), rules.is_all_utf8(), rules.width > 1
+  require rules.stated.is_empty()
   require 0 <= row, 0 <= run, row + run <= marks.row_ends.size, rules.is_at(row, first, start, flaw)
   require if flaw < marks.flaws.size { next_flaw == marks.flaws[flaw] }
   require every k in 0..run {
@@ -219,10 +220,45 @@ proof fn rows_have_room<At: Offset>(rows: Rows<At>, rules: Rules) {
   }
 }
 
+pub spec fn Rules.has_fields<At: Offset>(self, text: [u8], starts: [At], quoted: [Bool]) -> Bool {
+  are_fields(text, starts, @span) and (@markers.is_empty() or are_quoted(quoted, @span))
+}
+
+proof fn field_is_in_text<At: Offset>(
+  text: [u8],
+  starts: [At],
+  quoted: [Bool],
+  rules: Rules,
+  row: Int,
+  column: Int,
+) {
+  require rules.has_fields(text, starts, quoted),
+    0 <= row < ended_rows(rules.span),
+    0 <= column < field_count(rules.span, row)
+
+  spec k = first_field(rules.span, row) + column
+
+  claim 0 <= k <= rules.span.bytes.size
+    and k + 1 < starts.size
+    and 0 <= starts[k].to_int() < starts[k + 1].to_int() <= text.size
+  claim rules.cell(row, column) == unless_marker(
+    text[starts[k].to_int()..starts[k + 1].to_int() - 1],
+    rules.markers,
+    has_quote(quoted, k),
+  )
+
+  row_is_in_span(rules.span, row)
+  counts_grow(rules.span, :field_end, row_start(rules.span, row + 1), rules.span.bytes.size + 1)
+  counts_grow(rules.span, :field_end, rules.span.bytes.size + 1, padded_size(rules.span))
+  fields_are_in_order(rules.span, k, k)
+  fields_are_in_order(rules.span, k, k + 1)
+  prove rules.span.field(k) == text[starts[k].to_int()..starts[k + 1].to_int() - 1]
+}
+
 pub spec fn Rows.are_of(self, rules: Rules) -> Bool {
   rules.span.start is :may_open
     and rules.are_good(@good, rules.row_count())
-    and are_fields(@text, @starts, rules.span)
+    and rules.has_fields(@text, @starts, @quoted)
     and @have_room(rules.width)
 }
 
@@ -232,6 +268,12 @@ pub proof fn cell_is_in_text<At: Offset>(rows: Rows<At>, rules: Rules, k: Int, c
   spec field = rows.good[k].to_int() + column
 
   claim 0 <= rows.start(field) < rows.start(field + 1) <= rows.text.size
-  claim rules.cell(rules.records()[k], column)
-    == rows.text[rows.start(field)..rows.start(field + 1) - 1]
+  claim rules.cell(rules.records()[k], column) == unless_marker(
+    rows.text[rows.start(field)..rows.start(field + 1) - 1],
+    rules.markers,
+    has_quote(rows.quoted, field),
+  )
+
+  prove rules.ruling(rules.records()[k]) is :good
+  field_is_in_text(rows.text, rows.starts, rows.quoted, rules, rules.records()[k], column)
 }

@@ -105,7 +105,7 @@ pub spec fn Rules.cell(self, row: Int, column: Int) -> List<u8> {
   opaque
 
   k = first_field(@span, row) + column
-  if is_spelled(@span.field(k), @markers) and not @span.is_quoted(k) { [] } else { @span.field(k) }
+  unless_marker(@span.field(k), @markers, @span.is_quoted(k))
 }
 
 // Whether `good` has the first field of each good row among the first `count`.

@@ -4,7 +4,7 @@ part row_rules, row_laws, utf8_laws
 
 import ./kinds { Kind, stated_at }
 import ./literals { field_fits, fits_kind }
-import ./markers { Markers, are_quoted, is_quoted, is_spelled, quoted_fields }
+import ./markers { Markers, are_quoted, has_quote, is_quoted, quoted_fields, unless_marker }
 import ./marks { Marks, RowEnd, are_fields, are_flaws, overread, padded_size, spare_starts }
 import ./offsets { Offset, max_span }
 import ./quoting {
@@ -130,7 +130,7 @@ pub fn Rows.of(
   // Each row that isn't blank is listed once, as good or as bad, and both lists are in order.
   claim rules.are_good(result.good, rules.row_count())
     and rules.are_bad(result.bad, rules.row_count())
-  claim are_fields(result.text, result.starts, span)
+  claim rules.has_fields(result.text, result.starts, result.quoted)
   claim result.have_room(shape.width)
   claim never panics except [bad_row_after]
 
@@ -280,7 +280,9 @@ fn judge_fields<At: Offset>(
   rules: ProofOnly<Rules>,
   row: ProofOnly<Int>,
 ) -> Verdict {
-  proved require marks.are_of(rules.span)
+  proved require rules.has_fields(marks.text, marks.starts, quoted)
+    and rules.span.bytes.size <= max_span
+    and shape.markers.spellings == rules.markers
     and shape.width == rules.width
     and shape.stated == rules.stated
   proved require 0 <= row
@@ -291,7 +293,10 @@ fn judge_fields<At: Offset>(
   claim never panics
 
   for column in 0..shape.width {
+    invariant rules.fits_before(row, column)
+
     kind = shape.stated_kind(column) else continue
+    proof field_is_in_text(marks.text, marks.starts, quoted, rules, row, column)
     (start, next) =
       (marks.starts[first + column].to_int(), marks.starts[first + column + 1].to_int())
     if shape.markers.has(marks.text, start, next - 1) and not is_quoted(quoted, first + column) {

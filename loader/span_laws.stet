@@ -76,13 +76,30 @@ proof fn field_starts_are_alike(span: Input, file: Input, from: Int, k: Int, siz
   }
 }
 
+proof fn quotes_are_alike(span: Input, file: Input, from: Int, k: Int, size: Int) {
+  require is_span_of(span, file, from),
+    0 <= size <= shared_size(span, file, from),
+    0 <= k < span.count(:field_end, size)
+
+  claim span.is_quoted(k) == file.is_quoted(file.count(:field_end, from) + k)
+
+  if k > 0 {
+    places_are_alike(span, file, from, :field_end, k - 1, size)
+    nth_has_role(span, :field_end, k - 1, 0, size)
+  } else if from > 0 {
+    nth_finds_it(file, :field_end, from - 1)
+  }
+}
+
 proof fn fields_are_alike(span: Input, file: Input, from: Int, k: Int, size: Int) {
   require is_span_of(span, file, from),
     0 <= size <= shared_size(span, file, from),
     0 <= k < span.count(:field_end, size)
 
   claim span.field(k) == file.field(file.count(:field_end, from) + k)
+  claim span.is_quoted(k) == file.is_quoted(file.count(:field_end, from) + k)
 
+  quotes_are_alike(span, file, from, k, size)
   field_starts_are_alike(span, file, from, k, size)
   field_starts_are_alike(span, file, from, k + 1, size)
   prove every i in span.field_start(k)..span.field_start(k + 1) {
@@ -124,7 +141,9 @@ pub proof fn verdicts_are_alike(rules: Rules, whole: Rules, from: Int, row: Int)
 
   require is_span_of(span, file, from),
     rules.width == whole.width,
-    rules.checks_utf8 == whole.checks_utf8
+    rules.checks_utf8 == whole.checks_utf8,
+    rules.markers == whole.markers,
+    rules.stated == whole.stated
   require 0 <= row < rules.row_count(), row_start(span, row) < span.bytes.size
 
   claim rules.ruling(row) == whole.ruling(other)
@@ -149,6 +168,10 @@ pub proof fn verdicts_are_alike(rules: Rules, whole: Rules, from: Int, row: Int)
       rules.cell(row, column) == whole.cell(other, column)
     } by {
       fields_are_alike(span, file, from, first_field(span, row) + column, end + 1)
+    }
+
+    prove every count in 0..=field_count(span, row) {
+      rules.fits_before(row, count) == whole.fits_before(other, count)
     }
   }
 }

@@ -174,15 +174,18 @@ pub proof fn cells_are_utf8_if_rows_are<At: Offset>(rows: Rows<At>, rules: Rules
   }
 }
 
-// If the rows that were taken for good ones are valid, checking them would have ruled the same.
-pub proof fn checking_changes_nothing(trusting: Rules, count: Int) {
-  spec rules = Rules { ..trusting, checks_utf8: true }
-
-  require every row in trusting.good_rows(count) { trusting.is_utf8_row(row) }
+// If the rows that were taken for good ones are valid and fit, checking them would have ruled the
+// same.
+pub proof fn checking_changes_nothing(trusting: Rules, rules: Rules, count: Int) {
+  require rules == Rules { ..trusting, checks_utf8: true, stated: rules.stated },
+    trusting.stated.is_empty()
+  require every row in trusting.good_rows(count) {
+    trusting.is_utf8_row(row) and rules.fits_before(row, rules.width)
+  }
 
   claim rules.good_rows(count) == trusting.good_rows(count)
     and rules.bad_rows(count) == trusting.bad_rows(count)
   claim every row in trusting.bad_rows(count) { rules.ruling(row) == trusting.ruling(row) }
 
-  if count > 0 { checking_changes_nothing(trusting, count - 1) }
+  if count > 0 { checking_changes_nothing(trusting, rules, count - 1) }
 }
