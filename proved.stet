@@ -1,7 +1,8 @@
 // Laws that tie the modules' claims together, in the terms of a whole file.
 
-import ./loader/quoting { Input, lines_are_line_feeds, parts_read_alike, quote }
-import ./loader/rows { BadRow, Rules, row_start, row_starts_in_span }
+import ./loader/jobs { Parsed, has_cells, rules_for }
+import ./loader/quoting { Boundary, Input, lines_are_line_feeds, parts_read_alike, quote }
+import ./loader/rows { BadRow, Problem, Rules, Shape, first_field, row_start, row_starts_in_span }
 import ./loader/span_laws { counts_are_alike, is_span_of, rows_are_alike, verdicts_are_alike }
 import ./loader/spans { Span }
 import ./quoted_table
@@ -112,6 +113,59 @@ pub proof fn each_row_is_listed_once(rules: Rules, count: Int, row: Int) {
     == Int(0 <= row < count and rules.ruling(row) is not :blank)
 
   if count > 0 { each_row_is_listed_once(rules, count - 1, row) }
+}
+
+// Markers lose no other value. A field keeps its bytes if it's quoted, or isn't exactly one of
+// them.
+pub proof fn only_markers_go_missing(rules: Rules, row: Int, column: Int) {
+  spec k = first_field(rules.span, row) + column
+
+  claim if rules.cell(row, column) != rules.span.field(k) {
+    not rules.span.is_quoted(k)
+      and any marker in rules.markers { marker.bytes == rules.span.field(k) }
+  }
+}
+
+// Markers and stated kinds hide no problem, and take away a record only by reporting it.
+pub proof fn options_keep_other_problems(rules: Rules, row: Int, bad: BadRow) {
+  spec without = Rules { ..rules, markers: [], stated: [] }
+
+  claim if without.is_report(bad, row) { rules.is_report(bad, row) }
+  claim (without.ruling(row) is :good) == (rules.ruling(row) is :good | :misfit)
+}
+
+// Whichever columns are chosen, a span has the records and bad rows that it has with them all, and
+// each chosen column has the same kind and fields.
+pub proof fn choosing_changes_nothing(
+  few: Parsed,
+  all: Parsed,
+  bytes: [u8],
+  origin: Boundary,
+  shape: Shape,
+) {
+  spec whole = Shape { ..shape, chosen: [] }
+  spec rules = rules_for(bytes, origin, whole)
+
+  require few.is_of(rules_for(bytes, origin, shape), shape), all.is_of(rules, whole)
+
+  claim few.size == all.size and few.bad_rows == all.bad_rows
+  claim every k, column in few.columns {
+    column.kind() == all.columns[shape.source(k)].kind()
+      and has_cells(column, rules, shape.source(k))
+  }
+
+  prove rules_for(bytes, origin, shape) == rules
+  prove every k, row in rules.bad_rows(rules.row_count()) {
+    few.bad_rows[k] == all.bad_rows[k]
+  } by {
+    a_row_has_one_problem(rules, row, few.bad_rows[k].problem, all.bad_rows[k].problem)
+  }
+}
+
+proof fn a_row_has_one_problem(rules: Rules, row: Int, a: Problem, b: Problem) {
+  require rules.has_problem(row, a), rules.has_problem(row, b)
+
+  claim a == b
 }
 
 // Has the generic code proved for the types that a load gives it.

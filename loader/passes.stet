@@ -3,9 +3,9 @@
 import ./columns { take_column }
 import ./header { FirstRow }
 import ./jobs { Finding, Job, Outcome, Parsed, Retype, byte_order_mark, findings_of, new_job }
-import ./kinds { Fits, Kind, narrowest_for_all }
+import ./kinds { Fits, Kind, narrowest_for_all, stated_at }
 import ./markers { Markers }
-import ./names { find_columns, place_kinds }
+import ./names { find_columns, is_named, place_kinds }
 import ./quoting { Separator }
 import ./rows { BadRow, Shape }
 import ./spans { Span, find_spans, join_short_spans }
@@ -45,6 +45,18 @@ pub fn run_passes<E>(
   run: fn([Job]) -> List<Outcome> fails E,
 ) -> Table {
   claim if succeeds { are_batches_of(result.batches, result.size) }
+  claim if succeeds and not options.chosen_columns.is_empty() {
+    result.names == options.chosen_columns
+  }
+
+  // A column with a stated kind always has it.
+  claim if succeeds {
+    result.kinds.size == result.names.size and every k, kind in result.kinds {
+      every pair in options.stated_kinds {
+        if is_named(result.names, k, pair.0) { kind == pair.1 }
+      }
+    }
+  }
 
   var spans = scan(size, options, run)
   names = name_columns(edit spans, options, run)
@@ -144,6 +156,11 @@ fn fill<E>(
   require table.batches.is_empty(), table.size == 0
 
   claim if succeeds { are_batches_of(table.batches, table.size) }
+  claim if succeeds {
+    table.kinds.size == shape.kept() and every k, kind in table.kinds {
+      if stated_at(shape.stated, shape.source(k)) is some(stated) { kind == stated }
+    }
+  }
 
   jobs = spans.map(span => new_job(span.start.offset, span.end, :parse(span.start, shape)))
   var origins = List<Origin>(), batch_fits = List<List<Fits>>()
