@@ -1,5 +1,5 @@
 # quoted_table
-A Stet package that loads one large CSV or other delimited file on all cores, even when quoted fields hold separators and line breaks. Each column gets the narrowest type that fits the whole file, and bad rows are set aside with their true line numbers. The records and errors are those of a front-to-back parse, for every chunk size.
+A Stet package that loads one large CSV or other delimited file on all cores, even when quoted fields hold separators and line breaks. Each column gets the narrowest type that fits the whole file, unless you state one, and bad rows are set aside with their true line numbers. The records and errors are those of a front-to-back parse, for every chunk size.
 
 Add it to your program with `stet add PATH_TO_THIS_FOLDER local/quoted_table`.
 
@@ -39,24 +39,60 @@ For a very large file, use `load_with` as demo/main.stet does. Each core then re
     stet build demo/main.stet -o tmp/demo
     tmp/demo demo/parts.csv
 
+## Missing markers, stated kinds and chosen columns
+These three options work together, in both ways of loading. Each is a list that's empty by default.
+
+```stet
+import local/quoted_table { Options }
+
+const stock = """
+  country,qty,note
+  "NA",12,Namibia
+  NA,\\N,unknown
+  FR,12x,a typo
+  """
+
+fn main() {
+  table = quoted_table.load(stock, Options {
+    missing_markers: ["NA", "\\N"],
+    stated_kinds: [("qty", :int16)],
+    chosen_columns: ["qty", "country"],
+  })
+
+  Console.print("{table.kinds}")  // [int16, text]
+  Console.print("{table.value(0, 1)}")  // NA
+  Console.print("{table.record(1) == [:missing, :missing]}")  // true
+  for row in table.bad_rows { Console.print("{row}") }  // line 4: field 2 doesn't fit int16
+}
+```
+
+- **`missing_markers`** are spellings that mean "no value". An unquoted field that is exactly a marker is missing, in a column of any kind. Case and spaces count. A quoted field is never a marker, and nor is a name in the header.
+- **`stated_kinds`** pairs a column's name with the kind that it has, even if a narrower one fits or there are no records. A field that doesn't fit makes its row bad, with the problem `:wrong_kind(number, kind)`. The number is the column's in the file, from 1.
+- **`chosen_columns`** are the names of the table's columns, in your order. An empty list means all. The other fields still decide whether a row is bad, by any stated kind too. But they aren't kept, so `load_with` can take a few columns from a file that's larger than memory.
+
+A name matches exactly, and means the file's first column of that name. If it matches no column, or is in the same list twice, the load fails with `BadName`.
+
 ## Interface
 | Name | What it is |
 |-|-|
-| `load(bytes, options)` | Loads a file that's in memory. It fails only with `BadHeader`. |
+| `load(bytes, options)` | Loads a file that's in memory. It fails only with `BadHeader` or `BadName`. |
 | `load_with(size, options, run_all)` | Loads a file that you read in pieces. It may also fail with your own failure, or with `InputChanged`. That catches only some changes to the file, and others give a wrong table, so use `fail_if_changed` as the demo does. |
-| `Options` | `separator` (a comma), `has_header` (true) and `chunk_size` (256 KiB). With no header, the columns are named "1", "2" and so on. |
+| `Options` | `separator` (a comma), `has_header` (true), `chunk_size` (256 KiB) and the three lists above. With no header, the columns are named "1", "2" and so on. |
 | `Table` | `names`, `kinds`, `size`, `bad_rows` and `batches`, and the methods `record(k)`, `value(k, column)` and `find_column(name)`, which finds the first of that name. |
 | `Batch` | Records `first..first + size`, as `columns`. Only the division into batches depends on the chunk size. |
 | `Column` | `values`, which is a list of the column's kind, and the methods `at(row)` and `is_missing(row)`. |
 | `Value` | One field: `:missing`, `:bool(b)`, `:int(n)`, `:float(x)` or `:text(s)`. |
 | `BadRow` | The `line` on which it starts, its `row` number, its bytes `start..end`, and its `problem`. |
+| `BadName` | The `name`, its `problem` (`:no_such_column` or `:listed_twice`) and the `list` that it's in (`:chosen_columns` or `:stated_kinds`). |
 
 ## The format
-It's RFC 4180, in UTF-8. A row ends at LF, CR LF or the end of the file, unless that's inside quotes, where `""` stands for a quote. Blank lines and a byte order mark are skipped. An empty field is missing, whether or not it's quoted, and quotes don't affect a field's type.
+It's RFC 4180, in UTF-8. A row ends at LF, CR LF or the end of the file, unless that's inside quotes, where `""` stands for a quote. Blank lines and a byte order mark are skipped. An empty field is missing, whether or not it's quoted, and quotes don't affect a field's type, except that they keep it from being a marker.
 
-A row is bad if it has the wrong number of fields, invalid UTF-8, a quote in an unquoted field, text after a closing quote, or a lone CR outside quotes. The rows after it are still read. But a quote that's never closed makes the rest of the file one bad row.
+**A blank line is skipped even in a file of one column.** Some programs write a missing value there as a blank line, and those records are lost with no report. Have them write `""` or a missing marker.
 
-A column's kind is the first of these that fits every value in its good rows.
+A row is bad if it has the wrong number of fields, invalid UTF-8, a quote in an unquoted field, text after a closing quote, a lone CR outside quotes, or a field that doesn't fit its stated kind. The rows after it are still read. But a quote that's never closed makes the rest of the file one bad row.
+
+Unless it's stated, a column's kind is the first of these that fits every value in its good rows.
 
 | Kind | What fits |
 |-|-|
@@ -70,7 +106,7 @@ A column's kind is the first of these that fits every value in its good rows.
 loader/passes.stet drives these steps.
 1. **Scan,** in parallel. Each chunk is read under all three states that it could start in: inside quotes, in an unquoted field, or where a quote may open (summaries.stet).
 2. **Settle.** A prefix pass picks each chunk's right reading, which gives the bytes, line numbers and row numbers of the rows that end in it (spans.stet).
-3. **Fill,** in parallel. The quoting is taken off those rows (marks.stet), and they're checked (rows.stet). Each column is then read 16 fields at a time, as the narrowest type for that chunk (columns.stet, readers.stet, texts.stet).
+3. **Fill,** in parallel. The quoting is taken off those rows (marks.stet), and they're checked (rows.stet). Each column that's kept or stated has its markers made empty (markers.stet, fields.stet), and is read 16 fields at a time, as its stated kind or the narrowest for that chunk (columns.stet, readers.stet, texts.stet). If a stated kind doesn't fit, the chunk is parsed again, and each row is checked.
 4. **Widen,** in parallel. Where the whole file needs a wider type, that chunk's column is converted if it's empty or holds integers, and is otherwise read again. So is one with a `-0`.
 
 ## Speed
@@ -82,6 +118,8 @@ bench/write.stet makes three files of 4 GB, and bench/load.stet loads one and th
 | Reviews: 4.4 million long quoted texts | 1.2 s | 0.7 s | 0.1 s | 3.9 GiB |
 | Measurements: 13 million rows of 20 floats | 1.3 s | 1.0 s | 0.2 s | 2.1 GiB |
 
+Choosing only the id column takes about half of `load_with`'s time, and under 200 MiB. Markers add 10% to 30%. Stated kinds cost nothing where they fit, but a typo in every chunk of the measurements makes a load with all 20 floats stated take 2.5 times as long.
+
 One row is always parsed by one core. That takes scratch space for a copy of the row, and about 70 bytes for each of its fields. After a quote that's never closed, the rest of the file is one row, and so is a whole file whose lines end in CR alone. Each bad row takes about 70 bytes, however short it is. A row or a chunk of over 4 TiB panics, as running out of memory does.
 
 ## What's proved, and what's tested
@@ -91,11 +129,14 @@ Each step of a load is proved against a reader that goes from front to back, a b
 These hold for calls that return. They assume std's claims, including those on its vector instructions.
 - **Quotes.** A quote opens only at the start of a field, or as the second of a pair. Whatever text is written between quotes, nothing in it ends the field or the row, or makes the row bad.
 - **Chunks.** Each byte is in just one chunk, and the scan gives each chunk its right summary, for all three starting states.
-- **Spans.** Given those summaries, each byte is in just one span. A span starts where a row does, with its true line and row numbers, and ends where a row or the file does. Joining short spans loses no byte and makes no new cut. With 8,192 columns or more, each joined span but the last has at least 256 bytes for each column, whatever its rows hold.
+- **Spans.** Given those summaries, each byte is in just one span. A span starts where a row does, with its true line and row numbers, and ends where a row or the file does. Joining short spans loses no byte and makes no new cut. With 8,192 columns or more in the table, each joined span but the last has at least 256 bytes for each of them, whatever its rows hold.
 - **The first row.** The search in a span passes over nothing but blank lines, and finds the first row's number of fields and where the next row starts. Given that row's bytes, the names are its fields, or else it's reported with its true problem.
 - **Rows.** Each row of a span that isn't blank is listed once, as a record or as a bad row. A bad row has the right problem and bytes, and the line on which it starts in the file. A row's fields and its problem are the same in its span as in the whole file, wherever the spans are cut.
-- **Values.** \* Each record's value is what its own field spells: the same text without its quoting, the Bool, the integer, or the float that the plain `parse_float` gives. It's missing just if the field is empty, and `Column.at` returns it. A list of Bools or numbers has just one item for each of its column's rows.
-- **Kinds.** \* The kinds that a span reports for a column are just those that fit all of its records. Given each span's, the chosen kind fits them all, and no narrower one does. Which spellings fit `bool` and the integer kinds, and which integers fit `float`, is as in the table above.
+- **Values.** \* Each record's value is what its own field spells: the same text without its quoting, the Bool, the integer, or the float that the plain `parse_float` gives. It's missing just if the field is empty or an unquoted marker, and `Column.at` returns it. A list of Bools or numbers has just one item for each of its column's rows.
+- **Kinds.** \* The kinds that a span reports for a column with no stated kind are just those that fit all of its records. Given each span's, the chosen kind fits them all, and no narrower one does. Which spellings fit `bool` and the integer kinds, and which integers fit `float`, is as in the table above.
+- **Stated kinds.** \* A loaded table's `kinds` has the stated kind for each such column, and each span reads the column as that kind. A row with no other problem is bad just if a field doesn't fit, and the leftmost is reported. Neither markers nor stated kinds change the report of any other problem.
+- **Chosen columns.** \* A loaded table's `names` are the chosen ones, in order. A span has the same records and bad rows whichever columns are chosen, and each chosen column of it has the same kind and values.
+- **Names.** A name finds the first column that has it. A list of names fails just if one matches no column or is repeated, and the failure gives the earliest such entry and its true problem.
 - **Widening.** \* A column that's converted in memory has the values that its fields spell in the wider kind, and so has one that's read again.
 - **Lookups.** Each record number of a loaded `Table` is in just one batch, and `value` and `record` read that row of that batch. `find_column` finds the first column of a name, if there is one.
 - **No crash.** No bytes make the scan of a chunk panic, or the parse of a span, or reading it again. That covers every read and write past the end of a field. It leaves out running out of memory, a span of over 4 TiB, and numbering the bad rows of a file of 64 PiB.
@@ -103,17 +144,19 @@ These hold for calls that return. They assume std's claims, including those on i
 \* These rest on one claim that's only tested: that `quick_floats` gives what `parse_float` does. It's proved to take only plain decimals, and to find their sign, digits and point. The arithmetic after that isn't proved, since it relies on roundings being exact, which the prover seldom follows. The readers of Bools, integers and text are proved without that claim, but choosing `bool` or `text` for a column isn't.
 
 ### Only tested
-- loader/passes.stet, apart from its cutting of chunks and numbering of batches. It skips the byte order mark and the header, runs the jobs, chooses which columns to widen, and puts the batches together.
+- loader/passes.stet, apart from its cutting of chunks, its numbering of batches, and the table's chosen names and stated kinds. It skips the byte order mark and the header, decides which failure comes first, hands the options to the jobs, runs them, chooses which columns to widen, and puts the batches together.
 - How a decimal is rounded, and which decimals fit `float`.
 - That the search for the first row hands on the right bytes for the names.
-- Printing values and problems.
-- That no file makes those panic, or the search for the first row, or widening in memory, or reading a value back.
+- Printing values, problems and failures.
+- That columns which are left out aren't kept in memory.
+- That no file makes those panic, or the search for the first row, or looking up names, or widening in memory, or reading a value back.
 
 These tests cover those, and the proved steps too.
-- tests/agreement.tests compares whole loads with the plain parser in tests/plain.tests, on generated and damaged files, and on every file of up to five quotes, commas, LFs, CRs and digits at every chunk size.
+- tests/agreement.tests compares whole loads with the plain parser in tests/plain.tests, on generated and damaged files, with and without the three lists, and on every file of up to five quotes, commas, LFs, CRs and digits at every chunk size.
 - loader/readers.tests compares the quick floats with the plain ones, on every short spelling and on decimals that are nearly halfway between two floats.
 - test/large.py loads two million rows on real threads, and compares every field and line number with Python's csv module. It also compares the rounding of 300,000 decimals that are cut from such midpoints with Python's. It does both with and without AVX-512.
-- test/readme.py builds the example above, and runs it on a column of each kind.
+- test/options.py loads five million rows with all three lists, on real threads. It also takes one column from a file of 1 GB in under 200 MB.
+- test/readme.py builds and runs both examples above, the first on a column of each kind.
 - slow/huge.py loads a field of over 4 GiB. It needs 14 GB of memory, so it's run by hand.
 
 It's checked at run time that `run_all` returns one outcome for each job, in order.

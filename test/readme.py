@@ -1,5 +1,5 @@
 #!/usr/bin/env python3
-"""Builds the example in README.md, which callers will copy, and checks what it prints."""
+"""Builds the examples in README.md, which callers will copy, and checks what they print."""
 
 import pathlib
 import re
@@ -7,8 +7,7 @@ import subprocess
 import tempfile
 
 
-def build(folder):
-    [example] = re.findall(r"```stet\n(.*?)```", pathlib.Path("README.md").read_text(), re.DOTALL)
+def build(folder, example):
     (folder / "main.stet").write_text(example.replace("local/quoted_table", "quoted_table"))
     subprocess.run(["stet", "build", folder / "main.stet", "-o", folder / "main"], check=True)
 
@@ -38,9 +37,15 @@ CASES = [
     ("id,cost\n1,3\n", 1, "error: no_price_column"),
 ]
 
+prices, options = re.findall(r"```stet\n(.*?)```", pathlib.Path("README.md").read_text(), re.DOTALL)
 pathlib.Path("tmp").mkdir(exist_ok=True)
 with tempfile.TemporaryDirectory(dir="tmp") as name:
     folder = pathlib.Path(name)
-    build(folder)
+    build(folder, prices)
     wrong = [(text[:60], found) for text, *wanted in CASES if (found := add_up(folder, text)) != tuple(wanted)]
     assert not wrong, wrong
+
+    # This example's comments are what it prints.
+    build(folder, options)
+    printed = subprocess.run(["./main"], cwd=folder, check=True, capture_output=True, text=True).stdout
+    assert printed.splitlines() == re.findall(r"// (.*)", options), printed
