@@ -153,19 +153,6 @@ pub proof fn choosing_changes_nothing(
     column.kind() == all.columns[shape.source(k)].kind()
       and has_cells(column, rules, shape.source(k))
   }
-
-  prove rules_for(bytes, origin, shape) == rules
-  prove every k, row in rules.bad_rows(rules.row_count()) {
-    few.bad_rows[k] == all.bad_rows[k]
-  } by {
-    a_row_has_one_problem(rules, row, few.bad_rows[k].problem, all.bad_rows[k].problem)
-  }
-}
-
-proof fn a_row_has_one_problem(rules: Rules, row: Int, a: Problem, b: Problem) {
-  require rules.has_problem(row, a), rules.has_problem(row, b)
-
-  claim a == b
 }
 
 // Has the generic code proved for the types that a load gives it.

@@ -141,11 +141,6 @@ pub proof fn field_ends_are_outside(block: Block, input: Input, at: Int) {
 
   claim ends == input.mask(:field_end, at)
 
-  prove every k in 0..64 {
-    has_bit(ends, k)
-      == ((has_bit(block.separators, k) or has_bit(block.line_feeds, k)) and not has_bit(inside, k))
-  }
-
   prove every k in 0..64 { has_bit(ends, k) == input.has(:field_end, at + k) } by {
     unfold input.state(at + k + 1)
   }

@@ -258,15 +258,7 @@ pub simd fn Fields.with_bounds(
   claim never panics
 
   simd512.enable()
-  fields = Fields { text: @text, count: @count, starts: bounds, stride: 2 }
-  prove every row in 0..@count.round_up(lanes) {
-    place_of(row, 2) + lanes < bounds.size
-      and fields.end(row) == @end(row)
-      and fields.start(row)
-        == if is_marker(self, row, markers, rows, column) { @end(row) } else { @start(row) }
-  }
-
-  fields.measured()
+  Fields { text: @text, count: @count, starts: bounds, stride: 2 }.measured()
 }
 
 inline fn Fields.measured(self) -> Fields<At> {

@@ -33,8 +33,6 @@ proof fn records_fit(rules: Rules) {
   require rules.stated.size <= rules.width
 
   claim fit_stated(rules, rules.stated)
-
-  prove every row in rules.records() { rules.fits_before(row, rules.width) }
 }
 
 proof fn trusting_was_right(parsed: Parsed, trusting: Rules, shape: Shape) {

@@ -19,9 +19,7 @@ pub fn Markers.of(take spellings: List<Text>) -> Markers {
   claim result.spellings == spellings
 
   var sizes = [u64(0); 256]
-  for k, spelling in spellings {
-    invariant every i in 0..k { has_size(sizes, spellings[i].bytes) }
-
+  for spelling in spellings {
     if spelling.bytes is [first, ..] { sizes[first] |= u64(1) << (spelling.size % 64) }
   }
 
@@ -117,7 +115,6 @@ pub simd fn quoted_fields(bytes: [u8], separator: Separator) -> List<Bool> {
     invariant state == span.state(i) and are_quoted_at(quoted, span, i)
 
     if state is not :quoted and (bytes[i] == separator or bytes[i] == '\n') {
-      proof nth_finds_it(span, :field_end, i)
       quoted.push(bytes.get(i + 1) == quote)
     }
 

@@ -86,14 +86,7 @@ pub fn place_kinds(names: [Text], pairs: [(Text, Kind)]) -> List<Kind?> fails Ba
 
   var stated = List<Kind?>.filled(names.size, none)
   columns = find_columns(names, pairs.map(pair => pair.0), :stated_kinds)
-  for k, column in columns {
-    invariant every i in 0..k { stated[columns[i]] == pairs[i].1 }
-    invariant every other in 0..names.size {
-      stated[other] is none or any i in 0..k { columns[i] == other }
-    }
-
-    stated[column] = pairs[k].1
-  }
+  for k, column in columns { stated[column] = pairs[k].1 }
 
   stated
 }
@@ -104,9 +97,6 @@ fn first_columns(names: [Text]) -> Map<Text, Size> {
 
   var firsts = Map<Text, Size>()
   for column, name in names {
-    invariant every k in 0..column { firsts.has(names[k]) }
-    invariant every key, first in firsts { is_named(names, first, key) }
-
     if not firsts.has(name) { firsts[name] = column }
   }
 

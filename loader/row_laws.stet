@@ -247,12 +247,8 @@ proof fn field_is_in_text<At: Offset>(
     has_quote(quoted, k),
   )
 
-  row_is_in_span(rules.span, row)
   counts_grow(rules.span, :field_end, row_start(rules.span, row + 1), rules.span.bytes.size + 1)
-  counts_grow(rules.span, :field_end, rules.span.bytes.size + 1, padded_size(rules.span))
-  fields_are_in_order(rules.span, k, k)
   fields_are_in_order(rules.span, k, k + 1)
-  prove rules.span.field(k) == text[starts[k].to_int()..starts[k + 1].to_int() - 1]
 }
 
 pub spec fn Rows.are_of(self, rules: Rules) -> Bool {
@@ -274,6 +270,5 @@ pub proof fn cell_is_in_text<At: Offset>(rows: Rows<At>, rules: Rules, k: Int, c
     has_quote(rows.quoted, field),
   )
 
-  prove rules.ruling(rules.records()[k]) is :good
   field_is_in_text(rows.text, rows.starts, rows.quoted, rules, rules.records()[k], column)
 }

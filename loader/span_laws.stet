@@ -85,7 +85,6 @@ proof fn quotes_are_alike(span: Input, file: Input, from: Int, k: Int, size: Int
 
   if k > 0 {
     places_are_alike(span, file, from, :field_end, k - 1, size)
-    nth_has_role(span, :field_end, k - 1, 0, size)
   } else if from > 0 {
     nth_finds_it(file, :field_end, from - 1)
   }
