@@ -23,7 +23,7 @@ spec fn are_fits_of<At: Offset>(fits: Fits, fields: Fields<At>) -> Bool {
 spec fn are_fits_for(fits: Fits, numbers: [Int]) -> Bool {
   not fits.has(:empty) and not fits.has(:bool) and every kind: Kind {
     kind is :empty | :bool
-      or fits.has(kind) == every number in numbers { literals.is_in_range(number, kind) }
+      or fits.has(kind) == every number in numbers { is_in_range(number, kind) }
   }
 }
 

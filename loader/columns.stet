@@ -4,8 +4,8 @@ part column_laws
 
 import cpu/simd512
 import ./fields { Fields, is_marked }
-import ./kinds { Fits, Kind, max_exact_int }
-import ./literals { bool_of, exact_unless_lossy, float_of, int_of }
+import ./kinds { Fits, Kind }
+import ./literals { bool_of, exact_unless_lossy, field_fits, float_of, int_of, is_in_range }
 import ./offsets { Offset }
 import ./quick_literals { quick_floats_are_right }
 import ./readers { Integers, is_bool, is_float, is_int, read_bools, read_floats, read_ints }
@@ -56,7 +56,7 @@ spec fn Values.has_size(self, size: Int) -> Bool {
 }
 
 pub spec fn all_fit<At: Offset>(fields: Fields<At>, kind: Kind) -> Bool {
-  every row in 0..fields.count { literals.field_fits(fields.field(row), kind) }
+  every row in 0..fields.count { field_fits(fields.field(row), kind) }
 }
 
 // Whether this is what the field spells, in a column of that kind. Just one value is.
@@ -219,7 +219,7 @@ fn infer_values<At: Offset>(fields: Fields<At>) -> (Values, Fits, Bool)? {
 pub spec fn is_widening(wider: Column, column: Column, kind: Kind) -> Bool {
   wider.kind() == kind and wider.size == column.size and every row in 0..column.size {
     every field: List<u8> {
-      if column.has_field(row, field) and field != "-0" and literals.field_fits(field, kind) {
+      if column.has_field(row, field) and field != "-0" and field_fits(field, kind) {
         wider.has_field(row, field)
       }
     }
@@ -259,7 +259,7 @@ inline fn widened(take numbers: List<Int>, kind: Kind, missing: [u64]) -> Values
     every field: List<u8> {
       if is_int(field, number)
           and field != "-0"
-          and literals.field_fits(field, kind)
+          and field_fits(field, kind)
           and is_marked(missing, row) == field.is_empty() {
         result.has_field(row, field)
       }

@@ -9,6 +9,7 @@ import ./columns {
 import ./fields { Fields, Grid }
 import ./header { FirstRow, find_first_row, is_first_row }
 import ./kinds { Fits, Kind, stated_at }
+import ./literals { field_fits }
 import ./markers { Markers }
 import ./offsets { Offset, max_span }
 import ./quick_literals { quick_floats_are_right }
@@ -19,7 +20,6 @@ import ./rows {
 }
 import ./summaries { Summary, summarize }
 import ./texts { are_utf8 }
-import ./literals
 
 pub const byte_order_mark = "\u{feff}"
 
@@ -91,7 +91,7 @@ pub spec fn has_cells(column: Column, rules: Rules, k: Int) -> Bool {
 }
 
 pub spec fn cells_fit(rules: Rules, k: Int, kind: Kind) -> Bool {
-  every row in rules.records() { literals.field_fits(rules.cell(row, k), kind) }
+  every row in rules.records() { field_fits(rules.cell(row, k), kind) }
 }
 
 pub spec fn rules_for(bytes: [u8], origin: Boundary, shape: Shape) -> Rules {

@@ -100,7 +100,7 @@ pub proof fn exact_unless_lossy(field: [u8]) {
 }
 
 // Whether a field fits a kind, as README.md has it. An empty one fits them all.
-pub spec fn field_fits(field: [u8], kind: kinds.Kind) -> Bool {
+pub spec fn field_fits(field: [u8], kind: Kind) -> Bool {
   field.is_empty() or match kind {
     :empty => false
     :bool => bool_of(field) is not none
@@ -110,7 +110,7 @@ pub spec fn field_fits(field: [u8], kind: kinds.Kind) -> Bool {
   }
 }
 
-pub spec fn is_in_range(number: Int, kind: kinds.Kind) -> Bool {
+pub spec fn is_in_range(number: Int, kind: Kind) -> Bool {
   match kind {
     :int8 => -128 <= number <= 127
     :int16 => -32_768 <= number <= 32_767
