@@ -1,8 +1,9 @@
 # Notes
 
 ## Open questions
-- **Which entry of a repeated name is the wrong one?** The second. So choosing b, z and b fails on z
-  if no column is named z, and choosing z twice fails because there's no such column.
+- **Is a line inside a quoted field a comment, if it starts with the comment character?** No, it's
+  part of the field, as a blank line there is. The ticket doesn't make that exception, but skipping
+  the line would drop text from the field, and maybe its closing quote, which breaks rule 2.
 
 ## What must always hold
 1. I get the records and errors of a front-to-back parse, whatever the options, the chunk size or the
@@ -11,23 +12,28 @@
 3. A column with a stated kind always has it. Every other column has the narrowest kind that fits the
    records that I get, wherever in the file they are.
 4. A bad row is reported with the line on which it really starts.
-5. No row goes missing. Each one that isn't blank is the header, a record or a reported bad row.
+5. No row goes missing. Each one that isn't blank or a comment is the header, a record or a
+   reported bad row.
 6. No file crashes the loader, short of the limits on memory and size in README.md.
 7. Choosing columns never changes which rows are records, how a bad row is reported, or a chosen
    column's kind and values.
+8. A comment never becomes the header, a record or a bad row, and never affects a column's kind.
 
 ## Other rules
 - A line ends at each LF, even inside quotes. Lines and rows are numbered from 1. Row numbers count
-  the header, blank lines and bad rows, as a spreadsheet does.
+  the header, blank lines, comments and bad rows, as a spreadsheet does.
 - A row with several problems is reported once. An unclosed quote comes first, then the earliest
   misplaced quote or CR, then the number of fields, then UTF-8, and then the leftmost field that
   doesn't fit its stated kind.
 - A CR that is the last byte of the file ends its row, as CR LF would.
 - Spaces belong to their field, so ` 5` is text.
-- With no header, the first row that isn't blank sets the number of columns, even if it's bad.
-- A file with nothing but blank lines has no columns, so choosing or stating any name fails there.
+- With no header, the first row that isn't blank or a comment sets the number of columns, even if
+  it's bad.
+- A file with nothing but blank lines and comments has no columns, so choosing or stating any name
+  fails there.
 - Column names may be empty or repeated.
 - A load with several failures gives a bad header first, then the earliest wrong entry among the
-  chosen columns, and then the earliest among the stated kinds.
+  chosen columns, and then the earliest among the stated kinds. Of a name that's listed twice, the
+  second entry is the wrong one.
 - Any text is accepted as a missing marker, even twice. One that's empty, or has a quote, a line break
   or the separator in it, changes nothing.
