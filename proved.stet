@@ -23,7 +23,7 @@ pub proof fn quoted_text_is_one_field(input: Input, open: Int, close: Int) {
   require input.byte(open) == quote, is_escaped(input, open + 1, close), input.byte(close) == quote
 
   claim every at in open..=close { is_plain(input, at) }
-  claim if input.byte(close + 1) == input.separator or input.byte(close + 1) == '\n' {
+  claim if input.byte(close + 1) == input.dialect.separator or input.byte(close + 1) == '\n' {
     input.has(:field_end, close + 1) and not input.has(:flaw, close + 1)
   }
 
@@ -61,7 +61,7 @@ spec fn are_rules_for(rules: Rules, span: Span, whole: Rules) -> Bool {
     and from <= to
     and rules == Rules {
       ..whole,
-      span: Input { bytes: file.bytes[from..to], separator: file.separator },
+      span: Input { bytes: file.bytes[from..to], dialect: file.dialect },
       origin: span.start,
     }
 }

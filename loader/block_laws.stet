@@ -5,7 +5,7 @@ part of blocks
 // Whether these are the masks of the 64 bytes from `at`.
 pub spec fn Block.is_at(self, input: Input, at: Int) -> Bool {
   @quotes == input.mask(:literal(quote), at)
-    and @separators == input.mask(:literal(input.separator), at)
+    and @separators == input.mask(:literal(input.dialect.separator), at)
     and @line_feeds == input.mask(:literal('\n'), at)
 }
 
@@ -165,20 +165,22 @@ pub proof fn matching_gives_mask(
 }
 
 pub proof fn block_is_true(block: Block, bytes: [u8], from: Int, input: Input, at: Int) {
-  require 0 <= from, from + 64 <= bytes.size, block.is_of(bytes, from, input.separator)
+  require 0 <= from, from + 64 <= bytes.size, block.is_of(bytes, from, input.dialect)
   require every i in from..from + 64 { bytes[i] == input.byte(at + i - from) }
 
   claim block.is_at(input, at)
 
   matching_gives_mask(block.quotes, quote, bytes, from, input, at)
-  matching_gives_mask(block.separators, input.separator, bytes, from, input, at)
+  matching_gives_mask(block.separators, input.dialect.separator, bytes, from, input, at)
   matching_gives_mask(block.line_feeds, '\n', bytes, from, input, at)
 }
 
-pub spec fn Block.is_of(self, bytes: [u8], at: Int, separator: Separator) -> Bool {
+pub spec fn Block.is_of(self, bytes: [u8], at: Int, dialect: Dialect) -> Bool {
   require 0 <= at, at + 64 <= bytes.size
 
   (every k in 0..64 { has_bit(@quotes, k) == (bytes[at + k] == quote) })
-    and (every k in 0..64 { has_bit(@separators, k) == (bytes[at + k] == separator) })
+    and (every k in 0..64 {
+      has_bit(@separators, k) == (bytes[at + k] == dialect.separator)
+    })
     and (every k in 0..64 { has_bit(@line_feeds, k) == (bytes[at + k] == '\n') })
 }

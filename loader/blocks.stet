@@ -4,7 +4,7 @@ part block_laws
 
 import masks
 import cpu/simd
-import ./quoting { Input, Separator, State, quote, same_bits_are_equal }
+import ./quoting { Input, Dialect, State, quote, same_bits_are_equal }
 
 pub const block_size = 64
 
@@ -45,14 +45,14 @@ pub inline fn matching(bytes: [u8], at: Size, wanted: u8) -> u64 {
   masks.bitmask_x64(k => bytes[at + k] == wanted)
 }
 
-pub inline fn Block.at(bytes: [u8], at: Size, separator: Separator) -> Block {
+pub inline fn Block.at(bytes: [u8], at: Size, dialect: Dialect) -> Block {
   require at + block_size <= bytes.size
 
-  claim result.is_of(bytes, at, separator)
+  claim result.is_of(bytes, at, dialect)
 
   Block {
     quotes: matching(bytes, at, quote),
-    separators: matching(bytes, at, separator),
+    separators: matching(bytes, at, dialect.separator),
     line_feeds: matching(bytes, at, '\n'),
   }
 }

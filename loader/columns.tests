@@ -1,9 +1,10 @@
+import ../tests/samples { csv }
 import ./fields { Grid }
 import ./quoting { Boundary }
 import ./rows { Rows, Shape }
 
 fn with_fields<T: Owned>(text: Str, f: fn(Fields<u32>) -> T) -> T {
-  rows = Rows<u32>.of(text, Boundary {}, Shape { separator: ',', width: 1 })
+  rows = Rows<u32>.of(text, Boundary {}, Shape { dialect: csv, width: 1 })
   f(Grid.of(rows, 1).column(0))
 }
 

@@ -1,3 +1,4 @@
+import ../tests/samples { csv }
 import ./quoting { Boundary }
 import ./rows { Shape }
 
@@ -9,7 +10,7 @@ test "each field is found, however the rows and columns fall among the vectors" 
     if row % 7 == 3 { text.add("a bad \"row\"\n") }
   }
 
-  rows = Rows<u32>.of(text, Boundary {}, Shape { separator: ',', width })
+  rows = Rows<u32>.of(text, Boundary {}, Shape { dialect: csv, width })
   grid = Grid.of(rows, width)
   for column in 0..width {
     fields = grid.column(column)

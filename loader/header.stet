@@ -1,15 +1,15 @@
 // Finds the first row, which gives the number of columns and usually their names.
 
 import ./offsets { max_span }
-import ./quoting { Boundary, Input, Reading, Separator }
+import ./quoting { Boundary, Input, Reading, Dialect }
 import ./rows { BadRow, Rows, Rules, Shape, cell_is_in_text }
 
 // `next` is where the row after it starts. `names` is empty if the row is `bad`.
 pub data FirstRow { next: Boundary, width: Size, names: List<Text>, bad: BadRow? }
 
 // `bytes` are those of a span that begins at `origin`. Returns none if all of its lines are blank.
-pub fn find_first_row(bytes: [u8], origin: Boundary, separator: Separator) -> FirstRow? {
-  spec span = Input { bytes, separator }
+pub fn find_first_row(bytes: [u8], origin: Boundary, dialect: Dialect) -> FirstRow? {
+  spec span = Input { bytes, dialect }
   require bytes.size <= max_span
 
   // Only blank lines are passed over, and the records start just after the row.
@@ -39,8 +39,8 @@ pub fn find_first_row(bytes: [u8], origin: Boundary, separator: Separator) -> Fi
 
     invariant width == 1 + span.count(:field_end, at) - span.count(:field_end, from)
 
-    if byte == separator and reading.state is not :quoted { width += 1 }
-    reading = reading.after(byte, separator)
+    if byte == dialect.separator and reading.state is not :quoted { width += 1 }
+    reading = reading.after(byte, dialect)
     if reading.boundary == start and at + 1 < bytes.size { continue }
 
     next = Boundary { ..reading.boundary, offset: reading.size }
@@ -50,7 +50,7 @@ pub fn find_first_row(bytes: [u8], origin: Boundary, separator: Separator) -> Fi
       continue
     }
 
-    (names, bad) = read_names(row, start, Shape { separator, width })
+    (names, bad) = read_names(row, start, Shape { dialect, width })
     first = FirstRow { next, width, names, bad }
     prove first.is_row_at(span, origin, start.offset - origin.offset)
     return first
@@ -92,7 +92,7 @@ pub spec fn FirstRow.is_row_at(self, span: Input, origin: Boundary, from: Int) -
 
 // Returns the fields of one row that isn't blank, or else its report.
 fn read_names(row: [u8], origin: Boundary, shape: Shape) -> (List<Text>, BadRow?) {
-  spec span = Input { bytes: row, separator: shape.separator }
+  spec span = Input { bytes: row, dialect: shape.dialect }
   spec rules = Rules { span, origin, width: shape.width, checks_utf8: true }
   proved require row.size <= max_span
     and shape.stated.is_empty()

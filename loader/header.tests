@@ -1,4 +1,6 @@
-fn first_row(text: Str) -> FirstRow? { find_first_row(text, Boundary {}, ',') }
+import ../tests/samples { csv }
+
+fn first_row(text: Str) -> FirstRow? { find_first_row(text, Boundary {}, csv) }
 
 test "the first row comes after any blank lines, and may take several" {
   expect first_row("\n\r\nid,,\"a,\n\"\"b\"\r\n1,2,3\n") == FirstRow {

@@ -13,7 +13,7 @@ import ./literals { field_fits }
 import ./markers { Markers }
 import ./offsets { Offset, max_span }
 import ./quick_literals { quick_floats_are_right }
-import ./quoting { Boundary, Input, Separator }
+import ./quoting { Boundary, Input, Dialect }
 import ./rows {
   BadRow, Rows, Rules, Shape, bad_row_after, cell_is_in_text, cells_are_utf8_if_rows_are,
   checking_changes_nothing,
@@ -25,8 +25,8 @@ pub const byte_order_mark = "\u{feff}"
 
 pub type Task =
   | find_mark
-  | summarize(Separator)
-  | find_first_row(Boundary, Separator)
+  | summarize(Dialect)
+  | find_first_row(Boundary, Dialect)
   | parse(Boundary, Frozen<Shape>)
   | reread(Frozen<Shape>, List<Retype>)
   | widen(List<(Column, Kind)>)
@@ -96,7 +96,7 @@ pub spec fn cells_fit(rules: Rules, k: Int, kind: Kind) -> Bool {
 
 pub spec fn rules_for(bytes: [u8], origin: Boundary, shape: Shape) -> Rules {
   Rules {
-    span: Input { bytes, separator: shape.separator },
+    span: Input { bytes, dialect: shape.dialect },
     origin,
     width: shape.width,
     checks_utf8: true,
@@ -131,12 +131,12 @@ pub fn Job.run(self, bytes: [u8]) -> Outcome {
     result.finding is :has_mark(found) and found == (bytes is [0xef, 0xbb, 0xbf, ..])
   }
 
-  claim if @task is :summarize(separator) {
-    result.finding is :summary(summary) and summary.is_of(bytes, separator)
+  claim if @task is :summarize(dialect) {
+    result.finding is :summary(summary) and summary.is_of(bytes, dialect)
   }
 
-  claim if @task is :find_first_row(origin, separator) {
-    result.finding is :first_row(found) and is_first_row(found, Input { bytes, separator }, origin)
+  claim if @task is :find_first_row(origin, dialect) {
+    result.finding is :first_row(found) and is_first_row(found, Input { bytes, dialect }, origin)
   }
 
   claim if @task is :parse(origin, shape) and quick_floats_are_right() {
@@ -159,8 +159,8 @@ pub fn Job.run(self, bytes: [u8]) -> Outcome {
   is_short = bytes.size <= u32.limit()
   finding: Finding = match @task {
     :find_mark => :has_mark(bytes.starts_with(byte_order_mark))
-    :summarize(separator) => :summary(summarize(bytes, separator))
-    :find_first_row(origin, separator) => :first_row(find_first_row(bytes, origin, separator))
+    :summarize(dialect) => :summary(summarize(bytes, dialect))
+    :find_first_row(origin, dialect) => :first_row(find_first_row(bytes, origin, dialect))
     :parse(origin, shape) if is_short => :parsed(parse<u32>(bytes, origin, shape))
     :parse(origin, shape) => :parsed(parse<Int>(bytes, origin, shape))
     :reread(shape, retypes) if is_short => :retyped(reread<u32>(bytes, shape, retypes))

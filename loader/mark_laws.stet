@@ -133,12 +133,12 @@ proof fn bit_is_true(strip: Strip, block: Int, span: Input, at: Int, k: Int) {
   prove has_bit(strip.quotes.after(block), k) == span.has(:live_quote, at + k - 1)
   prove has_bit(strip.returns.after(block), k) == (span.byte(at + k - 1) == '\r')
   prove has_bit(strip.inside.at(block), k)
-    == (span.state(at + k).after(span.byte(at + k), span.separator) is :quoted)
+    == (span.state(at + k).after(span.byte(at + k), span.dialect) is :quoted)
   prove has_bit(strays, k)
     == (has_bit(span.mask(:literal(quote), at), k) != has_bit(strip.quotes.at(block), k))
   prove has_bit(classes.flaws | strays, k) == (has_bit(classes.flaws, k) or has_bit(strays, k))
   prove if at + k > 0 {
-    span.state(at + k) == span.state(at + k - 1).after(span.byte(at + k - 1), span.separator)
+    span.state(at + k) == span.state(at + k - 1).after(span.byte(at + k - 1), span.dialect)
   }
 }
 

@@ -3,7 +3,7 @@
 import cpu/simd512
 import ./blocks { Block, Carry, block_is_true, block_size, field_ends_are_outside, quoting_is_true }
 import ./offsets { max_span }
-import ./quoting { Input, Separator, nth_finds_it, quote, skipping_bits }
+import ./quoting { Input, Dialect, nth_finds_it, quote, skipping_bits }
 import ./vectors { has_lane, is_rest, pop_bit }
 
 // `sizes` rules out most fields with one lookup. For each first byte, it has a bit for the size of
@@ -71,8 +71,8 @@ pub inline fn is_quoted(quoted: [Bool], field: Size) -> Bool {
 
 // Has an item for each field of a span, or is empty if the span has no quote. This is apart from
 // `Marks.of`, so that a load with no markers doesn't pay for it.
-pub simd fn quoted_fields(bytes: [u8], separator: Separator) -> List<Bool> {
-  spec span = Input { bytes, separator }
+pub simd fn quoted_fields(bytes: [u8], dialect: Dialect) -> List<Bool> {
+  spec span = Input { bytes, dialect }
   proved require bytes.size <= max_span
 
   claim are_quoted(result, span)
@@ -87,7 +87,7 @@ pub simd fn quoted_fields(bytes: [u8], separator: Separator) -> List<Bool> {
       and carry.state() == span.state(at)
       and are_quoted_at(quoted, span, at)
 
-    block = Block.at(bytes, at, separator)
+    block = Block.at(bytes, at, dialect)
     proof block_is_true(block, bytes, at, span, at)
     quoting = block.quoting(carry)
     proof quoting_is_true(block, carry, quoting.quotes, quoting.inside, span, at)
@@ -114,11 +114,11 @@ pub simd fn quoted_fields(bytes: [u8], separator: Separator) -> List<Bool> {
   for i in at..bytes.size {
     invariant state == span.state(i) and are_quoted_at(quoted, span, i)
 
-    if state is not :quoted and (bytes[i] == separator or bytes[i] == '\n') {
+    if state is not :quoted and (bytes[i] == dialect.separator or bytes[i] == '\n') {
       quoted.push(bytes.get(i + 1) == quote)
     }
 
-    state = state.after(bytes[i], separator)
+    state = state.after(bytes[i], dialect)
   }
 
   quoted

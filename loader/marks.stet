@@ -8,7 +8,7 @@ import cpu/simd512
 import ./blocks { Carry, block_size, row_ends_are_outside }
 import ./offsets { Offset, max_span }
 import ./quoting {
-  Input, Role, Separator, State, bits_count_bytes, counting_ones, counts_grow, mask_counts_bytes,
+  Input, Role, Dialect, State, bits_count_bytes, counting_ones, counts_grow, mask_counts_bytes,
   nth_finds_it, nth_is_a_bit, quote, same_bits_are_equal, skipping_bits, skipping_blocks,
 }
 import ./strips { BlockCount, Strip, lanes, strip_blocks, strip_size }
@@ -82,8 +82,8 @@ pub spec fn are_flaws(flaws: [Size], span: Input, size: Int) -> Bool {
     and every k in 0..flaws.size { flaws[k] == span.nth(:flaw, k) }
 }
 
-pub fn Marks.of(bytes: [u8], separator: Separator) -> Marks<At> {
-  spec span = Input { bytes, separator }
+pub fn Marks.of(bytes: [u8], dialect: Dialect) -> Marks<At> {
+  spec span = Input { bytes, dialect }
   proved require bytes.size <= At.limit()
 
   claim result.are_of(span)
@@ -117,14 +117,14 @@ pub fn Marks.of(bytes: [u8], separator: Separator) -> Marks<At> {
       and marks.is_at(span, at)
 
     count = min((cut - at) / block_size, strip_blocks)
-    marker.add_strip(edit marks, bytes[at..], count, at, separator, proof_only(span))
+    marker.add_strip(edit marks, bytes[at..], count, at, dialect, proof_only(span))
     at += count * block_size
   }
 
   var last = [u8(' '); block_size]
   last[..bytes.size - cut].copy_from(bytes[cut..])
   last[bytes.size - cut] = '\n'
-  marker.add_strip(edit marks, last, 1, cut, separator, proof_only(span))
+  marker.add_strip(edit marks, last, 1, cut, dialect, proof_only(span))
   marks.text.grow_by(overread, 0)
   marks.starts.grow_by(spare_starts, At.of_size(0))
   marks.state = marker.strip.carry.state()
@@ -152,11 +152,11 @@ simd fn Marker.add_strip(
   bytes: [u8],
   count: BlockCount,
   offset: Size,
-  separator: Separator,
+  dialect: Dialect,
   span: ProofOnly<Input>,
 ) {
   require 0 < count, count * block_size <= bytes.size
-  proved require separator == span.separator
+  proved require dialect == span.dialect
     and is_ready(@strip, span, offset)
     and marks.is_at(span, offset)
   proved require offset <= span.bytes.size <= At.limit()
@@ -168,7 +168,7 @@ simd fn Marker.add_strip(
   claim never panics
 
   simd512.enable()
-  @strip.read(bytes, count, separator, wants_returns: true, span, proof_only(offset))
+  @strip.read(bytes, count, dialect, wants_returns: true, span, proof_only(offset))
   overview = @classify()
   prove every k in 0..count { @is_true_at(k, span, offset + k * block_size) } by {
     classes_are_true(@strip, k, span, offset + k * block_size)

@@ -6,7 +6,7 @@ import ./jobs { Finding, Job, Outcome, Parsed, Retype, byte_order_mark, findings
 import ./kinds { Fits, Kind, narrowest_for_all, stated_at }
 import ./markers { Markers }
 import ./names { find_columns, is_named, place_kinds }
-import ./quoting { Separator }
+import ./quoting { Dialect, Separator }
 import ./rows { BadRow, Shape }
 import ./spans { Span, find_spans, join_short_spans }
 import ./summaries { Summary }
@@ -25,6 +25,8 @@ pub data Options {
   stated_kinds: List<(Text, Kind)> = [],
   chosen_columns: List<Text> = [],
 }
+
+fn Options.dialect(self) -> Dialect { Dialect { separator: @separator } }
 
 pub data BadHeader { row: BadRow }
 
@@ -66,7 +68,7 @@ pub fn run_passes<E>(
 
   // Every job shares this, since its lists may be as long as the file is wide.
   shape = Frozen.of(Shape {
-    separator: options.separator,
+    dialect: options.dialect(),
     width: names.size,
     markers: Markers.of(options.missing_markers),
     stated,
@@ -85,7 +87,7 @@ fn name_columns<E>(
   options: Options,
   run: fn([Job]) -> List<Outcome> fails E,
 ) -> List<Text> {
-  first = find_first(edit spans, options.separator, run) else return []
+  first = find_first(edit spans, options.dialect(), run) else return []
   if not options.has_header { return List.filled_by(first.width, k => "{k + 1}") }
 
   if first.bad is some(row) { fail BadHeader { row } }
@@ -121,18 +123,18 @@ fn chunk_jobs(from: Size, to: Size, options: Options) -> List<Job> {
 
   List.filled_by((to - from).ceil_div(options.chunk_size), k => {
     start = from + k * options.chunk_size
-    new_job(start, start + min(options.chunk_size, to - start), :summarize(options.separator))
+    new_job(start, start + min(options.chunk_size, to - start), :summarize(options.dialect()))
   })
 }
 
 // Finds the first row, and drops the spans of blank lines before it.
 fn find_first<E>(
   edit spans: List<Span>,
-  separator: Separator,
+  dialect: Dialect,
   run: fn([Job]) -> List<Outcome> fails E,
 ) -> FirstRow? {
   for k in 0..spans.size {
-    job = new_job(spans[k].start.offset, spans[k].end, :find_first_row(spans[k].start, separator))
+    job = new_job(spans[k].start.offset, spans[k].end, :find_first_row(spans[k].start, dialect))
     :first_row(found) = run_one(job, run) else wrong_outcome()
     if found is some(first) {
       spans.remove_range(0, k)

@@ -8,6 +8,9 @@ pub const quote: u8 = '"'
 
 pub type Separator = Ascii where it != '"' and it != '\r' and it != '\n'
 
+// The special characters that the caller chooses.
+pub data Dialect { separator: Separator }
+
 // What a quote would mean if it came next.
 // - `may_open`: it starts quoted text. This is at a field's start, and just after a closing quote,
 //   since a doubled quote closes the text and opens it again.
@@ -15,19 +18,19 @@ pub type Separator = Ascii where it != '"' and it != '\r' and it != '\n'
 // - `quoted`: it ends quoted text.
 pub type State = may_open | bare | quoted
 
-pub fn State.after(self, byte: u8, separator: Separator) -> State {
+pub fn State.after(self, byte: u8, dialect: Dialect) -> State {
   // A quote opens just where one may, and only a quote closes.
   claim (result is :quoted)
     == if self is :quoted { byte != '"' } else { self is :may_open and byte == '"' }
 
   // One may open after a closing quote, and after a separator or a line break outside quotes.
   claim (result is :may_open)
-    == if self is :quoted { byte == '"' } else { byte == separator or byte == '\n' }
+    == if self is :quoted { byte == '"' } else { byte == dialect.separator or byte == '\n' }
 
   match self {
     :quoted => if byte == quote { :may_open } else { :quoted }
     :may_open if byte == quote => :quoted
-    :may_open | :bare => if byte == separator or byte == '\n' { :may_open } else { :bare }
+    :may_open | :bare => if byte == dialect.separator or byte == '\n' { :may_open } else { :bare }
   }
 }
 
@@ -37,7 +40,7 @@ pub data Boundary { offset: Size = 0, lines: Size = 0, rows: Size = 0 }
 // What a reader knows after `size` bytes. `boundary` is where the last complete row ended.
 pub data Reading { state: State, size: Size = 0, lines: Size = 0, boundary: Boundary = Boundary {} }
 
-pub fn Reading.after(self, byte: u8, separator: Separator) -> Reading {
+pub fn Reading.after(self, byte: u8, dialect: Dialect) -> Reading {
   // Inside quotes, only a quote changes the state, and nothing ends a row.
   claim if @state is :quoted { result.boundary == @boundary }
   claim if @state is :quoted { (result.state is :quoted) == (byte != '"') }
@@ -54,17 +57,17 @@ pub fn Reading.after(self, byte: u8, separator: Separator) -> Reading {
     @boundary
   }
 
-  Reading { state: @state.after(byte, separator), size, lines, boundary }
+  Reading { state: @state.after(byte, dialect), size, lines, boundary }
 }
 
 // Reads `bytes` front to back, one at a time.
-pub fn read_from(start: State, bytes: [u8], separator: Separator) -> Reading {
-  spec input = Input { bytes, separator, start }
+pub fn read_from(start: State, bytes: [u8], dialect: Dialect) -> Reading {
+  spec input = Input { bytes, dialect, start }
 
   claim result.is_at(input, bytes.size)
 
   var reading = Reading { state: start }
-  for byte in bytes { reading = reading.after(byte, separator) }
+  for byte in bytes { reading = reading.after(byte, dialect) }
 
   reading
 }

@@ -1,6 +1,6 @@
-import ../tests/samples { Piece, bytes_of }
+import ../tests/samples { Piece, bytes_of, csv }
 
-fn read_csv(state: State, bytes: [u8]) -> Reading { read_from(state, bytes, ',') }
+fn read_csv(state: State, bytes: [u8]) -> Reading { read_from(state, bytes, csv) }
 
 fn rows_in(text: Str) -> Int { read_csv(:may_open, text).boundary.rows }
 

@@ -4,7 +4,7 @@
 part of quoting
 
 // Some bytes, and the state that they start in.
-pub spec data Input { bytes: List<u8>, separator: Separator, start: State = :may_open }
+pub spec data Input { bytes: List<u8>, dialect: Dialect, start: State = :may_open }
 
 // The bytes are read as if a line feed followed them, and then spaces.
 pub spec fn Input.byte(self, at: Int) -> u8 {
@@ -13,7 +13,7 @@ pub spec fn Input.byte(self, at: Int) -> u8 {
 
 // The state after `size` bytes, and so just before the byte at that offset.
 pub spec fn Input.state(self, size: Int) -> State {
-  if size <= 0 { @start } else { @state(size - 1).after(@byte(size - 1), @separator) }
+  if size <= 0 { @start } else { @state(size - 1).after(@byte(size - 1), @dialect) }
 }
 
 // What a byte can be. It may have several roles, or none.
@@ -40,14 +40,14 @@ pub spec fn Input.has(self, role: Role, at: Int) -> Bool {
     :row_end => byte == '\n' and is_outside
     :live_quote => byte == quote and state is not :bare
     :inside => @state(at + 1) is :quoted
-    :field_end => (byte == @separator or byte == '\n') and is_outside
+    :field_end => (byte == @dialect.separator or byte == '\n') and is_outside
     :kept => if byte == quote {
       state is :bare or follows_close
     } else {
       byte != '\r' or not is_outside
     }
     :flaw => (byte == quote and state is :bare)
-      or (follows_close and byte != @separator and byte is not '"' | '\r' | '\n')
+      or (follows_close and byte != @dialect.separator and byte is not '"' | '\r' | '\n')
       or (@byte(at - 1) == '\r' and is_outside and byte != '\n')
   }
 }
@@ -107,7 +107,7 @@ pub spec fn Input.starts_row(self, at: Int) -> Bool {
 pub spec fn Input.part(self, from: Int, to: Int) -> Input {
   require 0 <= from <= to <= @bytes.size
 
-  Input { bytes: @bytes[from..to], separator: @separator, start: @state(from) }
+  Input { bytes: @bytes[from..to], dialect: @dialect, start: @state(from) }
 }
 
 // Whether a row starts here, and this has its true numbers of lines and rows.

@@ -1,4 +1,5 @@
 import sim
+import ../tests/samples { csv }
 import ./fields { Grid }
 import ./quoting { Boundary }
 import ./rows { Rows, Shape }
@@ -112,7 +113,7 @@ test "a column of decimals that all differ" (count: u8, longest: u8) {
   })
 
   text = cells.map(cell => "\"{cell}\"\n").join("")
-  rows = Rows<u32>.of(text, Boundary {}, Shape { separator: ',', width: 1 })
+  rows = Rows<u32>.of(text, Boundary {}, Shape { dialect: csv, width: 1 })
   floats = try read_floats(Grid.of(rows, 1).column(0))
   expect floats.map(float => float.bits()) == cells.map(cell => (cell.to_float() else 0.0).bits())
 }

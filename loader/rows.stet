@@ -8,7 +8,7 @@ import ./markers { Markers, are_quoted, has_quote, is_quoted, quoted_fields, unl
 import ./marks { Marks, RowEnd, are_fields, are_flaws, overread, padded_size, spare_starts }
 import ./offsets { Offset, max_span }
 import ./quoting {
-  Boundary, Input, Separator, counts_grow, lines_are_line_feeds, nth_finds_it, nth_has_role, quote,
+  Boundary, Input, Dialect, counts_grow, lines_are_line_feeds, nth_finds_it, nth_has_role, quote,
 }
 import ./summaries { count_lines }
 
@@ -47,7 +47,7 @@ BadRow is Shown {
 // How each row of a file has to look, and which of its columns are kept. If none is `chosen`, they
 // all are. `stated` has an item for each of the file's columns, or is empty.
 pub data Shape {
-  separator: Separator,
+  dialect: Dialect,
   width: Int where 0 < it <= 2 * max_span,
   markers: Markers = Markers.of([]),
   stated: List<Kind?> = [],
@@ -115,7 +115,7 @@ pub fn Rows.of(
   checks_utf8: Bool = true,
   checks_kinds: Bool = true,
 ) -> Rows<At> {
-  spec span = Input { bytes, separator: shape.separator }
+  spec span = Input { bytes, dialect: shape.dialect }
   spec rules = Rules {
     span,
     origin,
@@ -134,11 +134,11 @@ pub fn Rows.of(
   claim result.have_room(shape.width)
   claim never panics except [bad_row_after]
 
-  marks = Marks<At>.of(bytes, shape.separator)
+  marks = Marks<At>.of(bytes, shape.dialect)
   quoted: List<Bool> = if shape.markers.spellings.is_empty() {
     []
   } else {
-    quoted_fields(bytes, shape.separator)
+    quoted_fields(bytes, shape.dialect)
   }
 
   is_all_utf8 = not checks_utf8 or bytes.find_invalid_utf8() is none

@@ -1,5 +1,7 @@
+import ../tests/samples { csv }
+
 fn pairs(bytes: [u8]) -> Rows<Int> {
-  Rows<Int>.of(bytes, Boundary {}, Shape { separator: ',', width: 2 })
+  Rows<Int>.of(bytes, Boundary {}, Shape { dialect: csv, width: 2 })
 }
 
 fn problems(text: Str) -> List<Problem> { pairs(text).bad.map(row => row.problem) }
@@ -40,7 +42,7 @@ test "only the row that isn't UTF-8 is bad" {
 
 test "a bad row's place is counted from the start of the file" {
   origin = Boundary { offset: 100, lines: 20, rows: 10 }
-  rows = Rows<Int>.of("\"a\nb\",c\n\nd", origin, Shape { separator: ',', width: 2 })
+  rows = Rows<Int>.of("\"a\nb\",c\n\nd", origin, Shape { dialect: csv, width: 2 })
   expect rows.bad
     == [BadRow { line: 24, row: 13, start: 109, end: 110, problem: :too_few_fields(1) }]
   expect "{rows.bad[0]}" == "line 24: there are too few fields (1)"

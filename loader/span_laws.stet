@@ -13,7 +13,7 @@ pub spec fn is_span_of(span: Input, file: Input, from: Int) -> Bool {
     and file.starts_row(from)
     and to <= file.bytes.size
     and (to == file.bytes.size or file.starts_row(to))
-    and span == Input { bytes: file.bytes[from..to], separator: file.separator }
+    and span == Input { bytes: file.bytes[from..to], dialect: file.dialect }
 }
 
 // The last span also shares the line feed that's added after the file.

@@ -156,7 +156,7 @@ pub spec fn are_summaries_of(summaries: [Summary], input: Input) -> Bool {
     and chunk_start(summaries, summaries.size) == input.bytes.size
     and every k in 0..summaries.size {
       (from, to) = (chunk_start(summaries, k), chunk_start(summaries, k + 1))
-      from <= to <= input.bytes.size and summaries[k].is_of(input.bytes[from..to], input.separator)
+      from <= to <= input.bytes.size and summaries[k].is_of(input.bytes[from..to], input.dialect)
     }
 }
 

@@ -1,9 +1,9 @@
-import ../tests/samples { Piece, bytes_of }
+import ../tests/samples { Piece, bytes_of, csv }
 import ./quoting { read_from }
 import ./summaries { summarize }
 
 fn spans_of(bytes: [u8], chunk_size: Size) -> List<Span> {
-  find_spans(bytes.chunks(chunk_size).map(chunk => summarize(chunk, ',')), 0)
+  find_spans(bytes.chunks(chunk_size).map(chunk => summarize(chunk, csv)), 0)
 }
 
 test "a row belongs to the chunk in which it ends" {
@@ -19,7 +19,7 @@ test "spans cover the bytes, and start where rows do" (pieces: [Piece], size: u8
   var covered = 0
   for span in spans_of(bytes, 1 + Int(size)) {
     expect span.start.offset == covered and covered < span.end
-    expect span.start == read_from(:may_open, bytes[..covered], ',').boundary
+    expect span.start == read_from(:may_open, bytes[..covered], csv).boundary
     covered = span.end
   }
 

@@ -6,7 +6,7 @@ import ./blocks {
   Block, Carry, block_is_true, block_size, matching, matching_gives_mask, prefetch_distance,
   quoting_is_true, running_parity, shifted_parity,
 }
-import ./quoting { Input, Separator, quote }
+import ./quoting { Input, Dialect, quote }
 import ./vectors { has_lane, lane_mask }
 
 pub const strip_blocks = 64
@@ -58,7 +58,7 @@ pub spec fn Strip.is_true(self, block: Int, input: Input, at: Int) -> Bool {
 
   @quotes.at(block) == input.mask(:live_quote, at)
     and @inside.at(block) == input.mask(:inside, at)
-    and @separators.at(block) == input.mask(:literal(input.separator), at)
+    and @separators.at(block) == input.mask(:literal(input.dialect.separator), at)
     and @line_feeds.at(block) == input.mask(:literal('\n'), at)
 }
 
@@ -88,13 +88,13 @@ pub inline fn Strip.read(
   edit self,
   bytes: [u8],
   count: BlockCount,
-  separator: Separator,
+  dialect: Dialect,
   wants_returns: Bool,
   input: ProofOnly<Input>,
   offset: ProofOnly<Int>,
 ) {
   require 0 < count, count * block_size <= bytes.size
-  proved require separator == input.separator and @is_ready(input, offset)
+  proved require dialect == input.dialect and @is_ready(input, offset)
   proved require every i in 0..count * block_size { bytes[i] == input.byte(offset + i) }
 
   claim @count == count and @is_ready(input, offset + count * block_size)
@@ -126,7 +126,7 @@ pub inline fn Strip.read(
 
     at = k * block_size
     bytes.prefetch(at + prefetch_distance)
-    block = Block.at(bytes, at, separator)
+    block = Block.at(bytes, at, dialect)
     proof block_is_true(block, bytes, at, input, offset + at)
     @quotes.set(k, block.quotes)
     @separators.set(k, block.separators)

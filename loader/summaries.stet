@@ -8,7 +8,7 @@ import ./blocks {
   quoting_is_true, row_ends_are_outside,
 }
 import ./quoting {
-  Boundary, Input, Reading, Separator, State, counts_grow, joining_is_reading_through,
+  Boundary, Input, Reading, Dialect, State, counts_grow, joining_is_reading_through,
   lines_are_line_feeds, mask_counts_bytes, parts_read_alike, quote, read_from, readings_are_unique,
   same_bits_are_equal, top_bit_is_last,
 }
@@ -25,30 +25,30 @@ pub fn Summary.starting_in(self, state: State) -> Reading {
 }
 
 // Whether each reading is what a front-to-back reader finds in `chunk`, from that state.
-pub spec fn Summary.is_of(self, chunk: [u8], separator: Separator) -> Bool {
-  @may_open.is_at(Input { bytes: chunk, separator, start: :may_open }, chunk.size)
-    and @bare.is_at(Input { bytes: chunk, separator, start: :bare }, chunk.size)
-    and @quoted.is_at(Input { bytes: chunk, separator, start: :quoted }, chunk.size)
+pub spec fn Summary.is_of(self, chunk: [u8], dialect: Dialect) -> Bool {
+  @may_open.is_at(Input { bytes: chunk, dialect, start: :may_open }, chunk.size)
+    and @bare.is_at(Input { bytes: chunk, dialect, start: :bare }, chunk.size)
+    and @quoted.is_at(Input { bytes: chunk, dialect, start: :quoted }, chunk.size)
 }
 
-pub fn plain_summarize(chunk: [u8], separator: Separator) -> Summary {
-  claim result.is_of(chunk, separator)
+pub fn plain_summarize(chunk: [u8], dialect: Dialect) -> Summary {
+  claim result.is_of(chunk, dialect)
 
   Summary {
-    may_open: read_from(:may_open, chunk, separator),
-    bare: read_from(:bare, chunk, separator),
-    quoted: read_from(:quoted, chunk, separator),
+    may_open: read_from(:may_open, chunk, dialect),
+    bare: read_from(:bare, chunk, dialect),
+    quoted: read_from(:quoted, chunk, dialect),
   }
 }
 
-pub fn summarize(chunk: [u8], separator: Separator) -> Summary {
-  claim result.is_of(chunk, separator)
+pub fn summarize(chunk: [u8], dialect: Dialect) -> Summary {
+  claim result.is_of(chunk, dialect)
   claim never panics
   claim same as plain_summarize
 
   cut = chunk.size - chunk.size % block_size
-  front = summarize_blocks(chunk[..cut], separator)
-  back = plain_summarize(chunk[cut..], separator)
+  front = summarize_blocks(chunk[..cut], dialect)
+  back = plain_summarize(chunk[cut..], dialect)
   whole = Summary {
     may_open: front.may_open.then(back.starting_in(front.may_open.state)),
     bare: front.bare.then(back.starting_in(front.bare.state)),
@@ -60,43 +60,43 @@ pub fn summarize(chunk: [u8], separator: Separator) -> Summary {
       whole.may_open,
       front.may_open,
       back,
-      Input { bytes: chunk, separator, start: :may_open },
+      Input { bytes: chunk, dialect, start: :may_open },
       cut,
     )
     joining_summaries(
       whole.bare,
       front.bare,
       back,
-      Input { bytes: chunk, separator, start: :bare },
+      Input { bytes: chunk, dialect, start: :bare },
       cut,
     )
     joining_summaries(
       whole.quoted,
       front.quoted,
       back,
-      Input { bytes: chunk, separator, start: :quoted },
+      Input { bytes: chunk, dialect, start: :quoted },
       cut,
     )
   }
 
-  prove if plain_summarize(chunk, separator) returns plain { whole == plain } by {
-    if plain_summarize(chunk, separator) returns plain {
-      summaries_are_unique(whole, plain, chunk, separator)
+  prove if plain_summarize(chunk, dialect) returns plain { whole == plain } by {
+    if plain_summarize(chunk, dialect) returns plain {
+      summaries_are_unique(whole, plain, chunk, dialect)
     }
   }
 
   whole
 }
 
-simd fn summarize_blocks(bytes: [u8], separator: Separator) -> Summary {
+simd fn summarize_blocks(bytes: [u8], dialect: Dialect) -> Summary {
   spec inputs = [
-    Input { bytes, separator, start: :may_open },
-    Input { bytes, separator, start: :bare },
-    Input { bytes, separator, start: :quoted },
+    Input { bytes, dialect, start: :may_open },
+    Input { bytes, dialect, start: :bare },
+    Input { bytes, dialect, start: :quoted },
   ]
   proved require bytes.size % block_size == 0
 
-  claim result.is_of(bytes, separator)
+  claim result.is_of(bytes, dialect)
   claim never panics
 
   simd512.enable()
@@ -111,7 +111,7 @@ simd fn summarize_blocks(bytes: [u8], separator: Separator) -> Summary {
       guesses[k].is_at(inputs[k], at) and lines == inputs[k].lines(at)
     }
 
-    block = Block.at(bytes, at, separator)
+    block = Block.at(bytes, at, dialect)
     prove every k in 0..3 { block.is_at(inputs[k], at) } by {
       block_is_true(block, bytes, at, inputs[k], at)
     }
@@ -134,7 +134,7 @@ simd fn summarize_blocks(bytes: [u8], separator: Separator) -> Summary {
 
     if block.quotes != 0 { continue }
 
-    run = unquoted_run(bytes[at..], separator)
+    run = unquoted_run(bytes[at..], dialect)
     prove every k in 0..3 { lines + run.outside.rows == inputs[k].lines(at + run.size) } by {
       skipping_a_run(run, inputs[k], at)
     }
@@ -155,7 +155,7 @@ simd fn summarize_blocks(bytes: [u8], separator: Separator) -> Summary {
   }
 
   if at + block_size <= bytes.size {
-    (shared, more_lines) = read_strips(bytes[at..], guesses[0].carry, separator)
+    (shared, more_lines) = read_strips(bytes[at..], guesses[0].carry, dialect)
     prove every k in 0..3 { lines + more_lines == inputs[k].lines(bytes.size) } by {
       parts_read_alike(inputs[k], at, bytes.size, bytes.size - at)
     }
@@ -179,8 +179,8 @@ simd fn summarize_blocks(bytes: [u8], separator: Separator) -> Summary {
 }
 
 // Reads whole blocks from one state. Returns what that finds, and the number of lines.
-simd fn read_strips(bytes: [u8], start: Carry, separator: Separator) -> (Guess, Size) {
-  spec input = Input { bytes, separator, start: start.state() }
+simd fn read_strips(bytes: [u8], start: Carry, dialect: Dialect) -> (Guess, Size) {
+  spec input = Input { bytes, dialect, start: start.state() }
   proved require bytes.size % block_size == 0
 
   claim result.0.is_at(input, bytes.size) and result.1 == input.lines(bytes.size)
@@ -196,14 +196,7 @@ simd fn read_strips(bytes: [u8], start: Carry, separator: Separator) -> (Guess, 
       and input.rows(last_row_end) == rows
 
     count = min((bytes.size - at) / block_size, strip_blocks)
-    strip.read(
-      bytes[at..],
-      count,
-      separator,
-      wants_returns: false,
-      proof_only(input),
-      proof_only(at),
-    )
+    strip.read(bytes[at..], count, dialect, wants_returns: false, proof_only(input), proof_only(at))
     prove every k in 0..count {
       strip.row_ends_at(k) == input.mask(:row_end, at + k * block_size)
     } by {
@@ -319,10 +312,10 @@ inline fn Guess.reading(self, bytes: [u8], lines: Size, input: ProofOnly<Input>)
 // Blocks with no quotes. A guess that's inside quotes stays there, and the others find `outside`.
 type UnquotedRun { size: Size, outside: Guess }
 
-inline fn unquoted_run(bytes: [u8], separator: Separator) -> UnquotedRun {
-  spec input = Input { bytes, separator, start: :bare }
+inline fn unquoted_run(bytes: [u8], dialect: Dialect) -> UnquotedRun {
+  spec input = Input { bytes, dialect, start: :bare }
 
-  claim result.is_of(bytes, separator) and result.size % block_size == 0
+  claim result.is_of(bytes, dialect) and result.size % block_size == 0
   claim never panics
 
   var outside = Guess.of(:bare), size: Size = 0
@@ -341,7 +334,7 @@ inline fn unquoted_run(bytes: [u8], separator: Separator) -> UnquotedRun {
   }
 
   if size > 0 {
-    outside.carry = Carry.of(State.bare.after(bytes[size - 1], separator))
+    outside.carry = Carry.of(State.bare.after(bytes[size - 1], dialect))
   }
 
   UnquotedRun { size, outside }

@@ -1,14 +1,14 @@
-import ../tests/samples { Piece, bytes_of }
+import ../tests/samples { Piece, bytes_of, csv }
 
 test "a chunk that starts inside quotes has other rows" {
-  summary = summarize("a\nb\",c\nd", ',')
+  summary = summarize("a\nb\",c\nd", csv)
   expect summary.may_open.boundary == Boundary { offset: 7, lines: 2, rows: 2 }
   expect summary.quoted.boundary == Boundary { offset: 7, lines: 2, rows: 1 }
 }
 
 test "blocks are read as single bytes are" (pieces: [Piece], copies: u8) {
   chunk = concat(List.filled(1 + copies % 8, bytes_of(pieces)))
-  expect summarize(chunk, ',') == plain_summarize(chunk, ',')
+  expect summarize(chunk, csv) == plain_summarize(chunk, csv)
 }
 
 test "every four bytes are read rightly across the edge of a block" {
@@ -17,7 +17,7 @@ test "every four bytes are read rightly across the edge of a block" {
     middle = List.filled_by(4, i => alphabet[(code >> (2 * i)) & 3])
     for lead in 60..=64 {
       chunk = concat(["a".repeat(lead), middle, "\n".repeat(64)])
-      expect summarize(chunk, ',') == plain_summarize(chunk, ',')
+      expect summarize(chunk, csv) == plain_summarize(chunk, csv)
     }
   }
 }
@@ -25,7 +25,7 @@ test "every four bytes are read rightly across the edge of a block" {
 test "a run of blocks with no quotes is read rightly, whatever comes before and after it" {
   run = "ab,c\n".repeat(40)[..each(0, 64, 128)] + "a".repeat(63) + each("a", ",", "\n")
   chunk = each("", "\"", "a\"").pad_end(64, 'a') + run + each("", "\"\n\"\n").repeat(32)
-  expect summarize(chunk, ',') == plain_summarize(chunk, ',')
+  expect summarize(chunk, csv) == plain_summarize(chunk, csv)
 }
 
 test "every four bytes are read rightly across the edge of a vector of blocks, or of a strip" {
@@ -36,6 +36,6 @@ test "every four bytes are read rightly across the edge of a vector of blocks, o
   for code in 0..256 {
     middle = List.filled_by(4, i => alphabet[(code >> (2 * i)) & 3])
     chunk = concat([lead, middle, "\n".repeat(64)])
-    expect summarize(chunk, ',') == plain_summarize(chunk, ',')
+    expect summarize(chunk, csv) == plain_summarize(chunk, csv)
   }
 }

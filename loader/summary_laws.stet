@@ -18,8 +18,8 @@ spec fn has_no_quotes(bytes: [u8], size: Int) -> Bool {
   0 <= size <= bytes.size and every i in 0..size { bytes[i] != quote }
 }
 
-spec fn UnquotedRun.is_of(self, bytes: [u8], separator: Separator) -> Bool {
-  has_no_quotes(bytes, @size) and @outside.is_at(Input { bytes, separator, start: :bare }, @size)
+spec fn UnquotedRun.is_of(self, bytes: [u8], dialect: Dialect) -> Bool {
+  has_no_quotes(bytes, @size) and @outside.is_at(Input { bytes, dialect, start: :bare }, @size)
 }
 
 proof fn reading_without_quotes(input: Input, size: Int) {
@@ -28,7 +28,7 @@ proof fn reading_without_quotes(input: Input, size: Int) {
   claim (input.state(size) is :quoted) == (input.start is :quoted)
   claim input.rows(size) == if input.start is :quoted { 0 } else { input.lines(size) }
   claim if size > 0 and input.start is not :quoted {
-    input.state(size) == State.bare.after(input.bytes[size - 1], input.separator)
+    input.state(size) == State.bare.after(input.bytes[size - 1], input.dialect)
       and input.starts_row(size) == (input.bytes[size - 1] == '\n')
   }
 
@@ -54,7 +54,7 @@ proof fn starts_are_alike(input: Input, size: Int) {
 }
 
 proof fn skipping_a_run(run: UnquotedRun, input: Input, at: Int) {
-  require 0 <= at <= input.bytes.size, run.is_of(input.bytes[at..], input.separator)
+  require 0 <= at <= input.bytes.size, run.is_of(input.bytes[at..], input.dialect)
 
   spec rest = input.part(at, input.bytes.size)
 
@@ -71,7 +71,7 @@ proof fn skipping_a_run(run: UnquotedRun, input: Input, at: Int) {
 }
 
 proof fn joining_summaries(whole: Reading, front: Reading, back: Summary, input: Input, cut: Int) {
-  require 0 <= cut <= input.bytes.size, back.is_of(input.bytes[cut..], input.separator)
+  require 0 <= cut <= input.bytes.size, back.is_of(input.bytes[cut..], input.dialect)
   require front.is_at(input.part(0, cut), cut), whole.joins(front, back.starting_in(front.state))
 
   claim whole.is_at(input, input.bytes.size)
@@ -87,22 +87,22 @@ proof fn joining_summaries(whole: Reading, front: Reading, back: Summary, input:
   )
 }
 
-proof fn summaries_are_unique(a: Summary, b: Summary, chunk: [u8], separator: Separator) {
-  require a.is_of(chunk, separator), b.is_of(chunk, separator)
+proof fn summaries_are_unique(a: Summary, b: Summary, chunk: [u8], dialect: Dialect) {
+  require a.is_of(chunk, dialect), b.is_of(chunk, dialect)
 
   claim a == b
 
   readings_are_unique(
     a.may_open,
     b.may_open,
-    Input { bytes: chunk, separator, start: :may_open },
+    Input { bytes: chunk, dialect, start: :may_open },
     chunk.size,
   )
-  readings_are_unique(a.bare, b.bare, Input { bytes: chunk, separator, start: :bare }, chunk.size)
+  readings_are_unique(a.bare, b.bare, Input { bytes: chunk, dialect, start: :bare }, chunk.size)
   readings_are_unique(
     a.quoted,
     b.quoted,
-    Input { bytes: chunk, separator, start: :quoted },
+    Input { bytes: chunk, dialect, start: :quoted },
     chunk.size,
   )
 }

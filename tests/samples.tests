@@ -1,5 +1,9 @@
 // Builds inputs for generated tests. Random bytes seldom have enough quotes and line breaks.
 
+import ../loader/quoting { Dialect }
+
+pub const csv = Dialect { separator: ',' }
+
 pub table Piece | text: Str {
   quote         | "\""
   two_quotes    | "\"\""
