@@ -19,7 +19,7 @@ spec fn is_escaped(input: Input, from: Int, to: Int) -> Bool {
 // Whatever text is written between quotes, nothing in it ends the field or the row, or makes the
 // row bad. The next separator or line feed does end the field.
 pub proof fn quoted_text_is_one_field(input: Input, open: Int, close: Int) {
-  require input.start is :may_open, open == 0 or (open > 0 and input.has(:field_end, open - 1))
+  require input.start is :row_start, open == 0 or (open > 0 and input.has(:field_end, open - 1))
   require input.byte(open) == quote, is_escaped(input, open + 1, close), input.byte(close) == quote
 
   claim every at in open..=close { is_plain(input, at) }
@@ -54,7 +54,7 @@ proof fn escaped_text_stays_inside(input: Input, from: Int, to: Int) {
 spec fn are_rules_for(rules: Rules, span: Span, whole: Rules) -> Bool {
   (file, origin) = (whole.span, whole.origin.offset)
   (from, to) = (span.start.offset - origin, span.end - origin)
-  file.start is :may_open
+  file.start is :row_start
     and whole.origin.lines == 0
     and whole.origin.rows == 0
     and span.is_in(file, origin)

@@ -10,107 +10,145 @@ pub spec fn Block.is_at(self, input: Input, at: Int) -> Bool {
 }
 
 // The quoting rule, for a word at a time. Each of the live `quotes` flips `inside`, and a quote is
-// live unless it's in an unquoted field.
-pub spec fn Block.has_quoting(self, start: Carry, quotes: u64, inside: u64) -> Bool {
+// live unless it's in an unquoted field or a comment.
+pub spec fn Block.has_quoting(self, start: Carry, quotes: u64, inside: u64, comments: u64) -> Bool {
   was_inside = (inside <<% 1) | (start.inside & 1)
-  may_open = ((quotes | @separators | @line_feeds) <<% 1) | start.may_open
+  may_open = (@breaks(quotes, comments) <<% 1) | start.may_open
   inside ^ was_inside == quotes and quotes == @quotes & (was_inside | may_open)
 }
 
-pub spec fn Block.carry_after(self, quotes: u64, inside: u64) -> Carry {
-  Carry.after(inside, quotes | @separators | @line_feeds)
+// The rule for comments, for a word at a time. One starts with a mark that follows a line feed
+// outside quotes, and goes on until the next line feed.
+pub spec fn Block.has_comments(self, start: Carry, marks: u64, inside: u64, comments: u64) -> Bool {
+  firsts = marks & ((@line_feeds <<% 1) | start.line_feed) & ~inside
+  comments == (firsts | (comments <<% 1) | start.comment) & ~@line_feeds
+}
+
+pub spec fn Block.is_read_as(self, found: Quoting, start: Carry, marks: u64) -> Bool {
+  breaks = @breaks(found.quotes, found.comments)
+  @has_quoting(start, found.quotes, found.inside, found.comments)
+    and @has_comments(start, marks, found.inside, found.comments)
+    and found.carry == Carry.after(found.inside, breaks, @line_feeds, found.comments)
 }
 
 // The quotes that have been set aside are strays, and no stray before them has been missed.
-spec fn Block.has_only_strays_aside(self, start: Carry, quotes: u64) -> Bool {
+spec fn Block.has_only_strays_aside(self, start: Carry, marks: u64, quotes: u64) -> Bool {
   opaque
   inside = shifted_parity(quotes) ^ start.inside
-  may_open = ((quotes | @separators | @line_feeds) <<% 1) | start.may_open
+  may_open = (@breaks(quotes, @comments(start, marks, inside)) <<% 1) | start.may_open
   (aside, strays) = (@quotes ^ quotes, quotes & inside & ~may_open)
   quotes & ~@quotes == 0
     and aside & (inside | may_open) == 0
     and aside & (strays | (0 -% strays)) == 0
 }
 
-proof fn setting_a_stray_aside(block: Block, start: Carry, quotes: u64, inside: u64, strays: u64) {
-  require block.has_only_strays_aside(start, quotes),
-    inside == shifted_parity(quotes) ^ start.inside
-  require strays
-    == quotes & inside & ~(((quotes | block.separators | block.line_feeds) <<% 1) | start.may_open)
-
+proof fn setting_a_stray_aside(
+  block: Block,
+  start: Carry,
+  marks: u64,
+  quotes: u64,
+  inside: u64,
+  strays: u64,
+) {
+  spec comments = block.comments(start, marks, inside)
   spec fewer = quotes ^ (strays & (0 -% strays))
 
-  claim if strays == 0 { block.has_quoting(start, quotes, inside) } by bits
-  claim if strays != 0 { fewer < quotes and block.has_only_strays_aside(start, fewer) } by bits
+  require block.has_only_strays_aside(start, marks, quotes),
+    inside == shifted_parity(quotes) ^ start.inside
+  require strays == quotes & inside & ~((block.breaks(quotes, comments) <<% 1) | start.may_open)
+
+  claim block.has_comments(start, marks, inside, comments) by bits
+  claim if strays == 0 { block.has_quoting(start, quotes, inside, comments) } by bits
+  claim if strays != 0 {
+    fewer < quotes and block.has_only_strays_aside(start, marks, fewer)
+  } by bits
 }
 
 // The state before byte `k` of a block, as its masks give it.
-spec fn state_by_masks(start: Carry, inside: u64, breaks: u64, k: Int) -> State {
+spec fn state_by_masks(block: Block, start: Carry, found: Quoting, k: Int) -> State {
   if k == 0 {
     start.state()
-  } else if has_bit(inside, k - 1) {
+  } else if has_bit(found.inside, k - 1) {
     :quoted
-  } else if has_bit(breaks, k - 1) {
+  } else if has_bit(block.line_feeds, k - 1) {
+    :row_start
+  } else if has_bit(block.breaks(found.quotes, found.comments), k - 1) {
     :may_open
+  } else if has_bit(found.comments, k - 1) {
+    :comment
   } else {
     :bare
   }
 }
 
-proof fn word_rule_is_byte_rule(block: Block, start: Carry, quotes: u64, inside: u64, k: Int) {
-  require 0 <= k < 64, block.has_quoting(start, quotes, inside)
+proof fn word_rule_is_byte_rule(block: Block, start: Carry, marks: u64, found: Quoting, k: Int) {
+  require 0 <= k < 64, block.is_read_as(found, start, marks)
 
-  spec state = state_by_masks(start, inside, quotes | block.separators | block.line_feeds, k)
+  spec state = state_by_masks(block, start, found, k)
+  spec was_comment = if k == 0 { start.comment != 0 } else { has_bit(found.comments, k - 1) }
+  spec follows_line_feed = if k == 0 {
+    start.line_feed != 0
+  } else {
+    has_bit(block.line_feeds, k - 1)
+  }
 
-  claim has_bit(quotes, k) == (has_bit(block.quotes, k) and state is not :bare)
-  claim has_bit(inside, k) == ((state is :quoted) != has_bit(quotes, k))
+  claim has_bit(found.quotes, k) == (has_bit(block.quotes, k) and state is not :bare | :comment)
+  claim has_bit(found.inside, k) == ((state is :quoted) != has_bit(found.quotes, k))
+  claim has_bit(found.comments, k)
+    == (not has_bit(block.line_feeds, k)
+      and (was_comment
+        or (follows_line_feed and has_bit(marks, k) and not has_bit(found.inside, k))))
 }
 
 proof fn masks_follow_states(
   block: Block,
   start: Carry,
-  quotes: u64,
-  inside: u64,
+  found: Quoting,
   input: Input,
   at: Int,
   k: Int,
 ) {
+  spec marks = input.mask(:comment_mark, at)
+
   require 0 <= at, 0 <= k <= 64, block.is_at(input, at), start.state() == input.state(at)
-  require block.has_quoting(start, quotes, inside)
+  require block.is_read_as(found, start, marks)
 
-  spec breaks = quotes | block.separators | block.line_feeds
-
-  claim state_by_masks(start, inside, breaks, k) == input.state(at + k)
+  claim state_by_masks(block, start, found, k) == input.state(at + k)
+  claim if k > 0 {
+    has_bit(found.comments, k - 1) == (input.state(at + k) is :comment)
+  }
 
   if k > 0 {
-    masks_follow_states(block, start, quotes, inside, input, at, k - 1)
-    word_rule_is_byte_rule(block, start, quotes, inside, k - 1)
+    masks_follow_states(block, start, found, input, at, k - 1)
+    word_rule_is_byte_rule(block, start, marks, found, k - 1)
   }
 }
 
-// Only the true masks meet the rule for a word.
-pub proof fn quoting_is_true(
-  block: Block,
-  start: Carry,
-  quotes: u64,
-  inside: u64,
-  input: Input,
-  at: Int,
-) {
+// Only the true masks meet the rules for a word.
+pub proof fn quoting_is_true(block: Block, start: Carry, found: Quoting, input: Input, at: Int) {
   require 0 <= at, block.is_at(input, at), start.state() == input.state(at)
-  require block.has_quoting(start, quotes, inside)
+  require block.is_read_as(found, start, input.mask(:comment_mark, at))
 
-  claim quotes == input.mask(:live_quote, at) and inside == input.mask(:inside, at)
-  claim block.carry_after(quotes, inside).state() == input.state(at + 64)
+  spec separators = block.separators & ~found.comments
+
+  claim found.quotes == input.mask(:live_quote, at) and found.inside == input.mask(:inside, at)
+  claim separators == input.mask(:separator, at)
+  claim found.carry.state() == input.state(at + 64)
 
   prove every k in 0..64 {
-    has_bit(quotes, k) == input.has(:live_quote, at + k)
-      and has_bit(inside, k) == input.has(:inside, at + k)
+    has_bit(found.quotes, k) == input.has(:live_quote, at + k)
+      and has_bit(found.inside, k) == input.has(:inside, at + k)
+      and has_bit(separators, k) == input.has(:separator, at + k)
+  } by {
+    masks_follow_states(block, start, found, input, at, k)
+    masks_follow_states(block, start, found, input, at, k + 1)
+    word_rule_is_byte_rule(block, start, input.mask(:comment_mark, at), found, k)
   }
 
-  same_bits_are_equal(quotes, input.mask(:live_quote, at))
-  same_bits_are_equal(inside, input.mask(:inside, at))
-  masks_follow_states(block, start, quotes, inside, input, at, 64)
+  same_bits_are_equal(found.quotes, input.mask(:live_quote, at))
+  same_bits_are_equal(found.inside, input.mask(:inside, at))
+  same_bits_are_equal(separators, input.mask(:separator, at))
+  masks_follow_states(block, start, found, input, at, 64)
 }
 
 pub proof fn row_ends_are_outside(input: Input, at: Int) {
@@ -133,11 +171,11 @@ pub proof fn row_ends_are_outside(input: Input, at: Int) {
   same_bits_are_equal(line_feeds & ~inside, input.mask(:row_end, at))
 }
 
-pub proof fn field_ends_are_outside(block: Block, input: Input, at: Int) {
-  require 0 <= at, block.is_at(input, at)
+pub proof fn field_ends_are_outside(input: Input, at: Int) {
+  require 0 <= at
 
   spec inside = input.mask(:inside, at)
-  spec ends = (block.separators | block.line_feeds) & ~inside
+  spec ends = (input.mask(:separator, at) | input.mask(:literal('\n'), at)) & ~inside
 
   claim ends == input.mask(:field_end, at)
 
@@ -162,6 +200,14 @@ pub proof fn matching_gives_mask(
   require every k in 0..64 { has_bit(mask, k) == (bytes[from + k] == wanted) }
 
   claim mask == input.mask(:literal(wanted), at)
+}
+
+pub proof fn marks_are_true(marks: u64, bytes: [u8], from: Int, input: Input, at: Int) {
+  require 0 <= from, from + 64 <= bytes.size
+  require every i in from..from + 64 { bytes[i] == input.byte(at + i - from) }
+  require every k in 0..64 { has_bit(marks, k) == input.dialect.is_mark(bytes[from + k]) }
+
+  claim marks == input.mask(:comment_mark, at)
 }
 
 pub proof fn block_is_true(block: Block, bytes: [u8], from: Int, input: Input, at: Int) {

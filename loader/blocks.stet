@@ -15,27 +15,52 @@ pub const prefetch_distance = 4096
 pub data Block { quotes: u64, separators: u64, line_feeds: u64 }
 
 // A State, in the form that the next block uses. `inside` is all ones in quotes, and otherwise 0.
-// `may_open` is 1 if the last byte was a quote that counts, a separator or a line feed.
-pub type Carry { pub readonly inside: u64, pub readonly may_open: u64 }
-  claim (@inside == 0 or @inside == u64.max_value()) and @may_open <= 1
+// The others are 1 or 0, and say what the last byte was.
+// - `may_open`: a quote or a separator that counts, or a line feed.
+// - `line_feed`: a line feed.
+// - `comment`: part of a comment.
+pub type Carry {
+  pub readonly inside: u64,
+  pub readonly may_open: u64,
+  pub readonly line_feed: u64,
+  pub readonly comment: u64,
+}
+  claim (@inside == 0 or @inside == u64.max_value()) and @line_feed <= @may_open <= 1
+  claim @comment == 0 or (@comment == 1 and @inside == 0 and @may_open == 0)
 
 pub inline fn Carry.of(state: State) -> Carry {
   claim result.state() == state
 
-  Carry { inside: u64(0) -% u64(Int(state is :quoted)), may_open: u64(Int(state is :may_open)) }
+  Carry {
+    inside: u64(0) -% u64(Int(state is :quoted)),
+    may_open: u64(Int(state is :row_start | :may_open)),
+    line_feed: u64(Int(state is :row_start)),
+    comment: u64(Int(state is :comment)),
+  }
 }
 
-pub inline fn Carry.after(inside: u64, breaks: u64) -> Carry {
-  Carry { inside: u64.wrap(Int.wrap(inside) >> 63), may_open: breaks >> 63 }
+pub inline fn Carry.after(inside: u64, breaks: u64, line_feeds: u64, comments: u64) -> Carry {
+  Carry {
+    inside: u64.wrap(Int.wrap(inside) >> 63),
+    may_open: breaks >> 63,
+    line_feed: (line_feeds & breaks) >> 63,
+    comment: (comments & ~(inside | breaks)) >> 63,
+  }
 }
 
 pub inline fn Carry.state(self) -> State {
-  if @inside != 0 { :quoted } else if @may_open != 0 { :may_open } else { :bare }
+  if @inside != 0 { return :quoted }
+  if @may_open != 0 {
+    return if @line_feed != 0 { :row_start } else { :may_open }
+  }
+
+  if @comment != 0 { :comment } else { :bare }
 }
 
 // `inside` marks opening quotes and the text after them, but not closing quotes. `quotes` leaves
-// out the strays, which are in unquoted fields. `carry` is the state after the block.
-pub data Quoting { inside: u64, quotes: u64, carry: Carry }
+// out the strays, which are in unquoted fields and comments. `comments` marks each comment up to
+// its line feed. `carry` is the state after the block.
+pub data Quoting { inside: u64, quotes: u64, comments: u64, carry: Carry }
 
 pub inline fn matching(bytes: [u8], at: Size, wanted: u8) -> u64 {
   require at + block_size <= bytes.size
@@ -43,6 +68,15 @@ pub inline fn matching(bytes: [u8], at: Size, wanted: u8) -> u64 {
   claim every k in 0..block_size { has_bit(result, k) == (bytes[at + k] == wanted) }
 
   masks.bitmask_x64(k => bytes[at + k] == wanted)
+}
+
+// Marks each comment character in the block, wherever it is.
+pub inline fn comment_marks(bytes: [u8], at: Size, dialect: Dialect) -> u64 {
+  require at + block_size <= bytes.size
+
+  claim every k in 0..block_size { has_bit(result, k) == dialect.is_mark(bytes[at + k]) }
+
+  if dialect.comment is some(mark) { matching(bytes, at, mark) } else { 0 }
 }
 
 pub inline fn Block.at(bytes: [u8], at: Size, dialect: Dialect) -> Block {
@@ -59,26 +93,43 @@ pub inline fn Block.at(bytes: [u8], at: Size, dialect: Dialect) -> Block {
 
 // Supposes that the quotes open and close by turns, which is right unless one is a stray. The first
 // stray is found correctly even so, and so each pass sets one aside and tries again.
-pub inline fn Block.quoting(self, start: Carry) -> Quoting {
-  claim @has_quoting(start, result.quotes, result.inside)
-  claim result.carry == @carry_after(result.quotes, result.inside)
+// `marks` are the block's comment characters.
+pub inline fn Block.quoting(self, start: Carry, marks: u64) -> Quoting {
+  claim @is_read_as(result, start, marks)
 
   var quotes = @quotes
   loop {
     // So when no stray is left, the quotes that remain are just the live ones.
-    invariant @has_only_strays_aside(start, quotes)
+    invariant @has_only_strays_aside(start, marks, quotes)
     decreases quotes
 
     inside = running_parity(quotes) ^ start.inside
-    breaks = quotes | @separators | @line_feeds
+    comments = @comments(start, marks, inside)
+    breaks = @breaks(quotes, comments)
     strays = quotes & inside & ~((breaks <<% 1) | start.may_open)
-    proof setting_a_stray_aside(self, start, quotes, inside, strays)
+    proof setting_a_stray_aside(self, start, marks, quotes, inside, strays)
     if strays == 0 {
-      return Quoting { inside, quotes, carry: Carry.after(inside, breaks) }
+      carry = Carry.after(inside, breaks, @line_feeds, comments)
+      return Quoting { inside, quotes, comments, carry }
     }
 
     quotes ^= strays & (u64(0) -% strays)
   }
+}
+
+// The bytes after which a quote may open.
+inline fn Block.breaks(self, quotes: u64, comments: u64) -> u64 {
+  quotes | (@separators & ~comments) | @line_feeds
+}
+
+// Marks each line that starts with one of the `marks`, unless it's inside quotes.
+inline fn Block.comments(self, start: Carry, marks: u64, inside: u64) -> u64 {
+  if marks | start.comment == 0 { return 0 }
+
+  // Adding a line's first bit carries as far as its line feed, and clears the bits on the way.
+  firsts = (marks & ((@line_feeds <<% 1) | start.line_feed) & ~inside) | start.comment
+  lines = ~@line_feeds
+  lines & ~(lines +% (firsts & lines))
 }
 
 // Sets each bit that has an odd number of set bits at or below it.

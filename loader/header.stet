@@ -16,7 +16,7 @@ pub fn find_first_row(bytes: [u8], origin: Boundary, dialect: Dialect) -> FirstR
   claim is_first_row(result, span, origin)
 
   var reading = Reading {
-    state: :may_open,
+    state: :row_start,
     size: origin.offset,
     lines: origin.lines,
     boundary: origin,

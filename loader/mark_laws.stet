@@ -40,7 +40,7 @@ spec fn Marker.has_classes(self, k: Int) -> Bool {
 spec fn strays_at(strip: Strip, k: Int) -> u64 {
   require 0 <= k < strip_blocks
 
-  if strip.has_strays { strip.strays.at(k) } else { 0 }
+  if strip.may_have_strays { strip.strays.at(k) } else { 0 }
 }
 
 spec fn Marker.is_true_at(self, k: Int, span: Input, at: Int) -> Bool {

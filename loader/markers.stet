@@ -1,7 +1,10 @@
 // The spellings that mean "no value", and which fields can't be one because they're quoted.
 
 import cpu/simd512
-import ./blocks { Block, Carry, block_is_true, block_size, field_ends_are_outside, quoting_is_true }
+import ./blocks {
+  Block, Carry, block_is_true, block_size, comment_marks, field_ends_are_outside, marks_are_true,
+  quoting_is_true,
+}
 import ./offsets { max_span }
 import ./quoting { Input, Dialect, nth_finds_it, quote, skipping_bits }
 import ./vectors { has_lane, is_rest, pop_bit }
@@ -81,7 +84,7 @@ pub simd fn quoted_fields(bytes: [u8], dialect: Dialect) -> List<Bool> {
   simd512.enable()
   if bytes.find(quote) is none { return [] }
 
-  var quoted: List<Bool> = [bytes[0] == quote], carry = Carry.of(:may_open), at: Size = 0
+  var quoted: List<Bool> = [bytes[0] == quote], carry = Carry.of(:row_start), at: Size = 0
   while at + block_size < bytes.size {
     invariant at <= bytes.size
       and carry.state() == span.state(at)
@@ -89,10 +92,12 @@ pub simd fn quoted_fields(bytes: [u8], dialect: Dialect) -> List<Bool> {
 
     block = Block.at(bytes, at, dialect)
     proof block_is_true(block, bytes, at, span, at)
-    quoting = block.quoting(carry)
-    proof quoting_is_true(block, carry, quoting.quotes, quoting.inside, span, at)
-    proof field_ends_are_outside(block, span, at)
-    ends = (block.separators | block.line_feeds) & ~quoting.inside
+    marks = comment_marks(bytes, at, dialect)
+    proof marks_are_true(marks, bytes, at, span, at)
+    quoting = block.quoting(carry, marks)
+    proof quoting_is_true(block, carry, quoting, span, at)
+    proof field_ends_are_outside(span, at)
+    ends = ((block.separators & ~quoting.comments) | block.line_feeds) & ~quoting.inside
     var left = ends
     spec var done = 0
     while left != 0 {
@@ -114,9 +119,7 @@ pub simd fn quoted_fields(bytes: [u8], dialect: Dialect) -> List<Bool> {
   for i in at..bytes.size {
     invariant state == span.state(i) and are_quoted_at(quoted, span, i)
 
-    if state is not :quoted and (bytes[i] == dialect.separator or bytes[i] == '\n') {
-      quoted.push(bytes.get(i + 1) == quote)
-    }
+    if state.ends_field(bytes[i], dialect) { quoted.push(bytes.get(i + 1) == quote) }
 
     state = state.after(bytes[i], dialect)
   }

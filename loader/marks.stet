@@ -94,7 +94,7 @@ pub fn Marks.of(bytes: [u8], dialect: Dialect) -> Marks<At> {
     starts: [At.of_size(0)],
     row_ends: [],
     flaws: [],
-    state: :may_open,
+    state: :row_start,
   }
 
   marks.text.reserve_exact(bytes.size + block_size + overread)
@@ -104,7 +104,7 @@ pub fn Marks.of(bytes: [u8], dialect: Dialect) -> Marks<At> {
   marks.row_ends.reserve(min(bytes.size / 64, 1 << 16))
 
   var marker = Marker {
-    strip: Strip.new(Carry.of(:may_open)),
+    strip: Strip.new(Carry.of(:row_start)),
     starts: [At.of_size(0); strip_size + block_size],
   }
 
@@ -174,7 +174,7 @@ simd fn Marker.add_strip(
     classes_are_true(@strip, k, span, offset + k * block_size)
   }
 
-  if overview.may_have_flaws or @strip.has_strays {
+  if overview.may_have_flaws or @strip.may_have_strays {
     @push_flaws(edit marks.flaws, offset, span)
   } else {
     proof skipping_blocks(span, :flaw, offset, 0, count)
@@ -371,7 +371,7 @@ inline fn Marker.push_flaws(self, edit flaws: List<Size>, offset: Size, span: Pr
 
   for k in 0..@strip.count {
     at = offset + k * block_size
-    var left = @flaws[k] | (if @strip.has_strays { @strip.strays.at(k) } else { 0 })
+    var left = @flaws[k] | (if @strip.may_have_strays { @strip.strays.at(k) } else { 0 })
     spec mask = span.mask(:flaw, at)
     spec var done = 0
     while left != 0 {

@@ -8,31 +8,56 @@ pub const quote: u8 = '"'
 
 pub type Separator = Ascii where it != '"' and it != '\r' and it != '\n'
 
-// The special characters that the caller chooses.
-pub data Dialect { separator: Separator }
+// The special characters that the caller chooses. A row that starts with `comment` is a comment.
+pub data Dialect { separator: Separator, comment: Separator? = none } where comment != separator
 
 // What a quote would mean if it came next.
-// - `may_open`: it starts quoted text. This is at a field's start, and just after a closing quote,
+// - `row_start`: it starts quoted text. This is also the only place where a comment can start.
+// - `may_open`: it starts quoted text. This is after a separator, and just after a closing quote,
 //   since a doubled quote closes the text and opens it again.
 // - `bare`: it's a stray in an unquoted field, and opens nothing.
 // - `quoted`: it ends quoted text.
-pub type State = may_open | bare | quoted
+// - `comment`: it's a stray here too. A comment is read as a row of one unquoted field, which no
+//   separator ends.
+pub type State = row_start | may_open | bare | quoted | comment
 
 pub fn State.after(self, byte: u8, dialect: Dialect) -> State {
   // A quote opens just where one may, and only a quote closes.
   claim (result is :quoted)
-    == if self is :quoted { byte != '"' } else { self is :may_open and byte == '"' }
+    == if self is :quoted { byte != '"' } else { self is :row_start | :may_open and byte == '"' }
 
-  // One may open after a closing quote, and after a separator or a line break outside quotes.
+  // One may open after a closing quote, and after a separator outside quotes and comments.
   claim (result is :may_open)
-    == if self is :quoted { byte == '"' } else { byte == dialect.separator or byte == '\n' }
+    == if self is :quoted {
+      byte == '"'
+    } else {
+      self is not :comment and byte == dialect.separator
+    }
+
+  // A row starts after each line break outside quotes.
+  claim (result is :row_start) == (self is not :quoted and byte == '\n')
+
+  // A comment starts just where a row does, and only a line feed ends it.
+  claim (result is :comment)
+    == if self is :comment { byte != '\n' } else { self is :row_start and dialect.is_mark(byte) }
 
   match self {
     :quoted => if byte == quote { :may_open } else { :quoted }
-    :may_open if byte == quote => :quoted
-    :may_open | :bare => if byte == dialect.separator or byte == '\n' { :may_open } else { :bare }
+    _ if byte == '\n' => :row_start
+    :comment => :comment
+    :row_start if dialect.is_mark(byte) => :comment
+    :row_start | :may_open if byte == quote => :quoted
+    :row_start | :may_open | :bare => if byte == dialect.separator { :may_open } else { :bare }
   }
 }
+
+// Whether this byte would end a field, if it came next.
+pub fn State.ends_field(self, byte: u8, dialect: Dialect) -> Bool {
+  self is not :quoted and (byte == '\n' or (byte == dialect.separator and self is not :comment))
+}
+
+// Whether it's the comment character.
+pub inline fn Dialect.is_mark(self, byte: u8) -> Bool { @comment is some(mark) and byte == mark }
 
 // A place between two rows, given by how many bytes, lines and rows come before it.
 pub data Boundary { offset: Size = 0, lines: Size = 0, rows: Size = 0 }

@@ -4,7 +4,7 @@
 part of quoting
 
 // Some bytes, and the state that they start in.
-pub spec data Input { bytes: List<u8>, dialect: Dialect, start: State = :may_open }
+pub spec data Input { bytes: List<u8>, dialect: Dialect, start: State = :row_start }
 
 // The bytes are read as if a line feed followed them, and then spaces.
 pub spec fn Input.byte(self, at: Int) -> u8 {
@@ -19,6 +19,10 @@ pub spec fn Input.state(self, size: Int) -> State {
 // What a byte can be. It may have several roles, or none.
 pub spec type Role =
   | literal(u8)
+  // It's the comment character, wherever it is.
+  | comment_mark
+  // A separator that isn't in a comment.
+  | separator
   | row_end
   // A quote that opens or closes, and so isn't a stray.
   | live_quote
@@ -28,25 +32,29 @@ pub spec type Role =
   // It's left when the quoting is taken off. That takes the quotes around a field, one quote of
   // each pair, and the CRs outside quotes.
   | kept
-  // It makes its row bad.
+  // It makes its row bad, unless that's a comment.
   | flaw
 
 pub spec fn Input.has(self, role: Role, at: Int) -> Bool {
   (byte, state) = (@byte(at), @state(at))
   is_outside = state is not :quoted
+  is_separator = byte == @dialect.separator and state is not :comment
+  is_unquoted = state is :bare | :comment
   follows_close = @byte(at - 1) == quote and @state(at - 1) is :quoted
   match role {
     :literal(wanted) => byte == wanted
+    :comment_mark => @dialect.is_mark(byte)
+    :separator => is_separator
     :row_end => byte == '\n' and is_outside
-    :live_quote => byte == quote and state is not :bare
+    :live_quote => byte == quote and not is_unquoted
     :inside => @state(at + 1) is :quoted
-    :field_end => (byte == @dialect.separator or byte == '\n') and is_outside
+    :field_end => (is_separator or byte == '\n') and is_outside
     :kept => if byte == quote {
-      state is :bare or follows_close
+      is_unquoted or follows_close
     } else {
       byte != '\r' or not is_outside
     }
-    :flaw => (byte == quote and state is :bare)
+    :flaw => (byte == quote and is_unquoted)
       or (follows_close and byte != @dialect.separator and byte is not '"' | '\r' | '\n')
       or (@byte(at - 1) == '\r' and is_outside and byte != '\n')
   }

@@ -81,7 +81,7 @@ proof fn blank_row_is_one_clean_field(span: Input, row: Int) {
 }
 
 proof fn flaw_is_before(span: Input, k: Int, end: Int) {
-  require 0 <= k, 0 <= end <= span.bytes.size, span.start is :may_open
+  require 0 <= k, 0 <= end <= span.bytes.size, span.start is :row_start
 
   spec is_listed = k < span.count(:flaw, padded_size(span))
 
@@ -92,7 +92,7 @@ proof fn flaw_is_before(span: Input, k: Int, end: Int) {
 proof fn usual_row_is_good(rules: Rules, row: Int, flaw: Int, next_flaw: Int) {
   spec span = rules.span
 
-  require 0 <= row < ended_rows(span), span.start is :may_open, rules.is_all_utf8()
+  require 0 <= row < ended_rows(span), span.start is :row_start, rules.is_all_utf8()
   require field_count(span, row) == rules.width, rules.width > 1, rules.stated.is_empty()
   require flaw == span.count(:flaw, row_start(span, row)), row_end(span, row) <= next_flaw
   require if flaw < span.count(:flaw, padded_size(span)) { next_flaw == span.nth(:flaw, flaw) }
@@ -114,7 +114,7 @@ proof fn usual_rows_are_good<At: Offset>(
 ) {
   spec (span, before) = (rules.span, rules.good_rows(row))
 
-  require span.start is :may_open, marks.are_of(span), rules.is_all_utf8(), rules.width > 1
+  require span.start is :row_start, marks.are_of(span), rules.is_all_utf8(), rules.width > 1
   require rules.stated.is_empty()
   require 0 <= row, 0 <= run, row + run <= marks.row_ends.size, rules.is_at(row, first, start, flaw)
   require if flaw < marks.flaws.size { next_flaw == marks.flaws[flaw] }
@@ -252,7 +252,7 @@ proof fn field_is_in_text<At: Offset>(
 }
 
 pub spec fn Rows.are_of(self, rules: Rules) -> Bool {
-  rules.span.start is :may_open
+  rules.span.start is :row_start
     and rules.are_good(@good, rules.row_count())
     and rules.has_fields(@text, @starts, @quoted)
     and @have_room(rules.width)

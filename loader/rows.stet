@@ -225,7 +225,7 @@ inline fn judge(
 ) -> Verdict {
   spec span = rules.span
   proved require span.bytes == bytes
-    and span.start is :may_open
+    and span.start is :row_start
     and width == rules.width
     and is_all_utf8 == rules.is_all_utf8()
   proved require 0 <= row < ended_rows(span)

@@ -9,7 +9,7 @@ import ./rows {
 // Whether `span` is some whole rows of `file`, from the offset `from`.
 pub spec fn is_span_of(span: Input, file: Input, from: Int) -> Bool {
   to = from + span.bytes.size
-  file.start is :may_open
+  file.start is :row_start
     and file.starts_row(from)
     and to <= file.bytes.size
     and (to == file.bytes.size or file.starts_row(to))

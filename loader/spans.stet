@@ -120,7 +120,7 @@ fn settle(summaries: [Summary]) -> List<Reading> {
     }
   }
 
-  var readings: List<Reading> = [Reading { state: :may_open }]
+  var readings: List<Reading> = [Reading { state: :row_start }]
   for k, summary in summaries {
     invariant readings.size == k + 1
     invariant every input: Input {
@@ -152,7 +152,7 @@ fn settle(summaries: [Summary]) -> List<Reading> {
 
 // Whether the input is cut into chunks, and these are their right summaries, in order.
 pub spec fn are_summaries_of(summaries: [Summary], input: Input) -> Bool {
-  input.start is :may_open
+  input.start is :row_start
     and chunk_start(summaries, summaries.size) == input.bytes.size
     and every k in 0..summaries.size {
       (from, to) = (chunk_start(summaries, k), chunk_start(summaries, k + 1))

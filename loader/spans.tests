@@ -19,7 +19,7 @@ test "spans cover the bytes, and start where rows do" (pieces: [Piece], size: u8
   var covered = 0
   for span in spans_of(bytes, 1 + Int(size)) {
     expect span.start.offset == covered and covered < span.end
-    expect span.start == read_from(:may_open, bytes[..covered], csv).boundary
+    expect span.start == read_from(:row_start, bytes[..covered], csv).boundary
     covered = span.end
   }
 

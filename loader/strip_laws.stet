@@ -18,46 +18,67 @@ spec fn Strip.block(self, block: Int) -> Block {
   }
 }
 
+// Whether `carry` has what this block's last byte is.
+spec fn Strip.is_after(self, carry: Carry, block: Int) -> Bool {
+  require -1 <= block < strip_blocks
+
+  carry.may_open == @breaks(block) >> 63 and carry.line_feed == @line_feeds.at(block) >> 63
+}
+
+// Whether the strip's blocks are the first of `bytes`, and the input has those from `at` on.
+spec fn Strip.has_bytes(self, bytes: [u8], dialect: Dialect, input: Input, at: Int) -> Bool {
+  dialect == input.dialect
+    and @count * block_size <= bytes.size
+    and every i in 0..@count * block_size { bytes[i] == input.byte(at + i) }
+}
+
+spec fn Strip.has_no_comments(self, input: Input, at: Int) -> Bool {
+  @carry.comment == 0 and every k in 0..@count {
+    input.mask(:comment_mark, at + k * block_size) & @line_feeds.after(k) == 0
+  }
+}
+
+// This and the rest are about a strip with no comments.
 spec fn Strip.carry_before(self, block: Int) -> Carry {
   require 0 <= block <= strip_blocks
 
-  if block == 0 { @carry } else { Carry.after(@inside.at(block - 1), @breaks(block - 1)) }
+  if block == 0 { return @carry }
+  Carry.after(@inside.at(block - 1), @breaks(block - 1), @line_feeds.at(block - 1), 0)
 }
 
-// Whether each block meets the rule for a word. `all_quotes` has the strays too.
-spec fn Strip.follows_rule(self, all_quotes: Masks) -> Bool {
-  every k in 0..@count { @follows_rule_at(k, all_quotes) }
+// Whether each block meets the rule for a word, with no strays.
+spec fn Strip.follows_rule(self) -> Bool {
+  every k in 0..@count { @follows_rule_at(k) }
 }
 
-spec fn Strip.follows_rule_at(self, k: Int, all_quotes: Masks) -> Bool {
+spec fn Strip.follows_rule_at(self, k: Int) -> Bool {
   require 0 <= k < strip_blocks
 
-  Block { ..@block(k), quotes: all_quotes.at(k) }.has_quoting(
-    @carry_before(k),
-    @quotes.at(k),
-    @inside.at(k),
-  )
+  @block(k).has_quoting(@carry_before(k), @quotes.at(k), @inside.at(k), 0)
 }
 
-// `raw` is the strip before its quotes were paired.
-proof fn strip_is_true(strip: Strip, raw: Strip, input: Input, at: Int, k: Int) {
+proof fn strip_is_true(strip: Strip, input: Input, at: Int, k: Int) {
   require 0 <= k <= strip.count, 0 <= at, strip.carry.state() == input.state(at)
-  require strip.follows_rule(raw.quotes),
-    strip.separators == raw.separators,
-    strip.line_feeds == raw.line_feeds
-  require every i in 0..strip.count { raw.block(i).is_at(input, at + i * block_size) }
+  require strip.follows_rule(), strip.has_no_comments(input, at), strip.is_after(strip.carry, -1)
+  require every i in 0..strip.count { strip.block(i).is_at(input, at + i * block_size) }
 
   claim strip.carry_before(k).state() == input.state(at + k * block_size)
   claim if k > 0 { strip.is_true(k - 1, input, at + (k - 1) * block_size) }
 
   if k > 0 {
     last = k - 1
-    strip_is_true(strip, raw, input, at, last)
+    strip_is_true(strip, input, at, last)
+    found = Quoting {
+      inside: strip.inside.at(last),
+      quotes: strip.quotes.at(last),
+      comments: 0,
+      carry: strip.carry_before(k),
+    }
+
     quoting_is_true(
-      raw.block(last),
+      strip.block(last),
       strip.carry_before(last),
-      strip.quotes.at(last),
-      strip.inside.at(last),
+      found,
       input,
       at + last * block_size,
     )
@@ -86,7 +107,7 @@ proof fn pairing_meets_rule(strip: Strip, k: Int) {
   require flips_at_quotes(strip.inside.at(k), strip.quotes.at(k), strip.starts_inside(k)),
     strip.false_openings(k) == 0
 
-  claim strip.follows_rule_at(k, strip.quotes)
+  claim strip.follows_rule_at(k)
 
   (block, start, last) = (strip.block(k), strip.carry_before(k), strip.block(k - 1))
   prove (start.inside != 0) == strip.starts_inside(k)

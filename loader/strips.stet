@@ -3,8 +3,8 @@
 part strip_laws
 
 import ./blocks {
-  Block, Carry, block_is_true, block_size, matching, matching_gives_mask, prefetch_distance,
-  quoting_is_true, running_parity, shifted_parity,
+  Block, Carry, Quoting, block_is_true, block_size, comment_marks, marks_are_true, matching,
+  matching_gives_mask, prefetch_distance, quoting_is_true, running_parity, shifted_parity,
 }
 import ./quoting { Input, Dialect, quote }
 import ./vectors { has_lane, lane_mask }
@@ -31,9 +31,11 @@ inline fn Masks.set(edit self, block: Int, mask: u64) { @items[lanes + block] = 
 
 inline fn Masks.follow(edit self, count: BlockCount) { @set(-1, @at(count - 1)) }
 
-// - `quotes`: those that open or close, which are all but the `strays`, in unquoted fields.
+// - `quotes`: those that open or close, which are all but the `strays`, in unquoted fields and
+//   comments.
+// - `separators`: those that aren't in comments.
 // - `inside`: opening quotes and the text after them, but not closing quotes.
-// - `strays`: it's only filled in if `has_strays`.
+// - `strays`: it's only filled in if `may_have_strays`.
 // - `carry`: the state after the strip.
 pub type Strip {
   pub readonly count: BlockCount = 0,
@@ -43,13 +45,13 @@ pub type Strip {
   pub readonly returns: Masks = Masks {},
   pub readonly inside: Masks = Masks {},
   pub readonly strays: Masks = Masks {},
-  pub readonly has_strays: Bool = false,
+  pub readonly may_have_strays: Bool = false,
   pub readonly carry: Carry,
 }
 
 // Whether the next strip can be read from the offset `at`.
 pub spec fn Strip.is_ready(self, input: Input, at: Int) -> Bool {
-  0 <= at and @carry.state() == input.state(at) and @carry.may_open == @breaks(@count - 1) >> 63
+  0 <= at and @carry.state() == input.state(at) and @is_after(@carry, @count - 1)
 }
 
 // Whether the masks of this block are the true ones for the bytes from `at`.
@@ -58,7 +60,7 @@ pub spec fn Strip.is_true(self, block: Int, input: Input, at: Int) -> Bool {
 
   @quotes.at(block) == input.mask(:live_quote, at)
     and @inside.at(block) == input.mask(:inside, at)
-    and @separators.at(block) == input.mask(:literal(input.dialect.separator), at)
+    and @separators.at(block) == input.mask(:separator, at)
     and @line_feeds.at(block) == input.mask(:literal('\n'), at)
 }
 
@@ -71,6 +73,7 @@ pub inline fn Strip.new(carry: Carry) -> Strip {
 
   var strip = Strip { carry }
   strip.separators.set(-1, carry.may_open <<% 63)
+  strip.line_feeds.set(-1, carry.line_feed <<% 63)
   strip
 }
 
@@ -100,7 +103,7 @@ pub inline fn Strip.read(
   claim @count == count and @is_ready(input, offset + count * block_size)
   claim every k in 0..count { @is_true(k, input, offset + k * block_size) }
   claim every k in 0..count {
-    (if @has_strays { @strays.at(k) } else { 0 })
+    (if @may_have_strays { @strays.at(k) } else { 0 })
       == input.mask(:literal(quote), offset + k * block_size) ^ @quotes.at(k)
   }
 
@@ -153,23 +156,51 @@ pub inline fn Strip.read(
     @returns.set(k, 0)
   }
 
-  spec raw = self
-  @has_strays = @pair_quotes()
-  if @has_strays { @set_strays_aside() }
-  prove every k in 0..count { @is_true(k, input, offset + k * block_size) } by {
-    strip_is_true(self, raw, input, offset, k + 1)
+  @may_have_strays = @may_have_comments(bytes, dialect, input, offset) or @pair_quotes()
+  if @may_have_strays {
+    @read_by_blocks(bytes, dialect, input, offset)
+    return
   }
 
-  proof strip_is_true(self, raw, input, offset, count)
+  prove every k in 0..count { @is_true(k, input, offset + k * block_size) } by {
+    strip_is_true(self, input, offset, k + 1)
+  }
+
+  proof strip_is_true(self, input, offset, count)
 
   last = count - 1
-  @carry = Carry.after(@inside.at(last), @quotes.at(last) | @ends_at(last))
+  breaks = @quotes.at(last) | @ends_at(last)
+  @carry = Carry.after(@inside.at(last), breaks, @line_feeds.at(last), 0)
+}
+
+// Whether the strip starts in a comment, or has a line that starts with the comment character.
+inline fn Strip.may_have_comments(
+  self,
+  bytes: [u8],
+  dialect: Dialect,
+  input: ProofOnly<Input>,
+  offset: ProofOnly<Int>,
+) -> Bool {
+  proved require @has_bytes(bytes, dialect, input, offset)
+
+  claim result or @has_no_comments(input, offset)
+  claim never panics
+
+  if @carry.comment != 0 { return true }
+  if dialect.comment is none { return false }
+  for k in 0..@count {
+    marks = comment_marks(bytes, k * block_size, dialect)
+    proof marks_are_true(marks, bytes, k * block_size, input, offset + k * block_size)
+    if marks & @line_feeds.after(k) != 0 { return true }
+  }
+
+  false
 }
 
 // Supposes that the quotes open and close by turns, and returns whether that's wrong.
 inline fn Strip.pair_quotes(edit self) -> Bool {
   proved require @carry.may_open == @breaks(-1) >> 63
-  claim if not result { @follows_rule(@quotes) }
+  claim if not result { @follows_rule() }
   claim never panics
 
   var strays = [u64(0); lanes], carried = @carry.inside
@@ -204,7 +235,7 @@ inline fn Strip.pair_quotes(edit self) -> Bool {
   }
 
   prove every k in 0..@count {
-    if strays[k % lanes] == 0 { @follows_rule_at(k, @quotes) }
+    if strays[k % lanes] == 0 { @follows_rule_at(k) }
   } by {
     pairing_meets_rule(self, k)
   }
@@ -249,15 +280,29 @@ inline fn Strip.pair_vector(self, first: Size, carried: u64) -> ([u64; lanes], u
   (inside, u64.wrap(Int.wrap(flips) >> 63))
 }
 
-inline fn Strip.set_strays_aside(edit self) {
-  claim @follows_rule(old @quotes) and @quotes.at(-1) == old @quotes.at(-1)
+// Takes the blocks one at a time, which sets aside the strays and the separators in comments.
+inline fn Strip.read_by_blocks(
+  edit self,
+  bytes: [u8],
+  dialect: Dialect,
+  input: ProofOnly<Input>,
+  offset: ProofOnly<Int>,
+) {
+  proved require @has_bytes(bytes, dialect, input, offset) and @count > 0
+  proved require 0 <= offset and @carry.state() == input.state(offset)
+  proved require every k in 0..@count { @block(k).is_at(input, offset + k * block_size) }
+
+  claim @is_ready(input, offset + @count * block_size) and @quotes.at(-1) == old @quotes.at(-1)
+  claim every k in 0..@count { @is_true(k, input, offset + k * block_size) }
   claim every k in 0..@count { @strays.at(k) == (old @quotes).at(k) ^ @quotes.at(k) }
+  claim every k in @count..strip_blocks { @separators.at(k) == (old @separators).at(k) }
   claim never panics
 
   var carry = @carry
   for k in 0..@count {
-    invariant carry == @carry_before(k) and @quotes.at(-1) == old @quotes.at(-1)
-    invariant every i in 0..k { @follows_rule_at(i, old @quotes) }
+    invariant carry.state() == input.state(offset + k * block_size)
+    invariant k == 0 or @is_after(carry, k - 1)
+    invariant every i in 0..k { @is_true(i, input, offset + i * block_size) }
 
     block = Block {
       quotes: @quotes.at(k),
@@ -265,10 +310,16 @@ inline fn Strip.set_strays_aside(edit self) {
       line_feeds: @line_feeds.at(k),
     }
 
-    quoting = block.quoting(carry)
+    marks = comment_marks(bytes, k * block_size, dialect)
+    proof marks_are_true(marks, bytes, k * block_size, input, offset + k * block_size)
+    quoting = block.quoting(carry, marks)
+    proof quoting_is_true(block, carry, quoting, input, offset + k * block_size)
     @quotes.set(k, quoting.quotes)
+    @separators.set(k, block.separators & ~quoting.comments)
     @strays.set(k, block.quotes ^ quoting.quotes)
     @inside.set(k, quoting.inside)
     carry = quoting.carry
   }
+
+  @carry = carry
 }

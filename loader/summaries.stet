@@ -4,8 +4,8 @@ part summary_laws
 
 import cpu/simd512
 import ./blocks {
-  Block, Carry, block_is_true, block_size, matching, matching_gives_mask, prefetch_distance,
-  quoting_is_true, row_ends_are_outside,
+  Block, Carry, block_is_true, block_size, comment_marks, marks_are_true, matching,
+  matching_gives_mask, prefetch_distance, quoting_is_true, row_ends_are_outside,
 }
 import ./quoting {
   Boundary, Input, Reading, Dialect, State, counts_grow, joining_is_reading_through,
@@ -14,30 +14,50 @@ import ./quoting {
 }
 import ./strips { Strip, strip_blocks, strip_size }
 
-pub data Summary { may_open: Reading, bare: Reading, quoted: Reading }
+pub data Summary {
+  row_start: Reading,
+  may_open: Reading,
+  bare: Reading,
+  quoted: Reading,
+  comment: Reading,
+}
 
 pub fn Summary.starting_in(self, state: State) -> Reading {
   match state {
+    :row_start => @row_start
     :may_open => @may_open
     :bare => @bare
     :quoted => @quoted
+    :comment => @comment
+  }
+}
+
+inline fn Summary.by(reading: fn(State) -> Reading) -> Summary {
+  Summary {
+    row_start: reading(:row_start),
+    may_open: reading(:may_open),
+    bare: reading(:bare),
+    quoted: reading(:quoted),
+    comment: reading(:comment),
   }
 }
 
 // Whether each reading is what a front-to-back reader finds in `chunk`, from that state.
 pub spec fn Summary.is_of(self, chunk: [u8], dialect: Dialect) -> Bool {
-  @may_open.is_at(Input { bytes: chunk, dialect, start: :may_open }, chunk.size)
-    and @bare.is_at(Input { bytes: chunk, dialect, start: :bare }, chunk.size)
-    and @quoted.is_at(Input { bytes: chunk, dialect, start: :quoted }, chunk.size)
+  every start: State {
+    @starting_in(start).is_at(Input { bytes: chunk, dialect, start }, chunk.size)
+  }
 }
 
 pub fn plain_summarize(chunk: [u8], dialect: Dialect) -> Summary {
   claim result.is_of(chunk, dialect)
 
   Summary {
+    row_start: read_from(:row_start, chunk, dialect),
     may_open: read_from(:may_open, chunk, dialect),
     bare: read_from(:bare, chunk, dialect),
     quoted: read_from(:quoted, chunk, dialect),
+    comment: read_from(:comment, chunk, dialect),
   }
 }
 
@@ -46,38 +66,12 @@ pub fn summarize(chunk: [u8], dialect: Dialect) -> Summary {
   claim never panics
   claim same as plain_summarize
 
-  cut = chunk.size - chunk.size % block_size
-  front = summarize_blocks(chunk[..cut], dialect)
-  back = plain_summarize(chunk[cut..], dialect)
-  whole = Summary {
-    may_open: front.may_open.then(back.starting_in(front.may_open.state)),
-    bare: front.bare.then(back.starting_in(front.bare.state)),
-    quoted: front.quoted.then(back.starting_in(front.quoted.state)),
-  }
-
-  proof {
-    joining_summaries(
-      whole.may_open,
-      front.may_open,
-      back,
-      Input { bytes: chunk, dialect, start: :may_open },
-      cut,
-    )
-    joining_summaries(
-      whole.bare,
-      front.bare,
-      back,
-      Input { bytes: chunk, dialect, start: :bare },
-      cut,
-    )
-    joining_summaries(
-      whole.quoted,
-      front.quoted,
-      back,
-      Input { bytes: chunk, dialect, start: :quoted },
-      cut,
-    )
-  }
+  cut = chunk.find_or_end('\n')
+  (front, back) = (summarize_part(chunk[..cut], dialect), summarize_part(chunk[cut..], dialect))
+  whole = Summary.by(state => {
+    before = front.starting_in(state)
+    before.then(back.starting_in(before.state))
+  })
 
   prove if plain_summarize(chunk, dialect) returns plain { whole == plain } by {
     if plain_summarize(chunk, dialect) returns plain {
@@ -88,7 +82,41 @@ pub fn summarize(chunk: [u8], dialect: Dialect) -> Summary {
   whole
 }
 
-simd fn summarize_blocks(bytes: [u8], dialect: Dialect) -> Summary {
+// The bytes start with a line feed, or have none. So a comment that they start in is over at once,
+// or covers them all, and only three states have to be tried.
+fn summarize_part(bytes: [u8], dialect: Dialect) -> Summary {
+  proved require bytes is ['\n', ..] or not bytes.has('\n')
+
+  claim result.is_of(bytes, dialect)
+  claim never panics
+
+  first = bytes.first() else return Summary.by(state => Reading { state })
+  cut = bytes.size - bytes.size % block_size
+  blocks = read_blocks(bytes[..cut], dialect)
+  may_open = read_on(blocks[0], bytes, dialect, proof_only(State.may_open))
+  bare = read_on(blocks[1], bytes, dialect, proof_only(State.bare))
+  quoted = read_on(blocks[2], bytes, dialect, proof_only(State.quoted))
+  comment = if first == '\n' { bare } else { Reading { state: :comment, size: bytes.size } }
+  row_start = if dialect.is_mark(first) { comment } else { may_open }
+  Summary { row_start, may_open, bare, quoted, comment }
+}
+
+// Continues a reading of the first of `bytes` to their end, a byte at a time.
+fn read_on(front: Reading, bytes: [u8], dialect: Dialect, start: ProofOnly<State>) -> Reading {
+  spec input = Input { bytes, dialect, start }
+  proved require front.size <= bytes.size and front.is_at(input.part(0, front.size), front.size)
+
+  claim result.is_at(input, bytes.size)
+  claim never panics
+
+  back = read_from(front.state, bytes[front.size..], dialect)
+  whole = front.then(back)
+  proof joining_parts(whole, front, back, input, front.size)
+  whole
+}
+
+// Returns the readings from `may_open`, `bare` and `quoted`.
+simd fn read_blocks(bytes: [u8], dialect: Dialect) -> [Reading; 3] {
   spec inputs = [
     Input { bytes, dialect, start: :may_open },
     Input { bytes, dialect, start: :bare },
@@ -96,7 +124,7 @@ simd fn summarize_blocks(bytes: [u8], dialect: Dialect) -> Summary {
   ]
   proved require bytes.size % block_size == 0
 
-  claim result.is_of(bytes, dialect)
+  claim every k in 0..3 { result[k].is_at(inputs[k], bytes.size) }
   claim never panics
 
   simd512.enable()
@@ -116,6 +144,11 @@ simd fn summarize_blocks(bytes: [u8], dialect: Dialect) -> Summary {
       block_is_true(block, bytes, at, inputs[k], at)
     }
 
+    marks = comment_marks(bytes, at, dialect)
+    prove every k in 0..3 { marks == inputs[k].mask(:comment_mark, at) } by {
+      marks_are_true(marks, bytes, at, inputs[k], at)
+    }
+
     prove every k in 0..3 {
       lines + block.line_feeds.count_ones() == inputs[k].lines(at + block_size)
     } by {
@@ -129,7 +162,7 @@ simd fn summarize_blocks(bytes: [u8], dialect: Dialect) -> Summary {
         guesses[i].is_at(inputs[i], if i < k { at } else { at - block_size })
       }
 
-      guesses[k].add(block, at, proof_only(inputs[k]))
+      guesses[k].add(block, marks, at, proof_only(inputs[k]))
     }
 
     if block.quotes != 0 { continue }
@@ -146,7 +179,8 @@ simd fn summarize_blocks(bytes: [u8], dialect: Dialect) -> Summary {
 
       proof skipping_a_run(run, inputs[k], at)
       if guesses[k].carry.inside == 0 and run.size > 0 {
-        guesses[k].join(run.outside, at, proof_only(inputs[k]), proof_only(run.size))
+        found = run.read_from(guesses[k].carry.state(), bytes[at..], dialect)
+        guesses[k].join(found, at, proof_only(inputs[k]), proof_only(run.size))
       }
     }
 
@@ -171,11 +205,11 @@ simd fn summarize_blocks(bytes: [u8], dialect: Dialect) -> Summary {
     lines += more_lines
   }
 
-  Summary {
-    may_open: guesses[0].reading(bytes, lines, proof_only(inputs[0])),
-    bare: guesses[1].reading(bytes, lines, proof_only(inputs[1])),
-    quoted: guesses[2].reading(bytes, lines, proof_only(inputs[2])),
-  }
+  [
+    guesses[0].reading(bytes, lines, proof_only(inputs[0])),
+    guesses[1].reading(bytes, lines, proof_only(inputs[1])),
+    guesses[2].reading(bytes, lines, proof_only(inputs[2])),
+  ]
 }
 
 // Reads whole blocks from one state. Returns what that finds, and the number of lines.
@@ -244,15 +278,16 @@ inline fn have_met(guesses: [Guess; 3]) -> Bool {
   guesses[1].carry.state() == state and guesses[2].carry.state() == state
 }
 
-inline fn Guess.add(edit self, block: Block, block_end: Size, input: ProofOnly<Input>) {
+inline fn Guess.add(edit self, block: Block, marks: u64, block_end: Size, input: ProofOnly<Input>) {
   spec at = block_end - block_size
   proved require 0 <= at and block.is_at(input, at) and @is_at(input, at)
+  proved require marks == input.mask(:comment_mark, at)
 
   claim @is_at(input, block_end)
   claim never panics
 
-  quoting = block.quoting(@carry)
-  proof quoting_is_true(block, @carry, quoting.quotes, quoting.inside, input, at)
+  quoting = block.quoting(@carry, marks)
+  proof quoting_is_true(block, @carry, quoting, input, at)
   proof row_ends_are_outside(input, at)
   @add_row_ends(block.line_feeds & ~quoting.inside, block_end, input)
   @carry = quoting.carry
@@ -309,7 +344,8 @@ inline fn Guess.reading(self, bytes: [u8], lines: Size, input: ProofOnly<Input>)
   Reading { state: @carry.state(), size: bytes.size, lines, boundary }
 }
 
-// Blocks with no quotes. A guess that's inside quotes stays there, and the others find `outside`.
+// Blocks with no quotes. A guess that's inside quotes stays there, and the others find the
+// rows of `outside`.
 type UnquotedRun { size: Size, outside: Guess }
 
 inline fn unquoted_run(bytes: [u8], dialect: Dialect) -> UnquotedRun {
@@ -333,11 +369,24 @@ inline fn unquoted_run(bytes: [u8], dialect: Dialect) -> UnquotedRun {
     size += block_size
   }
 
-  if size > 0 {
-    outside.carry = Carry.of(State.bare.after(bytes[size - 1], dialect))
+  UnquotedRun { size, outside }
+}
+
+// What a guess that starts outside quotes finds in the run, which is the first of `bytes`.
+inline fn UnquotedRun.read_from(self, start: State, bytes: [u8], dialect: Dialect) -> Guess {
+  spec input = Input { bytes, dialect, start }
+  proved require @is_of(bytes, dialect) and @size > 0 and start is not :quoted
+
+  claim result.is_at(input, @size)
+  claim never panics
+
+  // With no quotes, the state only depends on how the last line starts and ends.
+  var state: State = if @outside.rows > 0 { :row_start } else { start }
+  if @outside.last_row_end < @size {
+    state = state.after(bytes[@outside.last_row_end], dialect).after(bytes[@size - 1], dialect)
   }
 
-  UnquotedRun { size, outside }
+  Guess { ..@outside, carry: Carry.of(state) }
 }
 
 pub simd fn count_lines(bytes: [u8]) -> Size {

@@ -1,4 +1,10 @@
-import ../tests/samples { Piece, bytes_of, csv }
+import ../tests/samples { Piece, bytes_of, commented, csv }
+
+fn expect_plain_summary(chunk: [u8]) {
+  for dialect in [csv, commented] {
+    expect summarize(chunk, dialect) == plain_summarize(chunk, dialect)
+  }
+}
 
 test "a chunk that starts inside quotes has other rows" {
   summary = summarize("a\nb\",c\nd", csv)
@@ -8,7 +14,7 @@ test "a chunk that starts inside quotes has other rows" {
 
 test "blocks are read as single bytes are" (pieces: [Piece], copies: u8) {
   chunk = concat(List.filled(1 + copies % 8, bytes_of(pieces)))
-  expect summarize(chunk, csv) == plain_summarize(chunk, csv)
+  expect_plain_summary(chunk)
 }
 
 test "every four bytes are read rightly across the edge of a block" {
@@ -17,7 +23,7 @@ test "every four bytes are read rightly across the edge of a block" {
     middle = List.filled_by(4, i => alphabet[(code >> (2 * i)) & 3])
     for lead in 60..=64 {
       chunk = concat(["a".repeat(lead), middle, "\n".repeat(64)])
-      expect summarize(chunk, csv) == plain_summarize(chunk, csv)
+      expect_plain_summary(chunk)
     }
   }
 }
@@ -25,7 +31,7 @@ test "every four bytes are read rightly across the edge of a block" {
 test "a run of blocks with no quotes is read rightly, whatever comes before and after it" {
   run = "ab,c\n".repeat(40)[..each(0, 64, 128)] + "a".repeat(63) + each("a", ",", "\n")
   chunk = each("", "\"", "a\"").pad_end(64, 'a') + run + each("", "\"\n\"\n").repeat(32)
-  expect summarize(chunk, csv) == plain_summarize(chunk, csv)
+  expect_plain_summary(chunk)
 }
 
 test "every four bytes are read rightly across the edge of a vector of blocks, or of a strip" {
@@ -36,6 +42,26 @@ test "every four bytes are read rightly across the edge of a vector of blocks, o
   for code in 0..256 {
     middle = List.filled_by(4, i => alphabet[(code >> (2 * i)) & 3])
     chunk = concat([lead, middle, "\n".repeat(64)])
-    expect summarize(chunk, csv) == plain_summarize(chunk, csv)
+    expect_plain_summary(chunk)
   }
+}
+
+test "a comment may start or go on across the edge of a block or a strip" {
+  alphabet = "\",\n#"
+
+  // Blocks count from the first line feed. The guesses only meet if there's a quoted field.
+  (opening, edge) = each(("\n", 128), ("\n\"\"\n", 128), ("\na,\"a\",\n", 64 + 4096))
+  lead = (opening + each("a", "#")).pad_end(edge - each(1..=3), 'a')
+  for code in 0..256 {
+    middle = List.filled_by(4, i => alphabet[(code >> (2 * i)) & 3])
+    chunk = concat([lead, middle, ",\"", "\n".repeat(64)])
+    expect summarize(chunk, commented) == plain_summarize(chunk, commented)
+  }
+}
+
+test "a run of blocks with no quotes may start, end or lie in a comment" {
+  run = (each("", "#", "a\n#", "a\n") + each("", "a")).pad_end(each(63, 127), 'a') + each(",", "\n")
+  expect_plain_summary(
+    each("", "\n\"\"\n", "\n\"\"\n#").pad_end(64, '#') + run + "#,\"\n".repeat(32)
+  )
 }

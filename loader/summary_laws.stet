@@ -19,7 +19,8 @@ spec fn has_no_quotes(bytes: [u8], size: Int) -> Bool {
 }
 
 spec fn UnquotedRun.is_of(self, bytes: [u8], dialect: Dialect) -> Bool {
-  has_no_quotes(bytes, @size) and @outside.is_at(Input { bytes, dialect, start: :bare }, @size)
+  has_no_quotes(bytes, @size)
+    and @outside.has_rows_at(Input { bytes, dialect, start: :bare }, @size)
 }
 
 proof fn reading_without_quotes(input: Input, size: Int) {
@@ -28,8 +29,7 @@ proof fn reading_without_quotes(input: Input, size: Int) {
   claim (input.state(size) is :quoted) == (input.start is :quoted)
   claim input.rows(size) == if input.start is :quoted { 0 } else { input.lines(size) }
   claim if size > 0 and input.start is not :quoted {
-    input.state(size) == State.bare.after(input.bytes[size - 1], input.dialect)
-      and input.starts_row(size) == (input.bytes[size - 1] == '\n')
+    input.starts_row(size) == (input.bytes[size - 1] == '\n')
   }
 
   if size > 0 { reading_without_quotes(input, size - 1) }
@@ -45,9 +45,7 @@ proof fn starts_are_alike(input: Input, size: Int) {
   claim if input.start is :quoted {
     input.state(size) is :quoted and input.rows(size) == 0
   } else {
-    input.rows(size) == bare.rows(size)
-      and input.starts_row(size) == bare.starts_row(size)
-      and (size == 0 or input.state(size) == bare.state(size))
+    input.rows(size) == bare.rows(size) and input.starts_row(size) == bare.starts_row(size)
   }
 
   reading_without_quotes(bare, size)
@@ -62,7 +60,7 @@ proof fn skipping_a_run(run: UnquotedRun, input: Input, at: Int) {
   claim if input.state(at) is :quoted {
     input.state(at + run.size) is :quoted and input.rows(at + run.size) == input.rows(at)
   } else {
-    run.size == 0 or run.outside.is_at(rest, run.size)
+    run.outside.has_rows_at(rest, run.size)
   }
 
   parts_read_alike(input, at, input.bytes.size, run.size)
@@ -70,21 +68,16 @@ proof fn skipping_a_run(run: UnquotedRun, input: Input, at: Int) {
   starts_are_alike(rest, run.outside.last_row_end)
 }
 
-proof fn joining_summaries(whole: Reading, front: Reading, back: Summary, input: Input, cut: Int) {
-  require 0 <= cut <= input.bytes.size, back.is_of(input.bytes[cut..], input.dialect)
-  require front.is_at(input.part(0, cut), cut), whole.joins(front, back.starting_in(front.state))
+proof fn joining_parts(whole: Reading, front: Reading, back: Reading, input: Input, cut: Int) {
+  spec end = input.bytes.size
 
-  claim whole.is_at(input, input.bytes.size)
+  require 0 <= cut <= end, front.is_at(input.part(0, cut), cut), whole.joins(front, back)
+  require back.is_at(Input { ..input, bytes: input.bytes[cut..], start: front.state }, end - cut)
+
+  claim whole.is_at(input, end)
 
   parts_read_alike(input, 0, cut, front.boundary.offset)
-  joining_is_reading_through(
-    whole,
-    front,
-    back.starting_in(front.state),
-    input,
-    cut,
-    input.bytes.size,
-  )
+  joining_is_reading_through(whole, front, back, input, cut, end)
 }
 
 proof fn summaries_are_unique(a: Summary, b: Summary, chunk: [u8], dialect: Dialect) {
@@ -92,17 +85,8 @@ proof fn summaries_are_unique(a: Summary, b: Summary, chunk: [u8], dialect: Dial
 
   claim a == b
 
-  readings_are_unique(
-    a.may_open,
-    b.may_open,
-    Input { bytes: chunk, dialect, start: :may_open },
-    chunk.size,
-  )
-  readings_are_unique(a.bare, b.bare, Input { bytes: chunk, dialect, start: :bare }, chunk.size)
-  readings_are_unique(
-    a.quoted,
-    b.quoted,
-    Input { bytes: chunk, dialect, start: :quoted },
-    chunk.size,
-  )
+  prove every start: State { a.starting_in(start) == b.starting_in(start) } by {
+    input = Input { bytes: chunk, dialect, start }
+    readings_are_unique(a.starting_in(start), b.starting_in(start), input, chunk.size)
+  }
 }

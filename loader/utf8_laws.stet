@@ -71,7 +71,7 @@ spec fn run_start(bytes: [u8], from: Int, at: Int) -> Int {
 // Unless there's a flaw, taking off the quoting never joins two such runs.
 proof fn runs_stay_apart(text: [u8], span: Input, start: Int, at: Int) {
   require is_text_of(text, span),
-    span.start is :may_open,
+    span.start is :row_start,
     span.starts_row(start),
     start < at < span.bytes.size
   require span.bytes[at - 1] < 128, span.bytes[at] >= 128, not span.has(:flaw, at)
@@ -89,7 +89,7 @@ proof fn runs_stay_apart(text: [u8], span: Input, start: Int, at: Int) {
 
 proof fn unquoting_keeps_utf8(text: [u8], span: Input, start: Int, at: Int) {
   require is_text_of(text, span),
-    span.start is :may_open,
+    span.start is :row_start,
     span.starts_row(start),
     0 <= start <= at <= span.bytes.size
   require span.count(:flaw, at) == span.count(:flaw, start)

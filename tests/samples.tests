@@ -3,6 +3,7 @@
 import ../loader/quoting { Dialect }
 
 pub const csv = Dialect { separator: ',' }
+pub const commented = Dialect { separator: ',', comment: '#' }
 
 pub table Piece | text: Str {
   quote         | "\""
@@ -15,6 +16,8 @@ pub table Piece | text: Str {
   digit         | "7"
   accent        | "é"
   quoted_field  | ",\"x,\ny\","
+  hash          | "#"
+  comment       | "\n#,\""
   long_word     | "abcdefghijklmnopqrstuvwxyz0123456789"
 }
 
