@@ -107,10 +107,11 @@ pub proof fn bad_rows_have_true_lines(
   parts_read_alike(file, from, to, at - from)
 }
 
-// No row goes missing: one that isn't blank is in just one of the two lists, and is there once.
+// No row goes missing: one that isn't blank or a comment is in just one of the two lists, and is
+// there once.
 pub proof fn each_row_is_listed_once(rules: Rules, count: Int, row: Int) {
   claim rules.good_rows(count).count_of(row) + rules.bad_rows(count).count_of(row)
-    == Int(0 <= row < count and rules.ruling(row) is not :blank)
+    == Int(0 <= row < count and rules.ruling(row) is not :blank | :comment)
 
   if count > 0 { each_row_is_listed_once(rules, count - 1, row) }
 }

@@ -7,12 +7,13 @@ import ./rows { BadRow, Rows, Rules, Shape, cell_is_in_text }
 // `next` is where the row after it starts. `names` is empty if the row is `bad`.
 pub data FirstRow { next: Boundary, width: Size, names: List<Text>, bad: BadRow? }
 
-// `bytes` are those of a span that begins at `origin`. Returns none if all of its lines are blank.
+// `bytes` are those of a span that begins at `origin`. Returns none if all of its lines are blank
+// or comments.
 pub fn find_first_row(bytes: [u8], origin: Boundary, dialect: Dialect) -> FirstRow? {
   spec span = Input { bytes, dialect }
   require bytes.size <= max_span
 
-  // Only blank lines are passed over, and the records start just after the row.
+  // Only blank lines and comments are passed over, and the records start just after the row.
   claim is_first_row(result, span, origin)
 
   var reading = Reading {
@@ -30,7 +31,7 @@ pub fn find_first_row(bytes: [u8], origin: Boundary, dialect: Dialect) -> FirstR
       and reading.size == origin.offset + at
       and reading.lines == origin.lines + span.lines(at)
     invariant reading.boundary.rows == origin.rows + span.rows(at)
-    invariant 0 <= from <= at and is_blank_before(span, from)
+    invariant 0 <= from <= at and is_skipped_before(span, from)
     invariant if at == bytes.size {
       from == at
     } else {
@@ -39,13 +40,13 @@ pub fn find_first_row(bytes: [u8], origin: Boundary, dialect: Dialect) -> FirstR
 
     invariant width == 1 + span.count(:field_end, at) - span.count(:field_end, from)
 
-    if byte == dialect.separator and reading.state is not :quoted { width += 1 }
+    if byte != '\n' and reading.state.ends_field(byte, dialect) { width += 1 }
     reading = reading.after(byte, dialect)
     if reading.boundary == start and at + 1 < bytes.size { continue }
 
     next = Boundary { ..reading.boundary, offset: reading.size }
     row = bytes[start.offset - origin.offset..=at]
-    if row is ['\n'] | ['\r'] | ['\r', '\n'] {
+    if row is ['\n'] | ['\r'] | ['\r', '\n'] or dialect.is_mark(row[0]) {
       start = next
       continue
     }
@@ -59,19 +60,21 @@ pub fn find_first_row(bytes: [u8], origin: Boundary, dialect: Dialect) -> FirstR
   none
 }
 
-// Whether the first `size` bytes are all line endings.
-pub spec fn is_blank_before(span: Input, size: Int) -> Bool {
+// Whether the first `size` bytes are all line endings or comments.
+pub spec fn is_skipped_before(span: Input, size: Int) -> Bool {
   every at in 0..size {
-    span.byte(at) == '\n' or (span.byte(at) == '\r' and span.byte(at + 1) == '\n')
+    span.byte(at) == '\n'
+      or (span.byte(at) == '\r' and span.byte(at + 1) == '\n')
+      or span.state(at + 1) is :comment
   }
 }
 
 pub spec fn is_first_row(found: FirstRow?, span: Input, origin: Boundary) -> Bool {
-  first = found else return is_blank_before(span, span.bytes.size)
+  first = found else return is_skipped_before(span, span.bytes.size)
   any from in 0..span.bytes.size { first.is_row_at(span, origin, from) }
 }
 
-// Whether it's the row that starts at `from`, which is the first that isn't blank.
+// Whether it's the row that starts at `from`, which is the first that isn't blank or a comment.
 pub spec fn FirstRow.is_row_at(self, span: Input, origin: Boundary, from: Int) -> Bool {
   opaque
 
@@ -80,8 +83,8 @@ pub spec fn FirstRow.is_row_at(self, span: Input, origin: Boundary, from: Int) -
   0 <= from < to <= span.bytes.size
     and span.starts_row(from)
     and span.rows(end) == span.rows(from)
-    and is_blank_before(span, from)
-    and not is_blank_before(span, to)
+    and is_skipped_before(span, from)
+    and not is_skipped_before(span, to)
     and @width == 1 + span.count(:field_end, end) - span.count(:field_end, from)
     and if span.starts_row(to) {
       @next.lines == origin.lines + span.lines(to) and @next.rows == origin.rows + span.rows(to)
@@ -90,7 +93,7 @@ pub spec fn FirstRow.is_row_at(self, span: Input, origin: Boundary, from: Int) -
     }
 }
 
-// Returns the fields of one row that isn't blank, or else its report.
+// Returns the fields of one row that isn't blank or a comment, or else its report.
 fn read_names(row: [u8], origin: Boundary, shape: Shape) -> (List<Text>, BadRow?) {
   spec span = Input { bytes: row, dialect: shape.dialect }
   spec rules = Rules { span, origin, width: shape.width, checks_utf8: true }
@@ -108,7 +111,7 @@ fn read_names(row: [u8], origin: Boundary, shape: Shape) -> (List<Text>, BadRow?
 
   rows = Rows<Int>.of(row, origin, shape)
   if rows.bad is [bad] { return ([], bad) }
-  [first] = rows.good else panic("a row that isn't blank is good or bad")
+  [first] = rows.good else panic("a row that isn't skipped is good or bad")
   var names = List<Text>()
   names.reserve_exact(shape.width)
   for column in 0..shape.width {

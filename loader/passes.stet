@@ -17,6 +17,7 @@ import ./tables { Batch, Table, are_batches_of }
 // - `stated_kinds`: names of columns, each with its kind. A field that doesn't fit makes its row
 //   bad.
 // - `chosen_columns`: the names of the table's columns, in order. If it's empty, all are kept.
+// - `comment_character`: a line that starts with it is skipped, unless that's inside quotes.
 pub data Options {
   separator: Separator = ',',
   has_header: Bool = true,
@@ -24,9 +25,12 @@ pub data Options {
   missing_markers: List<Text> = [],
   stated_kinds: List<(Text, Kind)> = [],
   chosen_columns: List<Text> = [],
-}
+  comment_character: Separator? = none,
+} where comment_character != separator
 
-fn Options.dialect(self) -> Dialect { Dialect { separator: @separator } }
+fn Options.dialect(self) -> Dialect {
+  Dialect { separator: @separator, comment: @comment_character }
+}
 
 pub data BadHeader { row: BadRow }
 
@@ -127,7 +131,7 @@ fn chunk_jobs(from: Size, to: Size, options: Options) -> List<Job> {
   })
 }
 
-// Finds the first row, and drops the spans of blank lines before it.
+// Finds the first row, and drops the spans of blank lines and comments before it.
 fn find_first<E>(
   edit spans: List<Span>,
   dialect: Dialect,

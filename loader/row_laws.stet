@@ -6,7 +6,7 @@ spec fn Rules.is_all_utf8(self) -> Bool { not @checks_utf8 or is_utf8(@span.byte
 
 spec fn Rules.has_verdict(self, row: Int, verdict: Verdict) -> Bool {
   match verdict {
-    :blank => @ruling(row) is :blank
+    :skipped => @ruling(row) is :blank | :comment
     :good => @ruling(row) is :good
     :bad(problem) => @has_problem(row, problem)
   }
@@ -78,6 +78,12 @@ proof fn blank_row_is_one_clean_field(span: Input, row: Int) {
   claim if start == end or (start + 1 == end and span.byte(start) == '\r') {
     field_count(span, row) == 1 and span.count(:flaw, end) == span.count(:flaw, start)
   }
+}
+
+proof fn comment_is_one_field(span: Input, row: Int) {
+  require 0 <= row < ended_rows(span), span.start is :row_start
+
+  claim if span.has(:comment_mark, row_start(span, row)) { field_count(span, row) == 1 }
 }
 
 proof fn flaw_is_before(span: Input, k: Int, end: Int) {

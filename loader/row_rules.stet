@@ -1,5 +1,5 @@
-// Which rows are blank, good or bad, in the terms of a byte-at-a-time reader. A span's rows are
-// numbered from 0.
+// Which rows are blank, comments, good or bad, in the terms of a byte-at-a-time reader. A span's
+// rows are numbered from 0.
 
 part of rows
 
@@ -38,12 +38,13 @@ pub spec fn Rules.row_count(self) -> Int {
   ended_rows(@span) + Int(@span.state(@span.bytes.size) is :quoted)
 }
 
-pub spec type Ruling = blank | good | unclosed | flawed | miscounted | not_utf8 | misfit
+pub spec type Ruling = blank | comment | good | unclosed | flawed | miscounted | not_utf8 | misfit
 
 pub spec fn Rules.ruling(self, row: Int) -> Ruling {
   (start, end) = (row_start(@span, row), row_end(@span, row))
   if row >= ended_rows(@span) { return :unclosed }
   if start == end or (start + 1 == end and @span.byte(start) == '\r') { return :blank }
+  if @span.has(:comment_mark, start) { return :comment }
   if @span.count(:flaw, start) < @span.count(:flaw, end) { return :flawed }
   if field_count(@span, row) != @width { return :miscounted }
   is_valid = 0 <= start <= end <= @span.bytes.size and is_utf8(@span.bytes[start..end])
@@ -89,12 +90,13 @@ pub spec fn Rules.good_rows(self, count: Int) -> List<Int> {
   @good_rows(count - 1) + if @ruling(count - 1) is :good { [count - 1] } else { [] }
 }
 
-// The numbers of the others that aren't blank.
+// The numbers of the others that aren't blank or comments.
 pub spec fn Rules.bad_rows(self, count: Int) -> List<Int> {
   claim result.size <= max(count, 0)
 
   if count <= 0 { return [] }
-  @bad_rows(count - 1) + if @ruling(count - 1) is :good | :blank { [] } else { [count - 1] }
+  @bad_rows(count - 1)
+    + if @ruling(count - 1) is :good | :blank | :comment { [] } else { [count - 1] }
 }
 
 // The numbers of the good rows, which become the records.

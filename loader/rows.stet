@@ -127,7 +127,8 @@ pub fn Rows.of(
 
   proved require bytes.size <= At.limit()
 
-  // Each row that isn't blank is listed once, as good or as bad, and both lists are in order.
+  // Each row that isn't blank or a comment is listed once, as good or as bad, and both lists are in
+  // order.
   claim rules.are_good(result.good, rules.row_count())
     and rules.are_bad(result.bad, rules.row_count())
   claim rules.has_fields(result.text, result.starts, result.quoted)
@@ -179,6 +180,7 @@ pub fn Rows.of(
       end,
       row_end.fields.to_int() - first,
       shape.width,
+      shape.dialect,
       is_all_utf8,
       proof_only(rules),
       proof_only(row),
@@ -188,7 +190,7 @@ pub fn Rows.of(
     }
 
     match verdict {
-      :blank => {}
+      :skipped => {}
       :good => good.push(At.of_size(first))
       :bad(problem) => report.add(bytes, row, start, end, problem, proof_only(rules))
     }
@@ -207,7 +209,7 @@ pub fn Rows.of(
   rows
 }
 
-pub type Verdict = blank | good | bad(Problem)
+pub type Verdict = skipped | good | bad(Problem)
 
 // Judges the row `start..end`, which has `count` fields, and moves `flaw` on past its flaws.
 // It leaves the stated kinds to `judge_fields`.
@@ -219,6 +221,7 @@ inline fn judge(
   end: Size,
   count: Int,
   width: Size,
+  dialect: Dialect,
   is_all_utf8: Bool,
   rules: ProofOnly<Rules>,
   row: ProofOnly<Int>,
@@ -226,6 +229,7 @@ inline fn judge(
   spec span = rules.span
   proved require span.bytes == bytes
     and span.start is :row_start
+    and span.dialect == dialect
     and width == rules.width
     and is_all_utf8 == rules.is_all_utf8()
   proved require 0 <= row < ended_rows(span)
@@ -247,6 +251,7 @@ inline fn judge(
   proof {
     row_is_in_span(span, row)
     blank_row_is_one_clean_field(span, row)
+    comment_is_one_field(span, row)
     flaw_is_before(span, flaw, end)
   }
 
@@ -258,10 +263,13 @@ inline fn judge(
     }
 
     proof flaw_is_before(span, flaw, end)
-    return :bad(problem)
+    return if is_comment(bytes, start, end, dialect) { :skipped } else { :bad(problem) }
   }
 
-  if count <= 1 and is_blank(bytes, start, end) { return :blank }
+  if count <= 1 and (is_blank(bytes, start, end) or is_comment(bytes, start, end, dialect)) {
+    return :skipped
+  }
+
   if count < width { return :bad(:too_few_fields(count)) }
   if count > width { return :bad(:too_many_fields(count)) }
   if is_all_utf8 or bytes[start..end].find_invalid_utf8() is none {
@@ -356,6 +364,10 @@ pub fn Rows.count(self) -> Size { @good.size }
 // `end` is the offset of the row's line feed, which may be the one that's added after the span.
 fn is_blank(bytes: [u8], start: Size, end: Size) -> Bool {
   start == end or (start + 1 == end and bytes[start] == '\r')
+}
+
+inline fn is_comment(bytes: [u8], start: Size, end: Size, dialect: Dialect) -> Bool {
+  dialect.comment is some(mark) and start < end and bytes[start] == mark
 }
 
 fn flaw_at(bytes: [u8], at: Size) -> Problem {

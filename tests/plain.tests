@@ -17,6 +17,7 @@ pub fn plain_load(bytes: [u8], options: Options) -> PlainTable {
   while reader.at < bytes.size {
     row_number += 1
     if reader.skip_line_ending() { continue }
+    if options.comment_character is some(mark) and reader.skip_comment(mark) { continue }
 
     (start, line) = (reader.at, reader.line)
     is_header = table.names.is_empty() and options.has_header
@@ -173,6 +174,12 @@ fn Reader.skip_line_ending(edit self) -> Bool {
   if not @is_at_line_ending() { return false }
   _ = @skip('\r')
   _ = @skip('\n')
+  true
+}
+
+fn Reader.skip_comment(edit self, mark: u8) -> Bool {
+  if not @skip(mark) { return false }
+  while @at < @bytes.size and @next() != '\n' {}
   true
 }
 

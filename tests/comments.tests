@@ -1,0 +1,113 @@
+// Examples of comment lines.
+
+import quoted_table { BadHeader, BadName, BadRow, Options, Separator, Table, Value, load }
+import sim
+import tasks
+
+const hashes = Options { comment_character: '#' }
+
+// Each example is loaded with every chunk size that makes a difference to it.
+fn loaded(bytes: [u8], options: Options = hashes) -> Table {
+  load(bytes, Options { ..options, chunk_size: each(1..=bytes.size + 1) })
+}
+
+fn records(table: Table) -> List<List<Value>> { List.filled_by(table.size, k => table.record(k)) }
+
+fn reports(table: Table) -> List<Text> { table.bad_rows.map(bad => "{bad}") }
+
+const station = "# station 12, exported 2027-01-05\nid,temp\n1,20.5\n# recalibrated\n2,21\n#\n"
+
+test "comments are skipped before the header, between rows and at the end" {
+  table = loaded(station)
+  expect table.names == ["id", "temp"] and table.kinds == [:int8, :float]
+  expect records(table) == [[:int(1), :float(20.5)], [:int(2), :float(21.0)]]
+  expect table.bad_rows == []
+}
+
+test "by default nothing is a comment" {
+  table = loaded(station, Options {})
+  expect table.names == ["# station 12", " exported 2027-01-05"] and table.kinds == [:text, :text]
+  expect records(table)
+    == [[:text("id"), :text("temp")], [:text("1"), :text("20.5")], [:text("2"), :text("21")]]
+  expect reports(table)
+    == ["line 4: there are too few fields (1)", "line 6: there are too few fields (1)"]
+}
+
+test "later in a line, the character is ordinary" {
+  table = loaded("tag,n\na#b,1\n #c,2\n\"#d\",3\ne,#4\n")
+  expect table.kinds == [:text, :text] and table.bad_rows == []
+  expect records(table) == [
+    [:text("a#b"), :text("1")],
+    [:text(" #c"), :text("2")],
+    [:text("#d"), :text("3")],
+    [:text("e"), :text("#4")],
+  ]
+}
+
+test "a comment may hold any bytes" {
+  table = loaded(concat(["id,name\n#300,\"unfinished\n1,Ann\n#5\" pipe", [0xff], "\rx,y\n2,Bo\n"]))
+  expect table.kinds == [:int8, :text] and table.bad_rows == []
+  expect records(table) == [[:int(1), :text("Ann")], [:int(2), :text("Bo")]]
+}
+
+test "a comment may follow a byte order mark, and needs no header or line ending" {
+  options = Options { has_header: false, comment_character: '%' }
+  table = loaded("\u{feff}%a,b,c\r\n1,#x\r\n%\r\n2,y\r\n%end", options)
+  expect table.names == ["1", "2"] and table.kinds == [:int8, :text] and table.bad_rows == []
+  expect records(table) == [[:int(1), :text("#x")], [:int(2), :text("y")]]
+}
+
+test "a comment wins over a marker, and counts as a line and a row" {
+  table = loaded("# stock\nqty,item\n#N/A,nut\nNA,bolt\n12x,pin\n7,cog\n", Options {
+    ..hashes,
+    missing_markers: ["NA", "#N/A"],
+    stated_kinds: [("qty", :int16)],
+    chosen_columns: ["qty"],
+  })
+
+  expect records(table) == [[:missing], [:int(7)]]
+  expect reports(table) == ["line 5: field 1 doesn't fit int16"]
+  expect table.bad_rows
+    == [BadRow { line: 5, row: 5, start: 34, end: 42, problem: :wrong_kind(1, :int16) }]
+}
+
+const nothing_yet = "# nothing\n\n# yet\n"
+
+expect loaded(nothing_yet) == Table {}
+
+expect loaded(nothing_yet, Options { ..hashes, chosen_columns: ["a"] }) fails BadName {
+  name: "a",
+  problem: :no_such_column,
+  list: :chosen_columns,
+}
+
+test "a line inside quotes isn't a comment" {
+  table = loaded("\"a\n#b\",c\n\"x\n# y\n#\",1\n# z,\"\n\"\n#\",2\n")
+  expect table.names == ["a\n#b", "c"] and table.bad_rows == []
+  expect records(table) == [[:text("x\n# y\n#"), :int(1)], [:text("\n#"), :int(2)]]
+}
+
+test "a comment isn't a record of a file with one column, when a batch is read again" {
+  table = loaded("a\n1.50\n#2\nx\n#")
+  expect records(table) == [[:text("1.50")], [:text("x")]]
+}
+
+test "a lone CR starts no comment" {
+  expect reports(loaded("a\n\r#b\n"))
+    == ["line 2: there's a carriage return with no line feed after it"]
+}
+
+expect loaded("#,\"\na\"\n") fails BadHeader { row: BadRow { line: 2, row: 2, start: 4, .. } }
+
+test "the separator is refused as the comment character" {
+  sim.allow_panics(1)
+  (separator, mark) = (Separator(each(',', '#')), Separator(each(',', '#')))
+  is_refused = tasks.isolated(() => {
+    _ = load("a\n", Options { separator, comment_character: mark })
+    false
+  }) catch tasks.StopReport(_) {
+    true
+  }
+
+  expect is_refused == (mark == separator)
+}
