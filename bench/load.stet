@@ -1,10 +1,10 @@
 // Times a load, and then one pass through every column. It prints a total for each column, so that
-// two builds can be compared. Each option is a word such as `missing=NA`, `int16=qty` or
-// `choose=id`.
+// two builds can be compared. Each option is a word such as `missing=NA`, `int16=qty`,
+// `choose=id` or `comment=#`.
 
 import cores
 import io
-import quoted_table { Column, InputChanged, Kind, Options, Table }
+import quoted_table { Column, InputChanged, Kind, Options, Separator, Table }
 
 fn load_in_pieces(file: io.File, options: Options) -> Table {
   file.fail_if_changed(() => {
@@ -53,6 +53,7 @@ fn options_of(words: [Text]) -> Options {
     (key, some(value)) = word.cut('=') else panic("an option needs an =")
     match key {
       "missing" => options.missing_markers.push(value)
+      "comment" => options.comment_character = Separator(value[0])
       "choose" => options.chosen_columns.push(value)
       else => options.stated_kinds.push((value, Kind.from_name(key) else panic("no such kind")))
     }

@@ -48,6 +48,27 @@ test "every short file, at every chunk size" {
   }
 }
 
+test "every short file with comments, at every chunk size" {
+  alphabet = "\",\n\r#"
+  size = each(0..=5)
+  has_header = each(true, false)
+  for code in 0..5.pow(size) {
+    bytes = List.filled_by(size, i => alphabet[code / 5.pow(i) % 5])
+    for chunk_size in 1..=size {
+      expect_agreement(bytes, Options { has_header, chunk_size, comment_character: '#' })
+    }
+  }
+}
+
+test "a jumble of quotes, line breaks and comments" (pieces: [Piece], has_header: Bool, size: u8) {
+  bytes = bytes_of(pieces)
+  for chunk_size in [1, 64, 1 + Int(size), bytes.size + 1] {
+    options = Options { has_header, chunk_size, comment_character: '#' }
+    expect_agreement(bytes, options)
+    expect_agreement(bytes, Options { ..options, missing_markers: ["a", "7", "#"] })
+  }
+}
+
 test "a jumble of quotes and line breaks" (pieces: [Piece], has_header: Bool, size: u8) {
   bytes = bytes_of(pieces)
   for chunk_size in [1, 64, 1 + Int(size), bytes.size + 1] {
@@ -174,6 +195,58 @@ test "a damaged table, with options that suit it" (rows: u8, size: u8, damage: u
   }
 }
 
+// A comment, without its line feed. It may be longer than a block.
+fn any_comment(mark: u8, separator: u8) -> List<u8> {
+  var comment: List<u8> = [mark]
+  for _ in 0..Sim.below(sim.one_of([4, 20, 150])) {
+    comment.push(sim.one_of([u8('"'), '\r', separator, mark, 'a', '7', 0xff]))
+  }
+
+  comment
+}
+
+// Some of the lines that it adds are inside quotes, and so aren't comments.
+fn with_comments(bytes: [u8], mark: u8, separator: u8, rarity: Size) -> List<u8> {
+  var lines = List<List<u8>>()
+  for line in bytes.split('\n') {
+    if Sim.below(rarity) == 0 { lines.push(any_comment(mark, separator)) }
+    lines.push(copy line)
+  }
+
+  lines.join("\n")
+}
+
+test "a table with comments, and options that suit it" (rows: u8, size: u8) {
+  separator: Separator = sim.one_of([',', '\t', '#'])
+
+  // A space is also what a span is padded with, and the last three start many values.
+  mark: Separator = sim.one_of(['%', ' ', 0, '-', '1', 't'])
+  bytes = with_comments(any_file(rows % 80, separator), mark, separator, rarity: 4)
+  usual = Options { separator, has_header: size % 2 == 0, comment_character: mark }
+  for options in [usual, any_options(bytes, usual)] {
+    for chunk_size in [1 + size % 7, 1 + 3 * Int(size), bytes.size + 1] {
+      expect_agreement(bytes, Options { ..options, chunk_size })
+    }
+  }
+}
+
+test "a table that's many strips long, with comments in some of them" (size: u8) {
+  bytes = with_comments(any_file(600, ','), '#', ',', rarity: 100)
+  options = Options { comment_character: '#', chunk_size: 5000 + 100 * Int(size) }
+  expect_agreement(bytes, options)
+  expect_agreement(bytes, any_options(bytes, options))
+}
+
+test "a comment starts or ends at the edge of a block or of a strip" {
+  alphabet = "\",\n\r#"
+  lead = ("x,y\n" + each("a,", "a,\"", "#")).pad_end(each(64, 4096) - each(1, 2), 'a')
+  options = Options { comment_character: '#', missing_markers: ["c"] }
+  for code in 0..125 {
+    middle = List.filled_by(3, i => alphabet[code / 5.pow(i) % 5])
+    expect_agreement(concat([lead, middle, ",\"\nb,\"c\"\n"]), options)
+  }
+}
+
 test "every three bytes, across the edge of a vector of blocks or of a strip" {
   alphabet = "\",\n\r1"
   lead = ("x,y\n" + each("a,", "a,\"")).pad_end(each(512, 4096) - each(1, 2), 'a')
@@ -213,4 +286,23 @@ test "any texts that are written with quotes are read back" (texts: [(Text, [Pie
   table = load(file, Options { chunk_size: 1 + Int(size) })
   expect table.size == cells.size and table.bad_rows.map(bad => bad.line) == [last_line]
   for k, cell in cells { expect table.record(k) == [:text(cell), :int(k)] }
+}
+
+// Nor does this.
+test "comments between quoted records load as blank lines do" (texts: [[Piece]], size: u8) {
+  var commented = List<u8>(), blank = List<u8>()
+  for k, pieces in texts {
+    cell = bytes_of(pieces).replace("\"", "\"\"")
+    row = concat(["\n\"", cell, if k % 3 == 2 { "\"\n" } else { "\",{k}\n" }])
+    commented.extend(any_comment('#', ',') + row)
+    blank.extend(row)
+  }
+
+  options = Options { has_header: false, chunk_size: 1 + Int(size) }
+  found = load(commented, Options { ..options, comment_character: '#' })
+  wanted = load(blank, options)
+  expect found.kinds == wanted.kinds and found.size == wanted.size
+  for k in 0..wanted.size { expect found.record(k) == wanted.record(k) }
+  expect found.bad_rows.map(bad => (bad.line, bad.row, bad.problem))
+    == wanted.bad_rows.map(bad => (bad.line, bad.row, bad.problem))
 }
