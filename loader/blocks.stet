@@ -97,6 +97,14 @@ pub inline fn Block.at(bytes: [u8], at: Size, dialect: Dialect) -> Block {
 pub inline fn Block.quoting(self, start: Carry, marks: u64) -> Quoting {
   claim @is_read_as(result, start, marks)
 
+  // The first call is compiled without any of the work for comments.
+  if marks | start.comment == 0 { return @settle(Carry { ..start, comment: 0 }, 0) }
+  @settle(start, marks)
+}
+
+inline fn Block.settle(self, start: Carry, marks: u64) -> Quoting {
+  claim @is_read_as(result, start, marks)
+
   var quotes = @quotes
   loop {
     // So when no stray is left, the quotes that remain are just the live ones.
@@ -124,8 +132,6 @@ inline fn Block.breaks(self, quotes: u64, comments: u64) -> u64 {
 
 // Marks each line that starts with one of the `marks`, unless it's inside quotes.
 inline fn Block.comments(self, start: Carry, marks: u64, inside: u64) -> u64 {
-  if marks | start.comment == 0 { return 0 }
-
   // Adding a line's first bit carries as far as its line feed, and clears the bits on the way.
   firsts = (marks & ((@line_feeds <<% 1) | start.line_feed) & ~inside) | start.comment
   lines = ~@line_feeds

@@ -83,7 +83,7 @@ pub fn summarize(chunk: [u8], dialect: Dialect) -> Summary {
 }
 
 // The bytes start with a line feed, or have none. So a comment that they start in is over at once,
-// or covers them all, and only three states have to be tried.
+// or covers them all, and the other states outside quotes differ only at the first byte.
 fn summarize_part(bytes: [u8], dialect: Dialect) -> Summary {
   proved require bytes is ['\n', ..] or not bytes.has('\n')
 
@@ -91,14 +91,24 @@ fn summarize_part(bytes: [u8], dialect: Dialect) -> Summary {
   claim never panics
 
   first = bytes.first() else return Summary.by(state => Reading { state })
-  cut = bytes.size - bytes.size % block_size
-  blocks = read_blocks(bytes[..cut], dialect)
-  may_open = read_on(blocks[0], bytes, dialect, proof_only(State.may_open))
-  bare = read_on(blocks[1], bytes, dialect, proof_only(State.bare))
-  quoted = read_on(blocks[2], bytes, dialect, proof_only(State.quoted))
+  (bare, quoted) = read_both(bytes, :bare, dialect)
+  may_open = if first == quote { read_both(bytes, :may_open, dialect).0 } else { bare }
   comment = if first == '\n' { bare } else { Reading { state: :comment, size: bytes.size } }
   row_start = if dialect.is_mark(first) { comment } else { may_open }
   Summary { row_start, may_open, bare, quoted, comment }
+}
+
+// Returns the readings from `start` and from inside quotes.
+fn read_both(bytes: [u8], start: State, dialect: Dialect) -> (Reading, Reading) {
+  claim result.0.is_at(Input { bytes, dialect, start }, bytes.size)
+  claim result.1.is_at(Input { bytes, dialect, start: :quoted }, bytes.size)
+  claim never panics
+
+  blocks = read_blocks(bytes[..bytes.size - bytes.size % block_size], start, dialect)
+  (
+    read_on(blocks[0], bytes, dialect, proof_only(start)),
+    read_on(blocks[1], bytes, dialect, proof_only(State.quoted)),
+  )
 }
 
 // Continues a reading of the first of `bytes` to their end, a byte at a time.
@@ -115,41 +125,37 @@ fn read_on(front: Reading, bytes: [u8], dialect: Dialect, start: ProofOnly<State
   whole
 }
 
-// Returns the readings from `may_open`, `bare` and `quoted`.
-simd fn read_blocks(bytes: [u8], dialect: Dialect) -> [Reading; 3] {
-  spec inputs = [
-    Input { bytes, dialect, start: :may_open },
-    Input { bytes, dialect, start: :bare },
-    Input { bytes, dialect, start: :quoted },
-  ]
+// The same as `read_both`, for whole blocks.
+simd fn read_blocks(bytes: [u8], start: State, dialect: Dialect) -> [Reading; 2] {
+  spec inputs = [Input { bytes, dialect, start }, Input { bytes, dialect, start: :quoted }]
   proved require bytes.size % block_size == 0
 
-  claim every k in 0..3 { result[k].is_at(inputs[k], bytes.size) }
+  claim every k in 0..2 { result[k].is_at(inputs[k], bytes.size) }
   claim never panics
 
   simd512.enable()
-  var guesses = [Guess.of(:may_open), Guess.of(:bare), Guess.of(:quoted)]
+  var guesses = [Guess.of(start), Guess.of(:quoted)]
   var lines: Size = 0, at: Size = 0
 
-  // Guesses that reach the same state stay together. All three usually have by the end of the first
-  // quoted field, and from there one reading serves them all.
+  // Guesses that reach the same state stay together. They usually have by the end of the first
+  // quoted field, and from there one reading serves both.
   while at + block_size <= bytes.size and not have_met(guesses) {
     invariant at <= bytes.size and at % block_size == 0
-    invariant every k in 0..3 {
+    invariant every k in 0..2 {
       guesses[k].is_at(inputs[k], at) and lines == inputs[k].lines(at)
     }
 
     block = Block.at(bytes, at, dialect)
-    prove every k in 0..3 { block.is_at(inputs[k], at) } by {
+    prove every k in 0..2 { block.is_at(inputs[k], at) } by {
       block_is_true(block, bytes, at, inputs[k], at)
     }
 
     marks = comment_marks(bytes, at, dialect)
-    prove every k in 0..3 { marks == inputs[k].mask(:comment_mark, at) } by {
+    prove every k in 0..2 { marks == inputs[k].mask(:comment_mark, at) } by {
       marks_are_true(marks, bytes, at, inputs[k], at)
     }
 
-    prove every k in 0..3 {
+    prove every k in 0..2 {
       lines + block.line_feeds.count_ones() == inputs[k].lines(at + block_size)
     } by {
       mask_counts_bytes(inputs[k], :literal('\n'), at)
@@ -157,8 +163,8 @@ simd fn read_blocks(bytes: [u8], dialect: Dialect) -> [Reading; 3] {
 
     at += block_size
     lines += block.line_feeds.count_ones()
-    for k in 0..3 {
-      invariant every i in 0..3 {
+    for k in 0..2 {
+      invariant every i in 0..2 {
         guesses[i].is_at(inputs[i], if i < k { at } else { at - block_size })
       }
 
@@ -168,12 +174,12 @@ simd fn read_blocks(bytes: [u8], dialect: Dialect) -> [Reading; 3] {
     if block.quotes != 0 { continue }
 
     run = unquoted_run(bytes[at..], dialect)
-    prove every k in 0..3 { lines + run.outside.rows == inputs[k].lines(at + run.size) } by {
+    prove every k in 0..2 { lines + run.outside.rows == inputs[k].lines(at + run.size) } by {
       skipping_a_run(run, inputs[k], at)
     }
 
-    for k in 0..3 {
-      invariant every i in 0..3 {
+    for k in 0..2 {
+      invariant every i in 0..2 {
         guesses[i].is_at(inputs[i], if i < k { at + run.size } else { at })
       }
 
@@ -190,12 +196,12 @@ simd fn read_blocks(bytes: [u8], dialect: Dialect) -> [Reading; 3] {
 
   if at + block_size <= bytes.size {
     (shared, more_lines) = read_strips(bytes[at..], guesses[0].carry, dialect)
-    prove every k in 0..3 { lines + more_lines == inputs[k].lines(bytes.size) } by {
+    prove every k in 0..2 { lines + more_lines == inputs[k].lines(bytes.size) } by {
       parts_read_alike(inputs[k], at, bytes.size, bytes.size - at)
     }
 
-    for k in 0..3 {
-      invariant every i in 0..3 {
+    for k in 0..2 {
+      invariant every i in 0..2 {
         guesses[i].is_at(inputs[i], if i < k { bytes.size } else { at })
       }
 
@@ -208,7 +214,6 @@ simd fn read_blocks(bytes: [u8], dialect: Dialect) -> [Reading; 3] {
   [
     guesses[0].reading(bytes, lines, proof_only(inputs[0])),
     guesses[1].reading(bytes, lines, proof_only(inputs[1])),
-    guesses[2].reading(bytes, lines, proof_only(inputs[2])),
   ]
 }
 
@@ -273,9 +278,8 @@ type Guess { carry: Carry, rows: Size = 0, last_row_end: Size = 0 }
 
 inline fn Guess.of(state: State) -> Guess { Guess { carry: Carry.of(state) } }
 
-inline fn have_met(guesses: [Guess; 3]) -> Bool {
-  state = guesses[0].carry.state()
-  guesses[1].carry.state() == state and guesses[2].carry.state() == state
+inline fn have_met(guesses: [Guess; 2]) -> Bool {
+  guesses[0].carry.state() == guesses[1].carry.state()
 }
 
 inline fn Guess.add(edit self, block: Block, marks: u64, block_end: Size, input: ProofOnly<Input>) {
@@ -380,12 +384,12 @@ inline fn UnquotedRun.read_from(self, start: State, bytes: [u8], dialect: Dialec
   claim result.is_at(input, @size)
   claim never panics
 
-  // With no quotes, the state only depends on how the last line starts and ends.
-  var state: State = if @outside.rows > 0 { :row_start } else { start }
-  if @outside.last_row_end < @size {
-    state = state.after(bytes[@outside.last_row_end], dialect).after(bytes[@size - 1], dialect)
-  }
-
+  // With no quotes, the state only depends on the last byte, and on whether its line is a comment.
+  line = @outside.last_row_end
+  before: State = if line > 0 { :row_start } else { start }
+  is_comment =
+    before is :comment or (line < @size and dialect.is_mark(bytes[line]) and before is :row_start)
+  state = (if is_comment { State.comment } else { State.bare }).after(bytes[@size - 1], dialect)
   Guess { ..@outside, carry: Carry.of(state) }
 }
 
