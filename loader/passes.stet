@@ -131,19 +131,26 @@ fn chunk_jobs(from: Size, to: Size, options: Options) -> List<Job> {
   })
 }
 
-// Finds the first row, and drops the spans of blank lines and comments before it.
+// Finds the first row, and drops the spans of blank lines and comments before it. It's usually in
+// the first span. Each pass searches twice as many, so that a long run of comments takes all cores.
 fn find_first<E>(
   edit spans: List<Span>,
   dialect: Dialect,
   run: fn([Job]) -> List<Outcome> fails E,
 ) -> FirstRow? {
-  for k in 0..spans.size {
-    job = new_job(spans[k].start.offset, spans[k].end, :find_first_row(spans[k].start, dialect))
-    :first_row(found) = run_one(job, run) else wrong_outcome()
-    if found is some(first) {
-      spans.remove_range(0, k)
-      return first
+  var searched: Size = 0
+  while searched < spans.size {
+    jobs = spans[searched..].first_items(searched + 1)
+      .map(span => new_job(span.start.offset, span.end, :find_first_row(span.start, dialect)))
+    for k, finding in take findings_of(jobs, run(jobs)) {
+      :first_row(found) = take finding else wrong_outcome()
+      if take found is some(first) {
+        spans.remove_range(0, searched + k)
+        return first
+      }
     }
+
+    searched += jobs.size
   }
 
   none

@@ -1,6 +1,8 @@
 // Examples of comment lines.
 
-import quoted_table { BadHeader, BadName, BadRow, Options, Separator, Table, Value, load }
+import quoted_table {
+  BadHeader, BadName, BadRow, Options, Separator, Table, Value, load, load_with,
+}
 import sim
 import tasks
 
@@ -98,6 +100,20 @@ test "a lone CR starts no comment" {
 }
 
 expect loaded("#,\"\na\"\n") fails BadHeader { row: BadRow { line: 2, row: 2, start: 4, .. } }
+
+test "many comments before the header are searched in few passes" {
+  text = "#,\"\n".repeat(1000) + "a\n1\nb,c\n"
+  var passes = 0
+  table = load_with(text.size, Options { ..hashes, chunk_size: 4 }, jobs => {
+    passes += 1
+    expect jobs.all(job => job.size <= 4)
+    jobs.map(job => job.run(text.bytes[job.start..job.start + job.size]))
+  })
+
+  expect table.names == ["a"] and records(table) == [[:int(1)]]
+  expect reports(table) == ["line 1003: there are too many fields (2)"]
+  expect passes < 20
+}
 
 test "the separator is refused as the comment character" {
   sim.allow_panics(1)
