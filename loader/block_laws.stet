@@ -32,36 +32,74 @@ pub spec fn Block.is_read_as(self, found: Quoting, start: Carry, marks: u64) -> 
 }
 
 // The quotes that have been set aside are strays, and no stray before them has been missed.
-spec fn Block.has_only_strays_aside(self, start: Carry, marks: u64, quotes: u64) -> Bool {
+spec fn Block.has_only_strays_aside(self, start: Carry, quotes: u64, comments: u64) -> Bool {
   opaque
   inside = shifted_parity(quotes) ^ start.inside
-  may_open = (@breaks(quotes, @comments(start, marks, inside)) <<% 1) | start.may_open
+  may_open = (@breaks(quotes, comments) <<% 1) | start.may_open
   (aside, strays) = (@quotes ^ quotes, quotes & inside & ~may_open)
   quotes & ~@quotes == 0
     and aside & (inside | may_open) == 0
     and aside & (strays | (0 -% strays)) == 0
 }
 
+// The comments that there are if just these quotes are live.
+spec fn Block.comments_with(self, start: Carry, marks: u64, quotes: u64) -> u64 {
+  @comments(start, marks, shifted_parity(quotes) ^ start.inside)
+}
+
+// Whether two masks are the same below the lowest bit of `limit`.
+spec fn agree_below(a: u64, b: u64, limit: u64) -> Bool { (a ^ b) & ~(limit | (0 -% limit)) == 0 }
+
+// `later` are the comments that there are once the first stray is set aside.
 proof fn setting_a_stray_aside(
   block: Block,
   start: Carry,
-  marks: u64,
   quotes: u64,
-  inside: u64,
+  comments: u64,
   strays: u64,
+  later: u64,
 ) {
-  spec comments = block.comments(start, marks, inside)
+  spec inside = shifted_parity(quotes) ^ start.inside
   spec fewer = quotes ^ (strays & (0 -% strays))
 
-  require block.has_only_strays_aside(start, marks, quotes),
-    inside == shifted_parity(quotes) ^ start.inside
+  require block.has_only_strays_aside(start, quotes, comments), agree_below(comments, later, strays)
   require strays == quotes & inside & ~((block.breaks(quotes, comments) <<% 1) | start.may_open)
 
-  claim block.has_comments(start, marks, inside, comments) by bits
   claim if strays == 0 { block.has_quoting(start, quotes, inside, comments) } by bits
   claim if strays != 0 {
-    fewer < quotes and block.has_only_strays_aside(start, marks, fewer)
+    fewer < quotes and block.has_only_strays_aside(start, fewer, later)
   } by bits
+}
+
+proof fn earlier_comments_stay(block: Block, start: Carry, marks: u64, quotes: u64, strays: u64) {
+  spec fewer = quotes ^ (strays & (0 -% strays))
+
+  claim agree_below(
+    block.comments_with(start, marks, quotes),
+    block.comments_with(start, marks, fewer),
+    strays,
+  )
+
+  (inside, later) = (shifted_parity(quotes) ^ start.inside, shifted_parity(fewer) ^ start.inside)
+  prove agree_below(inside, later, strays) by bits
+  comments_only_look_back(block, start, marks, inside, later, strays)
+}
+
+proof fn comments_only_look_back(
+  block: Block,
+  start: Carry,
+  marks: u64,
+  a: u64,
+  b: u64,
+  limit: u64,
+) {
+  require agree_below(a, b, limit)
+
+  claim agree_below(block.comments(start, marks, a), block.comments(start, marks, b), limit) by bits
+}
+
+proof fn adding_finds_comments(block: Block, start: Carry, marks: u64, inside: u64) {
+  claim block.has_comments(start, marks, inside, block.comments(start, marks, inside)) by bits
 }
 
 // The state before byte `k` of a block, as its masks give it.

@@ -108,15 +108,18 @@ inline fn Block.settle(self, start: Carry, marks: u64) -> Quoting {
   var quotes = @quotes
   loop {
     // So when no stray is left, the quotes that remain are just the live ones.
-    invariant @has_only_strays_aside(start, marks, quotes)
+    invariant @has_only_strays_aside(start, quotes, @comments_with(start, marks, quotes))
     decreases quotes
 
     inside = running_parity(quotes) ^ start.inside
     comments = @comments(start, marks, inside)
     breaks = @breaks(quotes, comments)
     strays = quotes & inside & ~((breaks <<% 1) | start.may_open)
-    proof setting_a_stray_aside(self, start, marks, quotes, inside, strays)
+    spec later = @comments_with(start, marks, quotes ^ (strays & (u64(0) -% strays)))
+    proof earlier_comments_stay(self, start, marks, quotes, strays)
+    proof setting_a_stray_aside(self, start, quotes, comments, strays, later)
     if strays == 0 {
+      proof adding_finds_comments(self, start, marks, inside)
       carry = Carry.after(inside, breaks, @line_feeds, comments)
       return Quoting { inside, quotes, comments, carry }
     }

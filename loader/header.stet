@@ -39,6 +39,11 @@ pub fn find_first_row(bytes: [u8], origin: Boundary, dialect: Dialect) -> FirstR
     }
 
     invariant width == 1 + span.count(:field_end, at) - span.count(:field_end, from)
+    invariant if from < at {
+      (span.state(at) is :comment) == span.has(:comment_mark, from)
+    }
+
+    invariant if span.has(:comment_mark, from) { width == 1 and is_skipped_before(span, at) }
 
     if byte != '\n' and reading.state.ends_field(byte, dialect) { width += 1 }
     reading = reading.after(byte, dialect)

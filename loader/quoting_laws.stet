@@ -171,6 +171,21 @@ pub proof fn lines_are_line_feeds(input: Input, from: Int, to: Int) {
   if from < to { lines_are_line_feeds(input, from, to - 1) }
 }
 
+// A row is a comment just if it starts with the comment character, and then it's one field.
+pub proof fn first_byte_makes_a_comment(input: Input, start: Int, at: Int) {
+  require input.start is :row_start, input.starts_row(start)
+  require start < at, input.rows(at) == input.rows(start)
+  decreases at - start
+
+  claim (input.state(at) is :comment) == input.has(:comment_mark, start)
+  claim if input.has(:comment_mark, start) {
+    input.count(:field_end, at) == input.count(:field_end, start)
+  }
+
+  counts_grow(input, :row_end, start, at - 1)
+  if at > start + 1 { first_byte_makes_a_comment(input, start, at - 1) }
+}
+
 // A part reads as the whole does, from where the part starts.
 pub proof fn parts_read_alike(input: Input, from: Int, to: Int, size: Int) {
   require 0 <= from <= to <= input.bytes.size, 0 <= size <= to - from

@@ -84,6 +84,11 @@ proof fn comment_is_one_field(span: Input, row: Int) {
   require 0 <= row < ended_rows(span), span.start is :row_start
 
   claim if span.has(:comment_mark, row_start(span, row)) { field_count(span, row) == 1 }
+
+  row_is_in_span(span, row)
+  if span.has(:comment_mark, row_start(span, row)) {
+    first_byte_makes_a_comment(span, row_start(span, row), row_end(span, row))
+  }
 }
 
 proof fn flaw_is_before(span: Input, k: Int, end: Int) {
@@ -105,6 +110,7 @@ proof fn usual_row_is_good(rules: Rules, row: Int, flaw: Int, next_flaw: Int) {
 
   claim rules.ruling(row) is :good and flaw == span.count(:flaw, row_start(span, row + 1))
 
+  comment_is_one_field(span, row)
   flaw_is_before(span, flaw, row_end(span, row))
 }
 

@@ -8,7 +8,8 @@ import ./markers { Markers, are_quoted, has_quote, is_quoted, quoted_fields, unl
 import ./marks { Marks, RowEnd, are_fields, are_flaws, overread, padded_size, spare_starts }
 import ./offsets { Offset, max_span }
 import ./quoting {
-  Boundary, Input, Dialect, counts_grow, lines_are_line_feeds, nth_finds_it, nth_has_role, quote,
+  Boundary, Input, Dialect, counts_grow, first_byte_makes_a_comment, lines_are_line_feeds,
+  nth_finds_it, nth_has_role, quote,
 }
 import ./summaries { count_lines }
 

@@ -156,14 +156,22 @@ pub inline fn Strip.read(
     @returns.set(k, 0)
   }
 
+  prove every k in 0..count { @block(k).is_at(input, offset + k * block_size) }
   @may_have_strays = @may_have_comments(bytes, dialect, input, offset) or @pair_quotes()
   if @may_have_strays {
     @read_by_blocks(bytes, dialect, input, offset)
     return
   }
 
+  prove every k in 0..count { @block(k).is_at(input, offset + k * block_size) }
   prove every k in 0..count { @is_true(k, input, offset + k * block_size) } by {
     strip_is_true(self, input, offset, k + 1)
+  }
+
+  prove every k in 0..count {
+    input.mask(:literal(quote), offset + k * block_size) ^ @quotes.at(k) == 0
+  } by {
+    prove @quotes.at(k) == input.mask(:literal(quote), offset + k * block_size)
   }
 
   proof strip_is_true(self, input, offset, count)

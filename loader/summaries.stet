@@ -73,6 +73,19 @@ pub fn summarize(chunk: [u8], dialect: Dialect) -> Summary {
     before.then(back.starting_in(before.state))
   })
 
+  prove every start: State {
+    whole.starting_in(start).is_at(Input { bytes: chunk, dialect, start }, chunk.size)
+  } by {
+    before = front.starting_in(start)
+    joining_parts(
+      whole.starting_in(start),
+      before,
+      back.starting_in(before.state),
+      Input { bytes: chunk, dialect, start },
+      cut,
+    )
+  }
+
   prove if plain_summarize(chunk, dialect) returns plain { whole == plain } by {
     if plain_summarize(chunk, dialect) returns plain {
       summaries_are_unique(whole, plain, chunk, dialect)
@@ -95,6 +108,18 @@ fn summarize_part(bytes: [u8], dialect: Dialect) -> Summary {
   may_open = if first == quote { read_both(bytes, :may_open, dialect).0 } else { bare }
   comment = if first == '\n' { bare } else { Reading { state: :comment, size: bytes.size } }
   row_start = if dialect.is_mark(first) { comment } else { may_open }
+  proof {
+    if first != quote { sharing_a_reading(bare, bytes, dialect, :bare, :may_open) }
+    if first == '\n' {
+      sharing_a_reading(bare, bytes, dialect, :bare, :comment)
+    } else {
+      comment_goes_on(Input { bytes, dialect, start: :comment }, bytes.size)
+    }
+
+    like: State = if dialect.is_mark(first) { :comment } else { :may_open }
+    sharing_a_reading(row_start, bytes, dialect, like, :row_start)
+  }
+
   Summary { row_start, may_open, bare, quoted, comment }
 }
 
@@ -390,6 +415,12 @@ inline fn UnquotedRun.read_from(self, start: State, bytes: [u8], dialect: Dialec
   is_comment =
     before is :comment or (line < @size and dialect.is_mark(bytes[line]) and before is :row_start)
   state = (if is_comment { State.comment } else { State.bare }).after(bytes[@size - 1], dialect)
+  proof {
+    starts_are_alike(input, @size)
+    starts_are_alike(input, line)
+    if line < @size { state_without_quotes(input, line, @size) }
+  }
+
   Guess { ..@outside, carry: Carry.of(state) }
 }
 

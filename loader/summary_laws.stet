@@ -48,7 +48,65 @@ proof fn starts_are_alike(input: Input, size: Int) {
     input.rows(size) == bare.rows(size) and input.starts_row(size) == bare.starts_row(size)
   }
 
+  reading_without_quotes(input, size)
   reading_without_quotes(bare, size)
+  if size > 0 { starts_are_alike(input, size - 1) }
+}
+
+// The state after some bytes with no quotes, whose last line starts at `line`.
+proof fn state_without_quotes(input: Input, line: Int, size: Int) {
+  require has_no_quotes(input.bytes, size), input.start is not :quoted
+  require 0 <= line < size, input.rows(line) == input.rows(size)
+  decreases size - line
+
+  spec is_comment = input.state(line + 1) is :comment
+
+  claim input.state(size)
+    == if is_comment { :comment } else { State.bare.after(input.byte(size - 1), input.dialect) }
+
+  reading_without_quotes(input, size - 1)
+  counts_grow(input, :row_end, line, size - 1)
+  if size > line + 1 { state_without_quotes(input, line, size - 1) }
+}
+
+// Readers that the first byte brings together stay together.
+proof fn meeting_at_once(input: Input, other: State, size: Int) {
+  spec second = Input { ..input, start: other }
+
+  require 0 < size, input.start is not :quoted, other is not :quoted
+  require input.state(1) == second.state(1)
+
+  claim input.state(size) == second.state(size)
+    and input.starts_row(size) == second.starts_row(size)
+  claim input.lines(size) == second.lines(size) and input.rows(size) == second.rows(size)
+
+  if size > 1 { meeting_at_once(input, other, size - 1) }
+}
+
+proof fn sharing_a_reading(
+  reading: Reading,
+  bytes: [u8],
+  dialect: Dialect,
+  start: State,
+  other: State,
+) {
+  require bytes.size > 0, reading.is_at(Input { bytes, dialect, start }, bytes.size)
+  require start is not :quoted, other is not :quoted
+  require start.after(bytes[0], dialect) == other.after(bytes[0], dialect)
+
+  claim reading.is_at(Input { bytes, dialect, start: other }, bytes.size)
+
+  input = Input { bytes, dialect, start }
+  meeting_at_once(input, other, bytes.size)
+  if reading.boundary.offset > 0 { meeting_at_once(input, other, reading.boundary.offset) }
+}
+
+proof fn comment_goes_on(input: Input, size: Int) {
+  require input.start is :comment, 0 <= size <= input.bytes.size, not input.bytes.has('\n')
+
+  claim input.state(size) is :comment and input.lines(size) == 0 and input.rows(size) == 0
+
+  if size > 0 { comment_goes_on(input, size - 1) }
 }
 
 proof fn skipping_a_run(run: UnquotedRun, input: Input, at: Int) {
