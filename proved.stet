@@ -1,8 +1,13 @@
 // Laws that tie the modules' claims together, in the terms of a whole file.
 
 import ./loader/jobs { Parsed, has_cells, rules_for }
-import ./loader/quoting { Boundary, Input, lines_are_line_feeds, parts_read_alike, quote }
-import ./loader/rows { BadRow, Problem, Rules, Shape, first_field, row_start, row_starts_in_span }
+import ./loader/quoting {
+  Boundary, Dialect, Input, Role, counts_grow, first_byte_makes_a_comment, lines_are_line_feeds,
+  parts_read_alike, quote,
+}
+import ./loader/rows {
+  BadRow, Problem, Rules, Shape, ended_rows, first_field, row_start, row_starts_in_span,
+}
 import ./loader/span_laws { counts_are_alike, is_span_of, rows_are_alike, verdicts_are_alike }
 import ./loader/spans { Span }
 import ./quoted_table
@@ -114,6 +119,61 @@ pub proof fn each_row_is_listed_once(rules: Rules, count: Int, row: Int) {
     == Int(0 <= row < count and rules.ruling(row) is not :blank | :comment)
 
   if count > 0 { each_row_is_listed_once(rules, count - 1, row) }
+}
+
+// Whatever a comment holds, it ends at its line feed or with the bytes. It takes one line and one
+// row, and what follows is read as the start of a row.
+pub proof fn comment_is_one_line(input: Input, start: Int, end: Int) {
+  require input.start is :row_start, input.starts_row(start), start < end <= input.bytes.size
+  require input.dialect.comment == input.bytes[start], not input.bytes[start..end].has('\n')
+  decreases end - start
+
+  claim input.state(end) is :comment
+  claim input.rows(end) == input.rows(start) and input.lines(end) == input.lines(start)
+  claim if end == input.bytes.size or input.bytes[end] == '\n' {
+    input.starts_row(end + 1) and input.state(end + 1) is :row_start
+  }
+
+  if end > start + 1 { comment_is_one_line(input, start, end - 1) }
+}
+
+// A row is skipped as a comment just if it starts with the character. It's then neither a record
+// nor a bad row, and so has no part in a column's kind, which depends only on the records.
+pub proof fn comments_are_not_listed(rules: Rules, row: Int) {
+  spec (span, start) = (rules.span, row_start(rules.span, row))
+  spec is_marked = start < span.bytes.size and span.dialect.comment == span.byte(start)
+
+  require span.start is :row_start, 0 <= row < rules.row_count()
+
+  claim is_marked == (rules.ruling(row) is :comment)
+  claim if is_marked {
+    not rules.records().has(row) and not rules.bad_rows(rules.row_count()).has(row)
+  }
+
+  row_starts_in_span(rules, row)
+  each_row_is_listed_once(rules, rules.row_count(), row)
+  if is_marked and row >= ended_rows(span) {
+    counts_grow(span, :row_end, start, span.bytes.size)
+    first_byte_makes_a_comment(span, start, span.bytes.size)
+  }
+}
+
+// Anywhere but at the start of a row, the character is ordinary. Until a row starts with it, the
+// bytes are read as they would be with no comment character.
+pub proof fn only_row_starts_are_comments(input: Input, at: Int) {
+  spec plain = Input { ..input, dialect: Dialect { separator: input.dialect.separator } }
+
+  require input.start is :row_start, 0 <= at
+  require every i in 0..at {
+    not (input.starts_row(i) and input.dialect.comment == input.byte(i))
+  }
+
+  claim input.state(at) == plain.state(at) and input.state(at) is not :comment
+  claim every role: Role {
+    role is :comment_mark or input.has(role, at) == plain.has(role, at)
+  }
+
+  if at > 0 { only_row_starts_are_comments(input, at - 1) }
 }
 
 // Markers lose no other value. A field keeps its bytes if it's quoted, or isn't exactly one of

@@ -90,6 +90,7 @@ pub spec fn FirstRow.is_row_at(self, span: Input, origin: Boundary, from: Int) -
     and span.rows(end) == span.rows(from)
     and is_skipped_before(span, from)
     and not is_skipped_before(span, to)
+    and not span.has(:comment_mark, from)
     and @width == 1 + span.count(:field_end, end) - span.count(:field_end, from)
     and if span.starts_row(to) {
       @next.lines == origin.lines + span.lines(to) and @next.rows == origin.rows + span.rows(to)
