@@ -16,7 +16,8 @@ import tempfile
 import zlib
 
 COPIES = 40
-WORDS = ["café", "a,b", "one\ntwo", '"', "1,2,3\r\n4,5,6", "plain", ""]
+WORDS = ["café", "a,b", "one\ntwo", '"', "1,2,3\r\n4,5,6", "plain", "", "\n#1"]
+COMMENTS = [b"#", b'#,"open', b"#1,2,3,true,x,4,5\r", b'# 5" pipe \xff\rx', b"#" + b'"a",' * 100]
 
 
 def make_block():
@@ -48,6 +49,36 @@ def read_back(text):
             bad_lines.append(line)
         line = reader.line_num
     return "".join(fields).encode(), bad_lines
+
+
+def write_commented(path, block):
+    """Writes the rows with comments around them, and returns what test/digest should print."""
+    rng, part, bad_lines, line = random.Random(3), [], [], 0
+    for k, row in enumerate(csv.reader(io.StringIO(block, newline="\n"))):
+        # Some stretches have many comments, and others have none.
+        if k % 5000 < 2000 and rng.random() < 0.2:
+            part.append(rng.choice(COMMENTS) + b"\n")
+            line += 1
+        if len(row) != 7:
+            bad_lines.append(line)
+        out = io.StringIO()
+        csv.writer(out).writerow(row)
+        part.append(out.getvalue().encode())
+        line += part[-1].count(b"\n")
+
+    # The comments before the header fill many chunks, and so does the last one.
+    lead = 500_000
+    with open(path, "wb") as file:
+        file.writelines([b'#,"\n' * lead, b"a,b,c,d,e,f,g\n"] + [b"".join(part)] * COPIES + [b'#,"' * lead])
+
+    checksum = zlib.crc32(read_back(block)[0] * COPIES)
+    expected = ["int8 int64 float bool text int16 float", str(checksum)]
+    return expected + [str(lead + 2 + copy * line + bad) for copy in range(COPIES) for bad in bad_lines]
+
+
+def check_comments(digest, path, expected, chunk_size):
+    found = run([digest, path, str(chunk_size), "#"], 4)
+    assert found == expected, f"comments, in chunks of {chunk_size}: {found[:4]}"
 
 
 def make_close_calls():
@@ -87,21 +118,25 @@ def main():
 
     close_calls = make_close_calls()
     with tempfile.TemporaryDirectory() as folder:
-        names = ["large.csv", "decimals.csv", "digest", "demo"]
-        path, decimals_path, digest, demo = (os.path.join(folder, name) for name in names)
+        names = ["large.csv", "decimals.csv", "commented.csv", "digest", "demo"]
+        path, decimals_path, commented_path, digest, demo = (os.path.join(folder, name) for name in names)
         with open(path, "w", encoding="utf-8", newline="") as file:
             file.writelines(["a,b,c,d,e,f,g\n"] + [block] * COPIES + [last])
+        commented = write_commented(commented_path, block)
 
         subprocess.run(["stet", "build", "test/digest/main.stet", "-o", digest], check=True)
         for cores, chunk_size in [(4, 1009), (4, 1 << 19), (3, 1 << 24), (1, 1 << 40)]:
             found = run([digest, path, str(chunk_size)], cores)
             assert found == expected, f"{cores} cores, chunks of {chunk_size}: {found[:4]}"
         check_rounding(digest, decimals_path, close_calls)
+        check_comments(digest, commented_path, commented, 1 << 18)
+        check_comments(digest, commented_path, commented, 1009)
 
         subprocess.run(["stet", "build", "test/digest/main.stet", "--no-avx512", "-o", digest], check=True)
         found = run([digest, path, str(1 << 18)], 4)
         assert found == expected, f"without AVX-512: {found[:4]}"
         check_rounding(digest, decimals_path, close_calls)
+        check_comments(digest, commented_path, commented, 1 << 18)
 
         subprocess.run(["stet", "build", "demo/main.stet", "-o", demo], check=True)
         found = run([demo, path], 4)

@@ -4,7 +4,7 @@
 import cores
 import crc
 import io
-import quoted_table { InputChanged, Options, Table }
+import quoted_table { InputChanged, Options, Separator, Table }
 
 fn checksum(table: Table) -> u32 {
   var sum: u32 = 0
@@ -16,8 +16,13 @@ fn checksum(table: Table) -> u32 {
 }
 
 fn main() {
-  [path, chunk_size] = Env.args() else panic("usage: digest FILE CHUNK_SIZE")
-  options = Options { chunk_size: chunk_size.to_int() else panic("CHUNK_SIZE is a number") }
+  args = Env.args()
+  [path, chunk_size, ..] = args else panic("usage: digest FILE CHUNK_SIZE [COMMENT_CHARACTER]")
+  options = Options {
+    chunk_size: chunk_size.to_int() else panic("CHUNK_SIZE is a number"),
+    comment_character: args.get(2).map(word => Separator("{word}"[0])),
+  }
+
   file = io.open("{path}")
   table = quoted_table.load(file.read_all(), options)
   from_pieces = quoted_table.load_with(file.size(), options, jobs => cores.map(jobs, job => {
