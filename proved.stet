@@ -2,7 +2,7 @@
 
 import ./loader/jobs { Parsed, has_cells, rules_for }
 import ./loader/quoting {
-  Boundary, Dialect, Input, Role, counts_grow, first_byte_makes_a_comment, lines_are_line_feeds,
+  Boundary, Dialect, Input, Role, first_byte_makes_a_comment, lines_are_line_feeds,
   parts_read_alike, quote,
 }
 import ./loader/rows {
@@ -153,7 +153,6 @@ pub proof fn comments_are_not_listed(rules: Rules, row: Int) {
   row_starts_in_span(rules, row)
   each_row_is_listed_once(rules, rules.row_count(), row)
   if is_marked and row >= ended_rows(span) {
-    counts_grow(span, :row_end, start, span.bytes.size)
     first_byte_makes_a_comment(span, start, span.bytes.size)
   }
 }

@@ -81,7 +81,6 @@ proof fn earlier_comments_stay(block: Block, start: Carry, marks: u64, quotes: u
   )
 
   (inside, later) = (shifted_parity(quotes) ^ start.inside, shifted_parity(fewer) ^ start.inside)
-  prove agree_below(inside, later, strays) by bits
   comments_only_look_back(block, start, marks, inside, later, strays)
 }
 
@@ -178,9 +177,7 @@ pub proof fn quoting_is_true(block: Block, start: Carry, found: Quoting, input: 
       and has_bit(found.inside, k) == input.has(:inside, at + k)
       and has_bit(separators, k) == input.has(:separator, at + k)
   } by {
-    masks_follow_states(block, start, found, input, at, k)
     masks_follow_states(block, start, found, input, at, k + 1)
-    word_rule_is_byte_rule(block, start, input.mask(:comment_mark, at), found, k)
   }
 
   same_bits_are_equal(found.quotes, input.mask(:live_quote, at))

@@ -85,7 +85,6 @@ proof fn comment_is_one_field(span: Input, row: Int) {
 
   claim if span.has(:comment_mark, row_start(span, row)) { field_count(span, row) == 1 }
 
-  row_is_in_span(span, row)
   if span.has(:comment_mark, row_start(span, row)) {
     first_byte_makes_a_comment(span, row_start(span, row), row_end(span, row))
   }

@@ -163,15 +163,12 @@ pub inline fn Strip.read(
     return
   }
 
-  prove every k in 0..count { @block(k).is_at(input, offset + k * block_size) }
   prove every k in 0..count { @is_true(k, input, offset + k * block_size) } by {
     strip_is_true(self, input, offset, k + 1)
   }
 
   prove every k in 0..count {
     input.mask(:literal(quote), offset + k * block_size) ^ @quotes.at(k) == 0
-  } by {
-    prove @quotes.at(k) == input.mask(:literal(quote), offset + k * block_size)
   }
 
   proof strip_is_true(self, input, offset, count)
@@ -308,6 +305,7 @@ inline fn Strip.read_by_blocks(
 
   var carry = @carry
   for k in 0..@count {
+    // Each block starts in its true state, and so gets its true masks.
     invariant carry.state() == input.state(offset + k * block_size)
     invariant k == 0 or @is_after(carry, k - 1)
     invariant every i in 0..k { @is_true(i, input, offset + i * block_size) }

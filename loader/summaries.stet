@@ -417,7 +417,6 @@ inline fn UnquotedRun.read_from(self, start: State, bytes: [u8], dialect: Dialec
   state = (if is_comment { State.comment } else { State.bare }).after(bytes[@size - 1], dialect)
   proof {
     starts_are_alike(input, @size)
-    starts_are_alike(input, line)
     if line < @size { state_without_quotes(input, line, @size) }
   }
 

@@ -65,7 +65,6 @@ proof fn state_without_quotes(input: Input, line: Int, size: Int) {
     == if is_comment { :comment } else { State.bare.after(input.byte(size - 1), input.dialect) }
 
   reading_without_quotes(input, size - 1)
-  counts_grow(input, :row_end, line, size - 1)
   if size > line + 1 { state_without_quotes(input, line, size - 1) }
 }
 
