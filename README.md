@@ -72,12 +72,21 @@ fn main() {
 
 A name matches exactly, and means the file's first column of that name. If it matches no column, or is in the same list twice, the load fails with `BadName`.
 
+## Comments
+With `Options { comment_character: '#' }`, a line that starts with `#` is skipped just as a blank line is, in both ways of loading. By default there's no comment character. It can be any character that could be a separator, which is any in ASCII but a quote, CR or LF. The load's own separator is refused as a `chunk_size` of 0 is: making such an `Options` is a compile error or a panic.
+
+- A comment may come before the header, straight after a byte order mark, between rows or at the end. It counts in line and row numbers.
+- It runs to its LF or the end of the file, and may hold any bytes, including quotes, a lone CR and invalid UTF-8.
+- Later in a line, even after just a space, the character is ordinary. So it is at the start of a line that's inside a quoted field.
+
+**A line that would have made a good record is still a comment,** and is lost with no report. That includes `#N/A,5`, even if `#N/A` is a missing marker, and a header such as `#,name`. If a first field may start with the character, have it quoted, or choose another character.
+
 ## Interface
 | Name | What it is |
 |-|-|
 | `load(bytes, options)` | Loads a file that's in memory. It fails only with `BadHeader` or `BadName`. |
 | `load_with(size, options, run_all)` | Loads a file that you read in pieces. It may also fail with your own failure, or with `InputChanged`. That catches only some changes to the file, and others give a wrong table, so use `fail_if_changed` as the demo does. |
-| `Options` | `separator` (a comma), `has_header` (true), `chunk_size` (256 KiB) and the three lists above. With no header, the columns are named "1", "2" and so on. |
+| `Options` | `separator` (a comma), `has_header` (true), `chunk_size` (256 KiB), the three lists above and `comment_character` (none). With no header, the columns are named "1", "2" and so on. |
 | `Table` | `names`, `kinds`, `size`, `bad_rows` and `batches`, and the methods `record(k)`, `value(k, column)` and `find_column(name)`, which finds the first of that name. |
 | `Batch` | Records `first..first + size`, as `columns`. Only the division into batches depends on the chunk size. |
 | `Column` | `values`, which is a list of the column's kind, and the methods `at(row)` and `is_missing(row)`. |
@@ -86,7 +95,7 @@ A name matches exactly, and means the file's first column of that name. If it ma
 | `BadName` | The `name`, its `problem` (`:no_such_column` or `:listed_twice`) and the `list` that it's in (`:chosen_columns` or `:stated_kinds`). |
 
 ## The format
-It's RFC 4180, in UTF-8. A row ends at LF, CR LF or the end of the file, unless that's inside quotes, where `""` stands for a quote. Blank lines and a byte order mark are skipped. An empty field is missing, whether or not it's quoted, and quotes don't affect a field's type, except that they keep it from being a marker.
+It's RFC 4180, in UTF-8. A row ends at LF, CR LF or the end of the file, unless that's inside quotes, where `""` stands for a quote. Blank lines, any comments and a byte order mark are skipped. An empty field is missing, whether or not it's quoted, and quotes don't affect a field's type, except that they keep it from being a marker.
 
 **A blank line is skipped even in a file of one column.** Some programs write a missing value there as a blank line, and those records are lost with no report. Have them write `""` or a missing marker.
 
@@ -104,7 +113,7 @@ Unless it's stated, a column's kind is the first of these that fits every value 
 
 ## How it works
 loader/passes.stet drives these steps.
-1. **Scan,** in parallel. Each chunk is read under all three states that it could start in: inside quotes, in an unquoted field, or where a quote may open (summaries.stet).
+1. **Scan,** in parallel. Each chunk is read under all five states that it could start in: at the start of a row, elsewhere that a quote may open, in an unquoted field, inside quotes, or in a comment. After its first LF, only two readings are left (summaries.stet).
 2. **Settle.** A prefix pass picks each chunk's right reading, which gives the bytes, line numbers and row numbers of the rows that end in it (spans.stet).
 3. **Fill,** in parallel. The quoting is taken off those rows (marks.stet), and they're checked (rows.stet). Each column that's kept or stated has its markers made empty (markers.stet, fields.stet), and is read 16 fields at a time, as its stated kind or the narrowest for that chunk (columns.stet, readers.stet, texts.stet). If a stated kind doesn't fit, the chunk is parsed again, and each row is checked.
 4. **Widen,** in parallel. Where the whole file needs a wider type, that chunk's column is converted if it's empty or holds integers, and is otherwise read again. So is one with a `-0`.
@@ -120,7 +129,16 @@ bench/write.stet makes three files of 4 GB, and bench/load.stet loads one and th
 
 Choosing only the id column takes about half of `load_with`'s time, and under 200 MiB. Markers add 10% to 30%. Stated kinds cost nothing where they fit, but a typo in every chunk of the measurements makes a load with all 20 floats stated take 2.5 times as long.
 
-One row is always parsed by one core. That takes scratch space for a copy of the row, and about 70 bytes for each of its fields. After a quote that's never closed, the rest of the file is one row, and so is a whole file whose lines end in CR alone. Each bad row takes about 70 bytes, however short it is. A row or a chunk of over 4 TiB panics, as running out of memory does.
+A load with no comment character pays nothing for that option. Setting one adds 2% to 13% on these files, which have no comments. The next table compares `load_with` on a file of 1 GB with the same rows alone. Each comment has 33 bytes, of which four are quotes.
+
+| Rows | A comment every 100 rows | A comment after every row |
+|-|-|-|
+| Orders | 1.1 times as long | 2.1 times as long |
+| Measurements | 1.1 times as long | 1.5 times as long |
+
+Each quote in a comment takes a step of its own, so 1 GB of comments that are all quotes takes 5 s. 1 GB of ordinary ones before the header takes 2 s, on all cores.
+
+One row is always parsed by one core, and a comment counts as a row. That takes scratch space for a copy of the row, about 70 bytes for each of its fields, and 8 or more for each quote in a comment. After a quote that's never closed, the rest of the file is one row, and so is a whole file whose lines end in CR alone. Each bad row takes about 70 bytes, however short it is. A row or a chunk of over 4 TiB panics, as running out of memory does.
 
 ## What's proved, and what's tested
 Each step of a load is proved against a reader that goes from front to back, a byte at a time (loader/quoting_laws.stet and loader/row_rules.stet). These proofs are about the vector code that really runs. Handing one step's answers to the next is only tested, and so is the rounding of floats.
@@ -128,10 +146,11 @@ Each step of a load is proved against a reader that goes from front to back, a b
 ### Proved
 These hold for calls that return. They assume std's claims, including those on its vector instructions.
 - **Quotes.** A quote opens only at the start of a field, or as the second of a pair. Whatever text is written between quotes, nothing in it ends the field or the row, or makes the row bad.
-- **Chunks.** Each byte is in just one chunk, and the scan gives each chunk its right summary, for all three starting states.
+- **Comments.** A row is a comment just if it starts with the comment character. Whatever it holds, it ends at its LF or the end of the file, and what follows is read as the start of a row. It's never the first row, a record or a bad row of its span, and kinds depend only on the records. Until a row starts with the character, fields and rows end just where they would with no comment character.
+- **Chunks.** Each byte is in just one chunk, and the scan gives each chunk its right summary, for all five starting states.
 - **Spans.** Given those summaries, each byte is in just one span. A span starts where a row does, with its true line and row numbers, and ends where a row or the file does. Joining short spans loses no byte and makes no new cut. With 8,192 columns or more in the table, each joined span but the last has at least 256 bytes for each of them, whatever its rows hold.
-- **The first row.** The search in a span passes over nothing but blank lines, and finds the first row's number of fields and where the next row starts. Given that row's bytes, the names are its fields, or else it's reported with its true problem.
-- **Rows.** Each row of a span that isn't blank is listed once, as a record or as a bad row. A bad row has the right problem and bytes, and the line on which it starts in the file. A row's fields and its problem are the same in its span as in the whole file, wherever the spans are cut.
+- **The first row.** The search in a span passes over nothing but blank lines and comments, and finds the first row's number of fields and where the next row starts. Given that row's bytes, the names are its fields, or else it's reported with its true problem.
+- **Rows.** Each row of a span that isn't blank or a comment is listed once, as a record or as a bad row. A bad row has the right problem and bytes, and the line on which it starts in the file. A row's fields and its problem are the same in its span as in the whole file, wherever the spans are cut.
 - **Values.** \* Each record's value is what its own field spells: the same text without its quoting, the Bool, the integer, or the float that the plain `parse_float` gives. It's missing just if the field is empty or an unquoted marker, and `Column.at` returns it. A list of Bools or numbers has just one item for each of its column's rows.
 - **Kinds.** \* The kinds that a span reports for a column with no stated kind are just those that fit all of its records. Given each span's, the chosen kind fits them all, and no narrower one does. Which spellings fit `bool` and the integer kinds, and which integers fit `float`, is as in the table above.
 - **Stated kinds.** \* A loaded table's `kinds` has the stated kind for each such column, and each span reads the column as that kind. A row with no other problem is bad just if a field doesn't fit, and the leftmost is reported. Neither markers nor stated kinds change the report of any other problem.
@@ -144,17 +163,18 @@ These hold for calls that return. They assume std's claims, including those on i
 \* These rest on one claim that's only tested: that `quick_floats` gives what `parse_float` does. It's proved to take only plain decimals, and to find their sign, digits and point. The arithmetic after that isn't proved, since it relies on roundings being exact, which the prover seldom follows. The readers of Bools, integers and text are proved without that claim, but choosing `bool` or `text` for a column isn't.
 
 ### Only tested
-- loader/passes.stet, apart from its cutting of chunks, its numbering of batches, and the table's chosen names and stated kinds. It skips the byte order mark and the header, decides which failure comes first, hands the options to the jobs, runs them, chooses which columns to widen, and puts the batches together.
+- loader/passes.stet, apart from its cutting of chunks, its numbering of batches, and the table's chosen names and stated kinds. It skips the byte order mark, chooses which spans to search for the first row, skips the header, decides which failure comes first, hands the options to the jobs, runs them, chooses which columns to widen, and puts the batches together.
 - How a decimal is rounded, and which decimals fit `float`.
 - That the search for the first row hands on the right bytes for the names.
+- That the separator is refused as the comment character.
 - Printing values, problems and failures.
 - That columns which are left out aren't kept in memory.
 - That no file makes those panic, or the search for the first row, or looking up names, or widening in memory, or reading a value back.
 
 These tests cover those, and the proved steps too.
-- tests/agreement.tests compares whole loads with the plain parser in tests/plain.tests, on generated and damaged files, with and without the three lists, and on every file of up to five quotes, commas, LFs, CRs and digits at every chunk size.
+- tests/agreement.tests compares whole loads with the plain parser in tests/plain.tests, on generated and damaged files, with and without the three lists and comments, and on every file of up to five quotes, commas, LFs, CRs and either digits or comment characters, at every chunk size.
 - loader/readers.tests compares the quick floats with the plain ones, on every short spelling and on decimals that are nearly halfway between two floats.
-- test/large.py loads two million rows on real threads, and compares every field and line number with Python's csv module. It also compares the rounding of 300,000 decimals that are cut from such midpoints with Python's. It does both with and without AVX-512.
+- test/large.py loads two million rows on real threads, and compares every field and line number with Python's csv module, with and without comments among them. It also compares the rounding of 300,000 decimals that are cut from such midpoints with Python's. It does both with and without AVX-512.
 - test/options.py loads five million rows with all three lists, on real threads. It also takes one column from a file of 1 GB in under 200 MB.
 - test/readme.py builds and runs both examples above, the first on a column of each kind.
 - slow/huge.py loads a field of over 4 GiB. It needs 14 GB of memory, so it's run by hand.
