@@ -144,23 +144,23 @@ One row is always parsed by one core, and a comment counts as a row. That takes 
 Each step of a load is proved against a reader that goes from front to back, a byte at a time (loader/quoting_laws.stet and loader/row_rules.stet). These proofs are about the vector code that really runs. Handing one step's answers to the next is only tested, and so is the rounding of floats.
 
 ### Proved
-These hold for calls that return. They assume std's claims, including those on its vector instructions.
-- **Quotes.** A quote opens only at the start of a field, or as the second of a pair. Whatever text is written between quotes, nothing in it ends the field or the row, or makes the row bad.
-- **Comments.** A row is a comment just if it starts with the comment character. Whatever it holds, it ends at its LF or the end of the file, and what follows is read as the start of a row. It's never the first row, a record or a bad row of its span, and kinds depend only on the records. Until a row starts with the character, fields and rows end just where they would with no comment character.
-- **Chunks.** Each byte is in just one chunk, and the scan gives each chunk its right summary, for all five starting states.
-- **Spans.** Given those summaries, each byte is in just one span. A span starts where a row does, with its true line and row numbers, and ends where a row or the file does. Joining short spans loses no byte and makes no new cut. With 8,192 columns or more in the table, each joined span but the last has at least 256 bytes for each of them, whatever its rows hold.
+A file is cut into *chunks* of `chunk_size` bytes, and then regrouped into *spans* of whole rows, each of which is parsed by one core. Most of these rules are about one span. They hold for calls that return, and assume std's claims, including those on its vector instructions.
+- **Quotes.** A quote opens only at the start of a field, or as the second of a pair. Whatever text is written between quotes, nothing in it ends the field or the row, or counts as a misplaced quote or CR. It can still make the row bad by being invalid UTF-8, or by not fitting a stated kind.
+- **Comments.** A row is a comment just if it starts with the comment character. Whatever it holds, it ends at its LF or the end of the file, and what follows is read as the start of a row. It's never taken for the first row. It's never a record or a bad row, and so doesn't affect a kind.\* Until a row starts with the character, fields and rows end just where they would with no comment character.
+- **Chunks.** Each byte is in just one chunk, and the scan rightly counts its lines and rows, whichever of the five states it starts in.
+- **Spans.** Given the scan's answers, each byte is in just one span. A span starts where a row does, with its true line and row numbers, and ends where a row or the file does. Joining short spans loses no byte and makes no new cut. In a table of 8,192 columns or more, each joined span but the last has at least 256 bytes for each column, which limits the memory that batches cost.
 - **The first row.** The search in a span passes over nothing but blank lines and comments, and finds the first row's number of fields and where the next row starts. Given that row's bytes, the names are its fields, or else it's reported with its true problem.
-- **Rows.** Each row of a span that isn't blank or a comment is listed once, as a record or as a bad row. A bad row has the right problem and bytes, and the line on which it starts in the file. A row's fields and its problem are the same in its span as in the whole file, wherever the spans are cut.
+- **Rows.** \* Each row of a span that isn't blank or a comment is listed once, as a record or as a bad row. A bad row has the right problem and bytes, and the line on which it starts in the file. A row's fields and its problem are the same in its span as in the whole file, wherever the spans are cut.
 - **Values.** \* Each record's value is what its own field spells: the same text without its quoting, the Bool, the integer, or the float that the plain `parse_float` gives. It's missing just if the field is empty or an unquoted marker, and `Column.at` returns it. A list of Bools or numbers has just one item for each of its column's rows.
-- **Kinds.** \* The kinds that a span reports for a column with no stated kind are just those that fit all of its records. Given each span's, the chosen kind fits them all, and no narrower one does. Which spellings fit `bool` and the integer kinds, and which integers fit `float`, is as in the table above.
-- **Stated kinds.** \* A loaded table's `kinds` has the stated kind for each such column, and each span reads the column as that kind. A row with no other problem is bad just if a field doesn't fit, and the leftmost is reported. Neither markers nor stated kinds change the report of any other problem.
+- **Kinds.** \* For a column with no stated kind, each span finds just the kinds that fit all of its records. The column's kind is the narrowest that every span found. Which spellings fit `bool` and the integer kinds, and which integers fit `float`, is as in the table of kinds.
+- **Stated kinds.** \* A column with a stated kind has it in the table's `kinds`, and each span reads it as that kind. A row with no other problem is bad just if a field doesn't fit, and the leftmost is reported. Neither markers nor stated kinds change the report of any other problem.
 - **Chosen columns.** \* A loaded table's `names` are the chosen ones, in order. A span has the same records and bad rows whichever columns are chosen, and each chosen column of it has the same kind and values.
 - **Names.** A name finds the first column that has it. A list of names fails just if one matches no column or is repeated, and the failure gives the earliest such entry and its true problem.
-- **Widening.** \* A column that's converted in memory has the values that its fields spell in the wider kind, and so has one that's read again.
+- **Widening.** \* When a span's column has to take a wider kind, it gets the values that its fields spell in that kind, whether it's converted in memory or read again.
 - **Lookups.** Each record number of a loaded `Table` is in just one batch, and `value` and `record` read that row of that batch. `find_column` finds the first column of a name, if there is one.
-- **No crash.** No bytes make the scan of a chunk panic, or the parse of a span, or reading it again. That covers every read and write past the end of a field. It leaves out running out of memory, a span of over 4 TiB, and numbering the bad rows of a file of 64 PiB.
+- **No crash.** No bytes make the scan of a chunk panic, or the parse of a span, or reading it again. That includes the vector code, which reads and writes past the ends of fields. It leaves out running out of memory, a span of over 4 TiB, and numbering the bad rows of a file of 64 PiB.
 
-\* These rest on one claim that's only tested: that `quick_floats` gives what `parse_float` does. It's proved to take only plain decimals, and to find their sign, digits and point. The arithmetic after that isn't proved, since it relies on roundings being exact, which the prover seldom follows. The readers of Bools, integers and text are proved without that claim, but choosing `bool` or `text` for a column isn't.
+\* These rest on one claim that's only tested: that the fast reader of decimals, `quick_floats`, gives what the plain `parse_float` does. It's proved to take only plain decimals, and to find their sign, digits and point. The arithmetic after that isn't proved, since it relies on roundings being exact, which the prover seldom follows. Splitting rows into fields, and reading Bools, integers and text, are proved without that claim. Choosing `bool` or `text` for a column isn't, and nor is the shortcut that checks UTF-8 and stated kinds a column at a time.
 
 ### Only tested
 - loader/passes.stet, apart from its cutting of chunks, its numbering of batches, and the table's chosen names and stated kinds. It skips the byte order mark, chooses which spans to search for the first row, skips the header, decides which failure comes first, hands the options to the jobs, runs them, chooses which columns to widen, and puts the batches together.
@@ -181,4 +181,4 @@ These tests cover those, and the proved steps too.
 
 It's checked at run time that `run_all` returns one outcome for each job, in order.
 
-A module's claims are at the top of its functions, and their lemmas are in the files whose names end in `_laws`. proved.stet has the laws that are about a whole file. The first `stet prove` of a program that imports this package checks some of them again, which takes a minute or two.
+A module's claims are at the top of its functions, and their lemmas are in the files whose names end in `_laws`. proved.stet has the laws that are about a whole file. The first `stet prove` of a program that imports this package checks some of them again, which takes a minute or two. **At present that check fails, so such a program can be built but not released** (REVIEWS.md).
