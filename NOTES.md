@@ -18,6 +18,7 @@
 7. Choosing columns never changes which rows are records, how a bad row is reported, or a chosen
    column's kind and values.
 8. A comment never becomes the header, a record or a bad row, and never affects a column's kind.
+9. I can release a program that imports the package, with the package's claims proved.
 
 ## Other rules
 - A line ends at each LF, even inside quotes. Lines and rows are numbered from 1. Row numbers count

@@ -177,8 +177,9 @@ These tests cover those, and the proved steps too.
 - test/large.py loads two million rows on real threads, and compares every field and line number with Python's csv module, with and without comments among them. It also compares the rounding of 300,000 decimals that are cut from such midpoints with Python's. It does both with and without AVX-512.
 - test/options.py loads five million rows with all three lists, on real threads. It also takes one column from a file of 1 GB in under 200 MB.
 - test/readme.py builds and runs both examples above, the first on a column of each kind.
+- test/importer.py proves a program of its own that imports the package. slow/release.py releases both examples in that way, each with an empty cache. It takes several minutes, so it's run by hand.
 - slow/huge.py loads a field of over 4 GiB. It needs 14 GB of memory, so it's run by hand.
 
 It's checked at run time that `run_all` returns one outcome for each job, in order.
 
-A module's claims are at the top of its functions, and their lemmas are in the files whose names end in `_laws`. proved.stet has the laws that are about a whole file. The first `stet prove` of a program that imports this package checks some of them again, which takes a minute or two. **At present that check fails, so such a program can be built but not released** (REVIEWS.md).
+A module's claims are at the top of its functions, and their lemmas are in the files whose names end in `_laws`. proved.stet has the laws that are about a whole file. The first `stet prove` of a program that imports this package checks some of them again, which takes a minute or two.

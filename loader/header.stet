@@ -39,6 +39,9 @@ pub fn find_first_row(bytes: [u8], origin: Boundary, dialect: Dialect) -> FirstR
     }
 
     invariant width == 1 + span.count(:field_end, at) - span.count(:field_end, from)
+
+    // Only a row's first byte can start a comment. An importer's proof fails without this step.
+    invariant if from < at { span.state(at) is not :row_start }
     invariant if from < at {
       (span.state(at) is :comment) == span.has(:comment_mark, from)
     }

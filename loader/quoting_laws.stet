@@ -183,7 +183,11 @@ pub proof fn first_byte_makes_a_comment(input: Input, start: Int, at: Int) {
   }
 
   counts_grow(input, :row_end, start, at - 1)
-  if at > start + 1 { first_byte_makes_a_comment(input, start, at - 1) }
+  if at > start + 1 {
+    // Only a row's first byte can start a comment. An importer's proof fails without this step.
+    prove input.state(at - 1) is not :row_start by { counts_grow(input, :row_end, start, at - 2) }
+    first_byte_makes_a_comment(input, start, at - 1)
+  }
 }
 
 // A part reads as the whole does, from where the part starts.
