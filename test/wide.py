@@ -1,0 +1,71 @@
+#!/usr/bin/env python3
+"""Loads very wide files of up to 2 GB on four cores, and checks their tables and peak memory."""
+
+import json
+import os
+import subprocess
+import tempfile
+
+GIB = 1 << 30
+
+
+def write(path, row, count, changes={}):
+    """Writes `count` copies of a row's fields. `changes` has others, by their numbers from 1."""
+    usual = ",".join(row) + "\n"
+    with open(path, "w") as file:
+        file.write(",".join(f"c{k}" for k in range(len(row))) + "\n")
+        file.writelines(",".join(changes[k]) + "\n" if k in changes else usual for k in range(1, count + 1))
+
+
+def load(program, path, *chosen):
+    """Returns what test/describe printed, and its peak memory in bytes."""
+    with subprocess.Popen([program, path, *chosen], env=dict(os.environ, STET_CORES="4"), stdout=subprocess.PIPE) as child:
+        found = [json.loads(line) for line in child.stdout]
+        _, status, usage = os.wait4(child.pid, 0)
+    assert status == 0, status
+    return found, usage.ru_maxrss * 1024
+
+
+def genotypes(width):
+    return ["012"[k % 3] for k in range(width)]
+
+
+def replaced(items, changes):
+    return [changes.get(k, item) for k, item in enumerate(items)]
+
+
+def check_a_million_columns(program, path):
+    write(path, genotypes(1_000_000), 1000)
+    assert os.path.getsize(path) == 2_007_888_890
+    (size, kinds, bad_rows, *columns), peak = load(program, path)
+    assert (size, kinds, bad_rows) == (1000, ["int8"] * 1_000_000, [])
+    assert columns == [[digit] * 1000 for digit in "0120"]
+    assert peak < 4.5 * GIB, peak / GIB
+
+
+def check_changed_rows(program, path):
+    row = genotypes(500_000)
+    write(path, row, 1000, {
+        300: replaced(row, {2: "300"}),
+        600: replaced(row, {3: '"a\nb"'}),
+        700: replaced(row, {1: "1.50"}),
+        800: row[:-1],
+        900: replaced(row, {1: "x"}),
+    })
+    (size, kinds, bad_rows, *columns), peak = load(program, path)
+    assert (size, kinds) == (999, ["int8", "text", "int16", "text"] + ["int8"] * 499_996)
+    assert bad_rows == [[801, "line 802: there are too few fields (499999)"]], bad_rows
+    assert columns == [
+        ["0"] * 999,
+        replaced(["1"] * 999, {699: "1.50", 898: "x"}),
+        replaced(["2"] * 999, {299: "300"}),
+        replaced(["0"] * 999, {599: "a\nb"}),
+    ]
+    assert peak < 2.5 * GIB, peak / GIB
+
+
+with tempfile.TemporaryDirectory() as folder:
+    program, path = os.path.join(folder, "describe"), os.path.join(folder, "wide.csv")
+    subprocess.run(["stet", "build", "test/describe/main.stet", "-o", program], check=True)
+    check_a_million_columns(program, path)
+    check_changed_rows(program, path)
