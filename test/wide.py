@@ -3,6 +3,7 @@
 
 import json
 import os
+import random
 import subprocess
 import tempfile
 
@@ -64,8 +65,30 @@ def check_changed_rows(program, path):
     assert peak < 2.5 * GIB, peak / GIB
 
 
+def check_working_space(program, path):
+    """Whatever a wide file holds, a load needs its table and README's 1.5 GiB, and little more."""
+    rng, excesses = random.Random(1), {}
+    for field, kind, value_size in [("", "empty", 1 / 8), ("7", "int8", 1), ("0.12345", "float", 8), ("word" * 5, "text", 20)]:
+        for way in ["whole", "some columns", "read again"]:
+            # Four batches, which take from 0.6 to 0.9 GiB each to parse.
+            width, rows = int(rng.uniform(0.6, 0.9) * GIB / 256 / (2 * len(field) + 10)), 1024
+            row = [field] * width
+            chosen = [f"c{k}" for k in rng.sample(range(width), 10_000)] if way == "some columns" else []
+            # A -0 keeps its column from being widened in memory.
+            changes = {k: ["x" if k == rows else "-0"] + row[1:] for k in range(128, rows + 1, 128)} if way == "read again" else {}
+            write(path, row, rows, changes)
+            (size, kinds, bad_rows, *_), peak = load(program, path, *chosen)
+            kept = len(chosen) or width
+            assert (size, kinds, bad_rows) == (rows, ["text" if changes else kind] + [kind] * (kept - 1), [])
+            table = kept * (rows * value_size + 4 * 150)
+            excesses[kind, way] = round((peak - table) / GIB, 2)
+
+    assert max(excesses.values()) < 1.7, excesses
+
+
 with tempfile.TemporaryDirectory() as folder:
     program, path = os.path.join(folder, "describe"), os.path.join(folder, "wide.csv")
     subprocess.run(["stet", "build", "test/describe/main.stet", "-o", program], check=True)
+    check_working_space(program, path)
     check_a_million_columns(program, path)
     check_changed_rows(program, path)
