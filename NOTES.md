@@ -19,6 +19,8 @@
    column's kind and values.
 8. A comment never becomes the header, a record or a bad row, and never affects a column's kind.
 9. I can release a program that imports the package, with the package's claims proved.
+10. However wide my file is, reading it in pieces takes only its table and the working space that
+    README.md gives.
 
 ## Other rules
 - A line ends at each LF, even inside quotes. Lines and rows are numbered from 1. Row numbers count

@@ -34,7 +34,7 @@ fn main() {
 }
 ```
 
-For a very large file, use `load_with` as demo/main.stet does. Each core then reads its own pieces, and only the table has to fit in memory.
+For a very large file, use `load_with` as demo/main.stet does. Each core then reads its own pieces, and memory only has to hold the table and some [working space](#memory).
 
     stet build demo/main.stet -o tmp/demo
     tmp/demo demo/parts.csv
@@ -118,6 +118,8 @@ loader/passes.stet drives these steps.
 3. **Fill,** in parallel. The quoting is taken off those rows (marks.stet), and they're checked (rows.stet). Each column that's kept or stated has its markers made empty (markers.stet, fields.stet), and is read 16 fields at a time, as its stated kind or the narrowest for that chunk (columns.stet, readers.stet, texts.stet). If a stated kind doesn't fit, the chunk is parsed again, and each row is checked.
 4. **Widen,** in parallel. Where the whole file needs a wider type, that chunk's column is converted if it's empty or holds integers, and is otherwise read again. So is one with a `-0`.
 
+In a wide file, steps 3 and 4 take several chunks as one batch (spans.stet), and may run only a few batches at a time (rounds.stet).
+
 ## Speed
 bench/write.stet makes three files of 4 GB, and bench/load.stet loads one and then goes through its columns on one core. These times are for cached files on four shared cores with AVX-512, whose speed drifts by up to 2x. With only AVX2, a load from memory takes about 1.7 times as long.
 
@@ -137,6 +139,26 @@ A load with no comment character pays nothing for that option. Setting one adds 
 | Measurements | 1.1 times as long | 1.5 times as long |
 
 Each quote in a comment takes a step of its own, so 1 GB of comments that are all quotes takes 5 s. 1 GB of ordinary ones before the header takes 2 s, on all cores.
+
+## Memory
+Besides the table, each core needs working space for the batch that it's parsing. That's twice the batch's bytes in the file, and 8 bytes for each of its fields. A batch is usually one chunk, so this is under 3 MiB. The columns that have to be widened are also held in both kinds until the load ends.
+
+**A wide table has larger batches,** since each column of a batch costs about 150 bytes. One has a row for every 32 columns, up to 256 rows. So from 8,192 columns on, a batch takes about 3 KB of working space for each column of single digits, and 7 KB for each whose fields have 9 bytes.
+
+**In a file of over 16,384 columns, both ways of loading use fewer cores to save memory.** They parse only as many batches at once as fit in 1.5 GiB, or in a quarter of the file's size if that's more. With chosen columns, only their share of the file counts. A batch that needs more is parsed alone, and takes what it needs. These loads are of single digits, with `load_with` on four cores.
+
+| Columns | Rows | File | Table | Peak memory | Batches at once | Time |
+|-|-|-|-|-|-|-|
+| 10,000 | 100,000 | 2 GB | 1.7 GiB | 1.8 GiB | 4 | 2.5 s |
+| 100,000 | 10,000 | 2 GB | 1.5 GiB | 2.5 GiB | 4 | 2.8 s |
+| 250,000 | 4,000 | 2 GB | 1.4 GiB | 2.7 GiB | 2 | 5.4 s |
+| 500,000 | 1,000 | 1 GB | 0.7 GiB | 2.0 GiB | 1 | 4.4 s |
+| 1,000,000 | 1,000 | 2 GB | 1.4 GiB | 4.1 GiB | 1 | 8 s |
+| 2,000,000 | 250 | 1 GB | 0.8 GiB | 6.4 GiB | 1 | 4.4 s |
+
+So a file is **parsed on one core** in two cases, though it's still scanned on all of them.
+- It has just one batch, as a table of 8,192 columns or more does if it has up to 256 rows. Its working space is then from two to ten times the file's size. To use four cores, such a table needs about 1,000 rows.
+- Two batches don't fit in that limit. In a file of up to 6 GiB, that starts at about 260,000 columns of single digits, or 110,000 whose fields have 9 bytes.
 
 One row is always parsed by one core, and a comment counts as a row. That takes scratch space for a copy of the row, about 70 bytes for each of its fields, and 8 or more for each quote in a comment. After a quote that's never closed, the rest of the file is one row, and so is a whole file whose lines end in CR alone. Each bad row takes about 70 bytes, however short it is. A row or a chunk of over 4 TiB panics, as running out of memory does.
 
@@ -168,7 +190,8 @@ A file is cut into *chunks* of `chunk_size` bytes, and then regrouped into *span
 - That the search for the first row hands on the right bytes for the names.
 - That the separator is refused as the comment character.
 - Printing values, problems and failures.
-- That columns which are left out aren't kept in memory.
+- loader/rounds.stet, which runs a wide file's jobs a few at a time.
+- The working space that a load takes, and that columns which are left out aren't kept in memory.
 - That no file makes those panic, or the search for the first row, or looking up names, or widening in memory, or reading a value back.
 
 These tests cover those, and the proved steps too.
@@ -176,6 +199,7 @@ These tests cover those, and the proved steps too.
 - loader/readers.tests compares the quick floats with the plain ones, on every short spelling and on decimals that are nearly halfway between two floats.
 - test/large.py loads two million rows on real threads, and compares every field and line number with Python's csv module, with and without comments among them. It also compares the rounding of 300,000 decimals that are cut from such midpoints with Python's. It does both with and without AVX-512.
 - test/options.py loads five million rows with all three lists, on real threads. It also takes one column from a file of 1 GB in under 200 MB.
+- test/wide.py loads files of up to a million columns, with fields of several sizes, and checks their peak memory.
 - test/readme.py builds and runs both examples above, the first on a column of each kind.
 - test/importer.py proves a program of its own that imports the package. slow/release.py releases both examples in that way, each with an empty cache. It takes several minutes, so it's run by hand.
 - slow/huge.py loads a field of over 4 GiB. It needs 14 GB of memory, so it's run by hand.

@@ -51,7 +51,7 @@ pub fn load(bytes: [u8], options: Options = Options {}) -> Table fails BadHeader
 // Loads a file of `size` bytes that the caller reads in pieces, so that it's never all in memory.
 // `run_all` is called for each pass. It gives each job its bytes, on any threads and in any order,
 // and returns the outcomes in the order of the jobs. No two jobs of a pass have the same `start`,
-// and a pass may have no jobs.
+// and a pass may have no jobs. To save memory, a very wide file's pass may take several calls.
 //
 //     table = file.fail_if_changed(() => {
 //       quoted_table.load_with(file.size(), options, jobs => cores.map(jobs, job => {

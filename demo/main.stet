@@ -7,7 +7,7 @@ import quoted_table { InputChanged, Options, Table, Value }
 
 const rows_to_show = 5
 
-// Every core reads its own pieces of the file, so only the table has to fit in memory.
+// Every core reads its own pieces of the file, so the file needn't fit in memory.
 fn load_file(file: io.File, options: Options) -> Table {
   file.fail_if_changed(() => {
     quoted_table.load_with(file.size(), options, jobs => cores.map(jobs, job => {

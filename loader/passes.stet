@@ -7,6 +7,7 @@ import ./kinds { Fits, Kind, narrowest_for_all, stated_at }
 import ./markers { Markers }
 import ./names { find_columns, is_named, place_kinds }
 import ./quoting { Dialect, Separator }
+import ./rounds { budget_for, run_in_rounds }
 import ./rows { BadRow, Shape }
 import ./spans { Span, find_spans, join_short_spans }
 import ./summaries { Summary }
@@ -80,8 +81,10 @@ pub fn run_passes<E>(
   })
 
   var table = Table { names: if shape.chosen.is_empty() { names } else { options.chosen_columns } }
-  origins = fill(edit table, join_short_spans(spans, shape.kept()), shape, run)
-  widen(edit table, origins, shape, run)
+  joined = join_short_spans(spans, shape.kept())
+  budget = budget_for(size, shape)
+  origins = fill(edit table, joined, shape, jobs => run_in_rounds(jobs, shape.width, budget, run))
+  widen(edit table, origins, shape, jobs => run_in_rounds(jobs, shape.width, budget, run))
   table
 }
 

@@ -64,6 +64,9 @@ pub fn find_spans(summaries: [Summary], origin: Size) -> List<Span> {
   spans
 }
 
+// The rows that a batch of a very wide table needs.
+pub const batch_rows = 256
+
 // Joins neighboring spans until each but the last is worth a batch of `width` columns. Each column
 // of a batch costs about 150 bytes besides its values, and a chunk of a very wide file holds only a
 // few rows. Narrow files keep a batch for each chunk.
@@ -86,7 +89,7 @@ pub fn join_short_spans(spans: [Span], width: Size) -> List<Span> {
   }
 
   // Blank and bad rows count as rows, so a span also needs a byte for each field of that many.
-  min_rows = min(width / 32, 256)
+  min_rows = min(width / 32, batch_rows)
   min_size = width * min_rows
   var joined = List<Span>()
   for k, span in spans {
