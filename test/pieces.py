@@ -3,8 +3,12 @@
 
 import os
 import pathlib
+import re
 import subprocess
 import tempfile
+
+# The last gives nothing to a read of just one byte.
+WRONGLY_SIZED = ["/dev/stdin", "/proc/mounts", "/sys/devices/system/cpu/online", "/proc/sys/net/core/rps_default_mask"]
 
 
 def run(program, path, stdin=""):
@@ -22,8 +26,39 @@ def check_demo(folder):
         assert found == (1, "", "error: the file reports a size of 0, but has more bytes than that\n"), found
 
 
+AROUND_SAMPLE = """
+import cores
+import io
+import quoted_table
+
+fn main() {
+  [path] = Env.args() else panic("usage: sample FILE")
+  (file, options) = (io.open("{path}"), quoted_table.Options {})
+SAMPLE
+  Console.print("{table.size}")
+}
+"""
+
+
+def check_sample(folder):
+    """The sample is the code in the comment on `load_with`."""
+    comment = pathlib.Path("quoted_table.stet").read_text().split("pub fn load_with")[0].split("\n\n")[-1]
+    lines = re.findall(r"^//     (.*)", comment, re.MULTILINE)
+    types = "".join(f"\n{line}\n" for line in lines if line.startswith("type "))
+    body = "\n".join(f"  {line}" for line in lines if not line.startswith("type "))
+    source, sample = folder / "main.stet", folder / "sample"
+    source.write_text(AROUND_SAMPLE.replace("SAMPLE", body) + types)
+    subprocess.run(["stet", "build", source, "-o", sample], check=True)
+
+    assert run(sample, "demo/parts.csv")[:2] == (0, "3\n")
+    assert run(sample, folder / "empty.csv")[:2] == (0, "0\n")
+    for path in filter(os.path.exists, WRONGLY_SIZED):
+        assert run(sample, path, "a\n1\n")[:2] == (1, ""), path
+
+
 pathlib.Path("tmp").mkdir(exist_ok=True)
 with tempfile.TemporaryDirectory(dir="tmp") as name:
     folder = pathlib.Path(name)
     (folder / "empty.csv").touch()
+    check_sample(folder)
     check_demo(folder)
