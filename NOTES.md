@@ -40,3 +40,5 @@
   second entry is the wrong one.
 - Any text is accepted as a missing marker, even twice. One that's empty, or has a quote, a line break
   or the separator in it, changes nothing.
+- The demo prints no table for a pipe, or for a file that isn't the size that it reports. It fails
+  with a message and exit code 1.

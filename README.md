@@ -85,7 +85,7 @@ With `Options { comment_character: '#' }`, a line that starts with `#` is skippe
 | Name | What it is |
 |-|-|
 | `load(bytes, options)` | Loads a file that's in memory. It fails only with `BadHeader` or `BadName`. |
-| `load_with(size, options, run_all)` | Loads a file that you read in pieces. It may also fail with your own failure, or with `InputChanged`. That catches only some changes to the file, and others give a wrong table, so use `fail_if_changed` as the demo does. |
+| `load_with(size, options, run_all)` | Loads a file that you read in pieces. It may also fail with your own failure, or with `InputChanged`. That catches only some changes to the file, and others give a wrong table, so use `fail_if_changed` as the demo does. It loads no byte past `size`, and some files have more than they report, such as those in /proc. So check for more, as the demo does too. |
 | `Options` | `separator` (a comma), `has_header` (true), `chunk_size` (256 KiB), the three lists above and `comment_character` (none). With no header, the columns are named "1", "2" and so on. |
 | `Table` | `names`, `kinds`, `size`, `bad_rows` and `batches`, and the methods `record(k)`, `value(k, column)` and `find_column(name)`, which finds the first of that name. |
 | `Batch` | Records `first..first + size`, as `columns`. Only the division into batches depends on the chunk size. |
@@ -201,6 +201,7 @@ These tests cover those, and the proved steps too.
 - test/options.py loads five million rows with all three lists, on real threads. It also takes one column from a file of 1 GB in under 200 MB.
 - test/wide.py loads files of up to a million columns, with fields of several sizes, and checks their peak memory.
 - test/readme.py builds and runs both examples above, the first on a column of each kind.
+- demo/main.tests gives the demo files that report the wrong size. test/pieces.py does so with real ones, and also builds and runs the sample on `load_with`.
 - test/importer.py proves a program of its own that imports the package. slow/release.py releases both examples in that way, each with an empty cache. It takes several minutes, so it's run by hand.
 - slow/huge.py loads a field of over 4 GiB. It needs 14 GB of memory, so it's run by hand.
 

@@ -53,14 +53,23 @@ pub fn load(bytes: [u8], options: Options = Options {}) -> Table fails BadHeader
 // and returns the outcomes in the order of the jobs. No two jobs of a pass have the same `start`,
 // and a pass may have no jobs. To save memory, a very wide file's pass may take several calls.
 //
+//     type WrongSize { size: Size }
+//
 //     table = file.fail_if_changed(() => {
-//       quoted_table.load_with(file.size(), options, jobs => cores.map(jobs, job => {
+//       size = file.size()
+//       var end = size
+//       if file.next_at(edit end) is not none { fail WrongSize { size } }
+//
+//       quoted_table.load_with(size, options, jobs => cores.map(jobs, job => {
 //         job.run(file.read_exact(job.start, job.size) else fail quoted_table.InputChanged {})
 //       }))
 //     })
 //
 // Careful: each byte is read more than once, and only some changes between reads fail with
 // InputChanged. Others give a wrong table, which is why the sample uses `fail_if_changed`.
+//
+// Careful: no byte past `size` is loaded, and some files, such as those in /proc, have more than
+// they report. That's why the sample looks past the end.
 pub fn load_with<E>(
   size: Size,
   options: Options,

@@ -6,9 +6,15 @@ import cores
 import io
 import quoted_table { Column, InputChanged, Kind, Options, Separator, Table }
 
+type WrongSize { size: Size }
+
 fn load_in_pieces(file: io.File, options: Options) -> Table {
   file.fail_if_changed(() => {
-    quoted_table.load_with(file.size(), options, jobs => cores.map(jobs, job => {
+    size = file.size()
+    var end = size
+    if file.next_at(edit end) is not none { fail WrongSize { size } }
+
+    quoted_table.load_with(size, options, jobs => cores.map(jobs, job => {
       job.run(file.read_exact(job.start, job.size) else fail InputChanged {})
     }))
   })

@@ -7,10 +7,23 @@ import quoted_table { InputChanged, Options, Table, Value }
 
 const rows_to_show = 5
 
+type WrongSize { size: Size }
+
+WrongSize is Shown {
+  fn text(self) -> LogLine {
+    "the file reports a size of {@size}, but has more bytes than that"
+  }
+}
+
 // Every core reads its own pieces of the file, so the file needn't fit in memory.
 fn load_file(file: io.File, options: Options) -> Table {
   file.fail_if_changed(() => {
-    quoted_table.load_with(file.size(), options, jobs => cores.map(jobs, job => {
+    // Some files, such as those in /proc, have more bytes than they report.
+    size = file.size()
+    var end = size
+    if file.next_at(edit end) is not none { fail WrongSize { size } }
+
+    quoted_table.load_with(size, options, jobs => cores.map(jobs, job => {
       job.run(file.read_exact(job.start, job.size) else fail InputChanged {})
     }))
   })
