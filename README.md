@@ -34,7 +34,7 @@ fn main() {
 }
 ```
 
-For a very large file, use `load_with` as demo/main.stet does. Each core then reads its own pieces, and memory only has to hold the table and some [working space](#memory).
+For a very large file, use `load_with` as demo/main.stet does. Memory then only has to hold the table and some [working space](#memory). Each core reads its own pieces, but [only in `main`'s own task](#keeping-all-cores).
 
     stet build demo/main.stet -o tmp/demo
     tmp/demo demo/parts.csv
@@ -140,6 +140,28 @@ A load with no comment character pays nothing for that option. Setting one adds 
 
 Each quote in a comment takes a step of its own, so 1 GB of comments that are all quotes takes 5 s. 1 GB of ordinary ones before the header takes 2 s, on all cores.
 
+## Keeping all cores
+The demo reads with `cores.map`, which only starts cores in `main`'s own task. **Anywhere else, the same code silently runs on one core.** That includes an item of `tasks.map` or of another `cores.map`, and even `main` while a server, a pool of workers or a `tasks.isolated` call is running.
+
+So to load several files, use a plain loop in `main`. If you have to load in another task, call this in place of the demo's `cores.map`, and keep the demo's checks around it. It reads 16 pieces at a time on one core, and parses them on all. Use larger groups if you have more cores than that.
+
+```stet
+fn run_all(file: io.File, jobs: [quoted_table.Job]) -> List<quoted_table.Outcome> {
+  jobs.chunks(16).list().flat_map(group => {
+    pieces = group.map(job => file.read_exact(job.start, job.size) else fail InputChanged {})
+    parallel.filled_by(group.size, k => group[k].run(pieces[k]))
+  })
+}
+```
+
+| Loading 1 GB of orders on four cores | In `main`'s own task | In `tasks.map` | In `tasks.isolated` |
+|-|-|-|-|
+| As the demo does | 0.4 s | 1.4 s | 1.4 s |
+| With `run_all` above | 0.9 s | 0.8 s | 1.6 s |
+| Reading it all, and then `load` | 0.7 s | 0.7 s | 1.4 s |
+
+None of them keeps the cores in `tasks.isolated`, and Stet has the same rule for a server's requests and background work, and for `tasks.workers`. So load before you start those, or in a program of its own.
+
 ## Memory
 Besides the table, each core needs working space for the batch that it's parsing. That's twice the batch's bytes in the file, and 8 bytes for each of its fields. A batch is usually one chunk, so this is under 3 MiB. The columns that have to be widened are also held in both kinds until the load ends.
 
@@ -201,7 +223,7 @@ These tests cover those, and the proved steps too.
 - test/options.py loads five million rows with all three lists, on real threads. It also takes one column from a file of 1 GB in under 200 MB.
 - test/wide.py loads files of up to a million columns, with fields of several sizes, and checks their peak memory.
 - test/readme.py builds and runs both examples above, the first on a column of each kind.
-- demo/main.tests gives the demo files that report the wrong size. test/pieces.py does so with real ones, and also builds and runs the sample on `load_with`.
+- demo/main.tests gives the demo files that report the wrong size. test/pieces.py does so with real ones, and also builds and runs the sample on `load_with`, and `run_all` above. How many cores they use was measured by hand.
 - test/importer.py proves a program of its own that imports the package. slow/release.py releases both examples in that way, each with an empty cache. It takes several minutes, so it's run by hand.
 - slow/huge.py loads a field of over 4 GiB. It needs 14 GB of memory, so it's run by hand.
 

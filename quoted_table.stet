@@ -65,6 +65,10 @@ pub fn load(bytes: [u8], options: Options = Options {}) -> Table fails BadHeader
 //       }))
 //     })
 //
+// Careful: that `cores.map` only uses all cores in `main`'s own task, and elsewhere it silently
+// uses one. So load several files in a plain loop there. In another task, read a group of jobs'
+// bytes and run those with `parallel.filled_by`, as in README.md's "Keeping all cores".
+//
 // Careful: each byte is read more than once, and only some changes between reads fail with
 // InputChanged. Others give a wrong table, which is why the sample uses `fail_if_changed`.
 //

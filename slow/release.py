@@ -36,7 +36,7 @@ def release_and_run(example):
         return done.stderr.splitlines(), done.stdout.splitlines()
 
 
-prices, options = re.findall(r"```stet\n(.*?)```", pathlib.Path("README.md").read_text(), re.DOTALL)
+prices, options, _ = re.findall(r"```stet\n(.*?)```", pathlib.Path("README.md").read_text(), re.DOTALL)
 
 found = release_and_run(options)
 assert found == ([], ["[int16, text]", "NA", "true", "line 4: field 2 doesn't fit int16"]), found

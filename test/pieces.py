@@ -56,9 +56,39 @@ def check_sample(folder):
         assert run(sample, path, "a\n1\n")[:2] == (1, ""), path
 
 
+AROUND_RUN_ALL = """
+import io
+import parallel
+import quoted_table { InputChanged, Options }
+import tasks
+
+fn main() {
+  [path] = Env.args() else panic("usage: grouped FILE")
+  are_right = tasks.map([Options { chunk_size: 1 }, Options {}], options => {
+    file = io.open("{path}")
+    table = quoted_table.load_with(file.size(), options, jobs => run_all(file, jobs))
+    table == quoted_table.load(file.read_all(), options)
+  })
+
+  Console.print("{are_right}")
+}
+
+"""
+
+
+def check_run_all(folder):
+    """It's README.md's way to keep all cores in another task."""
+    *_, run_all = re.findall(r"```stet\n(.*?)```", pathlib.Path("README.md").read_text(), re.DOTALL)
+    source, grouped = folder / "main.stet", folder / "grouped"
+    source.write_text(AROUND_RUN_ALL + run_all)
+    subprocess.run(["stet", "build", source, "-o", grouped], check=True)
+    assert run(grouped, "demo/parts.csv") == (0, "[true, true]\n", "")
+
+
 pathlib.Path("tmp").mkdir(exist_ok=True)
 with tempfile.TemporaryDirectory(dir="tmp") as name:
     folder = pathlib.Path(name)
     (folder / "empty.csv").touch()
     check_sample(folder)
     check_demo(folder)
+    check_run_all(folder)

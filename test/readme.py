@@ -37,7 +37,7 @@ CASES = [
     ("id,cost\n1,3\n", 1, "error: no_price_column"),
 ]
 
-prices, options = re.findall(r"```stet\n(.*?)```", pathlib.Path("README.md").read_text(), re.DOTALL)
+prices, options, _ = re.findall(r"```stet\n(.*?)```", pathlib.Path("README.md").read_text(), re.DOTALL)
 pathlib.Path("tmp").mkdir(exist_ok=True)
 with tempfile.TemporaryDirectory(dir="tmp") as name:
     folder = pathlib.Path(name)
