@@ -86,7 +86,7 @@ With `Options { comment_character: '#' }`, a line that starts with `#` is skippe
 |-|-|
 | `load(bytes, options)` | Loads a file that's in memory. It fails only with `BadHeader` or `BadName`. |
 | `load_with(size, options, run_all)` | Loads a file that you read in pieces. It may also fail with your own failure, or with `InputChanged`. That catches only some changes to the file, and others give a wrong table, so use `fail_if_changed` as the demo does. It loads no byte past `size`, and some files have more than they report, such as those in /proc. So check for more, as the demo does too. |
-| `Options` | `separator` (a comma), `has_header` (true), `chunk_size` (256 KiB), the three lists above and `comment_character` (none). With no header, the columns are named "1", "2" and so on. |
+| `Options` | `separator` (a comma), `has_header` (true), `chunk_size` (256 KiB, and [a small one costs memory](#memory)), the three lists above and `comment_character` (none). With no header, the columns are named "1", "2" and so on. |
 | `Table` | `names`, `kinds`, `size`, `bad_rows` and `batches`, and the methods `record(k)`, `value(k, column)` and `find_column(name)`, which finds the first of that name. |
 | `Batch` | Records `first..first + size`, as `columns`. Only the division into batches depends on the chunk size. |
 | `Column` | `values`, which is a list of the column's kind, and the methods `at(row)` and `is_missing(row)`. |
@@ -165,7 +165,19 @@ None of them keeps the cores in `tasks.isolated`, and Stet has the same rule for
 ## Memory
 Besides the table, each core needs working space for the batch that it's parsing. That's twice the batch's bytes in the file, and 8 bytes for each of its fields. A batch is usually one chunk, so this is under 3 MiB. The columns that have to be widened are also held in both kinds until the load ends.
 
-**A wide table has larger batches,** since each column of a batch costs about 150 bytes. One has a row for every 32 columns, up to 256 rows. So from 8,192 columns on, a batch takes about 3 KB of working space for each column of single digits, and 7 KB for each whose fields have 9 bytes.
+**A small `chunk_size` can exhaust memory,** though every positive one is accepted. Each chunk costs about 600 bytes during the load. One that becomes a batch also costs 150 to 250 bytes for each column, which the table keeps. So for a large file, **use at least 64 KiB,** and keep the default if it has more than a few dozen columns. These are the peaks of `load_with`, and small chunks add about as much to `load`'s.
+
+| `chunk_size` | 10 MB of orders | 500 MB of measurements |
+|-|-|-|
+| 1 byte | 5.8 GiB | |
+| 16 bytes | 0.38 GiB | |
+| 1 KiB | | 2.8 GiB |
+| 4 KiB | | 0.72 GiB |
+| 16 KiB | | 0.41 GiB |
+| 64 KiB | | 0.30 GiB |
+| 256 KiB, the default | 0.02 GiB | 0.28 GiB |
+
+**A wide table has larger batches,** to spread that cost for each column. One has a row for every 32 columns, up to 256 rows. So from 8,192 columns on, a batch takes about 3 KB of working space for each column of single digits, and 7 KB for each whose fields have 9 bytes.
 
 **In a file of over 16,384 columns, both ways of loading use fewer cores to save memory.** They parse only as many batches at once as fit in 1.5 GiB, or in a quarter of the file's size if that's more. With chosen columns, only their share of the file counts. A batch that needs more is parsed alone, and takes what it needs. These loads are of single digits, with `load_with` on four cores.
 

@@ -13,7 +13,8 @@ import ./spans { Span, find_spans, join_short_spans }
 import ./summaries { Summary }
 import ./tables { Batch, Table, are_batches_of }
 
-// With no header, the columns are named "1", "2" and so on. `chunk_size` is in bytes.
+// With no header, the columns are named "1", "2" and so on. `chunk_size` is in bytes. Each chunk
+// costs 600 bytes or more, so for a large file use at least 64 KiB.
 // - `missing_markers`: spellings that mean "no value", in an unquoted field after the header.
 // - `stated_kinds`: names of columns, each with its kind. A field that doesn't fit makes its row
 //   bad.
