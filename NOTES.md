@@ -1,9 +1,7 @@
 # Notes
 
 ## Open questions
-- **Is a line inside a quoted field a comment, if it starts with the comment character?** No, it's
-  part of the field, as a blank line there is. The ticket doesn't make that exception, but skipping
-  the line would drop text from the field, and maybe its closing quote, which breaks rule 2.
+None.
 
 ## What must always hold
 1. I get the records and errors of a front-to-back parse, whatever the options, the chunk size or the

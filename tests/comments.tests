@@ -89,6 +89,12 @@ test "a line inside quotes isn't a comment" {
   expect records(table) == [[:text("x\n# y\n#"), :int(1)], [:text("\n#"), :int(2)]]
 }
 
+test "a comment may follow a quoted field whose last line looks like one" {
+  table = loaded("id,note\n1,\"a\n# b\"\n# c\n2,d\n")
+  expect table.kinds == [:int8, :text] and table.bad_rows == []
+  expect records(table) == [[:int(1), :text("a\n# b")], [:int(2), :text("d")]]
+}
+
 test "a comment isn't a record of a file with one column, when a batch is read again" {
   table = loaded("a\n1.50\n#2\nx\n#")
   expect records(table) == [[:text("1.50")], [:text("x")]]
