@@ -53,7 +53,7 @@ pub fn load(bytes: [u8], options: Options = Options {}) -> Table fails BadHeader
 // and returns the outcomes in the order of the jobs. No two jobs of a pass have the same `start`,
 // and a pass may have no jobs. To save memory, a very wide file's pass may take several calls.
 //
-//     type WrongSize { size: Size }
+//     data WrongSize { size: Size }
 //
 //     table = file.fail_if_changed(() => {
 //       size = file.size()

@@ -6,7 +6,7 @@ import cores
 import io
 import quoted_table { Column, InputChanged, Kind, Options, Separator, Table }
 
-type WrongSize { size: Size }
+data WrongSize { size: Size }
 
 fn load_in_pieces(file: io.File, options: Options) -> Table {
   file.fail_if_changed(() => {

@@ -44,8 +44,8 @@ def check_sample(folder):
     """The sample is the code in the comment on `load_with`."""
     comment = pathlib.Path("quoted_table.stet").read_text().split("pub fn load_with")[0].split("\n\n")[-1]
     lines = re.findall(r"^//     (.*)", comment, re.MULTILINE)
-    types = "".join(f"\n{line}\n" for line in lines if line.startswith("type "))
-    body = "\n".join(f"  {line}" for line in lines if not line.startswith("type "))
+    types = "".join(f"\n{line}\n" for line in lines if line.startswith("data "))
+    body = "\n".join(f"  {line}" for line in lines if not line.startswith("data "))
     source, sample = folder / "main.stet", folder / "sample"
     source.write_text(AROUND_SAMPLE.replace("SAMPLE", body) + types)
     subprocess.run(["stet", "build", source, "-o", sample], check=True)
