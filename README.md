@@ -143,7 +143,7 @@ Each quote in a comment takes a step of its own, so 1 GB of comments that are al
 ## Keeping all cores
 The demo reads with `cores.map`, which only starts cores in `main`'s own task. **Anywhere else, the same code silently runs on one core.** That includes an item of `tasks.map` or of another `cores.map`, and even `main` while a server, a pool of workers or a `tasks.isolated` call is running.
 
-So to load several files, use a plain loop in `main`. If you have to load in another task, call this in place of the demo's `cores.map`, and keep the demo's checks around it. It reads 16 pieces at a time on one core, and parses them on all. Use larger groups if you have more cores than that.
+So to load several files, use a plain loop in `main`. If you have to load in another task, import `parallel`, call this in place of the demo's `cores.map`, and keep the demo's checks around it. It reads 16 pieces at a time on one core, and parses them on all. Use larger groups if you have more cores than that.
 
 ```stet
 fn run_all(file: io.File, jobs: [quoted_table.Job]) -> List<quoted_table.Outcome> {
