@@ -1,11 +1,7 @@
 import sim
 import tasks
+import ./tests/loading { loaded }
 import ./tests/samples { Piece, bytes_of }
-
-// Each example is loaded with every chunk size that makes a difference to it.
-fn loaded(text: Str, options: Options = Options {}) -> Table {
-  load(text, Options { ..options, chunk_size: each(1..=text.size + 1) })
-}
 
 test "quoted fields hold separators, line breaks and quotes" {
   table = loaded("id,note\r\n1,\"a,b\"\r\n2,\"x\n3,y\n\"\r\n3,\"\"\"hi\"\"\"")

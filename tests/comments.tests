@@ -1,33 +1,23 @@
 // Examples of comment lines.
 
-import quoted_table {
-  BadHeader, BadName, BadRow, Options, Separator, Table, Value, load, load_with,
-}
+import quoted_table { BadHeader, BadName, BadRow, Options, Separator, Table, load, load_with }
 import sim
 import tasks
+import ./loading { loaded, records, reports }
 
 const hashes = Options { comment_character: '#' }
-
-// Each example is loaded with every chunk size that makes a difference to it.
-fn loaded(bytes: [u8], options: Options = hashes) -> Table {
-  load(bytes, Options { ..options, chunk_size: each(1..=bytes.size + 1) })
-}
-
-fn records(table: Table) -> List<List<Value>> { List.filled_by(table.size, k => table.record(k)) }
-
-fn reports(table: Table) -> List<Text> { table.bad_rows.map(bad => "{bad}") }
 
 const station = "# station 12, exported 2027-01-05\nid,temp\n1,20.5\n# recalibrated\n2,21\n#\n"
 
 test "comments are skipped before the header, between rows and at the end" {
-  table = loaded(station)
+  table = loaded(station, hashes)
   expect table.names == ["id", "temp"] and table.kinds == [:int8, :float]
   expect records(table) == [[:int(1), :float(20.5)], [:int(2), :float(21.0)]]
   expect table.bad_rows == []
 }
 
 test "by default nothing is a comment" {
-  table = loaded(station, Options {})
+  table = loaded(station)
   expect table.names == ["# station 12", " exported 2027-01-05"] and table.kinds == [:text, :text]
   expect records(table)
     == [[:text("id"), :text("temp")], [:text("1"), :text("20.5")], [:text("2"), :text("21")]]
@@ -36,7 +26,7 @@ test "by default nothing is a comment" {
 }
 
 test "later in a line, the character is ordinary" {
-  table = loaded("tag,n\na#b,1\n #c,2\n\"#d\",3\ne,#4\n")
+  table = loaded("tag,n\na#b,1\n #c,2\n\"#d\",3\ne,#4\n", hashes)
   expect table.kinds == [:text, :text] and table.bad_rows == []
   expect records(table) == [
     [:text("a#b"), :text("1")],
@@ -47,7 +37,8 @@ test "later in a line, the character is ordinary" {
 }
 
 test "a comment may hold any bytes" {
-  table = loaded(concat(["id,name\n#300,\"unfinished\n1,Ann\n#5\" pipe", [0xff], "\rx,y\n2,Bo\n"]))
+  bytes = concat(["id,name\n#300,\"unfinished\n1,Ann\n#5\" pipe", [0xff], "\rx,y\n2,Bo\n"])
+  table = loaded(bytes, hashes)
   expect table.kinds == [:int8, :text] and table.bad_rows == []
   expect records(table) == [[:int(1), :text("Ann")], [:int(2), :text("Bo")]]
 }
@@ -75,7 +66,7 @@ test "a comment wins over a marker, and counts as a line and a row" {
 
 const nothing_yet = "# nothing\n\n# yet\n"
 
-expect loaded(nothing_yet) == Table {}
+expect loaded(nothing_yet, hashes) == Table {}
 
 expect loaded(nothing_yet, Options { ..hashes, chosen_columns: ["a"] }) fails BadName {
   name: "a",
@@ -84,28 +75,30 @@ expect loaded(nothing_yet, Options { ..hashes, chosen_columns: ["a"] }) fails Ba
 }
 
 test "a line inside quotes isn't a comment" {
-  table = loaded("\"a\n#b\",c\n\"x\n# y\n#\",1\n# z,\"\n\"\n#\",2\n")
+  table = loaded("\"a\n#b\",c\n\"x\n# y\n#\",1\n# z,\"\n\"\n#\",2\n", hashes)
   expect table.names == ["a\n#b", "c"] and table.bad_rows == []
   expect records(table) == [[:text("x\n# y\n#"), :int(1)], [:text("\n#"), :int(2)]]
 }
 
 test "a comment may follow a quoted field whose last line looks like one" {
-  table = loaded("id,note\n1,\"a\n# b\"\n# c\n2,d\n")
+  table = loaded("id,note\n1,\"a\n# b\"\n# c\n2,d\n", hashes)
   expect table.kinds == [:int8, :text] and table.bad_rows == []
   expect records(table) == [[:int(1), :text("a\n# b")], [:int(2), :text("d")]]
 }
 
 test "a comment isn't a record of a file with one column, when a batch is read again" {
-  table = loaded("a\n1.50\n#2\nx\n#")
+  table = loaded("a\n1.50\n#2\nx\n#", hashes)
   expect records(table) == [[:text("1.50")], [:text("x")]]
 }
 
 test "a lone CR starts no comment" {
-  expect reports(loaded("a\n\r#b\n"))
+  expect reports(loaded("a\n\r#b\n", hashes))
     == ["line 2: there's a carriage return with no line feed after it"]
 }
 
-expect loaded("#,\"\na\"\n") fails BadHeader { row: BadRow { line: 2, row: 2, start: 4, .. } }
+expect loaded("#,\"\na\"\n", hashes) fails BadHeader {
+  row: BadRow { line: 2, row: 2, start: 4, .. },
+}
 
 test "many comments before the header are searched in few passes" {
   text = "#,\"\n".repeat(1000) + "a\n1\nb,c\n"

@@ -1,15 +1,7 @@
 // Examples of the options that are lists.
 
-import quoted_table { BadHeader, BadName, BadRow, Kind, Options, Table, Value, load }
-
-// Each example is loaded with every chunk size that makes a difference to it.
-fn loaded(bytes: [u8], options: Options) -> Table {
-  load(bytes, Options { ..options, chunk_size: each(1..=bytes.size + 1) })
-}
-
-fn records(table: Table) -> List<List<Value>> { List.filled_by(table.size, k => table.record(k)) }
-
-fn reports(table: Table) -> List<Text> { table.bad_rows.map(bad => "{bad}") }
+import quoted_table { BadHeader, BadName, BadRow, Kind, Options, Table, load }
+import ./loading { loaded, records, reports }
 
 fn choosing(bytes: [u8], take names: List<Text>) -> Table {
   loaded(bytes, Options { chosen_columns: names })
