@@ -1,6 +1,6 @@
 import sim
 import tasks
-import ./tests/loading { loaded }
+import ./tests/loading { loaded, records, reports }
 import ./tests/samples { Piece, bytes_of }
 
 test "quoted fields hold separators, line breaks and quotes" {
@@ -35,6 +35,15 @@ test "a file may have another separator and no header" {
   expect table.names == ["1", "2"] and table.record(0) == [:text("1,5"), :int(2)]
 }
 
+test "with no header, a bad first row still sets the number of columns" {
+  table = loaded("a\",b,c\n1,2\n3,4,5\n", Options { has_header: false })
+  expect table.names == ["1", "2", "3"] and table.kinds == [:int8, :int8, :int8]
+  expect records(table) == [[:int(3), :int(4), :int(5)]]
+  expect reports(table)
+    == ["line 1: there's a quote in an unquoted field", "line 2: there are too few fields (2)"]
+  expect table.bad_rows.map(bad => (bad.start, bad.end)) == [(0, 7), (7, 11)]
+}
+
 test "a header may come after many chunks of blank lines" {
   table = loaded("\n\r\n\n\n\r\na,b\n\n1,2\nshort\n")
   expect table.names == ["a", "b"] and table.size == 1 and table.record(0) == [:int(1), :int(2)]
@@ -49,7 +58,7 @@ test "a name finds the first column that has it" {
 test "values and problems are printed" {
   table = load("a,b,c,d,e\nTRUE,-7,1.50,x,\n1\n,,,,,\na\"\n\"a\"b\na\rb\n\"")
   expect table.record(0).map(value => "{value}") == ["true", "-7", "1.5", "x", ""]
-  expect table.bad_rows.map(bad => "{bad}") == [
+  expect reports(table) == [
     "line 3: there are too few fields (1)",
     "line 4: there are too many fields (6)",
     "line 5: there's a quote in an unquoted field",

@@ -19,6 +19,8 @@ def run(program, path, stdin=""):
 def check_demo(folder):
     demo = folder / "demo"
     subprocess.run(["stet", "build", "demo/main.stet", "-o", demo], check=True)
+    done = subprocess.run([demo], capture_output=True, text=True)
+    assert (done.returncode, done.stdout, done.stderr) == (2, "", "usage: demo FILE\n"), done
     assert run(demo, folder / "empty.csv")[:2] == (0, "0 records\n0 bad rows\n")
     assert run(demo, "/dev/stdin", "a\n1\n")[:2] == (1, "")
     if os.path.exists("/proc/mounts"):
