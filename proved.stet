@@ -141,18 +141,18 @@ pub proof fn comment_is_one_line(input: Input, start: Int, end: Int) {
 // nor a bad row, and so has no part in a column's kind, which depends only on the records.
 pub proof fn comments_are_not_listed(rules: Rules, row: Int) {
   spec (span, start) = (rules.span, row_start(rules.span, row))
-  spec is_marked = start < span.bytes.size and span.dialect.comment == span.byte(start)
+  spec has_comment_char = start < span.bytes.size and span.dialect.comment == span.byte(start)
 
   require span.start is :row_start, 0 <= row < rules.row_count()
 
-  claim is_marked == (rules.ruling(row) is :comment)
-  claim if is_marked {
+  claim has_comment_char == (rules.ruling(row) is :comment)
+  claim if has_comment_char {
     not rules.records().has(row) and not rules.bad_rows(rules.row_count()).has(row)
   }
 
   row_starts_in_span(rules, row)
   each_row_is_listed_once(rules, rules.row_count(), row)
-  if is_marked and row >= ended_rows(span) {
+  if has_comment_char and row >= ended_rows(span) {
     first_byte_makes_a_comment(span, start, span.bytes.size)
   }
 }
@@ -169,7 +169,7 @@ pub proof fn only_row_starts_are_comments(input: Input, at: Int) {
 
   claim input.state(at) == plain.state(at) and input.state(at) is not :comment
   claim every role: Role {
-    role is :comment_mark or input.has(role, at) == plain.has(role, at)
+    role is :comment_char or input.has(role, at) == plain.has(role, at)
   }
 
   if at > 0 { only_row_starts_are_comments(input, at - 1) }

@@ -17,17 +17,23 @@ pub spec fn Block.has_quoting(self, start: Carry, quotes: u64, inside: u64, comm
   inside ^ was_inside == quotes and quotes == @quotes & (was_inside | may_open)
 }
 
-// The rule for comments, for a word at a time. One starts with a mark that follows a line feed
-// outside quotes, and goes on until the next line feed.
-pub spec fn Block.has_comments(self, start: Carry, marks: u64, inside: u64, comments: u64) -> Bool {
-  firsts = marks & ((@line_feeds <<% 1) | start.line_feed) & ~inside
+// The rule for comments, for a word at a time. One starts with a comment character that follows a
+// line feed outside quotes, and goes on until the next line feed.
+pub spec fn Block.has_comments(
+  self,
+  start: Carry,
+  comment_chars: u64,
+  inside: u64,
+  comments: u64,
+) -> Bool {
+  firsts = comment_chars & ((@line_feeds <<% 1) | start.line_feed) & ~inside
   comments == (firsts | (comments <<% 1) | start.comment) & ~@line_feeds
 }
 
-pub spec fn Block.is_read_as(self, found: Quoting, start: Carry, marks: u64) -> Bool {
+pub spec fn Block.is_read_as(self, found: Quoting, start: Carry, comment_chars: u64) -> Bool {
   breaks = @breaks(found.quotes, found.comments)
   @has_quoting(start, found.quotes, found.inside, found.comments)
-    and @has_comments(start, marks, found.inside, found.comments)
+    and @has_comments(start, comment_chars, found.inside, found.comments)
     and found.carry == Carry.after(found.inside, breaks, @line_feeds, found.comments)
 }
 
@@ -43,8 +49,8 @@ spec fn Block.has_only_strays_aside(self, start: Carry, quotes: u64, comments: u
 }
 
 // The comments that there are if just these quotes are live.
-spec fn Block.comments_with(self, start: Carry, marks: u64, quotes: u64) -> u64 {
-  @comments(start, marks, shifted_parity(quotes) ^ start.inside)
+spec fn Block.comments_with(self, start: Carry, comment_chars: u64, quotes: u64) -> u64 {
+  @comments(start, comment_chars, shifted_parity(quotes) ^ start.inside)
 }
 
 // Whether two masks are the same below the lowest bit of `limit`.
@@ -71,34 +77,49 @@ proof fn setting_a_stray_aside(
   } by bits
 }
 
-proof fn earlier_comments_stay(block: Block, start: Carry, marks: u64, quotes: u64, strays: u64) {
+proof fn earlier_comments_stay(
+  block: Block,
+  start: Carry,
+  comment_chars: u64,
+  quotes: u64,
+  strays: u64,
+) {
   spec fewer = quotes ^ (strays & (0 -% strays))
 
   claim agree_below(
-    block.comments_with(start, marks, quotes),
-    block.comments_with(start, marks, fewer),
+    block.comments_with(start, comment_chars, quotes),
+    block.comments_with(start, comment_chars, fewer),
     strays,
   )
 
   (inside, later) = (shifted_parity(quotes) ^ start.inside, shifted_parity(fewer) ^ start.inside)
-  comments_only_look_back(block, start, marks, inside, later, strays)
+  comments_only_look_back(block, start, comment_chars, inside, later, strays)
 }
 
 proof fn comments_only_look_back(
   block: Block,
   start: Carry,
-  marks: u64,
+  comment_chars: u64,
   a: u64,
   b: u64,
   limit: u64,
 ) {
   require agree_below(a, b, limit)
 
-  claim agree_below(block.comments(start, marks, a), block.comments(start, marks, b), limit) by bits
+  claim agree_below(
+    block.comments(start, comment_chars, a),
+    block.comments(start, comment_chars, b),
+    limit,
+  ) by bits
 }
 
-proof fn adding_finds_comments(block: Block, start: Carry, marks: u64, inside: u64) {
-  claim block.has_comments(start, marks, inside, block.comments(start, marks, inside)) by bits
+proof fn adding_finds_comments(block: Block, start: Carry, comment_chars: u64, inside: u64) {
+  claim block.has_comments(
+    start,
+    comment_chars,
+    inside,
+    block.comments(start, comment_chars, inside),
+  ) by bits
 }
 
 // The state before byte `k` of a block, as its masks give it.
@@ -118,8 +139,14 @@ spec fn state_by_masks(block: Block, start: Carry, found: Quoting, k: Int) -> St
   }
 }
 
-proof fn word_rule_is_byte_rule(block: Block, start: Carry, marks: u64, found: Quoting, k: Int) {
-  require 0 <= k < 64, block.is_read_as(found, start, marks)
+proof fn word_rule_is_byte_rule(
+  block: Block,
+  start: Carry,
+  comment_chars: u64,
+  found: Quoting,
+  k: Int,
+) {
+  require 0 <= k < 64, block.is_read_as(found, start, comment_chars)
 
   spec state = state_by_masks(block, start, found, k)
   spec was_comment = if k == 0 { start.comment != 0 } else { has_bit(found.comments, k - 1) }
@@ -134,7 +161,7 @@ proof fn word_rule_is_byte_rule(block: Block, start: Carry, marks: u64, found: Q
   claim has_bit(found.comments, k)
     == (not has_bit(block.line_feeds, k)
       and (was_comment
-        or (follows_line_feed and has_bit(marks, k) and not has_bit(found.inside, k))))
+        or (follows_line_feed and has_bit(comment_chars, k) and not has_bit(found.inside, k))))
 }
 
 proof fn masks_follow_states(
@@ -145,10 +172,10 @@ proof fn masks_follow_states(
   at: Int,
   k: Int,
 ) {
-  spec marks = input.mask(:comment_mark, at)
+  spec comment_chars = input.mask(:comment_char, at)
 
   require 0 <= at, 0 <= k <= 64, block.is_at(input, at), start.state() == input.state(at)
-  require block.is_read_as(found, start, marks)
+  require block.is_read_as(found, start, comment_chars)
 
   claim state_by_masks(block, start, found, k) == input.state(at + k)
   claim if k > 0 {
@@ -157,14 +184,14 @@ proof fn masks_follow_states(
 
   if k > 0 {
     masks_follow_states(block, start, found, input, at, k - 1)
-    word_rule_is_byte_rule(block, start, marks, found, k - 1)
+    word_rule_is_byte_rule(block, start, comment_chars, found, k - 1)
   }
 }
 
 // Only the true masks meet the rules for a word.
 pub proof fn quoting_is_true(block: Block, start: Carry, found: Quoting, input: Input, at: Int) {
   require 0 <= at, block.is_at(input, at), start.state() == input.state(at)
-  require block.is_read_as(found, start, input.mask(:comment_mark, at))
+  require block.is_read_as(found, start, input.mask(:comment_char, at))
 
   spec separators = block.separators & ~found.comments
 
@@ -237,12 +264,20 @@ pub proof fn matching_gives_mask(
   claim mask == input.mask(:literal(wanted), at)
 }
 
-pub proof fn marks_are_true(marks: u64, bytes: [u8], from: Int, input: Input, at: Int) {
+pub proof fn comment_chars_are_true(
+  comment_chars: u64,
+  bytes: [u8],
+  from: Int,
+  input: Input,
+  at: Int,
+) {
   require 0 <= from, from + 64 <= bytes.size
   require every i in from..from + 64 { bytes[i] == input.byte(at + i - from) }
-  require every k in 0..64 { has_bit(marks, k) == input.dialect.is_mark(bytes[from + k]) }
+  require every k in 0..64 {
+    has_bit(comment_chars, k) == input.dialect.is_comment_char(bytes[from + k])
+  }
 
-  claim marks == input.mask(:comment_mark, at)
+  claim comment_chars == input.mask(:comment_char, at)
 }
 
 pub proof fn block_is_true(block: Block, bytes: [u8], from: Int, input: Input, at: Int) {

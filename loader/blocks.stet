@@ -57,8 +57,8 @@ pub inline fn Carry.state(self) -> State {
   if @comment != 0 { :comment } else { :bare }
 }
 
-// `inside` marks opening quotes and the text after them, but not closing quotes. `quotes` leaves
-// out the strays, which are in unquoted fields and comments. `comments` marks each comment up to
+// `inside` has opening quotes and the text after them, but not closing quotes. `quotes` leaves
+// out the strays, which are in unquoted fields and comments. `comments` has each comment up to
 // its line feed. `carry` is the state after the block.
 pub data Quoting { inside: u64, quotes: u64, comments: u64, carry: Carry }
 
@@ -70,13 +70,13 @@ pub inline fn matching(bytes: [u8], at: Size, wanted: u8) -> u64 {
   masks.bitmask_x64(k => bytes[at + k] == wanted)
 }
 
-// Marks each comment character in the block, wherever it is.
-pub inline fn comment_marks(bytes: [u8], at: Size, dialect: Dialect) -> u64 {
+// Has a bit for each comment character in the block, wherever it is.
+pub inline fn comment_chars_at(bytes: [u8], at: Size, dialect: Dialect) -> u64 {
   require at + block_size <= bytes.size
 
-  claim every k in 0..block_size { has_bit(result, k) == dialect.is_mark(bytes[at + k]) }
+  claim every k in 0..block_size { has_bit(result, k) == dialect.is_comment_char(bytes[at + k]) }
 
-  if dialect.comment is some(mark) { matching(bytes, at, mark) } else { 0 }
+  if dialect.comment is some(comment_char) { matching(bytes, at, comment_char) } else { 0 }
 }
 
 pub inline fn Block.at(bytes: [u8], at: Size, dialect: Dialect) -> Block {
@@ -93,33 +93,32 @@ pub inline fn Block.at(bytes: [u8], at: Size, dialect: Dialect) -> Block {
 
 // Supposes that the quotes open and close by turns, which is right unless one is a stray. The first
 // stray is found correctly even so, and so each pass sets one aside and tries again.
-// `marks` are the block's comment characters.
-pub inline fn Block.quoting(self, start: Carry, marks: u64) -> Quoting {
-  claim @is_read_as(result, start, marks)
+pub inline fn Block.quoting(self, start: Carry, comment_chars: u64) -> Quoting {
+  claim @is_read_as(result, start, comment_chars)
 
   // The first call is compiled without any of the work for comments.
-  if marks | start.comment == 0 { return @settle(Carry { ..start, comment: 0 }, 0) }
-  @settle(start, marks)
+  if comment_chars | start.comment == 0 { return @settle(Carry { ..start, comment: 0 }, 0) }
+  @settle(start, comment_chars)
 }
 
-inline fn Block.settle(self, start: Carry, marks: u64) -> Quoting {
-  claim @is_read_as(result, start, marks)
+inline fn Block.settle(self, start: Carry, comment_chars: u64) -> Quoting {
+  claim @is_read_as(result, start, comment_chars)
 
   var quotes = @quotes
   loop {
     // So when no stray is left, the quotes that remain are just the live ones.
-    invariant @has_only_strays_aside(start, quotes, @comments_with(start, marks, quotes))
+    invariant @has_only_strays_aside(start, quotes, @comments_with(start, comment_chars, quotes))
     decreases quotes
 
     inside = running_parity(quotes) ^ start.inside
-    comments = @comments(start, marks, inside)
+    comments = @comments(start, comment_chars, inside)
     breaks = @breaks(quotes, comments)
     strays = quotes & inside & ~((breaks <<% 1) | start.may_open)
-    spec later = @comments_with(start, marks, quotes ^ (strays & (u64(0) -% strays)))
-    proof earlier_comments_stay(self, start, marks, quotes, strays)
+    spec later = @comments_with(start, comment_chars, quotes ^ (strays & (u64(0) -% strays)))
+    proof earlier_comments_stay(self, start, comment_chars, quotes, strays)
     proof setting_a_stray_aside(self, start, quotes, comments, strays, later)
     if strays == 0 {
-      proof adding_finds_comments(self, start, marks, inside)
+      proof adding_finds_comments(self, start, comment_chars, inside)
       carry = Carry.after(inside, breaks, @line_feeds, comments)
       return Quoting { inside, quotes, comments, carry }
     }
@@ -133,10 +132,10 @@ inline fn Block.breaks(self, quotes: u64, comments: u64) -> u64 {
   quotes | (@separators & ~comments) | @line_feeds
 }
 
-// Marks each line that starts with one of the `marks`, unless it's inside quotes.
-inline fn Block.comments(self, start: Carry, marks: u64, inside: u64) -> u64 {
+// The bytes of each line that starts with a comment character, unless it's inside quotes.
+inline fn Block.comments(self, start: Carry, comment_chars: u64, inside: u64) -> u64 {
   // Adding a line's first bit carries as far as its line feed, and clears the bits on the way.
-  firsts = (marks & ((@line_feeds <<% 1) | start.line_feed) & ~inside) | start.comment
+  firsts = (comment_chars & ((@line_feeds <<% 1) | start.line_feed) & ~inside) | start.comment
   lines = ~@line_feeds
   lines & ~(lines +% (firsts & lines))
 }

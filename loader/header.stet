@@ -43,10 +43,10 @@ pub fn find_first_row(bytes: [u8], origin: Boundary, dialect: Dialect) -> FirstR
     // Only a row's first byte can start a comment. An importer's proof fails without this step.
     invariant if from < at { span.state(at) is not :row_start }
     invariant if from < at {
-      (span.state(at) is :comment) == span.has(:comment_mark, from)
+      (span.state(at) is :comment) == span.has(:comment_char, from)
     }
 
-    invariant if span.has(:comment_mark, from) { width == 1 and is_skipped_before(span, at) }
+    invariant if span.has(:comment_char, from) { width == 1 and is_skipped_before(span, at) }
 
     if byte != '\n' and reading.state.ends_field(byte, dialect) { width += 1 }
     reading = reading.after(byte, dialect)
@@ -54,7 +54,7 @@ pub fn find_first_row(bytes: [u8], origin: Boundary, dialect: Dialect) -> FirstR
 
     next = Boundary { ..reading.boundary, offset: reading.size }
     row = bytes[start.offset - origin.offset..=at]
-    if row is ['\n'] | ['\r'] | ['\r', '\n'] or dialect.is_mark(row[0]) {
+    if row is ['\n'] | ['\r'] | ['\r', '\n'] or dialect.is_comment_char(row[0]) {
       start = next
       continue
     }
@@ -93,7 +93,7 @@ pub spec fn FirstRow.is_row_at(self, span: Input, origin: Boundary, from: Int) -
     and span.rows(end) == span.rows(from)
     and is_skipped_before(span, from)
     and not is_skipped_before(span, to)
-    and not span.has(:comment_mark, from)
+    and not span.has(:comment_char, from)
     and @width == 1 + span.count(:field_end, end) - span.count(:field_end, from)
     and if span.starts_row(to) {
       @next.lines == origin.lines + span.lines(to) and @next.rows == origin.rows + span.rows(to)

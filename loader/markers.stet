@@ -2,8 +2,8 @@
 
 import cpu/simd512
 import ./blocks {
-  Block, Carry, block_is_true, block_size, comment_marks, field_ends_are_outside, marks_are_true,
-  quoting_is_true,
+  Block, Carry, block_is_true, block_size, comment_chars_are_true, comment_chars_at,
+  field_ends_are_outside, quoting_is_true,
 }
 import ./offsets { max_span }
 import ./quoting { Input, Dialect, nth_finds_it, quote, skipping_bits }
@@ -92,9 +92,9 @@ pub simd fn quoted_fields(bytes: [u8], dialect: Dialect) -> List<Bool> {
 
     block = Block.at(bytes, at, dialect)
     proof block_is_true(block, bytes, at, span, at)
-    marks = comment_marks(bytes, at, dialect)
-    proof marks_are_true(marks, bytes, at, span, at)
-    quoting = block.quoting(carry, marks)
+    comment_chars = comment_chars_at(bytes, at, dialect)
+    proof comment_chars_are_true(comment_chars, bytes, at, span, at)
+    quoting = block.quoting(carry, comment_chars)
     proof quoting_is_true(block, carry, quoting, span, at)
     proof field_ends_are_outside(span, at)
     ends = ((block.separators & ~quoting.comments) | block.line_feeds) & ~quoting.inside

@@ -39,13 +39,17 @@ pub fn State.after(self, byte: u8, dialect: Dialect) -> State {
 
   // A comment starts just where a row does, and only a line feed ends it.
   claim (result is :comment)
-    == if self is :comment { byte != '\n' } else { self is :row_start and dialect.is_mark(byte) }
+    == if self is :comment {
+      byte != '\n'
+    } else {
+      self is :row_start and dialect.is_comment_char(byte)
+    }
 
   match self {
     :quoted => if byte == quote { :may_open } else { :quoted }
     _ if byte == '\n' => :row_start
     :comment => :comment
-    :row_start if dialect.is_mark(byte) => :comment
+    :row_start if dialect.is_comment_char(byte) => :comment
     :row_start | :may_open if byte == quote => :quoted
     :row_start | :may_open | :bare => if byte == dialect.separator { :may_open } else { :bare }
   }
@@ -56,8 +60,9 @@ pub fn State.ends_field(self, byte: u8, dialect: Dialect) -> Bool {
   self is not :quoted and (byte == '\n' or (byte == dialect.separator and self is not :comment))
 }
 
-// Whether it's the comment character.
-pub inline fn Dialect.is_mark(self, byte: u8) -> Bool { @comment is some(mark) and byte == mark }
+pub inline fn Dialect.is_comment_char(self, byte: u8) -> Bool {
+  @comment is some(comment_char) and byte == comment_char
+}
 
 // A place between two rows, given by how many bytes, lines and rows come before it.
 pub data Boundary { offset: Size = 0, lines: Size = 0, rows: Size = 0 }

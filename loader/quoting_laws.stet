@@ -20,7 +20,7 @@ pub spec fn Input.state(self, size: Int) -> State {
 pub spec type Role =
   | literal(u8)
   // It's the comment character, wherever it is.
-  | comment_mark
+  | comment_char
   // A separator that isn't in a comment.
   | separator
   | row_end
@@ -43,7 +43,7 @@ pub spec fn Input.has(self, role: Role, at: Int) -> Bool {
   follows_close = @byte(at - 1) == quote and @state(at - 1) is :quoted
   match role {
     :literal(wanted) => byte == wanted
-    :comment_mark => @dialect.is_mark(byte)
+    :comment_char => @dialect.is_comment_char(byte)
     :separator => is_separator
     :row_end => byte == '\n' and is_outside
     :live_quote => byte == quote and not is_unquoted
@@ -177,8 +177,8 @@ pub proof fn first_byte_makes_a_comment(input: Input, start: Int, at: Int) {
   require start < at, input.rows(at) == input.rows(start)
   decreases at - start
 
-  claim (input.state(at) is :comment) == input.has(:comment_mark, start)
-  claim if input.has(:comment_mark, start) {
+  claim (input.state(at) is :comment) == input.has(:comment_char, start)
+  claim if input.has(:comment_char, start) {
     input.count(:field_end, at) == input.count(:field_end, start)
   }
 

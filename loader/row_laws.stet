@@ -83,9 +83,9 @@ proof fn blank_row_is_one_clean_field(span: Input, row: Int) {
 proof fn comment_is_one_field(span: Input, row: Int) {
   require 0 <= row < ended_rows(span), span.start is :row_start
 
-  claim if span.has(:comment_mark, row_start(span, row)) { field_count(span, row) == 1 }
+  claim if span.has(:comment_char, row_start(span, row)) { field_count(span, row) == 1 }
 
-  if span.has(:comment_mark, row_start(span, row)) {
+  if span.has(:comment_char, row_start(span, row)) {
     first_byte_makes_a_comment(span, row_start(span, row), row_end(span, row))
   }
 }

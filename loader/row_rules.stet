@@ -44,7 +44,7 @@ pub spec fn Rules.ruling(self, row: Int) -> Ruling {
   (start, end) = (row_start(@span, row), row_end(@span, row))
   if row >= ended_rows(@span) { return :unclosed }
   if start == end or (start + 1 == end and @span.byte(start) == '\r') { return :blank }
-  if @span.has(:comment_mark, start) { return :comment }
+  if @span.has(:comment_char, start) { return :comment }
   if @span.count(:flaw, start) < @span.count(:flaw, end) { return :flawed }
   if field_count(@span, row) != @width { return :miscounted }
   is_valid = 0 <= start <= end <= @span.bytes.size and is_utf8(@span.bytes[start..end])

@@ -368,7 +368,7 @@ fn is_blank(bytes: [u8], start: Size, end: Size) -> Bool {
 }
 
 inline fn is_comment(bytes: [u8], start: Size, end: Size, dialect: Dialect) -> Bool {
-  dialect.comment is some(mark) and start < end and bytes[start] == mark
+  dialect.comment is some(comment_char) and start < end and bytes[start] == comment_char
 }
 
 fn flaw_at(bytes: [u8], at: Size) -> Problem {

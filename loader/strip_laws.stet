@@ -34,7 +34,7 @@ spec fn Strip.has_bytes(self, bytes: [u8], dialect: Dialect, input: Input, at: I
 
 spec fn Strip.has_no_comments(self, input: Input, at: Int) -> Bool {
   @carry.comment == 0 and every k in 0..@count {
-    input.mask(:comment_mark, at + k * block_size) & @line_feeds.after(k) == 0
+    input.mask(:comment_char, at + k * block_size) & @line_feeds.after(k) == 0
   }
 }
 

@@ -3,8 +3,8 @@
 part strip_laws
 
 import ./blocks {
-  Block, Carry, Quoting, block_is_true, block_size, comment_marks, marks_are_true, matching,
-  matching_gives_mask, prefetch_distance, quoting_is_true, running_parity, shifted_parity,
+  Block, Carry, Quoting, block_is_true, block_size, comment_chars_are_true, comment_chars_at,
+  matching, matching_gives_mask, prefetch_distance, quoting_is_true, running_parity, shifted_parity,
 }
 import ./quoting { Input, Dialect, quote }
 import ./vectors { has_lane, lane_mask }
@@ -22,7 +22,7 @@ pub type Masks { items: [u64; lanes + strip_blocks] = [0; lanes + strip_blocks] 
 
 pub inline fn Masks.at(self, block: Int) -> u64 { @items[lanes + block] }
 
-// Marks the bytes that follow a marked one.
+// Has a bit for each byte that follows one in the mask.
 pub inline fn Masks.after(self, block: Int) -> u64 {
   (@items[lanes + block] <<% 1) | (@items[lanes + block - 1] >> 63)
 }
@@ -194,9 +194,15 @@ inline fn Strip.may_have_comments(
   if @carry.comment != 0 { return true }
   if dialect.comment is none { return false }
   for k in 0..@count {
-    marks = comment_marks(bytes, k * block_size, dialect)
-    proof marks_are_true(marks, bytes, k * block_size, input, offset + k * block_size)
-    if marks & @line_feeds.after(k) != 0 { return true }
+    comment_chars = comment_chars_at(bytes, k * block_size, dialect)
+    proof comment_chars_are_true(
+      comment_chars,
+      bytes,
+      k * block_size,
+      input,
+      offset + k * block_size,
+    )
+    if comment_chars & @line_feeds.after(k) != 0 { return true }
   }
 
   false
@@ -316,9 +322,15 @@ inline fn Strip.read_by_blocks(
       line_feeds: @line_feeds.at(k),
     }
 
-    marks = comment_marks(bytes, k * block_size, dialect)
-    proof marks_are_true(marks, bytes, k * block_size, input, offset + k * block_size)
-    quoting = block.quoting(carry, marks)
+    comment_chars = comment_chars_at(bytes, k * block_size, dialect)
+    proof comment_chars_are_true(
+      comment_chars,
+      bytes,
+      k * block_size,
+      input,
+      offset + k * block_size,
+    )
+    quoting = block.quoting(carry, comment_chars)
     proof quoting_is_true(block, carry, quoting, input, offset + k * block_size)
     @quotes.set(k, quoting.quotes)
     @separators.set(k, block.separators & ~quoting.comments)

@@ -4,7 +4,7 @@ part summary_laws
 
 import cpu/simd512
 import ./blocks {
-  Block, Carry, block_is_true, block_size, comment_marks, marks_are_true, matching,
+  Block, Carry, block_is_true, block_size, comment_chars_are_true, comment_chars_at, matching,
   matching_gives_mask, prefetch_distance, quoting_is_true, row_ends_are_outside,
 }
 import ./quoting {
@@ -107,7 +107,7 @@ fn summarize_part(bytes: [u8], dialect: Dialect) -> Summary {
   (bare, quoted) = read_both(bytes, :bare, dialect)
   may_open = if first == quote { read_both(bytes, :may_open, dialect).0 } else { bare }
   comment = if first == '\n' { bare } else { Reading { state: :comment, size: bytes.size } }
-  row_start = if dialect.is_mark(first) { comment } else { may_open }
+  row_start = if dialect.is_comment_char(first) { comment } else { may_open }
   proof {
     if first != quote { sharing_a_reading(bare, bytes, dialect, :bare, :may_open) }
     if first == '\n' {
@@ -116,7 +116,7 @@ fn summarize_part(bytes: [u8], dialect: Dialect) -> Summary {
       comment_goes_on(Input { bytes, dialect, start: :comment }, bytes.size)
     }
 
-    like: State = if dialect.is_mark(first) { :comment } else { :may_open }
+    like: State = if dialect.is_comment_char(first) { :comment } else { :may_open }
     sharing_a_reading(row_start, bytes, dialect, like, :row_start)
   }
 
@@ -175,9 +175,9 @@ simd fn read_blocks(bytes: [u8], start: State, dialect: Dialect) -> [Reading; 2]
       block_is_true(block, bytes, at, inputs[k], at)
     }
 
-    marks = comment_marks(bytes, at, dialect)
-    prove every k in 0..2 { marks == inputs[k].mask(:comment_mark, at) } by {
-      marks_are_true(marks, bytes, at, inputs[k], at)
+    comment_chars = comment_chars_at(bytes, at, dialect)
+    prove every k in 0..2 { comment_chars == inputs[k].mask(:comment_char, at) } by {
+      comment_chars_are_true(comment_chars, bytes, at, inputs[k], at)
     }
 
     prove every k in 0..2 {
@@ -193,7 +193,7 @@ simd fn read_blocks(bytes: [u8], start: State, dialect: Dialect) -> [Reading; 2]
         guesses[i].is_at(inputs[i], if i < k { at } else { at - block_size })
       }
 
-      guesses[k].add(block, marks, at, proof_only(inputs[k]))
+      guesses[k].add(block, comment_chars, at, proof_only(inputs[k]))
     }
 
     if block.quotes != 0 { continue }
@@ -307,15 +307,21 @@ inline fn have_met(guesses: [Guess; 2]) -> Bool {
   guesses[0].carry.state() == guesses[1].carry.state()
 }
 
-inline fn Guess.add(edit self, block: Block, marks: u64, block_end: Size, input: ProofOnly<Input>) {
+inline fn Guess.add(
+  edit self,
+  block: Block,
+  comment_chars: u64,
+  block_end: Size,
+  input: ProofOnly<Input>,
+) {
   spec at = block_end - block_size
   proved require 0 <= at and block.is_at(input, at) and @is_at(input, at)
-  proved require marks == input.mask(:comment_mark, at)
+  proved require comment_chars == input.mask(:comment_char, at)
 
   claim @is_at(input, block_end)
   claim never panics
 
-  quoting = block.quoting(@carry, marks)
+  quoting = block.quoting(@carry, comment_chars)
   proof quoting_is_true(block, @carry, quoting, input, at)
   proof row_ends_are_outside(input, at)
   @add_row_ends(block.line_feeds & ~quoting.inside, block_end, input)
@@ -412,8 +418,8 @@ inline fn UnquotedRun.read_from(self, start: State, bytes: [u8], dialect: Dialec
   // With no quotes, the state only depends on the last byte, and on whether its line is a comment.
   line = @outside.last_row_end
   before: State = if line > 0 { :row_start } else { start }
-  is_comment =
-    before is :comment or (line < @size and dialect.is_mark(bytes[line]) and before is :row_start)
+  is_comment = before is :comment
+    or (line < @size and dialect.is_comment_char(bytes[line]) and before is :row_start)
   state = (if is_comment { State.comment } else { State.bare }).after(bytes[@size - 1], dialect)
   proof {
     starts_are_alike(input, @size)

@@ -196,20 +196,20 @@ test "a damaged table, with options that suit it" (rows: u8, size: u8, damage: u
 }
 
 // A comment, without its line feed. It may be longer than a block.
-fn any_comment(mark: u8, separator: u8) -> List<u8> {
-  var comment: List<u8> = [mark]
+fn any_comment(comment_char: u8, separator: u8) -> List<u8> {
+  var comment: List<u8> = [comment_char]
   for _ in 0..Sim.below(sim.one_of([4, 20, 150])) {
-    comment.push(sim.one_of([u8('"'), '\r', separator, mark, 'a', '7', 0xff]))
+    comment.push(sim.one_of([u8('"'), '\r', separator, comment_char, 'a', '7', 0xff]))
   }
 
   comment
 }
 
 // Some of the lines that it adds are inside quotes, and so aren't comments.
-fn with_comments(bytes: [u8], mark: u8, separator: u8, rarity: Size) -> List<u8> {
+fn with_comments(bytes: [u8], comment_char: u8, separator: u8, rarity: Size) -> List<u8> {
   var lines = List<List<u8>>()
   for line in bytes.split('\n') {
-    if Sim.below(rarity) == 0 { lines.push(any_comment(mark, separator)) }
+    if Sim.below(rarity) == 0 { lines.push(any_comment(comment_char, separator)) }
     lines.push(copy line)
   }
 
@@ -220,9 +220,9 @@ test "a table with comments, and options that suit it" (rows: u8, size: u8) {
   separator: Separator = sim.one_of([',', '\t', '#'])
 
   // A space is also what a span is padded with, and the last three start many values.
-  mark: Separator = sim.one_of(['%', ' ', 0, '-', '1', 't'])
-  bytes = with_comments(any_file(rows % 80, separator), mark, separator, rarity: 4)
-  usual = Options { separator, has_header: size % 2 == 0, comment_character: mark }
+  comment_char: Separator = sim.one_of(['%', ' ', 0, '-', '1', 't'])
+  bytes = with_comments(any_file(rows % 80, separator), comment_char, separator, rarity: 4)
+  usual = Options { separator, has_header: size % 2 == 0, comment_character: comment_char }
   for options in [usual, any_options(bytes, usual)] {
     for chunk_size in [1 + size % 7, 1 + 3 * Int(size), bytes.size + 1] {
       expect_agreement(bytes, Options { ..options, chunk_size })

@@ -116,13 +116,13 @@ test "many comments before the header are searched in few passes" {
 
 test "the separator is refused as the comment character" {
   sim.allow_panics(1)
-  (separator, mark) = (Separator(each(',', '#')), Separator(each(',', '#')))
+  (separator, comment_char) = (Separator(each(',', '#')), Separator(each(',', '#')))
   is_refused = tasks.isolated(() => {
-    _ = load("a\n", Options { separator, comment_character: mark })
+    _ = load("a\n", Options { separator, comment_character: comment_char })
     false
   }) catch tasks.StopReport(_) {
     true
   }
 
-  expect is_refused == (mark == separator)
+  expect is_refused == (comment_char == separator)
 }

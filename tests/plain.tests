@@ -17,7 +17,9 @@ pub fn plain_load(bytes: [u8], options: Options) -> PlainTable {
   while reader.at < bytes.size {
     row_number += 1
     if reader.skip_line_ending() { continue }
-    if options.comment_character is some(mark) and reader.skip_comment(mark) { continue }
+    if options.comment_character is some(comment_char) and reader.skip_comment(comment_char) {
+      continue
+    }
 
     (start, line) = (reader.at, reader.line)
     is_header = table.names.is_empty() and options.has_header
@@ -177,8 +179,8 @@ fn Reader.skip_line_ending(edit self) -> Bool {
   true
 }
 
-fn Reader.skip_comment(edit self, mark: u8) -> Bool {
-  if not @skip(mark) { return false }
+fn Reader.skip_comment(edit self, comment_char: u8) -> Bool {
+  if not @skip(comment_char) { return false }
   while @at < @bytes.size and @next() != '\n' {}
   true
 }
