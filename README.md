@@ -115,7 +115,7 @@ Unless it's stated, a column's kind is the first of these that fits every value 
 loader/passes.stet drives these steps.
 1. **Scan,** in parallel. Each chunk is read under all five states that it could start in: at the start of a row, elsewhere that a quote may open, in an unquoted field, inside quotes, or in a comment. After its first LF, only two readings are left (summaries.stet).
 2. **Settle.** A prefix pass picks each chunk's right reading, which gives the bytes, line numbers and row numbers of the rows that end in it (spans.stet).
-3. **Fill,** in parallel. The quoting is taken off those rows (marks.stet), and they're checked (rows.stet). Each column that's kept or stated has its markers made empty (markers.stet, fields.stet), and is read 16 fields at a time, as its stated kind or the narrowest for that chunk (columns.stet, readers.stet, texts.stet). If a stated kind doesn't fit, the chunk is parsed again, and each row is checked.
+3. **Fill,** in parallel. The quoting is taken off those rows (splits.stet), and they're checked (rows.stet). Each column that's kept or stated has its markers made empty (markers.stet, fields.stet), and is read 16 fields at a time, as its stated kind or the narrowest for that chunk (columns.stet, readers.stet, texts.stet). If a stated kind doesn't fit, the chunk is parsed again, and each row is checked.
 4. **Widen,** in parallel. Where the whole file needs a wider type, that chunk's column is converted if it's empty or holds integers, and is otherwise read again. So is one with a `-0`.
 
 In a wide file, steps 3 and 4 take several chunks as one batch (spans.stet), and may run only a few batches at a time (rounds.stet).

@@ -4,9 +4,9 @@ part field_laws
 
 import cpu/simd512
 import ./markers { Markers, has_quote, is_quoted, is_spelled, unless_marker }
-import ./marks { overread }
 import ./offsets { Offset, max_span }
 import ./rows { Rows }
+import ./splits { overread }
 import ./vectors { adding_lanes, has_lane, lane_mask }
 
 // The rows are taken in groups of this many. The last row is repeated to fill the last group.

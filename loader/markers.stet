@@ -73,7 +73,7 @@ pub inline fn is_quoted(quoted: [Bool], field: Size) -> Bool {
 }
 
 // Has an item for each field of a span, or is empty if the span has no quote. This is apart from
-// `Marks.of`, so that a load with no markers doesn't pay for it.
+// `Split.of`, so that a load with no markers doesn't pay for it.
 pub simd fn quoted_fields(bytes: [u8], dialect: Dialect) -> List<Bool> {
   spec span = Input { bytes, dialect }
   proved require bytes.size <= max_span

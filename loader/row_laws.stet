@@ -115,7 +115,7 @@ proof fn usual_row_is_good(rules: Rules, row: Int, flaw: Int, next_flaw: Int) {
 
 proof fn usual_rows_are_good<At: Offset>(
   rules: Rules,
-  marks: Marks<At>,
+  split: Split<At>,
   row: Int,
   first: Int,
   start: Int,
@@ -125,12 +125,12 @@ proof fn usual_rows_are_good<At: Offset>(
 ) {
   spec (span, before) = (rules.span, rules.good_rows(row))
 
-  require span.start is :row_start, marks.are_of(span), rules.is_all_utf8(), rules.width > 1
+  require span.start is :row_start, split.is_of(span), rules.is_all_utf8(), rules.width > 1
   require rules.stated.is_empty()
-  require 0 <= row, 0 <= run, row + run <= marks.row_ends.size, rules.is_at(row, first, start, flaw)
-  require if flaw < marks.flaws.size { next_flaw == marks.flaws[flaw] }
+  require 0 <= row, 0 <= run, row + run <= split.row_ends.size, rules.is_at(row, first, start, flaw)
+  require if flaw < split.flaws.size { next_flaw == split.flaws[flaw] }
   require every k in 0..run {
-    is_usual(marks.row_ends[row..], k, first, rules.width, next_flaw)
+    is_usual(split.row_ends[row..], k, first, rules.width, next_flaw)
   }
 
   claim rules.is_at(row + run, first + run * rules.width, row_start(span, row + run), flaw)
@@ -145,7 +145,7 @@ proof fn usual_rows_are_good<At: Offset>(
 
   if run > 0 {
     last = row + run - 1
-    usual_rows_are_good(rules, marks, row, first, start, flaw, next_flaw, run - 1)
+    usual_rows_are_good(rules, split, row, first, start, flaw, next_flaw, run - 1)
     padding_ends_no_row(span, padded_size(span))
     usual_row_is_good(rules, last, flaw, next_flaw)
     row_is_in_span(span, last)

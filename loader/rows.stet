@@ -5,12 +5,12 @@ part row_rules, row_laws, utf8_laws
 import ./kinds { Kind, stated_at }
 import ./literals { field_fits, fits_kind }
 import ./markers { Markers, are_quoted, has_quote, is_quoted, quoted_fields, unless_marker }
-import ./marks { Marks, RowEnd, are_fields, are_flaws, overread, padded_size, spare_starts }
 import ./offsets { Offset, max_span }
 import ./quoting {
   Boundary, Input, Dialect, counts_grow, first_byte_makes_a_comment, lines_are_line_feeds,
   nth_finds_it, nth_has_role, quote,
 }
+import ./splits { RowEnd, Split, are_fields, are_flaws, overread, padded_size, spare_starts }
 import ./summaries { count_lines }
 
 pub type Problem =
@@ -75,7 +75,7 @@ pub fn Shape.stated_kind(self, column: Size) -> Kind? {
   if column < @stated.size { @stated[column] } else { none }
 }
 
-// `text` and `starts` are as in Marks. `good` has the number of each good row's first field.
+// `text` and `starts` are as in a Split. `good` has the number of each good row's first field.
 // `quoted` is as `quoted_fields` gives it, and is only filled in if there are markers.
 pub type Rows<At: Offset> {
   pub readonly text: List<u8>,
@@ -136,7 +136,7 @@ pub fn Rows.of(
   claim result.have_room(shape.width)
   claim never panics except [bad_row_after]
 
-  marks = Marks<At>.of(bytes, shape.dialect)
+  split = Split<At>.of(bytes, shape.dialect)
   quoted: List<Bool> = if shape.markers.spellings.is_empty() {
     []
   } else {
@@ -147,35 +147,35 @@ pub fn Rows.of(
   judges_fields = checks_kinds and not shape.stated.is_empty()
   var good = List<At>(), report = Report { origin }
   var first: Size = 0, start: Size = 0, flaw: Size = 0
-  good.reserve(marks.row_ends.size)
+  good.reserve(split.row_ends.size)
   var row: Size = 0
   proof padding_ends_no_row(span, padded_size(span))
-  while row < marks.row_ends.size {
-    invariant row <= marks.row_ends.size and rules.is_at(row, first, start, flaw)
+  while row < split.row_ends.size {
+    invariant row <= split.row_ends.size and rules.is_at(row, first, start, flaw)
     invariant rules.are_good(good, row) and report.is_at(rules, row, start)
-    decreases marks.row_ends.size - row
+    decreases split.row_ends.size - row
 
     // Rows are usually good, and those can be taken in a run.
     if is_all_utf8 and not judges_fields and shape.width > 1 {
-      next_flaw = marks.flaws.get(flaw) else bytes.size
-      run = count_usual(marks.row_ends[row..], first, shape.width, next_flaw)
+      next_flaw = split.flaws.get(flaw) else bytes.size
+      run = count_usual(split.row_ends[row..], first, shape.width, next_flaw)
       if run > 0 {
-        proof usual_rows_are_good(rules, marks, row, first, start, flaw, next_flaw, run)
+        proof usual_rows_are_good(rules, split, row, first, start, flaw, next_flaw, run)
         push_run(edit good, first, shape.width, run)
         row += run
-        (first, start) = (first + run * shape.width, marks.row_ends[row - 1].line_feed.to_int() + 1)
+        (first, start) = (first + run * shape.width, split.row_ends[row - 1].line_feed.to_int() + 1)
         prove rules.is_at(row, first, start, flaw) and report.is_at(rules, row, start)
         prove rules.are_good(good, row)
-        if row == marks.row_ends.size { break }
+        if row == split.row_ends.size { break }
       }
     }
 
     proof row_is_in_span(span, row)
-    row_end = marks.row_ends[row]
+    row_end = split.row_ends[row]
     end: Size = row_end.line_feed.to_int()
     var verdict = judge(
       bytes,
-      marks.flaws,
+      split.flaws,
       edit flaw,
       start,
       end,
@@ -187,7 +187,7 @@ pub fn Rows.of(
       proof_only(row),
     )
     if judges_fields and verdict is :good {
-      verdict = judge_fields(marks, quoted, first, shape, proof_only(rules), proof_only(row))
+      verdict = judge_fields(split, quoted, first, shape, proof_only(rules), proof_only(row))
     }
 
     match verdict {
@@ -200,12 +200,12 @@ pub fn Rows.of(
     row += 1
   }
 
-  if marks.state is :quoted {
+  if split.state is :quoted {
     proof unclosed_row_is_in_span(span)
-    report.add(bytes, marks.row_ends.size, start, bytes.size, :unclosed_quote, proof_only(rules))
+    report.add(bytes, split.row_ends.size, start, bytes.size, :unclosed_quote, proof_only(rules))
   }
 
-  rows = Rows { text: marks.text, bad: report.bad, starts: marks.starts, good, quoted }
+  rows = Rows { text: split.text, bad: report.bad, starts: split.starts, good, quoted }
   proof rows_have_room(rows, rules)
   rows
 }
@@ -282,14 +282,14 @@ inline fn judge(
 
 // Judges a row that has no other problem by the stated kinds. It starts at field `first`.
 fn judge_fields<At: Offset>(
-  marks: Marks<At>,
+  split: Split<At>,
   quoted: [Bool],
   first: Size,
   shape: Shape,
   rules: ProofOnly<Rules>,
   row: ProofOnly<Int>,
 ) -> Verdict {
-  proved require rules.has_fields(marks.text, marks.starts, quoted)
+  proved require rules.has_fields(split.text, split.starts, quoted)
     and rules.span.bytes.size <= max_span
     and shape.markers.spellings == rules.markers
     and shape.width == rules.width
@@ -305,14 +305,14 @@ fn judge_fields<At: Offset>(
     invariant rules.fits_before(row, column)
 
     kind = shape.stated_kind(column) else continue
-    proof field_is_in_text(marks.text, marks.starts, quoted, rules, row, column)
+    proof field_is_in_text(split.text, split.starts, quoted, rules, row, column)
     (start, next) =
-      (marks.starts[first + column].to_int(), marks.starts[first + column + 1].to_int())
-    if shape.markers.has(marks.text, start, next - 1) and not is_quoted(quoted, first + column) {
+      (split.starts[first + column].to_int(), split.starts[first + column + 1].to_int())
+    if shape.markers.has(split.text, start, next - 1) and not is_quoted(quoted, first + column) {
       continue
     }
 
-    if not fits_kind(marks.text[start..next - 1], kind) {
+    if not fits_kind(split.text[start..next - 1], kind) {
       return :bad(:wrong_kind(column + 1, kind))
     }
   }

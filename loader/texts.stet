@@ -4,8 +4,8 @@ part text_laws
 
 import cpu/simd512
 import ./fields { Fields, lanes, sizes_fit_the_text }
-import ./marks { overread }
 import ./offsets { Offset, max_span }
+import ./splits { overread }
 import ./vectors { is_rest, lane_mask, nothing_is_left, pop_bit }
 
 // Short fields are gathered about this many bytes at a time, which stay in the nearest cache.

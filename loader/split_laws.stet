@@ -1,9 +1,9 @@
-// Why the marks are those that a byte-at-a-time reader finds.
+// Why a span's fields, rows and flaws are those that a byte-at-a-time reader finds.
 
-part of marks
+part of splits
 
 // Whether the lists are right for the first `size` bytes.
-spec fn Marks.is_at(self, span: Input, size: Int) -> Bool {
+spec fn Split.is_at(self, span: Input, size: Int) -> Bool {
   is_text(@text, span, size)
     and @starts.size == span.count(:field_end, size) + 1
     and (every k in 0..@starts.size { @starts[k].to_int() == span.field_start(k) })
@@ -27,7 +27,7 @@ spec fn follows(strip: Strip, block: Int, span: Input, at: Int) -> Bool {
     and has_bit(strip.returns.at(block - 1), 63) == span.has(:literal('\r'), at - 1)
 }
 
-spec fn Marker.has_classes(self, k: Int) -> Bool {
+spec fn Splitter.has_classes(self, k: Int) -> Bool {
   require 0 <= k < strip_blocks
 
   classes = classes_of(@strip, k)
@@ -43,7 +43,7 @@ spec fn strays_at(strip: Strip, k: Int) -> u64 {
   if strip.may_have_strays { strip.strays.at(k) } else { 0 }
 }
 
-spec fn Marker.is_true_at(self, k: Int, span: Input, at: Int) -> Bool {
+spec fn Splitter.is_true_at(self, k: Int, span: Input, at: Int) -> Bool {
   require 0 <= k < strip_blocks
 
   @kept[k] == span.mask(:kept, at)
@@ -53,14 +53,14 @@ spec fn Marker.is_true_at(self, k: Int, span: Input, at: Int) -> Bool {
 }
 
 // Whether all the masks are true, for a strip at `offset`.
-spec fn Marker.is_true(self, span: Input, offset: Int) -> Bool {
+spec fn Splitter.is_true(self, span: Input, offset: Int) -> Bool {
   0 <= offset
     and span.bytes.size <= max_span
     and offset + @strip.count * block_size <= span.limit()
     and every k in 0..@strip.count { @is_true_at(k, span, offset + k * block_size) }
 }
 
-spec fn Marker.has_text_before(self, span: Input, offset: Int, count: Int) -> Bool {
+spec fn Splitter.has_text_before(self, span: Input, offset: Int, count: Int) -> Bool {
   require count <= strip_blocks
 
   every k in 0..count {

@@ -1,6 +1,7 @@
-// Takes the quoting off a span, and finds its fields and misplaced quotes, 64 bytes at a time.
+// Splits a span into rows and fields, 64 bytes at a time. That takes the quoting off, and finds any
+// misplaced quotes.
 
-part mark_laws
+part split_laws
 
 import cpu/filters
 import cpu/simd { ones_below }
@@ -8,7 +9,7 @@ import cpu/simd512
 import ./blocks { Carry, block_size, row_ends_are_outside }
 import ./offsets { Offset, max_span }
 import ./quoting {
-  Input, Role, Dialect, State, bits_count_bytes, counting_ones, counts_grow, mask_counts_bytes,
+  Dialect, Input, Role, State, bits_count_bytes, counting_ones, counts_grow, mask_counts_bytes,
   nth_finds_it, nth_is_a_bit, quote, same_bits_are_equal, skipping_bits, skipping_blocks,
 }
 import ./strips { BlockCount, Strip, lanes, strip_blocks, strip_size }
@@ -40,7 +41,7 @@ pub data RowEnd<At: Offset> { fields: At, line_feed: At }
 // - `flaws`: the offset in the span of each stray quote, each byte that can't follow a closing
 //   quote, and each byte but LF that follows a CR outside quotes.
 // - `state`: it's `quoted` if the last row has a quote that's never closed. That row has no end.
-pub data Marks<At: Offset> {
+pub data Split<At: Offset> {
   text: List<u8>,
   starts: List<At>,
   row_ends: List<RowEnd<At>>,
@@ -48,8 +49,8 @@ pub data Marks<At: Offset> {
   state: State,
 }
 
-// Whether these are what a byte-at-a-time reader finds.
-pub spec fn Marks.are_of(self, span: Input) -> Bool {
+// Whether this is what a byte-at-a-time reader finds.
+pub spec fn Split.is_of(self, span: Input) -> Bool {
   are_fields(@text, @starts, span)
     and are_row_ends(@row_ends, span, padded_size(span))
     and are_flaws(@flaws, span, padded_size(span))
@@ -82,14 +83,14 @@ pub spec fn are_flaws(flaws: [Size], span: Input, size: Int) -> Bool {
     and every k in 0..flaws.size { flaws[k] == span.nth(:flaw, k) }
 }
 
-pub fn Marks.of(bytes: [u8], dialect: Dialect) -> Marks<At> {
+pub fn Split.of(bytes: [u8], dialect: Dialect) -> Split<At> {
   spec span = Input { bytes, dialect }
   proved require bytes.size <= At.limit()
 
-  claim result.are_of(span)
+  claim result.is_of(span)
   claim never panics
 
-  var marks = Marks<At> {
+  var split = Split<At> {
     text: [],
     starts: [At.of_size(0)],
     row_ends: [],
@@ -97,13 +98,13 @@ pub fn Marks.of(bytes: [u8], dialect: Dialect) -> Marks<At> {
     state: :row_start,
   }
 
-  marks.text.reserve_exact(bytes.size + block_size + overread)
+  split.text.reserve_exact(bytes.size + block_size + overread)
 
   // This is room for the fields of most spans. One that's very long is usually a few long fields.
-  marks.starts.reserve(min(bytes.size / 4, 1 << 20))
-  marks.row_ends.reserve(min(bytes.size / 64, 1 << 16))
+  split.starts.reserve(min(bytes.size / 4, 1 << 20))
+  split.row_ends.reserve(min(bytes.size / 64, 1 << 16))
 
-  var marker = Marker {
+  var splitter = Splitter {
     strip: Strip.new(Carry.of(:row_start)),
     starts: [At.of_size(0); strip_size + block_size],
   }
@@ -113,27 +114,27 @@ pub fn Marks.of(bytes: [u8], dialect: Dialect) -> Marks<At> {
   while at < cut {
     invariant at <= cut
       and at % block_size == 0
-      and is_ready(marker.strip, span, at)
-      and marks.is_at(span, at)
+      and is_ready(splitter.strip, span, at)
+      and split.is_at(span, at)
 
     count = min((cut - at) / block_size, strip_blocks)
-    marker.add_strip(edit marks, bytes[at..], count, at, dialect, proof_only(span))
+    splitter.add_strip(edit split, bytes[at..], count, at, dialect, proof_only(span))
     at += count * block_size
   }
 
   var last = [u8(' '); block_size]
   last[..bytes.size - cut].copy_from(bytes[cut..])
   last[bytes.size - cut] = '\n'
-  marker.add_strip(edit marks, last, 1, cut, dialect, proof_only(span))
-  marks.text.grow_by(overread, 0)
-  marks.starts.grow_by(spare_starts, At.of_size(0))
-  marks.state = marker.strip.carry.state()
-  marks
+  splitter.add_strip(edit split, last, 1, cut, dialect, proof_only(span))
+  split.text.grow_by(overread, 0)
+  split.starts.grow_by(spare_starts, At.of_size(0))
+  split.state = splitter.strip.carry.state()
+  split
 }
 
 // What's worked out for one strip. Its `text` and `starts` are written here first, a whole vector
-// at a time, so that the lists in Marks needn't be cleared. The rest have an item for each block.
-type Marker<At: Offset> {
+// at a time, so that the lists in a Split needn't be cleared. The rest have an item for each block.
+type Splitter<At: Offset> {
   strip: Strip,
   text: [u8; strip_size + block_size] = [0; strip_size + block_size],
   starts: [At; strip_size + block_size],
@@ -146,9 +147,9 @@ type Marker<At: Offset> {
 }
 
 // The strip is the first `count` blocks of `bytes`, and starts at `offset` in the span.
-simd fn Marker.add_strip(
+simd fn Splitter.add_strip(
   edit self,
-  edit marks: Marks<At>,
+  edit split: Split<At>,
   bytes: [u8],
   count: BlockCount,
   offset: Size,
@@ -158,13 +159,13 @@ simd fn Marker.add_strip(
   require 0 < count, count * block_size <= bytes.size
   proved require dialect == span.dialect
     and is_ready(@strip, span, offset)
-    and marks.is_at(span, offset)
+    and split.is_at(span, offset)
   proved require offset <= span.bytes.size <= At.limit()
     and offset + count * block_size <= span.limit()
   proved require every i in 0..count * block_size { bytes[i] == span.byte(offset + i) }
 
   claim is_ready(@strip, span, offset + count * block_size)
-    and marks.is_at(span, offset + count * block_size)
+    and split.is_at(span, offset + count * block_size)
   claim never panics
 
   simd512.enable()
@@ -175,18 +176,18 @@ simd fn Marker.add_strip(
   }
 
   if overview.may_have_flaws or @strip.may_have_strays {
-    @push_flaws(edit marks.flaws, offset, span)
+    @push_flaws(edit split.flaws, offset, span)
   } else {
     proof skipping_blocks(span, :flaw, offset, 0, count)
   }
 
   // Checking these once spares a check on each offset.
-  (text_before, fields_before) = (marks.text.size, marks.starts.size - 1)
+  (text_before, fields_before) = (split.text.size, split.starts.size - 1)
   if not (max(text_before, offset) <= At.limit() and 0 <= fields_before <= At.limit()) {
     panic("the span is too long for its offsets")
   }
 
-  @add_text(edit marks.text, bytes, count, overview.drops_bytes, span, proof_only(offset))
+  @add_text(edit split.text, bytes, count, overview.drops_bytes, span, proof_only(offset))
   fields = @find_starts(overview.with_fields, text_before, span, proof_only(offset))
   prove every k in 0..count {
     if @row_ends[k] != 0 { @field_ends[k] != 0 }
@@ -195,11 +196,11 @@ simd fn Marker.add_strip(
     rows_end_with_fields(@strip, k)
   }
 
-  @push_row_ends(edit marks.row_ends, overview.with_rows, fields_before, offset, span)
-  marks.starts.extend(@starts[..fields])
+  @push_row_ends(edit split.row_ends, overview.with_rows, fields_before, offset, span)
+  split.starts.extend(@starts[..fields])
 }
 
-inline fn Marker.add_text(
+inline fn Splitter.add_text(
   edit self,
   edit text: List<u8>,
   bytes: [u8],
@@ -237,7 +238,7 @@ inline fn Marker.add_text(
 data Overview { with_fields: u64, with_rows: u64, may_have_flaws: Bool, drops_bytes: Bool }
 
 // Fills in the masks.
-inline fn Marker.classify(edit self) -> Overview {
+inline fn Splitter.classify(edit self) -> Overview {
   proved require every k in @strip.count..@strip.count.round_up(lanes) { @strip.ends_at(k) == 0 }
 
   claim every k in 0..@strip.count { @has_classes(k) }
@@ -363,7 +364,7 @@ inline fn classes_of(strip: Strip, block: Int) -> Classes {
   Classes { kept, field_ends, row_ends, flaws }
 }
 
-inline fn Marker.push_flaws(self, edit flaws: List<Size>, offset: Size, span: ProofOnly<Input>) {
+inline fn Splitter.push_flaws(self, edit flaws: List<Size>, offset: Size, span: ProofOnly<Input>) {
   proved require @is_true(span, offset) and are_flaws(flaws, span, offset)
 
   claim are_flaws(flaws, span, offset + @strip.count * block_size)
@@ -389,7 +390,7 @@ inline fn Marker.push_flaws(self, edit flaws: List<Size>, offset: Size, span: Pr
 }
 
 // Returns the size of the strip's text.
-inline fn Marker.pack_text(
+inline fn Splitter.pack_text(
   edit self,
   bytes: [u8],
   count: BlockCount,
@@ -423,7 +424,7 @@ inline fn Marker.pack_text(
 }
 
 // Returns the number of fields that end in the strip.
-inline fn Marker.find_starts(
+inline fn Splitter.find_starts(
   edit self,
   blocks: u64,
   text_before: Size,
@@ -519,7 +520,7 @@ inline fn write_starts<At: Offset>(
   count
 }
 
-inline fn Marker.push_row_ends(
+inline fn Splitter.push_row_ends(
   self,
   edit row_ends: List<RowEnd<At>>,
   blocks: u64,
