@@ -3,7 +3,7 @@
 part column_laws
 
 import cpu/simd512
-import ./fields { Fields, is_marked }
+import ./fields { Fields, is_missing_in }
 import ./kinds { Fits, Kind }
 import ./literals { bool_of, exact_unless_lossy, field_fits, float_of, int_of, is_in_range }
 import ./offsets { Offset }
@@ -87,7 +87,7 @@ pub spec fn Values.has_field(self, row: Int, field: [u8]) -> Bool {
 }
 
 pub spec fn Column.has_field(self, row: Int, field: [u8]) -> Bool {
-  row < @size and @values.has_field(row, field) and is_marked(@missing, row) == field.is_empty()
+  row < @size and @values.has_field(row, field) and is_missing_in(@missing, row) == field.is_empty()
 }
 
 spec fn Column.has_fields<At: Offset>(self, fields: Fields<At>) -> Bool {
@@ -117,7 +117,7 @@ fn Values.kind(self) -> Kind {
 pub fn Column.is_missing(self, row: Size) -> Bool {
   require row < @size
 
-  claim result == is_marked(@missing, row)
+  claim result == is_missing_in(@missing, row)
 
   not @missing.is_empty() and (@missing[row / 64] >> (row % 64)) & 1 != 0
 }
@@ -260,7 +260,7 @@ inline fn widened(take numbers: List<Int>, kind: Kind, missing: [u64]) -> Values
       if is_int(field, number)
           and field != "-0"
           and field_fits(field, kind)
-          and is_marked(missing, row) == field.is_empty() {
+          and is_missing_in(missing, row) == field.is_empty() {
         result.has_field(row, field)
       }
     }

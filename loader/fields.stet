@@ -396,27 +396,27 @@ pub fn Fields.at(self, row: Size) -> [u8] {
   @text[bounds[row % lanes].to_int()..bounds[lanes + row % lanes].to_int() - 1]
 }
 
-// Whether `missing` marks just the empty fields.
-pub spec fn Fields.are_marked_by(self, missing: [u64]) -> Bool {
+// Whether `missing` has a bit for just the empty fields.
+pub spec fn Fields.are_empty_at(self, missing: [u64]) -> Bool {
   (missing.is_empty() or @count <= 64 * missing.size)
-    and every row in 0..@count { is_marked(missing, row) == (@size(row) == 0) }
+    and every row in 0..@count { is_missing_in(missing, row) == (@size(row) == 0) }
 }
 
-pub spec fn is_marked(marks: [u64], row: Int) -> Bool {
-  0 <= row < 64 * marks.size and has_bit(marks[row / 64], row % 64)
+pub spec fn is_missing_in(missing: [u64], row: Int) -> Bool {
+  0 <= row < 64 * missing.size and has_bit(missing[row / 64], row % 64)
 }
 
-pub inline fn has_mark(marks: [u64], row: Size) -> Bool {
-  claim result == is_marked(marks, row)
+pub inline fn has_missing_bit(missing: [u64], row: Size) -> Bool {
+  claim result == is_missing_in(missing, row)
 
-  row / 64 < marks.size and has_lane(marks[row / 64], row % 64)
+  row / 64 < missing.size and has_lane(missing[row / 64], row % 64)
 }
 
 // Has a bit for each row, which is set if its field is empty. If none is, the list is empty.
 pub simd fn Fields.missing(self) -> List<u64> {
   proved require @are_valid()
 
-  claim @are_marked_by(result)
+  claim @are_empty_at(result)
   claim never panics
 
   simd512.enable()
@@ -425,7 +425,7 @@ pub simd fn Fields.missing(self) -> List<u64> {
   var missing = List.filled(@count.ceil_div(64), u64(0))
   for first in 0..@count by lanes {
     invariant every row in 0..64 * missing.size {
-      is_marked(missing, row) == (row < first and @size(row) == 0)
+      is_missing_in(missing, row) == (row < first and @size(row) == 0)
     }
 
     sizes = @sizes(first)

@@ -24,7 +24,7 @@ import ./texts { are_utf8 }
 pub const byte_order_mark = "\u{feff}"
 
 pub type Task =
-  | find_mark
+  | find_byte_order_mark
   | summarize(Dialect)
   | find_first_row(Boundary, Dialect)
   | parse(Boundary, Frozen<Shape>)
@@ -108,7 +108,7 @@ pub spec fn rules_for(bytes: [u8], origin: Boundary, shape: Shape) -> Rules {
 // There's a case for each Task, but `reread` and `widen` share one. A column that's `retyped` is
 // none if its kind didn't fit.
 pub type Finding =
-  | has_mark(Bool)
+  | has_byte_order_mark(Bool)
   | summary(Summary)
   | first_row(FirstRow?)
   | parsed(Parsed)
@@ -127,8 +127,8 @@ pub fn Job.run(self, bytes: [u8]) -> Outcome {
   require bytes.size == @size, @size <= max_span
 
   claim result.start == @start
-  claim if @task is :find_mark {
-    result.finding is :has_mark(found) and found == (bytes is [0xef, 0xbb, 0xbf, ..])
+  claim if @task is :find_byte_order_mark {
+    result.finding is :has_byte_order_mark(found) and found == (bytes is [0xef, 0xbb, 0xbf, ..])
   }
 
   claim if @task is :summarize(dialect) {
@@ -158,7 +158,7 @@ pub fn Job.run(self, bytes: [u8]) -> Outcome {
 
   is_short = bytes.size <= u32.limit()
   finding: Finding = match @task {
-    :find_mark => :has_mark(bytes.starts_with(byte_order_mark))
+    :find_byte_order_mark => :has_byte_order_mark(bytes.starts_with(byte_order_mark))
     :summarize(dialect) => :summary(summarize(bytes, dialect))
     :find_first_row(origin, dialect) => :first_row(find_first_row(bytes, origin, dialect))
     :parse(origin, shape) if is_short => :parsed(parse<u32>(bytes, origin, shape))

@@ -106,9 +106,9 @@ fn name_columns<E>(
 
 // Cuts the file into chunks, and returns the spans of whole rows that they own.
 fn scan<E>(size: Size, options: Options, run: fn([Job]) -> List<Outcome> fails E) -> List<Span> {
-  :has_mark(has_mark) =
-    run_one(new_job(0, min(size, byte_order_mark.size), :find_mark), run) else wrong_outcome()
-  origin = if has_mark { byte_order_mark.size } else { 0 }
+  first_bytes = new_job(0, min(size, byte_order_mark.size), :find_byte_order_mark)
+  :has_byte_order_mark(is_there) = run_one(first_bytes, run) else wrong_outcome()
+  origin = if is_there { byte_order_mark.size } else { 0 }
   jobs = chunk_jobs(origin, size, options)
   var summaries = List<Summary>()
   for finding in findings_of(jobs, run(jobs)) {

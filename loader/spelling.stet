@@ -3,7 +3,7 @@
 part spelling_laws
 
 import cpu/simd512
-import ./fields { has_mark, is_marked }
+import ./fields { has_missing_bit, is_missing_in }
 import ./offsets { max_span }
 import ./texts { Texts, ascii_texts, part_of }
 import ./words { are_digits, byte_of, loading_keeps_bytes, value_in, value_of }
@@ -21,7 +21,7 @@ pub simd fn spell_integers(numbers: [Int], missing: [u64]) -> Texts {
   require numbers.size <= 2 * max_span
 
   claim every row, number in numbers {
-    result.bytes_at(row) == spelling_of(number, is_marked(missing, row))
+    result.bytes_at(row) == spelling_of(number, is_missing_in(missing, row))
   }
 
   claim never panics
@@ -35,7 +35,7 @@ pub simd fn spell_integers(numbers: [Int], missing: [u64]) -> Texts {
     invariant (every byte in joined { byte < 128 })
       and every end in ends { 0 <= end <= joined.size }
     invariant every i in 0..row {
-      part_of(joined, ends[i], ends[i + 1]) == spelling_of(numbers[i], is_marked(missing, i))
+      part_of(joined, ends[i], ends[i + 1]) == spelling_of(numbers[i], is_missing_in(missing, i))
     }
 
     proof loading_gives_digits(digits, row, numbers[row])
@@ -48,7 +48,7 @@ pub simd fn spell_integers(numbers: [Int], missing: [u64]) -> Texts {
 
 // `word` has the number's eight digits.
 inline fn add_spelling(edit joined: List<u8>, number: Int, word: u64, missing: [u64], row: Size) {
-  spec spelling = spelling_of(number, is_marked(missing, row))
+  spec spelling = spelling_of(number, is_missing_in(missing, row))
   proved require joined.size <= 40 * max_span
     and are_digits(word)
     and value_of(word) == if_short(number)
@@ -64,7 +64,7 @@ inline fn add_spelling(edit joined: List<u8>, number: Int, word: u64, missing: [
     end = joined.size + 8 - leading
     joined.put_le64(spelled(word))
     joined.truncate(end)
-  } else if number != 0 or not has_mark(missing, row) {
+  } else if number != 0 or not has_missing_bit(missing, row) {
     joined.extend_number(number, 10)
   }
 }

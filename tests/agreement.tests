@@ -170,13 +170,13 @@ fn likely_kind(bytes: [u8], options: Options, name: Text) -> Kind {
 // Generated names and markers would seldom match anything, so these are drawn from the file's.
 fn any_options(bytes: [u8], options: Options) -> Options {
   names = plain_load(bytes, options).names catch _ { return options }
-  marked = Options {
+  with_markers = Options {
     ..options,
     missing_markers: some_of(families.flat_map(family => some_of(family))),
   }
 
-  stated_kinds = some_of(names).map(name => (name, likely_kind(bytes, marked, name)))
-  Options { ..marked, stated_kinds, chosen_columns: some_of(names) }
+  stated_kinds = some_of(names).map(name => (name, likely_kind(bytes, with_markers, name)))
+  Options { ..with_markers, stated_kinds, chosen_columns: some_of(names) }
 }
 
 test "a damaged table, with options that suit it" (rows: u8, size: u8, damage: u8) {

@@ -130,32 +130,32 @@ expect stating(repeated, [("a", :int8), ("a", :int8)]) fails BadName {
   list: :stated_kinds,
 }
 
-fn marking(bytes: [u8], take markers: List<Text>) -> Table {
+fn with_markers(bytes: [u8], take markers: List<Text>) -> Table {
   loaded(bytes, Options { missing_markers: markers })
 }
 
 test "a marker is missing in any column, unless it's quoted or spelled otherwise" {
-  table = marking("\"country\",\"gdp\"\n\"NA\",12.5\nNA,NA\nna,\\N\n", ["NA", "\\N"])
+  table = with_markers("\"country\",\"gdp\"\n\"NA\",12.5\nNA,NA\nna,\\N\n", ["NA", "\\N"])
   expect table.kinds == [:text, :float] and table.bad_rows == []
   expect records(table)
     == [[:text("NA"), :float(12.5)], [:missing, :missing], [:text("na"), :missing]]
 }
 
 test "a marker may look like a number, and doesn't apply to the header" {
-  table = marking("NA,b,c,d\n-999,-999,NA,-999\n5,\"-999\",NA,-999.0\n", ["NA", "-999"])
+  table = with_markers("NA,b,c,d\n-999,-999,NA,-999\n5,\"-999\",NA,-999.0\n", ["NA", "-999"])
   expect table.names == ["NA", "b", "c", "d"] and table.kinds == [:int8, :int16, :empty, :float]
   expect records(table)
     == [[:missing, :missing, :missing, :missing], [:int(5), :int(-999), :missing, :float(-999.0)]]
 }
 
 test "a marker on a line of its own is a record, and its spaces count" {
-  table = marking("a\nNA\r\n NA\nNA \n\nNA", ["NA"])
+  table = with_markers("a\nNA\r\n NA\nNA \n\nNA", ["NA"])
   expect records(table) == [[:missing], [:text(" NA")], [:text("NA ")], [:missing]]
 }
 
 test "a marker that no unquoted field can spell changes nothing" {
   text = "a,b\n\"x\",\"1,2\"\n1,2\r\n,\n"
-  expect records(marking(text, ["", "\"x\"", "1,2", "2\r", ","])) == records(load(text))
+  expect records(with_markers(text, ["", "\"x\"", "1,2", "2\r", ","])) == records(load(text))
 }
 
 test "a marker may be long, and its quote may be at the edge of a block" {
@@ -192,7 +192,7 @@ test "a stated kind holds for a column that's left out" {
 }
 
 test "a marker is still missing when its column is widened or read again" {
-  table = marking("a,b\n1,1.50\n0,0\nx,y\n", ["0"])
+  table = with_markers("a,b\n1,1.50\n0,0\nx,y\n", ["0"])
   expect records(table)
     == [[:text("1"), :text("1.50")], [:missing, :missing], [:text("x"), :text("y")]]
 }
