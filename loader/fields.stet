@@ -9,7 +9,8 @@ import ./rows { Rows }
 import ./splits { overread }
 import ./vectors { adding_lanes, has_lane, lane_mask }
 
-// The rows are taken in groups of this many. The last row is repeated to fill the last group.
+// The rows are taken in groups of this many, with one in each lane. The last row is repeated to
+// fill the last group.
 pub const lanes = 16
 
 // For each group in turn, `starts` has where its rows' first fields start, then where their second

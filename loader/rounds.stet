@@ -10,7 +10,7 @@ const max_ordinary_width = 16_384
 
 const least_budget = 1536 << 20
 
-// The scratch space that the jobs of one round may take, for a file of `size` bytes. It grows with
+// The working space that the jobs of one round may take, for a file of `size` bytes. It grows with
 // the part of the file that's kept, so that a table that dwarfs it still gets many cores.
 pub fn budget_for(size: Size, shape: Shape) -> Int {
   max(least_budget, size / shape.width * shape.kept() / 4)
@@ -43,7 +43,7 @@ fn round_size(jobs: [Job], width: Size, budget: Int) -> Size {
 
   var total = 0
   for count, job in jobs {
-    total += scratch_of(job, width)
+    total += working_space_of(job, width)
     if total <= budget { continue }
 
     // A fifth job would keep three of four cores waiting.
@@ -55,6 +55,6 @@ fn round_size(jobs: [Job], width: Size, budget: Int) -> Size {
 
 // About how much a job takes as it runs. That's its bytes and a copy without the quoting, two
 // 32-bit offsets for each field, and those of the 16 rows that a Grid has at least.
-fn scratch_of(job: Job, width: Size) -> Int {
+fn working_space_of(job: Job, width: Size) -> Int {
   2 * job.size + 8 * min(job.size, batch_rows * width) + 64 * width
 }

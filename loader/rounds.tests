@@ -13,7 +13,7 @@ fn run_all(jobs: [Job]) -> List<Outcome> { jobs.map(job => job.run("a".repeat(jo
 fn rounds_of(count: Size, room: Size, width: Size) -> List<Size> {
   jobs = jobs_of(List.filled(count, u8(9)))
   var rounds = List<Size>()
-  _ = run_in_rounds(jobs, width, room * scratch_of(jobs[0], width), round => {
+  _ = run_in_rounds(jobs, width, room * working_space_of(jobs[0], width), round => {
     rounds.push(round.size)
     run_all(round)
   })
@@ -30,7 +30,7 @@ expect rounds_of(7, 0, 16_384) == [7]
 test "rounds keep to the budget, and give the outcomes of one pass" (sizes: [u8], room: u8) {
   (jobs, budget) = (jobs_of(sizes), Int(room) * 10 * wide)
   outcomes = run_in_rounds(jobs, wide, budget, round => {
-    expect round.size == 1 or round.sum(job => scratch_of(job, wide)) <= budget
+    expect round.size == 1 or round.sum(job => working_space_of(job, wide)) <= budget
     run_all(round)
   })
 

@@ -8,7 +8,9 @@ import ./offsets { max_span }
 import ./texts { Texts, ascii_texts, part_of }
 import ./words { are_digits, byte_of, loading_keeps_bytes, value_in, value_of }
 
-const lanes = 16
+// A vector holds this many numbers of up to eight digits.
+const vector_numbers = 16
+
 const zeros: u64 = 0x3030_3030_3030_3030
 const word_limit = 100_000_000
 
@@ -76,16 +78,16 @@ inline fn spelled(word: u64) -> u64 { (word | zeros) >> (8 * (word.trailing_zero
 inline fn eight_digits_of(numbers: [Int]) -> List<u8> {
   proved require numbers.size <= 2 * max_span
 
-  claim result.size == 8 * numbers.size.round_up(lanes)
+  claim result.size == 8 * numbers.size.round_up(vector_numbers)
   claim every i in 0..8 * numbers.size { result[i] == digit_in(if_short(numbers[i / 8]), i % 8) }
   claim never panics
 
   var all = List<u8>()
-  all.reserve_exact(8 * numbers.size.round_up(lanes))
-  for first in 0..numbers.size by lanes {
-    var padded = [0; lanes]
-    if first + lanes <= numbers.size {
-      padded[..].copy_from(numbers[first..first + lanes])
+  all.reserve_exact(8 * numbers.size.round_up(vector_numbers))
+  for first in 0..numbers.size by vector_numbers {
+    var padded = [0; vector_numbers]
+    if first + vector_numbers <= numbers.size {
+      padded[..].copy_from(numbers[first..first + vector_numbers])
     } else {
       padded[..numbers.size - first].copy_from(numbers[first..])
     }
@@ -97,26 +99,28 @@ inline fn eight_digits_of(numbers: [Int]) -> List<u8> {
 }
 
 // Each number is split into fours, then pairs, then digits.
-inline fn digits_of(numbers: [Int; lanes]) -> [u8; 8 * lanes] {
-  claim every i in 0..8 * lanes { result[i] == digit_in(if_short(numbers[i / 8]), i % 8) }
+inline fn digits_of(numbers: [Int; vector_numbers]) -> [u8; 8 * vector_numbers] {
+  claim every i in 0..8 * vector_numbers { result[i] == digit_in(if_short(numbers[i / 8]), i % 8) }
   claim never panics
 
-  var eights = [u32(0); lanes]
-  for k in 0..lanes {
+  var eights = [u32(0); vector_numbers]
+  for k in 0..vector_numbers {
     eights[k] = if 0 <= numbers[k] < word_limit { u32(numbers[k]) } else { 0 }
   }
 
-  var split = [u32(0); lanes], fours = [u16(0); 2 * lanes]
-  for k in 0..lanes {
+  var split = [u32(0); vector_numbers], fours = [u16(0); 2 * vector_numbers]
+  for k in 0..vector_numbers {
     split[k] = (eights[k] / 10_000) | ((eights[k] % 10_000) << 16)
   }
 
-  for i in 0..2 * lanes { fours[i] = u16((split[i / 2] >> (16 * (i % 2))) & 0xffff) }
+  for i in 0..2 * vector_numbers { fours[i] = u16((split[i / 2] >> (16 * (i % 2))) & 0xffff) }
 
-  var high = [u16(0); 2 * lanes], low = [u16(0); 2 * lanes], pairs = [u16(0); 4 * lanes]
-  for i in 0..2 * lanes { (high[i], low[i]) = (fours[i] / 100, fours[i] % 100) }
+  var high = [u16(0); 2 * vector_numbers]
+  var low = [u16(0); 2 * vector_numbers]
+  var pairs = [u16(0); 4 * vector_numbers]
+  for i in 0..2 * vector_numbers { (high[i], low[i]) = (fours[i] / 100, fours[i] % 100) }
 
-  for i in 0..4 * lanes {
+  for i in 0..4 * vector_numbers {
     invariant every j in 0..i {
       pairs[j] == pair_in(if_short(numbers[j / 4]), j % 4) and pairs[j] < 100
     }
@@ -124,14 +128,14 @@ inline fn digits_of(numbers: [Int; lanes]) -> [u8; 8 * lanes] {
     pairs[i] = if i % 2 == 0 { high[i / 2] } else { low[i / 2] }
   }
 
-  var both = [u16(0); 4 * lanes], digits = [u8(0); 8 * lanes]
-  for i in 0..4 * lanes {
+  var both = [u16(0); 4 * vector_numbers], digits = [u8(0); 8 * vector_numbers]
+  for i in 0..4 * vector_numbers {
     invariant every j in 0..i { both[j] == pairs[j] / 10 + pairs[j] % 10 * 0x100 }
 
     both[i] = (pairs[i] / 10) | ((pairs[i] % 10) << 8)
   }
 
-  for i in 0..8 * lanes { digits[i] = u8((both[i / 2] >> (8 * (i % 2))) & 0xff) }
+  for i in 0..8 * vector_numbers { digits[i] = u8((both[i / 2] >> (8 * (i % 2))) & 0xff) }
 
   digits
 }

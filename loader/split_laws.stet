@@ -68,8 +68,8 @@ spec fn Splitter.has_text_before(self, span: Input, offset: Int, count: Int) -> 
   }
 }
 
-spec fn are_zeros(masks: [u64; lanes]) -> Bool {
-  every k in 0..lanes { masks[k] == 0 }
+spec fn are_zeros(masks: [u64; vector_blocks]) -> Bool {
+  every k in 0..vector_blocks { masks[k] == 0 }
 }
 
 proof fn rows_end_with_fields(strip: Strip, block: Int) {

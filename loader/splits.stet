@@ -12,7 +12,7 @@ import ./quoting {
   Dialect, Input, Role, State, bits_count_bytes, counting_ones, counts_grow, mask_counts_bytes,
   nth_finds_it, nth_is_a_bit, quote, same_bits_are_equal, skipping_bits, skipping_blocks,
 }
-import ./strips { BlockCount, Strip, lanes, strip_blocks, strip_size }
+import ./strips { BlockCount, Strip, strip_blocks, strip_size, vector_blocks }
 import ./vectors { adding_lanes, is_rest, lane_mask, nothing_is_left, pop_bit }
 
 // How many bytes can be read from the start of any field, however short it is.
@@ -239,7 +239,9 @@ data Overview { with_fields: u64, with_rows: u64, may_have_flaws: Bool, drops_by
 
 // Fills in the masks.
 inline fn Splitter.classify(edit self) -> Overview {
-  proved require every k in @strip.count..@strip.count.round_up(lanes) { @strip.ends_at(k) == 0 }
+  proved require every k in @strip.count..@strip.count.round_up(vector_blocks) {
+    @strip.ends_at(k) == 0
+  }
 
   claim every k in 0..@strip.count { @has_classes(k) }
   claim every k in 0..64 {
@@ -255,8 +257,8 @@ inline fn Splitter.classify(edit self) -> Overview {
   claim never panics
 
   var with_fields: u64 = 0, with_rows: u64 = 0
-  var flawed = [u64(0); lanes], dropped = [u64(0); lanes]
-  for first in 0..@strip.count by lanes {
+  var flawed = [u64(0); vector_blocks], dropped = [u64(0); vector_blocks]
+  for first in 0..@strip.count by vector_blocks {
     invariant every i in 0..64 {
       has_bit(with_fields, i) == (i < min(first, @strip.count) and @field_ends[i] != 0)
     }
@@ -275,7 +277,7 @@ inline fn Splitter.classify(edit self) -> Overview {
 
     spec (earlier_flawed, earlier_dropped) = (flawed, dropped)
     spec before = self
-    for k in 0..lanes {
+    for k in 0..vector_blocks {
       invariant every i in 0..first {
         @kept[i] == before.kept[i]
           and @flaws[i] == before.flaws[i]
@@ -284,11 +286,11 @@ inline fn Splitter.classify(edit self) -> Overview {
       }
 
       invariant every i in first..first + k { @has_classes(i) }
-      invariant every i in 0..lanes {
+      invariant every i in 0..vector_blocks {
         if flawed[i] == 0 { earlier_flawed[i] == 0 }
       }
 
-      invariant every i in 0..lanes {
+      invariant every i in 0..vector_blocks {
         if dropped[i] == 0 { earlier_dropped[i] == 0 }
       }
 
@@ -308,15 +310,16 @@ inline fn Splitter.classify(edit self) -> Overview {
       dropped[k] |= ~classes.kept
     }
 
-    prove first % lanes == 0 and first + lanes <= @strip.count.round_up(lanes)
-    prove every i in max(first, @strip.count)..first + lanes {
+    prove first % vector_blocks == 0
+      and first + vector_blocks <= @strip.count.round_up(vector_blocks)
+    prove every i in max(first, @strip.count)..first + vector_blocks {
       @field_ends[i] == 0 and @row_ends[i] == 0
     } by {
       rows_end_with_fields(@strip, i)
     }
 
-    with_fields = with_lanes(with_fields, @field_ends, first)
-    with_rows = with_lanes(with_rows, @row_ends, first)
+    with_fields = with_vector(with_fields, @field_ends, first)
+    with_rows = with_vector(with_rows, @row_ends, first)
   }
 
   Overview {
@@ -327,25 +330,26 @@ inline fn Splitter.classify(edit self) -> Overview {
   }
 }
 
-inline fn has_any(masks: [u64; lanes]) -> Bool {
+inline fn has_any(masks: [u64; vector_blocks]) -> Bool {
   claim result or are_zeros(masks)
   claim never panics
 
-  found = lane_mask<lanes>(k => masks[k] != 0)
+  found = lane_mask<vector_blocks>(k => masks[k] != 0)
   found != 0
 }
 
 // Sets the bit of each block in the vector from `first` whose mask isn't 0.
-inline fn with_lanes(blocks: u64, masks: [u64; strip_blocks], first: Size) -> u64 {
-  proved require first + lanes <= strip_blocks
+inline fn with_vector(blocks: u64, masks: [u64; strip_blocks], first: Size) -> u64 {
+  proved require first + vector_blocks <= strip_blocks
 
   claim every k in 0..64 {
-    has_bit(result, k) == (has_bit(blocks, k) or (first <= k < first + lanes and masks[k] != 0))
+    has_bit(result, k)
+      == (has_bit(blocks, k) or (first <= k < first + vector_blocks and masks[k] != 0))
   }
 
   claim never panics
 
-  found = lane_mask<lanes>(k => masks[first + k] != 0)
+  found = lane_mask<vector_blocks>(k => masks[first + k] != 0)
   blocks | (found <<% first)
 }
 

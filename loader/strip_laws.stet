@@ -116,14 +116,15 @@ proof fn pairing_meets_rule(strip: Strip, k: Int) {
 
 proof fn odd_blocks_flip(odd: u64, carried: u64, flips: u64) {
   require carried == 0 or carried == u64.max_value(), flips == shifted_parity(odd <<% 1) ^ carried
-  require every k in lanes..64 { not has_bit(odd, k) }
+  require every k in vector_blocks..64 { not has_bit(odd, k) }
 
   claim has_bit(flips, 0) == (carried != 0)
   claim every k in 0..8 {
     has_bit(flips, k + 1) == (has_bit(flips, k) != has_bit(odd, k))
   }
 
-  claim u64.wrap(Int.wrap(flips) >> 63) == if has_bit(flips, lanes) { u64.max_value() } else { 0 }
+  claim u64.wrap(Int.wrap(flips) >> 63)
+    == if has_bit(flips, vector_blocks) { u64.max_value() } else { 0 }
 }
 
 proof fn flipping_a_block(inside: u64, quotes: u64) {

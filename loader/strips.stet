@@ -12,22 +12,22 @@ import ./vectors { has_lane, lane_mask }
 pub const strip_blocks = 64
 pub const strip_size = strip_blocks * block_size
 
-// A vector holds this many masks.
-pub const lanes = 8
+// A vector holds the masks of this many blocks.
+pub const vector_blocks = 8
 
 pub type BlockCount = Int where 0 <= it <= strip_blocks
 
 // A mask for each block of a strip. The last block of the strip before is kept too, in front.
-pub type Masks { items: [u64; lanes + strip_blocks] = [0; lanes + strip_blocks] }
+pub type Masks { items: [u64; vector_blocks + strip_blocks] = [0; vector_blocks + strip_blocks] }
 
-pub inline fn Masks.at(self, block: Int) -> u64 { @items[lanes + block] }
+pub inline fn Masks.at(self, block: Int) -> u64 { @items[vector_blocks + block] }
 
 // Has a bit for each byte that follows one in the mask.
 pub inline fn Masks.after(self, block: Int) -> u64 {
-  (@items[lanes + block] <<% 1) | (@items[lanes + block - 1] >> 63)
+  (@items[vector_blocks + block] <<% 1) | (@items[vector_blocks + block - 1] >> 63)
 }
 
-inline fn Masks.set(edit self, block: Int, mask: u64) { @items[lanes + block] = mask }
+inline fn Masks.set(edit self, block: Int, mask: u64) { @items[vector_blocks + block] = mask }
 
 inline fn Masks.follow(edit self, count: BlockCount) { @set(-1, @at(count - 1)) }
 
@@ -116,7 +116,7 @@ pub inline fn Strip.read(
   // The last strip's last block is in front, and blocks with no ends fill the last vector.
   claim @quotes.at(-1) == old @quotes.at(@count - 1)
     and @returns.at(-1) == old @returns.at(@count - 1)
-  claim every k in count..count.round_up(lanes) { @ends_at(k) == 0 }
+  claim every k in count..count.round_up(vector_blocks) { @ends_at(k) == 0 }
   claim never panics
 
   @quotes.follow(@count)
@@ -142,7 +142,7 @@ pub inline fn Strip.read(
   }
 
   spec filled = self
-  for k in count..count.round_up(lanes) {
+  for k in count..count.round_up(vector_blocks) {
     invariant every i in -1..count {
       @quotes.at(i) == filled.quotes.at(i)
         and @separators.at(i) == filled.separators.at(i)
@@ -214,23 +214,23 @@ inline fn Strip.pair_quotes(edit self) -> Bool {
   claim if not result { @follows_rule() }
   claim never panics
 
-  var strays = [u64(0); lanes], carried = @carry.inside
-  for first in 0..@count by lanes {
+  var strays = [u64(0); vector_blocks], carried = @carry.inside
+  for first in 0..@count by vector_blocks {
     invariant carried == if @starts_inside(first) { u64.max_value() } else { 0 }
     invariant every i in 0..first {
       flips_at_quotes(@inside.at(i), @quotes.at(i), @starts_inside(i))
     }
 
     invariant every i in 0..first {
-      if strays[i % lanes] == 0 { @false_openings(i) == 0 }
+      if strays[i % vector_blocks] == 0 { @false_openings(i) == 0 }
     }
 
     (inside, next) = @pair_vector(first, carried)
     carried = next
     spec (before, earlier_strays) = (self, strays)
-    for k in 0..lanes {
+    for k in 0..vector_blocks {
       invariant every i in 0..first { @inside.at(i) == before.inside.at(i) }
-      invariant every i in 0..lanes {
+      invariant every i in 0..vector_blocks {
         if strays[i] == 0 { earlier_strays[i] == 0 }
       }
 
@@ -246,18 +246,19 @@ inline fn Strip.pair_quotes(edit self) -> Bool {
   }
 
   prove every k in 0..@count {
-    if strays[k % lanes] == 0 { @follows_rule_at(k) }
+    if strays[k % vector_blocks] == 0 { @follows_rule_at(k) }
   } by {
     pairing_meets_rule(self, k)
   }
 
-  lane_mask<lanes>(k => strays[k] != 0) != 0
+  lane_mask<vector_blocks>(k => strays[k] != 0) != 0
 }
 
 // Returns `inside` for a vector of blocks, and what's `carried` after them.
-inline fn Strip.pair_vector(self, first: Size, carried: u64) -> ([u64; lanes], u64) {
-  proved require first + lanes <= strip_blocks and (carried == 0 or carried == u64.max_value())
-  claim every k in 0..lanes {
+inline fn Strip.pair_vector(self, first: Size, carried: u64) -> ([u64; vector_blocks], u64) {
+  proved require first + vector_blocks <= strip_blocks
+    and (carried == 0 or carried == u64.max_value())
+  claim every k in 0..vector_blocks {
     flips_at_quotes(
       result.0[k],
       @quotes.at(first + k),
@@ -265,19 +266,19 @@ inline fn Strip.pair_vector(self, first: Size, carried: u64) -> ([u64; lanes], u
     )
   }
 
-  claim result.1 == if has_bit(result.0[lanes - 1], 63) { u64.max_value() } else { 0 }
+  claim result.1 == if has_bit(result.0[vector_blocks - 1], 63) { u64.max_value() } else { 0 }
   claim never panics
 
-  var inside = [u64(0); lanes]
-  for k in 0..lanes { inside[k] = shifted_parity(@quotes.at(first + k)) }
+  var inside = [u64(0); vector_blocks]
+  for k in 0..vector_blocks { inside[k] = shifted_parity(@quotes.at(first + k)) }
 
   // Each block with an odd number of quotes flips all the blocks after it.
-  odd = lane_mask<lanes>(k => Int.wrap(inside[k]) < 0)
+  odd = lane_mask<vector_blocks>(k => Int.wrap(inside[k]) < 0)
   flips = running_parity(odd <<% 1) ^ carried
   spec alone = inside
-  prove every k in 0..lanes { has_bit(odd, k) == has_bit(alone[k], 63) }
+  prove every k in 0..vector_blocks { has_bit(odd, k) == has_bit(alone[k], 63) }
   proof odd_blocks_flip(odd, carried, flips)
-  for k in 0..lanes {
+  for k in 0..vector_blocks {
     invariant every i in 0..k {
       flips_at_quotes(inside[i], @quotes.at(first + i), has_bit(flips, i))
     }
