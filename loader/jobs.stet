@@ -15,7 +15,7 @@ import ./offsets { Offset, max_span }
 import ./quick_literals { quick_floats_are_right }
 import ./quoting { Boundary, Input, Dialect }
 import ./rows {
-  BadRow, Rows, Rules, Shape, bad_row_after, cell_is_in_text, cells_are_utf8_if_rows_are,
+  BadRow, Checks, Rows, Rules, Shape, bad_row_after, cell_is_in_text, cells_are_utf8_if_rows_are,
   checking_changes_nothing,
 }
 import ./summaries { Summary, summarize }
@@ -191,29 +191,44 @@ pub fn findings_of(jobs: [Job], take outcomes: List<Outcome>) -> List<Finding> {
   findings
 }
 
-// Only a text column can hold invalid UTF-8, and each is checked as it's stored. So the rows
-// needn't be checked too, unless that finds some, or a column may be left out. Likewise, each row
-// is only checked against the stated kinds if some column can't be read as its own.
+// It's slow to check each row's UTF-8 and stated kinds, and few spans have a row that would fail.
+// So a span is first parsed without those checks, and only parsed with them if that goes wrong.
 fn parse<At: Offset>(bytes: [u8], origin: Boundary, shape: Shape) -> Parsed {
+  proved require bytes.size <= At.limit()
+
+  claim if quick_floats_are_right() { result.is_of(rules_for(bytes, origin, shape), shape) }
+  claim never panics except [bad_row_after]
+
+  parse_trusting<At>(bytes, origin, shape) else parse_checking<At>(bytes, origin, shape)
+}
+
+// Reading a column shows whether it's all valid UTF-8 and fits its stated kind, but not which row
+// is at fault. Returns none if any is.
+fn parse_trusting<At: Offset>(bytes: [u8], origin: Boundary, shape: Shape) -> Parsed? {
   spec rules = rules_for(bytes, origin, shape)
   spec trusting = Rules { ..rules, checks_utf8: not shape.chosen.is_empty(), stated: [] }
+  proved require bytes.size <= At.limit()
+
+  claim if result is some(parsed) and quick_floats_are_right() { parsed.is_of(rules, shape) }
+  claim never panics except [bad_row_after]
+
+  // A column that's left out isn't read as text, so only its rows can show invalid UTF-8.
+  checks: Checks = if shape.chosen.is_empty() { :layout } else { :layout_and_utf8 }
+  parsed = try parse_rows(Rows<At>.of(bytes, origin, shape, checks), shape, proof_only(trusting))
+  proof if quick_floats_are_right() { trusting_was_right(parsed, trusting, shape) }
+  parsed
+}
+
+// Sets every bad row aside first, so that no column can fail.
+fn parse_checking<At: Offset>(bytes: [u8], origin: Boundary, shape: Shape) -> Parsed {
+  spec rules = rules_for(bytes, origin, shape)
   proved require bytes.size <= At.limit()
 
   claim if quick_floats_are_right() { result.is_of(rules, shape) }
   claim never panics except [bad_row_after]
 
-  checks_utf8 = not shape.chosen.is_empty()
-  if parse_rows(
-    Rows<At>.of(bytes, origin, shape, checks_utf8, checks_kinds: false),
-    shape,
-    proof_only(trusting),
-  ) is some(parsed) {
-    proof if quick_floats_are_right() { trusting_was_right(parsed, trusting, shape) }
-    return parsed
-  }
-
   proof records_fit(rules)
-  parse_rows(Rows<At>.of(bytes, origin, shape), shape, proof_only(rules))
+  parse_rows(Rows<At>.of(bytes, origin, shape, :everything), shape, proof_only(rules))
     else panic("a good row is valid UTF-8, and fits the stated kinds")
 }
 

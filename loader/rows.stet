@@ -106,24 +106,26 @@ pub spec fn Rows.have_room(self, width: Int) -> Bool {
     }
 }
 
-// `bytes` are those of a span that begins at `origin`. Unless `checks_utf8`, a row that isn't
-// valid UTF-8 may be taken for a good one. Unless `checks_kinds`, so may one that doesn't fit the
-// stated kinds.
+// What each row is checked for. Its `layout` is its quoting and its number of fields, and
+// `everything` adds UTF-8 and the stated kinds. A row that would only fail a check that's left out
+// is taken for a good one.
+pub type Checks = layout | layout_and_utf8 | everything
+
+// `bytes` are those of a span that begins at `origin`.
 pub fn Rows.of(
   bytes: [u8],
   origin: Boundary,
   shape: Shape,
-  checks_utf8: Bool = true,
-  checks_kinds: Bool = true,
+  checks: Checks = :everything,
 ) -> Rows<At> {
   spec span = Input { bytes, dialect: shape.dialect }
   spec rules = Rules {
     span,
     origin,
     width: shape.width,
-    checks_utf8,
+    checks_utf8: checks is not :layout,
     markers: shape.markers.spellings,
-    stated: if checks_kinds { shape.stated } else { [] },
+    stated: if checks is :everything { shape.stated } else { [] },
   }
 
   proved require bytes.size <= At.limit()
@@ -143,8 +145,8 @@ pub fn Rows.of(
     quoted_fields(bytes, shape.dialect)
   }
 
-  is_all_utf8 = not checks_utf8 or bytes.find_invalid_utf8() is none
-  judges_fields = checks_kinds and not shape.stated.is_empty()
+  is_all_utf8 = checks is :layout or bytes.find_invalid_utf8() is none
+  judges_fields = checks is :everything and not shape.stated.is_empty()
   var good = List<At>(), report = Report { origin }
   var first: Size = 0, start: Size = 0, flaw: Size = 0
   good.reserve(split.row_ends.size)

@@ -6,7 +6,7 @@ import ./rows { Rows, Shape }
 
 fn texts_of(cells: [List<u8>]) -> Texts? {
   bytes = cells.flat_map(cell => concat(["\"", cell, "\"\n"]))
-  rows = Rows<u32>.of(bytes, Boundary {}, Shape { dialect: csv, width: 1 }, checks_utf8: false)
+  rows = Rows<u32>.of(bytes, Boundary {}, Shape { dialect: csv, width: 1 }, checks: :layout)
   read_texts(Grid.of(rows, 1).column(0))
 }
 
