@@ -12,11 +12,23 @@ spec fn Rules.has_verdict(self, row: Int, verdict: Verdict) -> Bool {
   }
 }
 
-// Whether these are the row's first field, its offset, and the number of flaws before it.
-spec fn Rules.is_at(self, row: Int, first: Int, start: Int, flaw: Int) -> Bool {
-  start == row_start(@span, row)
-    and first == first_field(@span, row)
-    and flaw == @span.count(:flaw, start)
+// Whether it has the span that its `rules` are about, and makes the checks that they call for.
+spec fn Judge.is_ready(self) -> Bool {
+  span = @rules.span
+  span == Input { bytes: @bytes, dialect: @shape.dialect }
+    and @bytes.size <= At.limit()
+    and @split.is_of(span)
+    and @rules.has_fields(@split.text, @split.starts, @quoted)
+    and @rules.width == @shape.width
+    and @rules.markers == @shape.markers.spellings
+    and @may_be_invalid == not @rules.is_all_utf8()
+    and if @may_misfit { @rules.stated == @shape.stated } else { @rules.stated.is_empty() }
+}
+
+spec fn Place.is_in(self, span: Input) -> Bool {
+  @start == row_start(span, @row)
+    and @fields == first_field(span, @row)
+    and @flaws == span.count(:flaw, @start)
 }
 
 spec fn Report.is_at(self, rules: Rules, row: Int, start: Int) -> Bool {
@@ -116,26 +128,24 @@ proof fn usual_row_is_good(rules: Rules, row: Int, flaw: Int, next_flaw: Int) {
 proof fn usual_rows_are_good<At: Offset>(
   rules: Rules,
   split: Split<At>,
-  row: Int,
-  first: Int,
-  start: Int,
-  flaw: Int,
+  place: Place,
   next_flaw: Int,
   run: Int,
 ) {
+  spec (row, first, flaw) = (place.row, place.fields, place.flaws)
   spec (span, before) = (rules.span, rules.good_rows(row))
+  spec end = row_start(span, row + run)
 
   require span.start is :row_start, split.is_of(span), rules.is_all_utf8(), rules.width > 1
   require rules.stated.is_empty()
-  require 0 <= row, 0 <= run, row + run <= split.row_ends.size, rules.is_at(row, first, start, flaw)
+  require 0 <= run, row + run <= split.row_ends.size, place.is_in(span)
   require if flaw < split.flaws.size { next_flaw == split.flaws[flaw] }
   require every k in 0..run {
     is_usual(split.row_ends[row..], k, first, rules.width, next_flaw)
   }
 
-  claim rules.is_at(row + run, first + run * rules.width, row_start(span, row + run), flaw)
-  claim start <= row_start(span, row + run)
-    and (run == 0 or row_start(span, row + run) <= span.bytes.size + 1)
+  claim first_field(span, row + run) == first + run * rules.width and span.count(:flaw, end) == flaw
+  claim place.start <= end and (run == 0 or end <= span.bytes.size + 1)
   claim rules.bad_rows(row + run) == rules.bad_rows(row)
   claim rules.good_rows(row + run).size == before.size + run
   claim every k in 0..before.size { rules.good_rows(row + run)[k] == before[k] }
@@ -145,7 +155,7 @@ proof fn usual_rows_are_good<At: Offset>(
 
   if run > 0 {
     last = row + run - 1
-    usual_rows_are_good(rules, split, row, first, start, flaw, next_flaw, run - 1)
+    usual_rows_are_good(rules, split, place, next_flaw, run - 1)
     padding_ends_no_row(span, padded_size(span))
     usual_row_is_good(rules, last, flaw, next_flaw)
     row_is_in_span(span, last)

@@ -118,9 +118,8 @@ pub fn Rows.of(
   shape: Shape,
   checks: Checks = :everything,
 ) -> Rows<At> {
-  spec span = Input { bytes, dialect: shape.dialect }
   spec rules = Rules {
-    span,
+    span: Input { bytes, dialect: shape.dialect },
     origin,
     width: shape.width,
     checks_utf8: checks is not :layout,
@@ -145,178 +144,186 @@ pub fn Rows.of(
     quoted_fields(bytes, shape.dialect)
   }
 
-  is_all_utf8 = checks is :layout or bytes.find_invalid_utf8() is none
-  judges_fields = checks is :everything and not shape.stated.is_empty()
-  var good = List<At>(), report = Report { origin }
-  var first: Size = 0, start: Size = 0, flaw: Size = 0
-  good.reserve(split.row_ends.size)
-  var row: Size = 0
-  proof padding_ends_no_row(span, padded_size(span))
-  while row < split.row_ends.size {
-    invariant row <= split.row_ends.size and rules.is_at(row, first, start, flaw)
-    invariant rules.are_good(good, row) and report.is_at(rules, row, start)
-    decreases split.row_ends.size - row
-
-    // Rows are usually good, and those can be taken in a run.
-    if is_all_utf8 and not judges_fields and shape.width > 1 {
-      next_flaw = split.flaws.get(flaw) else bytes.size
-      run = count_usual(split.row_ends[row..], first, shape.width, next_flaw)
-      if run > 0 {
-        proof usual_rows_are_good(rules, split, row, first, start, flaw, next_flaw, run)
-        push_run(edit good, first, shape.width, run)
-        row += run
-        (first, start) = (first + run * shape.width, split.row_ends[row - 1].line_feed.to_int() + 1)
-        prove rules.is_at(row, first, start, flaw) and report.is_at(rules, row, start)
-        prove rules.are_good(good, row)
-        if row == split.row_ends.size { break }
-      }
-    }
-
-    proof row_is_in_span(span, row)
-    row_end = split.row_ends[row]
-    end: Size = row_end.line_feed.to_int()
-    var verdict = judge(
-      bytes,
-      split.flaws,
-      edit flaw,
-      start,
-      end,
-      row_end.fields.to_int() - first,
-      shape.width,
-      shape.dialect,
-      is_all_utf8,
-      proof_only(rules),
-      proof_only(row),
-    )
-    if judges_fields and verdict is :good {
-      verdict = judge_fields(split, quoted, first, shape, proof_only(rules), proof_only(row))
-    }
-
-    match verdict {
-      :skipped => {}
-      :good => good.push(At.of_size(first))
-      :bad(problem) => report.add(bytes, row, start, end, problem, proof_only(rules))
-    }
-
-    (first, start) = (row_end.fields.to_int(), end + 1)
-    row += 1
+  judge = Judge {
+    bytes,
+    split,
+    quoted,
+    shape,
+    may_be_invalid: checks is not :layout and bytes.find_invalid_utf8() is not none,
+    may_misfit: checks is :everything and not shape.stated.is_empty(),
+    rules: proof_only(rules),
   }
 
-  if split.state is :quoted {
-    proof unclosed_row_is_in_span(span)
-    report.add(bytes, split.row_ends.size, start, bytes.size, :unclosed_quote, proof_only(rules))
-  }
-
-  rows = Rows { text: split.text, bad: report.bad, starts: split.starts, good, quoted }
+  (good, bad) = judge.sort_rows(origin)
+  rows = Rows { text: split.text, bad, starts: split.starts, good, quoted }
   proof rows_have_room(rows, rules)
   rows
 }
 
-pub type Verdict = skipped | good | bad(Problem)
-
-// Judges the row `start..end`, which has `count` fields, and moves `flaw` on past its flaws.
-// It leaves the stated kinds to `judge_fields`.
-inline fn judge(
+// All that decides whether a span's rows are good. A row's UTF-8 is only checked if it
+// `may_be_invalid`, and its stated kinds only if it `may_misfit`.
+type Judge<At: Offset> {
   bytes: [u8],
-  flaws: [Size],
-  edit flaw: Size,
-  start: Size,
-  end: Size,
-  count: Int,
-  width: Size,
-  dialect: Dialect,
-  is_all_utf8: Bool,
+  split: read Split<At>,
+  quoted: [Bool],
+  shape: read Shape,
+  may_be_invalid: Bool,
+  may_misfit: Bool,
   rules: ProofOnly<Rules>,
-  row: ProofOnly<Int>,
-) -> Verdict {
-  spec span = rules.span
-  proved require span.bytes == bytes
-    and span.start is :row_start
-    and span.dialect == dialect
-    and width == rules.width
-    and is_all_utf8 == rules.is_all_utf8()
-  proved require 0 <= row < ended_rows(span)
-    and start == row_start(span, row)
-    and end == row_end(span, row)
-  proved require count == field_count(span, row)
-    and are_flaws(flaws, span, padded_size(span))
-    and flaw == span.count(:flaw, start)
+}
 
-  claim if result is :good {
-    rules.ruling(row) is :good | :misfit
-  } else {
-    rules.has_verdict(row, result)
-  }
+// Where a row is in its span: its number, its offset, and how many fields and flaws come before it.
+data Place { row: Size = 0, start: Size = 0, fields: Size = 0, flaws: Size = 0 }
 
-  claim flaw == span.count(:flaw, end + 1)
-  claim never panics
+type Verdict = skipped | good | bad(Problem)
 
-  proof {
-    row_is_in_span(span, row)
-    blank_row_is_one_clean_field(span, row)
-    comment_is_one_field(span, row)
-    flaw_is_before(span, flaw, end)
-  }
+// Returns the first field of each good row, and the reports of the bad ones.
+inline fn Judge.sort_rows(self, origin: Boundary) -> (List<At>, List<BadRow>) {
+  spec rules = @rules
+  proved require @is_ready() and origin == rules.origin
 
-  if flaw < flaws.size and flaws[flaw] < end {
-    problem = flaw_at(bytes, flaws[flaw])
-    while flaw < flaws.size and flaws[flaw] < end {
-      proof flaw_is_before(span, flaw, end)
-      flaw += 1
+  claim rules.are_good(result.0, rules.row_count()) and rules.are_bad(result.1, rules.row_count())
+  claim never panics except [bad_row_after]
+
+  count = @split.row_ends.size
+  var good = List<At>(), report = Report { origin }, place = Place {}
+  good.reserve(count)
+  proof padding_ends_no_row(rules.span, padded_size(rules.span))
+  while place.row < count {
+    invariant place.row <= count and place.is_in(rules.span)
+    invariant rules.are_good(good, place.row) and report.is_at(rules, place.row, place.start)
+    decreases count - place.row
+
+    place = @take_usual_rows(place, edit good)
+    if place.row == count { break }
+
+    proof row_is_in_span(rules.span, place.row)
+    next = @place_after(place)
+    match @verdict(place, next) {
+      :skipped => {}
+      :good => good.push(At.of_size(place.fields))
+      :bad(problem) => report.add(@bytes, place.row, place.start, next.start - 1, problem, @rules)
     }
 
-    proof flaw_is_before(span, flaw, end)
-    return if is_comment(bytes, start, end, dialect) { :skipped } else { :bad(problem) }
+    place = next
   }
 
-  if count <= 1 and (is_blank(bytes, start, end) or is_comment(bytes, start, end, dialect)) {
-    return :skipped
+  if @split.state is :quoted {
+    proof unclosed_row_is_in_span(rules.span)
+    report.add(@bytes, count, place.start, @bytes.size, :unclosed_quote, @rules)
   }
 
-  if count < width { return :bad(:too_few_fields(count)) }
-  if count > width { return :bad(:too_many_fields(count)) }
-  if is_all_utf8 or bytes[start..end].find_invalid_utf8() is none {
-    :good
-  } else {
-    :bad(:invalid_utf8)
+  (good, report.bad)
+}
+
+// Rows are usually good, and those can be taken in a run. Returns the place after it.
+inline fn Judge.take_usual_rows(self, place: Place, edit good: List<At>) -> Place {
+  spec rules = @rules
+  proved require @is_ready() and place.is_in(rules.span) and place.row <= @split.row_ends.size
+  proved require rules.are_good(good, place.row)
+
+  claim result.is_in(rules.span) and place.row <= result.row <= @split.row_ends.size
+  claim rules.are_good(good, result.row)
+  claim rules.bad_rows(result.row) == rules.bad_rows(place.row) and place.start <= result.start
+  claim never panics
+
+  // With one column, a blank line or a comment would have the right number of fields too.
+  width = @shape.width
+  if @may_be_invalid or @may_misfit or width == 1 { return place }
+
+  next_flaw = @split.flaws.get(place.flaws) else @bytes.size
+  run = count_usual(@split.row_ends[place.row..], place.fields, width, next_flaw)
+  if run == 0 { return place }
+
+  proof usual_rows_are_good(rules, @split, place, next_flaw, run)
+  push_run(edit good, place.fields, width, run)
+  Place {
+    row: place.row + run,
+    start: @split.row_ends[place.row + run - 1].line_feed.to_int() + 1,
+    fields: place.fields + run * width,
+    flaws: place.flaws,
   }
 }
 
-// Judges a row that has no other problem by the stated kinds. It starts at field `first`.
-fn judge_fields<At: Offset>(
-  split: Split<At>,
-  quoted: [Bool],
-  first: Size,
-  shape: Shape,
-  rules: ProofOnly<Rules>,
-  row: ProofOnly<Int>,
-) -> Verdict {
-  proved require rules.has_fields(split.text, split.starts, quoted)
-    and rules.span.bytes.size <= max_span
-    and shape.markers.spellings == rules.markers
-    and shape.width == rules.width
-    and shape.stated == rules.stated
-  proved require 0 <= row
-    and rules.ruling(row) is :good | :misfit
-    and first == first_field(rules.span, row)
+// The place of the row after this one.
+inline fn Judge.place_after(self, place: Place) -> Place {
+  spec span = @rules.span
+  proved require @is_ready() and place.is_in(span) and place.row < ended_rows(span)
 
-  claim rules.has_verdict(row, result)
+  claim result.is_in(span) and result.row == place.row + 1
   claim never panics
 
-  for column in 0..shape.width {
-    invariant rules.fits_before(row, column)
+  proof padding_ends_no_row(span, padded_size(span))
+  proof row_is_in_span(span, place.row)
+  row_end = @split.row_ends[place.row]
+  end: Size = row_end.line_feed.to_int()
+  var flaws = place.flaws
+  while flaws < @split.flaws.size and @split.flaws[flaws] < end {
+    invariant flaws <= span.count(:flaw, end)
 
-    kind = shape.stated_kind(column) else continue
-    proof field_is_in_text(split.text, split.starts, quoted, rules, row, column)
-    (start, next) =
-      (split.starts[first + column].to_int(), split.starts[first + column + 1].to_int())
-    if shape.markers.has(split.text, start, next - 1) and not is_quoted(quoted, first + column) {
-      continue
-    }
+    proof flaw_is_before(span, flaws, end)
+    flaws += 1
+  }
 
-    if not fits_kind(split.text[start..next - 1], kind) {
-      return :bad(:wrong_kind(column + 1, kind))
-    }
+  proof flaw_is_before(span, flaws, end)
+  Place { row: place.row + 1, start: end + 1, fields: row_end.fields.to_int(), flaws }
+}
+
+// Judges the row that's between two places.
+inline fn Judge.verdict(self, place: Place, next: Place) -> Verdict {
+  spec span = @rules.span
+  proved require @is_ready() and place.is_in(span) and place.row < ended_rows(span)
+  proved require next.is_in(span) and next.row == place.row + 1
+
+  claim @rules.has_verdict(place.row, result)
+  claim never panics
+
+  proof {
+    row_is_in_span(span, place.row)
+    blank_row_is_one_clean_field(span, place.row)
+    comment_is_one_field(span, place.row)
+    flaw_is_before(span, place.flaws, next.start - 1)
+  }
+
+  (start, end, count) = (place.start, next.start - 1, next.fields - place.fields)
+  if next.flaws > place.flaws {
+    if is_comment(@bytes, start, end, @shape.dialect) { return :skipped }
+    return :bad(flaw_at(@bytes, @split.flaws[place.flaws]))
+  }
+
+  if count <= 1
+      and (is_blank(@bytes, start, end) or is_comment(@bytes, start, end, @shape.dialect)) {
+    return :skipped
+  }
+
+  if count < @shape.width { return :bad(:too_few_fields(count)) }
+  if count > @shape.width { return :bad(:too_many_fields(count)) }
+  if @may_be_invalid and @bytes[start..end].find_invalid_utf8() is not none {
+    return :bad(:invalid_utf8)
+  }
+
+  if @may_misfit { @verdict_on_kinds(place) } else { :good }
+}
+
+// Judges a row that has no other problem by the stated kinds.
+fn Judge.verdict_on_kinds(self, place: Place) -> Verdict {
+  spec rules = @rules
+  proved require @is_ready() and @may_misfit and place.is_in(rules.span)
+  proved require rules.ruling(place.row) is :good | :misfit
+
+  claim rules.has_verdict(place.row, result)
+  claim never panics
+
+  (text, starts) = (@split.text[..], @split.starts[..])
+  for column in 0..@shape.width {
+    invariant rules.fits_before(place.row, column)
+
+    kind = @shape.stated_kind(column) else continue
+    proof field_is_in_text(text, starts, @quoted, rules, place.row, column)
+    field = place.fields + column
+    (start, end) = (starts[field].to_int(), starts[field + 1].to_int() - 1)
+    if @shape.markers.has(text, start, end) and not is_quoted(@quoted, field) { continue }
+    if not fits_kind(text[start..end], kind) { return :bad(:wrong_kind(column + 1, kind)) }
   }
 
   :good
