@@ -142,9 +142,12 @@ pub fn Column.at(self, row: Size) -> Value {
   }
 }
 
-// A column as the narrowest kind for its own rows. It `can_widen` if its values say how each was
-// spelled, so that a wider kind can be had without reading the file again.
-pub data Inferred { column: Column, fits: Fits, can_widen: Bool }
+// What choosing a column's kind shows about its fields. It `can_widen` if its values say how each
+// was spelled, so that a wider kind can be had without reading the file again.
+pub data Inference { fits: Fits, can_widen: Bool = false }
+
+// A column as the narrowest kind for its own rows.
+pub data Inferred { column: Column, inference: Inference }
 
 // A wrong guess usually costs one vector of fields. Returns none if a field isn't valid UTF-8.
 pub fn infer_column<At: Offset>(fields: Fields<At>) -> Inferred? {
@@ -152,36 +155,14 @@ pub fn infer_column<At: Offset>(fields: Fields<At>) -> Inferred? {
 
   claim if result is none { not are_utf8(fields) }
   claim if result is not none and quick_floats_are_right() { are_utf8(fields) }
-  claim if result is some(found) and (found.can_widen or quick_floats_are_right()) {
+  claim if result is some(found) and (found.inference.can_widen or quick_floats_are_right()) {
     found.column.has_fields(fields)
-      and found.column.kind() == found.fits.narrowest()
-      and every kind: Kind { found.fits.has(kind) == all_fit(fields, kind) }
+      and found.column.kind() == found.inference.fits.narrowest()
+      and every kind: Kind { found.inference.fits.has(kind) == all_fit(fields, kind) }
   }
 
-  claim if result is some(found) and found.can_widen {
+  claim if result is some(found) and found.inference.can_widen {
     (found.column.kind() is :empty or is_integer(found.column.kind()))
-      and every row in 0..fields.count { fields.field(row) != "-0" }
-  }
-
-  claim never panics
-
-  (values, fits, can_widen) = try infer_values(fields)
-  column = Column { values, size: fields.count, missing: fields.missing() }
-  Inferred { column, fits, can_widen }
-}
-
-fn infer_values<At: Offset>(fields: Fields<At>) -> (Values, Fits, Bool)? {
-  proved require fields.are_valid()
-
-  claim if result is none { not are_utf8(fields) }
-  claim if result is not none and quick_floats_are_right() { are_utf8(fields) }
-  claim if result is some((values, fits, can_widen)) and (can_widen or quick_floats_are_right()) {
-    values.are_of(fields) and values.kind() == fits.narrowest() and are_fits_of(fits, fields)
-  }
-
-  claim if result is some((values, _, _)) { values.has_size(fields.count) }
-  claim if result is some((values, _, can_widen)) and can_widen {
-    (values.kind() is :empty or is_integer(values.kind()))
       and every row in 0..fields.count { fields.field(row) != "-0" }
   }
 
@@ -194,25 +175,41 @@ fn infer_values<At: Offset>(fields: Fields<At>) -> (Values, Fits, Bool)? {
     only_text_can_be_invalid(fields, kind)
   }
 
-  if fields.longest == 0 { return (:empty, Fits.no_values(), true) }
+  if fields.longest == 0 {
+    inference = Inference { fits: Fits.no_values(), can_widen: true }
+    return Inferred { column: column_from(:empty, fields), inference }
+  }
+
   if take read_ints(fields) is some(Integers { items, has_minus_zero }) {
     fits = fits_of(items)
     proof integers_fit_by_range(fields, items, fits)
-    return (pack(items, fits.narrowest()), fits, not has_minus_zero)
+    inference = Inference { fits, can_widen: not has_minus_zero }
+    return Inferred { column: column_from(pack(items, fits.narrowest()), fields), inference }
   }
 
-  if read_floats(fields) is some(floats) {
+  values: Values = if read_floats(fields) is some(floats) {
     prove if quick_floats_are_right() { all_fit(fields, :float) and not all_fit(fields, :bool) }
 
-    return (:float(floats), Fits.text_and(:float), false)
-  }
-
-  if read_bools(fields) is some(bools) {
+    :float(floats)
+  } else if read_bools(fields) is some(bools) {
     prove all_fit(fields, :bool)
-    return (:bool(bools), Fits.text_and(:bool), false)
+    :bool(bools)
+  } else {
+    :text(try read_texts(fields))
   }
 
-  (:text(try read_texts(fields)), Fits.text_and(:text), false)
+  inference = Inference { fits: Fits.text_and(values.kind()) }
+  Inferred { column: column_from(values, fields), inference }
+}
+
+inline fn column_from<At: Offset>(take values: Values, fields: Fields<At>) -> Column {
+  proved require fields.are_valid() and values.has_size(fields.count)
+
+  claim result.kind() == values.kind()
+  claim if values.are_of(fields) { result.has_fields(fields) }
+  claim never panics
+
+  Column { values, size: fields.count, missing: fields.missing() }
 }
 
 // Whether `wider` has the fields of `column`, as this kind.
@@ -299,7 +296,7 @@ pub fn read_column<At: Offset>(fields: Fields<At>, kind: Kind) -> Column? {
     :text => :text(try read_texts(fields))
   }
 
-  Column { values, size: fields.count, missing: fields.missing() }
+  column_from(values, fields)
 }
 
 // The range starts at 0, which stands for missing values and fits every kind of number.

@@ -46,9 +46,9 @@ test "a column can be read as a wider kind, but not a narrower one" {
 test "widening a column gives the values that reading it again would" {
   text = each("0", "-7", "300", "-70000", "9007199254740992", "\"\"") + "\n\"\"\n"
   found = try with_fields(text, fields => infer_column(fields))
-  expect found.can_widen
+  expect found.inference.can_widen
   for kind in Kind.all {
-    if not found.fits.has(kind) { continue }
+    if not found.inference.fits.has(kind) { continue }
     (widened, again) = (widen_column(found.column, kind), try read_as(text, kind))
     expect widened.kind() == kind and widened.at(0) == again.at(0) and widened.at(1) == :missing
   }
@@ -56,5 +56,5 @@ test "widening a column gives the values that reading it again would" {
 
 test "a column whose values lose their spelling has to be read again" {
   text = each("1\n-0\n", "1.50", "TRUE")
-  expect with_fields(text, fields => infer_column(fields))?.can_widen == false
+  expect with_fields(text, fields => infer_column(fields))?.inference.can_widen == false
 }

@@ -2,16 +2,12 @@
 
 part of jobs
 
-spec fn is_grid_of<At: Offset>(
-  grid: Grid<At>,
-  rows: Rows<At>,
-  markers: Markers,
-  rules: Rules,
-) -> Bool {
-  rows.are_of(rules)
-    and grid.rows == rows
-    and grid.width == rules.width
-    and markers.spellings == rules.markers
+// Whether they're the cells that its `rules` are about.
+spec fn Cells.are_ready(self) -> Bool {
+  @rows.are_of(@rules)
+    and @grid.rows == @rows
+    and @grid.width == @rules.width
+    and @markers.spellings == @rules.markers
 }
 
 spec fn are_cells<At: Offset>(fields: Fields<At>, rules: Rules, k: Int) -> Bool {

@@ -3,12 +3,12 @@
 part job_laws
 
 import ./columns {
-  Column, Inferred, all_fit, infer_column, is_widening, only_text_can_be_invalid, read_column,
-  widen_column,
+  Column, Inference, Inferred, all_fit, infer_column, is_widening, only_text_can_be_invalid,
+  read_column, widen_column,
 }
 import ./fields { Fields, Grid }
 import ./header { FirstRow, find_first_row, is_first_row }
-import ./kinds { Fits, Kind, stated_at }
+import ./kinds { Kind, stated_at }
 import ./literals { field_fits }
 import ./markers { Markers }
 import ./offsets { Offset, max_span }
@@ -35,12 +35,12 @@ pub type Task =
 pub data Retype { column: Size, kind: Kind }
 
 // A span's good rows, with each column that's kept as its stated kind, or else the narrowest for
-// this span alone.
+// this span alone. A column has an item of `inferences`, which is none if its kind is stated.
+// That's a list of its own so that `columns` can become a batch's without being copied.
 pub data Parsed {
   size: Size,
   columns: List<Column>,
-  fits: List<Fits>,
-  can_widen: List<Bool>,
+  inferences: List<Inference?>,
   bad_rows: List<BadRow>,
 }
 
@@ -49,39 +49,35 @@ pub spec fn Parsed.is_of(self, rules: Rules, shape: Shape) -> Bool {
   @size == rules.records().size
     and rules.are_bad(@bad_rows, rules.row_count())
     and @columns.size == (if @size == 0 { 0 } else { shape.kept() })
-    and are_columns(@columns, @fits, @can_widen, rules, shape)
+    and are_columns(@columns, @inferences, rules, shape)
 }
 
 spec fn are_columns(
   columns: [Column],
-  fits: [Fits],
-  can_widen: [Bool],
+  inferences: [Inference?],
   rules: Rules,
   shape: Shape,
 ) -> Bool {
-  columns.size <= shape.kept()
-    and fits.size == columns.size
-    and can_widen.size == columns.size
-    and every k in 0..columns.size {
-      source = shape.source(k)
-      is_column(columns[k], fits[k], can_widen[k], rules, source, stated_at(shape.stated, source))
+  columns.size <= shape.kept() and inferences.size == columns.size and every k in 0..columns.size {
+    source = shape.source(k)
+    if stated_at(shape.stated, source) is some(kind) {
+      inferences[k] is none and is_read_as(columns[k], kind, rules, source)
+    } else {
+      inferences[k] is some(inference) and is_inferred(columns[k], inference, rules, source)
     }
+  }
 }
 
-// Whether it's column `k` of the file, as the kind that's `wanted` or else as its narrowest.
-spec fn is_column(
-  column: Column,
-  fits: Fits,
-  can_widen: Bool,
-  rules: Rules,
-  k: Int,
-  wanted: Kind?,
-) -> Bool {
-  has_cells(column, rules, k)
-    and column.kind() == (wanted else fits.narrowest())
-    and cells_fit(rules, k, column.kind())
-    and (wanted is not none or every kind: Kind { fits.has(kind) == cells_fit(rules, k, kind) })
-    and (not can_widen or every row in rules.records() { rules.cell(row, k) != "-0" })
+// Whether it's column `k` of the file, as a kind that fits it.
+spec fn is_read_as(column: Column, kind: Kind, rules: Rules, k: Int) -> Bool {
+  has_cells(column, rules, k) and column.kind() == kind and cells_fit(rules, k, kind)
+}
+
+// Whether it's column `k` of the file as its narrowest kind, and the inference is true.
+spec fn is_inferred(column: Column, inference: Inference, rules: Rules, k: Int) -> Bool {
+  is_read_as(column, inference.fits.narrowest(), rules, k)
+    and (every kind: Kind { inference.fits.has(kind) == cells_fit(rules, k, kind) })
+    and (not inference.can_widen or every row in rules.records() { rules.cell(row, k) != "-0" })
 }
 
 // Whether it has field `k` of each record.
@@ -247,17 +243,18 @@ fn parse_rows<At: Offset>(take rows: Rows<At>, shape: Shape, rules: ProofOnly<Ru
 
   claim never panics
 
-  var columns = List<Column>(), fits = List<Fits>(), can_widen = List<Bool>()
+  var columns = List<Column>(), inferences = List<Inference?>()
   proof cells_are_utf8_if_rows_are(rows, rules)
 
   // Otherwise a wide header followed by many short bad rows would take memory for every pair.
   if rows.count() > 0 {
-    grid = Grid.of(rows, shape.width)
+    cells = Cells.of(rows, shape, rules)
     var unread = copy shape.stated
     columns.reserve_exact(shape.kept())
+    inferences.reserve_exact(shape.kept())
     for k in 0..shape.kept() {
-      invariant columns.size == k and fits.size == k and can_widen.size == k
-      invariant if quick_floats_are_right() { are_columns(columns, fits, can_widen, rules, shape) }
+      invariant columns.size == k and inferences.size == k
+      invariant if quick_floats_are_right() { are_columns(columns, inferences, rules, shape) }
       invariant if quick_floats_are_right() and shape.chosen.is_empty() {
         every i in 0..k { rules.has_utf8_column(i) }
       }
@@ -269,39 +266,21 @@ fn parse_rows<At: Offset>(take rows: Rows<At>, shape: Shape, rules: ProofOnly<Ru
       }
 
       source = shape.source(k)
-      stated = shape.stated_kind(source)
-      inferred = try read_cells(grid, rows, shape.markers, source, stated, rules)
-      if stated is not none { unread[source] = none }
-      fits.push(inferred.fits)
-      can_widen.push(inferred.can_widen)
-      columns.push(take inferred.column)
+      if shape.stated_kind(source) is some(kind) {
+        columns.push(try cells.read_as(source, kind))
+        inferences.push(none)
+        unread[source] = none
+      } else {
+        Inferred { column, inference } = try cells.infer(source)
+        columns.push(column)
+        inferences.push(inference)
+      }
     }
 
-    if not columns_fit(grid, rows, shape.markers, unread, rules) { return none }
+    if not cells.fit(unread) { return none }
   }
 
-  Parsed { size: rows.count(), columns, fits, can_widen, bad_rows: rows.bad }
-}
-
-// Whether each column that has a kind here fits it. What's read is thrown away.
-fn columns_fit<At: Offset>(
-  grid: Grid<At>,
-  rows: Rows<At>,
-  markers: Markers,
-  stated: [Kind?],
-  rules: ProofOnly<Rules>,
-) -> Bool {
-  proved require is_grid_of(grid, rows, markers, rules) and stated.size <= grid.width
-
-  claim if quick_floats_are_right() or not result { result == fit_stated(rules, stated) }
-  claim never panics
-
-  for k, kind in stated {
-    if kind is none | some(:text) { continue }
-    if read_cells(grid, rows, markers, k, kind, rules) is none { return false }
-  }
-
-  true
+  Parsed { size: rows.count(), columns, inferences, bad_rows: rows.bad }
 }
 
 spec fn fit_stated(rules: Rules, stated: [Kind?]) -> Bool {
@@ -320,7 +299,7 @@ fn reread<At: Offset>(bytes: [u8], shape: Shape, retypes: [Retype]) -> List<Colu
   claim never panics except [bad_row_after]
 
   rows = Rows<At>.of(bytes, Boundary {}, shape)
-  grid = Grid.of(rows, shape.width)
+  cells = Cells.of(rows, shape, proof_only(rules))
   var columns = List<Column?>()
   proof cells_are_utf8_if_rows_are(rows, rules)
   for k, retype in retypes {
@@ -328,11 +307,7 @@ fn reread<At: Offset>(bytes: [u8], shape: Shape, retypes: [Retype]) -> List<Colu
       every i in 0..k { is_retyped(columns[i], retypes[i], rules, shape) }
     }
 
-    source = shape.source(retype.column)
-    match take read_cells(grid, rows, shape.markers, source, retype.kind, proof_only(rules)) {
-      some(found) => columns.push(take found.column)
-      none => columns.push(none)
-    }
+    columns.push(cells.read_as(shape.source(retype.column), retype.kind))
   }
 
   columns
@@ -351,44 +326,92 @@ spec fn is_retyped(found: Column?, retype: Retype, rules: Rules, shape: Shape) -
     }
 }
 
-// Reads the file's column `k` as the kind that's `wanted`, or else as its narrowest. Returns none
-// if a field doesn't fit, or isn't valid UTF-8.
-fn read_cells<At: Offset>(
+// A span's good rows, laid out to be read a column at a time. Its columns are the file's.
+type Cells<At: Offset> {
   grid: Grid<At>,
-  rows: Rows<At>,
-  markers: Markers,
-  k: Size,
-  wanted: Kind?,
+  rows: read Rows<At>,
+  markers: read Markers,
   rules: ProofOnly<Rules>,
-) -> Inferred? {
-  proved require is_grid_of(grid, rows, markers, rules) and k < grid.width
+}
 
-  claim if result is none {
-    not (rules.has_utf8_column(k) and cells_fit(rules, k, wanted else :text))
-  }
+inline fn Cells.of(rows: Rows<At>, shape: Shape, rules: ProofOnly<Rules>) -> Cells<At> {
+  proved require rows.are_of(rules)
+    and rules.width == shape.width
+    and rules.markers == shape.markers.spellings
 
+  claim result.are_ready() and result.rules == rules
+  claim never panics
+
+  Cells { grid: Grid.of(rows, shape.width), rows, markers: shape.markers, rules }
+}
+
+// Reads a column as its narrowest kind. Returns none if a field isn't valid UTF-8.
+fn Cells.infer(self, k: Size) -> Inferred? {
+  proved require @are_ready() and k < @rules.width
+
+  claim if result is none { not @rules.has_utf8_column(k) }
   claim if result is some(found) and quick_floats_are_right() {
-    is_column(found.column, found.fits, found.can_widen, rules, k, wanted)
-      and rules.has_utf8_column(k)
+    is_inferred(found.column, found.inference, @rules, k) and @rules.has_utf8_column(k)
   }
 
   claim never panics
 
-  spelled = grid.column(k)
-  has_markers = not markers.spellings.is_empty()
-  bounds: List<At> = if has_markers { spelled.bounds_without(markers, rows, k) } else { [] }
-  fields = if has_markers {
-    spelled.with_bounds(bounds, proof_only(markers), grid.rows, proof_only(k))
-  } else {
-    spelled
+  @with_fields(k, fields => infer_column(fields))
+}
+
+// Reads a column as `kind`. Returns none if a field doesn't fit, or isn't valid UTF-8.
+fn Cells.read_as(self, k: Size, kind: Kind) -> Column? {
+  proved require @are_ready() and k < @rules.width
+
+  claim if result is none {
+    not (@rules.has_utf8_column(k) and cells_fit(@rules, k, kind))
   }
 
-  prove every i in 0..fields.count { fields.field(i) == rules.cell(rules.records()[i], k) } by {
-    cell_is_in_text(grid.rows, rules, i, k)
+  claim if result is some(column) and quick_floats_are_right() {
+    is_read_as(column, kind, @rules, k) and @rules.has_utf8_column(k)
   }
 
-  proof fields_are_cells(fields, rules, k)
-  kind = wanted else return infer_column(fields)
-  proof if kind is not :text and all_fit(fields, kind) { only_text_can_be_invalid(fields, kind) }
-  Inferred { column: try read_column(fields, kind), fits: Fits.text_and(kind), can_widen: false }
+  claim never panics
+
+  @with_fields(k, fields => {
+    proof if kind is not :text and all_fit(fields, kind) { only_text_can_be_invalid(fields, kind) }
+    read_column(fields, kind)
+  })
+}
+
+// Whether each column that has a kind here fits it. What's read is thrown away.
+fn Cells.fit(self, stated: [Kind?]) -> Bool {
+  proved require @are_ready() and stated.size <= @rules.width
+
+  claim if quick_floats_are_right() or not result { result == fit_stated(@rules, stated) }
+  claim never panics
+
+  for k, wanted in stated {
+    if wanted is some(kind) and kind is not :text and @read_as(k, kind) is none { return false }
+  }
+
+  true
+}
+
+// Gives `read_fields` a column's fields, with each unquoted marker made empty. They can't be
+// returned, since they may borrow `bounds`.
+inline fn Cells.with_fields<At: Offset, T: Owned>(
+  self,
+  k: Size,
+  read_fields: fn(Fields<At>) -> T,
+) -> T {
+  proved require @are_ready() and k < @rules.width
+
+  var fields = @grid.column(k), bounds = List<At>()
+  if not @markers.spellings.is_empty() {
+    bounds = fields.bounds_without(@markers, @rows, k)
+    fields = fields.with_bounds(bounds, proof_only(@markers), @grid.rows, proof_only(k))
+  }
+
+  prove every i in 0..fields.count { fields.field(i) == @rules.cell(@rules.records()[i], k) } by {
+    cell_is_in_text(@grid.rows, @rules, i, k)
+  }
+
+  proof fields_are_cells(fields, @rules, k)
+  read_fields(fields)
 }

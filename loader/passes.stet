@@ -1,9 +1,9 @@
 // Takes a file through the passes. Each is a list of jobs, which the caller runs as it likes.
 
-import ./columns { take_column }
+import ./columns { Inference, take_column }
 import ./header { FirstRow }
 import ./jobs { Finding, Job, Outcome, Parsed, Retype, byte_order_mark, findings_of, new_job }
-import ./kinds { Fits, Kind, narrowest_for_all, stated_at }
+import ./kinds { Kind, narrowest_for_all, stated_at }
 import ./markers { Markers }
 import ./names { find_columns, is_named, place_kinds }
 import ./quoting { Dialect, Separator }
@@ -160,8 +160,12 @@ fn find_first<E>(
   none
 }
 
-// What's needed to widen a batch. It has an item of `can_widen` for each column.
-data Origin { span: Span, can_widen: List<Bool> }
+// Where a batch came from, and what its parse found out about each column.
+data Origin { span: Span, inferences: List<Inference?> }
+
+fn Origin.inference(self, column: Size) -> Inference {
+  @inferences[column] else panic("a column with a stated kind keeps it")
+}
 
 // Adds the records and the bad rows, and chooses each column's kind. Returns each batch's origin.
 fn fill<E>(
@@ -180,19 +184,19 @@ fn fill<E>(
   }
 
   jobs = spans.map(span => new_job(span.start.offset, span.end, :parse(span.start, shape)))
-  var origins = List<Origin>(), batch_fits = List<List<Fits>>()
+  var origins = List<Origin>()
   for k, finding in take findings_of(jobs, run(jobs)) {
-    :parsed(Parsed { size, columns, fits, can_widen, bad_rows }) = take finding else wrong_outcome()
+    :parsed(Parsed { size, columns, inferences, bad_rows }) = take finding else wrong_outcome()
     table.bad_rows.append(bad_rows)
     if size == 0 { continue }
     table.batches.push(Batch { first: table.size, size, columns })
     table.size += size
-    origins.push(Origin { span: spans[k], can_widen })
-    batch_fits.push(fits)
+    origins.push(Origin { span: spans[k], inferences })
   }
 
   table.kinds = List.filled_by(shape.kept(), k => {
-    shape.stated_kind(shape.source(k)) else narrowest_for_all(batch_fits.map(fits => fits[k]))
+    shape.stated_kind(shape.source(k))
+      else narrowest_for_all(origins.map(origin => origin.inference(k).fits))
   })
 
   origins
@@ -241,7 +245,7 @@ fn widen<E>(
 fn retyping_job(edit batch: Batch, retypes: [Retype], origin: Origin, shape: Frozen<Shape>) -> Job {
   columns = retypes.map(retype => (take_column(edit batch.columns[retype.column]), retype.kind))
   start = origin.span.start.offset
-  if retypes.all(retype => origin.can_widen[retype.column]) {
+  if retypes.all(retype => origin.inference(retype.column).can_widen) {
     new_job(start, start, :widen(columns))
   } else {
     new_job(start, origin.span.end, :reread(shape, copy retypes))
