@@ -243,44 +243,63 @@ fn parse_rows<At: Offset>(take rows: Rows<At>, shape: Shape, rules: ProofOnly<Ru
 
   claim never panics
 
-  var columns = List<Column>(), inferences = List<Inference?>()
   proof cells_are_utf8_if_rows_are(rows, rules)
 
   // Otherwise a wide header followed by many short bad rows would take memory for every pair.
-  if rows.count() > 0 {
-    cells = Cells.of(rows, shape, rules)
-    var unread = copy shape.stated
-    columns.reserve_exact(shape.kept())
-    inferences.reserve_exact(shape.kept())
-    for k in 0..shape.kept() {
-      invariant columns.size == k and inferences.size == k
-      invariant if quick_floats_are_right() { are_columns(columns, inferences, rules, shape) }
-      invariant if quick_floats_are_right() and shape.chosen.is_empty() {
-        every i in 0..k { rules.has_utf8_column(i) }
-      }
-
-      invariant unread.size == shape.stated.size and every i, kind in shape.stated {
-        unread[i] == kind
-          or (unread[i] is none
-            and if quick_floats_are_right() { cells_fit(rules, i, kind else :text) })
-      }
-
-      source = shape.source(k)
-      if shape.stated_kind(source) is some(kind) {
-        columns.push(try cells.read_as(source, kind))
-        inferences.push(none)
-        unread[source] = none
-      } else {
-        Inferred { column, inference } = try cells.infer(source)
-        columns.push(column)
-        inferences.push(inference)
-      }
-    }
-
-    if not cells.fit(unread) { return none }
+  if rows.count() == 0 {
+    return Parsed { size: 0, columns: [], inferences: [], bad_rows: rows.bad }
   }
 
+  cells = Cells.of(rows, shape, rules)
+  (columns, inferences) = try read_kept_columns(cells, shape)
+
+  // A stated kind decides which rows are good, even if its column is left out.
+  if not cells.fit(shape.stated_but_left_out()) { return none }
   Parsed { size: rows.count(), columns, inferences, bad_rows: rows.bad }
+}
+
+// Returns the `columns` and `inferences` of a Parsed, or none if a column can't be read.
+inline fn read_kept_columns<At: Offset>(
+  cells: Cells<At>,
+  shape: Shape,
+) -> (List<Column>, List<Inference?>)? {
+  spec rules = cells.rules
+  proved require cells.are_ready() and rules.width == shape.width
+
+  claim if result is none {
+    not fit_stated(rules, shape.stated) or any k in 0..shape.width { not rules.has_utf8_column(k) }
+  }
+
+  claim if result is some((columns, inferences)) and quick_floats_are_right() {
+    columns.size == shape.kept()
+      and are_columns(columns, inferences, rules, shape)
+      and every k in 0..shape.kept() { rules.has_utf8_column(shape.source(k)) }
+  }
+
+  claim never panics
+
+  var columns = List<Column>(), inferences = List<Inference?>()
+  columns.reserve_exact(shape.kept())
+  inferences.reserve_exact(shape.kept())
+  for k in 0..shape.kept() {
+    invariant columns.size == k and inferences.size == k
+    invariant if quick_floats_are_right() {
+      are_columns(columns, inferences, rules, shape)
+        and every i in 0..k { rules.has_utf8_column(shape.source(i)) }
+    }
+
+    source = shape.source(k)
+    if shape.stated_kind(source) is some(kind) {
+      columns.push(try cells.read_as(source, kind))
+      inferences.push(none)
+    } else {
+      Inferred { column, inference } = try cells.infer(source)
+      columns.push(column)
+      inferences.push(inference)
+    }
+  }
+
+  (columns, inferences)
 }
 
 spec fn fit_stated(rules: Rules, stated: [Kind?]) -> Bool {

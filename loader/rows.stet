@@ -75,6 +75,25 @@ pub fn Shape.stated_kind(self, column: Size) -> Kind? {
   if column < @stated.size { @stated[column] } else { none }
 }
 
+// Like `stated`, but with only the kinds of the columns that aren't kept.
+pub fn Shape.stated_but_left_out(self) -> List<Kind?> {
+  claim result.size <= @stated.size and every column in 0..@stated.size {
+    is_kept = @chosen.is_empty() or @chosen.has(column)
+    stated_at(result, column) == if is_kept { none } else { @stated[column] }
+  }
+
+  claim never panics
+
+  if @chosen.is_empty() or @stated.is_empty() { return [] }
+
+  var kinds = copy @stated
+  for column in @chosen {
+    if column < kinds.size { kinds[column] = none }
+  }
+
+  kinds
+}
+
 // `text` and `starts` are as in a Split. `good` has the number of each good row's first field.
 // `quoted` is as `quoted_fields` gives it, and is only filled in if there are markers.
 pub type Rows<At: Offset> {
