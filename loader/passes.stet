@@ -81,12 +81,9 @@ pub fn run_passes<E>(
     chosen,
   })
 
-  var table = Table { names: if shape.chosen.is_empty() { names } else { options.chosen_columns } }
-  joined = join_short_spans(spans, shape.kept())
+  kept_names = if shape.chosen.is_empty() { names } else { options.chosen_columns }
   budget = budget_for(size, shape)
-  origins = fill(edit table, joined, shape, jobs => run_in_rounds(jobs, shape.width, budget, run))
-  widen(edit table, origins, shape, jobs => run_in_rounds(jobs, shape.width, budget, run))
-  table
+  read_table(kept_names, spans, shape, jobs => run_in_rounds(jobs, shape.width, budget, run))
 }
 
 // Returns the names of all the file's columns, and takes any header out of the spans.
@@ -160,6 +157,32 @@ fn find_first<E>(
   none
 }
 
+// The passes that parse the spans. The table's columns get these names.
+fn read_table<E>(
+  take names: List<Text>,
+  spans: [Span],
+  shape: Frozen<Shape>,
+  run: fn([Job]) -> List<Outcome> fails E,
+) -> Table {
+  claim if succeeds {
+    are_batches_of(result.batches, result.size) and result.names == old names
+  }
+
+  claim if succeeds { has_stated_kinds(result.kinds, shape) }
+
+  var table = Table { names }
+  origins = fill(edit table, join_short_spans(spans, shape.kept()), shape, run)
+  widen(edit table, origins, shape, run)
+  table
+}
+
+// Whether there's a kind for each column that's kept, and it's the stated one if there is one.
+spec fn has_stated_kinds(kinds: [Kind], shape: Shape) -> Bool {
+  kinds.size == shape.kept() and every k, kind in kinds {
+    if stated_at(shape.stated, shape.source(k)) is some(stated) { kind == stated }
+  }
+}
+
 // Where a batch came from, and what its parse found out about each column.
 data Origin { span: Span, inferences: List<Inference?> }
 
@@ -177,11 +200,7 @@ fn fill<E>(
   require table.batches.is_empty(), table.size == 0
 
   claim if succeeds { are_batches_of(table.batches, table.size) }
-  claim if succeeds {
-    table.kinds.size == shape.kept() and every k, kind in table.kinds {
-      if stated_at(shape.stated, shape.source(k)) is some(stated) { kind == stated }
-    }
-  }
+  claim if succeeds { has_stated_kinds(table.kinds, shape) }
 
   jobs = spans.map(span => new_job(span.start.offset, span.end, :parse(span.start, shape)))
   var origins = List<Origin>()
