@@ -1,6 +1,6 @@
 // Takes a file through the passes. Each is a list of jobs, which the caller runs as it likes.
 
-import ./columns { Inference, take_column }
+import ./columns { Column, Inference, take_column }
 import ./header { FirstRow }
 import ./jobs { Finding, Job, Outcome, Parsed, Retype, byte_order_mark, findings_of, new_job }
 import ./kinds { Kind, narrowest_for_all, stated_at }
@@ -81,7 +81,7 @@ pub fn run_passes<E>(
     chosen,
   })
 
-  kept_names = if shape.chosen.is_empty() { names } else { options.chosen_columns }
+  kept_names = if shape.chosen.is_empty() { take names } else { copy options.chosen_columns }
   budget = budget_for(size, shape)
   read_table(kept_names, spans, shape, jobs => run_in_rounds(jobs, shape.width, budget, run))
 }
@@ -236,38 +236,55 @@ fn widen<E>(
 ) {
   claim have_same_records(table.batches, old table.batches)
 
-  var jobs = List<Job>(), targets = List<(Size, List<Retype>)>()
-  for k, edit batch in table.batches {
+  plans = plan_widening(table)
+  jobs = plans.map(plan => {
+    retyping_job(edit table.batches[plan.batch], plan.retypes, origins[plan.batch], shape)
+  })
+
+  for k, finding in take findings_of(jobs, run(jobs)) {
+    :retyped(columns) = take finding else wrong_outcome()
+    put_columns(edit table.batches[plans[k].batch], plans[k].retypes, columns)
+  }
+}
+
+// The columns to widen in the batch that has this number.
+data Plan { batch: Size, retypes: List<Retype> }
+
+// Has a plan for each batch that has a column of another kind than the table's.
+fn plan_widening(table: Table) -> List<Plan> {
+  var plans = List<Plan>()
+  for k, batch in table.batches {
     var retypes = List<Retype>()
     for column, kind in table.kinds {
       if batch.columns[column].kind() != kind { retypes.push(Retype { column, kind }) }
     }
 
-    if retypes.is_empty() { continue }
-    jobs.push(retyping_job(edit batch, retypes, origins[k], shape))
-    targets.push((k, retypes))
+    if not retypes.is_empty() { plans.push(Plan { batch: k, retypes }) }
   }
 
-  for job, finding in take findings_of(jobs, run(jobs)) {
-    :retyped(columns) = take finding else wrong_outcome()
-    (k, retypes) = targets[job]
-    for i, found in take columns {
-      column = found else fail InputChanged {}
-      if column.size != table.batches[k].size { fail InputChanged {} }
-      table.batches[k].columns[retypes[i].column] = column
-    }
-  }
+  plans
 }
 
-// Takes the columns out of the batch. Integers are converted, but the others take the file's own
-// bytes, since a number such as 1.50 has to keep its spelling if its column turns out to be text.
+// Integers are converted, but the others take the file's own bytes, since a number such as 1.50 has
+// to keep its spelling if its column turns out to be text.
 fn retyping_job(edit batch: Batch, retypes: [Retype], origin: Origin, shape: Frozen<Shape>) -> Job {
+  // The columns come out of the batch even if they'll be read again. They're then dropped here, so
+  // that their memory is free for the ones that replace them.
   columns = retypes.map(retype => (take_column(edit batch.columns[retype.column]), retype.kind))
   start = origin.span.start.offset
   if retypes.all(retype => origin.inference(retype.column).can_widen) {
     new_job(start, start, :widen(columns))
   } else {
     new_job(start, origin.span.end, :reread(shape, copy retypes))
+  }
+}
+
+// Puts what a `retyping_job` found in the places of the columns that it took.
+fn put_columns(edit batch: Batch, retypes: [Retype], take columns: List<Column?>) {
+  for k, found in take columns {
+    column = found else fail InputChanged {}
+    if column.size != batch.size { fail InputChanged {} }
+    batch.columns[retypes[k].column] = column
   }
 }
 
