@@ -37,6 +37,12 @@ spec fn has_gathered<At: Offset>(
     and (not are_utf8(fields) or (is_utf8(gathered) and lowest >= least_start))
 }
 
+// Whether it has the fields before this row.
+spec fn Joiner.is_at<At: Offset>(self, tally: Tally, fields: Fields<At>, row: Int) -> Bool {
+  0 <= tally.size <= buffer_size
+    and has_gathered(fields, row, @joined.bytes(), @gathered[..tally.size], tally.lowest[0])
+}
+
 proof fn joined_size<At: Offset>(fields: Fields<At>, count: Int) {
   require fields.are_laid_out(), 0 <= count <= fields.count
 
@@ -83,22 +89,19 @@ proof fn gathering_a_field<At: Offset>(
 }
 
 proof fn skipping_empty_fields<At: Offset>(
+  joiner: Joiner,
+  tally: Tally,
   fields: Fields<At>,
   from: Int,
   to: Int,
-  joined: [u8],
-  gathered: [u8],
-  lowest: i8,
 ) {
   require 0 <= from <= to, every row in from..to { fields.size(row) == 0 }
-  require has_gathered(fields, from, joined, gathered, lowest)
+  require joiner.is_at(tally, fields, from)
   decreases to - from
 
-  claim has_gathered(fields, to, joined, gathered, lowest)
+  claim joiner.is_at(tally, fields, to)
 
-  if from < to {
-    skipping_empty_fields(fields, from, to - 1, joined, gathered, lowest)
-  }
+  if from < to { skipping_empty_fields(joiner, tally, fields, from, to - 1) }
 }
 
 proof fn splitting_keeps_utf8<At: Offset>(fields: Fields<At>, count: Int) {

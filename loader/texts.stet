@@ -6,7 +6,7 @@ import cpu/simd512
 import ./fields { Fields, lanes, sizes_fit_the_text }
 import ./offsets { Offset, max_span }
 import ./splits { overread }
-import ./vectors { is_rest, lane_mask, nothing_is_left, pop_bit }
+import ./vectors { is_rest, lane_mask, pop_bit }
 
 // Short fields are gathered about this many bytes at a time, which stay in the nearest cache.
 const gather_size = 4096
@@ -169,136 +169,116 @@ simd fn join<n, At: Offset>(fields: Fields<At>, total_size: Size) -> Joined? {
   claim never panics
 
   simd512.enable()
-  var joined = Joined {}, gathered = [u8(0); buffer_size], size = 0
-  joined.ascii.reserve_exact(total_size)
+  var joiner = Joiner {}, tally = Tally {}
+  joiner.joined.ascii.reserve_exact(total_size)
+  var first: Size = 0
+  while first < fields.count {
+    invariant first % lanes == 0 and tally.size == 0
+    invariant joiner.is_at(tally, fields, min(first, fields.count))
 
-  // The least of the fields' first bytes, as an i8.
-  var lowest = [i8(0); 16]
-  for first in 0..fields.count by lanes {
-    invariant 0 <= size < gather_size
+    while first < fields.count and tally.size < gather_size {
+      invariant first % lanes == 0 and joiner.is_at(tally, fields, min(first, fields.count))
 
-    // The fields so far are `joined`, and then the first `size` bytes of `gathered`.
-    invariant has_gathered(
-      fields,
-      min(first, fields.count),
-      joined.bytes(),
-      gathered[..size],
-      lowest[0],
-    )
-
-    (bounds, sizes) = (fields.bounds(first), fields.sizes(first))
-    count = min(fields.count - first, lanes)
-    if n <= 32 and count == lanes {
-      for k in 0..lanes {
-        invariant 0 <= size < gather_size + k * n
-
-        start = bounds[k].to_int()
-        gather<n, At>(
-          fields,
-          start,
-          edit gathered,
-          size,
-          edit lowest,
-          proof_only(first + k),
-          proof_only(joined.bytes()),
-        )
-        size += bounds[lanes + k].to_int() - start - 1
-      }
-    } else {
-      filled = filled_lanes(sizes, count)
-      var left = filled
-      spec var done = 0
-      while left != 0 {
-        invariant is_rest(left, filled, done)
-          and done <= count
-          and 0 <= size < gather_size + done * n
-
-        k = pop_bit(edit left, proof_only(filled), proof_only(done))
-        prove every row in first + done..first + k { fields.size(row) == 0 } by {
-          prove not has_bit(filled, row - first)
-        }
-
-        proof skipping_empty_fields(
-          fields,
-          first + done,
-          first + k,
-          joined.bytes(),
-          gathered[..size],
-          lowest[0],
-        )
-        (start, end) = (bounds[k].to_int(), bounds[lanes + k].to_int() - 1)
-        if end - start <= n {
-          gather<n, At>(
-            fields,
-            start,
-            edit gathered,
-            size,
-            edit lowest,
-            proof_only(first + k),
-            proof_only(joined.bytes()),
-          )
-          size += end - start
-        } else {
-          if not joined.add_long<At>(
-            gathered[..size],
-            fields.text[start..end],
-            proof_only(fields),
-            proof_only(first + k),
-            proof_only(lowest[0]),
-          ) {
-            return none
-          }
-
-          size = 0
-        }
-
-        spec done = k + 1
-      }
-
-      proof nothing_is_left(filled, done)
-      prove every row in first + done..first + count { fields.size(row) == 0 } by {
-        prove not has_bit(filled, row - first)
-      }
-
-      proof skipping_empty_fields(
-        fields,
-        first + done,
-        first + count,
-        joined.bytes(),
-        gathered[..size],
-        lowest[0],
-      )
-    }
-
-    if size >= gather_size {
-      if not joined.flush<At>(
-        gathered[..size],
-        proof_only(fields),
-        proof_only(first + count),
-        proof_only(lowest[0]),
-      ) {
+      count = min(fields.count - first, lanes)
+      if n <= 32 and count == lanes {
+        joiner.gather_group<n, At>(edit tally, fields, first)
+      } else if not joiner.add_group<n, At>(edit tally, fields, first, count) {
         return none
       }
 
-      size = 0
+      first += lanes
+    }
+
+    if not joiner.flush<At>(edit tally, proof_only(fields), proof_only(min(first, fields.count))) {
+      return none
     }
   }
 
-  if not joined.flush<At>(
-    gathered[..size],
-    proof_only(fields),
-    proof_only(fields.count),
-    proof_only(lowest[0]),
-  ) {
-    return none
-  }
-
-  proof utf8_ascii(joined.ascii)
-  proof whole_characters_are_utf8(fields, joined.bytes(), lowest[0])
+  proof utf8_ascii(joiner.joined.ascii)
+  proof whole_characters_are_utf8(fields, joiner.joined.bytes(), tally.lowest[0])
 
   // Two fields could each hold a part of one character.
-  if lowest[0] < least_start { return none }
-  joined
+  if tally.lowest[0] < least_start { return none }
+  joiner.joined
+}
+
+// The fields so far are `joined`, and then as many bytes of `gathered` as a Tally says.
+type Joiner { joined: Joined = Joined {}, gathered: [u8; buffer_size] = [0; buffer_size] }
+
+// How many bytes are gathered. The first item of `lowest` is the least of all the fields' first
+// bytes, as an i8. These aren't in the Joiner, so that they can stay in registers.
+data Tally { size: Int = 0, lowest: [i8; 16] = [0; 16] }
+
+// Gathers a whole group of fields that have at most `n` bytes, with no branch. If `n` is small,
+// that's quicker than passing over the empty ones.
+inline fn Joiner.gather_group<n, At: Offset>(
+  edit self,
+  edit tally: Tally,
+  fields: Fields<At>,
+  first: Size,
+) {
+  proved require fields.are_valid() and fields.has_group(first) and first + lanes <= fields.count
+  proved require 16 <= n <= overread and fields.longest <= n
+  proved require @is_at(tally, fields, first) and tally.size < gather_size
+
+  claim @is_at(tally, fields, first + lanes)
+  claim never panics
+
+  bounds = fields.bounds(first)
+  for k in 0..lanes {
+    invariant @is_at(tally, fields, first + k) and tally.size < gather_size + k * n
+
+    @gather<n, At>(edit tally, fields, bounds, k, proof_only(first))
+  }
+}
+
+// Adds a group's first `count` fields, of any sizes. Returns false if it finds invalid UTF-8.
+inline fn Joiner.add_group<n, At: Offset>(
+  edit self,
+  edit tally: Tally,
+  fields: Fields<At>,
+  first: Size,
+  count: Int,
+) -> Bool {
+  proved require fields.are_laid_out() and fields.has_group(first) and 16 <= n <= overread
+  proved require count == min(fields.count - first, lanes)
+  proved require @is_at(tally, fields, first) and tally.size < gather_size
+
+  claim if result { @is_at(tally, fields, first + count) } else { not are_utf8(fields) }
+  claim never panics
+
+  bounds = fields.bounds(first)
+  filled = filled_lanes(fields.sizes(first), count)
+  var left = filled
+  spec var done = 0
+  loop {
+    invariant is_rest(left, filled, done) and done <= count
+    invariant @is_at(tally, fields, first + done) and tally.size < gather_size + done * n
+
+    // The fields before the next one that's filled add nothing.
+    spec next = if left == 0 { count } else { left.trailing_zeros() }
+    prove every row in first + done..first + next { fields.size(row) == 0 } by {
+      prove not has_bit(filled, row - first)
+    }
+
+    proof skipping_empty_fields(self, tally, fields, first + done, first + next)
+    if left == 0 { return true }
+
+    k = pop_bit(edit left, proof_only(filled), proof_only(done))
+    (start, end) = (bounds[k].to_int(), bounds[lanes + k].to_int() - 1)
+    if end - start <= n {
+      @gather<n, At>(edit tally, fields, bounds, k, proof_only(first))
+    } else if not @add_long<At>(
+      edit tally,
+      fields.text[start..end],
+      proof_only(fields),
+      proof_only(first + k),
+    ) {
+      return false
+    }
+
+    spec done = k + 1
+  }
 }
 
 // Has a bit for each of the first `count` lanes whose field isn't empty.
@@ -313,64 +293,67 @@ inline fn filled_lanes(sizes: [Int; lanes], count: Int) -> u64 {
   filled & ((u64(1) << count) - 1)
 }
 
-// Copies `n` bytes from the start of a row's field, to `at`.
-inline fn gather<n, At: Offset>(
+// Gathers lane `k`'s field, by copying `n` bytes from its start. `bounds` are those of its group.
+inline fn Joiner.gather<n, At: Offset>(
+  edit self,
+  edit tally: Tally,
   fields: Fields<At>,
-  start: Int,
-  edit into: [u8; buffer_size],
-  at: Int,
-  edit lowest: [i8; 16],
-  row: ProofOnly<Int>,
-  joined: ProofOnly<List<u8>>,
+  bounds: [At],
+  k: Int,
+  first: ProofOnly<Int>,
 ) {
-  proved require fields.are_laid_out() and 0 <= row < fields.count and start == fields.start(row)
-  proved require 16 <= n <= overread and fields.size(row) <= n and 0 <= at <= buffer_size - n
-  proved require has_gathered(fields, row, joined, into[..at], lowest[0])
+  spec row = first + k
+  proved require fields.are_laid_out() and 0 <= row < fields.count
+  proved require 0 <= k < lanes and bounds.size == 2 * lanes
+  proved require bounds[k].to_int() == fields.start(row)
+    and bounds[lanes + k].to_int() == fields.end(row) + 1
+  proved require 16 <= n <= overread and fields.size(row) <= n and tally.size <= buffer_size - n
+  proved require @is_at(tally, fields, row)
 
-  claim 0 <= fields.size(row)
-    and has_gathered(fields, row + 1, joined, into[..at + fields.size(row)], lowest[0])
+  claim @is_at(tally, fields, row + 1) and tally.size <= old tally.size + n
   claim never panics
 
+  spec (before, lowest) = (@gathered[..tally.size], tally.lowest[0])
+  start = bounds[k].to_int()
   front = fields.text[start..start + n]
-  for i in 0..16 { lowest[i] = min(lowest[i], i8.wrap(front[i])) }
+  for i in 0..16 { tally.lowest[i] = min(tally.lowest[i], i8.wrap(front[i])) }
 
-  into[at..at + n].copy_from(front)
-  proof gathering_a_field(fields, row, joined, (old into)[..at], old lowest[0], lowest[0])
+  @gathered[tally.size..tally.size + n].copy_from(front)
+  tally.size += bounds[lanes + k].to_int() - start - 1
+  proof gathering_a_field(fields, row, @joined.bytes(), before, lowest, tally.lowest[0])
 }
 
-// Adds the bytes that have been gathered from the fields before `row`.
-inline fn Joined.flush<At: Offset>(
+// Moves what's been gathered from the fields before `row` to `joined`. Returns false if it isn't
+// valid UTF-8.
+inline fn Joiner.flush<At: Offset>(
   edit self,
-  gathered: [u8],
+  edit tally: Tally,
   fields: ProofOnly<Fields<At>>,
   row: ProofOnly<Int>,
-  lowest: ProofOnly<i8>,
 ) -> Bool {
-  proved require fields.are_laid_out()
-    and 0 <= row <= fields.count
-    and has_gathered(fields, row, @bytes(), gathered, lowest)
+  proved require fields.are_laid_out() and 0 <= row <= fields.count and @is_at(tally, fields, row)
 
-  claim if result { has_gathered(fields, row, @bytes(), [], lowest) } else { not are_utf8(fields) }
+  claim if result { @is_at(tally, fields, row) and tally.size == 0 } else { not are_utf8(fields) }
   claim never panics
 
   proof joined_size(fields, row)
-  gathered.is_empty() or @add(gathered)
+  size = replace(edit tally.size, 0)
+  size == 0 or @joined.add(@gathered[..size])
 }
 
-// Adds the gathered bytes, and then a row's field that's too long to gather.
-inline fn Joined.add_long<At: Offset>(
+// Adds a row's field that's too long to gather. Returns false if it finds invalid UTF-8.
+inline fn Joiner.add_long<At: Offset>(
   edit self,
-  gathered: [u8],
+  edit tally: Tally,
   field: [u8],
   fields: ProofOnly<Fields<At>>,
   row: ProofOnly<Int>,
-  lowest: ProofOnly<i8>,
 ) -> Bool {
   proved require fields.are_laid_out() and 0 <= row < fields.count and field == fields.field(row)
-  proved require has_gathered(fields, row, @bytes(), gathered, lowest)
+  proved require @is_at(tally, fields, row)
 
   claim if result {
-    has_gathered(fields, row + 1, @bytes(), [], lowest)
+    @is_at(tally, fields, row + 1) and tally.size == 0
   } else {
     not are_utf8(fields)
   }
@@ -378,7 +361,7 @@ inline fn Joined.add_long<At: Offset>(
   claim never panics
 
   proof joined_size(fields, row + 1)
-  @flush(gathered, fields, row, lowest) and @add(field)
+  @flush(edit tally, fields, row) and @joined.add(field)
 }
 
 simd fn bounds_of<Bound: Offset, At: Offset>(fields: Fields<At>) -> List<Bound> {
