@@ -152,94 +152,130 @@ fn read_on(front: Reading, bytes: [u8], dialect: Dialect, start: ProofOnly<State
 
 // The same as `read_both`, for whole blocks.
 simd fn read_blocks(bytes: [u8], start: State, dialect: Dialect) -> [Reading; 2] {
-  spec inputs = [Input { bytes, dialect, start }, Input { bytes, dialect, start: :quoted }]
+  spec inputs = inputs_for(bytes, dialect, start)
   proved require bytes.size % block_size == 0
 
   claim every k in 0..2 { result[k].is_at(inputs[k], bytes.size) }
   claim never panics
 
   simd512.enable()
-  var guesses = [Guess.of(start), Guess.of(:quoted)]
-  var lines: Size = 0, at: Size = 0
+  var scan = Scan { guesses: [Guess.of(start), Guess.of(:quoted)] }
 
   // Guesses that reach the same state stay together. They usually have by the end of the first
   // quoted field, and from there one reading serves both.
-  while at + block_size <= bytes.size and not have_met(guesses) {
-    invariant at <= bytes.size and at % block_size == 0
-    invariant every k in 0..2 {
-      guesses[k].is_at(inputs[k], at) and lines == inputs[k].lines(at)
-    }
+  while scan.at + block_size <= bytes.size and not scan.has_met() {
+    invariant scan.is_of(bytes, dialect, start)
 
-    block = Block.at(bytes, at, dialect)
-    prove every k in 0..2 { block.is_at(inputs[k], at) } by {
-      block_is_true(block, bytes, at, inputs[k], at)
-    }
-
-    comment_chars = comment_chars_at(bytes, at, dialect)
-    prove every k in 0..2 { comment_chars == inputs[k].mask(:comment_char, at) } by {
-      comment_chars_are_true(comment_chars, bytes, at, inputs[k], at)
-    }
-
-    prove every k in 0..2 {
-      lines + block.line_feeds.count_ones() == inputs[k].lines(at + block_size)
-    } by {
-      mask_counts_bytes(inputs[k], :literal('\n'), at)
-    }
-
-    at += block_size
-    lines += block.line_feeds.count_ones()
-    for k in 0..2 {
-      invariant every i in 0..2 {
-        guesses[i].is_at(inputs[i], if i < k { at } else { at - block_size })
-      }
-
-      guesses[k].add(block, comment_chars, at, proof_only(inputs[k]))
-    }
-
-    if block.quotes != 0 { continue }
-
-    run = unquoted_run(bytes[at..], dialect)
-    prove every k in 0..2 { lines + run.outside.rows == inputs[k].lines(at + run.size) } by {
-      skipping_a_run(run, inputs[k], at)
-    }
-
-    for k in 0..2 {
-      invariant every i in 0..2 {
-        guesses[i].is_at(inputs[i], if i < k { at + run.size } else { at })
-      }
-
-      proof skipping_a_run(run, inputs[k], at)
-      if guesses[k].carry.inside == 0 and run.size > 0 {
-        found = run.read_from(guesses[k].carry.state(), bytes[at..], dialect)
-        guesses[k].join(found, at, proof_only(inputs[k]), proof_only(run.size))
-      }
-    }
-
-    at += run.size
-    lines += run.outside.rows
+    block = Block.at(bytes, scan.at, dialect)
+    scan.add_block(block, bytes, dialect, proof_only(start))
+    if block.quotes == 0 { scan.add_unquoted_run(bytes, dialect, proof_only(start)) }
   }
 
-  if at + block_size <= bytes.size {
-    (shared, more_lines) = read_strips(bytes[at..], guesses[0].carry, dialect)
-    prove every k in 0..2 { lines + more_lines == inputs[k].lines(bytes.size) } by {
-      parts_read_alike(inputs[k], at, bytes.size, bytes.size - at)
-    }
-
-    for k in 0..2 {
-      invariant every i in 0..2 {
-        guesses[i].is_at(inputs[i], if i < k { bytes.size } else { at })
-      }
-
-      guesses[k].join(shared, at, proof_only(inputs[k]), proof_only(bytes.size - at))
-    }
-
-    lines += more_lines
-  }
-
+  if scan.at + block_size <= bytes.size { scan.add_rest(bytes, dialect, proof_only(start)) }
   [
-    guesses[0].reading(bytes, lines, proof_only(inputs[0])),
-    guesses[1].reading(bytes, lines, proof_only(inputs[1])),
+    scan.guesses[0].reading(bytes, scan.lines, proof_only(inputs[0])),
+    scan.guesses[1].reading(bytes, scan.lines, proof_only(inputs[1])),
   ]
+}
+
+// What `read_blocks` has found before the offset `at`. The second guess starts inside quotes.
+type Scan { guesses: [Guess; 2], lines: Size = 0, at: Size = 0 }
+
+inline fn Scan.has_met(self) -> Bool { @guesses[0].carry.state() == @guesses[1].carry.state() }
+
+// `block` is the next one.
+inline fn Scan.add_block(
+  edit self,
+  block: Block,
+  bytes: [u8],
+  dialect: Dialect,
+  start: ProofOnly<State>,
+) {
+  spec inputs = inputs_for(bytes, dialect, start)
+  proved require @is_of(bytes, dialect, start) and @at + block_size <= bytes.size
+  proved require block.is_of(bytes, @at, dialect)
+
+  claim @is_of(bytes, dialect, start)
+  claim never panics
+
+  prove every k in 0..2 { block.is_at(inputs[k], @at) } by {
+    block_is_true(block, bytes, @at, inputs[k], @at)
+  }
+
+  comment_chars = comment_chars_at(bytes, @at, dialect)
+  prove every k in 0..2 { comment_chars == inputs[k].mask(:comment_char, @at) } by {
+    comment_chars_are_true(comment_chars, bytes, @at, inputs[k], @at)
+  }
+
+  prove every k in 0..2 {
+    @lines + block.line_feeds.count_ones() == inputs[k].lines(@at + block_size)
+  } by {
+    mask_counts_bytes(inputs[k], :literal('\n'), @at)
+  }
+
+  @at += block_size
+  @lines += block.line_feeds.count_ones()
+  for k in 0..2 {
+    invariant every i in 0..2 {
+      @guesses[i].is_at(inputs[i], if i < k { @at } else { @at - block_size })
+    }
+
+    @guesses[k].add(block, comment_chars, @at, proof_only(inputs[k]))
+  }
+}
+
+// Adds any blocks that come before the next one with a quote.
+inline fn Scan.add_unquoted_run(edit self, bytes: [u8], dialect: Dialect, start: ProofOnly<State>) {
+  spec inputs = inputs_for(bytes, dialect, start)
+  proved require @is_of(bytes, dialect, start)
+
+  claim @is_of(bytes, dialect, start)
+  claim never panics
+
+  run = unquoted_run(bytes[@at..], dialect)
+  prove every k in 0..2 { @lines + run.outside.rows == inputs[k].lines(@at + run.size) } by {
+    skipping_a_run(run, inputs[k], @at)
+  }
+
+  for k in 0..2 {
+    invariant every i in 0..2 {
+      @guesses[i].is_at(inputs[i], if i < k { @at + run.size } else { @at })
+    }
+
+    proof skipping_a_run(run, inputs[k], @at)
+    if @guesses[k].carry.inside == 0 and run.size > 0 {
+      found = run.read_from(@guesses[k].carry.state(), bytes[@at..], dialect)
+      @guesses[k].join(found, @at, proof_only(inputs[k]), proof_only(run.size))
+    }
+  }
+
+  @at += run.size
+  @lines += run.outside.rows
+}
+
+// Reads the rest just once, for guesses that have met.
+inline fn Scan.add_rest(edit self, bytes: [u8], dialect: Dialect, start: ProofOnly<State>) {
+  spec inputs = inputs_for(bytes, dialect, start)
+  proved require @is_of(bytes, dialect, start) and @has_met() and bytes.size % block_size == 0
+
+  claim @is_of(bytes, dialect, start) and @at == bytes.size
+  claim never panics
+
+  (shared, lines) = read_strips(bytes[@at..], @guesses[0].carry, dialect)
+  prove every k in 0..2 { @lines + lines == inputs[k].lines(bytes.size) } by {
+    parts_read_alike(inputs[k], @at, bytes.size, bytes.size - @at)
+  }
+
+  for k in 0..2 {
+    invariant every i in 0..2 {
+      @guesses[i].is_at(inputs[i], if i < k { bytes.size } else { @at })
+    }
+
+    @guesses[k].join(shared, @at, proof_only(inputs[k]), proof_only(bytes.size - @at))
+  }
+
+  @at = bytes.size
+  @lines += lines
 }
 
 // Reads whole blocks from one state. Returns what that finds, and the number of lines.
@@ -302,10 +338,6 @@ simd fn read_strips(bytes: [u8], start: Carry, dialect: Dialect) -> (Guess, Size
 type Guess { carry: Carry, rows: Size = 0, last_row_end: Size = 0 }
 
 inline fn Guess.of(state: State) -> Guess { Guess { carry: Carry.of(state) } }
-
-inline fn have_met(guesses: [Guess; 2]) -> Bool {
-  guesses[0].carry.state() == guesses[1].carry.state()
-}
 
 inline fn Guess.add(
   edit self,

@@ -14,6 +14,19 @@ spec fn Guess.has_rows_at(self, input: Input, size: Int) -> Bool {
     and input.rows(@last_row_end) == @rows
 }
 
+// The bytes as each of a Scan's guesses takes them.
+spec fn inputs_for(bytes: [u8], dialect: Dialect, start: State) -> [Input; 2] {
+  [Input { bytes, dialect, start }, Input { bytes, dialect, start: :quoted }]
+}
+
+// Whether it's right for the whole blocks that it has read.
+spec fn Scan.is_of(self, bytes: [u8], dialect: Dialect, start: State) -> Bool {
+  inputs = inputs_for(bytes, dialect, start)
+  @at <= bytes.size and @at % block_size == 0 and every k in 0..2 {
+    @guesses[k].is_at(inputs[k], @at) and @lines == inputs[k].lines(@at)
+  }
+}
+
 spec fn has_no_quotes(bytes: [u8], size: Int) -> Bool {
   0 <= size <= bytes.size and every i in 0..size { bytes[i] != quote }
 }
