@@ -2,13 +2,12 @@
 
 import ./loader/jobs { Parsed, has_cells, rules_for }
 import ./loader/quoting {
-  Boundary, Dialect, Input, Role, first_byte_makes_a_comment, lines_are_line_feeds,
-  parts_read_alike, quote,
+  Boundary, Dialect, Input, Role, first_byte_makes_a_comment, parts_read_alike, quote,
 }
 import ./loader/rows {
-  BadRow, Problem, Rules, Shape, ended_rows, first_field, row_start, row_starts_in_span,
+  BadRow, Rules, Shape, ended_rows, first_field, row_start, row_starts_in_span,
 }
-import ./loader/span_laws { counts_are_alike, is_span_of, rows_are_alike, verdicts_are_alike }
+import ./loader/span_laws { counts_are_alike, rows_are_alike, verdicts_are_alike }
 import ./loader/spans { Span }
 import ./quoted_table
 

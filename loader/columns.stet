@@ -5,7 +5,7 @@ part column_laws
 import cpu/simd512
 import ./fields { Fields, is_missing_in }
 import ./kinds { Fits, Kind }
-import ./literals { bool_of, exact_unless_lossy, field_fits, float_of, int_of, is_in_range }
+import ./literals { field_fits, is_in_range }
 import ./offsets { Offset }
 import ./quick_literals { quick_floats_are_right }
 import ./readers { Integers, is_bool, is_float, is_int, read_bools, read_floats, read_ints }

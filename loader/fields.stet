@@ -3,11 +3,11 @@
 part field_laws
 
 import cpu/simd512
-import ./markers { Markers, has_quote, is_quoted, is_spelled, unless_marker }
+import ./markers { Markers, has_quote, is_quoted, is_spelled }
 import ./offsets { Offset, max_span }
 import ./rows { Rows }
 import ./splits { overread }
-import ./vectors { adding_lanes, has_lane, lane_mask }
+import ./vectors { has_lane, lane_mask }
 
 // The rows are taken in groups of this many, with one in each lane. The last row is repeated to
 // fill the last group.

@@ -27,13 +27,6 @@ proof fn words_hold_the_field<n, At: Offset>(
   claim found.holds(k, fields.field(row))
 }
 
-pub proof fn lane_is_its_field<n>(found: Lanes<n>, k: Int, field: [u8]) {
-  require found.holds(k, field)
-
-  claim 0 <= k < lanes and found.sizes[k] == field.size
-  claim if field.size <= 8 * n { found.field(k) == field }
-}
-
 spec fn spells_its_bool(fields: Lanes<1>, k: Int, lower_case: u64) -> Bool {
   require 0 <= k < lanes
 

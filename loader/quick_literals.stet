@@ -10,7 +10,7 @@ import ./fields { Fields, lanes }
 import ./literals { bool_of, exact_unless_lossy, float_of, int_of }
 import ./offsets { Offset }
 import ./vectors { has_lane, lane_mask }
-import ./words { are_digits, byte_of, loading_keeps_bytes, value_in, value_of }
+import ./words { are_digits, byte_of, value_in, value_of }
 
 const each_byte: u64 = 0x0101_0101_0101_0101
 const powers_of_ten: [u32; 8] = [1, 10, 100, 1000, 10_000, 100_000, 1_000_000, 10_000_000]

@@ -3,15 +3,12 @@
 
 import cpu/simd512
 import ./fields { Fields, lanes }
-import ./literals {
-  bool_of, exact_unless_lossy, float_of, int_of, parse_bool, parse_float, parse_int,
-}
+import ./literals { bool_of, float_of, int_of, parse_bool, parse_float, parse_int }
 import ./offsets { Offset }
 import ./quick_literals {
-  Lanes, floats_are_right, quick_floats_are_right, lane_is_its_field, lanes_at, quick_bools,
-  quick_floats, quick_ints,
+  Lanes, floats_are_right, quick_floats_are_right, lanes_at, quick_bools, quick_floats, quick_ints,
 }
-import ./vectors { is_rest, nothing_is_left, pop_bit }
+import ./vectors { pop_bit }
 
 // -0 is the only spelling of an integer that its value doesn't give back.
 pub data Integers { items: List<Int>, has_minus_zero: Bool }

@@ -7,10 +7,10 @@ import ./literals { field_fits, fits_kind }
 import ./markers { Markers, are_quoted, has_quote, is_quoted, quoted_fields, unless_marker }
 import ./offsets { Offset, max_span }
 import ./quoting {
-  Boundary, Input, Dialect, counts_grow, first_byte_makes_a_comment, lines_are_line_feeds,
-  nth_finds_it, nth_has_role, quote,
+  Boundary, Input, Dialect, counts_grow, first_byte_makes_a_comment, nth_finds_it, nth_has_role,
+  quote,
 }
-import ./splits { RowEnd, Split, are_fields, are_flaws, overread, padded_size, spare_starts }
+import ./splits { RowEnd, Split, are_fields, overread, padded_size, spare_starts }
 import ./summaries { count_lines }
 
 pub type Problem =

@@ -1,6 +1,6 @@
 // The prefix pass: settles which reading of each chunk was right, and so which rows it owns.
 
-import ./quoting { Boundary, Input, Reading, counts_grow, joining_is_reading_through }
+import ./quoting { Boundary, Input, Reading, joining_is_reading_through }
 import ./summaries { Summary }
 
 // Whole rows, which can be parsed without looking at any other part of the file.

@@ -6,7 +6,7 @@ import cpu/simd512
 import ./fields { has_missing_bit, is_missing_in }
 import ./offsets { max_span }
 import ./texts { Texts, ascii_texts, part_of }
-import ./words { are_digits, byte_of, loading_keeps_bytes, value_in, value_of }
+import ./words { are_digits, byte_of, value_in, value_of }
 
 // A vector holds this many numbers of up to eight digits.
 const vector_numbers = 16

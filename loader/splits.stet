@@ -9,11 +9,11 @@ import cpu/simd512
 import ./blocks { Carry, block_size, row_ends_are_outside }
 import ./offsets { Offset, max_span }
 import ./quoting {
-  Dialect, Input, Role, State, bits_count_bytes, counting_ones, counts_grow, mask_counts_bytes,
-  nth_finds_it, nth_is_a_bit, quote, same_bits_are_equal, skipping_bits, skipping_blocks,
+  Dialect, Input, State, bits_count_bytes, counting_ones, nth_finds_it, nth_is_a_bit, quote,
+  same_bits_are_equal, skipping_bits, skipping_blocks,
 }
 import ./strips { BlockCount, Strip, strip_blocks, strip_size, vector_blocks }
-import ./vectors { adding_lanes, is_rest, lane_mask, nothing_is_left, pop_bit }
+import ./vectors { is_rest, lane_mask, nothing_is_left, pop_bit }
 
 // How many bytes can be read from the start of any field, however short it is.
 pub const overread = 192

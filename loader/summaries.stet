@@ -5,14 +5,14 @@ part summary_laws
 import cpu/simd512
 import ./blocks {
   Block, Carry, block_is_true, block_size, comment_chars_are_true, comment_chars_at, matching,
-  matching_gives_mask, prefetch_distance, quoting_is_true, row_ends_are_outside,
+  prefetch_distance, quoting_is_true, row_ends_are_outside,
 }
 import ./quoting {
-  Boundary, Input, Reading, Dialect, State, counts_grow, joining_is_reading_through,
-  lines_are_line_feeds, mask_counts_bytes, parts_read_alike, quote, read_from, readings_are_unique,
-  same_bits_are_equal, top_bit_is_last,
+  Boundary, Input, Reading, Dialect, State, joining_is_reading_through, lines_are_line_feeds,
+  mask_counts_bytes, parts_read_alike, quote, read_from, readings_are_unique, same_bits_are_equal,
+  top_bit_is_last,
 }
-import ./strips { Strip, strip_blocks, strip_size }
+import ./strips { Strip, strip_blocks }
 
 pub data Summary {
   row_start: Reading,

@@ -45,12 +45,3 @@ pub proof fn nothing_is_left(mask: u64, done: Int) {
 
   claim every k in done..64 { not has_bit(mask, k) }
 }
-
-// Adds the mask of a vector's lanes to a word, from the bit `at` on.
-pub proof fn adding_lanes(word: u64, lanes: u64, at: Int) {
-  require 0 <= at < 64
-
-  claim every k in 0..64 {
-    has_bit(word | (lanes <<% at), k) == (has_bit(word, k) or has_bit(lanes, k - at))
-  }
-}

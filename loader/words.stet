@@ -22,9 +22,3 @@ pub spec fn value_of(word: u64) -> Int {
 
   value_in(word, 8)
 }
-
-pub proof fn loading_keeps_bytes(bytes: [u8], at: Int, i: Int) {
-  require 0 <= at, at + 8 <= bytes.size <= 1 << 48, 0 <= i < 8
-
-  claim byte_of(bytes.load_le64(at), i) == bytes[at + i]
-}
