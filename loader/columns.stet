@@ -276,6 +276,10 @@ inline fn widened(take numbers: List<Int>, kind: Kind, missing: [u64]) -> Values
 pub fn read_column<At: Offset>(fields: Fields<At>, kind: Kind) -> Column? {
   proved require fields.are_valid()
 
+  claim if result is none {
+    not all_fit(fields, kind) or (kind is :text and not are_utf8(fields))
+  }
+
   claim if kind is not :float or quick_floats_are_right() {
     (result is not none) == (all_fit(fields, kind) and (kind is not :text or are_utf8(fields)))
       and if result is some(column) { column.kind() == kind and column.has_fields(fields) }

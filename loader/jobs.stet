@@ -255,6 +255,16 @@ fn parse_rows<At: Offset>(take rows: Rows<At>, shape: Shape, rules: ProofOnly<Ru
 
   // A stated kind decides which rows are good, even if its column is left out.
   if not cells.fit(shape.stated_but_left_out()) { return none }
+
+  // Without these, the proof takes a long search, which an importer's might not finish.
+  proof {
+    prove if quick_floats_are_right() and shape.chosen.is_empty() {
+      every k in 0..shape.width { rules.has_utf8_column(k) }
+    }
+
+    prove if quick_floats_are_right() { fit_stated(rules, shape.stated) }
+  }
+
   Parsed { size: rows.count(), columns, inferences, bad_rows: rows.bad }
 }
 
@@ -383,7 +393,7 @@ fn Cells.read_as(self, k: Size, kind: Kind) -> Column? {
   proved require @are_ready() and k < @rules.width
 
   claim if result is none {
-    not (@rules.has_utf8_column(k) and cells_fit(@rules, k, kind))
+    not cells_fit(@rules, k, kind) or (kind is :text and not @rules.has_utf8_column(k))
   }
 
   claim if result is some(column) and quick_floats_are_right() {
@@ -420,6 +430,8 @@ inline fn Cells.with_fields<At: Offset, T: Owned>(
   read_fields: fn(Fields<At>) -> T,
 ) -> T {
   proved require @are_ready() and k < @rules.width
+
+  claim never panics
 
   var fields = @grid.column(k), bounds = List<At>()
   if not @markers.spellings.is_empty() {
