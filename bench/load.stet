@@ -4,21 +4,8 @@
 
 import cores
 import io
-import quoted_table { Column, InputChanged, Kind, Options, Separator, Table }
-
-data WrongSize { size: Size }
-
-fn load_in_pieces(file: io.File, options: Options) -> Table {
-  file.fail_if_changed(() => {
-    size = file.size()
-    var end = size
-    if file.next_at(edit end) is not none { fail WrongSize { size } }
-
-    quoted_table.load_with(size, options, jobs => cores.map(jobs, job => {
-      job.run(file.read_exact(job.start, job.size) else fail InputChanged {})
-    }))
-  })
-}
+import quoted_table { Column, Kind, Options, Separator, Table }
+import ../demo/main { load_file }
 
 fn total_of(column: Column) -> u64 {
   var total: u64 = 0
@@ -79,6 +66,6 @@ fn main() {
     report(quoted_table.load(bytes, options), start)
   } else {
     start = Clock.monotonic()
-    report(load_in_pieces(io.open("{path}"), options), start)
+    report(load_file(io.open("{path}"), options), start)
   }
 }

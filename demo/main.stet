@@ -17,7 +17,7 @@ WrongSize is Shown {
 
 // Every core reads its own pieces of the file, so the file needn't fit in memory. Outside `main`'s
 // own task, one core does it all, so see README.md's "Keeping all cores".
-fn load_file(file: io.File, options: Options) -> Table {
+pub fn load_file(file: io.File, options: Options) -> Table {
   file.fail_if_changed(() => {
     // Some files, such as those in /proc, have more bytes than they report.
     size = file.size()

@@ -18,7 +18,8 @@ with tempfile.TemporaryDirectory() as folder:
 
     stet("new", "app", "tool", "empty", cwd=folder)
     stet("add", pathlib.Path.cwd(), "local/quoted_table")
-    program = pathlib.Path("bench/load.stet").read_text()
-    (app / "src/main.stet").write_text(program.replace("import quoted_table", "import local/quoted_table"))
+    for source, name in [("bench/load.stet", "main.stet"), ("demo/main.stet", "demo.stet")]:
+        code = pathlib.Path(source).read_text().replace("import quoted_table", "import local/quoted_table")
+        (app / "src" / name).write_text(code.replace("../demo/main", "./demo"))
     stet("needs", "src/main.stet", "--fix")
     stet("prove")

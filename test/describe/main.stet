@@ -4,18 +4,15 @@
 import cores
 import io
 import json
-import quoted_table { InputChanged, Options }
+import quoted_table { Options }
+import ../../demo/main { load_file }
 
 fn main() {
   args = Env.args()
   [path, ..] = args else panic("usage: describe FILE [CHOSEN_COLUMN]...")
   options = Options { chosen_columns: args[1..].map(name => "{name}") }
   cores.use_huge_pages()
-  file = io.open("{path}")
-  table = quoted_table.load_with(file.size(), options, jobs => cores.map(jobs, job => {
-    job.run(file.read_exact(job.start, job.size) else fail InputChanged {})
-  }))
-
+  table = load_file(io.open("{path}"), options)
   Console.print("{table.size}")
   Console.print(json.encode(table.kinds.map(kind => "{kind}")))
   Console.print(json.encode(table.bad_rows.map(bad => (bad.row, "{bad}"))))

@@ -1,10 +1,10 @@
 // For test/large.py: prints a file's column kinds, a checksum of its fields and its bad rows'
 // lines.
 
-import cores
 import crc
 import io
-import quoted_table { InputChanged, Options, Separator, Table }
+import quoted_table { Options, Separator, Table }
+import ../../demo/main { load_file }
 
 fn checksum(table: Table) -> u32 {
   var sum: u32 = 0
@@ -25,11 +25,7 @@ fn main() {
 
   file = io.open("{path}")
   table = quoted_table.load(file.read_all(), options)
-  from_pieces = quoted_table.load_with(file.size(), options, jobs => cores.map(jobs, job => {
-    job.run(file.read_exact(job.start, job.size) else fail InputChanged {})
-  }))
-
-  if table != from_pieces { panic("`load` and `load_with` disagree") }
+  if table != load_file(file, options) { panic("`load` and `load_with` disagree") }
   Console.print(table.kinds.map(kind => "{kind}").join(" "))
   Console.print("{checksum(table)}")
   for row in table.bad_rows { Console.print("{row.line}") }
