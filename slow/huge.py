@@ -4,15 +4,16 @@
 Run it from the project's top.
 """
 
-import os
-import subprocess
-import tempfile
+import sys
+
+sys.path.insert(0, "test")
+from helpers import build, lines_from, temporary_folder
 
 PIECE = 'some "words", and\na line\n' * 40_000
 COPIES = 4_400
 
-with tempfile.TemporaryDirectory() as folder:
-    path, program = os.path.join(folder, "huge.csv"), os.path.join(folder, "load")
+with temporary_folder() as folder:
+    path = folder / "huge.csv"
     with open(path, "w") as file:
         file.write('before,text,after,last\n1,a,2,b\n3,"')
         quoted = PIECE.replace('"', '""')
@@ -20,8 +21,7 @@ with tempfile.TemporaryDirectory() as folder:
             file.write(quoted)
         file.write('",4,c\nshort\n5,d,n/a,e\n')
 
-    subprocess.run(["stet", "build", "bench/load.stet", "-o", program], check=True)
-    found = subprocess.run([program, "pieces", path], check=True, stdout=subprocess.PIPE, text=True).stdout
+    found = lines_from(build("bench/load.stet", folder), "pieces", path)
 
 
 def total(*texts):
@@ -30,7 +30,7 @@ def total(*texts):
 
 
 assert len(PIECE) * COPIES > 1 << 32
-assert found.splitlines() == [
+assert found == [
     f"3 records, and bad rows on lines adding up to {4 + PIECE.count(chr(10)) * COPIES}",
     "before: int8 9",
     f"text: text {total('a', PIECE, 'd') + len(PIECE) * (COPIES - 1)}",

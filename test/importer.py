@@ -7,19 +7,12 @@ The program is bench/load.stet, which has both ways of loading and all the lists
 """
 
 import pathlib
-import subprocess
-import tempfile
 
-with tempfile.TemporaryDirectory() as folder:
-    app = pathlib.Path(folder, "app")
+from helpers import as_importer, temporary_folder
 
-    def stet(*words, cwd=app):
-        subprocess.run(["stet", *words], cwd=cwd, check=True)
-
-    stet("new", "app", "tool", "empty", cwd=folder)
-    stet("add", pathlib.Path.cwd(), "local/quoted_table")
-    for source, name in [("bench/load.stet", "main.stet"), ("demo/main.stet", "demo.stet")]:
-        code = pathlib.Path(source).read_text().replace("import quoted_table", "import local/quoted_table")
-        (app / "src" / name).write_text(code.replace("../demo/main", "./demo"))
-    stet("needs", "src/main.stet", "--fix")
-    stet("prove")
+sources = {
+    "main.stet": pathlib.Path("bench/load.stet").read_text().replace("../demo/main", "./demo"),
+    "demo.stet": pathlib.Path("demo/main.stet").read_text(),
+}
+with temporary_folder() as folder:
+    as_importer("prove", sources, folder)

@@ -9,11 +9,10 @@ import csv
 import decimal
 import io
 import math
-import os
 import random
-import subprocess
-import tempfile
 import zlib
+
+from helpers import build, lines_from, temporary_folder
 
 COPIES = 40
 WORDS = ["café", "a,b", "one\ntwo", '"', "1,2,3\r\n4,5,6", "plain", "", "\n#1"]
@@ -77,7 +76,7 @@ def write_commented(path, block):
 
 
 def check_comments(digest, path, expected, chunk_size):
-    found = run([digest, path, str(chunk_size), "#"], 4)
+    found = lines_from(digest, path, chunk_size, "#")
     assert found == expected, f"comments, in chunks of {chunk_size}: {found[:4]}"
 
 
@@ -98,7 +97,7 @@ def check_rounding(digest, path, decimals):
     with open(path, "w") as file:
         file.write("x\n" + "\n".join(decimals))
     printed = "".join(repr(float(text)).removesuffix(".0") + "\0" for text in decimals)
-    found = run([digest, path, str(1 << 18)], 4)
+    found = lines_from(digest, path, 1 << 18)
     assert found == ["float", str(zlib.crc32(printed.encode()))], f"close calls: {found}"
 
 
@@ -117,38 +116,31 @@ def main():
     expected += [str(2 + copy * lines + line) for copy in range(COPIES) for line in bad_lines]
 
     close_calls = make_close_calls()
-    with tempfile.TemporaryDirectory() as folder:
-        names = ["large.csv", "decimals.csv", "commented.csv", "digest", "demo"]
-        path, decimals_path, commented_path, digest, demo = (os.path.join(folder, name) for name in names)
+    with temporary_folder() as folder:
+        path, decimals_path, commented_path = (folder / f"{name}.csv" for name in ["large", "decimals", "commented"])
         with open(path, "w", encoding="utf-8", newline="") as file:
             file.writelines(["a,b,c,d,e,f,g\n"] + [block] * COPIES + [last])
         commented = write_commented(commented_path, block)
 
-        subprocess.run(["stet", "build", "test/digest/main.stet", "-o", digest], check=True)
+        digest = build("test/digest/main.stet", folder)
         for cores, chunk_size in [(4, 1009), (4, 1 << 19), (3, 1 << 24), (1, 1 << 40)]:
-            found = run([digest, path, str(chunk_size)], cores)
+            found = lines_from(digest, path, chunk_size, cores=cores)
             assert found == expected, f"{cores} cores, chunks of {chunk_size}: {found[:4]}"
         check_rounding(digest, decimals_path, close_calls)
         check_comments(digest, commented_path, commented, 1 << 18)
         check_comments(digest, commented_path, commented, 1009)
 
-        subprocess.run(["stet", "build", "test/digest/main.stet", "--no-avx512", "-o", digest], check=True)
-        found = run([digest, path, str(1 << 18)], 4)
+        digest = build("test/digest/main.stet", folder, "--no-avx512")
+        found = lines_from(digest, path, 1 << 18)
         assert found == expected, f"without AVX-512: {found[:4]}"
         check_rounding(digest, decimals_path, close_calls)
         check_comments(digest, commented_path, commented, 1 << 18)
 
-        subprocess.run(["stet", "build", "demo/main.stet", "-o", demo], check=True)
-        found = run([demo, path], 4)
+        found = lines_from(build("demo/main.stet", folder), path)
         assert found[0] == f"{COPIES * 49_950 + 1:,} records", found[0]
         assert [line.split()[1] for line in found[1:8]] == expected[0].split(), found[1:8]
         assert found[-6] == f"{len(expected) - 2:,} bad rows", found[-6]
         assert found[-1].startswith(f"  line {expected[6]}: "), found[-1]
-
-
-def run(command, cores):
-    env = dict(os.environ, STET_CORES=str(cores))
-    return subprocess.run(command, env=env, check=True, stdout=subprocess.PIPE).stdout.decode().splitlines()
 
 
 main()

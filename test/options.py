@@ -1,20 +1,10 @@
 #!/usr/bin/env python3
 """Loads files of up to 1 GB with markers, stated kinds and chosen columns, on real threads."""
 
-import os
 import random
 import struct
-import subprocess
-import tempfile
 
-
-def run(*command):
-    """Returns the lines that bench/load.stet printed, and its peak memory in bytes."""
-    with subprocess.Popen(command, env=dict(os.environ, STET_CORES="4"), stdout=subprocess.PIPE, text=True) as child:
-        lines = child.stdout.read().splitlines()
-        _, status, usage = os.wait4(child.pid, 0)
-    assert status == 0, status
-    return lines, usage.ru_maxrss * 1024
+from helpers import build, lines_from, measure, temporary_folder
 
 
 def check_one_column_of_many_reviews(program, path):
@@ -23,7 +13,7 @@ def check_one_column_of_many_reviews(program, path):
         file.write("id,review\n")
         file.writelines(f"{k},{review}\n" for k in range(1, rows + 1))
 
-    found, peak = run(program, "pieces", path, "choose=id")
+    found, peak = measure(program, "pieces", path, "choose=id")
     assert found == [f"{rows} records, and bad rows on lines adding up to 0", f"id: int32 {rows * (rows + 1) // 2}"], found
     assert peak < 200_000_000, peak
 
@@ -51,7 +41,7 @@ def check_all_three(program, path):
     bad_lines = sum(2 + copy * rows + row for copy in range(copies) for row in bad)
     options = ["missing=NA", "missing=\\N", "missing=-999", "missing=—", "int16=qty", "choose=level", "choose=country"]
     for source in ["pieces", "memory"]:
-        found, _ = run(program, source, path, *options)
+        found = lines_from(program, source, path, *options)
         assert found == [
             f"{copies * (rows - len(bad))} records, and bad rows on lines adding up to {bad_lines}",
             f"level: float {copies * level_total % 2**64}",
@@ -59,8 +49,7 @@ def check_all_three(program, path):
         ], found
 
 
-with tempfile.TemporaryDirectory() as folder:
-    program, path = os.path.join(folder, "load"), os.path.join(folder, "large.csv")
-    subprocess.run(["stet", "build", "bench/load.stet", "-o", program], check=True)
+with temporary_folder() as folder:
+    program, path = build("bench/load.stet", folder), folder / "large.csv"
     check_one_column_of_many_reviews(program, path)
     check_all_three(program, path)

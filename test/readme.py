@@ -1,22 +1,16 @@
 #!/usr/bin/env python3
 """Builds the examples in README.md, which callers will copy, and checks what they print."""
 
-import pathlib
 import re
-import subprocess
-import tempfile
+
+from helpers import build_code, lines_from, readme_block, run, temporary_folder
 
 
-def build(folder, example):
-    (folder / "main.stet").write_text(example.replace("local/quoted_table", "quoted_table"))
-    subprocess.run(["stet", "build", folder / "main.stet", "-o", folder / "main"], check=True)
-
-
-def add_up(folder, text):
+def add_up(program, folder, text):
     """Returns the example's exit code, and the last line that it printed."""
     (folder / "parts.csv").write_text(text)
-    done = subprocess.run(["./main"], cwd=folder, capture_output=True, text=True)
-    return done.returncode, (done.stderr if done.returncode else done.stdout).rstrip().split("\n")[-1]
+    done = run(program, cwd=folder)
+    return done.code, (done.err if done.code else done.out).rstrip().split("\n")[-1]
 
 
 def parts(*prices):
@@ -37,15 +31,12 @@ CASES = [
     ("id,cost\n1,3\n", 1, "error: no_price_column"),
 ]
 
-prices, options, _ = re.findall(r"```stet\n(.*?)```", pathlib.Path("README.md").read_text(), re.DOTALL)
-pathlib.Path("tmp").mkdir(exist_ok=True)
-with tempfile.TemporaryDirectory(dir="tmp") as name:
-    folder = pathlib.Path(name)
-    build(folder, prices)
-    wrong = [(text[:60], found) for text, *wanted in CASES if (found := add_up(folder, text)) != tuple(wanted)]
+with temporary_folder() as folder:
+    program = build_code(readme_block("quoted_table"), folder)
+    wrong = [(text[:60], found) for text, *wanted in CASES if (found := add_up(program, folder, text)) != tuple(wanted)]
     assert not wrong, wrong
 
     # This example's comments are what it prints.
-    build(folder, options)
-    printed = subprocess.run(["./main"], cwd=folder, check=True, capture_output=True, text=True).stdout
-    assert printed.splitlines() == re.findall(r"// (.*)", options), printed
+    example = readme_block("Missing markers, stated kinds and chosen columns")
+    printed = lines_from(build_code(example, folder))
+    assert printed == re.findall(r"// (.*)", example), printed

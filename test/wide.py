@@ -4,8 +4,8 @@
 import json
 import os
 import random
-import subprocess
-import tempfile
+
+from helpers import build, measure, temporary_folder
 
 GIB = 1 << 30
 
@@ -20,11 +20,8 @@ def write(path, row, count, changes={}):
 
 def load(program, path, *chosen):
     """Returns what test/describe printed, and its peak memory in bytes."""
-    with subprocess.Popen([program, path, *chosen], env=dict(os.environ, STET_CORES="4"), stdout=subprocess.PIPE) as child:
-        found = [json.loads(line) for line in child.stdout]
-        _, status, usage = os.wait4(child.pid, 0)
-    assert status == 0, status
-    return found, usage.ru_maxrss * 1024
+    lines, peak = measure(program, path, *chosen)
+    return [json.loads(line) for line in lines], peak
 
 
 def genotypes(width):
@@ -86,9 +83,8 @@ def check_working_space(program, path):
     assert max(excesses.values()) < 1.7, excesses
 
 
-with tempfile.TemporaryDirectory() as folder:
-    program, path = os.path.join(folder, "describe"), os.path.join(folder, "wide.csv")
-    subprocess.run(["stet", "build", "test/describe/main.stet", "-o", program], check=True)
+with temporary_folder() as folder:
+    program, path = build("test/describe/main.stet", folder), folder / "wide.csv"
     check_working_space(program, path)
     check_a_million_columns(program, path)
     check_changed_rows(program, path)
