@@ -1,5 +1,5 @@
 import sim
-import ../tests/samples { csv }
+import ../tests/samples { csv, spellings }
 import ./fields { Grid }
 import ./quoting { Boundary }
 import ./rows { Rows, Shape }
@@ -83,11 +83,8 @@ test "an ordinary decimal takes the quick way" {
 test "a decimal that's out of a float's range" { expect_same_as_plain(each("1e999", "1e-999")) }
 
 test "every spelling of up to six signs, points, digits and exponents" {
-  alphabet = "-.07e"
   size = each(1..=6)
-  for code in 0..5.pow(size) {
-    expect_same_as_plain(List.filled_by(size, i => alphabet[code / 5.pow(i) % 5]))
-  }
+  for field in spellings("-.07e", size) { expect_same_as_plain(field) }
 }
 
 test "a decimal with its point in any place, that's nearly halfway between two floats" (

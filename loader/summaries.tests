@@ -1,4 +1,4 @@
-import ../tests/samples { Piece, bytes_of, commented, csv }
+import ../tests/samples { Piece, bytes_of, commented, csv, spellings }
 
 fn expect_plain_summary(chunk: [u8]) {
   for dialect in [csv, commented] {
@@ -18,9 +18,7 @@ test "blocks are read as single bytes are" (pieces: [Piece], copies: u8) {
 }
 
 test "every four bytes are read rightly across the edge of a block" {
-  alphabet = "\",\na"
-  for code in 0..256 {
-    middle = List.filled_by(4, i => alphabet[(code >> (2 * i)) & 3])
+  for middle in spellings("\",\na", 4) {
     for lead in 60..=64 {
       chunk = concat(["a".repeat(lead), middle, "\n".repeat(64)])
       expect_plain_summary(chunk)
@@ -35,25 +33,19 @@ test "a run of blocks with no quotes is read rightly, whatever comes before and 
 }
 
 test "every four bytes are read rightly across the edge of a vector of blocks, or of a strip" {
-  alphabet = "\",\na"
-
   // The guesses meet in the first block, so the strips start after it.
   lead = "a,\"a\",\n".pad_end(64 + each(512, 4096) - each(1..=3), 'a')
-  for code in 0..256 {
-    middle = List.filled_by(4, i => alphabet[(code >> (2 * i)) & 3])
+  for middle in spellings("\",\na", 4) {
     chunk = concat([lead, middle, "\n".repeat(64)])
     expect_plain_summary(chunk)
   }
 }
 
 test "a comment may start or go on across the edge of a block or a strip" {
-  alphabet = "\",\n#"
-
   // Blocks count from the first line feed. The guesses only meet if there's a quoted field.
   (opening, edge) = each(("\n", 128), ("\n\"\"\n", 128), ("\na,\"a\",\n", 64 + 4096))
   lead = (opening + each("a", "#")).pad_end(edge - each(1..=3), 'a')
-  for code in 0..256 {
-    middle = List.filled_by(4, i => alphabet[(code >> (2 * i)) & 3])
+  for middle in spellings("\",\n#", 4) {
     chunk = concat([lead, middle, ",\"", "\n".repeat(64)])
     expect summarize(chunk, commented) == plain_summarize(chunk, commented)
   }

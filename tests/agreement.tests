@@ -3,7 +3,7 @@
 import quoted_table { BadHeader, BadName, Kind, Options, Separator, load }
 import sim
 import ./plain { plain_load, plain_value }
-import ./samples { Piece, bytes_of }
+import ./samples { Piece, bytes_of, spellings }
 
 fn expect_agreement(bytes: [u8], options: Options) {
   expected = plain_load(bytes, options) catch expected_failure {
@@ -16,7 +16,7 @@ fn expect_agreement(bytes: [u8], options: Options) {
       return
     }
 
-    panic("the header should have been refused")
+    panic("the load should have failed with: {expected_failure}")
   }
 
   table = load(bytes, options)
@@ -37,11 +37,9 @@ fn expect_agreement(bytes: [u8], options: Options) {
 }
 
 test "every short file, at every chunk size" {
-  alphabet = "\",\n\r1"
   size = each(0..=5)
   missing_markers: List<Text> = each([], ["1"])
-  for code in 0..5.pow(size) {
-    bytes = List.filled_by(size, i => alphabet[code / 5.pow(i) % 5])
+  for bytes in spellings("\",\n\r1", size) {
     for chunk_size in 1..=size {
       expect_agreement(bytes, Options { has_header: false, chunk_size, missing_markers })
     }
@@ -49,36 +47,31 @@ test "every short file, at every chunk size" {
 }
 
 test "every short file with comments, at every chunk size" {
-  alphabet = "\",\n\r#"
   size = each(0..=5)
   has_header = each(true, false)
-  for code in 0..5.pow(size) {
-    bytes = List.filled_by(size, i => alphabet[code / 5.pow(i) % 5])
+  for bytes in spellings("\",\n\r#", size) {
     for chunk_size in 1..=size {
       expect_agreement(bytes, Options { has_header, chunk_size, comment_character: '#' })
     }
   }
 }
 
-test "a jumble of quotes, line breaks and comments" (pieces: [Piece], has_header: Bool, size: u8) {
+// Tries several chunk sizes, with and without the markers.
+fn expect_agreement_on_jumble(pieces: [Piece], size: u8, options: Options, markers: List<Text>) {
   bytes = bytes_of(pieces)
   for chunk_size in [1, 64, 1 + Int(size), bytes.size + 1] {
-    options = Options { has_header, chunk_size, comment_character: '#' }
-    expect_agreement(bytes, options)
-    expect_agreement(bytes, Options { ..options, missing_markers: ["a", "7", "#"] })
+    expect_agreement(bytes, Options { ..options, chunk_size })
+    expect_agreement(bytes, Options { ..options, chunk_size, missing_markers: markers })
   }
 }
 
+test "a jumble of quotes, line breaks and comments" (pieces: [Piece], has_header: Bool, size: u8) {
+  options = Options { has_header, comment_character: '#' }
+  expect_agreement_on_jumble(pieces, size, options, ["a", "7", "#"])
+}
+
 test "a jumble of quotes and line breaks" (pieces: [Piece], has_header: Bool, size: u8) {
-  bytes = bytes_of(pieces)
-  for chunk_size in [1, 64, 1 + Int(size), bytes.size + 1] {
-    expect_agreement(bytes, Options { has_header, chunk_size })
-    expect_agreement(bytes, Options {
-      has_header,
-      chunk_size,
-      missing_markers: ["a", "7", "é", "\""],
-    })
-  }
+  expect_agreement_on_jumble(pieces, size, Options { has_header }, ["a", "7", "é", "\""])
 }
 
 test "any bytes, with any options" (bytes: [u8], options: Options) {
@@ -134,16 +127,19 @@ fn any_file(rows: Size, separator: Separator, max_width: Size = 4) -> List<u8> {
   bytes
 }
 
-test "a table of every kind of value, with some damage" (rows: u8, size: u8, damage: u8) {
-  separator: Separator = sim.one_of([',', '\t', ' ', '.', '-', '1', 0])
-  var bytes = any_file(rows % 80, separator)
+// Adds up to three bytes that may make a row bad, each at any place.
+fn damaged(take bytes: List<u8>, separator: Separator, damage: u8) -> List<u8> {
   for _ in 0..damage % 4 {
-    bytes.insert(
-      Sim.below(bytes.size + 1),
-      sim.one_of([u8('"'), '\n', '\r', separator, 0xc3, 0xa9]),
-    )
+    at = Sim.below(bytes.size + 1)
+    bytes.insert(at, sim.one_of([u8('"'), '\n', '\r', separator, 0xc3, 0xa9]))
   }
 
+  bytes
+}
+
+test "a table of every kind of value, with some damage" (rows: u8, size: u8, damage: u8) {
+  separator: Separator = sim.one_of([',', '\t', ' ', '.', '-', '1', 0])
+  bytes = damaged(any_file(rows % 80, separator), separator, damage)
   for chunk_size in [1 + size % 7, 1 + 3 * Int(size), bytes.size + 1] {
     expect_agreement(bytes, Options { separator, has_header: size % 2 == 0, chunk_size })
   }
@@ -181,14 +177,7 @@ fn any_options(bytes: [u8], options: Options) -> Options {
 
 test "a damaged table, with options that suit it" (rows: u8, size: u8, damage: u8) {
   separator: Separator = sim.one_of([',', '\t', ' ', '-', 0])
-  var bytes = any_file(rows % 80, separator, max_width: 6)
-  for _ in 0..damage % 4 {
-    bytes.insert(
-      Sim.below(bytes.size + 1),
-      sim.one_of([u8('"'), '\n', '\r', separator, 0xc3, 0xa9]),
-    )
-  }
-
+  bytes = damaged(any_file(rows % 80, separator, max_width: 6), separator, damage)
   options = any_options(bytes, Options { separator, has_header: size % 2 == 0 })
   for chunk_size in [1 + size % 7, 1 + 3 * Int(size), bytes.size + 1] {
     expect_agreement(bytes, Options { ..options, chunk_size })
@@ -238,40 +227,28 @@ test "a table that's many strips long, with comments in some of them" (size: u8)
 }
 
 test "a comment starts or ends at the edge of a block or of a strip" {
-  alphabet = "\",\n\r#"
   lead = ("x,y\n" + each("a,", "a,\"", "#")).pad_end(each(64, 4096) - each(1, 2), 'a')
   options = Options { comment_character: '#', missing_markers: ["c"] }
-  for code in 0..125 {
-    middle = List.filled_by(3, i => alphabet[code / 5.pow(i) % 5])
+  for middle in spellings("\",\n\r#", 3) {
     expect_agreement(concat([lead, middle, ",\"\nb,\"c\"\n"]), options)
   }
 }
 
 test "every three bytes, across the edge of a vector of blocks or of a strip" {
-  alphabet = "\",\n\r1"
   lead = ("x,y\n" + each("a,", "a,\"")).pad_end(each(512, 4096) - each(1, 2), 'a')
-  for code in 0..125 {
-    middle = List.filled_by(3, i => alphabet[code / 5.pow(i) % 5])
+  for middle in spellings("\",\n\r1", 3) {
     expect_agreement(concat([lead, middle, "\nb,c\n"]), Options { has_header: false })
   }
 }
 
 test "a table that's many strips long, with a little damage" (damage: u8) {
-  var bytes = any_file(600, ',')
-  for _ in 0..damage % 4 {
-    bytes.insert(Sim.below(bytes.size + 1), sim.one_of([u8('"'), '\n', '\r', ',', 0xc3, 0xa9]))
-  }
-
+  bytes = damaged(any_file(600, ','), ',', damage)
   for chunk_size in [5000, bytes.size + 1] { expect_agreement(bytes, Options { chunk_size }) }
   expect_agreement(bytes, any_options(bytes, Options {}))
 }
 
 test "a table that's wide enough to have its spans joined" (size: u8, damage: u8) {
-  var bytes = any_file(12, ',', max_width: 160)
-  for _ in 0..damage % 4 {
-    bytes.insert(Sim.below(bytes.size + 1), sim.one_of([u8('"'), '\n', '\r', ',', 0xc3, 0xa9]))
-  }
-
+  bytes = damaged(any_file(12, ',', max_width: 160), ',', damage)
   expect_agreement(bytes, Options { chunk_size: 1 + 4 * Int(size) })
 }
 

@@ -26,3 +26,12 @@ pub fn bytes_of(pieces: [Piece]) -> List<u8> {
   for piece in pieces { bytes.extend(piece.text) }
   bytes
 }
+
+// Every sequence of `size` bytes from the alphabet.
+pub fn spellings(alphabet: Str, size: Size) -> List<List<u8>> {
+  List.filled_by(alphabet.size.pow(size), code => {
+    List.filled_by(size, i => alphabet[code / alphabet.size.pow(i) % alphabet.size])
+  })
+}
+
+expect spellings("ab", 2).map(bytes => bytes.utf8_lossy()) == ["aa", "ba", "ab", "bb"]
