@@ -197,7 +197,7 @@ data Place { row: Size = 0, start: Size = 0, fields: Size = 0, flaws: Size = 0 }
 type Verdict = skipped | good | bad(Problem)
 
 // Returns the first field of each good row, and the reports of the bad ones.
-inline fn Judge.sort_rows(self, origin: Boundary) -> (List<At>, List<BadRow>) {
+fn Judge.sort_rows(self, origin: Boundary) -> (List<At>, List<BadRow>) {
   spec rules = @rules
   proved require @is_ready() and origin == rules.origin
 
