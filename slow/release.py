@@ -17,7 +17,8 @@ def release_and_run(heading):
     with temporary_folder() as folder:
         env = dict(os.environ, STET_CACHE=f"{folder}/cache")
         app = as_importer("release", {"main.stet": readme_block(heading)}, folder, env)
-        done = run(app / "out/main", cwd="demo")
+        (folder / "parts.csv").write_text(readme_block("2. Save this as parts.csv", "csv"))
+        done = run(app / "out/main", cwd=folder)
         assert done.code == 0, done
         return done.err.splitlines(), done.out.splitlines()
 
@@ -25,7 +26,6 @@ def release_and_run(heading):
 found = release_and_run("Missing markers, stated kinds and chosen columns")
 assert found == ([], ["[int16, text]", "NA", "true", "line 4: field 2 doesn't fit int16"]), found
 
-logged, printed = release_and_run("quoted_table")
-assert [line.split(":")[0] for line in logged] == ["line 5", "line 7"], logged
-assert printed[-1] == "float prices, which add up to 3.25", printed
+logged, printed = release_and_run("3. Save this as src/main.stet")
+assert len(logged) == 2 and logged + printed == readme_block("4. Run it", "text").splitlines(), (logged, printed)
 print("passed")

@@ -53,7 +53,7 @@ def run(*command, cores=4, stdin="", cwd=None):
 def measure(*command, **options):
     """Runs a program that has to succeed. Returns the lines that it printed, and its peak memory."""
     done = run(*command, **options)
-    assert done.code == 0, (done.code, done.err)
+    assert done.code == 0, (done.code, done.err or done.out[-2000:])
     return done.out.splitlines(), done.peak
 
 

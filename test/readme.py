@@ -1,9 +1,28 @@
 #!/usr/bin/env python3
 """Builds the examples in README.md, which callers will copy, and checks what they print."""
 
+import pathlib
 import re
+import shlex
 
 from helpers import build_code, lines_from, readme_block, run, temporary_folder
+
+
+def follow_first_steps(folder):
+    """Does just what a newcomer is told to, and returns the program that they've built."""
+    def shell(commands, cwd):
+        commands = commands.replace("PATH_TO_THIS_FOLDER", shlex.quote(str(pathlib.Path.cwd())))
+        return lines_from("sh", "-ec", "exec 2>&1\n" + commands, cwd=cwd)
+
+    app = folder / "app"
+    shell(readme_block("1. Make a program that has the package", "sh"), folder)
+    (app / "parts.csv").write_text(readme_block("2. Save this as parts.csv", "csv"))
+    (app / "src/main.stet").write_text(readme_block("3. Save this as src/main.stet"))
+    *building, running = readme_block("4. Run it", "sh").splitlines()
+    shell("\n".join(building), app)
+    printed = shell(running, app)
+    assert printed == readme_block("4. Run it", "text").splitlines(), printed
+    return app / running
 
 
 def add_up(program, folder, text):
@@ -32,7 +51,7 @@ CASES = [
 ]
 
 with temporary_folder() as folder:
-    program = build_code(readme_block("quoted_table"), folder)
+    program = follow_first_steps(folder)
     wrong = [(text[:60], found) for text, *wanted in CASES if (found := add_up(program, folder, text)) != tuple(wanted)]
     assert not wrong, wrong
 
