@@ -293,6 +293,8 @@ inline fn read_kept_columns<At: Offset>(
   inferences.reserve_exact(shape.kept())
   for k in 0..shape.kept() {
     invariant columns.size == k and inferences.size == k
+
+    // Reading a column also shows that it's valid UTF-8, which the trusting parse relies on.
     invariant if quick_floats_are_right() {
       are_columns(columns, inferences, rules, shape)
         and every i in 0..k { rules.has_utf8_column(shape.source(i)) }

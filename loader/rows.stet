@@ -272,7 +272,6 @@ inline fn Judge.place_after(self, place: Place) -> Place {
   claim result.is_in(span) and result.row == place.row + 1
   claim never panics
 
-  proof padding_ends_no_row(span, padded_size(span))
   proof row_is_in_span(span, place.row)
   row_end = @split.row_ends[place.row]
   end: Size = row_end.line_feed.to_int()

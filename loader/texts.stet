@@ -226,6 +226,7 @@ inline fn Joiner.gather_group<n, At: Offset>(
 
   bounds = fields.bounds(first)
   for k in 0..lanes {
+    // Each field adds at most `n` bytes, so the buffer has room for the whole group.
     invariant @is_at(tally, fields, first + k) and tally.size < gather_size + k * n
 
     @gather<n, At>(edit tally, fields, bounds, k, proof_only(first))
